@@ -1,0 +1,153 @@
+// Whether one product may stand in for another, in how many packs, and if not, why not.
+import ./diet { Mark }
+import ./packs { closest_to, fewest_reaching, most_within }
+import ./product { Product }
+
+pub const max_order_packs = 99
+pub const max_stock = 999_999
+
+pub type OrderPacks = Int where 1 <= it <= max_order_packs
+pub type Stock = Int where 0 <= it <= max_stock
+pub type ShortPercent = Int where 0 <= it <= 50
+pub type RisePercent = Int where 0 <= it <= 200
+
+// How far a stand-in may be from what was ordered, in percent.
+pub data Limits { less: ShortPercent = 10, more: RisePercent = 50, dearer: RisePercent = 25 }
+
+// What a shopper asked for. `needs` are marks of their own, on top of those the product requires.
+pub data Order { product: Product, packs: OrderPacks = 1, needs: List<Mark> = [] }
+
+pub fn Order.amount(self) -> Int { @packs * @product.size.amount }
+pub fn Order.cost(self) -> Int { @packs * @product.price }
+pub fn Order.requires(self, mark: Mark) -> Bool { @product.diet.requires(mark) or @needs.has(mark) }
+
+// What the staff have decided about sending one product for another.
+pub type Ruling = approved | forbidden
+
+// A product that's being tried for an order, with what the catalog and the depot say about it.
+pub data Candidate { product: read Product, stock: Stock, is_listed: Bool, ruling: Ruling? }
+
+pub fn Candidate.is_approved(self) -> Bool { @ruling is some(:approved) }
+
+// The last three hold the fewest packs that would make up the order.
+pub type Objection =
+  | forbidden
+  | delisted
+  | other_kind
+  | lacks(Mark)
+  | unknown(Mark)
+  | other_measure
+  | too_few(packs: Int)
+  | too_much(packs: Int)
+  | too_dear(packs: Int)
+
+pub type Verdict = accepted(packs: Int) | rejected(List<Objection>)
+
+// The rule for what the product is. An approval lets it be of another kind, and nothing else.
+pub spec fn is_suitable(order: Order, candidate: Candidate) -> Bool {
+  candidate.is_listed
+    and candidate.ruling is not some(:forbidden)
+    and (candidate.product.kind == order.product.kind or candidate.ruling is some(:approved))
+    and candidate.product.size.measure == order.product.size.measure
+    and every mark: Mark {
+      if order.requires(mark) { candidate.product.diet.carries(mark) }
+    }
+}
+
+// The rule for how many packs. An approval lets them be larger or dearer, but never too little.
+pub spec fn is_fair(order: Order, candidate: Candidate, limits: Limits, packs: Int) -> Bool {
+  amount = packs * candidate.product.size.amount
+  cost = packs * candidate.product.price
+  is_close = amount * 100 <= order.amount() * (100 + limits.more)
+    and cost * 100 <= order.cost() * (100 + limits.dearer)
+
+  1 <= packs <= candidate.stock
+    and amount * 100 >= order.amount() * (100 - limits.less)
+    and (is_close or candidate.ruling is some(:approved))
+}
+
+pub spec fn may_send(order: Order, candidate: Candidate, limits: Limits, packs: Int) -> Bool {
+  is_suitable(order, candidate) and is_fair(order, candidate, limits, packs)
+}
+
+// What has to be so for an objection about the product itself to be honest.
+spec fn is_founded(objection: Objection, order: Order, candidate: Candidate) -> Bool {
+  (wanted, offered) = (order.product, candidate.product)
+  match objection {
+    :forbidden => candidate.ruling is some(:forbidden)
+    :delisted => not candidate.is_listed
+    :other_kind => offered.kind != wanted.kind and candidate.ruling is not some(:approved)
+    :lacks(mark) => order.requires(mark) and offered.diet.status(mark) == :absent
+    :unknown(mark) => order.requires(mark) and offered.diet.status(mark) == :unknown
+    :other_measure => offered.size.measure != wanted.size.measure
+    else => false
+  }
+}
+
+pub fn judge(order: Order, candidate: Candidate, limits: Limits) -> Verdict {
+  spec each = candidate.product.size.amount
+
+  // Of all the numbers of packs that may be sent, it's the one closest to the order.
+  claim if result is :accepted(packs) {
+    may_send(order, candidate, limits, packs) and every other: Int {
+      if may_send(order, candidate, limits, other) {
+        (packs * each - order.amount()).abs() <= (other * each - order.amount()).abs()
+      }
+    }
+  }
+
+  // A product is only rejected if no number of packs would do, and there's always a reason.
+  claim if result is :rejected(objections) {
+    not objections.is_empty() and every packs: Int { not may_send(order, candidate, limits, packs) }
+  }
+
+  var objections = product_objections(order, candidate)
+
+  // Grams can't be compared with millilitres, so there's nothing to say about the packs.
+  if candidate.product.size.measure != order.product.size.measure { return :rejected(objections) }
+
+  room = room_for(order, candidate, limits)
+  if room.fewest > candidate.stock { objections.push(:too_few(room.fewest)) }
+  if room.fewest > room.most_by_size { objections.push(:too_much(room.fewest)) }
+  if room.fewest > room.most_by_price { objections.push(:too_dear(room.fewest)) }
+  if not objections.is_empty() { return :rejected(objections) }
+
+  most = min(candidate.stock, min(room.most_by_size, room.most_by_price))
+  :accepted(closest_to(order.amount(), candidate.product.size.amount, room.fewest, most))
+}
+
+fn product_objections(order: Order, candidate: Candidate) -> List<Objection> {
+  claim result.is_empty() == is_suitable(order, candidate)
+  claim every objection in result { is_founded(objection, order, candidate) }
+
+  (wanted, offered) = (order.product, candidate.product)
+  var objections = List<Objection>()
+  if candidate.ruling is some(:forbidden) { objections.push(:forbidden) }
+  if not candidate.is_listed { objections.push(:delisted) }
+  if offered.kind != wanted.kind and not candidate.is_approved() { objections.push(:other_kind) }
+  if offered.size.measure != wanted.size.measure { objections.push(:other_measure) }
+
+  missing = Mark.all.filter(mark => order.requires(mark) and not offered.diet.carries(mark))
+  objections + missing.map(mark => objection_to(mark, offered))
+}
+
+fn objection_to(mark: Mark, offered: Product) -> Objection {
+  if offered.diet.status(mark) == :unknown { :unknown(mark) } else { :lacks(mark) }
+}
+
+// The bounds that the limits put on the number of packs, whatever is in stock.
+data Room { fewest: Int, most_by_size: Int, most_by_price: Int }
+
+fn room_for(order: Order, candidate: Candidate, limits: Limits) -> Room {
+  (each, price) = (candidate.product.size.amount, candidate.product.price)
+  fewest = fewest_reaching(order.amount() * (100 - limits.less), each * 100)
+  if candidate.is_approved() {
+    return Room { fewest, most_by_size: Int.max_value(), most_by_price: Int.max_value() }
+  }
+
+  Room {
+    fewest,
+    most_by_size: most_within(order.amount() * (100 + limits.more), each * 100),
+    most_by_price: most_within(order.cost() * (100 + limits.dearer), price * 100),
+  }
+}
