@@ -1,5 +1,7 @@
-// Products for the rules' tests.
+// Products and catalogs for the rules' tests.
+import ./catalog { Catalog, DepotId, Pair, Swap }
 import ./diet { Diet, Mark, Status }
+import ./matching { Ruling }
 import ./measure { Amount, PackSize }
 import ./product { Cents, Product, ProductId }
 
@@ -16,4 +18,19 @@ pub fn flour(id: Int, grams: Amount = 1000, price: Cents = 200, brand: Str = "Mi
 
 pub fn marked(product: Product, mark: Mark, status: Status) -> Product {
   Product { ..product, diet: Diet { marks: Map.of([mark], it => (it, status)) } }
+}
+
+// A catalog of these products, with ten packs of each in its one depot. Their ids count from 2.
+pub fn stocked(products: [Product]) -> Catalog {
+  var catalog = Catalog("North")
+  for product in products {
+    catalog.set_stock(DepotId(1), catalog.add_product(product), 10)
+  }
+
+  catalog
+}
+
+pub fn rule(edit catalog: Catalog, original: Int, stand_in: Int, ruling: Ruling) {
+  pair = Pair { original: ProductId(original), stand_in: ProductId(stand_in) }
+  catalog.save_swap(pair, Swap { ruling })
 }

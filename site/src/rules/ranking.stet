@@ -1,0 +1,145 @@
+// The stand-ins for an order at a depot, best first, and the products that were turned down.
+import ./catalog { Catalog, Depot, Pair, Swap }
+import ./diet { Mark }
+import ./matching { Objection, Order, judge, may_send }
+import ./product { Product, ProductId }
+
+pub data Suggestion { product: Product, packs: Int, is_approved: Bool }
+
+pub fn Suggestion.amount(self) -> Int { @packs * @product.size.amount }
+pub fn Suggestion.cost(self) -> Int { @packs * @product.price }
+
+// How far a suggestion is from the order, in thousandths: the difference in amount, plus any rise
+// in price. Being cheaper doesn't make up for being the wrong size.
+pub fn Suggestion.distance(self, order: Order) -> Int {
+  size_gap = (@amount() - order.amount()).abs() * 1000 / order.amount()
+  price_rise = max(0, @cost() - order.cost()) * 1000 / order.cost()
+  size_gap + price_rise
+}
+
+// Whether the rules allow sending some number of packs of `product` for the order.
+pub spec fn can_stand_in(catalog: Catalog, depot: Depot, order: Order, product: Product) -> Bool {
+  candidate = catalog.candidate(depot, order.product.id, product)
+  product.id != order.product.id
+    and any packs: Int { may_send(order, candidate, catalog.settings.limits, packs) }
+}
+
+// What must never reach a shopper, said of the catalog's own records and not of the rules' helpers.
+spec fn is_harmless(catalog: Catalog, depot: Depot, order: Order, sent: Suggestion) -> Bool {
+  (wanted, offered) = (order.product, sent.product)
+  ruling = catalog.swaps.get(Pair { original: wanted.id, stand_in: offered.id })?.ruling
+  has_marks = every mark: Mark {
+    if wanted.diet.marks.get(mark) is some(:required) or order.needs.has(mark) {
+      offered.diet.marks.get(mark) is some(:required | :optional)
+    }
+  }
+
+  has_marks
+    and catalog.products.get(offered.id) == offered
+    and offered.id != wanted.id
+    and offered.size.measure == wanted.size.measure
+    and 1 <= sent.packs <= (depot.stock.get(offered.id) else 0)
+    and 2 * sent.packs * offered.size.amount >= order.packs * wanted.size.amount
+    and not catalog.delisted_brands.has(offered.brand)
+    and ruling is not some(:forbidden)
+    and sent.is_approved == (ruling is some(:approved))
+    and (sent.is_approved or offered.kind == wanted.kind)
+}
+
+pub fn suggestions(catalog: Catalog, depot: Depot, order: Order) -> List<Suggestion> {
+  claim every sent in result { is_harmless(catalog, depot, order, sent) }
+  claim every sent in result {
+    candidate = catalog.candidate(depot, order.product.id, sent.product)
+    judge(order, candidate, catalog.settings.limits) == :accepted(sent.packs)
+  }
+
+  // Nothing that the rules allow is left out.
+  claim every _, product in catalog.products {
+    if can_stand_in(catalog, depot, order, product) { result.any(sent => sent.product == product) }
+  }
+
+  // Approved swaps come first, and then the closest.
+  claim every at in 1..result.size {
+    (better, worse) = (result[at - 1], result[at])
+    if better.is_approved == worse.is_approved {
+      better.distance(order) <= worse.distance(order)
+    } else {
+      better.is_approved
+    }
+  }
+
+  var found = List<Suggestion>()
+  for _, product in catalog.products {
+    if suggest(catalog, depot, order, product) is some(suggestion) { found.push(suggestion) }
+  }
+
+  found.sort_by(it => (not it.is_approved, it.distance(order), it.packs, it.cost()))
+  found
+}
+
+pub fn suggest(catalog: Catalog, depot: Depot, order: Order, product: Product) -> Suggestion? {
+  claim (result is not none) == can_stand_in(catalog, depot, order, product)
+
+  if not is_considered(catalog, order.product, product) { return none }
+  candidate = catalog.candidate(depot, order.product.id, product)
+  :accepted(packs) = judge(order, candidate, catalog.settings.limits) else return none
+  Suggestion { product, packs, is_approved: candidate.is_approved() }
+}
+
+fn is_considered(catalog: Catalog, original: Product, product: Product) -> Bool {
+  product.id != original.id
+    and (product.kind == original.kind or catalog.ruling(original.id, product.id) is not none)
+}
+
+// Two approved swaps never imply a third. More than that, no ruling on any other pair of products
+// has a say in whether this one is suggested, in how many packs, or whether it counts as approved.
+pub proof fn other_swaps_have_no_say(
+  before: Catalog,
+  after: Catalog,
+  depot: Depot,
+  order: Order,
+  product: Product,
+) {
+  spec pair = Pair { original: order.product.id, stand_in: product.id }
+
+  require after.swaps.get(pair) == before.swaps.get(pair)
+  require after.settings == before.settings and after.delisted_brands == before.delisted_brands
+
+  claim suggest(after, depot, order, product) == suggest(before, depot, order, product)
+}
+
+// `via` is a product that would join this one to the order, if approvals could form a chain.
+pub data Rejection { product: Product, objections: List<Objection>, via: Product? }
+
+// The products that someone might have expected, with the nearest misses first. Those are the ones
+// of the same kind, the ones with a saved swap, and the ones that are two approvals away.
+pub fn rejections(catalog: Catalog, depot: Depot, order: Order) -> List<Rejection> {
+  claim every rejected in result { not can_stand_in(catalog, depot, order, rejected.product) }
+
+  chains = two_approvals_away(catalog, order.product.id)
+  var found = List<Rejection>()
+  for id, product in catalog.products {
+    if not is_considered(catalog, order.product, product) and not chains.has(id) { continue }
+    candidate = catalog.candidate(depot, order.product.id, product)
+    if judge(order, candidate, catalog.settings.limits) is :rejected(objections) {
+      found.push(Rejection { product, objections, via: chains.get(id) })
+    }
+  }
+
+  found.sort_by(rejection => rejection.objections.size)
+  found
+}
+
+// Maps the far end of each chain to the product in its middle. It's only used to explain.
+fn two_approvals_away(catalog: Catalog, original: ProductId) -> Map<ProductId, Product> {
+  var chains = Map<ProductId, Product>()
+  for pair, swap in catalog.swaps {
+    (middle, end) = (pair.original, pair.stand_in)
+    is_chain = swap.ruling == :approved and catalog.ruling(original, middle) is some(:approved)
+    if is_chain and end != original and catalog.ruling(original, end) is none {
+      chains[end] = catalog.products[middle]
+    }
+  }
+
+  chains
+}
