@@ -21,6 +21,10 @@ pub data Diet { marks: Map<Mark, Status> = Map() }
 
 pub fn Diet.status(self, mark: Mark) -> Status { @marks.get(mark) else :unknown }
 
+pub fn Diet.set(edit self, mark: Mark, status: Status) {
+  if status == :unknown { @marks.swap_remove(mark) } else { @marks[mark] = status }
+}
+
 pub fn Diet.carries(self, mark: Mark) -> Bool {
   claim result == (@marks.get(mark) is some(:required | :optional))
 

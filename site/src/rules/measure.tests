@@ -18,7 +18,17 @@ test "a size has to be a whole number of the smallest unit" {
   expect PackSize.of(1000.001, :kilograms) is none
 }
 
-test "a size that's shown in a form reads back the same" (size: PackSize) {
-  (figure, unit) = in_units(size.amount, size.measure)
-  expect PackSize.of(figure, unit) == size
+test "a size is read as people write it, and refused where it could mean two things" {
+  expect PackSize.read(" 1,5 l ") == PackSize { amount: 1500, measure: :volume }
+  expect PackSize.read("75cl") == PackSize { amount: 750, measure: :volume }
+  expect PackSize.read("0.5KG") == PackSize { amount: 500, measure: :weight }
+  for text in ["", "500", "g", "1.000 g", "1,000 ml", "1 000 g", "-5 g", "2 x 500 g", "5 oz"] {
+    expect PackSize.read(text) is none
+  }
 }
+
+test "a size that's shown in a form reads back the same" (size: PackSize) {
+  expect PackSize.read(size.text()) == size
+}
+
+test "no text makes the reader panic" (text: Text) { _ = PackSize.read(text) }

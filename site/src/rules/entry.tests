@@ -1,0 +1,31 @@
+import ./fixtures { flour, marked }
+
+test "a product survives being put in a form and read back" {
+  product = marked(flour(7, grams: 1250, price: 1205), :halal, :optional)
+  expect Entry.of(product).to_product(product.id) == product
+}
+
+test "a blank entry names every field that's needed" {
+  expect Entry {}.problems() == [:title, :brand, :kind, :size, :price]
+  expect Entry {}.to_product() is none
+}
+
+test "prices and orders have to be in range" {
+  entry = Entry.of(flour(1))
+  for price in ["0", "-1", "10000.01", "cheap"] {
+    expect Entry { ..entry, price }.problems() == [:price]
+  }
+
+  for weekly_orders in ["-1", "1.5", "1000001"] {
+    expect Entry { ..entry, weekly_orders }.problems() == [:weekly_orders]
+  }
+}
+
+test "stray spaces and blank translations are dropped" {
+  var entry = Entry { ..Entry.of(flour(1)), brand: "\u{a0}Old   Mill " }
+  entry.local_names[:fr] = " Farine "
+  entry.local_names[:nl] = "  "
+  product = entry.to_product() else panic("the entry is sound")
+  expect product.brand == "Old Mill"
+  expect product.local_names.keys() == [:fr] and product.name_in(:fr) == "Farine"
+}
