@@ -2,6 +2,7 @@
 // product is respelled on its way in. Otherwise "polder" would escape the delisting of "Polder".
 import unicode { name_key }
 import ./catalog { Catalog }
+import ./entry { Entry, tidy }
 import ./measure { PackSize }
 import ./product { Product, ProductId }
 
@@ -37,8 +38,8 @@ pub fn Directory.respelled(self, product: Product) -> Product {
 }
 
 // Staff tell products apart by their brand, name and size, so no two should share all three.
-pub fn Directory.find(self, brand: Str, name: Str, size: PackSize) -> ProductId? {
-  @products.get(identity(brand, name, size))
+pub fn Directory.find(self, entry: Entry) -> ProductId? {
+  @products.get(identity(tidy(entry.brand), tidy(entry.name), try PackSize.read(entry.size)))
 }
 
 fn identity(brand: Str, name: Str, size: PackSize) -> (Text, Text, PackSize) {

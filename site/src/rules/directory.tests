@@ -15,7 +15,8 @@ test "a brand's only product can correct the brand's spelling" {
 
 test "a product is found by its brand, name and size together" {
   directory = Directory(stocked([flour(2)]))
-  expect directory.find("MILL", "flour 2", flour(2).size) == ProductId(2)
-  expect directory.find("Mill", "Flour 2", flour(2, grams: 500).size) is none
-  expect directory.find("Acme", "Flour 2", flour(2).size) is none
+  entry = Entry { brand: "MILL", name: "flour  2", size: "1000 g" }
+  expect directory.find(entry) == ProductId(2)
+  expect directory.find(Entry { ..entry, size: "1 L" }) is none
+  expect directory.find(Entry { ..entry, brand: "Acme" }) is none
 }

@@ -1,0 +1,107 @@
+// The columns of a product spreadsheet, and how each one's cells are read and written.
+import unicode { name_key }
+import ./diet { Mark, Status }
+import ./entry { Entry, tidy }
+import ./product { Language, Packaging }
+
+pub type Column =
+  | title
+  | brand
+  | kind
+  | size
+  | packaging
+  | price
+  | weekly_orders
+  | mark(Mark)
+  | local_name(Language)
+  | stock(depot: Text)
+
+const stock_prefix = "Stock at "
+
+// Every column but the depots' stock, in the order that they're written.
+pub fn product_columns() -> List<Column> {
+  basics: List<Column> = [:title, :brand, :kind, :size, :packaging, :price, :weekly_orders]
+  basics + Mark.all.map(mark => Column.mark(mark)) + Language.all.map(it => Column.local_name(it))
+}
+
+pub fn Column.heading(self) -> Text {
+  match self {
+    :title => "Name"
+    :brand => "Brand"
+    :kind => "Kind"
+    :size => "Size"
+    :packaging => "Packaging"
+    :price => "Price"
+    :weekly_orders => "Weekly orders"
+    :mark(mark) => mark.label
+    :local_name(language) => "{language.label} name"
+    :stock(depot) => "{stock_prefix}{depot}"
+  }
+}
+
+pub fn Column.with_heading(heading: Str) -> Column? {
+  words = tidy(heading)
+  if words.lower_ascii().starts_with(stock_prefix.lower_ascii()) {
+    return :stock(words[stock_prefix.size..])
+  }
+
+  product_columns().first_where(column => name_key(column.heading()) == name_key(words))
+}
+
+// What a product has in this column. An entry doesn't know its stock.
+pub fn Column.cell(self, entry: Entry) -> Text {
+  match self {
+    :title => entry.name
+    :brand => entry.brand
+    :kind => entry.kind
+    :size => entry.size
+    :packaging => entry.packaging.name
+    :price => entry.price
+    :weekly_orders => entry.weekly_orders
+    :mark(mark) => status_word(entry.diet.status(mark))
+    :local_name(language) => entry.local_names.get(language) else ""
+    :stock(_) => ""
+  }
+}
+
+// Says what a cell should have held.
+pub data BadCell { advice: Text }
+
+pub fn Column.fill(self, edit entry: Entry, cell: Str) {
+  match self {
+    :title => entry.name = cell
+    :brand => entry.brand = cell
+    :kind => entry.kind = cell
+    :size => entry.size = cell
+    :packaging => if not cell.is_blank() { entry.packaging = read_packaging(cell) }
+    :price => entry.price = cell
+    :weekly_orders => entry.weekly_orders = cell
+    :mark(mark) => entry.diet.set(mark, read_status(mark, cell))
+    :local_name(language) => entry.local_names[language] = cell
+    :stock(_) => {}
+  }
+}
+
+table status_word(status: Status) -> Str {
+  :required => "required"
+  :optional => "optional"
+  :absent   => "no"
+  :unknown  => ""
+}
+
+// A plain "yes" is taken the safe way, as a mark that stand-ins have to carry too.
+fn read_status(mark: Mark, cell: Str) -> Status {
+  match cell.trim().lower_ascii() {
+    "required" | "yes" => :required
+    "optional" => :optional
+    "no" => :absent
+    "" | "unknown" => :unknown
+    else => fail BadCell { advice: "{mark.label} has to be required, optional, no or blank." }
+  }
+}
+
+fn read_packaging(cell: Str) -> Packaging {
+  Packaging.from_name(cell.trim().lower_ascii()) else fail BadCell {
+    advice: "Packaging has to be one of {Packaging.all.map(it => it.name).join(", ")}.",
+  }
+}
