@@ -11,7 +11,7 @@ Gluten-free flour blend,Freewell,Gluten-free flour,1 kg,box,3.79,105,optional,op
 Rice flour blend,Atlas,Gluten-free flour,500 g,bag,1.99,30,optional,optional,required,optional,required,optional,,no,Mélange de farine de riz,Rijstmeelmix,10,1,8
 Whole milk,Polder,Whole milk,1 L,carton,1.29,620,no,required,optional,no,optional,,,no,Lait entier,Volle melk,64,0,48
 Whole milk,Polder,Whole milk,500 ml,carton,0.79,140,no,required,optional,no,optional,,,no,Lait entier,Volle melk,20,14,12
-Whole milk,Basko,Whole milk,1 L,bottle,1.05,480,no,required,optional,no,optional,,,no,Lait entier,Volle melk,55,38,0
+Whole milk,Basko,Whole milk,1 L,bottle,1.05,380,no,required,optional,no,optional,,,no,Lait entier,Volle melk,0,38,0
 Meadow milk,Zonnehof,Whole milk,1 L,bottle,1.59,130,no,required,optional,no,optional,,,required,Lait de prairie,Weidemelk,12,10,9
 Barista oat drink,Haver & Co,Oat drink,1 L,carton,2.29,390,required,optional,no,required,required,,,no,Boisson à l'avoine barista,Haverdrink barista,0,30,26
 Oat drink,Basko,Oat drink,1 L,carton,1.49,210,required,optional,no,required,,,,no,Boisson à l'avoine,Haverdrink,33,25,19
@@ -29,11 +29,11 @@ Spaghetti,Casa Lina,Spaghetti,500 g,box,1.69,330,required,optional,no,optional,,
 Spaghetti,Basko,Spaghetti,500 g,bag,1.39,150,required,optional,no,optional,,,,no,Spaghetti,Spaghetti,29,0,24
 Egg spaghetti,Casa Lina,Spaghetti,250 g,box,1.05,40,no,required,no,optional,,,,no,Spaghetti aux œufs,Eierspaghetti,14,12,10
 Corn spaghetti,Freewell,Spaghetti,500 g,box,2.09,115,optional,optional,required,optional,,,,no,Spaghetti de maïs,Maïsspaghetti,13,9,11
-Chopped tomatoes,Casa Lina,Tinned tomatoes,400 g,can,1.15,290,required,optional,optional,optional,optional,,,no,Tomates concassées,Tomatenblokjes,48,0,35
+Chopped tomatoes,Casa Lina,Tinned tomatoes,400 g,can,1.15,290,required,optional,optional,optional,optional,,,no,Tomates concassées,Tomatenblokjes,0,0,35
 Chopped tomatoes,Basko,Tinned tomatoes,400 g,can,0.95,220,required,optional,optional,optional,optional,,,no,Tomates concassées,Tomatenblokjes,60,44,41
 Peeled tomatoes,Atlas,Tinned tomatoes,800 g,can,1.89,65,required,optional,optional,optional,optional,optional,,no,Tomates pelées,Gepelde tomaten,15,12,0
 Passata,Casa Lina,Passata,500 ml,bottle,1.39,80,required,optional,optional,optional,optional,,,no,Coulis de tomates,Passata,19,17,14
-Extra virgin olive oil,Casa Lina,Olive oil,750 ml,bottle,8.49,160,required,optional,optional,optional,optional,,,no,Huile d'olive vierge extra,Extra vierge olijfolie,14,0,9
+Extra virgin olive oil,Casa Lina,Olive oil,750 ml,bottle,8.49,160,required,optional,optional,optional,optional,,,no,Huile d'olive vierge extra,Extra vierge olijfolie,0,0,9
 Extra virgin olive oil,Atlas,Olive oil,250 ml,bottle,3.19,55,required,optional,optional,optional,optional,optional,,no,Huile d'olive vierge extra,Extra vierge olijfolie,12,10,2
 Olive oil,Basko,Olive oil,750 ml,bottle,6.99,125,required,optional,optional,optional,,,,no,Huile d'olive,Olijfolie,17,13,15
 Halal chicken stock,Atlas,Chicken stock,8 pcs,box,1.59,135,no,no,no,optional,,required,,no,Bouillon de poule halal,Halal kippenbouillon,21,16,0

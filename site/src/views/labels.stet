@@ -1,0 +1,35 @@
+// The ways that a product is named, which every screen shares.
+import ../rules/matching { Order }
+import ../rules/money { price_text }
+import ../rules/product { Product }
+import ../rules/ranking { Suggestion }
+import ../viewing
+import ../wording
+
+pub view Name(product: Product) {
+  live language =
+    viewing.languages.first_where(it => viewing.language == it and product.local_names.has(it))
+
+  <bdi lang={@language?.name}>{viewing.name_of(product)}</bdi>
+}
+
+// A product's name, with its brand, size and price below.
+pub view Caption(product: Product) {
+  <span class="caption">
+    <strong><Name product={product}/></strong>
+    <small>"{product.brand} · {product.size.text()} · {price_text(product.price)}"</small>
+  </span>
+}
+
+// How a suggestion differs from what was ordered.
+pub view Differences(order: Order, sent: Suggestion) {
+  <span class="differences">
+    <span class="badge" class.success={sent.amount() == order.amount()}>
+      {wording.amount_difference(order, sent)}
+    </span>
+    <span class="badge" class.warning={sent.cost() > order.cost()}>
+      {wording.price_difference(order, sent)}
+    </span>
+    if sent.is_approved { <span class="badge primary">"Approved"</span> }
+  </span>
+}
