@@ -10,9 +10,28 @@
 }
 
 h1 { font-size: 2rem; }
-h2 { font-size: 1.3rem; }
+h2 { font-family: var(--font-heading); font-size: 1.35rem; }
 
 .caption { display: grid; min-width: 0; overflow-wrap: anywhere; }
 .caption strong { font-weight: 600; }
 .caption small { color: var(--muted-foreground); }
 .differences { display: flex; flex-wrap: wrap; gap: 0.25rem; }
+
+/* In a row or a card that's `position: relative`, this link covers all of it. */
+a.cover { min-width: 0; color: inherit; text-decoration: none; }
+.swap-card a.cover::after, .product-row a.cover::after { content: ""; position: absolute; inset: 0; }
+a.cover:hover strong { color: var(--primary-text); }
+
+/* The item that's open beside a list, and what shows until one is. */
+.pane { display: flex; flex-direction: column; gap: 1.25rem; }
+.pane > *, .pane > section > * { margin-block: 0; }
+.pane > section { display: grid; gap: 0.75rem; padding-top: 0.5rem; border: 0; }
+.pane .back > svg { margin-inline-end: 0.25rem; }
+
+.placeholder { place-self: center; max-width: 22rem; color: var(--muted-foreground); text-align: center; }
+.placeholder > svg { width: 3rem; height: 3rem; stroke-width: 1.25; }
+.placeholder h1 { color: var(--foreground); }
+
+@media (min-width: 48rem) {
+  .shell > header { padding-inline: 1.5rem; }
+}

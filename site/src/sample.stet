@@ -18,6 +18,12 @@ const swaps: [(Str, Str, Ruling, Str)] = [
   ("Zonnehof Free-range eggs", "Basko Barn eggs", :forbidden, "Shoppers send these back."),
   ("Casa Lina Extra virgin olive oil", "Basko Olive oil", :forbidden, "It's a refined blend."),
   ("Casa Lina Chopped tomatoes", "Atlas Peeled tomatoes", :approved, "A bigger tin, but it keeps."),
+  ("Basko Chopped tomatoes", "Atlas Peeled tomatoes", :approved, "A bigger tin, but it keeps."),
+  ("Basko Barn eggs", "Zonnehof Free-range eggs", :approved, "Nobody minds an upgrade."),
+  ("Basko Everyday flour", "Moulin Clair Plain flour", :approved, ""),
+  ("Basko Chicken stock", "Atlas Halal chicken stock", :approved, ""),
+  ("Basko Olive oil", "Atlas Extra virgin olive oil", :approved, ""),
+  ("Casa Lina Egg spaghetti", "Casa Lina Spaghetti", :approved, ""),
 ]
 
 pub fn sample_catalog() -> Catalog {
@@ -44,5 +50,5 @@ test "the sample has all of its products, depots and swaps" {
   catalog = sample_catalog()
   expect catalog.products.size == 42
   expect catalog.depots.map(depot => depot.name) == ["Ixelles", "Saint-Gilles", "Schaerbeek"]
-  expect catalog.swaps.size == 10
+  expect catalog.swaps.size == 18
 }

@@ -3,6 +3,7 @@
 import json { Json }
 import storage
 import ./rules/catalog { DepotId }
+import ./rules/coverage
 import ./rules/product { Language, Product }
 import ./store
 
@@ -14,6 +15,8 @@ live saved = storage.slot("viewing", Choices {})
 // The chosen depot may have been removed since.
 pub live depot =
   store.catalog.depots.first_where(it => @saved.value.depot == it.id) else store.catalog.depots[0]
+
+pub live gaps = coverage.gaps(store.catalog, @depot)
 
 // The languages that at least one product has a name in.
 pub live languages = Language.all.filter(language => {

@@ -1,7 +1,8 @@
 // The sentences that explain what the rules have worked out.
-import ./rules/matching { Order }
+import ./rules/matching { Limits, Objection, Order }
 import ./rules/measure { amount_text }
 import ./rules/money { price_text }
+import ./rules/product { Product }
 import ./rules/ranking { Suggestion }
 
 pub fn amount_difference(order: Order, sent: Suggestion) -> Text {
@@ -14,4 +15,46 @@ pub fn price_difference(order: Order, sent: Suggestion) -> Text {
   gap = sent.cost() - order.cost()
   if gap == 0 { return "Same price" }
   "{price_text(gap.abs())} {if gap > 0 { "dearer" } else { "cheaper" }}"
+}
+
+pub fn stock_text(packs: Int) -> Text {
+  if packs == 0 { "Sold out" } else { "{packs.with_commas()} in stock" }
+}
+
+// Says why `product` was turned down. `stock` is how many packs of it the depot has.
+pub fn explain(
+  objection: Objection,
+  order: Order,
+  product: Product,
+  stock: Int,
+  limits: Limits,
+) -> Text {
+  measure = product.size.measure
+  match objection {
+    :forbidden => "This swap is forbidden."
+    :delisted => "{product.brand} is delisted."
+    :other_kind => "It's another kind of product: {product.kind}."
+    :lacks(mark) => "It isn't {mark.label.lower_ascii()}."
+    :unknown(mark) => "It isn't known to be {mark.label.lower_ascii()}."
+    :other_measure => "It's sold by {measure.name} and the order is by {order.product.size.measure.name}. The two are never converted."
+    :too_few(_) if stock == 0 => "It's sold out here."
+    :too_few(packs) => "It takes {packs_text(packs)}, and the depot has {stock.with_commas()}."
+    :too_much(packs) => {
+      amount = packs * product.size.amount
+      rise = rise_text(order.amount(), amount, limits.more)
+      "{packs_text(packs)} would be {amount_text(amount, measure)}, {rise}"
+    }
+    :too_dear(packs) => {
+      cost = packs * product.price
+      "{packs_text(packs)} would cost {price_text(cost)}, {rise_text(order.cost(), cost, limits.dearer)}"
+    }
+  }
+}
+
+pub fn packs_text(packs: Int) -> Text { packs.with_noun("pack", "packs") }
+
+// The rise is rounded up, so that one that's just over the limit never reads as equal to it.
+fn rise_text(from: Int, to: Int, limit: Int) -> Text {
+  percent = ((to - from) * 100).ceil_div(from)
+  "which is {percent.with_commas()}% more. The limit is {limit}%."
 }

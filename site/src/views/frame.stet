@@ -11,6 +11,7 @@ pub view Frame(children: view()) {
       <a class="brand" href="/"><img src="/icon.svg" alt=""/>"Next Best"</a>
       <nav aria-label="Main">
         <NavLink section="" icon={icons.sun}>"Today"</NavLink>
+        <NavLink section="products" icon={icons.shopping_basket}>"Products"</NavLink>
       </nav>
       <div class="row tools">
         <DepotPicker/>

@@ -33,3 +33,8 @@ pub view Differences(order: Order, sent: Suggestion) {
     if sent.is_approved { <span class="badge primary">"Approved"</span> }
   </span>
 }
+
+// A caption that leads to the product's pane. It's pressed anywhere in its row or its card.
+pub view CaptionLink(product: Product, ...a) {
+  <a class="cover" href="/products/{Int(product.id)}" ...><Caption product={product}/></a>
+}

@@ -7,14 +7,13 @@ import ../rules/ranking
 import ../store
 import ../viewing
 import ./frame { Frame }
-import ./labels { Caption, Differences, Name }
+import ./labels { CaptionLink, Differences, Name }
 import ./pack_art { Pack, Packs }
 
 pub view Today() at "/" in Frame {
   live sold_out = coverage.sold_out(store.catalog, viewing.depot)
   live stranded =
     @sold_out.filter(it => not coverage.has_fallback(store.catalog, viewing.depot, it))
-  live gaps = coverage.gaps(store.catalog, viewing.depot)
 
   <title>"Today · Next Best"</title>
   <main class="flow">
@@ -31,7 +30,7 @@ pub view Today() at "/" in Frame {
         <dt>"Weekly orders with nothing to send"</dt>
         <dd>{@stranded.sum(it => it.weekly_orders).with_commas()}</dd>
       </div>
-      <div><dt>"Products with no stand-in"</dt><dd>"{@gaps.size}"</dd></div>
+      <div><dt>"Products with no stand-in"</dt><dd>{viewing.gaps.size}</dd></div>
     </dl>
     if @sold_out.is_empty() {
       <p class="empty">"Nothing is sold out at {viewing.depot.name}."</p>
@@ -56,7 +55,7 @@ view SwapCard(product: Product) {
         <span class="nothing" aria-hidden="true">"?"</span>
       }
     </div>
-    <Caption product={product}/>
+    <CaptionLink product={product}/>
     <div class="answer">
       if @best is some(sent) {
         <p>

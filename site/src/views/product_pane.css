@@ -1,0 +1,37 @@
+.summary { display: flex; flex-wrap: wrap; align-items: start; gap: 1.25rem; }
+.summary p, .summary h1 { margin: 0; }
+.facts { display: grid; flex: 1 1 12rem; gap: 0.3rem; overflow-wrap: anywhere; }
+
+.portrait {
+  --pack-height: 6rem;
+  display: flex;
+  align-items: end;
+  justify-content: center;
+  width: 7.5rem;
+  height: 7.75rem;
+  border-bottom: 6px solid var(--wood);
+  border-radius: var(--radius) var(--radius) 3px 3px;
+  background: var(--wall);
+}
+
+.other-names { display: flex; flex-wrap: wrap; gap: 0 1rem; }
+.other-names:empty { display: none; }
+.other-names small { color: var(--muted-foreground); }
+
+.marks { display: flex; flex-wrap: wrap; gap: 0.5rem 2rem; margin: 0; }
+.marks > div { display: block; }
+.marks dt { color: var(--muted-foreground); font-size: 0.8rem; font-weight: 400; }
+.marks dd { margin: 0; }
+.marks [data-status="required"] dd { color: var(--primary-text); font-weight: 600; }
+
+.order { display: grid; gap: 0.625rem; padding: 0.875rem 1rem; border-radius: var(--radius); background: var(--wall); }
+.stepper { display: inline-flex; align-items: center; }
+.stepper output { min-width: 4.5rem; font-weight: 600; text-align: center; }
+
+.needs { --gap: 0.375rem; }
+.needs button { border-radius: 1rem; }
+.needs button[aria-pressed="true"] { border-color: var(--primary); background: var(--primary); color: var(--primary-foreground); }
+
+@media (max-width: 40rem) {
+  .portrait { --pack-height: 4rem; width: 5rem; height: 5.25rem; }
+}

@@ -1,0 +1,87 @@
+import test_tabs { css, open_tab }
+
+with test_tabs
+
+test "a card leads to a pane that ranks the stand-ins and explains the rest" {
+  tab = open_tab("/")
+  tab.click(css(".swap-card:first-child a"))
+  expect tab.texts(css(".particulars")) == ["Moulin Clair · 1 kg · €1.89 · Plain flour"]
+  expect tab.texts(css(".marks dd"))
+    == ["Vegan, Nut-free", "Vegetarian, Dairy-free, Kosher", "Gluten-free, Organic", "Halal"]
+  expect tab.texts(css(".suggestions .caption strong")) == ["Plain flour", "Stoneground flour"]
+  expect tab.texts(css(".figures strong")) == ["Send 2 packs", "Send 1 pack"]
+  expect tab.texts(css(".figures small"))
+    == ["1 kg for €2.10 · 18 in stock", "1 kg for €2.29 · 7 in stock"]
+  expect tab.texts(css(".reasons li")) == [
+    "It isn't known to be nut-free.",
+    "1 pack would cost €2.95, which is 57% more. The limit is 25%.",
+    "1 pack would be 2.5 kg, which is 150% more. The limit is 50%.",
+    "1 pack would cost €3.99, which is 112% more. The limit is 25%.",
+  ]
+}
+
+test "a larger order brings in a larger pack, and can outrun the stock" {
+  tab = open_tab("/products/2")
+  expect tab.is_disabled("One pack fewer")
+  for _ in 1..10 { tab.click("One pack more") }
+  expect tab.texts(css(".order-total")) == ["10 kg for €18.90"]
+  expect tab.texts(css(".figures small"))
+    == ["10 kg for €15.96 · 6 in stock", "9 kg for €18.90 · 18 in stock"]
+  expect tab.texts(css(".suggestions .badge"))
+    == ["Same amount", "€2.94 cheaper", "1 kg less", "Same price"]
+  expect tab.is_visible("It takes 9 packs, and the depot has 7.")
+}
+
+test "the bar shows the packs that are sent against the amount that was ordered" {
+  tab = open_tab("/products/34")
+  expect tab.texts(css(".figures small"))
+    == ["800 g for €1.89 · 15 in stock", "400 g for €0.95 · 60 in stock"]
+  for (row, sent, ordered) in [(1, "100%", "50%"), (2, "66%", "66%")] {
+    bar = ".suggestions li:nth-child({row})"
+    expect (tab.attribute(css("{bar} .sent"), "style") else "").contains(sent)
+    expect (tab.attribute(css("{bar} .ordered"), "style") else "").contains(ordered)
+  }
+}
+
+test "a shopper's own needs narrow the list, and don't follow to the next product" {
+  tab = open_tab("/products/2")
+  tab.click("Organic")
+  expect tab.texts(css(".suggestions .caption strong")) == ["Stoneground flour"]
+  tab.click("Kosher")
+  expect tab.is_visible("Nothing here can stand in for this order.")
+  tab.click("Organic")
+  expect tab.texts(css(".suggestions .caption strong")) == ["Plain flour"]
+  tab.click("One pack more")
+  tab.click(css(".suggestions li:first-child a"))
+  expect tab.texts(css(".order-total")) == ["500 g for €1.05"]
+  expect tab.count(css(".needs [aria-pressed=true]")) == 0
+}
+
+test "the pane explains weight against volume, a forbidden swap and a chain of approvals" {
+  tab = open_tab("/products/23")
+  expect tab.texts(css(".reasons li"))[0]
+    == "It's sold by volume and the order is by weight. The two are never converted."
+  tab.visit("/products/27")
+  expect tab.texts(css(".reasons li")) == ["This swap is forbidden."]
+  expect tab.texts(css("q")) == ["Shoppers send these back."]
+  tab.visit("/products/7")
+  expect tab.is_visible(
+    "It's approved for Zonnehof White spelt flour, 1 kg, but approvals don't carry over."
+  )
+  expect tab.texts(css(".suggestions .caption strong")) == ["White spelt flour"]
+}
+
+test "an approved swap is still turned down for a required mark, or for stock" {
+  tab = open_tab("/products/18")
+  expect tab.texts(css(".reasons li")) == [
+    "It isn't known to be nut-free.",
+    "It isn't nut-free.",
+    "It's sold out here.",
+    "It takes 2 packs, and the depot has 1.",
+    "2 packs would cost €3.90, which is 71% more. The limit is 25%.",
+  ]
+}
+
+test "an address with no product says so" {
+  expect open_tab("/products/999").is_visible("This product isn't in the catalog.")
+}
