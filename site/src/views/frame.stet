@@ -1,12 +1,34 @@
 // The bar that's above every screen.
 import icons { Icon }
 import router
+import widgets/dialog
+import widgets/shortcuts
+import widgets/toasts
+import widgets/tooltips
 import ../rules/catalog { DepotId }
 import ../store
 import ../viewing
 
+type Step = back | forward
+
+const commands = [
+  shortcuts.Command { id: Step.back, label: "Undo", keys: "mod+z" },
+  shortcuts.Command { id: Step.forward, label: "Redo", keys: "mod+shift+z" },
+]
+
 pub view Frame(children: view()) {
-  <div class="shell">
+  var listener = shortcuts.Listener()
+
+  <div
+    class="shell"
+    on.keydown={
+      step = @listener.press(event, commands) else return
+      match step {
+        :back => store.undo_change()
+        :forward => store.redo_change()
+      }
+    }
+  >
     <header>
       <a class="brand" href="/"><img src="/icon.svg" alt=""/>"Next Best"</a>
       <nav aria-label="Main">
@@ -16,9 +38,13 @@ pub view Frame(children: view()) {
       <div class="row tools">
         <DepotPicker/>
         <LanguagePicker/>
+        <HistoryButtons/>
       </div>
     </header>
     children()
+    <toasts.ToastList/>
+    <tooltips.Tooltips/>
+    <dialog.ConfirmDialog/>
   </div>
 }
 
@@ -55,4 +81,25 @@ view LanguagePicker() {
       for language in viewing.languages { <option value={language.name}>{language.label}</option> }
     </select>
   </span>
+}
+
+view HistoryButtons() {
+  <button
+    class="icon ghost"
+    aria-label="Undo the last change"
+    data-tip="Undo"
+    disabled={not store.can_undo}
+    on.click={store.undo_change()}
+  >
+    <Icon name={icons.undo_2}/>
+  </button>
+  <button
+    class="icon ghost wide-only"
+    aria-label="Redo"
+    data-tip="Redo"
+    disabled={not store.can_redo}
+    on.click={store.redo_change()}
+  >
+    <Icon name={icons.redo_2}/>
+  </button>
 }

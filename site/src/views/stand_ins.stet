@@ -11,6 +11,7 @@ import ../viewing
 import ../wording
 import ./labels { CaptionLink, Differences }
 import ./pack_art { Pack, Packs }
+import ./ruling_buttons { RulingButtons }
 
 pub view Suggestions(order: Order) {
   live ranked = ranking.suggestions(store.catalog, viewing.depot, order)
@@ -51,6 +52,7 @@ view SuggestionRow(order: Order, sent: Suggestion, rank: Int) {
         "{amount_text(sent.amount(), @product.size.measure)} for {price_text(sent.cost())} · {wording.stock_text(viewing.depot.stock_of(@product.id))}"
       </small>
     </div>
+    <RulingButtons original={order.product} stand_in={@product}/>
   </li>
 }
 
@@ -114,6 +116,7 @@ view RejectionRow(order: Order, rejection: Rejection) {
       </ul>
       <Note order={order} product={@product}/>
     </div>
+    <RulingButtons original={order.product} stand_in={@product}/>
   </li>
 }
 
