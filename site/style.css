@@ -15,6 +15,7 @@ h2 { font-family: var(--font-heading); font-size: 1.35rem; }
 .caption { display: grid; min-width: 0; overflow-wrap: anywhere; }
 .caption strong { font-weight: 600; }
 .caption small { color: var(--muted-foreground); }
+.product-cell { --pack-height: 2rem; display: inline-flex; align-items: center; gap: 0.625rem; padding-block: 0.25rem; text-align: start; }
 .differences { display: flex; flex-wrap: wrap; gap: 0.25rem; }
 
 /* In a row or a card that's `position: relative`, this link covers all of it. */
@@ -24,7 +25,7 @@ a.cover:hover strong { color: var(--primary-text); }
 
 /* The item that's open beside a list, and what shows until one is. */
 .pane { display: flex; flex-direction: column; gap: 1.25rem; }
-.pane > *, .pane > section > * { margin-block: 0; }
+.pane > :not(dialog), .pane > section > * { margin-block: 0; }
 .pane > section { display: grid; gap: 0.75rem; padding-top: 0.5rem; border: 0; }
 .pane .back > svg { margin-inline-end: 0.25rem; }
 
@@ -35,3 +36,5 @@ a.cover:hover strong { color: var(--primary-text); }
 @media (min-width: 48rem) {
   .shell > header { padding-inline: 1.5rem; }
 }
+
+dialog form p { margin-block: 0; }

@@ -4,6 +4,7 @@ import calls { CallError }
 import ./views/frame { Frame }
 import ./views/product_pane
 import ./views/products
+import ./views/swaps
 import ./views/today
 
 view NotFound(error: CallError) at else in Frame {

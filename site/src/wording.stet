@@ -1,5 +1,6 @@
 // The sentences that explain what the rules have worked out.
-import ./rules/matching { Limits, Objection, Order }
+import ./rules/catalog { Catalog, Depot }
+import ./rules/matching { Candidate, Limits, Objection, Order, judge }
 import ./rules/measure { amount_text }
 import ./rules/money { price_text }
 import ./rules/product { Product }
@@ -57,4 +58,24 @@ pub fn packs_text(packs: Int) -> Text { packs.with_noun("pack", "packs") }
 fn rise_text(from: Int, to: Int, limit: Int) -> Text {
   percent = ((to - from) * 100).ceil_div(from)
   "which is {percent.with_commas()}% more. The limit is {limit}%."
+}
+
+// What an approval of this swap comes to at a depot, for an order of one pack.
+pub data Outcome { works: Bool, text: Text }
+
+pub fn outcome_of_approving(
+  catalog: Catalog,
+  depot: Depot,
+  original: Product,
+  stand_in: Product,
+) -> Outcome {
+  (order, limits) = (Order { product: original }, catalog.settings.limits)
+  candidate = Candidate { ..catalog.candidate(depot, original.id, stand_in), ruling: :approved }
+  match judge(order, candidate, limits) {
+    :accepted(packs) => Outcome { works: true, text: "Sends {packs_text(packs)}." }
+    :rejected(objections) => {
+      reasons = objections.map(it => explain(it, order, stand_in, candidate.stock, limits))
+      Outcome { works: false, text: reasons.join(" ") }
+    }
+  }
 }

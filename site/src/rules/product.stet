@@ -61,6 +61,6 @@ pub fn Product.name_in(self, language: Language?) -> Str {
 
 // Whether each word of a search is somewhere in the product's names, brand, kind or size.
 pub fn Product.matches(self, search: Str) -> Bool {
-  text = "{@name} {@local_names.values().join(" ")} {@brand} {@kind} {@size.text()}"
+  text = "{@name}, {@local_names.values().join(", ")}, {@brand} {@kind} {@size.text()}"
   search.words().all(word => text_search.contains(text, word))
 }

@@ -34,6 +34,7 @@ pub view Frame(children: view()) {
       <nav aria-label="Main">
         <NavLink section="" icon={icons.sun}>"Today"</NavLink>
         <NavLink section="products" icon={icons.shopping_basket}>"Products"</NavLink>
+        <NavLink section="swaps" icon={icons.arrow_left_right}>"Swaps"</NavLink>
       </nav>
       <div class="row tools">
         <DepotPicker/>

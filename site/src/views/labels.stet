@@ -1,10 +1,12 @@
 // The ways that a product is named, which every screen shares.
 import ../rules/matching { Order }
 import ../rules/money { price_text }
-import ../rules/product { Product }
+import ../rules/product { Product, ProductId }
 import ../rules/ranking { Suggestion }
+import ../store
 import ../viewing
 import ../wording
+import ./pack_art { Pack }
 
 pub view Name(product: Product) {
   live language =
@@ -37,4 +39,11 @@ pub view Differences(order: Order, sent: Suggestion) {
 // A caption that leads to the product's pane. It's pressed anywhere in its row or its card.
 pub view CaptionLink(product: Product, ...a) {
   <a class="cover" href="/products/{Int(product.id)}" ...><Caption product={product}/></a>
+}
+
+// A product as a table shows it.
+pub view ProductCell(id: ProductId) {
+  if store.catalog.products.get(id) is some(product) {
+    <span class="product-cell"><Pack product={product}/><CaptionLink product={product}/></span>
+  }
 }

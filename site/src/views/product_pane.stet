@@ -12,6 +12,7 @@ import ./labels { Name }
 import ./pack_art { Pack }
 import ./products { ProductList }
 import ./stand_ins { Rejections, Suggestions }
+import ./swap_dialog { SwapDialog }
 
 pub view ProductPane(id: Int) at "/products/{id}" in ProductList {
   <article class="pane">
@@ -84,6 +85,7 @@ view Marks(product: Product) {
 view StandIns(product: Product) {
   var packs: OrderPacks = 1
   var needs: List<Mark> = []
+  var is_adding_swap = false
   live order = Order { product, packs: @packs, needs: @needs }
 
   <div class="order">
@@ -98,6 +100,14 @@ view StandIns(product: Product) {
   </div>
   <Suggestions order={@order}/>
   <Rejections order={@order}/>
+  <div>
+    <button on.click={@is_adding_swap = true}>
+      <Icon name={icons.plus}/>"Save a swap with another product"
+    </button>
+  </div>
+  if @is_adding_swap {
+    <SwapDialog original={product.id} on.close={@is_adding_swap = false}/>
+  }
 }
 
 view Stepper(edit packs: OrderPacks) {

@@ -1,0 +1,75 @@
+import test_tabs { css, open_tab }
+
+with test_tabs
+
+test "the table says what each swap comes to at the chosen depot" {
+  tab = open_tab("/swaps")
+  expect tab.count(css("tbody tr")) == 18
+  tab.type("Search", "barista")
+  expect tab.texts(css(".outcome")) == ["It isn't nut-free.", "It's sold out here."]
+  tab.type("Depot", "Schaerbeek")
+  expect tab.texts(css(".outcome")) == ["It isn't nut-free.", "Sends 1 pack."]
+}
+
+test "a swap with another kind of product is forecast, saved and then suggested" {
+  tab = open_tab("/products/2")
+  tab.click("Save a swap with another product")
+  tab.type("And the stand-in is", "passata")
+  tab.press("enter")
+  expect tab.has_text(
+    css(".forecast"),
+    "Even approved, it can't be sent from Ixelles. It's sold by volume",
+  )
+  tab.type("And the stand-in is", "rice flour")
+  tab.press("enter")
+  expect tab.texts(css(".forecast")) == ["This works at Ixelles. Sends 2 packs."]
+  tab.type("Note", " For cakes ")
+  tab.click("Save swap")
+  expect tab.texts(css(".suggestions .caption strong"))[0] == "Rice flour blend"
+  expect tab.texts(css("q")) == ["For cakes"]
+  tab.visit("/products/13")
+  expect tab.texts(css(".candidates .caption strong")) == ["Gluten-free flour blend"]
+}
+
+test "a swap needs two different products, each picked from its list" {
+  tab = open_tab("/swaps")
+  tab.click("Add a swap")
+  for field in ["When a shopper orders", "And the stand-in is"] {
+    tab.type(field, "tipo")
+    tab.press("enter")
+  }
+
+  tab.click("Save swap")
+  expect tab.is_visible("A product can't stand in for itself.")
+  tab.type("And the stand-in is", "caviar")
+  tab.click("Save swap")
+  expect tab.is_visible("Pick both products from their lists.")
+  tab.click("Cancel")
+  expect tab.count(css("tbody tr")) == 18
+}
+
+test "a saved swap can be reversed and removed, and a duplicate is pointed out" {
+  name = "Zonnehof Stoneground flour, 1 kg to Zonnehof White spelt flour, 1 kg"
+  tab = open_tab("/swaps")
+  tab.type("Search", "stoneground")
+  tab.click("Edit {name}")
+  expect tab.value("Note") == "It bakes much alike."
+  tab.click("Forbid it")
+  tab.click("Save swap")
+  expect tab.texts(css(".outcome")) == ["Never suggested."]
+
+  tab.click("Add a swap")
+  for (field, words) in [
+    ("When a shopper orders", "stoneground"),
+    ("And the stand-in is", "spelt"),
+  ] {
+    tab.type(field, words)
+    tab.press("enter")
+  }
+
+  expect tab.has_text(css(".forecast"), "This swap is already forbidden")
+  tab.click("Cancel")
+
+  tab.click("Remove {name}")
+  expect tab.count(css(".outcome")) == 0
+}
