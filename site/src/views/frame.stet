@@ -32,9 +32,9 @@ pub view Frame(children: view()) {
     <header>
       <a class="brand" href="/"><img src="/icon.svg" alt=""/>"Next Best"</a>
       <nav aria-label="Main">
-        <NavLink section="" icon={icons.sun}>"Today"</NavLink>
-        <NavLink section="products" icon={icons.shopping_basket}>"Products"</NavLink>
-        <NavLink section="swaps" icon={icons.arrow_left_right}>"Swaps"</NavLink>
+        <NavLink href="/" icon={icons.sun}>"Today"</NavLink>
+        <NavLink href="/products" icon={icons.shopping_basket}>"Products"</NavLink>
+        <NavLink href="/swaps" icon={icons.arrow_left_right}>"Swaps"</NavLink>
       </nav>
       <div class="row tools">
         <DepotPicker/>
@@ -49,10 +49,10 @@ pub view Frame(children: view()) {
   </div>
 }
 
-view NavLink(section: Str, icon: icons.Drawing, children: view()) {
-  live is_current = (router.segments().first() else "") == section
+view NavLink(href: Href, icon: icons.Drawing, children: view()) {
+  live is_current = "/{router.segments().first() else ""}" == "{href}"
 
-  <a href="/{section}" aria-current={if @is_current { "page" }}>
+  <a href={href} aria-current={if @is_current { "page" }}>
     <Icon name={icon}/>children()
   </a>
 }

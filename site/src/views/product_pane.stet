@@ -47,6 +47,7 @@ view Summary(product: Product) {
         <span class="badge">"{product.weekly_orders.with_noun("order", "orders")} a week"</span>
       </p>
     </div>
+    <a class="button" href="/products/{Int(product.id)}/edit"><Icon name={icons.pencil}/>"Edit"</a>
   </header>
   <Marks product={product}/>
 }

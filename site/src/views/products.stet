@@ -23,6 +23,9 @@ pub view ProductList(children: view()) in Frame {
           placeholder="Search in any language"
           value={edit @search}
         />
+        <a class="button" href="/products/new" aria-label="New product">
+          <Icon name={icons.plus}/>"New"
+        </a>
       </div>
       for (kind, products) in by_kind(@found) key kind {
         <h2>{kind}</h2>
