@@ -2,6 +2,7 @@
 // are in rules/, the state is in store.stet and viewing.stet, and each screen has a file in views/.
 import calls { CallError }
 import ./views/frame { Frame }
+import ./views/gaps
 import ./views/product_editor
 import ./views/product_pane
 import ./views/products

@@ -29,8 +29,4 @@ pub fn choose_depot(id: DepotId) { @saved.change(it => it.depot = id) }
 pub fn choose_language(chosen: Language?) { @saved.change(it => it.language = chosen) }
 
 pub fn name_of(product: Product) -> Text { product.name_in(@language) }
-
-// Tells a product apart from every other, as in "Moulin Clair Plain flour, 1 kg".
-pub fn full_name_of(product: Product) -> Text {
-  "{product.brand} {name_of(product)}, {product.size.text()}"
-}
+pub fn full_name_of(product: Product) -> Text { product.full_name_in(@language) }

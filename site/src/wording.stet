@@ -3,8 +3,8 @@ import ./rules/catalog { Catalog, Depot }
 import ./rules/matching { Candidate, Limits, Objection, Order, judge }
 import ./rules/measure { amount_text }
 import ./rules/money { price_text }
-import ./rules/product { Product }
-import ./rules/ranking { Suggestion }
+import ./rules/product { Language, Product }
+import ./rules/ranking { Suggestion, rejections }
 
 pub fn amount_difference(order: Order, sent: Suggestion) -> Text {
   gap = sent.amount() - order.amount()
@@ -78,4 +78,13 @@ pub fn outcome_of_approving(
       Outcome { works: false, text: reasons.join(" ") }
     }
   }
+}
+
+// Names the product that comes nearest to standing in for `product`, and says what stops it.
+pub fn nearest_miss(catalog: Catalog, depot: Depot, product: Product, language: Language?) -> Text {
+  order = Order { product }
+  miss = rejections(catalog, depot, order).first() else return "Nothing else is of its kind."
+  (other, stock) = (miss.product, depot.stock_of(miss.product.id))
+  reasons = miss.objections.map(it => explain(it, order, other, stock, catalog.settings.limits))
+  "{other.full_name_in(language)}: {reasons.join(" ")}"
 }

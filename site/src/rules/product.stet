@@ -59,6 +59,11 @@ pub fn Product.name_in(self, language: Language?) -> Str {
   @local_names.get(language else return @name) else @name
 }
 
+// Tells a product apart from every other, as in "Moulin Clair Plain flour, 1 kg".
+pub fn Product.full_name_in(self, language: Language?) -> Text {
+  "{@brand} {@name_in(language)}, {@size.text()}"
+}
+
 // Whether each word of a search is somewhere in the product's names, brand, kind or size.
 pub fn Product.matches(self, search: Str) -> Bool {
   text = "{@name}, {@local_names.values().join(", ")}, {@brand} {@kind} {@size.text()}"

@@ -34,6 +34,7 @@ pub view Frame(children: view()) {
       <nav aria-label="Main">
         <NavLink href="/" icon={icons.sun}>"Today"</NavLink>
         <NavLink href="/products" icon={icons.shopping_basket}>"Products"</NavLink>
+        <NavLink href="/gaps" icon={icons.circle_dashed}>"Gaps"</NavLink>
         <NavLink href="/swaps" icon={icons.arrow_left_right}>"Swaps"</NavLink>
       </nav>
       <div class="row tools">

@@ -47,3 +47,12 @@ pub view ProductCell(id: ProductId) {
     <span class="product-cell"><Pack product={product}/><CaptionLink product={product}/></span>
   }
 }
+
+pub view WeeklyOrders(id: ProductId) {
+  if store.catalog.products.get(id) is some(product) {
+    <span class="orders">
+      if store.catalog.is_popular(product) { <span class="badge warning">"Popular"</span>" " }
+      {product.weekly_orders.with_commas()}
+    </span>
+  }
+}
