@@ -20,8 +20,23 @@ h2 { font-family: var(--font-heading); font-size: 1.35rem; }
 
 /* In a row or a card that's `position: relative`, this link covers all of it. */
 a.cover { min-width: 0; color: inherit; text-decoration: none; }
-.swap-card a.cover::after, .product-row a.cover::after { content: ""; position: absolute; inset: 0; }
+.swap-card a.cover::after, .list-row a.cover::after { content: ""; position: absolute; inset: 0; }
 a.cover:hover strong { color: var(--primary-text); }
+
+/* A list to open an item from. */
+.rows { margin: 0; padding: 0; list-style: none; }
+.list-row {
+  --pack-height: 2.25rem;
+  position: relative;
+  display: flex;
+  align-items: center;
+  gap: 0.625rem;
+  margin: 0;
+  padding: 0.375rem 0.5rem;
+  border-radius: var(--radius);
+}
+.list-row:hover { background: var(--secondary); }
+.list-row:has([aria-current]) { background: var(--selected); }
 
 /* The item that's open beside a list, and what shows until one is. */
 .pane { display: flex; flex-direction: column; gap: 1.25rem; }

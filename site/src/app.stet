@@ -1,6 +1,7 @@
 // Next Best is a grocery catalog that works out acceptable stand-ins for each product. The rules
 // are in rules/, the state is in store.stet and viewing.stet, and each screen has a file in views/.
 import calls { CallError }
+import ./views/brands
 import ./views/frame { Frame }
 import ./views/gaps
 import ./views/product_editor

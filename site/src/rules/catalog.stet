@@ -12,6 +12,9 @@ pub fn Depot.stock_of(self, id: ProductId) -> Stock { @stock.get(id) else 0 }
 
 // A swap goes one way: `stand_in` is sent to someone who ordered `original`.
 pub data Pair { original: ProductId, stand_in: ProductId }
+
+pub fn Pair.text(self) -> Text { "{Int(@original)}-{Int(@stand_in)}" }
+
 pub data Swap { ruling: Ruling, note: Text = "" }
 
 // A product is popular if it has at least `popular_from` orders a week.
@@ -57,6 +60,13 @@ pub fn Catalog.new(first_depot: Str) -> Catalog {
 }
 
 pub fn Catalog.is_listed(self, product: Product) -> Bool { not @delisted_brands.has(product.brand) }
+
+// A delisted brand is included even if it has no products left, so that it can be relisted.
+pub fn Catalog.brands(self) -> List<Text> {
+  var brands = copy @delisted_brands
+  for _, product in @products { brands.add(product.brand) }
+  brands.keys()
+}
 
 pub fn Catalog.is_popular(self, product: Product) -> Bool {
   product.weekly_orders >= @settings.popular_from

@@ -36,6 +36,7 @@ pub view Frame(children: view()) {
         <NavLink href="/products" icon={icons.shopping_basket}>"Products"</NavLink>
         <NavLink href="/gaps" icon={icons.circle_dashed}>"Gaps"</NavLink>
         <NavLink href="/swaps" icon={icons.arrow_left_right}>"Swaps"</NavLink>
+        <NavLink href="/brands" icon={icons.tags}>"Brands"</NavLink>
       </nav>
       <div class="row tools">
         <DepotPicker/>

@@ -38,7 +38,7 @@ test "a half-filled form says what's missing, and saves nothing" {
     "Give a size such as 500 g, 1.5 kg, 75 cl, 1 L or 6 pcs.",
     "Give a price from 0.01 to 10000, such as 1.99.",
   ]
-  expect tab.is_focused("Brand") and tab.count(css(".product-row")) == 42
+  expect tab.is_focused("Brand") and tab.count(css(".list-row")) == 42
 }
 
 test "a product can't be made the twin of another" {
@@ -90,7 +90,7 @@ test "deleting a product takes its swaps, and Undo brings both back" {
   tab.click("Delete")
   expect tab.is_visible("Its stock and 2 saved swaps go with it.")
   tab.click("Delete product")
-  expect tab.count(css(".product-row")) == 41
+  expect tab.count(css(".list-row")) == 41
   tab.click("Swaps")
   expect tab.count(css("tbody tr")) == 16
   tab.click("Undo")

@@ -29,7 +29,7 @@ pub view ProductList(children: view()) in Frame {
       </div>
       for (kind, products) in by_kind(@found) key kind {
         <h2>{kind}</h2>
-        <ul>
+        <ul class="rows">
           for product in products { <Row product={product} is_gap={@gaps.has(product.id)}/> }
         </ul>
       }
@@ -62,7 +62,7 @@ view Row(product: Product, is_gap: Bool) {
     Window.scroll_into_view("product-{Int(product.id)}")
   }
 
-  <li class="product-row" id="product-{Int(product.id)}">
+  <li class="list-row" id="product-{Int(product.id)}">
     <Pack product={product}/>
     <CaptionLink product={product} aria-current={if @is_open { "page" }}/>
     <span class="flags">

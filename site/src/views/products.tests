@@ -4,9 +4,9 @@ with test_tabs
 
 test "the search finds local names, and says when nothing matches" {
   tab = open_tab("/products")
-  expect tab.count(css(".product-row")) == 42
+  expect tab.count(css(".list-row")) == 42
   tab.type("Search products", "epeautre")
-  expect tab.texts(css(".product-row strong")) == ["White spelt flour"]
+  expect tab.texts(css(".list-row strong")) == ["White spelt flour"]
   tab.type("Search products", "caviar")
   expect tab.is_visible("No product matches “caviar”.")
 }

@@ -48,12 +48,8 @@ pub view Swaps() at "/swaps" in Frame {
     data_table.column("swap.note", "Note", cell_class: "wrap"),
     data_table.actions_column("Actions", width: 96),
   ]
-  live table = data_table.table(
-    @lines,
-    line => "{Int(line.pair.original)}-{Int(line.pair.stand_in)}",
-    @columns,
-    default_sort: "original",
-  )
+  live table =
+    data_table.table(@lines, line => line.pair.text(), @columns, default_sort: "original")
 
   <title>"Swaps · Next Best"</title>
   <main class="flow">

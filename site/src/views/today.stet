@@ -30,7 +30,9 @@ pub view Today() at "/" in Frame {
         <dt>"Weekly orders with nothing to send"</dt>
         <dd>{@stranded.sum(it => it.weekly_orders).with_commas()}</dd>
       </div>
-      <div><dt><a href="/gaps">"Products with no stand-in"</a></dt><dd>{viewing.gaps.size}</dd></div>
+      <div>
+        <dt><a href="/gaps">"Products with no stand-in"</a></dt><dd>{viewing.gaps.size}</dd>
+      </div>
     </dl>
     if @sold_out.is_empty() {
       <p class="empty">"Nothing is sold out at {viewing.depot.name}."</p>

@@ -1,0 +1,49 @@
+import test_tabs { css, open_tab }
+
+with test_tabs
+
+test "a preview lists the popular products that lose their fallback, and the swaps that break" {
+  tab = open_tab("/brands")
+  tab.click(css(".list-row:first-child a"))
+  expect tab.texts(css("h1")) == ["If you delist Atlas…"]
+  expect tab.texts(css(".stats dd")) == ["4", "4", "4"]
+  expect tab.texts(css(".popular tbody strong"))
+    == ["Chopped tomatoes", "Extra virgin olive oil", "Olive oil", "Gluten-free flour blend"]
+  expect tab.texts(css(".popular .orders")) == ["220", "160", "125", "105"]
+  expect tab.texts(css(".popular .depots"))[2..] == ["Ixelles, Saint-Gilles", "Ixelles, Schaerbeek"]
+  expect tab.texts(css(".broken tbody strong")).chunks(2).map(it => it.join(" > ")) == [
+    "Chopped tomatoes > Peeled tomatoes",
+    "Chopped tomatoes > Peeled tomatoes",
+    "Chicken stock > Halal chicken stock",
+    "Olive oil > Extra virgin olive oil",
+  ]
+
+  tab.click("And 3 less popular products")
+  expect tab.texts(css(".others .depots"))
+    == ["Ixelles, Saint-Gilles", "Every depot", "Every depot"]
+  expect tab.texts(css(".others .why"))[..2]
+    == ["Loses its last stand-in", "Withdrawn, with nothing in its place"]
+  expect tab.is_disabled("Undo the last change")
+}
+
+test "delisting does what the preview said, and relisting takes it back" {
+  (brands, gaps) = (open_tab("/brands?name=Atlas"), open_tab("/gaps"))
+  brands.click("Delist Atlas")
+
+  // Five other products lose their stand-in here, and two of Atlas's own gaps leave the list.
+  expect gaps.count(css("tbody tr")) == 17 + 5 - 2
+  expect gaps.texts(css(".meter small"))[0] == "18 of 38 products have a stand-in"
+  expect open_tab("/products/35").is_visible("Atlas is delisted.")
+  expect open_tab("/products/41").texts(css(".suggestions .caption strong")) == ["Vegetable stock"]
+
+  brands.click("Relist Atlas")
+  expect gaps.count(css("tbody tr")) == 17
+}
+
+test "a brand with an ampersand has an address of its own" {
+  tab = open_tab("/brands")
+  tab.click(css(".list-row:nth-child(5) a"))
+  tab.reload()
+  expect tab.texts(css("h1")) == ["If you delist Haver & Co…"]
+  expect tab.texts(css(".stats dd")) == ["2", "1", "1"]
+}

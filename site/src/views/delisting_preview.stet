@@ -1,0 +1,124 @@
+// What delisting a brand would cost, across every depot.
+import fields
+import extra/data_table
+import ../rules/catalog { Pair }
+import ../rules/delisting { Loss }
+import ../rules/product { ProductId }
+import ../store
+import ../viewing
+import ./labels { ProductCell }
+
+pub view DelistingPreview(brand: Str, product_count: Int) {
+  live losses = delisting.losses(store.catalog, brand)
+  live popular = @losses.filter(loss => store.catalog.is_popular(loss.product))
+  live others = @losses.filter(loss => not store.catalog.is_popular(loss.product))
+  live broken = delisting.broken_swaps(store.catalog, brand)
+
+  <dl class="stats">
+    <div><dt>"Products withdrawn"</dt><dd>{product_count}</dd></div>
+    <div><dt>"Popular, with no fallback"</dt><dd>{@popular.size}</dd></div>
+    <div><dt>"Swaps broken"</dt><dd>{@broken.size}</dd></div>
+  </dl>
+  <section class="popular">
+    <hgroup>
+      <h2>"Popular products left without a fallback"</h2>
+      <p>
+        "A product is popular from {store.catalog.settings.popular_from.with_noun("order", "orders")} a week."
+      </p>
+    </hgroup>
+    if @popular.is_empty() {
+      <p class="alert success">"No popular product would lose its last stand-in."</p>
+    } else {
+      <LossTable losses={@popular} brand={brand} label="Popular products"/>
+    }
+  </section>
+  if not @others.is_empty() {
+    <details class="others">
+      <summary>
+        "And {@others.size.with_noun("less popular product", "less popular products")}"
+      </summary>
+      <LossTable losses={@others} brand={brand} label="Less popular products"/>
+    </details>
+  }
+  <section class="broken">
+    <h2>"Saved swaps that would break"</h2>
+    if @broken.is_empty() {
+      <p class="alert success">"No approved swap sends a product of this brand."</p>
+    } else {
+      <SwapTable pairs={@broken}/>
+    }
+  </section>
+}
+
+data LossLine { id: ProductId, name: Text, weekly_orders: Int, depots: Text, is_withdrawn: Bool }
+LossLine is fields.Fields
+
+fn loss_line(loss: Loss, brand: Str) -> LossLine {
+  depots = store.catalog.depots.filter(it => loss.depots.has(it.id)).map(it => it.name)
+  is_everywhere = depots.size > 1 and depots.size == store.catalog.depots.size
+  LossLine {
+    id: loss.product.id,
+    name: viewing.full_name_of(loss.product),
+    weekly_orders: loss.product.weekly_orders,
+    depots: if is_everywhere { "Every depot" } else { depots.join(", ") },
+    is_withdrawn: loss.product.brand == brand,
+  }
+}
+
+const loss_columns = [
+  data_table.column("name", "Product"),
+  data_table.column("weekly_orders", "Orders a week"),
+  data_table.column("depots", "No fallback at", cell_class: "wrap"),
+]
+
+view LossTable(losses: [Loss], brand: Str, label: Str) {
+  live lines = losses.map(loss => loss_line(loss, brand))
+  live table =
+    data_table.table(@lines, line => "{Int(line.id)}", loss_columns, default_sort: "-weekly_orders")
+
+  <data_table.Table table={@table} label={label}>
+    view cell(line, field) {
+      match field {
+        "name" => <ProductCell id={line.id}/>
+        "weekly_orders" => <span class="orders">{line.weekly_orders.with_commas()}</span>
+        else => <span class="caption">
+          <span class="depots">{line.depots}</span>
+          <small class="why">
+            if line.is_withdrawn {
+              "Withdrawn, with nothing in its place"
+            } else {
+              "Loses its last stand-in"
+            }
+          </small>
+        </span>
+      }
+    }
+  </data_table.Table>
+  if @table.page_count > 1 { <data_table.Footer table={@table}/> }
+}
+
+data SwapLine { pair: Pair, note: Text }
+SwapLine is fields.Fields
+
+const swap_columns = [
+  data_table.column("original", "Ordered", has_data: false),
+  data_table.column("stand_in", "Approved stand-in", has_data: false),
+  data_table.column("note", "Note", sortable: false, cell_class: "wrap"),
+]
+
+view SwapTable(pairs: [Pair]) {
+  live lines =
+    pairs.map(pair => SwapLine { pair, note: store.catalog.swaps.get(pair)?.note else "" })
+  live table = data_table.table(@lines, line => line.pair.text(), swap_columns)
+
+  <data_table.Table table={@table} label="Swaps that would break">
+    view cell(line, field) {
+      match field {
+        "original" => <ProductCell id={line.pair.original}/>
+        "stand_in" => <ProductCell id={line.pair.stand_in}/>
+        else => <span class="muted">{line.note}</span>
+      }
+    }
+  </data_table.Table>
+  if @table.page_count > 1 { <data_table.Footer table={@table}/> }
+}
