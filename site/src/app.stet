@@ -2,6 +2,7 @@
 // are in rules/, the state is in store.stet and viewing.stet, and each screen has a file in views/.
 import calls { CallError }
 import ./views/brands
+import ./views/depots
 import ./views/frame { Frame }
 import ./views/gaps
 import ./views/product_editor

@@ -11,6 +11,8 @@ pub type Stock = Int where 0 <= it <= max_stock
 pub type ShortPercent = Int where 0 <= it <= 50
 pub type RisePercent = Int where 0 <= it <= 200
 
+pub fn read_stock(text: Str) -> Stock? { Stock.of(try text.trim().to_int()) }
+
 // How far a stand-in may be from what was ordered, in percent.
 pub data Limits { less: ShortPercent = 10, more: RisePercent = 50, dearer: RisePercent = 25 }
 

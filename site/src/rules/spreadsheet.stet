@@ -5,7 +5,7 @@ import ./catalog { Catalog, DepotId }
 import ./columns { BadCell, Column, product_columns }
 import ./directory { Directory }
 import ./entry { Entry }
-import ./matching { Stock, max_stock }
+import ./matching { Stock, max_stock, read_stock }
 import ./product { Product, ProductId }
 
 // Why a file was refused, in words for whoever chose it.
@@ -100,7 +100,7 @@ fn Merge.add_row(edit self, columns: [Column], cells: [Text]) {
 
   for at, column in columns {
     if column is :stock(depot) and not cells[at].is_blank() {
-      (depot_id, packs) = (@depot_called(depot), read_stock(cells[at]))
+      (depot_id, packs) = (@depot_called(depot), checked_stock(cells[at]))
       @catalog.set_stock(depot_id, id, packs) catch _ { panic("both exist") }
     }
   }
@@ -136,7 +136,7 @@ fn checked(entry: Entry) -> Product {
   entry.to_product() else fail BadCell { advice: entry.problems()[0].advice }
 }
 
-fn read_stock(cell: Str) -> Stock {
-  Stock.of(cell.trim().to_int() else -1)
+fn checked_stock(cell: Str) -> Stock {
+  read_stock(cell)
     else fail BadCell { advice: "Stock has to be a whole number of packs, up to {max_stock}." }
 }

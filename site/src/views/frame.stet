@@ -37,6 +37,7 @@ pub view Frame(children: view()) {
         <NavLink href="/gaps" icon={icons.circle_dashed}>"Gaps"</NavLink>
         <NavLink href="/swaps" icon={icons.arrow_left_right}>"Swaps"</NavLink>
         <NavLink href="/brands" icon={icons.tags}>"Brands"</NavLink>
+        <NavLink href="/depots" icon={icons.warehouse}>"Depots"</NavLink>
       </nav>
       <div class="row tools">
         <DepotPicker/>

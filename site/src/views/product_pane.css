@@ -24,6 +24,9 @@
 .marks dd { margin: 0; }
 .marks [data-status="required"] dd { color: var(--primary-text); font-weight: 600; }
 
+.stocks { align-items: center; --gap: 0.5rem 1.25rem; }
+.stocks label { display: flex; align-items: center; gap: 0.5rem; margin: 0; }
+
 .order { display: grid; gap: 0.625rem; padding: 0.875rem 1rem; border-radius: var(--radius); background: var(--wall); }
 .stepper { display: inline-flex; align-items: center; }
 .stepper output { min-width: 4.5rem; font-weight: 600; text-align: center; }

@@ -12,6 +12,7 @@ import ./labels { Name }
 import ./pack_art { Pack }
 import ./products { ProductList }
 import ./stand_ins { Rejections, Suggestions }
+import ./stock_field { StockField }
 import ./swap_dialog { SwapDialog }
 
 pub view ProductPane(id: Int) at "/products/{id}" in ProductList {
@@ -50,6 +51,12 @@ view Summary(product: Product) {
     <a class="button" href="/products/{Int(product.id)}/edit"><Icon name={icons.pencil}/>"Edit"</a>
   </header>
   <Marks product={product}/>
+  <div class="row stocks">
+    <span class="muted">"Packs in stock"</span>
+    for depot in store.catalog.depots {
+      <label>{depot.name} <StockField depot={depot} product={product}/></label>
+    }
+  </div>
 }
 
 view OtherNames(product: Product) {

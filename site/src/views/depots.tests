@@ -1,0 +1,66 @@
+import test_tabs { css, open_tab }
+
+with test_tabs
+
+const halves_at_ixelles = "Moulin Clair Plain flour, 500 g at Ixelles"
+
+test "one half-kilo bag isn't enough, so the next best thing changes" {
+  tab = open_tab("/depots")
+  tab.type("Search", "moulin")
+  tab.type(halves_at_ixelles, "1")
+  tab.press("enter")
+  tab.click("Today")
+  expect tab.texts(css(".answer p"))[0] == "Send 1 × 1 kg Zonnehof Stoneground flour"
+}
+
+test "a count that isn't a whole number of packs is refused, and the field goes back" {
+  tab = open_tab("/products/5")
+  for typed in ["1.5", "-1", "", "1000000"] {
+    tab.type(halves_at_ixelles, typed)
+    tab.press("enter")
+    expect tab.value(halves_at_ixelles) == "18"
+  }
+
+  expect tab.has_text(css(".toasts"), "Stock has to be a whole number of packs")
+  expect tab.is_disabled("Undo the last change")
+}
+
+test "a count that's typed just before leaving goes to the product it was typed for" {
+  tab = open_tab("/products/5")
+  tab.type(halves_at_ixelles, "3")
+  tab.click(css("#product-6 a"))
+  expect tab.value("Basko Everyday flour, 1 kg at Ixelles") == "40"
+  tab.back()
+  expect tab.value(halves_at_ixelles) == "3"
+}
+
+test "a depot needs a name of its own, and starts with nothing in stock" {
+  tab = open_tab("/depots")
+  tab.click("Add a depot")
+  tab.click("Save depot")
+  expect tab.is_visible("Give the depot a name.")
+  tab.type("Depot name", " ixelles")
+  tab.click("Save depot")
+  expect tab.is_visible("Another depot has that name.")
+  tab.type("Depot name", "Forest")
+  tab.click("Save depot")
+  tab.click("Rename Forest")
+  tab.type("Depot name", "Vorst")
+  tab.click("Save depot")
+  expect tab.texts(css(".depots strong")) == ["Ixelles", "Saint-Gilles", "Schaerbeek", "Vorst"]
+  expect tab.texts(css(".depots small"))
+    == ["8 sold out", "5 sold out", "7 sold out", "42 sold out"]
+}
+
+test "removing the chosen depot falls back on another, and the last one stays" {
+  tab = open_tab("/depots")
+  tab.type("Depot", "Schaerbeek")
+  for name in ["Schaerbeek", "Ixelles"] {
+    tab.click("Remove {name}")
+    tab.click("Remove depot")
+  }
+
+  expect tab.is_disabled("Remove Saint-Gilles")
+  tab.click("Today")
+  expect tab.texts(css("h1")) == ["Today at Saint-Gilles"]
+}
