@@ -8,6 +8,7 @@ import ./views/gaps
 import ./views/product_editor
 import ./views/product_pane
 import ./views/products
+import ./views/settings
 import ./views/swaps
 import ./views/today
 

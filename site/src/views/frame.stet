@@ -43,6 +43,9 @@ pub view Frame(children: view()) {
         <DepotPicker/>
         <LanguagePicker/>
         <HistoryButtons/>
+        <a class="button icon ghost" href="/settings" aria-label="Settings" data-tip="Settings">
+          <Icon name={icons.settings}/>
+        </a>
       </div>
     </header>
     children()

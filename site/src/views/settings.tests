@@ -1,0 +1,28 @@
+import test_tabs { css, open_tab }
+
+with test_tabs
+
+test "a new limit shows its effect first, and only counts once it's saved" {
+  (tab, pane) = (open_tab("/settings"), open_tab("/products/2"))
+  expect tab.is_disabled("Save settings")
+  tab.type("Dearer", "60")
+  expect tab.texts(css(".effect"))
+    == ["Ixelles has 17 products with no stand-in. With these limits it would have 16."]
+  expect pane.count(css(".suggestions > li")) == 2
+  tab.click("Save settings")
+  expect pane.texts(css(".suggestions .caption strong"))[2..] == ["Tipo 00 flour"]
+  expect pane.is_visible("1 pack would cost €3.99, which is 112% more. The limit is 60%.")
+  tab.click("Undo")
+  expect tab.value("Dearer") == "25"
+}
+
+test "the bar for being popular decides what a delisting highlights" {
+  tab = open_tab("/settings")
+  tab.type("Orders a week that make a product popular", "")
+  tab.click("Save settings")
+  expect tab.is_disabled("Undo the last change")
+  tab.type("Orders a week that make a product popular", "160")
+  tab.click("Save settings")
+  tab.visit("/brands?name=Atlas")
+  expect tab.texts(css(".popular .orders")) == ["220", "160"]
+}
