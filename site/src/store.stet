@@ -36,6 +36,8 @@ pub fn change(message: Str, make_change: pure fn(edit Catalog) fails Gone) -> ig
   true
 }
 
+pub fn replace(message: Str, next: Catalog) { change(message, catalog => catalog = next) }
+
 // Only the latest change has a toast, so its button can't undo a different one.
 action offer_undo(message: Text) {
   restart if running

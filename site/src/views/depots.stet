@@ -79,7 +79,7 @@ view DepotCard(depot: Depot) {
 }
 
 // `depot` is none while one is being added.
-view NameDialog(depot: Depot?, on.close) {
+view NameDialog(depot: read Depot?, on.close) {
   var typed = depot?.name else ""
   var problem: Text? = none
   live title = if depot is none { "Add a depot" } else { "Rename this depot" }

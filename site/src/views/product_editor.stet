@@ -8,6 +8,7 @@ import ../store
 import ../viewing
 import ./product_fields { BasicFields, DietFields, LocalNameFields }
 import ./products { ProductList }
+import ./question { Question }
 
 pub view NewProduct() at "/products/new" in ProductList {
   <title>"New product · Next Best"</title>
@@ -88,7 +89,14 @@ view ProductForm(product: Product?) {
     </footer>
   </form>
   if @leaving.is_held {
-    <LeaveDialog on.stay={@leaving.cancel()} on.leave={@leaving.go_on()}/>
+    <Question
+      title="Leave without saving?"
+      accept="Discard changes"
+      decline="Keep editing"
+      on.answer={if value { @leaving.go_on() } else { @leaving.cancel() }}
+    >
+      "Your changes to this product will be lost."
+    </Question>
   }
 }
 
@@ -119,15 +127,4 @@ fn delete_product(product: Product) {
   if not is_sure { return }
   router.replace("/products")
   store.change("Deleted {product.name}.", it => it.remove_product(id))
-}
-
-view LeaveDialog(on.stay, on.leave) {
-  <dialog.AlertDialog class="confirm" aria-label="Unsaved changes" on.close={on.stay()}>
-    <h2>"Leave without saving?"</h2>
-    <p>"Your changes to this product will be lost."</p>
-    <div class="confirm-buttons">
-      <button autofocus on.click={on.stay()}>"Keep editing"</button>
-      <button class="danger" on.click={on.leave()}>"Discard changes"</button>
-    </div>
-  </dialog.AlertDialog>
 }

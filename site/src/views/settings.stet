@@ -4,6 +4,7 @@ import ../rules/coverage
 import ../rules/product { WeeklyOrders }
 import ../store
 import ../viewing
+import ./catalog_files { CatalogFiles }
 import ./frame { Frame }
 
 pub view SettingsScreen() at "/settings" in Frame {
@@ -11,6 +12,7 @@ pub view SettingsScreen() at "/settings" in Frame {
   <main class="flow narrow">
     <h1>"Settings"</h1>
     <LimitsForm key={store.catalog.settings} saved={store.catalog.settings}/>
+    <CatalogFiles/>
   </main>
 }
 

@@ -34,7 +34,15 @@ pub view Today() at "/" in Frame {
         <dt><a href="/gaps">"Products with no stand-in"</a></dt><dd>{viewing.gaps.size}</dd>
       </div>
     </dl>
-    if @sold_out.is_empty() {
+    if store.catalog.products.is_empty() {
+      <div class="empty">
+        <p>"This catalog has no products yet."</p>
+        <div class="row">
+          <a class="button primary" href="/products/new">"Add a product"</a>
+          <a class="button" href="/settings">"Import a spreadsheet"</a>
+        </div>
+      </div>
+    } else if @sold_out.is_empty() {
       <p class="empty">"Nothing is sold out at {viewing.depot.name}."</p>
     }
     <ul class="shelf" aria-label="Sold out">

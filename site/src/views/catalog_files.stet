@@ -1,0 +1,119 @@
+// Moving the catalog in and out of the browser, and starting over.
+import browser
+import icons { Icon }
+import json
+import uploads
+import ../rules/catalog { Catalog }
+import ../rules/spreadsheet
+import ../sample { sample_catalog }
+import ../store
+import ./question { Question }
+
+// A browser has room for about this much, so a larger file could never be saved.
+const max_file_bytes = 5_000_000
+
+// A catalog that will take the place of this one, if the person agrees.
+data Proposal { catalog: Catalog, name: Text }
+
+pub view CatalogFiles() {
+  var proposal: Proposal? = none
+  var problem: Text? = none
+
+  fn read(files: [File]) -> Text? {
+    @problem = none
+    file = try files.first()
+    text = if Files.size(file) <= max_file_bytes { await Files.read_text(file) } else { none }
+    if text is none {
+      @problem = "That couldn't be read. It has to be UTF-8 text, of up to 5 MB."
+    }
+
+    text
+  }
+
+  action import_products(files: List<File>) {
+    queue if running
+
+    text = await read(files) else return
+    var merged = copy store.catalog
+    tally = spreadsheet.read_into(edit merged, text) catch refusal {
+      @problem = "Nothing was imported. {refusal.message}"
+      return
+    }
+
+    store.replace(
+      "Added {tally.added.with_noun("product", "products")}, and updated {tally.updated}.",
+      merged,
+    )
+  }
+
+  action restore(files: List<File>) {
+    queue if running
+
+    text = await read(files) else return
+    backup = json.try_decode<Catalog>(text) else {
+      @problem = "That isn't a backup of a catalog, or it has been damaged."
+      return
+    }
+
+    @proposal = Proposal { catalog: backup, name: "the backup" }
+  }
+
+  fn answer(is_sure: Bool) {
+    proposed = @proposal.take() else return
+    if is_sure {
+      store.replace("Replaced the catalog with {proposed.name}.", proposed.catalog)
+    }
+  }
+
+  <section>
+    <h2>"Spreadsheets and backups"</h2>
+    <p>
+      "The catalog is kept in this browser alone. A spreadsheet has the products and their stock: download one to see its columns. A row updates the product with its brand, name and size, or else adds one."
+    </p>
+    <div class="row">
+      <button on.click={Files.download(File([spreadsheet.write(store.catalog)], "products.csv"))}>
+        <Icon name={icons.download}/>"Download spreadsheet"
+      </button>
+      <uploads.FileButton accept=".csv,text/csv" multiple={false} on.files={import_products(value)}>
+        <Icon name={icons.upload}/>"Import spreadsheet"
+      </uploads.FileButton>
+    </div>
+    <p>"A backup has everything, with the swaps, the delisted brands and the settings."</p>
+    <div class="row">
+      <button on.click={Files.download(File([json.encode(store.catalog)], "catalog.json"))}>
+        <Icon name={icons.download}/>"Download backup"
+      </button>
+      <uploads.FileButton
+        accept=".json,application/json"
+        multiple={false}
+        on.files={restore(value)}
+      >
+        <Icon name={icons.upload}/>"Restore backup"
+      </uploads.FileButton>
+    </div>
+    if @problem is some(message) { <p class="alert danger" role="alert">{message}</p> }
+  </section>
+  <section>
+    <h2>"Start over"</h2>
+    <div class="row">
+      <button
+        on.click={@proposal = Proposal { catalog: Catalog("Main depot"), name: "an empty one" }}
+      >
+        "Start an empty catalog"
+      </button>
+      <button on.click={@proposal = Proposal { catalog: sample_catalog(), name: "the sample" }}>
+        "Load the sample"
+      </button>
+    </div>
+  </section>
+  if @proposal is some(proposed) {
+    <Question
+      title="Replace the whole catalog with {proposed.name}?"
+      accept="Replace catalog"
+      decline="Cancel"
+      on.answer={answer(value)}
+    >
+      "You can undo this until the page is closed or reloaded."
+    </Question>
+  }
+}

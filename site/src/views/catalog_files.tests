@@ -1,0 +1,64 @@
+import test_tabs { css, open_tab }
+
+with test_tabs
+
+test "a spreadsheet fills an empty catalog, and two half bags stand in at once" {
+  tab = open_tab("/settings")
+  tab.click("Start an empty catalog")
+  tab.click("Replace catalog")
+  rows = "Name,Brand,Kind,Size,Price,Stock at Main depot\nRice,Aa,Rice,1 kg,2,0\nRice,Aa,Rice,500 g,1,2\n"
+  tab.add_file("rice.csv", "text/csv", rows.bytes)
+  tab.type(css("input[accept*=csv]"), "rice.csv")
+  expect tab.is_visible("Added 2 products, and updated 0.")
+  tab.click("Today")
+  expect tab.texts(css(".answer p")) == ["Send 2 × 500 g Aa Rice"]
+}
+
+test "a spreadsheet with one bad row changes nothing" {
+  tab = open_tab("/settings")
+  tab.add_file(
+    "bad.csv",
+    "text/csv",
+    "Name,Brand,Kind,Size,Price\nA,B,C,1 kg,1\nD,B,C,1 kg,free\n".bytes,
+  )
+  tab.type(css("input[accept*=csv]"), "bad.csv")
+  expect tab.is_visible(
+    "Nothing was imported. Line 3: Give a price from 0.01 to 10000, such as 1.99."
+  )
+  expect tab.is_disabled("Undo the last change")
+}
+
+test "a backup carries the catalog to another browser, and a damaged one is refused" {
+  tab = open_tab("/brands?name=Atlas")
+  tab.click("Delist Atlas")
+  tab.click("Settings")
+  tab.click("Download backup")
+  backup = tab.downloads()[0].body
+
+  other = open_tab("/settings", browser: "laptop")
+  other.add_file("cut.json", "application/json", backup[..backup.size / 2])
+  other.type(css("input[accept*=json]"), "cut.json")
+  expect other.is_visible("That isn't a backup of a catalog, or it has been damaged.")
+  other.add_file("whole.json", "application/json", backup)
+  other.type(css("input[accept*=json]"), "whole.json")
+  other.click("Replace catalog")
+  other.visit("/brands?name=Atlas")
+  expect other.texts(css("h1")) == ["Atlas is delisted"]
+}
+
+test "every screen has something to say about an empty catalog" {
+  tab = open_tab("/settings")
+  tab.click("Start an empty catalog")
+  tab.click("Replace catalog")
+  for (screen, sentence) in [
+    ("Today", "This catalog has no products yet."),
+    ("Products", "There are no products yet."),
+    ("Gaps", "There are no gaps at this depot."),
+    ("Swaps", "No swaps have been saved yet."),
+    ("Brands", "A brand appears here once it has a product."),
+    ("Depots", "There are no products yet."),
+  ] {
+    tab.click(screen)
+    expect tab.is_visible(sentence)
+  }
+}
