@@ -80,11 +80,18 @@ pub fn outcome_of_approving(
   }
 }
 
-// Names the product that comes nearest to standing in for `product`, and says what stops it.
-pub fn nearest_miss(catalog: Catalog, depot: Depot, product: Product, language: Language?) -> Text {
+// The product that comes nearest to standing in, and what stops it.
+pub data Miss { name: Text, reasons: Text }
+
+pub fn nearest_miss(
+  catalog: Catalog,
+  depot: Depot,
+  product: Product,
+  language: Language?,
+) -> Miss? {
   order = Order { product }
-  miss = rejections(catalog, depot, order).first() else return "Nothing else is of its kind."
-  (other, stock) = (miss.product, depot.stock_of(miss.product.id))
-  reasons = miss.objections.map(it => explain(it, order, other, stock, catalog.settings.limits))
-  "{other.full_name_in(language)}: {reasons.join(" ")}"
+  nearest = try rejections(catalog, depot, order).first()
+  (other, stock) = (nearest.product, depot.stock_of(nearest.product.id))
+  reasons = nearest.objections.map(it => explain(it, order, other, stock, catalog.settings.limits))
+  Miss { name: other.full_name_in(language), reasons: reasons.join(" ") }
 }

@@ -43,6 +43,11 @@ pub type Objection =
   | too_much(packs: Int)
   | too_dear(packs: Int)
 
+// Whether a delivery, an approval or a look at the label could never answer this objection.
+pub fn Objection.is_lasting(self) -> Bool {
+  self is :forbidden | :delisted | :lacks(_) | :other_measure
+}
+
 pub type Verdict = accepted(packs: Int) | rejected(List<Objection>)
 
 // The rule for what the product is. An approval lets it be of another kind, and nothing else.

@@ -126,7 +126,7 @@ pub fn rejections(catalog: Catalog, depot: Depot, order: Order) -> List<Rejectio
     }
   }
 
-  found.sort_by(rejection => rejection.objections.size)
+  found.sort_by(it => (it.objections.any(objection => objection.is_lasting()), it.objections.size))
   found
 }
 

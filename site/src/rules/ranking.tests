@@ -57,3 +57,10 @@ test "a product that's alone in its kind has nothing to suggest or reject" {
   expect suggested_ids(catalog, 2).is_empty()
   expect rejections(catalog, catalog.depots[0], order_of(catalog, 2)).is_empty()
 }
+
+test "a miss that could be mended comes before one that can't, however many objections it has" {
+  var catalog = stocked([flour(2), flour(3), flour(4, grams: 5000, price: 800)])
+  rule(edit catalog, 2, 3, :forbidden)
+  rejected = rejections(catalog, catalog.depots[0], order_of(catalog, 2))
+  expect rejected.map(it => Int(it.product.id)) == [4, 3]
+}

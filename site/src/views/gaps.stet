@@ -6,11 +6,10 @@ import ../rules/coverage
 import ../rules/product { Product, ProductId }
 import ../store
 import ../viewing
-import ../wording
 import ./frame { Frame }
-import ./labels { ProductCell, WeeklyOrders }
+import ./labels { NearestMiss, ProductCell, WeeklyOrders }
 
-data Line { id: ProductId, name: Text, weekly_orders: Int, stock: Int, reason: Text }
+data Line { id: ProductId, name: Text, weekly_orders: Int, stock: Int }
 Line is fields.Fields
 
 fn line_of(product: Product) -> Line {
@@ -19,7 +18,6 @@ fn line_of(product: Product) -> Line {
     name: viewing.full_name_of(product),
     weekly_orders: product.weekly_orders,
     stock: viewing.depot.stock_of(product.id),
-    reason: wording.nearest_miss(store.catalog, viewing.depot, product, viewing.language),
   }
 }
 
@@ -27,7 +25,7 @@ const columns = [
   data_table.column("name", "Product"),
   data_table.column("weekly_orders", "Orders a week"),
   data_table.column("stock", "In stock"),
-  data_table.column("reason", "Nearest miss", sortable: false, cell_class: "wrap"),
+  data_table.column("miss", "Nearest miss", cell_class: "wrap", has_data: false),
 ]
 
 pub view Gaps() at "/gaps" in Frame {
@@ -57,7 +55,7 @@ pub view Gaps() at "/gaps" in Frame {
           "weekly_orders" => <WeeklyOrders id={line.id}/>
           "stock" if line.stock == 0 => <span class="badge danger stock">"Sold out"</span>
           "stock" => <span class="stock">{line.stock.with_commas()}</span>
-          else => <span class="reason">{line.reason}</span>
+          else => if store.catalog.products.get(line.id) is some(it) { <NearestMiss product={it}/> }
         }
       }
     </data_table.DataTable>

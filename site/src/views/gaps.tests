@@ -11,8 +11,9 @@ test "the gaps are listed with the most ordered first, each with its nearest mis
     == ["Barista oat drink", "Free-range eggs", "Oat drink"]
   expect tab.texts(css(".stock"))[..3] == ["Sold out", "26", "33"]
   expect tab.texts(css(".orders"))[6..9] == ["Popular 115", "Popular 100", "95"]
-  expect tab.texts(css(".reason"))[0] == "Basko Oat drink, 1 L: It isn't known to be nut-free."
-  expect tab.texts(css(".reason")).last() == "Nothing else is of its kind."
+  expect tab.texts(css(".miss span"))[0] == "Basko Oat drink, 1 L"
+  expect tab.texts(css(".miss small"))[0] == "It isn't known to be nut-free."
+  expect tab.texts(css(".miss small")).last() == "Nothing else is of its kind."
 }
 
 test "each depot has its own meter, which switches to that depot" {

@@ -56,3 +56,17 @@ pub view WeeklyOrders(id: ProductId) {
     </span>
   }
 }
+
+// For a product that has no stand-in at the chosen depot, this says what came closest.
+pub view NearestMiss(product: Product) {
+  live miss = wording.nearest_miss(store.catalog, viewing.depot, product, viewing.language)
+
+  <span class="caption miss">
+    if @miss is some(nearest) {
+      <span>{nearest.name}</span>
+      <small>{nearest.reasons}</small>
+    } else {
+      <small>"Nothing else is of its kind."</small>
+    }
+  </span>
+}

@@ -75,10 +75,10 @@ test "an approved swap is still turned down for a required mark, or for stock" {
   tab = open_tab("/products/18")
   expect tab.texts(css(".reasons li")) == [
     "It isn't known to be nut-free.",
-    "It isn't nut-free.",
     "It's sold out here.",
     "It takes 2 packs, and the depot has 1.",
     "2 packs would cost €3.90, which is 71% more. The limit is 25%.",
+    "It isn't nut-free.",
   ]
 }
 

@@ -7,7 +7,7 @@ import ../rules/ranking
 import ../store
 import ../viewing
 import ./frame { Frame }
-import ./labels { CaptionLink, Differences, Name }
+import ./labels { CaptionLink, Differences, Name, NearestMiss }
 import ./pack_art { Pack, Packs }
 
 pub view Today() at "/" in Frame {
@@ -75,6 +75,7 @@ view SwapCard(product: Product) {
         <Differences order={@order} sent={sent}/>
       } else {
         <p><strong class="danger">"Nothing can stand in"</strong></p>
+        <NearestMiss product={product}/>
       }
     </div>
   </li>
