@@ -6,13 +6,20 @@ import widgets/toasts
 import ./rules/catalog { Catalog, Gone }
 import ./sample { sample_catalog }
 
-live saved = storage.slot("catalog", sample_catalog(), on.outside_change: forget_history())
+live saved = storage.slot(
+  "catalog",
+  sample_catalog(),
+  shows_notice: false,
+  on.outside_change: forget_history(),
+)
 
 // Each step is a whole copy of the catalog, so not many are kept.
 var history = undo.History<Catalog>.new(max_steps: 50)
 
 pub live catalog = @saved.value
 pub live is_unreadable = @saved.is_unreadable
+pub live is_untouched = @saved.found is none
+pub live has_save_failed = @saved.has_failed
 pub live can_undo = @history.can_undo()
 pub live can_redo = @history.can_redo()
 

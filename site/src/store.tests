@@ -52,3 +52,33 @@ test "two tabs keep each other's changes, and neither can undo the other's" {
   second.click("Undo")
   expect first.texts(css(ranked)) == ["Stoneground flour", "Plain flour"]
 }
+
+test "the page says when it can't save, and keeps the change until it can" {
+  tab = open_tab("/products/2")
+  tab.set_storage_full(true)
+  tab.click(approve_stoneground)
+  expect tab.has_text(css(".storage"), "This browser couldn't save your changes.")
+  tab.set_storage_full(false)
+  tab.click("Approve Casa Lina Tipo 00 flour, 1 kg")
+  expect tab.count(css(".storage")) == 0
+  tab.reload()
+  expect tab.texts(css(ranked)) == ["Stoneground flour", "Tipo 00 flour", "Plain flour"]
+}
+
+test "undo still works while the page can't save" {
+  tab = open_tab("/products/2")
+  tab.set_storage_full(true)
+  tab.click(approve_stoneground)
+  tab.click(forbid_halves)
+  tab.click("Undo")
+  expect tab.texts(css(ranked)) == ["Stoneground flour", "Plain flour"]
+}
+
+test "a saved catalog that can't be read is reported, and isn't lost at the next save" {
+  tab = open_tab("/products/2")
+  tab.store(:local, "catalog", "damaged")
+  tab.reload()
+  expect tab.has_text(css(".storage"), "The saved catalog couldn't be read")
+  tab.click(approve_stoneground)
+  expect tab.stored(:local, "catalog.unread") == "damaged"
+}

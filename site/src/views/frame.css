@@ -7,3 +7,5 @@
 .picker { position: relative; display: flex; align-items: center; min-width: 0; }
 .picker > :global(svg) { position: absolute; inset-inline-start: 0.6rem; color: var(--primary-text); pointer-events: none; }
 .picker select { max-width: 11rem; padding-inline-start: 2rem; text-overflow: ellipsis; }
+
+.storage { position: fixed; inset: auto 1rem 4.5rem; z-index: 5; width: fit-content; margin-inline: auto; border: 1px solid var(--destructive); }

@@ -49,6 +49,7 @@ pub view Frame(children: view()) {
       </div>
     </header>
     children()
+    <StorageWarning/>
     <toasts.ToastList/>
     <tooltips.Tooltips/>
     <dialog.ConfirmDialog/>
@@ -109,4 +110,16 @@ view HistoryButtons() {
   >
     <Icon name={icons.redo_2}/>
   </button>
+}
+
+view StorageWarning() {
+  if store.has_save_failed {
+    <p class="alert danger storage" role="alert">
+      <span>"This browser couldn't save your changes. " <a href="/settings">"Download a backup"</a> " before you close the page."</span>
+    </p>
+  } else if store.is_unreadable {
+    <p class="alert danger storage" role="alert">
+      <span>"The saved catalog couldn't be read, so this is the sample. " <a href="/settings">"Restore a backup"</a> " if you have one."</span>
+    </p>
+  }
 }

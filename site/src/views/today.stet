@@ -48,6 +48,9 @@ pub view Today() at "/" in Frame {
     <ul class="shelf" aria-label="Sold out">
       for product in @sold_out { <SwapCard product={product}/> }
     </ul>
+    if store.is_untouched {
+      <p class="muted">"This is a made-up grocer's catalog, so change whatever you like. You can " <a href="/settings">"bring in your own"</a> " at any time."</p>
+    }
   </main>
 }
 
