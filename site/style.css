@@ -9,7 +9,11 @@
   --wood: light-dark(#d9bd8c, #6b5738);
 }
 
-h1 { font-size: 2rem; }
+@media (min-width: 48rem) {
+  .shell > header { padding-inline: 1.5rem; }
+}
+
+h1 { overflow-wrap: anywhere; font-size: 2rem; }
 h2 { font-family: var(--font-heading); font-size: 1.35rem; }
 
 .caption { display: grid; min-width: 0; overflow-wrap: anywhere; }
@@ -42,14 +46,12 @@ a.cover:hover strong { color: var(--primary-text); }
 .pane { display: flex; flex-direction: column; gap: 1.25rem; }
 .pane > :not(dialog), .pane > section > * { margin-block: 0; }
 .pane > section { display: grid; gap: 0.75rem; padding-top: 0.5rem; border: 0; }
+.pane .alert { max-width: none; }
 .pane .back > svg { margin-inline-end: 0.25rem; }
 
 .placeholder { place-self: center; max-width: 22rem; color: var(--muted-foreground); text-align: center; }
+.split:has(> .placeholder) > section { display: block; }
 .placeholder > svg { width: 3rem; height: 3rem; stroke-width: 1.25; }
 .placeholder h1 { color: var(--foreground); }
-
-@media (min-width: 48rem) {
-  .shell > header { padding-inline: 1.5rem; }
-}
 
 dialog form p { margin-block: 0; }

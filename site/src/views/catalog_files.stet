@@ -65,7 +65,7 @@ pub view CatalogFiles() {
     }
   }
 
-  <section>
+  <section class="card stack">
     <h2>"Spreadsheets and backups"</h2>
     <p>
       "The catalog is kept in this browser alone. A spreadsheet has the products and their stock: download one to see its columns. A row updates the product with its brand, name and size, or else adds one."
@@ -93,7 +93,7 @@ pub view CatalogFiles() {
     </div>
     if @problem is some(message) { <p class="alert danger" role="alert">{message}</p> }
   </section>
-  <section>
+  <section class="card stack">
     <h2>"Start over"</h2>
     <div class="row">
       <button
@@ -113,7 +113,7 @@ pub view CatalogFiles() {
       decline="Cancel"
       on.answer={answer(value)}
     >
-      "You can undo this until the page is closed or reloaded."
+      "Undo can bring this one back, but not after a reload."
     </Question>
   }
 }

@@ -1,11 +1,27 @@
-.brand { font: 700 1.2rem var(--font-heading); white-space: nowrap; }
+.brand { flex: none; font: 700 1.2rem var(--font-heading); white-space: nowrap; }
 .brand img { width: 1.6rem; height: 1.6rem; }
 
-.tools { --gap: 0.375rem; flex-wrap: nowrap; }
+.tools { --gap: 0.375rem; flex: 0 1 auto; flex-wrap: nowrap; min-width: 0; }
+.tools > .icon { flex: none; }
 
 /* A select with an icon inside its left edge. */
 .picker { position: relative; display: flex; align-items: center; min-width: 0; }
 .picker > :global(svg) { position: absolute; inset-inline-start: 0.6rem; color: var(--primary-text); pointer-events: none; }
-.picker select { max-width: 11rem; padding-inline-start: 2rem; text-overflow: ellipsis; }
+.picker select { width: 100%; min-width: 0; max-width: 11rem; padding-inline-start: 2rem; text-overflow: ellipsis; }
 
 .storage { position: fixed; inset: auto 1rem 4.5rem; z-index: 5; width: fit-content; margin-inline: auto; border: 1px solid var(--destructive); }
+
+/* As the window narrows, the bar gives up its ornaments before any of its controls. */
+@media (max-width: 72rem) {
+  .brand span { display: none; }
+}
+@media (min-width: 48rem) and (max-width: 66rem) {
+  nav :global(svg) { display: none; }
+}
+@media (max-width: 30rem), (min-width: 48rem) and (max-width: 56rem) {
+  .picker > :global(svg) { display: none; }
+  .picker select { padding-inline-start: 0.6rem; }
+}
+@media (max-width: 48rem) {
+  .storage { inset: 3.75rem 1rem auto; }
+}

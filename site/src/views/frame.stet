@@ -30,7 +30,9 @@ pub view Frame(children: view()) {
     }
   >
     <header>
-      <a class="brand" href="/"><img src="/icon.svg" alt=""/>"Next Best"</a>
+      <a class="brand" href="/" aria-label="Next Best">
+        <img src="/icon.svg" alt=""/><span>"Next Best"</span>
+      </a>
       <nav aria-label="Main">
         <NavLink href="/" icon={icons.sun}>"Today"</NavLink>
         <NavLink href="/products" icon={icons.shopping_basket}>"Products"</NavLink>
@@ -115,11 +117,19 @@ view HistoryButtons() {
 view StorageWarning() {
   if store.has_save_failed {
     <p class="alert danger storage" role="alert">
-      <span>"This browser couldn't save your changes. " <a href="/settings">"Download a backup"</a> " before you close the page."</span>
+      <span>
+        "This browser couldn't save your changes. "
+        <a href="/settings">"Download a backup"</a>
+        " before you close the page."
+      </span>
     </p>
   } else if store.is_unreadable {
     <p class="alert danger storage" role="alert">
-      <span>"The saved catalog couldn't be read, so this is the sample. " <a href="/settings">"Restore a backup"</a> " if you have one."</span>
+      <span>
+        "The saved catalog couldn't be read, so this is the sample. "
+        <a href="/settings">"Restore a backup"</a>
+        " if you have one."
+      </span>
     </p>
   }
 }

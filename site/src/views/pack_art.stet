@@ -13,7 +13,7 @@ table shape_of(packaging: Packaging) -> Shape {
   :carton => Shape { body: "M14 6h20l6 13v42q0 2-2 2H10q-2 0-2-2V19z", trim: "M14 1h20v5l6 13H8l6-13z", label_y: 41 }
   :bottle => Shape { body: "M19 6h10v8q10 5 10 15v30q0 4-4 4H13q-4 0-4-4V29q0-10 10-15z", trim: "M18 1h12v7H18z", label_y: 43 }
   :jar    => Shape { body: "M11 22h26q6 3 6 9v26q0 6-6 6H11q-6 0-6-6V31q0-6 6-9z", trim: "M9 15h30v8H9z", label_y: 43 }
-  :can    => Shape { body: "M7 18h34v44H7z", trim: "M5 15h38v5H5zM5 59h38v4H5z", label_y: 40 }
+  :can    => Shape { body: "M7 20h34v38c0 7-34 7-34 0z", trim: "M6 20c0-7 36-7 36 0s-36 7-36 0z", label_y: 44 }
   :tub    => Shape { body: "M4 28h40l-4 32q-.5 3-3 3H11q-2.5 0-3-3z", trim: "M2 23h44v7H2z", label_y: 46 }
 }
 

@@ -28,6 +28,7 @@
 .stocks label { display: flex; align-items: center; gap: 0.5rem; margin: 0; }
 
 .order { display: grid; gap: 0.625rem; padding: 0.875rem 1rem; border-radius: var(--radius); background: var(--wall); }
+.order button { background: var(--card); box-shadow: 0 0 0 1px var(--border); }
 .stepper { display: inline-flex; align-items: center; }
 .stepper output { min-width: 4.5rem; font-weight: 600; text-align: center; }
 

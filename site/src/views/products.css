@@ -6,7 +6,12 @@
   text-transform: uppercase;
 }
 
-.search { display: flex; gap: 0.5rem; }
+/* The browser skips the rows that are out of sight, which matters with thousands of products. */
+.long .list-row { content-visibility: auto; contain-intrinsic-size: auto 2.4rem; }
+.list-row { scroll-margin-block: 4.5rem 30vh; }
+
+.search { position: sticky; top: 0; z-index: 1; display: flex; gap: 0.5rem; background: var(--background); box-shadow: 0 -1rem 0 0.5rem var(--background), 0 0 0 0.5rem var(--background); }
+
 .search input { flex: 1; min-width: 0; }
 
 .flags { display: grid; flex: none; margin-inline-start: auto; text-align: end; }

@@ -9,13 +9,15 @@ import ./frame { Frame }
 import ./labels { CaptionLink }
 import ./pack_art { Pack }
 
+const long_list = 200
+
 pub view ProductList(children: view()) in Frame {
   var search = ""
   live gaps = Set.of(viewing.gaps.map(it => it.id))
   live found = store.catalog.products.values().filter(it => it.matches(@search))
 
   <main class="split">
-    <section class="finder" aria-label="Products">
+    <section class="finder" class.long={@found.size > long_list} aria-label="Products">
       <div class="search">
         <input
           type="search"

@@ -9,10 +9,14 @@ import ./frame { Frame }
 
 pub view SettingsScreen() at "/settings" in Frame {
   <title>"Settings · Next Best"</title>
-  <main class="flow narrow">
+  <main class="flow">
     <h1>"Settings"</h1>
-    <LimitsForm key={store.catalog.settings} saved={store.catalog.settings}/>
-    <CatalogFiles/>
+    <div class="panels">
+      <div class="card">
+        <LimitsForm key={store.catalog.settings} saved={store.catalog.settings}/>
+      </div>
+      <div class="stack"><CatalogFiles/></div>
+    </div>
   </main>
 }
 

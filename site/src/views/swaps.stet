@@ -99,10 +99,12 @@ view Actions(line: Line, on.edit) {
     store.change("Removed the swap.", it => it.remove_swap(pair))
   }
 
-  <button class="icon ghost" aria-label="Edit {@name}" data-tip="Edit" on.click={on.edit()}>
-    <Icon name={icons.pencil}/>
-  </button>
-  <button class="icon ghost" aria-label="Remove {@name}" data-tip="Remove" on.click={remove()}>
-    <Icon name={icons.trash_2}/>
-  </button>
+  <span class="actions">
+    <button class="icon ghost" aria-label="Edit {@name}" data-tip="Edit" on.click={on.edit()}>
+      <Icon name={icons.pencil}/>
+    </button>
+    <button class="icon ghost" aria-label="Remove {@name}" data-tip="Remove" on.click={remove()}>
+      <Icon name={icons.trash_2}/>
+    </button>
+  </span>
 }

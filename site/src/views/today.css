@@ -51,4 +51,5 @@
 
 .answer { display: grid; gap: 0.5rem; padding-top: 0.75rem; border-top: 1px dashed var(--border); }
 .answer > :global(.miss) > :global(span)::before { content: "Nearest: "; }
-.answer p { margin: 0; }
+.answer p { margin: 0; overflow-wrap: anywhere; }
+.answer p strong { display: block; }

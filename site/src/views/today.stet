@@ -49,7 +49,11 @@ pub view Today() at "/" in Frame {
       for product in @sold_out { <SwapCard product={product}/> }
     </ul>
     if store.is_untouched {
-      <p class="muted">"This is a made-up grocer's catalog, so change whatever you like. You can " <a href="/settings">"bring in your own"</a> " at any time."</p>
+      <p class="muted">
+        "This is a made-up grocer's catalog, so change whatever you like. You can "
+        <a href="/settings">"bring in your own"</a>
+        " at any time."
+      </p>
     }
   </main>
 }

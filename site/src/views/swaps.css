@@ -1,0 +1,2 @@
+.actions { display: inline-flex; gap: 0.25rem; }
+.actions button { margin: 0; }
