@@ -78,7 +78,7 @@ pub spec fn may_send(order: Order, candidate: Candidate, limits: Limits, packs: 
 }
 
 // What has to be so for an objection about the product itself to be honest.
-spec fn is_founded(objection: Objection, order: Order, candidate: Candidate) -> Bool {
+spec fn is_true_of_product(objection: Objection, order: Order, candidate: Candidate) -> Bool {
   (wanted, offered) = (order.product, candidate.product)
   match objection {
     :forbidden => candidate.ruling is some(:forbidden)
@@ -88,6 +88,24 @@ spec fn is_founded(objection: Objection, order: Order, candidate: Candidate) -> 
     :unknown(mark) => order.requires(mark) and offered.diet.status(mark) == :unknown
     :other_measure => offered.size.measure != wanted.size.measure
     else => false
+  }
+}
+
+spec fn is_founded(
+  objection: Objection,
+  order: Order,
+  candidate: Candidate,
+  limits: Limits,
+) -> Bool {
+  (each, price) = (candidate.product.size.amount, candidate.product.price)
+  least = order.amount() * (100 - limits.less)
+  match objection {
+    :too_few(packs) => (packs - 1) * each * 100 < least and packs > candidate.stock
+    :too_much(packs) =>
+      (packs - 1) * each * 100 < least and packs * each * 100 > order.amount() * (100 + limits.more)
+    :too_dear(packs) => (packs - 1) * each * 100 < least
+      and packs * price * 100 > order.cost() * (100 + limits.dearer)
+    else => is_true_of_product(objection, order, candidate)
   }
 }
 
@@ -108,6 +126,11 @@ pub fn judge(order: Order, candidate: Candidate, limits: Limits) -> Verdict {
     not objections.is_empty() and every packs: Int { not may_send(order, candidate, limits, packs) }
   }
 
+  // Every reason that's given is true.
+  claim if result is :rejected(objections) {
+    every objection in objections { is_founded(objection, order, candidate, limits) }
+  }
+
   var objections = product_objections(order, candidate)
 
   // Grams can't be compared with millilitres, so there's nothing to say about the packs.
@@ -125,7 +148,7 @@ pub fn judge(order: Order, candidate: Candidate, limits: Limits) -> Verdict {
 
 fn product_objections(order: Order, candidate: Candidate) -> List<Objection> {
   claim result.is_empty() == is_suitable(order, candidate)
-  claim every objection in result { is_founded(objection, order, candidate) }
+  claim every objection in result { is_true_of_product(objection, order, candidate) }
 
   (wanted, offered) = (order.product, candidate.product)
   var objections = List<Objection>()

@@ -1,7 +1,7 @@
 // The stand-ins for an order at a depot, best first, and the products that were turned down.
 import ./catalog { Catalog, Depot, Pair, Swap }
 import ./diet { Mark }
-import ./matching { Objection, Order, judge, may_send }
+import ./matching { Objection, Order, Stock, judge, may_send }
 import ./product { Product, ProductId }
 
 pub data Suggestion { product: Product, packs: Int, is_approved: Bool }
@@ -24,17 +24,20 @@ pub spec fn can_stand_in(catalog: Catalog, depot: Depot, order: Order, product: 
     and any packs: Int { may_send(order, candidate, catalog.settings.limits, packs) }
 }
 
+spec fn has_every_mark(order: Order, offered: Product) -> Bool {
+  every mark: Mark {
+    if order.product.diet.marks.get(mark) is some(:required) or order.needs.has(mark) {
+      offered.diet.marks.get(mark) is some(:required | :optional)
+    }
+  }
+}
+
 // What must never reach a shopper, said of the catalog's own records and not of the rules' helpers.
 spec fn is_harmless(catalog: Catalog, depot: Depot, order: Order, sent: Suggestion) -> Bool {
   (wanted, offered) = (order.product, sent.product)
   ruling = catalog.swaps.get(Pair { original: wanted.id, stand_in: offered.id })?.ruling
-  has_marks = every mark: Mark {
-    if wanted.diet.marks.get(mark) is some(:required) or order.needs.has(mark) {
-      offered.diet.marks.get(mark) is some(:required | :optional)
-    }
-  }
 
-  has_marks
+  has_every_mark(order, offered)
     and catalog.products.get(offered.id) == offered
     and offered.id != wanted.id
     and offered.size.measure == wanted.size.measure
@@ -89,6 +92,36 @@ pub fn suggest(catalog: Catalog, depot: Depot, order: Order, product: Product) -
 fn is_considered(catalog: Catalog, original: Product, product: Product) -> Bool {
   product.id != original.id
     and (product.kind == original.kind or catalog.ruling(original.id, product.id) is not none)
+}
+
+// The other harm is a shopper who goes without. Whatever the limits are, a product of the same kind
+// with the right marks is suggested if packs in stock make up the exact amount for no more money.
+pub proof fn an_exact_match_is_suggested(
+  catalog: Catalog,
+  depot: Depot,
+  order: Order,
+  offered: Product,
+  packs: Stock,
+) {
+  spec wanted = order.product
+
+  require offered.id != wanted.id and offered.kind == wanted.kind
+  require offered.size.measure == wanted.size.measure
+  require not catalog.delisted_brands.has(offered.brand)
+  require not catalog.swaps.has(Pair { original: wanted.id, stand_in: offered.id })
+  require has_every_mark(order, offered)
+  require packs <= (depot.stock.get(offered.id) else 0)
+  require packs * offered.size.amount == order.packs * wanted.size.amount
+  require packs * offered.price <= order.packs * wanted.price
+
+  claim suggest(catalog, depot, order, offered)?.packs == packs
+
+  spec candidate = catalog.candidate(depot, wanted.id, offered)
+  prove may_send(order, candidate, catalog.settings.limits, packs)
+  if judge(order, candidate, catalog.settings.limits) is :accepted(sent) {
+    prove sent * offered.size.amount == order.amount()
+    prove sent == packs
+  }
 }
 
 // Two approved swaps never imply a third. More than that, no ruling on any other pair of products

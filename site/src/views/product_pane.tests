@@ -85,3 +85,17 @@ test "an approved swap is still turned down for a required mark, or for stock" {
 test "an address with no product says so" {
   expect open_tab("/products/999").is_visible("This product isn't in the catalog.")
 }
+
+test "the browser counts the largest order of the smallest packs exactly" {
+  tab = open_tab("/settings")
+  rows = "Name,Brand,Kind,Size,Price\nSack,A,Gold,1000 kg,0.01\nSpeck,A,Gold,1 g,10000\n"
+  tab.add_file("gold.csv", "text/csv", rows.bytes)
+  tab.type(css("input[accept*=csv]"), "gold.csv")
+  tab.type("Less", "0")
+  tab.click("Save settings")
+  tab.visit("/products/46")
+  for _ in 1..99 { tab.click("One pack more") }
+  expect tab.is_disabled("One pack more")
+  expect tab.texts(css(".reasons li"))[1]
+    == "99,000,000 packs would cost €990000000000.00, which is 99,999,999,999,900% more. The limit is 25%."
+}
