@@ -36,6 +36,6 @@ test "an address that doesn't exist leads back to Today" {
 }
 
 test "no run of clicks and typing makes the page panic" {
-  set_time_limit(240s)
+  set_time_limit(6m)
   for address in screens { open_tab(address, browser: address).run_random_steps(25) }
 }

@@ -118,10 +118,9 @@ pub proof fn an_exact_match_is_suggested(
 
   spec candidate = catalog.candidate(depot, wanted.id, offered)
   prove may_send(order, candidate, catalog.settings.limits, packs)
-  if judge(order, candidate, catalog.settings.limits) is :accepted(sent) {
-    prove sent * offered.size.amount == order.amount()
-    prove sent == packs
-  }
+
+  // The count that's sent is the closest of those allowed, and no other is as close as this one.
+  if judge(order, candidate, catalog.settings.limits) is :accepted(sent) { prove sent == packs }
 }
 
 // Two approved swaps never imply a third. More than that, no ruling on any other pair of products

@@ -4,6 +4,7 @@ with test_tabs
 
 test "a preview lists the popular products that lose their fallback, and the swaps that break" {
   tab = open_tab("/brands")
+  expect tab.texts(css(".list-row small"))[..3] == ["4 products", "10 products", "6 products"]
   tab.click(css(".list-row:first-child a"))
   expect tab.texts(css("h1")) == ["If you delist Atlas…"]
   expect tab.texts(css(".stats dd")) == ["4", "4", "4"]

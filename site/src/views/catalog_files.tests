@@ -62,3 +62,25 @@ test "every screen has something to say about an empty catalog" {
     expect tab.is_visible(sentence)
   }
 }
+
+test "the downloaded spreadsheet has the latest stock" {
+  tab = open_tab("/products/2")
+  tab.type("Moulin Clair Plain flour, 1 kg at Ixelles", "5")
+  tab.click("Settings")
+  tab.click("Download spreadsheet")
+  rows = tab.downloads()[0].text()
+  expect rows.lines().size == 43
+  expect rows.lines()[1].ends_with("Tarwebloem,Farine de blé,5,36,22")
+}
+
+test "starting over can be declined, and can be undone" {
+  (tab, list) = (open_tab("/settings"), open_tab("/products"))
+  tab.click("Start an empty catalog")
+  tab.click("Cancel")
+  expect list.count(css(".list-row")) == 42
+  tab.click("Start an empty catalog")
+  tab.click("Replace catalog")
+  expect list.count(css(".list-row")) == 0
+  tab.click("Undo")
+  expect list.count(css(".list-row")) == 42
+}

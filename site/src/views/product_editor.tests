@@ -96,3 +96,13 @@ test "deleting a product takes its swaps, and Undo brings both back" {
   tab.click("Undo")
   expect tab.count(css("tbody tr")) == 18
 }
+
+test "an open form can be saved over another tab's change, once that's been chosen" {
+  (mine, theirs) = (open_tab("/products/5/edit"), open_tab("/products/5/edit"))
+  mine.type("Price in euros", "1.10")
+  theirs.type("Price in euros", "1.20")
+  theirs.click("Save product")
+  mine.click("Keep mine")
+  mine.click("Save product")
+  expect theirs.texts(css(".particulars")) == ["Moulin Clair · 500 g · €1.10 · Plain flour"]
+}

@@ -87,6 +87,7 @@ test "an address with no product says so" {
 }
 
 test "the browser counts the largest order of the smallest packs exactly" {
+  set_time_limit(120s)
   tab = open_tab("/settings")
   rows = "Name,Brand,Kind,Size,Price\nSack,A,Gold,1000 kg,0.01\nSpeck,A,Gold,1 g,10000\n"
   tab.add_file("gold.csv", "text/csv", rows.bytes)
@@ -98,4 +99,15 @@ test "the browser counts the largest order of the smallest packs exactly" {
   expect tab.is_disabled("One pack more")
   expect tab.texts(css(".reasons li"))[1]
     == "99,000,000 packs would cost €990000000000.00, which is 99,999,999,999,900% more. The limit is 25%."
+}
+
+test "the pane's stock, ranks and drawings follow the chosen depot" {
+  tab = open_tab("/products/2")
+  expect tab.texts(css(".standing .badge")) == ["Sold out at Ixelles", "410 orders a week"]
+  expect tab.texts(css(".rank")) == ["1", "2"]
+  expect (tab.attribute(css(".suggestions li:first-child .sent"), "style") else "").replace(" ", "")
+    .contains("--packs:2")
+  tab.type("Depot", "Schaerbeek")
+  expect tab.texts(css(".standing .badge"))[0] == "22 in stock at Schaerbeek"
+  expect tab.texts(css(".figures small")) == ["1 kg for €2.29 · 12 in stock"]
 }

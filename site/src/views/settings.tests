@@ -26,3 +26,14 @@ test "the bar for being popular decides what a delisting highlights" {
   tab.visit("/brands?name=Atlas")
   expect tab.texts(css(".popular .orders")) == ["220", "160"]
 }
+
+test "the limits on amount are saved as they're set" {
+  tab = open_tab("/settings")
+  tab.type("Less", "25")
+  tab.type("More", "100")
+  tab.click("Save settings")
+  tab.visit("/products/2")
+  expect tab.is_visible("1 pack would be 2.5 kg, which is 150% more. The limit is 100%.")
+  tab.visit("/products/19")
+  expect tab.is_visible("1 pack would cost €1.95, which is 31% more. The limit is 25%.")
+}
