@@ -29,6 +29,7 @@ spec fn is_exact(catalog: Catalog, brand: Str, loss: Loss) -> Bool {
 
 // The products that would be left without a fallback, with the most ordered first.
 pub fn losses(catalog: Catalog, brand: Str) -> List<Loss> {
+  claim every loss in result { catalog.products.get(loss.product.id) == loss.product }
   claim every loss in result {
     not loss.depots.is_empty() and is_exact(catalog, brand, loss)
   }

@@ -147,6 +147,10 @@ pub data Rejection { product: Product, objections: List<Objection>, via: Product
 // of the same kind, the ones with a saved swap, and the ones that are two approvals away.
 pub fn rejections(catalog: Catalog, depot: Depot, order: Order) -> List<Rejection> {
   claim every rejected in result { not can_stand_in(catalog, depot, order, rejected.product) }
+  claim every rejected in result {
+    candidate = catalog.candidate(depot, order.product.id, rejected.product)
+    judge(order, candidate, catalog.settings.limits) == :rejected(rejected.objections)
+  }
 
   chains = two_approvals_away(catalog, order.product.id)
   var found = List<Rejection>()
