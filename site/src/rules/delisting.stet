@@ -45,6 +45,8 @@ pub fn losses(catalog: Catalog, brand: Str) -> List<Loss> {
 
   var found = List<Loss>()
   for _, product in catalog.products {
+    invariant every loss in found { catalog.products.get(loss.product.id) == loss.product }
+
     if loss_of(catalog, after, product, brand) is some(loss) { found.push(loss) }
   }
 
