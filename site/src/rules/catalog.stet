@@ -45,6 +45,20 @@ pub type Catalog {
   claim every pair, _ in @swaps {
     pair.original != pair.stand_in and @products.has(pair.original) and @products.has(pair.stand_in)
   }
+  // The rest hold for a method that's added later too. A forbidden swap, a required mark or a
+  // delisting that one of them lost would let a bad stand-in through.
+  claim every method except [save_swap, remove_swap] {
+    every pair: Pair {
+      if @products.has(pair.original) and @products.has(pair.stand_in) {
+        @swaps.get(pair) == (old @swaps).get(pair)
+      }
+    }
+  }
+  claim every method except [replace_product, remove_product] {
+    every id, product in old @products { @products.get(id) == product }
+  }
+  claim every method except [delist, relist] { @delisted_brands == old @delisted_brands }
+  claim every method { @next_id >= old @next_id }
 
 pub Catalog is Json
 
@@ -63,6 +77,12 @@ pub fn Catalog.is_listed(self, product: Product) -> Bool { not @delisted_brands.
 
 // A delisted brand is included even if it has no products left, so that it can be relisted.
 pub fn Catalog.brands(self) -> List<Text> {
+  claim result.all_distinct(brand => brand)
+  claim every brand: Text {
+    result.has(brand)
+      == (@delisted_brands.has(brand) or any _, product in @products { product.brand == brand })
+  }
+
   var brands = copy @delisted_brands
   for _, product in @products { brands.add(product.brand) }
   brands.keys()
@@ -90,7 +110,13 @@ pub fn Catalog.candidate(self, depot: Depot, original: ProductId, product: Produ
 // Adds a product under a new id, whatever id it came with.
 pub fn Catalog.add_product(edit self, product: Product) -> ProductId {
   claim not (old @products).has(result)
+  claim Int(result) == old @next_id
   claim @products.get(result) == Product { ..product, id: result }
+  claim every other: ProductId {
+    other == result or @products.get(other) == (old @products).get(other)
+  }
+
+  claim identical(self, Catalog { ..old self, products: @products, next_id: @next_id })
 
   id = ProductId(@next_id)
   @next_id += 1
@@ -99,6 +125,14 @@ pub fn Catalog.add_product(edit self, product: Product) -> ProductId {
 }
 
 pub fn Catalog.replace_product(edit self, product: Product) {
+  claim succeeds == (old @products).has(product.id)
+  claim if fails { identical(self, old self) } else { @products.get(product.id) == product }
+  claim every other: ProductId {
+    other == product.id or @products.get(other) == (old @products).get(other)
+  }
+
+  claim identical(self, Catalog { ..old self, products: @products })
+
   if not @products.has(product.id) { fail Gone {} }
   @products[product.id] = product
 }
@@ -106,6 +140,12 @@ pub fn Catalog.replace_product(edit self, product: Product) {
 // The product's stock and its swaps go with it.
 pub fn Catalog.remove_product(edit self, id: ProductId) {
   claim not @products.has(id)
+  claim every other: ProductId {
+    other == id or @products.get(other) == (old @products).get(other)
+  }
+
+  claim @settings == old @settings and @depots.size == old @depots.size
+  claim every at, depot in @depots { differs_only_in_stock_of(id, (old @depots)[at], depot) }
 
   @swaps.retain((pair, _) => pair.original != id and pair.stand_in != id)
   for edit depot in @depots { depot.stock.retain((stocked, _) => stocked != id) }
@@ -115,7 +155,8 @@ pub fn Catalog.remove_product(edit self, id: ProductId) {
 // Saves a ruling in place of any earlier one for the pair.
 pub fn Catalog.save_swap(edit self, pair: Pair, swap: Swap) {
   require pair.original != pair.stand_in
-  claim if succeeds { @swaps.get(pair) == swap }
+  claim succeeds == (@products.has(pair.original) and @products.has(pair.stand_in))
+  claim if fails { identical(self, old self) } else { @swaps.get(pair) == swap }
   claim every other: Pair {
     other == pair or @swaps.get(other) == (old @swaps).get(other)
   }
@@ -126,9 +167,22 @@ pub fn Catalog.save_swap(edit self, pair: Pair, swap: Swap) {
   @swaps[pair] = swap
 }
 
-pub fn Catalog.remove_swap(edit self, pair: Pair) { @swaps.retain((other, _) => other != pair) }
+pub fn Catalog.remove_swap(edit self, pair: Pair) {
+  claim not @swaps.has(pair)
+  claim every other: Pair {
+    other == pair or @swaps.get(other) == (old @swaps).get(other)
+  }
+
+  claim identical(self, Catalog { ..old self, swaps: @swaps })
+
+  @swaps.retain((other, _) => other != pair)
+}
 
 pub fn Catalog.add_depot(edit self, name: Str) -> DepotId {
+  claim Int(result) == old @next_id
+  claim @depots == old @depots + [Depot { id: result, name }]
+  claim identical(self, Catalog { ..old self, depots: @depots, next_id: @next_id })
+
   id = DepotId(@next_id)
   @next_id += 1
   @depots.push(Depot { id, name })
@@ -136,20 +190,51 @@ pub fn Catalog.add_depot(edit self, name: Str) -> DepotId {
 }
 
 pub fn Catalog.rename_depot(edit self, id: DepotId, name: Str) {
+  claim succeeds == (old self).has_depot(id)
+  claim @depots == (old @depots).map(it => if it.id == id { Depot { ..it, name } } else { it })
+  claim identical(self, Catalog { ..old self, depots: @depots })
+
   at = @position_of(id)
   @depots[at].name = name
 }
 
 // The last depot stays, since every answer is for some depot.
 pub fn Catalog.remove_depot(edit self, id: DepotId) {
+  claim succeeds == (old self).has_depot(id)
+  claim @depots == (old @depots).filter(it => it.id != id or old @depots.size == 1)
+  claim identical(self, Catalog { ..old self, depots: @depots })
+
   at = @position_of(id)
   if @depots.size > 1 { _ = @depots.remove(at) }
 }
 
 pub fn Catalog.set_stock(edit self, depot: DepotId, product: ProductId, packs: Stock) {
+  claim succeeds == (@products.has(product) and (old self).has_depot(depot))
+  claim if fails { identical(self, old self) }
+  claim identical(self, Catalog { ..old self, depots: @depots })
+  claim @depots.size == old @depots.size
+  claim every at, after in @depots {
+    before = (old @depots)[at]
+    if succeeds and before.id == depot {
+      after.stock.get(product) == packs and differs_only_in_stock_of(product, before, after)
+    } else {
+      identical(after, before)
+    }
+  }
+
   if not @products.has(product) { fail Gone {} }
   at = @position_of(depot)
   @depots[at].stock[product] = packs
+}
+
+spec fn Catalog.has_depot(self, id: DepotId) -> Bool {
+  any depot in @depots { depot.id == id }
+}
+
+spec fn differs_only_in_stock_of(id: ProductId, before: Depot, after: Depot) -> Bool {
+  after.id == before.id and after.name == before.name and every other: ProductId {
+    other == id or after.stock.get(other) == before.stock.get(other)
+  }
 }
 
 fn Catalog.position_of(self, id: DepotId) -> Size {
@@ -157,6 +242,22 @@ fn Catalog.position_of(self, id: DepotId) -> Size {
 }
 
 // A delisted brand's products stay in the catalog, so that old orders can still be given stand-ins.
-pub fn Catalog.delist(edit self, brand: Str) { @delisted_brands.add(brand) }
+pub fn Catalog.delist(edit self, brand: Str) {
+  claim every other: Text {
+    @delisted_brands.has(other) == (other == brand or (old @delisted_brands).has(other))
+  }
 
-pub fn Catalog.relist(edit self, brand: Str) { @delisted_brands.swap_remove(brand) }
+  claim identical(self, Catalog { ..old self, delisted_brands: @delisted_brands })
+
+  @delisted_brands.add(brand)
+}
+
+pub fn Catalog.relist(edit self, brand: Str) {
+  claim every other: Text {
+    @delisted_brands.has(other) == (other != brand and (old @delisted_brands).has(other))
+  }
+
+  claim identical(self, Catalog { ..old self, delisted_brands: @delisted_brands })
+
+  @delisted_brands.swap_remove(brand)
+}

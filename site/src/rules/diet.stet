@@ -22,6 +22,11 @@ pub data Diet { marks: Map<Mark, Status> = Map() }
 pub fn Diet.status(self, mark: Mark) -> Status { @marks.get(mark) else :unknown }
 
 pub fn Diet.set(edit self, mark: Mark, status: Status) {
+  claim @status(mark) == status
+  claim every other: Mark {
+    other == mark or @marks.get(other) == (old @marks).get(other)
+  }
+
   if status == :unknown { @marks.swap_remove(mark) } else { @marks[mark] = status }
 }
 
