@@ -91,22 +91,31 @@ spec fn is_true_of_product(objection: Objection, order: Order, candidate: Candid
   }
 }
 
-spec fn is_founded(
+// Whether an objection applies. One about the packs has to name the fewest that would be enough.
+pub spec fn is_founded(
   objection: Objection,
   order: Order,
   candidate: Candidate,
   limits: Limits,
 ) -> Bool {
   (each, price) = (candidate.product.size.amount, candidate.product.price)
-  least = order.amount() * (100 - limits.less)
+  is_limited = candidate.ruling is not some(:approved)
   match objection {
-    :too_few(packs) => (packs - 1) * each * 100 < least and packs > candidate.stock
-    :too_much(packs) =>
-      (packs - 1) * each * 100 < least and packs * each * 100 > order.amount() * (100 + limits.more)
-    :too_dear(packs) => (packs - 1) * each * 100 < least
+    :too_few(packs) => is_just_enough(order, candidate, limits, packs) and packs > candidate.stock
+    :too_much(packs) => is_just_enough(order, candidate, limits, packs)
+      and is_limited
+      and packs * each * 100 > order.amount() * (100 + limits.more)
+    :too_dear(packs) => is_just_enough(order, candidate, limits, packs)
+      and is_limited
       and packs * price * 100 > order.cost() * (100 + limits.dearer)
     else => is_true_of_product(objection, order, candidate)
   }
+}
+
+spec fn is_just_enough(order: Order, candidate: Candidate, limits: Limits, packs: Int) -> Bool {
+  (size, least) = (candidate.product.size, order.amount() * (100 - limits.less))
+  size.measure == order.product.size.measure
+    and (packs - 1) * size.amount * 100 < least <= packs * size.amount * 100
 }
 
 pub fn judge(order: Order, candidate: Candidate, limits: Limits) -> Verdict {
@@ -121,6 +130,14 @@ pub fn judge(order: Order, candidate: Candidate, limits: Limits) -> Verdict {
     }
   }
 
+  // If two are as close, it's the larger.
+  claim if result is :accepted(packs) {
+    every other: Int {
+      is_as_close = (other * each - order.amount()).abs() == (packs * each - order.amount()).abs()
+      if may_send(order, candidate, limits, other) and is_as_close { other <= packs }
+    }
+  }
+
   // A product is only rejected if no number of packs would do, and there's always a reason.
   claim if result is :rejected(objections) {
     not objections.is_empty() and every packs: Int { not may_send(order, candidate, limits, packs) }
@@ -129,6 +146,13 @@ pub fn judge(order: Order, candidate: Candidate, limits: Limits) -> Verdict {
   // Every reason that's given is true.
   claim if result is :rejected(objections) {
     every objection in objections { is_founded(objection, order, candidate, limits) }
+  }
+
+  // None is left out, so staff who answer them all aren't met with another.
+  claim if result is :rejected(objections) {
+    every objection: Objection {
+      if is_founded(objection, order, candidate, limits) { objections.has(objection) }
+    }
   }
 
   var objections = product_objections(order, candidate)
@@ -149,6 +173,9 @@ pub fn judge(order: Order, candidate: Candidate, limits: Limits) -> Verdict {
 fn product_objections(order: Order, candidate: Candidate) -> List<Objection> {
   claim result.is_empty() == is_suitable(order, candidate)
   claim every objection in result { is_true_of_product(objection, order, candidate) }
+  claim every objection: Objection {
+    if is_true_of_product(objection, order, candidate) { result.has(objection) }
+  }
 
   (wanted, offered) = (order.product, candidate.product)
   var objections = List<Objection>()
@@ -158,7 +185,14 @@ fn product_objections(order: Order, candidate: Candidate) -> List<Objection> {
   if offered.size.measure != wanted.size.measure { objections.push(:other_measure) }
 
   missing = Mark.all.filter(mark => order.requires(mark) and not offered.diet.carries(mark))
-  objections + missing.map(mark => objection_to(mark, offered))
+  about_marks = missing.map(mark => objection_to(mark, offered))
+  prove every mark: Mark {
+    if order.requires(mark) and not offered.diet.carries(mark) {
+      missing.has(mark) and about_marks.has(objection_to(mark, offered))
+    }
+  }
+
+  objections + about_marks
 }
 
 fn objection_to(mark: Mark, offered: Product) -> Objection {

@@ -33,6 +33,12 @@ test "the exact amount is sent where it can be, and a little less where it can't
   expect verdict_on(flour(2, grams: 100, price: 26)) == :accepted(9)
 }
 
+test "of two numbers of packs that are as close, the larger is sent if the limits allow it" {
+  expect verdict_on(flour(2, grams: 80, price: 10)) == :accepted(13)
+  expect verdict_on(flour(2, grams: 80, price: 10), stock: 12) == :accepted(12)
+  expect verdict_on(flour(2, grams: 80, price: 20)) == :accepted(12)
+}
+
 test "an unknown mark is no better than a missing one, even for an approved swap" {
   order = Order { product: marked(flour(1), :nut_free, :required) }
   for ruling in [none, some(Ruling.approved)] {

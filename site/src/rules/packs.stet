@@ -26,6 +26,10 @@ pub fn closest_to(wanted: Int, each: Int, fewest: Int, most: Int) -> Int {
     (result * each - wanted).abs() <= (packs * each - wanted).abs()
   }
 
+  claim every packs in fewest..=most {
+    if (packs * each - wanted).abs() == (result * each - wanted).abs() { packs <= result }
+  }
+
   ((2 * wanted + each) / (2 * each)).clamp(fewest, most)
 }
 
