@@ -1,7 +1,7 @@
 // The stand-ins for an order at a depot, best first, and the products that were turned down.
 import ./catalog { Catalog, Depot, Pair, Swap }
 import ./diet { Mark }
-import ./matching { Objection, Order, Stock, judge, may_send }
+import ./matching { Limits, Objection, Order, Stock, judge, may_send }
 import ./product { Product, ProductId }
 
 pub data Suggestion { product: Product, packs: Int, is_approved: Bool }
@@ -12,6 +12,13 @@ pub fn Suggestion.cost(self) -> Int { @packs * @product.price }
 // How far a suggestion is from the order, in thousandths: the difference in amount, plus any rise
 // in price. Being cheaper doesn't make up for being the wrong size.
 pub fn Suggestion.distance(self, order: Order) -> Int {
+  spec amount_wanted = order.packs * order.product.size.amount
+  spec cost_wanted = order.packs * order.product.price
+
+  claim result
+    == (@packs * @product.size.amount - amount_wanted).abs() * 1000 / amount_wanted
+      + max(0, @packs * @product.price - cost_wanted) * 1000 / cost_wanted
+
   size_gap = (@amount() - order.amount()).abs() * 1000 / order.amount()
   price_rise = max(0, @cost() - order.cost()) * 1000 / order.cost()
   size_gap + price_rise
@@ -49,8 +56,29 @@ spec fn is_harmless(catalog: Catalog, depot: Depot, order: Order, sent: Suggesti
     and (sent.is_approved or offered.kind == wanted.kind)
 }
 
+// The limits on amount and price, also said of the records alone.
+spec fn is_within_limits(limits: Limits, order: Order, sent: Suggestion) -> Bool {
+  amount_wanted = order.packs * order.product.size.amount
+  amount_sent = sent.packs * sent.product.size.amount
+  (cost_wanted, cost_sent) = (order.packs * order.product.price, sent.packs * sent.product.price)
+  is_close = amount_sent * 100 <= amount_wanted * (100 + limits.more)
+    and cost_sent * 100 <= cost_wanted * (100 + limits.dearer)
+
+  amount_sent * 100 >= amount_wanted * (100 - limits.less) and (sent.is_approved or is_close)
+}
+
+// Approved swaps come first, then the closest, then the fewest packs, and then the cheapest.
+spec fn may_precede(order: Order, better: Suggestion, worse: Suggestion) -> Bool {
+  if better.is_approved != worse.is_approved { return better.is_approved }
+  (near, far) = (better.distance(order), worse.distance(order))
+  if near != far { return near < far }
+  if better.packs != worse.packs { return better.packs < worse.packs }
+  better.packs * better.product.price <= worse.packs * worse.product.price
+}
+
 pub fn suggestions(catalog: Catalog, depot: Depot, order: Order) -> List<Suggestion> {
   claim every sent in result { is_harmless(catalog, depot, order, sent) }
+  claim every sent in result { is_within_limits(catalog.settings.limits, order, sent) }
   claim every sent in result {
     candidate = catalog.candidate(depot, order.product.id, sent.product)
     judge(order, candidate, catalog.settings.limits) == :accepted(sent.packs)
@@ -61,18 +89,14 @@ pub fn suggestions(catalog: Catalog, depot: Depot, order: Order) -> List<Suggest
     if can_stand_in(catalog, depot, order, product) { result.any(sent => sent.product == product) }
   }
 
-  // Approved swaps come first, and then the closest.
-  claim every at in 1..result.size {
-    (better, worse) = (result[at - 1], result[at])
-    if better.is_approved == worse.is_approved {
-      better.distance(order) <= worse.distance(order)
-    } else {
-      better.is_approved
-    }
-  }
+  claim result.all_distinct(sent => sent.product.id)
+  claim every at in 1..result.size { may_precede(order, result[at - 1], result[at]) }
 
   var found = List<Suggestion>()
   for _, product in catalog.products {
+    invariant every sent in found { not _rest.has(sent.product.id) }
+    invariant found.all_distinct(sent => sent.product.id)
+
     if suggest(catalog, depot, order, product) is some(suggestion) { found.push(suggestion) }
   }
 
@@ -82,6 +106,7 @@ pub fn suggestions(catalog: Catalog, depot: Depot, order: Order) -> List<Suggest
 
 pub fn suggest(catalog: Catalog, depot: Depot, order: Order, product: Product) -> Suggestion? {
   claim (result is not none) == can_stand_in(catalog, depot, order, product)
+  claim if result is some(sent) { sent.product == product }
 
   if not is_considered(catalog, order.product, product) { return none }
   candidate = catalog.candidate(depot, order.product.id, product)
