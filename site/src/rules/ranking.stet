@@ -1,7 +1,7 @@
 // The stand-ins for an order at a depot, best first, and the products that were turned down.
 import ./catalog { Catalog, Depot, Pair, Swap }
 import ./diet { Mark }
-import ./matching { Limits, Objection, Order, Stock, judge, may_send }
+import ./matching { Limits, Objection, Order, Ruling, Stock, judge, may_send }
 import ./product { Product, ProductId }
 
 pub data Suggestion { product: Product, packs: Int, is_approved: Bool }
@@ -84,6 +84,11 @@ pub fn suggestions(catalog: Catalog, depot: Depot, order: Order) -> List<Suggest
     judge(order, candidate, catalog.settings.limits) == :accepted(sent.packs)
   }
 
+  claim every sent in result {
+    identical(catalog.products.get(sent.product.id), some(sent.product))
+      and can_stand_in(catalog, depot, order, sent.product)
+  }
+
   // Nothing that the rules allow is left out.
   claim every _, product in catalog.products {
     if can_stand_in(catalog, depot, order, product) { result.any(sent => sent.product == product) }
@@ -106,7 +111,7 @@ pub fn suggestions(catalog: Catalog, depot: Depot, order: Order) -> List<Suggest
 
 pub fn suggest(catalog: Catalog, depot: Depot, order: Order, product: Product) -> Suggestion? {
   claim (result is not none) == can_stand_in(catalog, depot, order, product)
-  claim if result is some(sent) { sent.product == product }
+  claim if result is some(sent) { identical(sent.product, product) }
 
   if not is_considered(catalog, order.product, product) { return none }
   candidate = catalog.candidate(depot, order.product.id, product)
@@ -168,18 +173,77 @@ pub proof fn other_swaps_have_no_say(
 // `via` is a product that would join this one to the order, if approvals could form a chain.
 pub data Rejection { product: Product, objections: List<Objection>, via: Product? }
 
+spec fn saved_ruling(catalog: Catalog, original: ProductId, stand_in: ProductId) -> Ruling? {
+  catalog.swaps.get(Pair { original, stand_in })?.ruling
+}
+
+// Two approvals lead from `original` to `end`, and nobody has ruled on those two themselves.
+spec fn is_chain(catalog: Catalog, original: ProductId, middle: ProductId, end: ProductId) -> Bool {
+  saved_ruling(catalog, original, middle) is some(:approved)
+    and saved_ruling(catalog, middle, end) is some(:approved)
+    and saved_ruling(catalog, original, end) is none
+    and end != original
+}
+
+// Whether the pane for `wanted` owes the staff a word about `offered`.
+spec fn is_expected(catalog: Catalog, wanted: Product, offered: Product) -> Bool {
+  offered.id != wanted.id
+    and (offered.kind == wanted.kind
+      or saved_ruling(catalog, wanted.id, offered.id) is not none
+      or any middle: ProductId { is_chain(catalog, wanted.id, middle, offered.id) })
+}
+
+// A miss that could be mended comes first, and then the one with fewer objections.
+spec fn is_as_near(nearer: Rejection, further: Rejection) -> Bool {
+  is_lasting = nearer.objections.any(it => it.is_lasting())
+  if is_lasting != further.objections.any(it => it.is_lasting()) { return not is_lasting }
+  nearer.objections.size <= further.objections.size
+}
+
 // The products that someone might have expected, with the nearest misses first. Those are the ones
 // of the same kind, the ones with a saved swap, and the ones that are two approvals away.
 pub fn rejections(catalog: Catalog, depot: Depot, order: Order) -> List<Rejection> {
   claim every rejected in result { not can_stand_in(catalog, depot, order, rejected.product) }
+  claim every rejected in result { not rejected.objections.is_empty() }
   claim every rejected in result {
     candidate = catalog.candidate(depot, order.product.id, rejected.product)
     judge(order, candidate, catalog.settings.limits) == :rejected(rejected.objections)
   }
 
+  // It has just the expected products that can't stand in, and each of them once.
+  claim every rejected in result { is_expected(catalog, order.product, rejected.product) }
+  claim every rejected in result {
+    identical(catalog.products.get(rejected.product.id), some(rejected.product))
+  }
+
+  claim every _, product in catalog.products {
+    if is_expected(catalog, order.product, product) {
+      can_stand_in(catalog, depot, order, product) or result.any(it => it.product == product)
+    }
+  }
+
+  claim result.all_distinct(rejected => rejected.product.id)
+  claim every at in 1..result.size { is_as_near(result[at - 1], result[at]) }
+
+  // A link between two approvals is named if there is one, and only then.
+  claim every rejected in result {
+    (original, end) = (order.product.id, rejected.product.id)
+    match rejected.via {
+      some(middle) => is_chain(catalog, original, middle.id, end)
+      none => every middle: ProductId { not is_chain(catalog, original, middle, end) }
+    }
+  }
+
   chains = two_approvals_away(catalog, order.product.id)
   var found = List<Rejection>()
   for id, product in catalog.products {
+    invariant every rejected in found { not _rest.has(rejected.product.id) }
+    invariant found.all_distinct(rejected => rejected.product.id)
+    invariant every rejected in found { is_expected(catalog, order.product, rejected.product) }
+
+    prove is_expected(catalog, order.product, product)
+      == (is_considered(catalog, order.product, product) or chains.has(id))
+
     if not is_considered(catalog, order.product, product) and not chains.has(id) { continue }
     candidate = catalog.candidate(depot, order.product.id, product)
     if judge(order, candidate, catalog.settings.limits) is :rejected(objections) {
@@ -191,13 +255,31 @@ pub fn rejections(catalog: Catalog, depot: Depot, order: Order) -> List<Rejectio
   found
 }
 
+// A product of the same kind never just goes missing from a pane, and never shows in both lists.
+pub proof fn each_of_its_kind_is_answered(
+  catalog: Catalog,
+  depot: Depot,
+  order: Order,
+  id: ProductId,
+) {
+  require catalog.products.get(id)?.kind == order.product.kind and id != order.product.id
+
+  claim suggestions(catalog, depot, order).any(it => it.product.id == id)
+    != rejections(catalog, depot, order).any(it => it.product.id == id)
+}
+
 // Maps the far end of each chain to the product in its middle. It's only used to explain.
 fn two_approvals_away(catalog: Catalog, original: ProductId) -> Map<ProductId, Product> {
+  claim every end, middle in result { is_chain(catalog, original, middle.id, end) }
+  claim every pair: Pair {
+    if is_chain(catalog, original, pair.original, pair.stand_in) { result.has(pair.stand_in) }
+  }
+
   var chains = Map<ProductId, Product>()
   for pair, swap in catalog.swaps {
     (middle, end) = (pair.original, pair.stand_in)
-    is_chain = swap.ruling == :approved and catalog.ruling(original, middle) is some(:approved)
-    if is_chain and end != original and catalog.ruling(original, end) is none {
+    are_approved = swap.ruling == :approved and catalog.ruling(original, middle) is some(:approved)
+    if are_approved and end != original and catalog.ruling(original, end) is none {
       chains[end] = catalog.products[middle]
     }
   }
