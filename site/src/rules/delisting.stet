@@ -3,7 +3,7 @@
 import ./catalog { Catalog, Depot, DepotId, Pair }
 import ./coverage { has_fallback }
 import ./matching { Order }
-import ./product { Product }
+import ./product { Product, ProductId }
 import ./ranking { can_stand_in, suggest }
 
 // A product that would be left with no fallback at these depots.
@@ -27,9 +27,29 @@ spec fn is_exact(catalog: Catalog, brand: Str, loss: Loss) -> Bool {
   }
 }
 
+pub data Preview { popular: List<Loss>, less_popular: List<Loss>, broken: List<Pair> }
+
+pub fn preview(catalog: Catalog, brand: Str) -> Preview {
+  spec bar = catalog.settings.popular_from
+
+  claim result.popular == losses(catalog, brand).filter(it => it.product.weekly_orders >= bar)
+  claim result.less_popular == losses(catalog, brand).filter(it => it.product.weekly_orders < bar)
+  claim result.broken == broken_swaps(catalog, brand)
+
+  lost = losses(catalog, brand)
+  Preview {
+    popular: lost.filter(loss => catalog.is_popular(loss.product)),
+    less_popular: lost.filter(loss => not catalog.is_popular(loss.product)),
+    broken: broken_swaps(catalog, brand),
+  }
+}
+
 // The products that would be left without a fallback, with the most ordered first.
 pub fn losses(catalog: Catalog, brand: Str) -> List<Loss> {
-  claim every loss in result { catalog.products.get(loss.product.id) == loss.product }
+  claim every loss in result {
+    identical(catalog.products.get(loss.product.id), some(loss.product))
+  }
+
   claim every loss in result {
     not loss.depots.is_empty() and is_exact(catalog, brand, loss)
   }
@@ -40,12 +60,22 @@ pub fn losses(catalog: Catalog, brand: Str) -> List<Loss> {
     }
   }
 
+  claim result.all_distinct(loss => loss.product.id)
+  claim every at in 1..result.size {
+    result[at - 1].product.weekly_orders >= result[at].product.weekly_orders
+  }
+
   var after = catalog
   after.delist(brand)
 
   var found = List<Loss>()
   for _, product in catalog.products {
-    invariant every loss in found { catalog.products.get(loss.product.id) == loss.product }
+    invariant every loss in found {
+      identical(catalog.products.get(loss.product.id), some(loss.product))
+    }
+
+    invariant every loss in found { not _rest.has(loss.product.id) }
+    invariant found.all_distinct(loss => loss.product.id)
 
     if loss_of(catalog, after, product, brand) is some(loss) { found.push(loss) }
   }
@@ -57,8 +87,9 @@ pub fn losses(catalog: Catalog, brand: Str) -> List<Loss> {
 fn loss_of(before: Catalog, after: Catalog, product: Product, brand: Str) -> Loss? {
   proved require is_delisting(before, after, brand)
   claim match result {
-    some(loss) =>
-      loss.product == product and not loss.depots.is_empty() and is_exact(before, brand, loss)
+    some(loss) => identical(loss.product, product)
+      and not loss.depots.is_empty()
+      and is_exact(before, brand, loss)
     none => every depot in before.depots { not depends_on(before, depot, product, brand) }
   }
 
@@ -103,6 +134,8 @@ pub fn broken_swaps(catalog: Catalog, brand: Str) -> List<Pair> {
         and catalog.products.get(pair.stand_in)?.brand == brand)
   }
 
+  claim result.all_distinct(pair => pair)
+
   var broken = List<Pair>()
   for pair, swap in catalog.swaps {
     if swap.ruling == :approved and catalog.products[pair.stand_in].brand == brand {
@@ -129,4 +162,27 @@ pub proof fn nothing_else_breaks(
   } else {
     suggest(after, depot, order, product) == suggest(before, depot, order, product)
   }
+}
+
+// The harm is a gap that nobody was warned of. If a listed product has a fallback at a depot before
+// the delisting and none after it, the preview names that product and that depot.
+pub proof fn no_loss_is_a_surprise(
+  before: Catalog,
+  after: Catalog,
+  brand: Str,
+  at: Size,
+  id: ProductId,
+) {
+  require at < before.depots.size and before.products.has(id)
+  require is_delisting(before, after, brand)
+
+  spec depot = before.depots[at]
+  spec product = before.products[id]
+
+  require not before.delisted_brands.has(product.brand)
+  require has_fallback(before, depot, product) and not has_fallback(after, depot, product)
+
+  claim losses(before, brand).any(loss => loss.product.id == id and loss.depots.has(depot.id))
+
+  prove depends_on(before, depot, product, brand)
 }

@@ -1,5 +1,4 @@
 import ./fixtures { flour, rule, stocked }
-import ./product { ProductId }
 
 fn loss_ids(catalog: Catalog, brand: Str) -> List<(Int, List<Int>)> {
   losses(catalog, brand).map(loss => (Int(loss.product.id), loss.depots.map(it => Int(it))))
@@ -32,4 +31,14 @@ test "only the approved swaps that send the brand's products break" {
   rule(edit catalog, 3, 2, :approved)
   rule(edit catalog, 4, 3, :forbidden)
   expect broken_swaps(catalog, "Acme") == [Pair { original: ProductId(2), stand_in: ProductId(3) }]
+}
+
+test "a product is popular from the very number that the settings give" {
+  catalog = stocked([
+    Product { ..flour(2, brand: "Acme"), weekly_orders: 99 },
+    Product { ..flour(3, brand: "Acme"), weekly_orders: 100 },
+  ])
+  shown = preview(catalog, "Acme")
+  expect shown.popular.map(loss => Int(loss.product.id)) == [3]
+  expect shown.less_popular.map(loss => Int(loss.product.id)) == [2]
 }

@@ -9,10 +9,10 @@ import ../viewing
 import ./labels { ProductCell }
 
 pub view DelistingPreview(brand: Str, product_count: Int) {
-  live losses = delisting.losses(store.catalog, brand)
-  live popular = @losses.filter(loss => store.catalog.is_popular(loss.product))
-  live others = @losses.filter(loss => not store.catalog.is_popular(loss.product))
-  live broken = delisting.broken_swaps(store.catalog, brand)
+  live preview = delisting.preview(store.catalog, brand)
+  live popular = @preview.popular
+  live others = @preview.less_popular
+  live broken = @preview.broken
 
   <dl class="stats">
     <div><dt>"Products withdrawn"</dt><dd>{product_count}</dd></div>
