@@ -1,10 +1,10 @@
 // The sentences that explain what the rules have worked out.
-import ./rules/catalog { Catalog, Depot }
+import ./rules/catalog { Catalog, Depot, Pair }
 import ./rules/matching { Candidate, Limits, Objection, Order, judge }
 import ./rules/measure { amount_text }
 import ./rules/money { price_text }
-import ./rules/product { Language, Product }
-import ./rules/ranking { Suggestion, rejections }
+import ./rules/product { Language, Product, ProductId }
+import ./rules/ranking { Suggestion, can_stand_in, rejections, suggestions }
 
 pub fn amount_difference(order: Order, sent: Suggestion) -> Text {
   gap = sent.amount() - order.amount()
@@ -52,6 +52,16 @@ pub fn explain(
   }
 }
 
+fn explain_all(
+  objections: [Objection],
+  order: Order,
+  product: Product,
+  stock: Int,
+  limits: Limits,
+) -> Text {
+  objections.map(it => explain(it, order, product, stock, limits)).join(" ")
+}
+
 pub fn packs_text(packs: Int) -> Text { packs.with_noun("pack", "packs") }
 
 // The rise is rounded up, so that one that's just over the limit never reads as equal to it.
@@ -73,10 +83,54 @@ pub fn outcome_of_approving(
   candidate = Candidate { ..catalog.candidate(depot, original.id, stand_in), ruling: :approved }
   match judge(order, candidate, limits) {
     :accepted(packs) => Outcome { works: true, text: "Sends {packs_text(packs)}." }
-    :rejected(objections) => {
-      reasons = objections.map(it => explain(it, order, stand_in, candidate.stock, limits))
-      Outcome { works: false, text: reasons.join(" ") }
+    :rejected(objections) => Outcome {
+      works: false,
+      text: explain_all(objections, order, stand_in, candidate.stock, limits),
     }
+  }
+}
+
+// What's said of an approval is what the product's pane says once it has been saved. The swap's
+// dialog asks before it's saved, and the list of swaps asks afterward, with one catalog as both.
+pub proof fn the_pane_bears_out_the_outcome(
+  before: Catalog,
+  after: Catalog,
+  depot: Depot,
+  original: Product,
+  id: ProductId,
+) {
+  require after.products.has(id) and id != original.id
+  require after.swaps.get(Pair { original: original.id, stand_in: id })?.ruling == some(:approved)
+  require after.settings == before.settings and after.delisted_brands == before.delisted_brands
+
+  spec order = Order { product: original }
+  spec stand_in = after.products[id]
+  spec outcome = outcome_of_approving(before, depot, original, stand_in)
+
+  claim outcome.works == suggestions(after, depot, order).any(sent => sent.product.id == id)
+  claim every sent in suggestions(after, depot, order) {
+    if sent.product.id == id { outcome.text == "Sends {packs_text(sent.packs)}." }
+  }
+
+  claim every rejected in rejections(after, depot, order) {
+    (stock, limits) = (depot.stock_of(id), after.settings.limits)
+    if rejected.product.id == id {
+      outcome.text == explain_all(rejected.objections, order, stand_in, stock, limits)
+    }
+  }
+
+  spec saved = after.candidate(depot, original.id, stand_in)
+  spec verdict = judge(order, saved, after.settings.limits)
+  prove identical(saved, Candidate {
+    ..before.candidate(depot, original.id, stand_in),
+    ruling: :approved,
+  })
+
+  prove outcome.works == (verdict is :accepted(_))
+  prove outcome.works == can_stand_in(after, depot, order, stand_in)
+  if verdict is :rejected(objections) {
+    prove outcome.text
+      == explain_all(objections, order, stand_in, saved.stock, after.settings.limits)
   }
 }
 
@@ -92,6 +146,6 @@ pub fn nearest_miss(
   order = Order { product }
   nearest = try rejections(catalog, depot, order).first()
   (other, stock) = (nearest.product, depot.stock_of(nearest.product.id))
-  reasons = nearest.objections.map(it => explain(it, order, other, stock, catalog.settings.limits))
-  Miss { name: other.full_name_in(language), reasons: reasons.join(" ") }
+  reasons = explain_all(nearest.objections, order, other, stock, catalog.settings.limits)
+  Miss { name: other.full_name_in(language), reasons }
 }
