@@ -1,7 +1,6 @@
 // The columns of a product spreadsheet, and how each one's cells are read and written.
-import unicode { name_key }
 import ./diet { Mark, Status }
-import ./entry { Entry, tidy }
+import ./entry { Entry, key_of, tidy }
 import ./product { Language, Packaging }
 
 pub type Column =
@@ -45,7 +44,7 @@ pub fn Column.with_heading(heading: Str) -> Column? {
     return :stock(words[stock_prefix.size..])
   }
 
-  product_columns().first_where(column => name_key(column.heading()) == name_key(words))
+  product_columns().first_where(column => key_of(column.heading()) == key_of(words))
 }
 
 // What a product has in this column. An entry doesn't know its stock.

@@ -1,8 +1,7 @@
 // The names that a catalog already uses. The rules compare brands and kinds by their spelling, so a
 // product is respelled on its way in. Otherwise "polder" would escape the delisting of "Polder".
-import unicode { name_key }
 import ./catalog { Catalog }
-import ./entry { Entry, tidy }
+import ./entry { Entry, key_of }
 import ./measure { PackSize }
 import ./product { Product, ProductId }
 
@@ -15,7 +14,7 @@ pub type Directory {
 // `except` is a product that's being edited, which shouldn't be held to its own old spelling.
 pub fn Directory.new(catalog: Catalog, except: ProductId? = none) -> Directory {
   var directory = Directory {}
-  for brand in catalog.delisted_brands { directory.brands[name_key(brand)] = brand }
+  for brand in catalog.delisted_brands { directory.brands[key_of(brand)] = brand }
   for id, product in catalog.products {
     if except != id { directory.add(product) }
   }
@@ -24,24 +23,24 @@ pub fn Directory.new(catalog: Catalog, except: ProductId? = none) -> Directory {
 }
 
 pub fn Directory.add(edit self, product: Product) {
-  _ = @brands.get_or_insert(name_key(product.brand), product.brand)
-  _ = @kinds.get_or_insert(name_key(product.kind), product.kind)
+  _ = @brands.get_or_insert(key_of(product.brand), product.brand)
+  _ = @kinds.get_or_insert(key_of(product.kind), product.kind)
   @products[identity(product.brand, product.name, product.size)] = product.id
 }
 
 pub fn Directory.respelled(self, product: Product) -> Product {
   Product {
     ..product,
-    brand: @brands.get(name_key(product.brand)) else product.brand,
-    kind: @kinds.get(name_key(product.kind)) else product.kind,
+    brand: @brands.get(key_of(product.brand)) else product.brand,
+    kind: @kinds.get(key_of(product.kind)) else product.kind,
   }
 }
 
 // Staff tell products apart by their brand, name and size, so no two should share all three.
 pub fn Directory.find(self, entry: Entry) -> ProductId? {
-  @products.get(identity(tidy(entry.brand), tidy(entry.name), try PackSize.read(entry.size)))
+  @products.get(identity(entry.brand, entry.name, try PackSize.read(entry.size)))
 }
 
 fn identity(brand: Str, name: Str, size: PackSize) -> (Text, Text, PackSize) {
-  (name_key(brand), name_key(name), size)
+  (key_of(brand), key_of(name), size)
 }

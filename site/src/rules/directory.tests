@@ -20,3 +20,8 @@ test "a product is found by its brand, name and size together" {
   expect directory.find(Entry { ..entry, size: "1 L" }) is none
   expect directory.find(Entry { ..entry, brand: "Acme" }) is none
 }
+
+test "a product that was saved with a no-break space is still found" {
+  directory = Directory(stocked([flour(2, brand: "Old\u{a0}Mill")]))
+  expect directory.find(Entry { brand: "Old Mill", name: "Flour 2", size: "1 kg" }) == ProductId(2)
+}

@@ -84,4 +84,15 @@ fn Entry.orders(self) -> WeeklyOrders? {
 }
 
 // Drops the spaces that can't be seen on the page, which would otherwise tell two names apart.
-pub fn tidy(text: Str) -> Text { unicode.trim(text).words().list().join(" ") }
+pub fn tidy(text: Str) -> Text { unicode.words(text).join(" ") }
+
+// Two names are the same if they have the same key. It leaves out case, and whatever can't be seen,
+// such as the soft hyphens and no-break spaces that come with text that was pasted from elsewhere.
+pub fn key_of(name: Str) -> Text {
+  var visible = ""
+  for character in name.chars {
+    if not unicode.is_default_ignorable(character) { visible.push_char(character) }
+  }
+
+  unicode.name_key(tidy(visible))
+}

@@ -1,10 +1,9 @@
 // Products and their stock as a CSV file, with a row for each product.
 import csv
-import unicode { name_key }
 import ./catalog { Catalog, DepotId }
 import ./columns { BadCell, Column, product_columns }
 import ./directory { Directory }
-import ./entry { Entry }
+import ./entry { Entry, key_of }
 import ./matching { Stock, max_stock, read_stock }
 import ./product { Product, ProductId }
 
@@ -72,7 +71,7 @@ fn read_headings(headings: [Text]) -> List<Column> {
   for heading in headings {
     column = Column.with_heading(heading)
       else fail Refusal { message: "“{heading}” isn't a column that the catalog knows." }
-    if columns.any(it => name_key(it.heading()) == name_key(column.heading())) {
+    if columns.any(it => key_of(it.heading()) == key_of(column.heading())) {
       fail Refusal { message: "There are two “{column.heading()}” columns." }
     }
 
@@ -123,7 +122,7 @@ fn Merge.update(edit self, id: ProductId, entry: Entry) -> ProductId {
 }
 
 fn Merge.depot_called(edit self, name: Str) -> DepotId {
-  @catalog.depots.first_where(depot => name_key(depot.name) == name_key(name))?.id
+  @catalog.depots.first_where(depot => key_of(depot.name) == key_of(name))?.id
     else @catalog.add_depot(name)
 }
 

@@ -53,3 +53,22 @@ test "no text makes the reader panic" (text: Text) {
   _ = refusal_of(text)
   _ = refusal_of("Name,Brand,Size,{text}\n{text},{text},1 kg,{text}")
 }
+
+test "a space that can't be seen doesn't get a product past its brand's delisting" {
+  var catalog = stocked([flour(2, brand: "Old Mill")])
+  catalog.delist("Old Mill")
+  brand = each("Old\u{a0}Mill", "Old\u{202f} mill", "Old Mill\u{200b}", "Old Mi\u{ad}ll")
+  text = "Name,Brand,Kind,Size,Price\nNew,{brand},\u{200e}flour,1 kg,1\nFlour\u{a0}2,{brand},Flour,1 kg,1\n"
+  expect read_into(edit catalog, text) == Tally { added: 1, updated: 1 }
+  expect catalog.products.values().map(it => "{it.brand}, {it.kind}")
+    == ["Old Mill, Flour", "Old Mill, Flour"]
+}
+
+test "a space that can't be seen doesn't make a second depot" {
+  var catalog = Catalog("Saint Gilles")
+  top = "Name,Brand,Kind,Size,Price,Stock at Saint\u{a0}Gilles\u{200b}"
+  _ = read_into(edit catalog, "{top}\nA,B,C,1 kg,1,4\n")
+  expect catalog.depots.map(it => Int(it.stock_of(ProductId(2)))) == [4]
+  expect refusal_of("{top},Stock at Saint Gilles\n")
+    == "There are two “Stock at Saint Gilles” columns."
+}

@@ -1,12 +1,11 @@
 // The depots, and a table of what each one has in stock.
 import fields
 import icons { Icon }
-import unicode { name_key }
 import extra/data_table
 import widgets/dialog
 import ../rules/catalog { Depot }
 import ../rules/coverage
-import ../rules/entry { tidy }
+import ../rules/entry { key_of, tidy }
 import ../rules/product { ProductId }
 import ../store
 import ../viewing
@@ -88,7 +87,7 @@ view NameDialog(depot: read Depot?, on.close) {
     (name, id) = (tidy(@typed), depot?.id)
     if name.is_empty() {
       @problem = "Give the depot a name."
-    } else if store.catalog.depots.any(it => id != it.id and name_key(it.name) == name_key(name)) {
+    } else if store.catalog.depots.any(it => id != it.id and key_of(it.name) == key_of(name)) {
       @problem = "Another depot has that name."
     } else {
       match id {
