@@ -1,5 +1,6 @@
 import json
 import ./fixtures { flour }
+import ./shops { Shop }
 
 fn two_flours() -> (Catalog, Pair) {
   var catalog = Catalog("North")
@@ -53,4 +54,12 @@ test "a saved catalog reads back, unless it breaks the catalog's rules" {
   ] {
     expect json.try_decode<Catalog>(text.replace(sound, damaged)) is none
   }
+}
+
+test "a backup has everything" (shop: Shop, settings: Settings, product: Product, note: Text) {
+  var catalog = shop.catalog()
+  catalog.settings = settings
+  pair = Pair { original: catalog.products.keys()[0], stand_in: catalog.add_product(product) }
+  catalog.save_swap(pair, Swap { ruling: :forbidden, note })
+  expect json.try_decode<Catalog>(json.encode(catalog)) == catalog
 }

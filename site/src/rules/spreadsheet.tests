@@ -1,4 +1,6 @@
+import ./diet { Status }
 import ./fixtures { flour, marked, stocked }
+import ./shops { Item, Shop, id_at }
 
 fn refusal_of(text: Str) -> Text {
   var catalog = Catalog("North")
@@ -46,6 +48,8 @@ test "a file is refused with a sentence that says where it's wrong" {
     == "Line 3: Vegan has to be required, optional, no or blank."
   expect refusal_of("{top}D,B,C,1 kg,1,no,2.5\n")
     == "Line 3: Stock has to be a whole number of packs, up to 999999."
+  expect refusal_of("Name,Brand,Size,Packaging\nA,B,1 kg,sack\n")
+    == "Line 2: Packaging has to be one of bag, box, carton, bottle, jar, can, tub."
   expect refusal_of("{top}D,B\n") == "That isn't a well-formed CSV file. Look at line 3."
 }
 
@@ -71,4 +75,94 @@ test "a space that can't be seen doesn't make a second depot" {
   expect catalog.depots.map(it => Int(it.stock_of(ProductId(2)))) == [4]
   expect refusal_of("{top},Stock at Saint Gilles\n")
     == "There are two “Stock at Saint Gilles” columns."
+}
+
+test "a catalog's own spreadsheet updates every product, and changes nothing" (shop: Shop) {
+  var catalog = shop.catalog()
+  expect read_into(edit catalog, write(catalog)) == Tally { updated: shop.items.size }
+  expect catalog == shop.catalog()
+}
+
+table Extra | heading: Str {
+  kind      | "Kind"
+  price     | "Price"
+  demand    | "Weekly orders"
+  vegan     | "Vegan"
+  north     | "Stock at North"
+  south     | "Stock at South"
+}
+
+table word_for(status: Status) -> Str {
+  :required => "Yes"
+  :optional => "optional"
+  :absent   => "NO"
+  :unknown  => ""
+}
+
+// Copies one field from `given`, and returns the cell that asks for the same.
+fn take_over(edit item: Item, given: Item, extra: Extra) -> Text {
+  match extra {
+    :kind => {
+      item.kind = given.kind
+      given.kind.name
+    }
+    :price => {
+      item.price = given.price
+      given.price.label
+    }
+    :demand => {
+      item.demand = given.demand
+      "{given.demand.orders}"
+    }
+    :vegan => {
+      item.vegan = given.vegan
+      word_for(given.vegan)
+    }
+    :north => {
+      item.north = given.north
+      "{given.north}"
+    }
+    :south => {
+      item.south = given.south
+      "{given.south}"
+    }
+  }
+}
+
+test "a file changes the cells that it has, and nothing else" (
+  shop: Shop,
+  chosen: List<Extra>,
+  changes: List<Item?>,
+) {
+  extras = Set.of(chosen).keys()
+  var text = (["Size", "Name", "Brand"] + extras.map(it => "{it.heading}")).join(",")
+  var items: List<Item> = shop.items
+  for position, change in changes[..min(changes.size, items.size)] {
+    given = change else continue
+    edit item = items[position]
+    text.add("\n{item.format.label},Item {position},{item.brand.name.upper_ascii()}")
+    for extra in extras { text.add(",{take_over(edit item, given, extra)}") }
+  }
+
+  var catalog = shop.catalog()
+  expect read_into(edit catalog, text) == Tally { updated: text.lines().size - 1 }
+  expect catalog == Shop { ..shop, items }.catalog()
+}
+
+test "a new row adds a product with no swaps, and only the marks and stock that it gives" (
+  shop: Shop,
+  item: Item,
+) {
+  position = shop.items.size
+  row = [
+    "Item {position}", item.brand.name, item.kind.name, item.format.label, item.price.label,
+    "{item.demand.orders}", word_for(item.vegan), "{item.south}",
+  ]
+  text = "Name,Brand,Kind,Size,Price,Weekly orders,Vegan,Stock at South\n{row.join(",")}"
+
+  var catalog = shop.catalog()
+  expect read_into(edit catalog, text) == Tally { added: 1 }
+  expect catalog.products.get(id_at(position)) == item.product(position)
+  expect catalog.depots.map(it => Int(it.stock_of(id_at(position)))) == [0, item.south]
+  expect catalog.swaps == shop.catalog().swaps
 }
