@@ -6,9 +6,7 @@ import ./directory { Directory }
 import ./entry { Entry, key_of }
 import ./matching { Stock, max_stock, read_stock }
 import ./product { Product, ProductId }
-
-// Why a file was refused, in words for whoever chose it.
-pub data Refusal { message: Text }
+import ./sheet { Refusal, Sheet }
 
 pub data Tally { added: Int = 0, updated: Int = 0 }
 
@@ -38,9 +36,12 @@ fn is_used(catalog: Catalog, column: Column) -> Bool {
 pub fn read_into(edit catalog: Catalog, text: Str) -> Tally {
   claim if fails { identical(catalog, old catalog) }
 
+  sheet = Sheet.read(text)
   var merge = Merge { catalog, directory: Directory(catalog) }
-  merge.read(text) catch csv.ParseError(error) {
-    fail Refusal { message: "That isn't a well-formed CSV file. Look at line {error.line}." }
+  for row in sheet.rows {
+    merge.add_row(sheet.columns, row.cells) catch BadCell(bad) {
+      fail Refusal { message: "Line {row.line}: {bad.advice}" }
+    }
   }
 
   catalog = merge.catalog
@@ -52,37 +53,6 @@ type Merge {
   directory: Directory,
   tally: Tally = Tally {},
   seen: Set<ProductId> = Set(),
-}
-
-fn Merge.read(edit self, text: Str) {
-  var reader = csv.named_reader(text, csv.guess_separator(text))
-  columns = read_headings(reader.names)
-  while reader.next() {
-    if reader.row.all(cell => cell.is_blank()) { continue }
-    @add_row(columns, reader.row.map(cell => csv.unescape_formula(cell))) catch BadCell(bad) {
-      fail Refusal { message: "Line {reader.line}: {bad.advice}" }
-    }
-  }
-}
-
-// A heading that isn't known is refused, since it may be a misspelled dietary mark.
-fn read_headings(headings: [Text]) -> List<Column> {
-  var columns = List<Column>()
-  for heading in headings {
-    column = Column.with_heading(heading)
-      else fail Refusal { message: "“{heading}” isn't a column that the catalog knows." }
-    if columns.any(it => key_of(it.heading()) == key_of(column.heading())) {
-      fail Refusal { message: "There are two “{column.heading()}” columns." }
-    }
-
-    columns.push(column)
-  }
-
-  if not [Column.title, :brand, :size].all(column => columns.has(column)) {
-    fail Refusal { message: "The file needs columns called Name, Brand and Size." }
-  }
-
-  columns
 }
 
 fn Merge.add_row(edit self, columns: [Column], cells: [Text]) {

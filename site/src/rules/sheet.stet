@@ -1,0 +1,50 @@
+// A spreadsheet's text, split into its columns and its rows.
+import csv
+import ./columns { Column }
+import ./entry { key_of }
+
+// Why a file was refused, in words for whoever chose it.
+pub data Refusal { message: Text }
+
+pub data Row { line: Int, cells: List<Text> }
+
+// Blank rows are left out.
+pub data Sheet { columns: List<Column>, rows: List<Row> }
+
+pub fn Sheet.read(text: Str) -> Sheet {
+  split(text) catch csv.ParseError(error) {
+    fail Refusal { message: "That isn't a well-formed CSV file. Look at line {error.line}." }
+  }
+}
+
+fn split(text: Str) -> Sheet {
+  var reader = csv.named_reader(text, csv.guess_separator(text))
+  columns = read_headings(reader.names)
+  var rows = List<Row>()
+  while reader.next() {
+    if reader.row.all(cell => cell.is_blank()) { continue }
+    rows.push(Row { line: reader.line, cells: reader.row.map(cell => csv.unescape_formula(cell)) })
+  }
+
+  Sheet { columns, rows }
+}
+
+// A heading that isn't known is refused, since it may be a misspelled dietary mark.
+fn read_headings(headings: [Text]) -> List<Column> {
+  var columns = List<Column>()
+  for heading in headings {
+    column = Column.with_heading(heading)
+      else fail Refusal { message: "“{heading}” isn't a column that the catalog knows." }
+    if columns.any(it => key_of(it.heading()) == key_of(column.heading())) {
+      fail Refusal { message: "There are two “{column.heading()}” columns." }
+    }
+
+    columns.push(column)
+  }
+
+  if not [Column.title, :brand, :size].all(column => columns.has(column)) {
+    fail Refusal { message: "The file needs columns called Name, Brand and Size." }
+  }
+
+  columns
+}
