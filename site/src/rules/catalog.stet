@@ -111,9 +111,9 @@ pub fn Catalog.candidate(self, depot: Depot, original: ProductId, product: Produ
 pub fn Catalog.add_product(edit self, product: Product) -> ProductId {
   claim not (old @products).has(result)
   claim Int(result) == old @next_id
-  claim @products.get(result) == Product { ..product, id: result }
+  claim identical(@products.get(result), some(Product { ..product, id: result }))
   claim every other: ProductId {
-    other == result or @products.get(other) == (old @products).get(other)
+    other == result or identical(@products.get(other), (old @products).get(other))
   }
 
   claim identical(self, Catalog { ..old self, products: @products, next_id: @next_id })
@@ -126,9 +126,14 @@ pub fn Catalog.add_product(edit self, product: Product) -> ProductId {
 
 pub fn Catalog.replace_product(edit self, product: Product) {
   claim succeeds == (old @products).has(product.id)
-  claim if fails { identical(self, old self) } else { @products.get(product.id) == product }
+  claim if fails {
+    identical(self, old self)
+  } else {
+    identical(@products.get(product.id), some(product))
+  }
+
   claim every other: ProductId {
-    other == product.id or @products.get(other) == (old @products).get(other)
+    other == product.id or identical(@products.get(other), (old @products).get(other))
   }
 
   claim identical(self, Catalog { ..old self, products: @products })
@@ -141,7 +146,7 @@ pub fn Catalog.replace_product(edit self, product: Product) {
 pub fn Catalog.remove_product(edit self, id: ProductId) {
   claim not @products.has(id)
   claim every other: ProductId {
-    other == id or @products.get(other) == (old @products).get(other)
+    other == id or identical(@products.get(other), (old @products).get(other))
   }
 
   claim @settings == old @settings and @depots.size == old @depots.size
@@ -180,7 +185,7 @@ pub fn Catalog.remove_swap(edit self, pair: Pair) {
 
 pub fn Catalog.add_depot(edit self, name: Str) -> DepotId {
   claim Int(result) == old @next_id
-  claim @depots == old @depots + [Depot { id: result, name }]
+  claim identical(@depots, old @depots + [Depot { id: result, name }])
   claim identical(self, Catalog { ..old self, depots: @depots, next_id: @next_id })
 
   id = DepotId(@next_id)

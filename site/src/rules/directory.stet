@@ -5,14 +5,18 @@ import ./entry { Entry, key_of }
 import ./measure { PackSize }
 import ./product { Product, ProductId }
 
+pub data Identity { brand: Text, name: Text, size: PackSize }
+
 pub type Directory {
   brands: Map<Text, Text> = Map(),
   kinds: Map<Text, Text> = Map(),
-  products: Map<(Text, Text, PackSize), ProductId> = Map(),
+  products: Map<Identity, ProductId> = Map(),
 }
 
 // `except` is a product that's being edited, which shouldn't be held to its own old spelling.
 pub fn Directory.new(catalog: Catalog, except: ProductId? = none) -> Directory {
+  claim result.is_true_of(catalog, changed: Set())
+
   var directory = Directory {}
   for brand in catalog.delisted_brands { directory.brands[key_of(brand)] = brand }
   for id, product in catalog.products {
@@ -22,10 +26,23 @@ pub fn Directory.new(catalog: Catalog, except: ProductId? = none) -> Directory {
   directory
 }
 
+// Each product is filed under its own brand, name and size, unless it's one of those `changed`.
+pub spec fn Directory.is_true_of(self, catalog: Catalog, changed: Set<ProductId>) -> Bool {
+  every filed, id in @products {
+    changed.has(id)
+      or (catalog.products.get(id) is some(it) and identity(it.brand, it.name, it.size) == filed)
+  }
+}
+
+pub spec fn Directory.only_refiles(self, id: ProductId, before: Directory) -> Bool {
+  every filed, other in @products { other == id or before.products.get(filed) == other }
+}
+
 pub fn Directory.add(edit self, product: Product) {
   _ = @brands.get_or_insert(key_of(product.brand), product.brand)
   _ = @kinds.get_or_insert(key_of(product.kind), product.kind)
-  @products[identity(product.brand, product.name, product.size)] = product.id
+  filed = identity(product.brand, product.name, product.size) else panic("a product has a size")
+  @products[filed] = product.id
 }
 
 pub fn Directory.respelled(self, product: Product) -> Product {
@@ -38,9 +55,10 @@ pub fn Directory.respelled(self, product: Product) -> Product {
 
 // Staff tell products apart by their brand, name and size, so no two should share all three.
 pub fn Directory.find(self, entry: Entry) -> ProductId? {
-  @products.get(identity(entry.brand, entry.name, try PackSize.read(entry.size)))
+  @products.get(try identity(entry.brand, entry.name, PackSize.read(entry.size)))
 }
 
-fn identity(brand: Str, name: Str, size: PackSize) -> (Text, Text, PackSize) {
-  (key_of(brand), key_of(name), size)
+// Returns none if there's no size, as when the one that was typed couldn't be read.
+pub fn identity(brand: Str, name: Str, size: PackSize?) -> Identity? {
+  Identity { brand: key_of(brand), name: key_of(name), size: try size }
 }

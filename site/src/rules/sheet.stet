@@ -9,7 +9,14 @@ pub data Refusal { message: Text }
 pub data Row { line: Int, cells: List<Text> }
 
 // Blank rows are left out.
-pub data Sheet { columns: List<Column>, rows: List<Row> }
+pub type Sheet { pub readonly columns: List<Column>, pub readonly rows: List<Row> }
+  claim has_identity(@columns)
+  claim every row in @rows { row.cells.size == @columns.size }
+
+// A product is known by its name, brand and size.
+pub fn has_identity(columns: [Column]) -> Bool {
+  columns.has(:title) and columns.has(:brand) and columns.has(:size)
+}
 
 pub fn Sheet.read(text: Str) -> Sheet {
   split(text) catch csv.ParseError(error) {
@@ -31,6 +38,8 @@ fn split(text: Str) -> Sheet {
 
 // A heading that isn't known is refused, since it may be a misspelled dietary mark.
 fn read_headings(headings: [Text]) -> List<Column> {
+  claim if succeeds { result.size == headings.size and has_identity(result) }
+
   var columns = List<Column>()
   for heading in headings {
     column = Column.with_heading(heading)
@@ -42,7 +51,7 @@ fn read_headings(headings: [Text]) -> List<Column> {
     columns.push(column)
   }
 
-  if not [Column.title, :brand, :size].all(column => columns.has(column)) {
+  if not has_identity(columns) {
     fail Refusal { message: "The file needs columns called Name, Brand and Size." }
   }
 

@@ -2,11 +2,13 @@
 import csv
 import ./catalog { Catalog, DepotId }
 import ./columns { BadCell, Column, product_columns }
-import ./directory { Directory }
+import ./diet { Mark }
+import ./directory { Directory, identity }
 import ./entry { Entry, key_of }
 import ./matching { Stock, max_stock, read_stock }
+import ./measure { PackSize }
 import ./product { Product, ProductId }
-import ./sheet { Refusal, Sheet }
+import ./sheet { Refusal, Sheet, has_identity }
 
 pub data Tally { added: Int = 0, updated: Int = 0 }
 
@@ -31,14 +33,79 @@ fn is_used(catalog: Catalog, column: Column) -> Bool {
   catalog.products.any((_, product) => product.local_names.has(language))
 }
 
+spec fn cell_under(column: Column, columns: [Column], cells: [Text]) -> Str {
+  at = columns.find_last_where(it => it == column) else return ""
+  cells.get(at) else ""
+}
+
+// Whether a row has this product's name, brand and size.
+spec fn names(columns: [Column], cells: [Text], product: Product) -> Bool {
+  (brand, name) = (cell_under(:brand, columns, cells), cell_under(:title, columns, cells))
+  size = PackSize.read(cell_under(:size, columns, cells))
+  identity(brand, name, size) is some(named)
+    and identity(product.brand, product.name, product.size) == named
+}
+
+// The swaps, the delisted brands and the settings, which a spreadsheet has no way to say.
+spec fn keeps_decisions(before: Catalog, after: Catalog) -> Bool {
+  identical(after.swaps, before.swaps)
+    and identical(after.delisted_brands, before.delisted_brands)
+    and after.settings == before.settings
+}
+
+spec fn loses_nothing(before: Catalog, after: Catalog) -> Bool {
+  (every id, _ in before.products { after.products.has(id) })
+    and after.depots.size >= before.depots.size
+    and every at, depot in before.depots {
+      after.depots[at].id == depot.id and after.depots[at].name == depot.name
+    }
+}
+
+spec fn keeps_product(before: Catalog, after: Catalog, id: ProductId) -> Bool {
+  identical(after.products.get(id), before.products.get(id)) and every at, depot in before.depots {
+    after.depots.get(at)?.stock.get(id) == depot.stock.get(id)
+  }
+}
+
+// A mark that has no column stays as it was, and is unknown for a product that's new.
+spec fn keeps_marks(before: Catalog, after: Catalog, columns: [Column]) -> Bool {
+  every id, product in after.products {
+    every mark: Mark {
+      columns.has(:mark(mark))
+        or product.diet.marks.get(mark) == before.products.get(id)?.diet.marks.get(mark)
+    }
+  }
+}
+
 // Adds the file's products to the catalog. A row with the brand, name and size of a product that's
 // already there updates it, in just the columns that the file has. One bad row refuses the file.
 pub fn read_into(edit catalog: Catalog, text: Str) -> Tally {
   claim if fails { identical(catalog, old catalog) }
+  claim keeps_decisions(old catalog, catalog) and loses_nothing(old catalog, catalog)
+  claim if Sheet.read(text) returns sheet { keeps_marks(old catalog, catalog, sheet.columns) }
+
+  // A product that no row names is left as it was, and so is its stock.
+  claim if Sheet.read(text) returns sheet {
+    every id, product in (old catalog).products {
+      keeps_product(old catalog, catalog, id)
+        or any row in sheet.rows { names(sheet.columns, row.cells, product) }
+    }
+  }
 
   sheet = Sheet.read(text)
   var merge = Merge { catalog, directory: Directory(catalog) }
   for row in sheet.rows {
+    invariant merge.directory.is_true_of(merge.catalog, merge.seen)
+    invariant keeps_decisions(catalog, merge.catalog) and loses_nothing(catalog, merge.catalog)
+    invariant keeps_marks(catalog, merge.catalog, sheet.columns)
+    invariant every id, product in catalog.products {
+      if merge.seen.has(id) {
+        any it in sheet.rows { names(sheet.columns, it.cells, product) }
+      } else {
+        keeps_product(catalog, merge.catalog, id)
+      }
+    }
+
     merge.add_row(sheet.columns, row.cells) catch BadCell(bad) {
       fail Refusal { message: "Line {row.line}: {bad.advice}" }
     }
@@ -56,8 +123,31 @@ type Merge {
 }
 
 fn Merge.add_row(edit self, columns: [Column], cells: [Text]) {
+  proved require has_identity(columns) and cells.size == columns.size
+  proved require @directory.is_true_of(@catalog, @seen)
+  claim if succeeds { @directory.is_true_of(@catalog, @seen) }
+  claim if succeeds {
+    keeps_decisions(old @catalog, @catalog) and loses_nothing(old @catalog, @catalog)
+  }
+
+  claim if succeeds { keeps_marks(old @catalog, @catalog, columns) }
+  claim if succeeds {
+    every id in old @seen { @seen.has(id) }
+  }
+
+  claim if succeeds {
+    every id, product in (old @catalog).products {
+      if @seen.has(id) and not (old @seen).has(id) {
+        names(columns, cells, product)
+      } else {
+        keeps_product(old @catalog, @catalog, id)
+      }
+    }
+  }
+
   given = filled(Entry {}, columns, cells)
   id = if @directory.find(given) is some(known) {
+    prove @seen.has(known) or names(columns, cells, @catalog.products[known])
     @update(known, filled(Entry.of(@catalog.products[known]), columns, cells))
   } else {
     @add(given)
@@ -67,6 +157,15 @@ fn Merge.add_row(edit self, columns: [Column], cells: [Text]) {
     fail BadCell { advice: "This product is in the file twice." }
   }
 
+  @take_stock(id, columns, cells)
+}
+
+fn Merge.take_stock(edit self, id: ProductId, columns: [Column], cells: [Text]) {
+  claim identical(self, Merge { ..old self, catalog: @catalog })
+  claim identical(@catalog.products, old @catalog.products)
+  claim keeps_decisions(old @catalog, @catalog) and loses_nothing(old @catalog, @catalog)
+  claim every other: ProductId { other == id or keeps_product(old @catalog, @catalog, other) }
+
   for at, column in columns {
     if column is :stock(depot) and not cells[at].is_blank() {
       (depot_id, packs) = (@depot_called(depot), checked_stock(cells[at]))
@@ -75,7 +174,24 @@ fn Merge.add_row(edit self, columns: [Column], cells: [Text]) {
   }
 }
 
+// The entry has been saved under `id`, with its marks, and no other product has been touched.
+spec fn saved(before: Merge, after: Merge, id: ProductId, entry: Entry) -> Bool {
+  (was, now) = (before.catalog, after.catalog)
+  identical(now.products.get(id)?.diet, some(entry.diet))
+    and (every other: ProductId {
+      other == id or identical(now.products.get(other), was.products.get(other))
+    })
+    and identical(now.depots, was.depots)
+    and keeps_decisions(was, now)
+    and identical(after.seen, before.seen)
+    and after.directory.only_refiles(id, before.directory)
+}
+
 fn Merge.add(edit self, entry: Entry) -> ProductId {
+  claim if succeeds {
+    not (old @catalog).products.has(result) and saved(old self, self, result, entry)
+  }
+
   product = @directory.respelled(checked(entry))
   id = @catalog.add_product(product)
   @directory.add(Product { ..product, id })
@@ -84,6 +200,8 @@ fn Merge.add(edit self, entry: Entry) -> ProductId {
 }
 
 fn Merge.update(edit self, id: ProductId, entry: Entry) -> ProductId {
+  claim if succeeds { result == id and saved(old self, self, id, entry) }
+
   product = @directory.respelled(Product { ..checked(entry), id })
   @catalog.replace_product(product) catch _ { panic("the directory is of this catalog") }
   @directory.add(product)
@@ -97,7 +215,29 @@ fn Merge.depot_called(edit self, name: Str) -> DepotId {
 }
 
 fn filled(take entry: Entry, columns: [Column], cells: [Text]) -> Entry {
-  for at, column in columns { column.fill(edit entry, cells[at]) }
+  proved require has_identity(columns) and cells.size == columns.size
+  claim if succeeds {
+    result.name == cell_under(:title, columns, cells)
+      and result.brand == cell_under(:brand, columns, cells)
+      and result.size == cell_under(:size, columns, cells)
+  }
+
+  claim if succeeds {
+    every mark: Mark {
+      columns.has(:mark(mark)) or result.diet.marks.get(mark) == (old entry).diet.marks.get(mark)
+    }
+  }
+
+  for at, column in columns {
+    spec done = columns[..at]
+
+    invariant if done.has(:title) { entry.name == cell_under(:title, done, cells) }
+    invariant if done.has(:brand) { entry.brand == cell_under(:brand, done, cells) }
+    invariant if done.has(:size) { entry.size == cell_under(:size, done, cells) }
+
+    column.fill(edit entry, cells[at])
+  }
+
   entry
 }
 
