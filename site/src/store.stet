@@ -43,6 +43,10 @@ pub fn change(message: Str, make_change: pure fn(edit Catalog) fails Gone) -> ig
   true
 }
 
+// A tab that was frozen misses what the others saved. So call this before working out a change from
+// `catalog`, which could otherwise put back a mark or lose a forbidden swap.
+pub fn catch_up() { @saved.read_again() }
+
 pub fn replace(message: Str, next: Catalog) { change(message, catalog => catalog = next) }
 
 // Only the latest change has a toast, so its button can't undo a different one.

@@ -1,4 +1,4 @@
-import test_tabs { css, open_tab }
+import test_tabs { BrowserTab, css, open_tab }
 
 with test_tabs
 
@@ -81,4 +81,106 @@ test "a saved catalog that can't be read is reported, and isn't lost at the next
   expect tab.has_text(css(".storage"), "The saved catalog couldn't be read")
   tab.click(approve_stoneground)
   expect tab.stored(:local, "catalog.unread") == "damaged"
+}
+
+// Makes a change elsewhere, and saves it to this tab's storage before the tab has been told.
+fn save_unheard(tab: BrowserTab, address: Str, steps: fn(BrowserTab)) {
+  other = open_tab("/", browser: "elsewhere")
+  other.store(:local, "catalog", tab.stored(:local, "catalog"))
+  other.visit(address)
+  steps(other)
+  tab.store(:local, "catalog", other.stored(:local, "catalog"), is_heard: false)
+}
+
+test "a ruling, and then undoing it, keep a forbidden swap that this tab hadn't heard of" {
+  tab = open_tab("/products/2")
+  tab.click("Approve Casa Lina Tipo 00 flour, 1 kg")
+  save_unheard(tab, "/products/2", other => other.click(forbid_halves))
+  tab.click(approve_stoneground)
+  expect tab.texts(css(ranked)) == ["Stoneground flour", "Tipo 00 flour"]
+  tab.click("Undo the last change")
+  expect tab.texts(css(ranked)) == ["Tipo 00 flour", "Stoneground flour"]
+  expect tab.is_disabled("Undo the last change")
+}
+
+test "an undo keeps a forbidden swap that this tab hadn't heard of" {
+  tab = open_tab("/products/2")
+  tab.click(approve_stoneground)
+  save_unheard(tab, "/products/2", other => other.click(forbid_halves))
+  tab.click("Undo the last change")
+  tab.reload()
+  expect tab.texts(css(ranked)) == ["Stoneground flour"]
+}
+
+test "a redo keeps a forbidden swap that this tab hadn't heard of" {
+  tab = open_tab("/products/2")
+  tab.click(approve_stoneground)
+  tab.click("Undo the last change")
+  save_unheard(tab, "/products/2", other => other.click(forbid_halves))
+  tab.click("Redo")
+  tab.reload()
+  expect tab.texts(css(ranked)) == ["Stoneground flour"]
+}
+
+test "an import keeps a forbidden swap that this tab hadn't heard of" {
+  tab = open_tab("/settings")
+  save_unheard(tab, "/products/2", other => other.click(forbid_halves))
+  tab.add_file("rice.csv", "text/csv", "Name,Brand,Kind,Size,Price\nRice,Aa,Rice,1 kg,2\n".bytes)
+  tab.type(css("input[accept*=csv]"), "rice.csv")
+  expect tab.is_visible("Added 1 product, and updated 0.")
+  tab.visit("/products/2")
+  expect tab.texts(css(ranked)) == ["Stoneground flour"]
+}
+
+test "a form doesn't put back a withdrawn mark that this tab hadn't heard of" {
+  tab = open_tab("/products/5/edit")
+  tab.type("Price in euros", "1.10")
+  save_unheard(tab, "/products/5/edit", other => {
+    other.click("Nut-free: No")
+    other.click("Save product")
+  })
+
+  tab.click("Save product")
+  expect tab.is_visible("This product has changed since you began to edit it.")
+  expect open_tab("/products/2").texts(css(ranked)) == ["Stoneground flour"]
+}
+
+test "a ruling on a product that has just been deleted is refused" {
+  tab = open_tab("/products/2")
+  save_unheard(tab, "/products/5/edit", other => {
+    other.click("Delete")
+    other.click("Delete product")
+  })
+
+  tab.click(forbid_halves)
+  expect tab.is_visible("That's no longer in the catalog, so nothing was changed.")
+  expect tab.is_disabled("Undo the last change")
+  tab.reload()
+  expect tab.texts(css(ranked)) == ["Stoneground flour"]
+}
+
+test "the last 50 changes can be undone, and a reload ends that" {
+  set_time_limit(120s)
+  (tab, field) = (open_tab("/products/5"), "Moulin Clair Plain flour, 500 g at Ixelles")
+  for packs in 1..=52 {
+    tab.type(field, "{packs}")
+    tab.press("enter")
+  }
+
+  for _ in 0..50 { tab.click("Undo the last change") }
+  expect tab.value(field) == "2" and tab.is_disabled("Undo the last change")
+  tab.click("Redo")
+  tab.reload()
+  expect tab.value(field) == "3" and tab.is_disabled("Undo the last change")
+}
+
+test "a form doesn't bring back a deleted product that this tab hadn't heard of" {
+  tab = open_tab("/products/5/edit")
+  save_unheard(tab, "/products/5/edit", other => {
+    other.click("Delete")
+    other.click("Delete product")
+  })
+
+  tab.click("Save product")
+  expect tab.is_visible("This product isn't in the catalog.") and tab.count(css(".list-row")) == 41
 }

@@ -34,6 +34,7 @@ pub view CatalogFiles() {
     queue if running
 
     text = await read(files) else return
+    store.catch_up()
     var merged = copy store.catalog
     tally = spreadsheet.read_into(edit merged, text) catch refusal {
       @problem = "Nothing was imported. {refusal.message}"

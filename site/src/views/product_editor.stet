@@ -32,7 +32,7 @@ pub view EditProduct(id: Int) at "/products/{id}/edit" in ProductList {
 
 // `product` is none while one is being added.
 view ProductForm(product: Product?) {
-  live saved = product.map(it => Entry.of(it)) else Entry {}
+  live saved = entry_of(product?.id) else Entry {}
   var start = @saved
   var entry = @saved
   var has_tried = false
@@ -46,6 +46,7 @@ view ProductForm(product: Product?) {
 
   fn save() {
     @has_tried = true
+    store.catch_up()
     if @is_stale { return Window.scroll_into_view("stale") }
     if @entry.problems().first() is some(field) { return Window.focus("field-{field.name}") }
     if @is_duplicate { return Window.focus("field-title") }
@@ -99,6 +100,9 @@ view ProductForm(product: Product?) {
     </Question>
   }
 }
+
+// This reads the store, since a view's parameter only holds what was last drawn.
+fn entry_of(id: ProductId?) -> Entry? { Entry.of(try store.catalog.products.get(try id)) }
 
 // Returns the product's id, or none if it has been deleted meanwhile.
 fn save_product(typed: Product, id: ProductId?) -> ProductId? {
