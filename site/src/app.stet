@@ -1,6 +1,8 @@
 // Next Best is a grocery catalog that works out acceptable stand-ins for each product. The rules
 // are in rules/, the state is in store.stet and viewing.stet, and each screen has a file in views/.
 import calls { CallError }
+import widgets/dialog
+import ./rules/catalog { Catalog }
 import ./views/brands
 import ./views/depots
 import ./views/frame { Frame }
@@ -11,6 +13,10 @@ import ./views/products
 import ./views/settings
 import ./views/swaps
 import ./views/today
+
+// No screen deletes a product or a depot until the person has said yes.
+claim before Catalog.remove_product(_, _) { dialog.confirm returned true }
+claim before Catalog.remove_depot(_, _) { dialog.confirm returned true }
 
 view NotFound(error: CallError) at else in Frame {
   <title>"Not found · Next Best"</title>

@@ -106,3 +106,10 @@ test "an open form can be saved over another tab's change, once that's been chos
   mine.click("Save product")
   expect theirs.texts(css(".particulars")) == ["Moulin Clair · 500 g · €1.10 · Plain flour"]
 }
+
+test "a deletion that's declined changes nothing" {
+  tab = open_tab("/products/10/edit")
+  tab.click("Delete")
+  tab.press("escape")
+  expect tab.count(css(".list-row")) == 42 and tab.is_disabled("Undo the last change")
+}
