@@ -66,7 +66,6 @@ fn open_shop(shop: Shop, site: Site, address: Str) -> BrowserTab {
 }
 
 test "Today and Gaps agree with the model" (shop: Shop, site: Site) {
-  set_time_limit(3m)
   gaps = listed(shop).filter(at => offers(shop, site, at).is_empty())
   sold_out = listed(shop).filter(at => stock_at(shop.items[at], site) == 0)
   stranded = sold_out.filter(at => gaps.has(at))
@@ -87,7 +86,6 @@ test "Today and Gaps agree with the model" (shop: Shop, site: Site) {
 }
 
 test "each pane agrees with the model" (shop: Shop, site: Site, is_double: Bool) {
-  set_time_limit(3m)
   tab = open_shop(shop, site, "/products")
   for from, wanted in shop.items {
     tab.click(css("#product-{Int(id_at(from))} a"))
@@ -114,7 +112,6 @@ test "each pane agrees with the model" (shop: Shop, site: Site, is_double: Bool)
 }
 
 test "the saved swaps agree with the model" (shop: Shop, site: Site) {
-  set_time_limit(3m)
   var working = List<Text>(), blocked = 0, forbidden = 0
   for from in 0..shop.items.size {
     for to in 0..shop.items.size {
@@ -136,7 +133,6 @@ test "the saved swaps agree with the model" (shop: Shop, site: Site) {
 }
 
 test "a delisting's preview agrees with the model" (generated: Shop) {
-  set_time_limit(3m)
   brand = generated.items[0].brand
   (before, after) = (Shop { ..generated, delisted: none }, Shop { ..generated, delisted: brand })
 

@@ -90,6 +90,15 @@ table status_word(status: Status) -> Str {
 
 // A plain "yes" is taken the safe way, as a mark that stand-ins have to carry too.
 fn read_status(mark: Mark, cell: Str) -> Status {
+  spec word = cell.trim().lower_ascii()
+
+  // No other word gives a product a mark, and no word for a required one is taken as less.
+  claim if succeeds {
+    (result == :required) == (word == "required" or word == "yes")
+  }
+
+  claim if succeeds { (result == :optional) == (word == "optional") }
+
   match cell.trim().lower_ascii() {
     "required" | "yes" => :required
     "optional" => :optional

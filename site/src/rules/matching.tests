@@ -83,3 +83,15 @@ test "the largest order of the smallest packs is counted exactly" {
   expect verdict_on(speck, order: order, stock: max_stock)
     == :rejected([:too_few(89_100_000), :too_dear(89_100_000)])
 }
+
+test Objection.is_lasting {
+  :forbidden       => true
+  :delisted        => true
+  :lacks(:vegan)   => true
+  :other_measure   => true
+  :other_kind      => false
+  :unknown(:vegan) => false
+  :too_few(2)      => false
+  :too_much(2)     => false
+  :too_dear(2)     => false
+}

@@ -1,4 +1,4 @@
-import ./diet { Status }
+import ./diet { Mark, Status }
 import ./fixtures { flour, marked, stocked }
 import ./shops { Item, Shop, id_at }
 
@@ -34,6 +34,31 @@ test "a plain yes is a required mark, and a blank is unknown" {
   _ = read_into(edit catalog, "Name,Brand,Kind,Size,Price,Vegan,Halal\nA,B,C,1 kg,1,Yes,\n")
   diet = catalog.products[ProductId(2)].diet
   expect diet.status(:vegan) == :required and diet.status(:halal) == :unknown
+}
+
+test "each mark is read from its own column, and replaces what was known" {
+  mark = Mark.all[each(0..Mark.all.size)]
+  (cell, status) = each(
+    (" REQUIRED ", Status.required),
+    ("optional", :optional),
+    ("No", :absent),
+    ("unknown", :unknown),
+    ("", :unknown),
+  )
+  var catalog =
+    stocked([marked(flour(2), mark, if status == :required { :absent } else { :required })])
+  _ = read_into(edit catalog, "Name,Brand,Size,{mark.label}\nFlour 2,Mill,1 kg,{cell}\n")
+  expect Mark.all.map(it => catalog.products[ProductId(2)].diet.status(it))
+    == Mark.all.map(it => if it == mark { status } else { Status.unknown })
+}
+
+test "an update keeps the local names, and the packaging if its cell is blank" {
+  var product = Product { ..flour(2), packaging: :jar }
+  product.local_names[:fr] = "Farine"
+  var catalog = stocked([product])
+  _ = read_into(edit catalog, "Name,Brand,Size,Packaging,Dutch name\nFlour 2,Mill,1 kg,,Bloem\n")
+  product.local_names[:nl] = "Bloem"
+  expect catalog.products.values() == [product]
 }
 
 test "a file is refused with a sentence that says where it's wrong" {

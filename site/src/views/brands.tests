@@ -19,6 +19,8 @@ test "a preview lists the popular products that lose their fallback, and the swa
     "Olive oil > Extra virgin olive oil",
   ]
 
+  expect tab.texts(css(".broken tbody .muted"))[0] == "A bigger tin, but it keeps."
+
   tab.click("And 3 less popular products")
   expect tab.texts(css(".others .depots"))
     == ["Ixelles, Saint-Gilles", "Every depot", "Every depot"]
@@ -35,7 +37,9 @@ test "delisting does what the preview said, and relisting takes it back" {
   expect gaps.count(css("tbody tr")) == 17 + 5 - 2
   expect gaps.texts(css(".meter small"))[0] == "18 of 38 products have a stand-in"
   expect open_tab("/products/35").is_visible("Atlas is delisted.")
-  expect open_tab("/products/41").texts(css(".suggestions .caption strong")) == ["Vegetable stock"]
+  stock = open_tab("/products/41")
+  expect stock.texts(css(".suggestions .caption strong")) == ["Vegetable stock"]
+  expect stock.texts(css(".standing .badge"))[0] == "Delisted"
 
   brands.click("Relist Atlas")
   expect gaps.count(css("tbody tr")) == 17
@@ -47,4 +51,17 @@ test "a brand with an ampersand has an address of its own" {
   tab.reload()
   expect tab.texts(css("h1")) == ["If you delist Haver & Co…"]
   expect tab.texts(css(".stats dd")) == ["2", "1", "1"]
+}
+
+test "a preview that's longer than a page leads on to the rest" {
+  var rows = "Name,Brand,Kind,Size,Price,Weekly orders"
+  for n in 1..=26 { rows.add("\nTea {n},Acme,Tea,1 kg,1,{200 - n}") }
+
+  tab = open_tab("/settings")
+  tab.add_file("tea.csv", "text/csv", rows.bytes)
+  tab.type(css("input[accept*=csv]"), "tea.csv")
+  tab.visit("/brands?name=Acme")
+  expect tab.texts(css(".stats dd")) == ["26", "26", "0"]
+  tab.click("Next page")
+  expect tab.texts(css(".popular tbody strong")) == ["Tea 26"]
 }

@@ -84,3 +84,13 @@ test "starting over can be declined, and can be undone" {
   tab.click("Undo")
   expect list.count(css(".list-row")) == 42
 }
+
+test "a file that's too large, or isn't UTF-8, changes nothing" {
+  top = "Name,Brand,Kind,Size,Price\nRice,Aa,Rice,1 kg,2\n"
+  rest = if each(true, false) { List.filled(5_000_000, u8('\n')) } else { List.filled(1, u8(0xe9)) }
+  tab = open_tab("/settings")
+  tab.add_file("rice.csv", "text/csv", concat([top, rest]))
+  tab.type(css("input[accept*=csv]"), "rice.csv")
+  expect tab.is_visible("That couldn't be read. It has to be UTF-8 text, of up to 5 MB.")
+  expect tab.is_disabled("Undo the last change")
+}

@@ -64,3 +64,14 @@ test "removing the chosen depot falls back on another, and the last one stays" {
   tab.click("Today")
   expect tab.texts(css("h1")) == ["Today at Saint-Gilles"]
 }
+
+test "a count goes to its own depot and not the chosen one, and an equal count is no change" {
+  (tab, at_schaerbeek) = (open_tab("/products/5"), "Moulin Clair Plain flour, 500 g at Schaerbeek")
+  tab.type(halves_at_ixelles, "018")
+  tab.press("enter")
+  expect tab.is_disabled("Undo the last change")
+  tab.type(at_schaerbeek, "7")
+  tab.press("enter")
+  tab.reload()
+  expect tab.value(at_schaerbeek) == "7" and tab.value(halves_at_ixelles) == "18"
+}

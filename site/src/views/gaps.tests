@@ -27,3 +27,11 @@ test "each depot has its own meter, which switches to that depot" {
   tab.click(css(".meter:last-child"))
   expect tab.texts(css("h1")) == ["Gaps at Schaerbeek"] and tab.count(css("tbody tr")) == 20
 }
+
+test "a gap's stock and its nearest miss are those of the chosen depot" {
+  tab = open_tab("/gaps")
+  tab.type("Depot", "Saint-Gilles")
+  tab.type("Search", "gluten-free flour")
+  expect tab.texts(css(".stock")) == ["6"]
+  expect tab.texts(css(".miss small")) == ["It takes 2 packs, and the depot has 1."]
+}

@@ -113,3 +113,22 @@ test "a deletion that's declined changes nothing" {
   tab.press("escape")
   expect tab.count(css(".list-row")) == 42 and tab.is_disabled("Undo the last change")
 }
+
+test "each button for a mark saves what it says, and the rest of the product is kept" {
+  tab = open_tab("/products/2/edit")
+  for button in [
+    "Vegan: Unknown",
+    "Nut-free: No",
+    "Halal: Yes, required",
+    "Organic: Yes, optional",
+  ] {
+    tab.click(button)
+  }
+
+  tab.click("Save product")
+  expect tab.texts(css(".marks dd"))
+    == ["Halal", "Vegetarian, Dairy-free, Kosher, Organic", "Gluten-free, Nut-free", "Vegan"]
+  expect tab.texts(css(".particulars")) == ["Moulin Clair · 1 kg · €1.89 · Plain flour"]
+  expect tab.texts(css(".other-names bdi")) == ["Farine de blé", "Tarwebloem"]
+  expect tab.texts(css(".standing .badge"))[1] == "410 orders a week"
+}

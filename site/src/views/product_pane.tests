@@ -110,4 +110,5 @@ test "the pane's stock, ranks and drawings follow the chosen depot" {
   tab.type("Depot", "Schaerbeek")
   expect tab.texts(css(".standing .badge"))[0] == "22 in stock at Schaerbeek"
   expect tab.texts(css(".figures small")) == ["1 kg for €2.29 · 12 in stock"]
+  expect tab.texts(css(".reasons li"))[0] == "It's sold out here."
 }

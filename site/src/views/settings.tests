@@ -37,3 +37,15 @@ test "the limits on amount are saved as they're set" {
   tab.visit("/products/19")
   expect tab.is_visible("1 pack would cost €1.95, which is 31% more. The limit is 25%.")
 }
+
+test "the effect that's shown for another depot is the one that saving has" {
+  tab = open_tab("/settings")
+  tab.type("Depot", "Schaerbeek")
+  tab.type("More", "200")
+  forecast = tab.texts(css(".effect"))
+  tab.click("Save settings")
+  tab.click("Today")
+  gaps = tab.texts(css(".stats dd"))[3]
+  expect forecast
+    == ["Schaerbeek has 20 products with no stand-in. With these limits it would have {gaps}."]
+}

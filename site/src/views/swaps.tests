@@ -73,3 +73,26 @@ test "a saved swap can be reversed and removed, and a duplicate is pointed out" 
   tab.click("Remove {name}")
   expect tab.count(css(".outcome")) == 0
 }
+
+test "the forecast is for the chosen depot and the chosen ruling" {
+  tab = open_tab("/products/2")
+  tab.type("Depot", "Saint-Gilles")
+  tab.click("Save a swap with another product")
+  tab.type("And the stand-in is", "rice flour")
+  tab.press("enter")
+  expect tab.texts(css(".forecast"))
+    == ["Even approved, it can't be sent from Saint-Gilles. It takes 2 packs, and the depot has 1."]
+  tab.click("Forbid it")
+  expect tab.texts(css(".forecast")) == ["It will never be suggested for this product."]
+}
+
+test "a forbidden swap stays forbidden when its note is edited" {
+  tab = open_tab("/swaps")
+  tab.type("Search", "olive")
+  expect tab.texts(css("tbody .badge")) == ["Approved", "Forbidden"]
+  tab.click("Edit Casa Lina Extra virgin olive oil, 750 ml to Basko Olive oil, 750 ml")
+  tab.type("Note", "It's too mild.")
+  tab.click("Save swap")
+  expect tab.is_visible("It's too mild.")
+  expect tab.texts(css("tbody .badge")) == ["Approved", "Forbidden"]
+}
