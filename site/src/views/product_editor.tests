@@ -48,6 +48,19 @@ test "a product can't be made the twin of another" {
   expect tab.is_visible("Another product already has this brand, name and size.")
 }
 
+test "a new product can't be a twin either, even with a space that can't be seen" {
+  tab = open_tab("/products/new")
+  for (field, text) in [
+    ("Name", "plain flour"), ("Brand", "Moulin\u{a0}Clair"), ("Kind", "Flour"),
+    ("Pack size", "1000 g"), ("Price in euros", "2"),
+  ] {
+    tab.type(field, text)
+  }
+
+  tab.click("Save product")
+  expect tab.is_visible("Another product already has this brand, name and size.")
+}
+
 test "confirming an unknown mark lets a product stand in" {
   tab = open_tab("/products/6")
   tab.click("Edit")
