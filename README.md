@@ -44,49 +44,91 @@ Where the brief is silent, these were decided, and the owner may want them other
   needs add to those. No mark implies another, so vegan doesn't count as dairy-free.
 - **Candidates** are the products of the same kind. By default, the packs may come to 10% less or 50%
   more than the order, and cost 25% more. A suggestion never mixes products.
+- **The number of packs** is the allowed one that comes closest to the order. If two are as close, it's
+  the larger, since a shopper would sooner have too much than too little.
 - **A swap goes one way.** An approval lifts the limits on kind, extra amount and price. A forbidden
   swap is never suggested. A product at the end of two approvals can still qualify on its own merits.
 - **Ranking** puts approved swaps first, then the least difference in amount plus rise in price, both
-  as a share of the order, then the fewest packs, and then the cheapest.
+  in whole thousandths of the order, then the fewest packs, and then the cheapest.
+- **A pane turns down** the rest of the products that are of the same kind, have a saved swap, or are two
+  approvals away. Misses that a delivery, an approval or a look at the label could mend come first, and
+  then those with the fewest reasons.
 - **Gaps and previews** are for an order of one pack, at today's stock. Every depot is taken to sell
   every product, and a product is popular from 100 orders a week by default.
 - **A delisted brand** is never suggested, but keeps its records, and its products still get stand-ins.
   The preview counts its own products that nothing could replace, and every approved swap that sends
   one of them, even a swap that's blocked today for another reason.
 - **A product is known by its brand, name and size.** A spreadsheet's row with the same three updates
-  it, and any other row adds one. A mark's cell is `required` (or `yes`), `optional`, `no` or blank.
+  it, and any other row adds one. Case, extra spaces and characters that can't be seen don't tell two
+  names apart. A mark's cell is `required` (or `yes`), `optional`, `no`, or blank for unknown, so a blank
+  cell withdraws a mark. A blank cell for stock or packaging changes nothing.
 - Prices are in euros, and the main name is in English. The eight marks and the fourteen other
   languages are fixed lists.
 
 ## What's proved
 
 These hold for every catalog, depot and order, in any call that returns. The claims are in
-site/src/rules.
+site/src/rules, wording.stet and app.stet. They stop at the lists that the screens are given, and they
+compare brands and kinds by their exact spelling.
+
+**Stand-ins**
 
 - Every suggestion keeps rules 1, 3 and 4, is neither forbidden nor delisted, and is within the limits
-  that apply to it. Of the numbers of packs allowed, it has the one closest to the order.
+  that apply to it. Of the numbers of packs allowed, it has the closest, and the larger in a tie.
 - A ruling on any other pair of products has no effect on a suggestion, which is rule 2.
 - No product that the rules allow is left out. In particular, one of the same kind with the right
   marks and no ruling is suggested if it's listed, and its packs in stock make up the exact amount for
   no more money.
-- Approved swaps come first, and the rest of the order follows a distance. The formula for that
-  distance, and the breaking of ties, are only tested.
-- A rejected product couldn't be sent in any number of packs. It has at least one reason, and each
-  reason is true. Which rejections are shown, their order and their wording are only tested.
-- The gaps are exactly the listed products that have no stand-in.
-- A delisting's preview has exactly the products and depots that depend on the brand, and exactly the
-  approved swaps that send its products. Delisting changes no other suggestion. Dividing the preview
-  into popular and less popular is only tested.
-- A saved swap always joins two different products that exist, and a refused spreadsheet changes
-  nothing.
+- Each stand-in is listed once, in the order that's given under Ranking.
+- Every other product of the same kind is either suggested or turned down, and never both. A pane turns
+  down just the products given above, once each and in that order. Which reasons count as ones that
+  could be mended is only tested.
+- A rejected product couldn't be sent in any number of packs. It has at least one reason, each reason
+  is true, and none that applies is left out. A link between two approvals is only named if it's real.
+  The sentences for the reasons are only tested.
+- What the swap dialog and Swaps say of an approval, such as "Sends 2 packs.", is what the product's
+  pane has for an order of one pack once that approval is saved.
+
+**Today, Gaps and Brands**
+
+- The sold-out products are exactly the listed ones with no stock, and the gaps are exactly the listed
+  ones whose panes have no stand-in for one pack. Each is there once, with the most ordered first.
+  Adding up Today's figures is only tested.
+- A delisting's preview has exactly the products and depots that depend on the brand, divided into
+  popular and less popular, and exactly the approved swaps that send its products. Each is there once.
+  No listed product loses its last stand-in unannounced, and delisting changes no other suggestion.
+
+**Changes**
+
+- Each change to a product, a swap, a depot, its stock or a brand does what it says and touches nothing
+  else. A deleted product takes only its own stock and swaps. A change is only refused if what it names
+  has gone, and the last depot stays. Undo, restoring a backup and starting over replace the whole
+  catalog, so they're outside this.
+- A saved swap always joins two different products that exist, and a catalog never gives an id out twice.
+- A refused spreadsheet changes nothing. An accepted one keeps the swaps, the delisted brands and the
+  settings, and removes no product or depot. A product that no row names is left as it was, with its
+  stock. A mark that has no column stays as it was, and is unknown for a new product.
+- No screen deletes a product or a depot until the person has said yes in a dialog. This one rests on
+  Stet's experimental model of a page.
+
+## What's checked as it runs
+
+A backup, or the catalog that the browser has saved, is refused if a number is out of range, a swap or
+a stock count names a missing product, or its ids clash. Saving a swap checks that its two products
+differ.
 
 ## What's only tested
 
-All that the screens draw and do, saving, undo, two tabs at once, and reading typed sizes, prices and
-files. Page tests read back the figures and lists for the sample catalog, and compare them with answers
-that were worked out separately. The proofs compare brands and kinds by their exact spelling. Keeping
-one spelling of each, in the form and the spreadsheet, is only tested, and a backup that was edited by
-hand isn't respelled.
+- **All that the screens draw and do.** Page tests compare Today, Gaps, Swaps, the panes and the preview
+  with a slow model on generated catalogs, and with answers for the sample that were worked out
+  separately.
+- **Saving, undo and two tabs at once,** including a tab that has missed another's save. If two tabs
+  change the same ruling, count or settings, the later one wins.
+- **The rest of an import:** splitting the file into cells, deciding that two names are the same, saving
+  what each cell says, and keeping a named product's other fields. Generated catalogs test those, and
+  that a downloaded spreadsheet or backup reads back the same.
+- **Reading typed sizes and prices,** and keeping one spelling of each brand and kind in the form and the
+  spreadsheet. A backup that was edited by hand isn't respelled.
 
 With 2,000 products and three depots, the slowest screen took about 0.7 s to open, measured by hand.
 Finding gaps takes time that grows with the square of the catalog, so it isn't meant for far more. If

@@ -34,6 +34,7 @@ pub spec fn Directory.is_true_of(self, catalog: Catalog, changed: Set<ProductId>
   }
 }
 
+// Whatever has been filed since `before` is for the product with this id.
 pub spec fn Directory.only_refiles(self, id: ProductId, before: Directory) -> Bool {
   every filed, other in @products { other == id or before.products.get(filed) == other }
 }
