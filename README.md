@@ -84,8 +84,9 @@ compare brands and kinds by their exact spelling.
   down just the products given above, once each and in that order. Which reasons count as ones that
   could be mended is only tested.
 - A rejected product couldn't be sent in any number of packs. It has at least one reason, each reason
-  is true, and none that applies is left out. A link between two approvals is only named if it's real.
-  The sentences for the reasons are only tested.
+  is true, and none is left out, except that nothing is said of the packs of a product in another
+  measure. A link between two approvals is only named if it's real. The sentences for the reasons are
+  only tested.
 - What the swap dialog and Swaps say of an approval, such as "Sends 2 packs.", is what the product's
   pane has for an order of one pack once that approval is saved.
 
