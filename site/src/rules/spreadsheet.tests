@@ -191,3 +191,11 @@ test "a new row adds a product with no swaps, and only the marks and stock that 
   expect catalog.depots.map(it => Int(it.stock_of(id_at(position)))) == [0, item.south]
   expect catalog.swaps == shop.catalog().swaps
 }
+
+test "blank cells don't make a popular product unpopular, or erase its local name" {
+  var product = Product { ..flour(2), weekly_orders: 400 }
+  product.local_names[:fr] = "Farine"
+  var catalog = stocked([product])
+  _ = read_into(edit catalog, "Name,Brand,Size,Weekly orders,French name\nFlour 2,Mill,1 kg,,\n")
+  expect catalog.products.values() == [product]
+}

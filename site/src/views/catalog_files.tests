@@ -94,3 +94,14 @@ test "a file that's too large, or isn't UTF-8, changes nothing" {
   expect tab.is_visible("That couldn't be read. It has to be UTF-8 text, of up to 5 MB.")
   expect tab.is_disabled("Undo the last change")
 }
+
+test "a blank cell doesn't get hazelnut spread sent for a nut-free one" {
+  tab = open_tab("/settings")
+  rows = "Name,Brand,Size,Price,Nut-free\nNut-free cocoa spread,Freewell,400 g,3.09,\n"
+  tab.add_file("prices.csv", "text/csv", rows.bytes)
+  tab.type(css("input[accept*=csv]"), "prices.csv")
+  expect open_tab("/products/45").texts(css(".reasons li")) == ["It isn't nut-free."]
+  expect tab.is_visible(
+    "Nothing was imported. Line 2: Nut-free is required for this product, so its cell can't be blank. To withdraw the mark, write unknown or no."
+  )
+}
