@@ -77,6 +77,13 @@ spec fn keeps_marks(before: Catalog, after: Catalog, columns: [Column]) -> Bool 
   }
 }
 
+// Whether a row says in so many words that stand-ins needn't carry this mark.
+spec fn withdraws(mark: Mark, columns: [Column], cells: [Text]) -> Bool {
+  any at, column in columns {
+    column == :mark(mark) and cells[at].trim().lower_ascii() is "optional" | "no" | "unknown"
+  }
+}
+
 // Adds the file's products to the catalog. A row with the brand, name and size of a product that's
 // already there updates it, in just the columns that the file has. One bad row refuses the file.
 pub fn read_into(edit catalog: Catalog, text: Str) -> Tally {
@@ -89,6 +96,19 @@ pub fn read_into(edit catalog: Catalog, text: Str) -> Tally {
     every id, product in (old catalog).products {
       keeps_product(old catalog, catalog, id)
         or any row in sheet.rows { names(sheet.columns, row.cells, product) }
+    }
+  }
+
+  // A required mark stays required, unless the product's row withdraws it.
+  claim if Sheet.read(text) returns sheet {
+    every id, product in (old catalog).products {
+      every mark: Mark {
+        if product.diet.requires(mark) and not catalog.products[id].diet.requires(mark) {
+          any row in sheet.rows {
+            names(sheet.columns, row.cells, product) and withdraws(mark, sheet.columns, row.cells)
+          }
+        }
+      }
     }
   }
 

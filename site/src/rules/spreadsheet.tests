@@ -1,5 +1,6 @@
-import ./diet { Mark, Status }
+import ./diet { Diet, Mark, Status }
 import ./fixtures { flour, marked, stocked }
+import ./product { Language, Packaging, WeeklyOrders }
 import ./shops { Item, Shop, id_at }
 
 fn refusal_of(text: Str) -> Text {
@@ -198,4 +199,34 @@ test "blank cells don't make a popular product unpopular, or erase its local nam
   var catalog = stocked([product])
   _ = read_into(edit catalog, "Name,Brand,Size,Weekly orders,French name\nFlour 2,Mill,1 kg,,\n")
   expect catalog.products.values() == [product]
+}
+
+test "a blank cell erases nothing but a mark that no stand-in had to carry" (
+  diet: Diet,
+  packaging: Packaging,
+  weekly_orders: WeeklyOrders,
+  position: u8,
+) {
+  local_names = Map.of(Language.all, it => (it, Text("Farine")))
+  var product = Product { ..flour(2), diet, packaging, weekly_orders, local_names }
+  var catalog = stocked([product])
+  columns = product_columns().filter(it => it is not :title | :brand | :size) + [:stock("North")]
+  column = columns[position % columns.size]
+
+  text = "Name,Brand,Size,{column.heading()}\nFlour 2,Mill,1 kg, \n"
+  is_refused = {
+    _ = read_into(edit catalog, text)
+    false
+  } catch _ {
+    true
+  }
+
+  if column is :mark(mark) {
+    expect is_refused == diet.requires(mark)
+    if not is_refused { product.diet.set(mark, :unknown) }
+  } else {
+    expect is_refused == (column is :kind | :price)
+  }
+
+  expect catalog == stocked([product])
 }
