@@ -60,8 +60,9 @@ Where the brief is silent, these were decided, and the owner may want them other
   one of them, even a swap that's blocked today for another reason.
 - **A product is known by its brand, name and size.** A spreadsheet's row with the same three updates
   it, and any other row adds one. Case, extra spaces and characters that can't be seen don't tell two
-  names apart. A mark's cell is `required` (or `yes`), `optional`, `no`, or blank for unknown, so a blank
-  cell withdraws a mark. A blank cell for stock or packaging changes nothing.
+  names apart. A mark's cell is `required` (or `yes`), `optional`, `no`, or `unknown`. A blank one is
+  unknown too, but the file is refused if that would withdraw a required mark. A blank cell for stock,
+  packaging, weekly orders or a local name changes nothing.
 - Prices are in euros, and the main name is in English. The eight marks and the fourteen other
   languages are fixed lists.
 
@@ -108,7 +109,8 @@ compare brands and kinds by their exact spelling.
 - A saved swap always joins two different products that exist, and a catalog never gives an id out twice.
 - A refused spreadsheet changes nothing. An accepted one keeps the swaps, the delisted brands and the
   settings, and removes no product or depot. A product that no row names is left as it was, with its
-  stock. A mark that has no column stays as it was, and is unknown for a new product.
+  stock. A mark that has no column stays as it was, and is unknown for a new product. A required mark
+  stays required unless the product's row says `optional`, `no` or `unknown` under it.
 - No screen deletes a product or a depot until the person has said yes in a dialog. This one rests on
   Stet's experimental model of a page.
 

@@ -66,6 +66,7 @@ pub fn Column.cell(self, entry: Entry) -> Text {
 // Says what a cell should have held.
 pub data BadCell { advice: Text }
 
+// A blank cell may only mean that whoever made the file didn't know, so it erases little.
 pub fn Column.fill(self, edit entry: Entry, cell: Str) {
   match self {
     :title => entry.name = cell
@@ -74,9 +75,9 @@ pub fn Column.fill(self, edit entry: Entry, cell: Str) {
     :size => entry.size = cell
     :packaging => if not cell.is_blank() { entry.packaging = read_packaging(cell) }
     :price => entry.price = cell
-    :weekly_orders => entry.weekly_orders = cell
-    :mark(mark) => entry.diet.set(mark, read_status(mark, cell))
-    :local_name(language) => entry.local_names[language] = cell
+    :weekly_orders => if not cell.is_blank() { entry.weekly_orders = cell }
+    :mark(mark) => entry.diet.set(mark, read_status(mark, cell, entry.diet.status(mark)))
+    :local_name(language) => if not cell.is_blank() { entry.local_names[language] = cell }
     :stock(_) => {}
   }
 }
@@ -88,8 +89,9 @@ table status_word(status: Status) -> Str {
   :unknown  => ""
 }
 
-// A plain "yes" is taken the safe way, as a mark that stand-ins have to carry too.
-fn read_status(mark: Mark, cell: Str) -> Status {
+// A plain "yes" is taken the safe way, as a mark that stand-ins have to carry too. A blank has no
+// safe reading where the mark `was` required: the product might lose it, or keep it wrongly.
+fn read_status(mark: Mark, cell: Str, was: Status) -> Status {
   spec word = cell.trim().lower_ascii()
 
   // No other word gives a product a mark, and no word for a required one is taken as less.
@@ -103,6 +105,9 @@ fn read_status(mark: Mark, cell: Str) -> Status {
     "required" | "yes" => :required
     "optional" => :optional
     "no" => :absent
+    "" if was == :required => fail BadCell {
+      advice: "{mark.label} is required for this product, so its cell can't be blank. To withdraw the mark, write unknown or no.",
+    }
     "" | "unknown" => :unknown
     else => fail BadCell { advice: "{mark.label} has to be required, optional, no or blank." }
   }

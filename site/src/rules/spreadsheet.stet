@@ -2,7 +2,7 @@
 import csv
 import ./catalog { Catalog, DepotId }
 import ./columns { BadCell, Column, product_columns }
-import ./diet { Mark }
+import ./diet { Diet, Mark }
 import ./directory { Directory, identity }
 import ./entry { Entry, key_of }
 import ./matching { Stock, max_stock, read_stock }
@@ -84,6 +84,12 @@ spec fn withdraws(mark: Mark, columns: [Column], cells: [Text]) -> Bool {
   }
 }
 
+spec fn keeps_required(before: Diet, after: Diet, columns: [Column], cells: [Text]) -> Bool {
+  every mark: Mark {
+    if before.requires(mark) { after.requires(mark) or withdraws(mark, columns, cells) }
+  }
+}
+
 // Adds the file's products to the catalog. A row with the brand, name and size of a product that's
 // already there updates it, in just the columns that the file has. One bad row refuses the file.
 pub fn read_into(edit catalog: Catalog, text: Str) -> Tally {
@@ -126,6 +132,16 @@ pub fn read_into(edit catalog: Catalog, text: Str) -> Tally {
       }
     }
 
+    invariant every id, product in catalog.products {
+      every mark: Mark {
+        if product.diet.requires(mark) and not merge.catalog.products[id].diet.requires(mark) {
+          any it in sheet.rows {
+            names(sheet.columns, it.cells, product) and withdraws(mark, sheet.columns, it.cells)
+          }
+        }
+      }
+    }
+
     merge.add_row(sheet.columns, row.cells) catch BadCell(bad) {
       fail Refusal { message: "Line {row.line}: {bad.advice}" }
     }
@@ -159,6 +175,7 @@ fn Merge.add_row(edit self, columns: [Column], cells: [Text]) {
     every id, product in (old @catalog).products {
       if @seen.has(id) and not (old @seen).has(id) {
         names(columns, cells, product)
+          and keeps_required(product.diet, @catalog.products[id].diet, columns, cells)
       } else {
         keeps_product(old @catalog, @catalog, id)
       }
@@ -248,9 +265,14 @@ fn filled(take entry: Entry, columns: [Column], cells: [Text]) -> Entry {
     }
   }
 
+  claim if succeeds {
+    keeps_required((old entry).diet, result.diet, columns, cells)
+  }
+
   for at, column in columns {
     spec done = columns[..at]
 
+    invariant keeps_required((old entry).diet, entry.diet, columns, cells)
     invariant if done.has(:title) { entry.name == cell_under(:title, done, cells) }
     invariant if done.has(:brand) { entry.brand == cell_under(:brand, done, cells) }
     invariant if done.has(:size) { entry.size == cell_under(:size, done, cells) }

@@ -46,8 +46,8 @@ test "each mark is read from its own column, and replaces what was known" {
     ("unknown", :unknown),
     ("", :unknown),
   )
-  var catalog =
-    stocked([marked(flour(2), mark, if status == :required { :absent } else { :required })])
+  earlier: Status = if status == :required or cell.is_empty() { :absent } else { :required }
+  var catalog = stocked([marked(flour(2), mark, earlier)])
   _ = read_into(edit catalog, "Name,Brand,Size,{mark.label}\nFlour 2,Mill,1 kg,{cell}\n")
   expect Mark.all.map(it => catalog.products[ProductId(2)].diet.status(it))
     == Mark.all.map(it => if it == mark { status } else { Status.unknown })
@@ -122,7 +122,7 @@ table word_for(status: Status) -> Str {
   :required => "Yes"
   :optional => "optional"
   :absent   => "NO"
-  :unknown  => ""
+  :unknown  => "unknown"
 }
 
 // Copies one field from `given`, and returns the cell that asks for the same.
