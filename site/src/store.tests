@@ -4,6 +4,7 @@ with test_tabs
 
 const ranked = ".suggestions .caption strong"
 const approve_stoneground = "Approve Zonnehof Stoneground flour, 1 kg"
+const approve_halves = "Approve Moulin Clair Plain flour, 500 g"
 const forbid_halves = "Forbid Moulin Clair Plain flour, 500 g"
 
 test "a ruling reorders the stand-ins, outlasts a reload, and is cleared by a second press" {
@@ -183,4 +184,33 @@ test "a form doesn't bring back a deleted product that this tab hadn't heard of"
 
   tab.click("Save product")
   expect tab.is_visible("This product isn't in the catalog.") and tab.count(css(".list-row")) == 41
+}
+
+test "clearing an approval doesn't clear a forbidden swap that this tab hadn't heard of" {
+  tab = open_tab("/products/2")
+  tab.click(approve_halves)
+  save_unheard(tab, "/products/2", other => other.click(forbid_halves))
+  tab.click(approve_halves)
+  expect tab.texts(css(ranked)) == ["Stoneground flour"]
+  expect tab.has_text(css(".toasts"), "The catalog was changed in another tab")
+}
+
+test "undoing a change that couldn't be saved keeps a swap that another tab has forbidden" {
+  tab = open_tab("/products/2")
+  tab.set_storage_full(true)
+  tab.click(approve_stoneground)
+  tab.set_storage_full(false)
+  other = open_tab("/products/2", browser: "elsewhere")
+  other.click(forbid_halves)
+  tab.store(:local, "catalog", other.stored(:local, "catalog"))
+  tab.click("Undo the last change")
+  tab.reload()
+  expect tab.texts(css(ranked)) == ["Stoneground flour"]
+}
+
+test "a backup has a forbidden swap that this tab hadn't heard of" {
+  tab = open_tab("/settings")
+  save_unheard(tab, "/products/2", other => other.click(forbid_halves))
+  tab.click("Download backup")
+  expect tab.downloads()[0].text() == tab.stored(:local, "catalog")
 }
