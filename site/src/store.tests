@@ -214,3 +214,64 @@ test "a backup has a forbidden swap that this tab hadn't heard of" {
   tab.click("Download backup")
   expect tab.downloads()[0].text() == tab.stored(:local, "catalog")
 }
+
+// The controls that change the catalog on the strength of what their screen shows.
+type Control =
+  | approve
+  | count
+  | remove_swap
+  | delist
+  | add_depot
+  | remove_depot
+  | limits
+  | start_over
+  | delete
+  | undo
+
+fn click_each(tab: BrowserTab, targets: [Text]) {
+  for target in targets { tab.click(target) }
+}
+
+// It starts at a product's pane, and goes by links, since a visit would read the catalog again.
+fn operate(tab: BrowserTab, control: Control) {
+  match control {
+    :approve => tab.click(approve_halves)
+    :count => {
+      tab.type("Moulin Clair Plain flour, 1 kg at Ixelles", "7")
+      tab.press("enter")
+    }
+    :remove_swap => click_each(tab, ["Swaps", css("tbody tr:first-child [data-tip=Remove]")])
+    :delist => click_each(tab, ["Brands", css(".list-row:first-child a"), "Delist Atlas"])
+    :add_depot => {
+      click_each(tab, ["Depots", "Add a depot"])
+      tab.type("Depot name", "Forest")
+      tab.click("Save depot")
+    }
+    :remove_depot => click_each(tab, ["Depots", "Remove Schaerbeek", "Remove depot"])
+    :limits => {
+      tab.click("Settings")
+      tab.type("Dearer", "60")
+      tab.click("Save settings")
+    }
+    :start_over => click_each(tab, ["Settings", "Start an empty catalog", "Replace catalog"])
+    :delete => click_each(tab, ["Edit", "Delete", "Delete product"])
+    :undo => tab.click("Undo the last change")
+  }
+}
+
+test "no control saves over a catalog that its tab hasn't shown" {
+  set_time_limit(120s)
+  (control, has_failed_to_save) = (Control.all[each(0..Control.all.size)], each(false, true))
+  other = open_tab("/products/2", browser: "elsewhere")
+  other.click(forbid_halves)
+  theirs = other.stored(:local, "catalog")
+
+  tab = open_tab("/products/2")
+  tab.set_storage_full(has_failed_to_save)
+  tab.click(approve_stoneground)
+  tab.set_storage_full(false)
+  tab.store(:local, "catalog", theirs, is_heard: has_failed_to_save)
+  operate(tab, control)
+  expect tab.stored(:local, "catalog") == theirs
+  expect tab.has_text(css(".toasts"), "The catalog was changed in another tab")
+}
