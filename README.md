@@ -27,7 +27,8 @@ top bar.
 - **Settings** has the limits on size and price, CSV import and download, and backups.
 
 The catalog is saved in the browser and shared by its tabs. The last 50 changes can be undone, until
-the page is reloaded or another tab makes a change.
+the page is reloaded or another tab makes a change. A tab that has missed another's save, as a frozen
+one does, refuses its next change and shows the newer catalog.
 
 ## The rules
 
@@ -125,8 +126,8 @@ differ.
 - **All that the screens draw and do.** Page tests compare Today, Gaps, Swaps, the panes and the preview
   with a slow model on generated catalogs, and with answers for the sample that were worked out
   separately.
-- **Saving, undo and two tabs at once,** including a tab that has missed another's save. If two tabs
-  change the same ruling, count or settings, the later one wins.
+- **Saving, undo and two tabs at once,** including a tab that has missed another's save, and one whose
+  own save has failed.
 - **The rest of an import:** splitting the file into cells, deciding that two names are the same, saving
   what each cell says, and keeping a named product's other fields. Generated catalogs test those, and
   that a downloaded spreadsheet or backup reads back the same.

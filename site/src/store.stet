@@ -23,18 +23,11 @@ pub live has_save_failed = @saved.has_failed
 pub live can_undo = @history.can_undo()
 pub live can_redo = @history.can_redo()
 
-// Makes one change to the newest saved catalog, and announces it with `message`. Returns false if
-// it was about something that has been removed.
+// Makes one change to the catalog, and announces it with `message`. Returns false if it was
+// refused, which the person has then been told.
 pub fn change(message: Str, make_change: pure fn(edit Catalog) fails Gone) -> ignorable Bool {
-  before = @saved.change(catalog => {
-    earlier = copy catalog
-    make_change(edit catalog)
-    earlier
-  }) catch _ {
-    toasts.show("That's no longer in the catalog, so nothing was changed.", kind: :error)
-    return false
-  }
-
+  before = copy @catalog
+  if not save(before, make_change) { return false }
   if before != @catalog {
     @history.record(before)
     offer_undo(message)
@@ -43,8 +36,30 @@ pub fn change(message: Str, make_change: pure fn(edit Catalog) fails Gone) -> ig
   true
 }
 
-// A tab that was frozen misses what the others saved. So call this before working out a change from
-// `catalog`, which could otherwise put back a mark or lose a forbidden swap.
+data Unseen {}
+
+// A change was chosen by looking at `seen`. If anything else has been saved since, it might undo a
+// decision that the person knows nothing of, so it's refused.
+fn save(seen: Catalog, make_change: pure fn(edit Catalog) fails Gone) -> Bool {
+  @saved.change(catalog => {
+    is_seen = catalog == seen
+    make_change(edit catalog)
+    if not is_seen { fail Unseen {} }
+  }) catch refusal {
+    reason = match refusal {
+      Gone(_) => "That's no longer in the catalog, so nothing was changed."
+      Unseen(_) => "The catalog was changed in another tab, so this wasn't saved. Look again, and repeat it if it's still right."
+    }
+
+    toasts.show(reason, kind: :error)
+    return false
+  }
+
+  true
+}
+
+// A tab that was frozen misses what the others saved. So call this before making a file from
+// `catalog`, or working out a change that doesn't depend on what the screen has shown.
 pub fn catch_up() { @saved.read_again() }
 
 pub fn replace(message: Str, next: Catalog) { change(message, catalog => catalog = next) }
@@ -63,15 +78,17 @@ pub fn undo_change() {
 
 pub fn redo_change() {
   offer_undo.stop()
-  @saved.read_again()
   var next = copy @catalog
-  if @history.redo(edit next) { @saved.set(next) }
+  if @history.redo(edit next) { put_back(next) }
 }
 
 fn step_back() {
-  @saved.read_again()
   var previous = copy @catalog
-  if @history.undo(edit previous) { @saved.set(previous) }
+  if @history.undo(edit previous) { put_back(previous) }
+}
+
+fn put_back(version: Catalog) {
+  if not save(copy @catalog, catalog => catalog = version) { forget_history() }
 }
 
 // An undo would otherwise erase what another tab has just saved.

@@ -98,6 +98,8 @@ test "a ruling, and then undoing it, keep a forbidden swap that this tab hadn't 
   tab.click("Approve Casa Lina Tipo 00 flour, 1 kg")
   save_unheard(tab, "/products/2", other => other.click(forbid_halves))
   tab.click(approve_stoneground)
+  expect tab.texts(css(ranked)) == ["Tipo 00 flour", "Stoneground flour"]
+  tab.click(approve_stoneground)
   expect tab.texts(css(ranked)) == ["Stoneground flour", "Tipo 00 flour"]
   tab.click("Undo the last change")
   expect tab.texts(css(ranked)) == ["Tipo 00 flour", "Stoneground flour"]
@@ -273,5 +275,9 @@ test "no control saves over a catalog that its tab hasn't shown" {
   tab.store(:local, "catalog", theirs, is_heard: has_failed_to_save)
   operate(tab, control)
   expect tab.stored(:local, "catalog") == theirs
-  expect tab.has_text(css(".toasts"), "The catalog was changed in another tab")
+  if has_failed_to_save {
+    expect tab.has_text(css(".storage"), "This browser couldn't save your changes.")
+  } else {
+    expect tab.has_text(css(".toasts"), "The catalog was changed in another tab")
+  }
 }

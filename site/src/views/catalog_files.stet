@@ -15,6 +15,16 @@ const max_file_bytes = 5_000_000
 // A catalog that will take the place of this one, if the person agrees.
 data Proposal { catalog: Catalog, name: Text }
 
+fn download_spreadsheet() {
+  store.catch_up()
+  Files.download(File([spreadsheet.write(store.catalog)], "products.csv"))
+}
+
+fn download_backup() {
+  store.catch_up()
+  Files.download(File([json.encode(store.catalog)], "catalog.json"))
+}
+
 pub view CatalogFiles() {
   var proposal: Proposal? = none
   var problem: Text? = none
@@ -72,7 +82,7 @@ pub view CatalogFiles() {
       "The catalog is kept in this browser alone. A spreadsheet has the products and their stock: download one to see its columns. A row updates the product with its brand, name and size, or else adds one."
     </p>
     <div class="row">
-      <button on.click={Files.download(File([spreadsheet.write(store.catalog)], "products.csv"))}>
+      <button on.click={download_spreadsheet()}>
         <Icon name={icons.download}/>"Download spreadsheet"
       </button>
       <uploads.FileButton accept=".csv,text/csv" multiple={false} on.files={import_products(value)}>
@@ -81,7 +91,7 @@ pub view CatalogFiles() {
     </div>
     <p>"A backup has everything, with the swaps, the delisted brands and the settings."</p>
     <div class="row">
-      <button on.click={Files.download(File([json.encode(store.catalog)], "catalog.json"))}>
+      <button on.click={download_backup()}>
         <Icon name={icons.download}/>"Download backup"
       </button>
       <uploads.FileButton

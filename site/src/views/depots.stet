@@ -90,12 +90,12 @@ view NameDialog(depot: read Depot?, on.close) {
     } else if store.catalog.depots.any(it => id != it.id and key_of(it.name) == key_of(name)) {
       @problem = "Another depot has that name."
     } else {
-      match id {
+      is_saved = match id {
         some(known) => store.change("Renamed it to {name}.", it => it.rename_depot(known, name))
         none => store.change("Added {name}, with no stock yet.", it => _ = it.add_depot(name))
       }
 
-      on.close()
+      if is_saved { on.close() }
     }
   }
 
