@@ -145,3 +145,16 @@ test "each button for a mark saves what it says, and the rest of the product is 
   expect tab.texts(css(".other-names bdi")) == ["Farine de blé", "Tarwebloem"]
   expect tab.texts(css(".standing .badge"))[1] == "410 orders a week"
 }
+
+test "a yes to deleting one product doesn't delete another that has since taken its id" {
+  (mine, theirs) = (open_tab("/products/2/edit"), open_tab("/settings"))
+  mine.click("Delete")
+  theirs.click("Download backup")
+  backup = theirs.downloads()[0].text().replace("Moulin Clair", "Old Mill")
+  theirs.add_file("other.json", "application/json", backup.bytes)
+  theirs.type(css("input[accept*=json]"), "other.json")
+  theirs.click("Replace catalog")
+  expect mine.is_visible("Delete Moulin Clair Plain flour, 1 kg?")
+  mine.click("Delete product")
+  expect mine.count(css(".list-row")) == 42
+}

@@ -96,3 +96,19 @@ test "a forbidden swap stays forbidden when its note is edited" {
   expect tab.is_visible("It's too mild.")
   expect tab.texts(css("tbody .badge")) == ["Approved", "Forbidden"]
 }
+
+test "editing a note doesn't approve a swap that another tab has just forbidden" {
+  (mine, theirs) = (open_tab("/swaps"), open_tab("/products/7"))
+  mine.type("Search", "stoneground")
+  mine.click("Edit Zonnehof Stoneground flour, 1 kg to Zonnehof White spelt flour, 1 kg")
+  mine.type("Note", "Good for bread.")
+  theirs.click("Forbid Zonnehof White spelt flour, 1 kg")
+  mine.click("Save swap")
+  expect theirs.count(css(".suggestions > li")) == 0
+  expect mine.value("Note") == "Good for bread."
+  expect mine.has_text(css(".forecast"), "This swap is already forbidden")
+
+  mine.click("Forbid it")
+  mine.click("Save swap")
+  expect theirs.texts(css("q")) == ["Good for bread."]
+}
