@@ -281,3 +281,23 @@ test "no control saves over a catalog that its tab hasn't shown" {
     expect tab.has_text(css(".toasts"), "The catalog was changed in another tab")
   }
 }
+
+// Each is a screen, the button that opens a dialog there, and the button that confirms it.
+const dialogs: [(Str, Str, Str)] = [
+  ("/swaps", "Edit Basko Olive oil, 750 ml to Atlas Extra virgin olive oil, 250 ml", "Save swap"),
+  ("/depots", "Rename Schaerbeek", "Save depot"),
+  ("/depots", "Remove Schaerbeek", "Remove depot"),
+  ("/products/6/edit", "Delete", "Delete product"),
+  ("/settings", "Start an empty catalog", "Replace catalog"),
+]
+
+test "no dialog saves over a change that was made behind it" {
+  (address, open, confirm) = dialogs[each(0..dialogs.size)]
+  (mine, theirs) = (open_tab(address), open_tab("/products/2"))
+  mine.click(open)
+  theirs.click(forbid_halves)
+  newest = theirs.stored(:local, "catalog")
+  mine.click(confirm)
+  expect mine.stored(:local, "catalog") == newest
+  expect mine.has_text(css(".toasts"), "The catalog was changed in another tab")
+}
