@@ -28,7 +28,8 @@ top bar.
 
 The catalog is saved in the browser and shared by its tabs. The last 50 changes can be undone, until
 the page is reloaded or another tab makes a change. A tab that has missed another's save, as a frozen
-one does, refuses its next change and shows the newer catalog.
+one does, refuses its next change and shows the newer catalog. So does a dialog that was open while
+another tab saved.
 
 ## The rules
 

@@ -24,9 +24,14 @@ pub live can_undo = @history.can_undo()
 pub live can_redo = @history.can_redo()
 
 // Makes one change to the catalog, and announces it with `message`. Returns false if it was
-// refused, which the person has then been told.
-pub fn change(message: Str, make_change: pure fn(edit Catalog) fails Gone) -> ignorable Bool {
-  before = copy @catalog
+// refused, which the person has then been told. A dialog hides the screen, so it passes the catalog
+// that was `seen` when it opened.
+pub fn change(
+  message: Str,
+  make_change: pure fn(edit Catalog) fails Gone,
+  seen: Catalog? = none,
+) -> ignorable Bool {
+  before = copy (seen else @catalog)
   if not save(before, make_change) { return false }
   if before != @catalog {
     @history.record(before)
@@ -62,7 +67,9 @@ fn save(seen: Catalog, make_change: pure fn(edit Catalog) fails Gone) -> Bool {
 // `catalog`, or working out a change that doesn't depend on what the screen has shown.
 pub fn catch_up() { @saved.read_again() }
 
-pub fn replace(message: Str, next: Catalog) { change(message, catalog => catalog = next) }
+pub fn replace(message: Str, next: Catalog, seen: Catalog? = none) {
+  change(message, catalog => catalog = next, seen: seen)
+}
 
 // Only the latest change has a toast, so its button can't undo a different one.
 action offer_undo(message: Text) {

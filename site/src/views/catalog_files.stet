@@ -13,7 +13,7 @@ import ./question { Question }
 const max_file_bytes = 5_000_000
 
 // A catalog that will take the place of this one, if the person agrees.
-data Proposal { catalog: Catalog, name: Text }
+data Proposal { catalog: Catalog, name: Text, seen: Catalog }
 
 fn download_spreadsheet() {
   store.catch_up()
@@ -66,13 +66,21 @@ pub view CatalogFiles() {
       return
     }
 
-    @proposal = Proposal { catalog: backup, name: "the backup" }
+    propose(backup, "the backup")
+  }
+
+  fn propose(catalog: Catalog, name: Str) {
+    @proposal = Proposal { catalog, name, seen: store.catalog }
   }
 
   fn answer(is_sure: Bool) {
     proposed = @proposal.take() else return
     if is_sure {
-      store.replace("Replaced the catalog with {proposed.name}.", proposed.catalog)
+      store.replace(
+        "Replaced the catalog with {proposed.name}.",
+        proposed.catalog,
+        seen: proposed.seen,
+      )
     }
   }
 
@@ -107,14 +115,10 @@ pub view CatalogFiles() {
   <section class="card stack">
     <h2>"Start over"</h2>
     <div class="row">
-      <button
-        on.click={@proposal = Proposal { catalog: Catalog("Main depot"), name: "an empty one" }}
-      >
+      <button on.click={propose(Catalog("Main depot"), "an empty one")}>
         "Start an empty catalog"
       </button>
-      <button on.click={@proposal = Proposal { catalog: sample_catalog(), name: "the sample" }}>
-        "Load the sample"
-      </button>
+      <button on.click={propose(sample_catalog(), "the sample")}>"Load the sample"</button>
     </div>
   </section>
   if @proposal is some(proposed) {

@@ -42,14 +42,16 @@ view DepotCard(depot: Depot) {
   live sold_out = coverage.sold_out(store.catalog, depot).size
 
   fn remove() {
-    (id, name) = (depot.id, depot.name)
+    (id, name, seen) = (depot.id, depot.name, store.catalog)
     is_sure = await dialog.confirm(
       "Remove {name}?",
       detail: "Its stock counts go with it.",
       accept: "Remove depot",
       is_destructive: true,
     )
-    if is_sure { store.change("Removed {name}.", it => it.remove_depot(id)) }
+    if is_sure {
+      store.change("Removed {name}.", it => it.remove_depot(id), seen: seen)
+    }
   }
 
   <li>
@@ -81,6 +83,7 @@ view DepotCard(depot: Depot) {
 view NameDialog(depot: read Depot?, on.close) {
   var typed = depot?.name else ""
   var problem: Text? = none
+  var seen = store.catalog
   live title = if depot is none { "Add a depot" } else { "Rename this depot" }
 
   fn save() {
@@ -91,11 +94,12 @@ view NameDialog(depot: read Depot?, on.close) {
       @problem = "Another depot has that name."
     } else {
       is_saved = match id {
-        some(known) => store.change("Renamed it to {name}.", it => it.rename_depot(known, name))
+        some(known) =>
+          store.change("Renamed it to {name}.", it => it.rename_depot(known, name), seen: @seen)
         none => store.change("Added {name}, with no stock yet.", it => _ = it.add_depot(name))
       }
 
-      if is_saved { on.close() }
+      if is_saved { on.close() } else { @seen = store.catalog }
     }
   }
 

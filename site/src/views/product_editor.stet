@@ -120,7 +120,7 @@ fn save_product(typed: Product, id: ProductId?) -> ProductId? {
 }
 
 fn delete_product(product: Product) {
-  id = product.id
+  (id, seen) = (product.id, store.catalog)
   swaps = store.catalog.swaps.count((pair, _) => pair.original == id or pair.stand_in == id)
   is_sure = await dialog.confirm(
     "Delete {viewing.full_name_of(product)}?",
@@ -130,5 +130,5 @@ fn delete_product(product: Product) {
   )
   if not is_sure { return }
   router.replace("/products")
-  store.change("Deleted {product.name}.", it => it.remove_product(id))
+  store.change("Deleted {product.name}.", it => it.remove_product(id), seen: seen)
 }

@@ -21,6 +21,7 @@ pub view SwapDialog(
   var to: ProductId? = stand_in
   var swap = initial
   var problem: Text? = none
+  var seen = store.catalog
   live products = products_of(@from, @to)
 
   fn save() {
@@ -36,7 +37,8 @@ pub view SwapDialog(
 
     pair = Pair { original: ordered.id, stand_in: sent.id }
     saved = Swap { ruling: @swap.ruling, note: tidy(@swap.note) }
-    if store.change("Saved the swap.", it => it.save_swap(pair, saved)) { on.close() }
+    is_saved = store.change("Saved the swap.", it => it.save_swap(pair, saved), seen: @seen)
+    if is_saved { on.close() } else { @seen = store.catalog }
   }
 
   <dialog.AlertDialog aria-label="Save a swap" on.close={on.close()}>
@@ -63,7 +65,7 @@ pub view SwapDialog(
           original={ordered}
           stand_in={sent}
           ruling={@swap.ruling}
-          is_new={stand_in is none}
+          edited={if stand_in is none { none } else { initial }}
         />
       }
       if @problem is some(message) { <p class="alert danger" role="alert">{message}</p> }
@@ -88,7 +90,9 @@ view Side(label: Str, is_fixed: Bool, edit id: ProductId?) {
 }
 
 // Says what the ruling would do before it's saved, since an approval can't lift every objection.
-view Forecast(original: Product, stand_in: Product, ruling: Ruling, is_new: Bool) {
+// `edited` is the saved swap that the dialog began with, if there was one.
+view Forecast(original: Product, stand_in: Product, ruling: Ruling, edited: Swap?) {
+  live saved = store.catalog.swaps.get(Pair { original: original.id, stand_in: stand_in.id })
   live outcome = wording.outcome_of_approving(store.catalog, viewing.depot, original, stand_in)
 
   <p
@@ -103,8 +107,10 @@ view Forecast(original: Product, stand_in: Product, ruling: Ruling, is_new: Bool
     } else {
       "Even approved, it can't be sent from {viewing.depot.name}. {@outcome.text}"
     }
-    if is_new and store.catalog.ruling(original.id, stand_in.id) is some(earlier) {
-      " This swap is already {earlier.name}, and saving replaces that ruling and its note."
+    if @saved is some(earlier) and edited != earlier {
+      " This swap is already {earlier.ruling.name}, and saving replaces that ruling and its note."
+    } else if @saved is none and edited is not none {
+      " This swap has been removed, and saving puts it back."
     }
   </p>
 }

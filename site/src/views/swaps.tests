@@ -112,3 +112,12 @@ test "editing a note doesn't approve a swap that another tab has just forbidden"
   mine.click("Save swap")
   expect theirs.texts(css("q")) == ["Good for bread."]
 }
+
+test "the dialog says when another tab has removed the swap that it's editing" {
+  name = "Basko Olive oil, 750 ml to Atlas Extra virgin olive oil, 250 ml"
+  (mine, theirs) = (open_tab("/swaps"), open_tab("/swaps"))
+  mine.click("Edit {name}")
+  expect mine.texts(css(".forecast")) == ["This works at Ixelles. Sends 3 packs."]
+  theirs.click("Remove {name}")
+  expect mine.has_text(css(".forecast"), "This swap has been removed, and saving puts it back.")
+}
