@@ -65,3 +65,22 @@ test "a preview that's longer than a page leads on to the rest" {
   tab.click("Next page")
   expect tab.texts(css(".popular tbody strong")) == ["Tea 26"]
 }
+
+test "a product that was saved under a look-alike brand is delisted with the real one" {
+  settings = open_tab("/settings")
+  settings.click("Download backup")
+  halves = `"brand":"Moulin Clair","kind":"Plain flour","size":{"amount":500`
+  backup = settings.downloads()[0].text()
+  expect backup.contains(halves)
+  older = backup.replace(halves, halves.replace("Moulin Clair", "Moulin\u{a0}Clair"))
+  if each(true, false) {
+    settings.store(:local, "catalog", older)
+  } else {
+    settings.add_file("older.json", "application/json", older.bytes)
+    settings.type(css("input[accept*=json]"), "older.json")
+    settings.click("Replace catalog")
+  }
+
+  open_tab("/brands?name=Moulin%20Clair").click("Delist Moulin Clair")
+  expect open_tab("/products/2").texts(css(".suggestions .caption strong")) == ["Stoneground flour"]
+}
