@@ -3,12 +3,14 @@
 import storage
 import extra/undo
 import widgets/toasts
+import ./rules/backup
 import ./rules/catalog { Catalog, Gone }
 import ./sample { sample_catalog }
 
 live saved = storage.slot(
   "catalog",
   sample_catalog(),
+  from_text: backup.read,
   shows_notice: false,
   on.outside_change: forget_history(),
 )

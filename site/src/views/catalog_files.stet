@@ -3,6 +3,7 @@ import browser
 import icons { Icon }
 import json
 import uploads
+import ../rules/backup
 import ../rules/catalog { Catalog }
 import ../rules/spreadsheet
 import ../sample { sample_catalog }
@@ -61,12 +62,12 @@ pub view CatalogFiles() {
     queue if running
 
     text = await read(files) else return
-    backup = json.try_decode<Catalog>(text) else {
+    restored = backup.read(text) else {
       @problem = "That isn't a backup of a catalog, or it has been damaged."
       return
     }
 
-    propose(backup, "the backup")
+    propose(restored, "the backup")
   }
 
   fn propose(catalog: Catalog, name: Str) {

@@ -1,0 +1,34 @@
+import ./shops { Shop }
+
+table Spelling | before: Str | after: Str {
+  plain        | ""          | ""
+  zero_width   | "\u{200b}"  | ""
+  no_break     | ""          | "\u{a0}"
+}
+
+fn Spelling.of(self, name: Str) -> Text { "{@before}{name}{@after}" }
+
+test "however its names are spelled, a catalog is read with one spelling of each" (
+  shop: Shop,
+  spellings: List<Spelling>,
+) {
+  sound = shop.catalog()
+  var mixed = copy sound
+  for at, product in sound.products.values() {
+    spelling = spellings.get(at) else break
+    var misspelled = copy product
+    (misspelled.brand, misspelled.kind) = (spelling.of(product.brand), spelling.of(product.kind))
+    mixed.replace_product(misspelled)
+    if at % 2 == 1 and not sound.is_listed(product) { mixed.delist(misspelled.brand) }
+  }
+
+  catalog = read(json.encode(mixed)) else panic("it keeps a catalog's rules")
+  expect catalog.brands().size == sound.brands().size
+  expect Set.of(catalog.products.values().map(it => it.kind)).size
+    == Set.of(shop.items.map(it => it.kind)).size
+  for id, product in catalog.products {
+    expect catalog.is_listed(product) == sound.is_listed(sound.products[id])
+  }
+
+  expect read(json.encode(catalog)) == catalog and read(json.encode(sound)) == sound
+}
