@@ -62,7 +62,7 @@ Where the brief is silent, these were decided, and the owner may want them other
   one of them, even a swap that's blocked today for another reason.
 - **A product is known by its brand, name and size.** A spreadsheet's row with the same three updates
   it, and any other row adds one. Case, extra spaces and characters that can't be seen don't tell two
-  names apart. A mark's cell is `required` (or `yes`), `optional`, `no`, or `unknown`. A blank one is
+  names apart, and a brand or a kind takes the spelling that the catalog already has. A mark's cell is `required` (or `yes`), `optional`, `no`, or `unknown`. A blank one is
   unknown too, but the file is refused if that would withdraw a required mark. A blank cell for stock,
   packaging, weekly orders or a local name changes nothing.
 - Prices are in euros, and the main name is in English. The eight marks and the fourteen other
@@ -113,6 +113,9 @@ compare brands and kinds by their exact spelling.
   settings, and removes no product or depot. A product that no row names is left as it was, with its
   stock. A mark that has no column stays as it was, and is unknown for a new product. A required mark
   stays required unless the product's row says `optional`, `no` or `unknown` under it.
+- When a backup or the saved catalog is read, a product whose brand has the same name as a delisted one
+  is delisted too. Respelling it changes no marks, stock, swaps or settings, and lists no product that was
+  delisted. Deciding that two names are the same is only tested.
 - No screen deletes a product or a depot until the person has said yes in a dialog. This one rests on
   Stet's experimental model of a page.
 
@@ -132,8 +135,7 @@ differ.
 - **The rest of an import:** splitting the file into cells, deciding that two names are the same, saving
   what each cell says, and keeping a named product's other fields. Generated catalogs test those, and
   that a downloaded spreadsheet or backup reads back the same.
-- **Reading typed sizes and prices,** and keeping one spelling of each brand and kind in the form and the
-  spreadsheet. A backup that was edited by hand isn't respelled.
+- **Reading typed sizes and prices,** and keeping one spelling of each brand and kind.
 
 With 2,000 products and three depots, the slowest screen took about 0.7 s to open, measured by hand.
 Finding gaps takes time that grows with the square of the catalog, so it isn't meant for far more. If

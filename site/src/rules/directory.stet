@@ -12,10 +12,14 @@ pub type Directory {
   kinds: Map<Text, Text> = Map(),
   products: Map<Identity, ProductId> = Map(),
 }
+  claim every filed, brand in @brands { key_of(brand) == filed }
 
 // `except` is a product that's being edited, which shouldn't be held to its own old spelling.
 pub fn Directory.new(catalog: Catalog, except: ProductId? = none) -> Directory {
   claim result.is_true_of(catalog, changed: Set())
+  claim every brand in catalog.delisted_brands {
+    result.brands.get(key_of(brand)) is some(spelling) and catalog.delisted_brands.has(spelling)
+  }
 
   var directory = Directory {}
   for brand in catalog.delisted_brands { directory.brands[key_of(brand)] = brand }
@@ -46,10 +50,16 @@ pub fn Directory.add(edit self, product: Product) {
   @products[filed] = product.id
 }
 
+pub fn Directory.brand(self, typed: Str) -> Text {
+  claim key_of(result) == key_of(typed)
+
+  @brands.get(key_of(typed)) else typed
+}
+
 pub fn Directory.respelled(self, product: Product) -> Product {
   Product {
     ..product,
-    brand: @brands.get(key_of(product.brand)) else product.brand,
+    brand: @brand(product.brand),
     kind: @kinds.get(key_of(product.kind)) else product.kind,
   }
 }
