@@ -1,4 +1,5 @@
 import test_tabs { css, open_tab }
+import ../rules/catalog { Swap }
 
 with test_tabs
 
@@ -104,4 +105,17 @@ test "a blank cell doesn't get hazelnut spread sent for a nut-free one" {
   expect tab.is_visible(
     "Nothing was imported. Line 2: Nut-free is required for this product, so its cell can't be blank. To withdraw the mark, write unknown or no."
   )
+}
+
+test "a backup of more than 5 MB can be restored" {
+  set_time_limit(120s)
+  var catalog = sample_catalog()
+  pair = catalog.swaps.keys()[0]
+  catalog.save_swap(pair, Swap { ruling: :forbidden, note: "面粉".repeat(850_000) })
+
+  tab = open_tab("/settings")
+  tab.add_file("catalog.json", "application/json", json.encode(catalog).bytes)
+  tab.type(css("input[accept*=json]"), "catalog.json")
+  tab.click("Replace catalog")
+  expect tab.stored(:local, "catalog") == json.encode(catalog)
 }
