@@ -119,3 +119,23 @@ test "a backup of more than 5 MB can be restored" {
   tab.click("Replace catalog")
   expect tab.stored(:local, "catalog") == json.encode(catalog)
 }
+
+test "however far imports have outgrown the browser, the backup brings them all back" {
+  set_time_limit(120s)
+  tab = open_tab("/settings")
+  tab.set_storage_full(true)
+  for n in 1..=each(1, 3) {
+    rows =
+      "Name,Brand,Kind,Size,Price,Chinese name\nRice {n},Aa,Rice,1 kg,2,{"米".repeat(1_500_000)}"
+    tab.add_file("rice{n}.csv", "text/csv", rows.bytes)
+    tab.type(css("input[accept*=csv]"), "rice{n}.csv")
+  }
+
+  tab.click("Download backup")
+  other = open_tab("/settings", browser: "laptop")
+  other.add_file("catalog.json", "application/json", tab.downloads()[0].body)
+  other.type(css("input[accept*=json]"), "catalog.json")
+  other.click("Replace catalog")
+  other.click("Download backup")
+  expect other.downloads()[0].body == tab.downloads()[0].body
+}
