@@ -10,8 +10,9 @@ import ../sample { sample_catalog }
 import ../store
 import ./question { Question }
 
-// A browser has room for about this much, so a larger file could never be saved.
-const max_file_bytes = 5_000_000
+// A browser has room for about this much. A backup has no limit, since it may be the only copy of a
+// catalog that outgrew the browser.
+const max_spreadsheet_bytes = 5_000_000
 
 // A catalog that will take the place of this one, if the person agrees.
 data Proposal { catalog: Catalog, name: Text, seen: Catalog }
@@ -30,21 +31,17 @@ pub view CatalogFiles() {
   var proposal: Proposal? = none
   var problem: Text? = none
 
-  fn read(files: [File]) -> Text? {
-    @problem = none
-    file = try files.first()
-    text = if Files.size(file) <= max_file_bytes { await Files.read_text(file) } else { none }
-    if text is none {
-      @problem = "That couldn't be read. It has to be UTF-8 text, of up to 5 MB."
-    }
-
-    text
-  }
-
   action import_products(files: List<File>) {
     queue if running
 
-    text = await read(files) else return
+    @problem = none
+    file = files.first() else return
+    is_small = Files.size(file) <= max_spreadsheet_bytes
+    text = (if is_small { await Files.read_text(file) } else { none }) else {
+      @problem = "That couldn't be read. It has to be UTF-8 text, of up to 5 MB."
+      return
+    }
+
     store.catch_up()
     var merged = copy store.catalog
     tally = spreadsheet.read_into(edit merged, text) catch refusal {
@@ -61,8 +58,10 @@ pub view CatalogFiles() {
   action restore(files: List<File>) {
     queue if running
 
-    text = await read(files) else return
-    restored = backup.read(text) else {
+    @problem = none
+    file = files.first() else return
+    text = await Files.read_text(file)
+    restored = (if text is some(it) { backup.read(it) } else { none }) else {
       @problem = "That isn't a backup of a catalog, or it has been damaged."
       return
     }

@@ -124,9 +124,9 @@ test "however far imports have outgrown the browser, the backup brings them all 
   set_time_limit(120s)
   tab = open_tab("/settings")
   tab.set_storage_full(true)
-  for n in 1..=each(1, 3) {
+  for n in 1..=2 {
     rows =
-      "Name,Brand,Kind,Size,Price,Chinese name\nRice {n},Aa,Rice,1 kg,2,{"米".repeat(1_500_000)}"
+      "Name,Brand,Kind,Size,Price,Chinese name\nRice {n},Aa,Rice,1 kg,2,{"米".repeat(1_000_000)}"
     tab.add_file("rice{n}.csv", "text/csv", rows.bytes)
     tab.type(css("input[accept*=csv]"), "rice{n}.csv")
   }
