@@ -1,4 +1,4 @@
-import test_tabs { css, open_tab }
+import test_tabs { BrowserTab, css, open_tab }
 
 with test_tabs
 
@@ -83,4 +83,25 @@ test "a product that was saved under a look-alike brand is delisted with the rea
 
   open_tab("/brands?name=Moulin%20Clair").click("Delist Moulin Clair")
   expect open_tab("/products/2").texts(css(".suggestions .caption strong")) == ["Stoneground flour"]
+}
+
+// Opens the preview of Acme, in a catalog where it and Abc each have `count` popular products.
+fn open_long_preview(count: Int) -> BrowserTab {
+  var rows = "Name,Brand,Kind,Size,Price,Weekly orders"
+  for brand in ["Abc", "Acme"] {
+    for n in 1..=count { rows.add("\n{brand} {n},{brand},{brand},1 kg,1,{200 - n}") }
+  }
+
+  tab = open_tab("/settings")
+  tab.add_file("long.csv", "text/csv", rows.bytes)
+  tab.type(css("input[accept*=csv]"), "long.csv")
+  tab.visit("/brands?name=Acme")
+  tab
+}
+
+test "another brand's preview starts with its most ordered products" {
+  tab = open_long_preview(26)
+  tab.click("Next page")
+  tab.click(css(".list-row:first-child a"))
+  expect tab.texts(css(".popular tbody strong"))[0] == "Abc 1"
 }
