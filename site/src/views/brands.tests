@@ -105,3 +105,12 @@ test "another brand's preview starts with its most ordered products" {
   tab.click(css(".list-row:first-child a"))
   expect tab.texts(css(".popular tbody strong"))[0] == "Abc 1"
 }
+
+test "a preview is the same whatever was done in the one before" {
+  tab = open_long_preview(26)
+  tab.click(each("Next page", css(".popular th:nth-child(2) button")))
+  tab.click(css(".list-row:first-child a"))
+  shown = tab.texts(css(".pane"))
+  tab.reload()
+  expect tab.texts(css(".pane")) == shown
+}
