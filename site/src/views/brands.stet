@@ -22,7 +22,7 @@ pub view Brands(name: Text? = none) at "/brands" in Frame {
       }
     </section>
     if name is some(brand) and @brands.has(brand) {
-      <Brand brand={brand}/>
+      <Brand key={brand} brand={brand}/>
     } else {
       <div class="placeholder wide-only">
         <Icon name={icons.tags}/>
