@@ -112,3 +112,10 @@ test "the pane's stock, ranks and drawings follow the chosen depot" {
   expect tab.texts(css(".figures small")) == ["1 kg for €2.29 · 12 in stock"]
   expect tab.texts(css(".reasons li"))[0] == "It's sold out here."
 }
+
+test "reversing a ruling and reversing it again keeps the swap's note" {
+  tab = open_tab("/products/27")
+  tab.click("Approve Basko Barn eggs, 6 pcs")
+  tab.click("Forbid Basko Barn eggs, 6 pcs")
+  expect tab.texts(css("q")) == ["Shoppers send these back."]
+}
