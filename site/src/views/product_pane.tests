@@ -119,3 +119,15 @@ test "reversing a ruling and reversing it again keeps the swap's note" {
   tab.click("Forbid Basko Barn eggs, 6 pcs")
   expect tab.texts(css("q")) == ["Shoppers send these back."]
 }
+
+test "whichever button is pressed, a note is kept unless the page says that it has gone" {
+  (address, name, note) = each(
+    ("/products/27", "Basko Barn eggs, 6 pcs", "Shoppers send these back."),
+    ("/products/7", "Zonnehof White spelt flour, 1 kg", "It bakes much alike."),
+  )
+  tab = open_tab(address)
+  tab.click("{each("Approve", "Forbid")} {name}")
+  is_cleared = tab.count(css(".rulings [aria-pressed=true]")) == 0
+  expect tab.texts(css("q")).has(note) != is_cleared
+  expect tab.has_text(css(".toast"), "and its note") == is_cleared
+}
