@@ -49,7 +49,7 @@ Where the brief is silent, these were decided, and the owner may want them other
 - **The number of packs** is the allowed one that comes closest to the order. If two are as close, it's
   the larger, since a shopper would sooner have too much than too little.
 - **A swap goes one way.** An approval lifts the limits on kind, extra amount and price. A forbidden
-  swap is never suggested. A product at the end of two approvals can still qualify on its own merits.
+  swap is never suggested. Reversing a ruling keeps its note. A product at the end of two approvals can still qualify on its own merits.
 - **Ranking** puts approved swaps first, then the least difference in amount plus rise in price, both
   in whole thousandths of the order, then the fewest packs, and then the cheapest.
 - **A pane turns down** the rest of the products that are of the same kind, have a saved swap, or are two

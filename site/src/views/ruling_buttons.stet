@@ -17,12 +17,12 @@ pub view RulingButtons(original: Product, stand_in: Product) {
   fn toggle(ruling: Ruling) {
     pair = Pair { original: original.id, stand_in: stand_in.id }
     name = viewing.full_name_of(stand_in)
+    swap = Swap { ruling, note: store.catalog.swaps.get(pair)?.note else "" }
     if @current == ruling {
-      store.change("Cleared the ruling on {name}.", it => it.remove_swap(pair))
+      with_note = if swap.note.is_empty() { "" } else { ", and its note" }
+      store.change("Cleared the ruling on {name}{with_note}.", it => it.remove_swap(pair))
     } else {
-      store.change("The swap to {name} is {ruling.name}.", it => it.save_swap(pair, Swap {
-        ruling,
-      }))
+      store.change("The swap to {name} is {ruling.name}.", it => it.save_swap(pair, swap))
     }
   }
 
