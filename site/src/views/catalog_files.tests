@@ -139,3 +139,11 @@ test "however far imports have outgrown the browser, the backup brings them all 
   other.click("Download backup")
   expect other.downloads()[0].body == tab.downloads()[0].body
 }
+
+test "an import says when a misspelled heading has added a depot" {
+  tab = open_tab("/settings")
+  rows = "Name,Brand,Size,Stock at Ixeles\nPlain flour,Moulin Clair,500 g,0\n"
+  tab.add_file("stock.csv", "text/csv", rows.bytes)
+  tab.type(css("input[accept*=csv]"), "stock.csv")
+  expect tab.is_visible("Added 0 products, and updated 1. Also added 1 depot: Ixeles.")
+}
