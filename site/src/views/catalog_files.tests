@@ -147,3 +147,14 @@ test "an import says when a misspelled heading has added a depot" {
   tab.type(css("input[accept*=csv]"), "stock.csv")
   expect tab.is_visible("Added 0 products, and updated 1. Also added 1 depot: Ixeles.")
 }
+
+test "every import is answered, and names just the depots that it added" {
+  (depot, packs) = (each("ixelles", "Forest"), each("", "18", "0"))
+  tab = open_tab("/settings")
+  rows = "Name,Brand,Size,Stock at {depot}\nPlain flour,Moulin Clair,500 g,{packs}\n"
+  tab.add_file("stock.csv", "text/csv", rows.bytes)
+  tab.type(css("input[accept*=csv]"), "stock.csv")
+  expect tab.count(css(".toast")) == 1
+  expect tab.has_text(css(".toast"), depot) == (tab.count(css("[aria-label=Depot] option")) == 4)
+  expect tab.has_text(css(".toast"), "nothing new") == tab.is_disabled("Undo the last change")
+}
