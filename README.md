@@ -64,7 +64,8 @@ Where the brief is silent, these were decided, and the owner may want them other
   it, and any other row adds one. Case, extra spaces and characters that can't be seen don't tell two
   names apart, and a brand or a kind takes the spelling that the catalog already has. A mark's cell is `required` (or `yes`), `optional`, `no`, or `unknown`. A blank one is
   unknown too, but the file is refused if that would withdraw a required mark. A blank cell for stock,
-  packaging, weekly orders or a local name changes nothing.
+  packaging, weekly orders or a local name changes nothing. Stock at a depot that isn't there adds that
+  depot, and the page says so.
 - Prices are in euros, and the main name is in English. The eight marks and the fourteen other
   languages are fixed lists.
 

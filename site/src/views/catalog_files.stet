@@ -3,9 +3,10 @@ import browser
 import icons { Icon }
 import json
 import uploads
+import widgets/toasts
 import ../rules/backup
-import ../rules/catalog { Catalog }
-import ../rules/spreadsheet
+import ../rules/catalog { Catalog, Depot }
+import ../rules/spreadsheet { Tally }
 import ../sample { sample_catalog }
 import ../store
 import ./question { Question }
@@ -25,6 +26,14 @@ fn download_spreadsheet() {
 fn download_backup() {
   store.catch_up()
   Files.download(File([json.encode(store.catalog)], "catalog.json"))
+}
+
+// New depots are named, since one may only be a misspelled heading.
+fn summary(tally: Tally, new_depots: [Depot]) -> Text {
+  products = "Added {tally.added.with_noun("product", "products")}, and updated {tally.updated}."
+  if new_depots.is_empty() { return products }
+  names = new_depots.map(depot => depot.name).join(", ")
+  "{products} Also added {new_depots.size.with_noun("depot", "depots")}: {names}."
 }
 
 pub view CatalogFiles() {
@@ -49,10 +58,8 @@ pub view CatalogFiles() {
       return
     }
 
-    store.replace(
-      "Added {tally.added.with_noun("product", "products")}, and updated {tally.updated}.",
-      merged,
-    )
+    if merged == store.catalog { return toasts.show("That file has nothing new.") }
+    store.replace(summary(tally, merged.depots[store.catalog.depots.size..]), merged)
   }
 
   action restore(files: List<File>) {
