@@ -29,3 +29,13 @@ test "stray spaces and blank translations are dropped" {
   expect product.brand == "Old Mill"
   expect product.local_names.keys() == [:fr] and product.name_in(:fr) == "Farine"
 }
+
+test "a size and a price may have the no-break space that a French spreadsheet gives them" {
+  entry = Entry { ..Entry.of(flour(1)), size: "1\u{a0}kg", price: "2,00\u{202f}€" }
+  expect entry.to_product(ProductId(1)) == flour(1)
+}
+
+test "a name that can't be seen is no name" {
+  entry = Entry { ..Entry.of(flour(1)), name: "\u{200b}", brand: "\u{ad}", kind: "\u{200e} " }
+  expect entry.problems() == [:title, :brand, :kind]
+}
