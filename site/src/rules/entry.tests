@@ -1,4 +1,5 @@
 import ./fixtures { flour, marked }
+import ./matching { read_stock }
 
 test "a product survives being put in a form and read back" {
   product = marked(flour(7, grams: 1250, price: 1205), :halal, :optional)
@@ -38,4 +39,22 @@ test "a size and a price may have the no-break space that a French spreadsheet g
 test "a name that can't be seen is no name" {
   entry = Entry { ..Entry.of(flour(1)), name: "\u{200b}", brand: "\u{ad}", kind: "\u{200e} " }
   expect entry.problems() == [:title, :brand, :kind]
+}
+
+test "every field is read as it looks" (size: PackSize, price: Cents, orders: WeeklyOrders) {
+  product = Product { ..flour(1), size, price, weekly_orders: orders }
+  plain = Entry.of(product)
+  for unseen in ["\u{a0}", "\u{202f}", "\u{200b}", "\u{200f}", "\u{ad}", "\u{feff}"] {
+    var entry = Entry {
+      ..plain,
+      size: "{unseen}{plain.size.replace(" ", unseen)}",
+      price: "{plain.price}{unseen}€",
+      weekly_orders: "{orders}{unseen}",
+    }
+
+    entry.local_names[:fr] = unseen
+    expect entry.to_product(product.id) == product
+    expect Entry { ..entry, name: unseen, brand: unseen, kind: unseen }.problems().size == 3
+    expect read_stock("{unseen}12{unseen}") == 12
+  }
 }
