@@ -2,6 +2,7 @@
 import ./diet { Mark, Status }
 import ./entry { Entry, key_of, tidy }
 import ./product { Language, Packaging }
+import ./visible { looks_blank }
 
 pub type Column =
   | title
@@ -41,7 +42,8 @@ pub fn Column.heading(self) -> Text {
 pub fn Column.with_heading(heading: Str) -> Column? {
   words = tidy(heading)
   if words.lower_ascii().starts_with(stock_prefix.lower_ascii()) {
-    return :stock(words[stock_prefix.size..])
+    depot = words[stock_prefix.size..]
+    return if looks_blank(depot) { none } else { :stock(depot) }
   }
 
   product_columns().first_where(column => key_of(column.heading()) == key_of(words))
@@ -77,7 +79,7 @@ pub fn Column.fill(self, edit entry: Entry, cell: Str) {
     :price => entry.price = cell
     :weekly_orders => if not cell.is_blank() { entry.weekly_orders = cell }
     :mark(mark) => entry.diet.set(mark, read_status(mark, cell, entry.diet.status(mark)))
-    :local_name(language) => if not cell.is_blank() { entry.local_names[language] = cell }
+    :local_name(language) => if not looks_blank(cell) { entry.local_names[language] = cell }
     :stock(_) => {}
   }
 }

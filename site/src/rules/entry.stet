@@ -4,6 +4,7 @@ import ./diet { Diet }
 import ./measure { PackSize }
 import ./money { plain_price, read_price }
 import ./product { Cents, Language, Packaging, Product, ProductId, WeeklyOrders }
+import ./visible { as_seen, looks_blank }
 
 pub data Entry {
   name: Text = "",
@@ -45,9 +46,9 @@ pub fn Entry.problems(self) -> List<Field> { Field.all.filter(field => not @is_s
 
 fn Entry.is_sound(self, field: Field) -> Bool {
   match field {
-    :title => not tidy(@name).is_empty()
-    :brand => not tidy(@brand).is_empty()
-    :kind => not tidy(@kind).is_empty()
+    :title => not looks_blank(@name)
+    :brand => not looks_blank(@brand)
+    :kind => not looks_blank(@kind)
     :size => PackSize.read(@size) is not none
     :price => @cents() is not none
     :weekly_orders => @orders() is not none
@@ -60,7 +61,7 @@ pub fn Entry.to_product(self, id: ProductId = ProductId(0)) -> Product? {
 
   var local_names = Map<Language, Text>()
   for language, name in @local_names {
-    if not tidy(name).is_empty() { local_names[language] = tidy(name) }
+    if not looks_blank(name) { local_names[language] = tidy(name) }
   }
 
   Product {
@@ -80,19 +81,11 @@ pub fn Entry.to_product(self, id: ProductId = ProductId(0)) -> Product? {
 fn Entry.cents(self) -> Cents? { Cents.of(try read_price(@price)) }
 
 fn Entry.orders(self) -> WeeklyOrders? {
-  if @weekly_orders.is_blank() { 0 } else { WeeklyOrders.of(try @weekly_orders.trim().to_int()) }
+  if @weekly_orders.is_blank() { 0 } else { WeeklyOrders.of(try as_seen(@weekly_orders).to_int()) }
 }
 
 // Drops the spaces that can't be seen on the page, which would otherwise tell two names apart.
 pub fn tidy(text: Str) -> Text { unicode.words(text).join(" ") }
 
-// Two names are the same if they have the same key. It leaves out case, and whatever can't be seen,
-// such as the soft hyphens and no-break spaces that come with text that was pasted from elsewhere.
-pub fn key_of(name: Str) -> Text {
-  var visible = ""
-  for character in name.chars {
-    if not unicode.is_default_ignorable(character) { visible.push_char(character) }
-  }
-
-  unicode.name_key(tidy(visible))
-}
+// Two names are the same if they have the same key. It leaves out case, and whatever can't be seen.
+pub fn key_of(name: Str) -> Text { unicode.name_key(as_seen(name)) }

@@ -2,6 +2,7 @@
 import ./diet { Mark }
 import ./packs { closest_to, fewest_reaching, most_within }
 import ./product { Product }
+import ./visible { as_seen }
 
 pub const max_order_packs = 99
 pub const max_stock = 999_999
@@ -11,7 +12,7 @@ pub type Stock = Int where 0 <= it <= max_stock
 pub type ShortPercent = Int where 0 <= it <= 50
 pub type RisePercent = Int where 0 <= it <= 200
 
-pub fn read_stock(text: Str) -> Stock? { Stock.of(try text.trim().to_int()) }
+pub fn read_stock(text: Str) -> Stock? { Stock.of(try as_seen(text).to_int()) }
 
 // How far a stand-in may be from what was ordered, in percent.
 pub data Limits { less: ShortPercent = 10, more: RisePercent = 50, dearer: RisePercent = 25 }

@@ -1,5 +1,6 @@
 // How much a pack holds. An amount is always counted in its measure's smallest unit, and nothing
 // here turns one measure into another.
+import ./visible { as_seen }
 
 pub type Measure = weight | volume | count
 
@@ -36,7 +37,8 @@ fn PackSize.of(figure: Figure, unit: Unit) -> PackSize? {
 
 // Reads a size such as "500 g" or "1,5 L". Grams, millilitres and pieces take no decimals, since
 // "1.000 g" is one gram to some people and a thousand to others.
-pub fn PackSize.read(text: Str) -> PackSize? {
+pub fn PackSize.read(typed: Str) -> PackSize? {
+  text = as_seen(typed)
   digits_end = text.bytes.skip(0, figure_characters)
   (digits, symbol) = (text[..digits_end].trim().replace(",", "."), text[digits_end..].trim())
   unit = try Unit.all.first_where(it => it.is_called(symbol))

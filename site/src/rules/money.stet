@@ -1,4 +1,5 @@
 // Prices, which are counted in euro cents.
+import ./visible { as_seen }
 
 type Euros = Decimal(2)
 
@@ -10,7 +11,7 @@ pub fn price_text(cents: Int) -> Text { "€{plain_price(cents)}" }
 // Reads a price such as "1.90", "1,9" or "€2".
 pub fn read_price(text: Str) -> Int? {
   // The sign only counts at an end. Dropping it from "1€50" would make that a hundred times dearer.
-  digits = text.trim().trim_prefix("€").trim_suffix("€").trim().replace(",", ".")
+  digits = as_seen(text).trim_prefix("€").trim_suffix("€").trim().replace(",", ".")
 
   // With three digits after it, the mark may have been meant to set off the thousands.
   if digits.cut('.') is (_, some(decimals)) and decimals.size > 2 { return none }

@@ -101,6 +101,7 @@ test "a space that can't be seen doesn't make a second depot" {
   expect catalog.depots.map(it => Int(it.stock_of(ProductId(2)))) == [4]
   expect refusal_of("{top},Stock at Saint Gilles\n")
     == "There are two “Stock at Saint Gilles” columns."
+  expect refusal_of("Stock at \u{200b}\n").ends_with("isn't a column that the catalog knows.")
 }
 
 test "a catalog's own spreadsheet updates every product, and changes nothing" (shop: Shop) {

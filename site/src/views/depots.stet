@@ -7,6 +7,7 @@ import ../rules/catalog { Depot }
 import ../rules/coverage
 import ../rules/entry { key_of, tidy }
 import ../rules/product { ProductId }
+import ../rules/visible { looks_blank }
 import ../store
 import ../viewing
 import ./frame { Frame }
@@ -88,7 +89,7 @@ view NameDialog(depot: read Depot?, on.close) {
 
   fn save() {
     (name, id) = (tidy(@typed), depot?.id)
-    if name.is_empty() {
+    if looks_blank(name) {
       @problem = "Give the depot a name."
     } else if store.catalog.depots.any(it => id != it.id and key_of(it.name) == key_of(name)) {
       @problem = "Another depot has that name."

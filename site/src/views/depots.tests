@@ -39,6 +39,9 @@ test "a depot needs a name of its own, and starts with nothing in stock" {
   tab.click("Add a depot")
   tab.click("Save depot")
   expect tab.is_visible("Give the depot a name.")
+  tab.type("Depot name", "\u{200b}")
+  tab.click("Save depot")
+  expect tab.is_visible("Give the depot a name.")
   tab.type("Depot name", " ixelles")
   tab.click("Save depot")
   expect tab.is_visible("Another depot has that name.")
