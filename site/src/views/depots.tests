@@ -78,3 +78,12 @@ test "a count goes to its own depot and not the chosen one, and an equal count i
   tab.reload()
   expect tab.value(at_schaerbeek) == "7" and tab.value(halves_at_ixelles) == "18"
 }
+
+test "a count that's typed just before going Back is saved" {
+  tab = open_tab("/products/2")
+  tab.click(css("#product-5 a"))
+  tab.type(halves_at_ixelles, "3")
+  tab.back()
+  expect tab.address() == "/products/2"
+  expect open_tab("/products/5").value(halves_at_ixelles) == "3"
+}
