@@ -87,3 +87,24 @@ test "a count that's typed just before going Back is saved" {
   expect tab.address() == "/products/2"
   expect open_tab("/products/5").value(halves_at_ixelles) == "3"
 }
+
+type Exit = link | back | forward | tab_key
+
+test "however a count's field is left, on either screen, the count is saved" {
+  (address, exit) = (each("/products/5", "/depots"), Exit.all[each(0..Exit.all.size)])
+  tab = open_tab("/products/2")
+  tab.click(if address == "/depots" { "Depots" } else { css("#product-5 a") })
+  tab.click("Gaps")
+  tab.back()
+  if address == "/depots" { tab.type("Search", "moulin") }
+  tab.type(halves_at_ixelles, "3")
+  match exit {
+    :link => tab.click("Today")
+    :back => tab.back()
+    :forward => tab.forward()
+    :tab_key => tab.press("tab")
+  }
+
+  expect (tab.address() == address) == (exit == :tab_key)
+  expect open_tab("/products/5").value(halves_at_ixelles) == "3"
+}
