@@ -231,3 +231,11 @@ test "a blank cell erases nothing but a mark that no stand-in had to carry" (
 
   expect catalog == stocked([product])
 }
+
+test "a depot's name that could start a formula reads back as the same depot" {
+  var catalog = stocked([flour(2)])
+  catalog.rename_depot(catalog.depots[0].id, each("Louise, -1", "x,-"))
+  before = copy catalog
+  _ = read_into(edit catalog, write(before))
+  expect catalog.depots == before.depots
+}
