@@ -1,4 +1,5 @@
 import ./diet { Diet, Mark, Status }
+import ./entry { tidy }
 import ./fixtures { flour, marked, stocked }
 import ./product { Language, Packaging, WeeklyOrders }
 import ./shops { Item, Shop, id_at }
@@ -238,4 +239,19 @@ test "a depot's name that could start a formula reads back as the same depot" {
   before = copy catalog
   _ = read_into(edit catalog, write(before))
   expect catalog.depots == before.depots
+}
+
+test "whatever is typed as a name, the catalog's own spreadsheet changes nothing" (
+  typed: List<u8>,
+  text: Text,
+) {
+  awkward = `,;|"'=+-@ a1`
+  name = tidy("a{typed.map(it => "{Char(awkward[it % awkward.size])}").join("")}{text}")
+  var product = Product { ..flour(2, brand: name), name, kind: name }
+  product.local_names[:fr] = name
+  var catalog = stocked([product])
+  catalog.rename_depot(catalog.depots[0].id, name)
+  before = copy catalog
+  expect read_into(edit catalog, write(before)) == Tally { updated: 1 }
+  expect catalog == before
 }
