@@ -26,7 +26,7 @@ pub fn Sheet.read(text: Str) -> Sheet {
 
 fn split(text: Str) -> Sheet {
   var reader = csv.named_reader(text, csv.guess_separator(text))
-  columns = read_headings(reader.names)
+  columns = read_headings(reader.names.map(name => csv.unescape_formula(name)))
   var rows = List<Row>()
   while reader.next() {
     if reader.row.all(cell => cell.is_blank()) { continue }
