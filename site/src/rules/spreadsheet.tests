@@ -255,3 +255,11 @@ test "whatever is typed as a name, the catalog's own spreadsheet changes nothing
   expect read_into(edit catalog, write(before)) == Tally { updated: 1 }
   expect catalog == before
 }
+
+test "names that are full of another separator don't decide how a file is split" {
+  name = "a{each(";", "|").repeat(40)}"
+  var catalog = stocked([flour(2, brand: name)])
+  catalog.rename_depot(catalog.depots[0].id, "{name},")
+  before = copy catalog
+  expect read_into(edit catalog, write(before)) == Tally { updated: 1 }
+}
