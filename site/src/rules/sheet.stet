@@ -25,7 +25,7 @@ pub fn Sheet.read(text: Str) -> Sheet {
 }
 
 fn split(text: Str) -> Sheet {
-  var reader = csv.named_reader(text, csv.guess_separator(text))
+  var reader = csv.named_reader(text, separator_of(text))
   columns = read_headings(reader.names.map(name => csv.unescape_formula(name)))
   var rows = List<Row>()
   while reader.next() {
@@ -34,6 +34,19 @@ fn split(text: Str) -> Sheet {
   }
 
   Sheet { columns, rows }
+}
+
+const separators: [csv.Separator] = [',', ';', '\t', '|']
+
+// Names can be full of punctuation, so it goes by the headings that every file has. The guess is
+// for a file that lacks them, so that its refusal makes sense.
+fn separator_of(text: Str) -> csv.Separator {
+  for separator in separators {
+    reader = csv.named_reader(text, separator) catch _ { continue }
+    if has_identity(reader.names.filter_map(name => Column.with_heading(name))) { return separator }
+  }
+
+  csv.guess_separator(text)
 }
 
 // A heading that isn't known is refused, since it may be a misspelled dietary mark.

@@ -119,6 +119,9 @@ pub fn read_into(edit catalog: Catalog, text: Str) -> Tally {
   }
 
   sheet = Sheet.read(text)
+  prove has_identity(sheet.columns)
+  prove every row in sheet.rows { row.cells.size == sheet.columns.size }
+
   var merge = Merge { catalog, directory: Directory(catalog) }
   for row in sheet.rows {
     invariant merge.directory.is_true_of(merge.catalog, merge.seen)
