@@ -12,6 +12,25 @@ only been tried in Chromium. It needs Node 22.15 or later.
     stet prove          # proves the claims
     stet release        # writes site/dist, for a host that answers every path with index.html
 
+## Questions for the owner
+
+The brief doesn't settle these, and each can do harm as it stands.
+
+1. **Should an approval have a ceiling?** It lifts the limits on extra amount and price altogether, and
+   outlasts a change of size or price. So 25 kg for €90 can be sent for 100 g at €0.50.
+2. **Should a delisting's preview look past today's stock?** If a product's only stand-in is of that
+   brand and is sold out today, the preview doesn't name the product, though it loses that stand-in for
+   good.
+3. **Are "Jo's" and "Jo’s" one brand?** Names that differ in punctuation or accents are told apart, so
+   delisting one leaves the other. Nor can a brand with several products have its capitals corrected,
+   short of renaming each product twice.
+4. **Should an import add depots?** It does, and says so, even for a misspelled heading. It could refuse.
+5. **Is the browser a safe enough home?** If it's full, the page shows a warning but doesn't stop a tab
+   from closing. If two tabs save within a few milliseconds, one change can be lost. A saved catalog that
+   can't be read is kept under the key `catalog.unread`, but no screen offers it.
+6. **How large will the catalog get?** With three depots, the slowest screen takes about 1 s to open at
+   2,000 products and 8 s at 10,000, measured by hand. Finding gaps grows with the square of the catalog.
+
 ## Using it
 
 It opens on a made-up grocer's catalog. Choose a depot, and a language for the products' names, in the
@@ -49,7 +68,8 @@ Where the brief is silent, these were decided, and the owner may want them other
 - **The number of packs** is the allowed one that comes closest to the order. If two are as close, it's
   the larger, since a shopper would sooner have too much than too little.
 - **A swap goes one way.** An approval lifts the limits on kind, extra amount and price. A forbidden
-  swap is never suggested. Reversing a ruling keeps its note. A product at the end of two approvals can still qualify on its own merits.
+  swap is never suggested. A product at the end of two approvals can still qualify on its own merits.
+  Reversing a ruling keeps its note.
 - **Ranking** puts approved swaps first, then the least difference in amount plus rise in price, both
   in whole thousandths of the order, then the fewest packs, and then the cheapest.
 - **A pane turns down** the rest of the products that are of the same kind, have a saved swap, or are two
@@ -62,10 +82,11 @@ Where the brief is silent, these were decided, and the owner may want them other
   one of them, even a swap that's blocked today for another reason.
 - **A product is known by its brand, name and size.** A spreadsheet's row with the same three updates
   it, and any other row adds one. Case, extra spaces and characters that can't be seen don't tell two
-  names apart, and a brand or a kind takes the spelling that the catalog already has. A mark's cell is `required` (or `yes`), `optional`, `no`, or `unknown`. A blank one is
-  unknown too, but the file is refused if that would withdraw a required mark. A blank cell for stock,
-  packaging, weekly orders or a local name changes nothing. Stock at a depot that isn't there adds that
-  depot, and the page says so.
+  names apart, and a brand or a kind takes the spelling that the catalog already has.
+- **In a spreadsheet,** a mark's cell is `required` (or `yes`), `optional`, `no` or `unknown`. A blank
+  one is unknown too, but the file is refused if that would withdraw a required mark. A blank cell for
+  stock, packaging, weekly orders or a local name changes nothing. Stock at a depot that isn't there adds
+  that depot, and the page says so.
 - Prices are in euros, and the main name is in English. The eight marks and the fourteen other
   languages are fixed lists.
 
@@ -92,7 +113,8 @@ compare brands and kinds by their exact spelling.
   measure. A link between two approvals is only named if it's real. The sentences for the reasons are
   only tested.
 - What the swap dialog and Swaps say of an approval, such as "Sends 2 packs.", is what the product's
-  pane has for an order of one pack once that approval is saved.
+  pane has for an order of one pack once that approval is saved. Putting the count into words is only
+  tested.
 
 **Today, Gaps and Brands**
 
@@ -116,14 +138,17 @@ compare brands and kinds by their exact spelling.
   stays required unless the product's row says `optional`, `no` or `unknown` under it.
 - When a backup or the saved catalog is read, a product whose brand has the same name as a delisted one
   is delisted too. Respelling it changes no marks, stock, swaps or settings, and lists no product that was
-  delisted. Deciding that two names are the same is only tested.
-- No screen deletes a product or a depot until the person has said yes in a dialog. This one rests on
-  Stet's experimental model of a page.
+  delisted. Deciding that two names are the same, and that a sound backup is accepted, are only tested.
+- No screen deletes a single product or depot until the person has said yes in a dialog. This one rests
+  on Stet's experimental model of a page. That it's the one that was asked about, and that replacing the
+  whole catalog asks too, are only tested. Undo doesn't ask.
 
 ## What's checked as it runs
 
-A backup, or the catalog that the browser has saved, is refused if a number is out of range, a swap or
-a stock count names a missing product, or its ids clash. Saving a swap checks that its two products
+A backup, or the catalog that the browser has saved, is refused if a size, price, count or setting is out
+of range, a swap or a stock count names a missing product, or its ids clash. One that was edited by hand
+isn't checked for twin products, depots that share a name, or an id counter with no room left. Every
+change checks that its tab has shown the newest catalog, and saving a swap checks that its two products
 differ.
 
 ## What's only tested
@@ -137,10 +162,6 @@ differ.
   what each cell says, and keeping a named product's other fields. Generated catalogs test those, and
   that a downloaded spreadsheet or backup reads back the same.
 - **Reading typed sizes and prices,** and keeping one spelling of each brand and kind.
-
-With 2,000 products and three depots, the slowest screen took about 0.7 s to open, measured by hand.
-Finding gaps takes time that grows with the square of the catalog, so it isn't meant for far more. If
-two tabs save within a few milliseconds of each other, one change can be lost.
 
 ## The code
 
