@@ -45,3 +45,18 @@ test "the depot and the language change the answers, and are remembered" {
   expect tab.texts(css(".swap-card:nth-child(2) .badge"))
     == ["400 g more", "€0.74 dearer", "Approved"]
 }
+
+test "an approved swap is sent at three times the price, and not at a cent more" {
+  (today, editor) = (open_tab("/"), open_tab("/products/36"))
+  for (price, answer) in [
+    ("3.45", "Send 1 × 800 g Atlas Peeled tomatoes"),
+    ("3.46", "Send 1 × 400 g Basko Chopped tomatoes"),
+    ("18.90", "Send 1 × 400 g Basko Chopped tomatoes"),
+    ("1.89", "Send 1 × 800 g Atlas Peeled tomatoes"),
+  ] {
+    editor.click("Edit")
+    editor.type("Price in euros", price)
+    editor.click("Save product")
+    expect today.texts(css(".answer p"))[4] == answer
+  }
+}
