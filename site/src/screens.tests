@@ -34,6 +34,7 @@ fn offers(shop: Shop, site: Site, from: Int, count: Int = 1) -> List<Offer> {
     var allowed = List<Int>()
     for packs in 1..=stock_at(item, site) {
       (sent, paid) = (packs * item.format.amount, packs * item.price.cents)
+      if sent > 3 * amount or paid > 3 * cost { break }
       is_close = sent * 2 <= amount * 3 and paid * 4 <= cost * 5
       if sent * 10 >= amount * 9 and (is_approved or is_close) { allowed.push(packs) }
     }

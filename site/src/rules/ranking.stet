@@ -50,6 +50,8 @@ spec fn is_harmless(catalog: Catalog, depot: Depot, order: Order, sent: Suggesti
     and offered.size.measure == wanted.size.measure
     and 1 <= sent.packs <= (depot.stock.get(offered.id) else 0)
     and 2 * sent.packs * offered.size.amount >= order.packs * wanted.size.amount
+    and sent.packs * offered.size.amount <= 3 * order.packs * wanted.size.amount
+    and sent.packs * offered.price <= 3 * order.packs * wanted.price
     and not catalog.delisted_brands.has(offered.brand)
     and ruling is not some(:forbidden)
     and sent.is_approved == (ruling is some(:approved))
