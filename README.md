@@ -16,8 +16,6 @@ only been tried in Chromium. It needs Node 22.15 or later.
 
 The brief doesn't settle these, and each can do harm as it stands.
 
-1. **Should an approval have a ceiling?** It lifts the limits on extra amount and price altogether, and
-   outlasts a change of size or price. So 25 kg for €90 can be sent for 100 g at €0.50.
 2. **Should a delisting's preview look past today's stock?** If a product's only stand-in is of that
    brand and is sold out today, the preview doesn't name the product, though it loses that stand-in for
    good.
@@ -67,9 +65,13 @@ Where the brief is silent, these were decided, and the owner may want them other
   more than the order, and cost 25% more. A suggestion never mixes products.
 - **The number of packs** is the allowed one that comes closest to the order. If two are as close, it's
   the larger, since a shopper would sooner have too much than too little.
-- **A swap goes one way.** An approval lifts the limits on kind, extra amount and price. A forbidden
-  swap is never suggested. A product at the end of two approvals can still qualify on its own merits.
-  Reversing a ruling keeps its note.
+- **A swap goes one way.** An approval lifts the limit on kind, and those on extra amount and price as
+  far as the ceiling. A forbidden swap is never suggested. A product at the end of two approvals can
+  still qualify on its own merits. Reversing a ruling keeps its note.
+- **The ceiling** is three times the order's amount and three times its price, at today's sizes and
+  prices. Exactly three times is allowed, and it isn't a setting. An approval beyond it is saved and
+  kept, and the pane, Swaps and the swap dialog say that the ceiling blocks it. A miss beyond it,
+  approved or not, can't be mended, and gives the ceiling as its reason in place of the lower limit.
 - **Ranking** puts approved swaps first, then the least difference in amount plus rise in price, both
   in whole thousandths of the order, then the fewest packs, and then the cheapest.
 - **A pane turns down** the rest of the products that are of the same kind, have a saved swap, or are two
@@ -100,6 +102,7 @@ compare brands and kinds by their exact spelling.
 
 - Every suggestion keeps rules 1, 3 and 4, is neither forbidden nor delisted, and is within the limits
   that apply to it. Of the numbers of packs allowed, it has the closest, and the larger in a tie.
+- No suggestion, approved or not, is more than three times the order in amount or in price.
 - A ruling on any other pair of products has no effect on a suggestion, which is rule 2.
 - No product that the rules allow is left out. In particular, one of the same kind with the right
   marks and no ruling is suggested if it's listed, and its packs in stock make up the exact amount for
@@ -110,8 +113,8 @@ compare brands and kinds by their exact spelling.
   could be mended is only tested.
 - A rejected product couldn't be sent in any number of packs. It has at least one reason, each reason
   is true, and none is left out, except that nothing is said of the packs of a product in another
-  measure. A link between two approvals is only named if it's real. The sentences for the reasons are
-  only tested.
+  measure, or of a limit where the ceiling is passed too. A link between two approvals is only named if
+  it's real. The sentences for the reasons are only tested.
 - What the swap dialog and Swaps say of an approval, such as "Sends 2 packs.", is what the product's
   pane has for an order of one pack once that approval is saved. Putting the count into words is only
   tested.

@@ -1,6 +1,6 @@
 // The sentences that explain what the rules have worked out.
 import ./rules/catalog { Catalog, Depot, Pair }
-import ./rules/matching { Candidate, Limits, Objection, Order, judge }
+import ./rules/matching { Candidate, Limits, Objection, Order, ceiling, judge }
 import ./rules/measure { amount_text }
 import ./rules/money { price_text }
 import ./rules/product { Language, Product, ProductId }
@@ -49,6 +49,15 @@ pub fn explain(
       cost = packs * product.price
       "{packs_text(packs)} would cost {price_text(cost)}, {rise_text(order.cost(), cost, limits.dearer)}"
     }
+    :over_amount_ceiling(packs) => {
+      amount = amount_text(packs * product.size.amount, measure)
+      most = amount_text(order.amount() * ceiling, measure)
+      ceiling_text("amount", "{packs_text(packs)} would be {amount}", most)
+    }
+    :over_price_ceiling(packs) => {
+      (cost, most) = (price_text(packs * product.price), price_text(order.cost() * ceiling))
+      ceiling_text("price", "{packs_text(packs)} would cost {cost}", most)
+    }
   }
 }
 
@@ -68,6 +77,10 @@ pub fn packs_text(packs: Int) -> Text { packs.with_noun("pack", "packs") }
 fn rise_text(from: Int, to: Int, limit: Int) -> Text {
   percent = ((to - from) * 100).ceil_div(from)
   "which is {percent.with_commas()}% more. The limit is {limit}%."
+}
+
+fn ceiling_text(quantity: Str, excess: Str, most: Str) -> Text {
+  "The ceiling on {quantity} blocks it: {excess}, and even an approved swap stops at {most}, {ceiling} times the order."
 }
 
 // What an approval of this swap comes to at a depot, for an order of one pack.

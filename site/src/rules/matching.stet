@@ -7,6 +7,9 @@ import ./visible { as_seen }
 pub const max_order_packs = 99
 pub const max_stock = 999_999
 
+// No suggestion comes to more than this many times the order, in amount or in price.
+pub const ceiling = 3
+
 pub type OrderPacks = Int where 1 <= it <= max_order_packs
 pub type Stock = Int where 0 <= it <= max_stock
 pub type ShortPercent = Int where 0 <= it <= 50
@@ -32,7 +35,8 @@ pub data Candidate { product: read Product, stock: Stock, is_listed: Bool, rulin
 
 pub fn Candidate.is_approved(self) -> Bool { @ruling is some(:approved) }
 
-// The last three hold the fewest packs that would make up the order.
+// The last five hold the fewest packs that would make up the order. Beyond the ceiling, the lower
+// limit that an approval would lift isn't worth a second objection.
 pub type Objection =
   | forbidden
   | delisted
@@ -43,10 +47,13 @@ pub type Objection =
   | too_few(packs: Int)
   | too_much(packs: Int)
   | too_dear(packs: Int)
+  | over_amount_ceiling(packs: Int)
+  | over_price_ceiling(packs: Int)
 
 // Whether a delivery, an approval or a look at the label could never answer this objection.
 pub fn Objection.is_lasting(self) -> Bool {
   self is :forbidden | :delisted | :lacks(_) | :other_measure
+    or self is :over_amount_ceiling(_) | :over_price_ceiling(_)
 }
 
 pub type Verdict = accepted(packs: Int) | rejected(List<Objection>)
@@ -62,7 +69,8 @@ pub spec fn is_suitable(order: Order, candidate: Candidate) -> Bool {
     }
 }
 
-// The rule for how many packs. An approval lets them be larger or dearer, but never too little.
+// The rule for how many packs. An approval lets them be larger or dearer, up to the ceiling, but
+// never too little.
 pub spec fn is_fair(order: Order, candidate: Candidate, limits: Limits, packs: Int) -> Bool {
   amount = packs * candidate.product.size.amount
   cost = packs * candidate.product.price
@@ -71,6 +79,8 @@ pub spec fn is_fair(order: Order, candidate: Candidate, limits: Limits, packs: I
 
   1 <= packs <= candidate.stock
     and amount * 100 >= order.amount() * (100 - limits.less)
+    and amount <= order.amount() * ceiling
+    and cost <= order.cost() * ceiling
     and (is_close or candidate.ruling is some(:approved))
 }
 
@@ -106,9 +116,15 @@ pub spec fn is_founded(
     :too_much(packs) => is_just_enough(order, candidate, limits, packs)
       and is_limited
       and packs * each * 100 > order.amount() * (100 + limits.more)
+      and packs * each <= order.amount() * ceiling
     :too_dear(packs) => is_just_enough(order, candidate, limits, packs)
       and is_limited
       and packs * price * 100 > order.cost() * (100 + limits.dearer)
+      and packs * price <= order.cost() * ceiling
+    :over_amount_ceiling(packs) =>
+      is_just_enough(order, candidate, limits, packs) and packs * each > order.amount() * ceiling
+    :over_price_ceiling(packs) =>
+      is_just_enough(order, candidate, limits, packs) and packs * price > order.cost() * ceiling
     else => is_true_of_product(objection, order, candidate)
   }
 }
@@ -163,8 +179,18 @@ pub fn judge(order: Order, candidate: Candidate, limits: Limits) -> Verdict {
 
   room = room_for(order, candidate, limits)
   if room.fewest > candidate.stock { objections.push(:too_few(room.fewest)) }
-  if room.fewest > room.most_by_size { objections.push(:too_much(room.fewest)) }
-  if room.fewest > room.most_by_price { objections.push(:too_dear(room.fewest)) }
+  if room.fewest > room.ceiling_by_size {
+    objections.push(:over_amount_ceiling(room.fewest))
+  } else if room.fewest > room.most_by_size {
+    objections.push(:too_much(room.fewest))
+  }
+
+  if room.fewest > room.ceiling_by_price {
+    objections.push(:over_price_ceiling(room.fewest))
+  } else if room.fewest > room.most_by_price {
+    objections.push(:too_dear(room.fewest))
+  }
+
   if not objections.is_empty() { return :rejected(objections) }
 
   most = min(candidate.stock, min(room.most_by_size, room.most_by_price))
@@ -200,19 +226,29 @@ fn objection_to(mark: Mark, offered: Product) -> Objection {
   if offered.diet.status(mark) == :unknown { :unknown(mark) } else { :lacks(mark) }
 }
 
-// The bounds that the limits put on the number of packs, whatever is in stock.
-data Room { fewest: Int, most_by_size: Int, most_by_price: Int }
+// The bounds that the limits put on the number of packs, whatever is in stock. No setting goes past
+// the ceiling, and an approval goes right up to it.
+data Room {
+  fewest: Int,
+  most_by_size: Int,
+  most_by_price: Int,
+  ceiling_by_size: Int,
+  ceiling_by_price: Int,
+}
 
 fn room_for(order: Order, candidate: Candidate, limits: Limits) -> Room {
   (each, price) = (candidate.product.size.amount, candidate.product.price)
-  fewest = fewest_reaching(order.amount() * (100 - limits.less), each * 100)
-  if candidate.is_approved() {
-    return Room { fewest, most_by_size: Int.max_value(), most_by_price: Int.max_value() }
+  ceiling_by_size = most_within(order.amount() * ceiling, each)
+  ceiling_by_price = most_within(order.cost() * ceiling, price)
+  (most_by_size, most_by_price) = if candidate.is_approved() {
+    (ceiling_by_size, ceiling_by_price)
+  } else {
+    (
+      most_within(order.amount() * (100 + limits.more), each * 100),
+      most_within(order.cost() * (100 + limits.dearer), price * 100),
+    )
   }
 
-  Room {
-    fewest,
-    most_by_size: most_within(order.amount() * (100 + limits.more), each * 100),
-    most_by_price: most_within(order.cost() * (100 + limits.dearer), price * 100),
-  }
+  fewest = fewest_reaching(order.amount() * (100 - limits.less), each * 100)
+  Room { fewest, most_by_size, most_by_price, ceiling_by_size, ceiling_by_price }
 }

@@ -64,10 +64,26 @@ test "a litre never stands in for a kilo, even for an approved swap" {
 }
 
 test "an approval lifts the limits on kind, extra size and price, but not on stock" {
-  sack = Product { ..flour(2, grams: 5000, price: 900), kind: "Spelt" }
+  sack = Product { ..flour(2, grams: 3000, price: 600), kind: "Spelt" }
   expect verdict_on(sack) == :rejected([:other_kind, :too_much(1), :too_dear(1)])
   expect verdict_on(sack, ruling: :approved) == :accepted(1)
   expect verdict_on(sack, stock: 0, ruling: :approved) == :rejected([:too_few(1)])
+}
+
+test "the ceiling stops a swap just past three times the order, approved or not" {
+  for ruling in [none, some(Ruling.approved)] {
+    expect verdict_on(flour(2, grams: 3001), ruling: ruling) == :rejected([:over_amount_ceiling(1)])
+    expect verdict_on(flour(2, price: 601), ruling: ruling) == :rejected([:over_price_ceiling(1)])
+    expect verdict_on(flour(2, grams: 5000, price: 900), stock: 0, ruling: ruling)
+      == :rejected([:too_few(1), :over_amount_ceiling(1), :over_price_ceiling(1)])
+  }
+}
+
+test "the ceiling is on all the packs together, and fewer are sent if that keeps under it" {
+  expect verdict_on(flour(2, grams: 100, price: 60), ruling: :approved) == :accepted(10)
+  expect verdict_on(flour(2, grams: 100, price: 61), ruling: :approved) == :accepted(9)
+  expect verdict_on(flour(2, grams: 100, price: 67), ruling: :approved)
+    == :rejected([:over_price_ceiling(9)])
 }
 
 test "a perfect match is rejected if it's forbidden or delisted" {
@@ -81,17 +97,19 @@ test "the largest order of the smallest packs is counted exactly" {
   order = Order { product: flour(1, grams: 1_000_000, price: 1_000_000), packs: 99 }
   speck = flour(2, grams: 1, price: 1_000_000)
   expect verdict_on(speck, order: order, stock: max_stock)
-    == :rejected([:too_few(89_100_000), :too_dear(89_100_000)])
+    == :rejected([:too_few(89_100_000), :over_price_ceiling(89_100_000)])
 }
 
 test Objection.is_lasting {
-  :forbidden       => true
-  :delisted        => true
-  :lacks(:vegan)   => true
-  :other_measure   => true
-  :other_kind      => false
-  :unknown(:vegan) => false
-  :too_few(2)      => false
-  :too_much(2)     => false
-  :too_dear(2)     => false
+  :forbidden              => true
+  :delisted               => true
+  :lacks(:vegan)          => true
+  :other_measure          => true
+  :over_amount_ceiling(2) => true
+  :over_price_ceiling(2)  => true
+  :other_kind             => false
+  :unknown(:vegan)        => false
+  :too_few(2)             => false
+  :too_much(2)            => false
+  :too_dear(2)            => false
 }

@@ -98,7 +98,7 @@ test "the browser counts the largest order of the smallest packs exactly" {
   for _ in 1..99 { tab.click("One pack more") }
   expect tab.is_disabled("One pack more")
   expect tab.texts(css(".reasons li"))[1]
-    == "99,000,000 packs would cost €990000000000.00, which is 99,999,999,999,900% more. The limit is 25%."
+    == "The ceiling on price blocks it: 99,000,000 packs would cost €990000000000.00, and even an approved swap stops at €2.97, 3 times the order."
 }
 
 test "the pane's stock, ranks and drawings follow the chosen depot" {

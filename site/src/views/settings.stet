@@ -1,6 +1,7 @@
 // The limits that stand-ins are held to, and the catalog's files.
 import ../rules/catalog { Settings }
 import ../rules/coverage
+import ../rules/matching { ceiling }
 import ../rules/product { WeeklyOrders }
 import ../store
 import ../viewing
@@ -34,7 +35,7 @@ view LimitsForm(saved: Settings) {
     <hgroup>
       <h2>"How close a stand-in has to be"</h2>
       <p>
-        "An approved swap may be larger, dearer or of another kind. No setting or approval lifts the rules on dietary marks, whole packs in stock, or weight and volume."
+        "An approved swap may be of another kind, and larger or dearer up to a ceiling of {ceiling} times the order. No setting or approval lifts that ceiling, or the rules on dietary marks, whole packs in stock, or weight and volume."
       </p>
     </hgroup>
     <label>

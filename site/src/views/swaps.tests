@@ -121,3 +121,30 @@ test "the dialog says when another tab has removed the swap that it's editing" {
   theirs.click("Remove {name}")
   expect mine.has_text(css(".forecast"), "This swap has been removed, and saving puts it back.")
 }
+
+test "an approval that a new price has put beyond the ceiling is kept, and shown as blocked" {
+  reason = "The ceiling on price blocks it: 1 pack would cost €3.46, and even an approved swap stops at €3.45, 3 times the order."
+  tab = open_tab("/products/36/edit")
+  tab.type("Price in euros", "3.46")
+  tab.click("Save product")
+  tab.visit("/products/34")
+  expect tab.texts(css(".rejections .caption strong")) == ["Peeled tomatoes"]
+  expect tab.texts(css(".reasons li")) == [reason]
+
+  tab.click("Swaps")
+  tab.type("Search", "casa lina chopped")
+  expect tab.texts(css("tbody .badge")) == ["Approved"]
+  expect tab.texts(css(".outcome.danger")) == [reason]
+}
+
+test "an approval beyond the ceiling is forecast as blocked, and can still be saved" {
+  reason = "The ceiling on amount blocks it: 1 pack would be 400 g, and even an approved swap stops at 375 g, 3 times the order."
+  tab = open_tab("/products/25")
+  tab.click("Save a swap with another product")
+  tab.type("And the stand-in is", "basko chopped")
+  tab.press("enter")
+  expect tab.texts(css(".forecast")) == ["Even approved, it can't be sent from Ixelles. {reason}"]
+  tab.click("Save swap")
+  expect tab.attribute("Approve Basko Chopped tomatoes, 400 g", "aria-pressed") == "true"
+  expect tab.is_visible(reason)
+}
