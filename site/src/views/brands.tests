@@ -114,3 +114,38 @@ test "a preview is the same whatever was done in the one before" {
   tab.reload()
   expect tab.texts(css(".pane")) == shown
 }
+
+// Imports the rows into an empty catalog, which has one depot.
+fn open_with_rice(rows: Str) -> BrowserTab {
+  tab = open_tab("/settings")
+  tab.click("Start an empty catalog")
+  tab.click("Replace catalog")
+  headings = "Name,Brand,Weekly orders,Stock at Main depot,Kind,Size,Price"
+  text = "{headings}\n{rows.lines().map(row => "{row},Rice,1 kg,2.00").join("\n")}"
+  tab.add_file("rice.csv", "text/csv", text.bytes)
+  tab.type(css("input[accept*=csv]"), "rice.csv")
+  tab
+}
+
+test "a preview names a product whose only stand-in is sold out today" {
+  tab = open_with_rice("Rice,Alba,300,9\nRice,Bero,10,0")
+  tab.visit("/brands?name=Bero")
+  expect tab.texts(css(".stats dd")) == ["1", "1", "0"]
+  expect tab.texts(css("tbody .product-cell small")) == ["Alba · 1 kg · €2.00"]
+  expect tab.texts(css(".popular .why")) == ["Loses its last stand-in for good"]
+}
+
+test "a preview doesn't name a product that has another brand's stand-in to wait for" {
+  tab = open_with_rice("Rice,Alba,300,9\nRice,Bero,10,0\nRice,Ciro,10,0")
+  tab.visit("/brands?name=Bero")
+  expect tab.texts(css(".stats dd")) == ["1", "0", "0"]
+  expect tab.count(css("tbody tr")) == 0 and tab.count(css(".others")) == 0
+}
+
+test "a loss for good is shown once, at every depot" {
+  tab = open_tab("/brands?name=Freewell")
+  expect tab.texts(css(".popular tbody strong")).count(it => it == "Barista oat drink") == 1
+  expect tab.texts(css(".popular tbody strong"))[0] == "Barista oat drink"
+  expect tab.texts(css(".popular .depots"))[0] == "Every depot"
+  expect tab.texts(css(".popular .why"))[0] == "Loses its last stand-in for good"
+}
