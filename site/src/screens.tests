@@ -11,14 +11,15 @@ table Site | label: Str {
   south    | "South"
 }
 
-fn stock_at(item: Item, site: Site) -> Int {
-  if site == :north { item.north } else { item.south }
+// With no site, stock is unlimited. No order here could take 99 packs and be under the ceiling.
+fn stock_at(item: Item, site: Site?) -> Int {
+  if (site else return 99) == :north { item.north } else { item.south }
 }
 
 data Offer { position: Int, packs: Int }
 
 // What can be sent for `count` packs of the item at `from`, best first, under the default limits.
-fn offers(shop: Shop, site: Site, from: Int, count: Int = 1) -> List<Offer> {
+fn offers(shop: Shop, site: Site?, from: Int, count: Int = 1) -> List<Offer> {
   wanted = shop.items[from]
   (amount, cost) = (count * wanted.format.amount, count * wanted.price.cents)
 
@@ -137,17 +138,30 @@ test "a delisting's preview agrees with the model" (generated: Shop) {
   brand = generated.items[0].brand
   (before, after) = (Shop { ..generated, delisted: none }, Shop { ..generated, delisted: brand })
 
-  var popular = List<Int>(), others = List<Int>(), depots = List<Text>()
+  var popular = List<Int>(), others = List<Int>(), depots = List<Text>(), reasons = List<Text>()
   for at in listed(before) {
     item = before.items[at]
+    is_for_good = item.brand != brand
+      and not offers(before, none, at).is_empty()
+      and offers(after, none, at).is_empty()
     lost = Site.all.filter(site => {
-      offers(after, site, at).is_empty()
-        and (item.brand == brand or not offers(before, site, at).is_empty())
+      is_for_good
+        or (offers(after, site, at).is_empty()
+          and (item.brand == brand or not offers(before, site, at).is_empty()))
     })
 
     if lost.is_empty() { continue }
     if item.demand == :quiet { others.push(at) } else { popular.push(at) }
     depots.push(if lost.size == 2 { "Every depot" } else { lost[0].label })
+    reasons.push(
+      if item.brand == brand {
+        "Withdrawn, with nothing in its place"
+      } else if is_for_good {
+        "Loses its last stand-in for good"
+      } else {
+        "Loses its last stand-in"
+      }
+    )
   }
 
   var broken = List<Int>()
@@ -166,6 +180,7 @@ test "a delisting's preview agrees with the model" (generated: Shop) {
   expect tab.texts(css(".popular tbody strong")) == names(popular)
   expect tab.texts(css(".others tbody strong")) == names(others)
   expect tab.texts(css("tbody .depots")) == depots
+  expect tab.texts(css("tbody .why")) == reasons
   expect tab.texts(css(".broken tbody strong")) == names(broken)
   expect tab.is_visible("No popular product would lose its last stand-in.") == popular.is_empty()
   expect tab.is_visible("No approved swap sends a product of this brand.") == broken.is_empty()

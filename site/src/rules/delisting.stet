@@ -4,7 +4,7 @@ import ./catalog { Catalog, Depot, DepotId, Pair }
 import ./coverage { has_fallback }
 import ./matching { Order }
 import ./product { Product, ProductId }
-import ./ranking { can_stand_in, suggest }
+import ./ranking { can_stand_in, can_stand_in_if_stocked, suggest }
 
 // A product that would be left with no fallback at these depots.
 pub data Loss { product: Product, depots: List<DepotId> }
@@ -185,4 +185,20 @@ pub proof fn no_loss_is_a_surprise(
   claim losses(before, brand).any(loss => loss.product.id == id and loss.depots.has(depot.id))
 
   prove depends_on(before, depot, product, brand)
+}
+
+// Nor does a stand-in's being sold out hide the loss. If a listed product would have one with
+// unlimited stock before the delisting and none after it, the preview names it at every depot.
+pub proof fn no_loss_hides_behind_stock(before: Catalog, after: Catalog, brand: Str, id: ProductId) {
+  require before.products.has(id) and is_delisting(before, after, brand)
+
+  spec order = Order { product: before.products[id] }
+
+  require not before.delisted_brands.has(order.product.brand)
+  require any _, other in before.products { can_stand_in_if_stocked(before, order, other) }
+  require every _, other in after.products { not can_stand_in_if_stocked(after, order, other) }
+
+  claim any loss in losses(before, brand) {
+    loss.product.id == id and every depot in before.depots { loss.depots.has(depot.id) }
+  }
 }

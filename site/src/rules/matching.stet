@@ -77,7 +77,7 @@ pub spec fn is_fair(order: Order, candidate: Candidate, limits: Limits, packs: I
   is_close = amount * 100 <= order.amount() * (100 + limits.more)
     and cost * 100 <= order.cost() * (100 + limits.dearer)
 
-  1 <= packs <= candidate.stock
+  packs >= 1
     and amount * 100 >= order.amount() * (100 - limits.less)
     and amount <= order.amount() * ceiling
     and cost <= order.cost() * ceiling
@@ -85,7 +85,12 @@ pub spec fn is_fair(order: Order, candidate: Candidate, limits: Limits, packs: I
 }
 
 pub spec fn may_send(order: Order, candidate: Candidate, limits: Limits, packs: Int) -> Bool {
-  is_suitable(order, candidate) and is_fair(order, candidate, limits, packs)
+  is_suitable(order, candidate) and is_fair(order, candidate, limits, packs) and packs <= candidate.stock
+}
+
+// Whether some number of packs could be sent, if stock were unlimited.
+pub spec fn may_send_if_stocked(order: Order, candidate: Candidate, limits: Limits) -> Bool {
+  is_suitable(order, candidate) and any packs: Int { is_fair(order, candidate, limits, packs) }
 }
 
 // What has to be so for an objection about the product itself to be honest.

@@ -1,7 +1,7 @@
 // The stand-ins for an order at a depot, best first, and the products that were turned down.
 import ./catalog { Catalog, Depot, Pair, Swap }
 import ./diet { Mark }
-import ./matching { Limits, Objection, Order, Ruling, Stock, judge, may_send }
+import ./matching { Limits, Objection, Order, Ruling, Stock, judge, may_send, may_send_if_stocked }
 import ./product { Product, ProductId }
 
 pub data Suggestion { product: Product, packs: Int, is_approved: Bool }
@@ -29,6 +29,12 @@ pub spec fn can_stand_in(catalog: Catalog, depot: Depot, order: Order, product: 
   candidate = catalog.candidate(depot, order.product.id, product)
   product.id != order.product.id
     and any packs: Int { may_send(order, candidate, catalog.settings.limits, packs) }
+}
+
+// The same if stock were unlimited, which makes every depot alike.
+pub spec fn can_stand_in_if_stocked(catalog: Catalog, order: Order, product: Product) -> Bool {
+  candidate = catalog.candidate(catalog.depots[0], order.product.id, product)
+  product.id != order.product.id and may_send_if_stocked(order, candidate, catalog.settings.limits)
 }
 
 spec fn has_every_mark(order: Order, offered: Product) -> Bool {
