@@ -16,9 +16,6 @@ only been tried in Chromium. It needs Node 22.15 or later.
 
 The brief doesn't settle these, and each can do harm as it stands.
 
-2. **Should a delisting's preview look past today's stock?** If a product's only stand-in is of that
-   brand and is sold out today, the preview doesn't name the product, though it loses that stand-in for
-   good.
 3. **Are "Jo's" and "Jo’s" one brand?** Names that differ in punctuation or accents are told apart, so
    delisting one leaves the other. Nor can a brand with several products have its capitals corrected,
    short of renaming each product twice.
@@ -77,8 +74,11 @@ Where the brief is silent, these were decided, and the owner may want them other
 - **A pane turns down** the rest of the products that are of the same kind, have a saved swap, or are two
   approvals away. Misses that a delivery, an approval or a look at the label could mend come first, and
   then those with the fewest reasons.
-- **Gaps and previews** are for an order of one pack, at today's stock. Every depot is taken to sell
-  every product, and a product is popular from 100 orders a week by default.
+- **Today, Gaps and previews** are for an order of one pack, at today's stock. Every depot is taken to
+  sell every product, and a product is popular from 100 orders a week by default.
+- **A preview also looks past today's stock.** If a listed product of another brand would have a
+  stand-in with unlimited stock before the delisting, and none after it, it's shown once, at every
+  depot, as losing its last stand-in for good.
 - **A delisted brand** is never suggested, but keeps its records, and its products still get stand-ins.
   The preview counts its own products that nothing could replace, and every approved swap that sends
   one of them, even a swap that's blocked today for another reason.
@@ -124,9 +124,10 @@ compare brands and kinds by their exact spelling.
 - The sold-out products are exactly the listed ones with no stock, and the gaps are exactly the listed
   ones whose panes have no stand-in for one pack. Each is there once, with the most ordered first.
   Adding up Today's figures is only tested.
-- A delisting's preview has exactly the products and depots that depend on the brand, divided into
-  popular and less popular, and exactly the approved swaps that send its products. Each is there once.
-  No listed product loses its last stand-in unannounced, and delisting changes no other suggestion.
+- A delisting's preview has exactly the products and depots that depend on the brand, today or for good,
+  divided into popular and less popular, and exactly the approved swaps that send its products. Each is
+  there once. No listed product loses its last stand-in for one pack unannounced, whether that's in
+  stock or sold out, and delisting changes no other suggestion.
 
 **Changes**
 

@@ -1,13 +1,14 @@
 // What would happen if a brand were delisted. The preview delists it in a copy of the catalog and
 // looks at the result, so it can't disagree with the real thing.
 import ./catalog { Catalog, Depot, DepotId, Pair }
-import ./coverage { has_fallback }
+import ./coverage { has_fallback, has_fallback_if_stocked }
 import ./matching { Order }
 import ./product { Product, ProductId }
 import ./ranking { can_stand_in, can_stand_in_if_stocked, suggest }
 
-// A product that would be left with no fallback at these depots.
-pub data Loss { product: Product, depots: List<DepotId> }
+// A product that would be left with no fallback at these depots. If it's for good, no delivery
+// could give it one again.
+pub data Loss { product: Product, depots: List<DepotId>, is_for_good: Bool }
 
 // A listed product depends on a brand at a depot if no other brand can stand in for it there, and
 // either the brand does, or the product is the brand's own and would leave the shelves.
@@ -21,10 +22,25 @@ spec fn depends_on(catalog: Catalog, depot: Depot, product: Product, brand: Str)
     and (product.brand == brand or has_fallback(catalog, depot, product))
 }
 
-spec fn is_exact(catalog: Catalog, brand: Str, loss: Loss) -> Bool {
-  every depot in catalog.depots {
-    loss.depots.has(depot.id) == depends_on(catalog, depot, loss.product, brand)
+// Another brand's listed product depends on a brand for good if, with unlimited stock, that brand
+// could stand in for it and no other could.
+spec fn depends_for_good(catalog: Catalog, product: Product, brand: Str) -> Bool {
+  has_no_other = every _, other in catalog.products {
+    if can_stand_in_if_stocked(catalog, Order { product }, other) { other.brand == brand }
   }
+
+  catalog.is_listed(product)
+    and product.brand != brand
+    and has_no_other
+    and has_fallback_if_stocked(catalog, product)
+}
+
+spec fn is_exact(catalog: Catalog, brand: Str, loss: Loss) -> Bool {
+  loss.is_for_good == depends_for_good(catalog, loss.product, brand)
+    and every depot in catalog.depots {
+      loss.depots.has(depot.id)
+        == (loss.is_for_good or depends_on(catalog, depot, loss.product, brand))
+    }
 }
 
 pub data Preview { popular: List<Loss>, less_popular: List<Loss>, broken: List<Pair> }
@@ -55,7 +71,8 @@ pub fn losses(catalog: Catalog, brand: Str) -> List<Loss> {
   }
 
   claim every _, product in catalog.products {
-    if catalog.depots.any(depot => depends_on(catalog, depot, product, brand)) {
+    is_lost_today = catalog.depots.any(depot => depends_on(catalog, depot, product, brand))
+    if is_lost_today or depends_for_good(catalog, product, brand) {
       result.any(loss => loss.product == product)
     }
   }
@@ -90,15 +107,17 @@ fn loss_of(before: Catalog, after: Catalog, product: Product, brand: Str) -> Los
     some(loss) => identical(loss.product, product)
       and not loss.depots.is_empty()
       and is_exact(before, brand, loss)
-    none => every depot in before.depots { not depends_on(before, depot, product, brand) }
+    none => not depends_for_good(before, product, brand)
+      and every depot in before.depots { not depends_on(before, depot, product, brand) }
   }
 
+  is_for_good = is_stranded_for_good(before, after, product, brand)
   var depots = List<DepotId>()
   for depot in before.depots {
-    if is_stranded(before, after, depot, product, brand) { depots.push(depot.id) }
+    if is_for_good or is_stranded(before, after, depot, product, brand) { depots.push(depot.id) }
   }
 
-  if depots.is_empty() { none } else { Loss { product, depots } }
+  if depots.is_empty() { none } else { Loss { product, depots, is_for_good } }
 }
 
 spec fn is_delisting(before: Catalog, after: Catalog, brand: Str) -> Bool {
@@ -123,6 +142,16 @@ fn is_stranded(
   before.is_listed(product)
     and not has_fallback(after, depot, product)
     and (product.brand == brand or has_fallback(before, depot, product))
+}
+
+fn is_stranded_for_good(before: Catalog, after: Catalog, product: Product, brand: Str) -> Bool {
+  proved require is_delisting(before, after, brand)
+  claim result == depends_for_good(before, product, brand)
+
+  before.is_listed(product)
+    and product.brand != brand
+    and not has_fallback_if_stocked(after, product)
+    and has_fallback_if_stocked(before, product)
 }
 
 // The approved swaps that would stop working, which are those that send one of the brand's
@@ -189,7 +218,12 @@ pub proof fn no_loss_is_a_surprise(
 
 // Nor does a stand-in's being sold out hide the loss. If a listed product would have one with
 // unlimited stock before the delisting and none after it, the preview names it at every depot.
-pub proof fn no_loss_hides_behind_stock(before: Catalog, after: Catalog, brand: Str, id: ProductId) {
+pub proof fn no_loss_hides_behind_stock(
+  before: Catalog,
+  after: Catalog,
+  brand: Str,
+  id: ProductId,
+) {
   require before.products.has(id) and is_delisting(before, after, brand)
 
   spec order = Order { product: before.products[id] }
@@ -200,5 +234,12 @@ pub proof fn no_loss_hides_behind_stock(before: Catalog, after: Catalog, brand: 
 
   claim any loss in losses(before, brand) {
     loss.product.id == id and every depot in before.depots { loss.depots.has(depot.id) }
+  }
+
+  // The brand's own products are named because no depot's stock could replace them.
+  prove if order.product.brand == brand {
+    every depot in before.depots { depends_on(before, depot, order.product, brand) }
+  } else {
+    depends_for_good(before, order.product, brand)
   }
 }

@@ -1,4 +1,5 @@
 import ./fixtures { flour, rule, stocked }
+import ./product { Cents }
 
 fn loss_ids(catalog: Catalog, brand: Str) -> List<(Int, List<Int>)> {
   losses(catalog, brand).map(loss => (Int(loss.product.id), loss.depots.map(it => Int(it))))
@@ -41,4 +42,22 @@ test "a product is popular from the very number that the settings give" {
   shown = preview(catalog, "Acme")
   expect shown.popular.map(loss => Int(loss.product.id)) == [3]
   expect shown.less_popular.map(loss => Int(loss.product.id)) == [2]
+}
+
+test "a loss is for good even if it would take more packs than a depot can hold" {
+  var catalog = stocked([
+    flour(2, grams: 1_000_000, price: 1_000_000),
+    flour(3, grams: 1, price: 1, brand: "Acme"),
+  ])
+  catalog.settings.limits.less = 0
+  expect losses(catalog, "Acme").map(it => (Int(it.product.id), it.is_for_good))
+    == [(2, true), (3, false)]
+}
+
+test "a sold-out stand-in that's beyond the ceiling is no loss, even if it's approved" {
+  (price, lost) = each((600, 1), (601, 0))
+  var catalog = stocked([flour(2), flour(3, price: Cents(price), brand: "Acme")])
+  catalog.set_stock(DepotId(1), ProductId(3), 0)
+  rule(edit catalog, 2, 3, :approved)
+  expect losses(catalog, "Acme").size == lost
 }

@@ -202,6 +202,17 @@ pub fn judge(order: Order, candidate: Candidate, limits: Limits) -> Verdict {
   :accepted(closest_to(order.amount(), candidate.product.size.amount, room.fewest, most))
 }
 
+// The largest stock that a depot can hold isn't always enough, so this doesn't ask `judge`.
+pub fn would_do_if_stocked(order: Order, candidate: Candidate, limits: Limits) -> Bool {
+  claim result == may_send_if_stocked(order, candidate, limits)
+
+  if not product_objections(order, candidate).is_empty() { return false }
+  room = room_for(order, candidate, limits)
+  prove is_fair(order, candidate, limits, room.fewest)
+    == (room.fewest <= min(room.most_by_size, room.most_by_price))
+  room.fewest <= min(room.most_by_size, room.most_by_price)
+}
+
 fn product_objections(order: Order, candidate: Candidate) -> List<Objection> {
   claim result.is_empty() == is_suitable(order, candidate)
   claim every objection in result { is_true_of_product(objection, order, candidate) }

@@ -1,7 +1,7 @@
 // The stand-ins for an order at a depot, best first, and the products that were turned down.
 import ./catalog { Catalog, Depot, Pair, Swap }
 import ./diet { Mark }
-import ./matching { Limits, Objection, Order, Ruling, Stock, judge, may_send, may_send_if_stocked }
+import ./matching { Limits, Objection, Order, Ruling, Stock, judge, may_send, may_send_if_stocked, would_do_if_stocked }
 import ./product { Product, ProductId }
 
 pub data Suggestion { product: Product, packs: Int, is_approved: Bool }
@@ -125,6 +125,14 @@ pub fn suggest(catalog: Catalog, depot: Depot, order: Order, product: Product) -
   candidate = catalog.candidate(depot, order.product.id, product)
   :accepted(packs) = judge(order, candidate, catalog.settings.limits) else return none
   Suggestion { product, packs, is_approved: candidate.is_approved() }
+}
+
+pub fn is_suggested_if_stocked(catalog: Catalog, order: Order, product: Product) -> Bool {
+  claim result == can_stand_in_if_stocked(catalog, order, product)
+
+  if not is_considered(catalog, order.product, product) { return false }
+  candidate = catalog.candidate(catalog.depots[0], order.product.id, product)
+  would_do_if_stocked(order, candidate, catalog.settings.limits)
 }
 
 fn is_considered(catalog: Catalog, original: Product, product: Product) -> Bool {

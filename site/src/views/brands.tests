@@ -11,7 +11,9 @@ test "a preview lists the popular products that lose their fallback, and the swa
   expect tab.texts(css(".popular tbody strong"))
     == ["Chopped tomatoes", "Extra virgin olive oil", "Olive oil", "Gluten-free flour blend"]
   expect tab.texts(css(".popular .orders")) == ["220", "160", "125", "105"]
-  expect tab.texts(css(".popular .depots"))[2..] == ["Ixelles, Saint-Gilles", "Ixelles, Schaerbeek"]
+  expect tab.texts(css(".popular .depots"))[2..] == ["Ixelles, Saint-Gilles", "Every depot"]
+  expect tab.texts(css(".popular .why"))[2..]
+    == ["Loses its last stand-in", "Loses its last stand-in for good"]
   expect tab.texts(css(".broken tbody strong")).chunks(2).map(it => it.join(" > ")) == [
     "Chopped tomatoes > Peeled tomatoes",
     "Chopped tomatoes > Peeled tomatoes",
@@ -22,10 +24,9 @@ test "a preview lists the popular products that lose their fallback, and the swa
   expect tab.texts(css(".broken tbody .muted"))[0] == "A bigger tin, but it keeps."
 
   tab.click("And 3 less popular products")
-  expect tab.texts(css(".others .depots"))
-    == ["Ixelles, Saint-Gilles", "Every depot", "Every depot"]
+  expect tab.texts(css(".others .depots")) == ["Every depot", "Every depot", "Every depot"]
   expect tab.texts(css(".others .why"))[..2]
-    == ["Loses its last stand-in", "Withdrawn, with nothing in its place"]
+    == ["Loses its last stand-in for good", "Withdrawn, with nothing in its place"]
   expect tab.is_disabled("Undo the last change")
 }
 

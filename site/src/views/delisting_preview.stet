@@ -50,7 +50,7 @@ pub view DelistingPreview(brand: Str, product_count: Int) {
   </section>
 }
 
-data LossLine { id: ProductId, name: Text, weekly_orders: Int, depots: Text, is_withdrawn: Bool }
+data LossLine { id: ProductId, name: Text, weekly_orders: Int, depots: Text, why: Text }
 LossLine is fields.Fields
 
 fn loss_line(loss: Loss, brand: Str) -> LossLine {
@@ -61,8 +61,14 @@ fn loss_line(loss: Loss, brand: Str) -> LossLine {
     name: viewing.full_name_of(loss.product),
     weekly_orders: loss.product.weekly_orders,
     depots: if is_everywhere { "Every depot" } else { depots.join(", ") },
-    is_withdrawn: loss.product.brand == brand,
+    why: why_lost(loss.product.brand == brand, loss.is_for_good),
   }
+}
+
+table why_lost(is_withdrawn: Bool, is_for_good: Bool) -> Str {
+  true | _ => "Withdrawn, with nothing in its place"
+  false | true => "Loses its last stand-in for good"
+  false | false => "Loses its last stand-in"
 }
 
 const loss_columns = [
@@ -83,13 +89,7 @@ view LossTable(losses: [Loss], brand: Str, label: Str) {
         "weekly_orders" => <span class="orders">{line.weekly_orders.with_commas()}</span>
         else => <span class="caption">
           <span class="depots">{line.depots}</span>
-          <small class="why">
-            if line.is_withdrawn {
-              "Withdrawn, with nothing in its place"
-            } else {
-              "Loses its last stand-in"
-            }
-          </small>
+          <small class="why">{line.why}</small>
         </span>
       }
     }
