@@ -4,8 +4,7 @@ import ./fixtures { flour, marked, stocked }
 import ./product { Language, Packaging, WeeklyOrders }
 import ./shops { Item, Shop, id_at }
 
-fn refusal_of(text: Str) -> Text {
-  var catalog = Catalog("North")
+fn refusal_of(text: Str, take catalog: Catalog = Catalog("North")) -> Text {
   _ = read_into(edit catalog, text) catch refusal { return refusal.message }
   "It was read."
 }
@@ -262,4 +261,24 @@ test "names that are full of another separator don't decide how a file is split"
   catalog.rename_depot(catalog.depots[0].id, "{name},")
   before = copy catalog
   expect read_into(edit catalog, write(before)) == Tally { updated: 1 }
+}
+
+test "a row that could mean either of two products is refused, and any other row is read" {
+  catalog = stocked([flour(2), flour(3), Product { ..flour(4), name: "Flour 2" }])
+  top = "Name,Brand,Size,Price\nFlour 3,Mill,1 kg,5\n"
+  expect refusal_of(top, catalog: catalog) == "It was read."
+  expect refusal_of("{top}flour 2,Mill,1000 g,5\n", catalog: catalog)
+    == "Line 3: More than one product is called “Mill Flour 2, 1 kg”, so this row could mean either. Rename or delete one of them."
+}
+
+test "a heading that could mean either of two depots is refused, and any other heading is read" {
+  var catalog = stocked([flour(2)])
+  _ = catalog.add_depot(each("North", "NORTH"))
+  _ = catalog.add_depot("South")
+  refusal = "More than one depot is called “North”, so its column could mean either. Rename or delete one of them."
+  expect refusal_of(write(catalog), catalog: catalog) == refusal
+  expect refusal_of("Name,Brand,Size,Stock at north\nFlour 2,Mill,1 kg,5\n", catalog: catalog)
+    == refusal
+  expect refusal_of("Name,Brand,Size,Stock at South\nFlour 2,Mill,1 kg,5\n", catalog: catalog)
+    == "It was read."
 }
