@@ -3,7 +3,9 @@
 import ./catalog { Catalog, Depot }
 import ./matching { Order }
 import ./product { Product }
-import ./ranking { can_stand_in, can_stand_in_if_stocked, is_suggested_if_stocked, suggest, suggestions }
+import ./ranking {
+  can_stand_in, can_stand_in_if_stocked, is_suggested_if_stocked, suggest, suggestions,
+}
 
 pub fn has_fallback(catalog: Catalog, depot: Depot, product: Product) -> Bool {
   claim result
@@ -14,8 +16,9 @@ pub fn has_fallback(catalog: Catalog, depot: Depot, product: Product) -> Bool {
 }
 
 pub fn has_fallback_if_stocked(catalog: Catalog, product: Product) -> Bool {
-  claim result
-    == any _, other in catalog.products { can_stand_in_if_stocked(catalog, Order { product }, other) }
+  claim result == any _, other in catalog.products {
+    can_stand_in_if_stocked(catalog, Order { product }, other)
+  }
 
   order = Order { product }
   catalog.products.any((_, other) => is_suggested_if_stocked(catalog, order, other))

@@ -85,7 +85,9 @@ pub spec fn is_fair(order: Order, candidate: Candidate, limits: Limits, packs: I
 }
 
 pub spec fn may_send(order: Order, candidate: Candidate, limits: Limits, packs: Int) -> Bool {
-  is_suitable(order, candidate) and is_fair(order, candidate, limits, packs) and packs <= candidate.stock
+  is_suitable(order, candidate)
+    and is_fair(order, candidate, limits, packs)
+    and packs <= candidate.stock
 }
 
 // Whether some number of packs could be sent, if stock were unlimited.

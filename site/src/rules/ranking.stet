@@ -1,7 +1,10 @@
 // The stand-ins for an order at a depot, best first, and the products that were turned down.
 import ./catalog { Catalog, Depot, Pair, Swap }
 import ./diet { Mark }
-import ./matching { Limits, Objection, Order, Ruling, Stock, judge, may_send, may_send_if_stocked, would_do_if_stocked }
+import ./matching {
+  Limits, Objection, Order, Ruling, Stock, judge, may_send, may_send_if_stocked,
+  would_do_if_stocked,
+}
 import ./product { Product, ProductId }
 
 pub data Suggestion { product: Product, packs: Int, is_approved: Bool }

@@ -66,8 +66,8 @@ fn loss_line(loss: Loss, brand: Str) -> LossLine {
 }
 
 table why_lost(is_withdrawn: Bool, is_for_good: Bool) -> Str {
-  true | _ => "Withdrawn, with nothing in its place"
-  false | true => "Loses its last stand-in for good"
+  true  | _     => "Withdrawn, with nothing in its place"
+  false | true  => "Loses its last stand-in for good"
   false | false => "Loses its last stand-in"
 }
 

@@ -128,8 +128,8 @@ table icon_of(objection: Objection) -> icons.Drawing {
   :other_measure or :too_much(_) => icons.scale
   :too_few(_)                    => icons.package_open
   :too_dear(_)                   => icons.euro
-  :over_amount_ceiling(_) => icons.scale
-  :over_price_ceiling(_) => icons.euro
+  :over_amount_ceiling(_)        => icons.scale
+  :over_price_ceiling(_)         => icons.euro
 }
 
 view Note(order: Order, product: Product) {
