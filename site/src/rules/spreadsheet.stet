@@ -46,6 +46,14 @@ spec fn names(columns: [Column], cells: [Text], product: Product) -> Bool {
     and identity(product.brand, product.name, product.size) == named
 }
 
+spec fn names_one_at_most(columns: [Column], cells: [Text], catalog: Catalog) -> Bool {
+  every id, product in catalog.products {
+    every other_id, other in catalog.products {
+      if names(columns, cells, product) and names(columns, cells, other) { id == other_id }
+    }
+  }
+}
+
 // The swaps, the delisted brands and the settings, which a spreadsheet has no way to say.
 spec fn keeps_decisions(before: Catalog, after: Catalog) -> Bool {
   identical(after.swaps, before.swaps)
@@ -102,6 +110,19 @@ pub fn read_into(edit catalog: Catalog, text: Str) -> Tally {
     every id, product in (old catalog).products {
       keeps_product(old catalog, catalog, id)
         or any row in sheet.rows { names(sheet.columns, row.cells, product) }
+    }
+  }
+
+  // It never guesses between twins: no row could mean two products, and no heading two depots.
+  claim if succeeds and Sheet.read(text) returns sheet {
+    every row in sheet.rows { names_one_at_most(sheet.columns, row.cells, old catalog) }
+  }
+
+  claim if succeeds and Sheet.read(text) returns sheet {
+    every column in sheet.columns {
+      if column is :stock(name) {
+        (old catalog).depots.count(it => key_of(it.name) == key_of(name)) <= 1
+      }
     }
   }
 
