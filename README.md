@@ -85,6 +85,9 @@ Where the brief is silent, these were decided, and the owner may want them other
 - **A product is known by its brand, name and size.** A spreadsheet's row with the same three updates
   it, and any other row adds one. Case, extra spaces and characters that can't be seen don't tell two
   names apart, and a brand or a kind takes the spelling that the catalog already has.
+- **Twins** are two products, or two depots, that are the same by name, as an older or hand-edited
+  catalog can have. Both are kept, with their own marks, stock and swaps, and each can be edited, renamed
+  or deleted. A spreadsheet whose row or heading could mean either is refused, naming the twin.
 - **In a spreadsheet,** a mark's cell is `required` (or `yes`), `optional`, `no` or `unknown`. A blank
   one is unknown too, but the file is refused if that would withdraw a required mark. A blank cell for
   stock, packaging, weekly orders or a local name changes nothing. Stock at a depot that isn't there adds
@@ -140,6 +143,8 @@ compare brands and kinds by their exact spelling.
   settings, and removes no product or depot. A product that no row names is left as it was, with its
   stock. A mark that has no column stays as it was, and is unknown for a new product. A required mark
   stays required unless the product's row says `optional`, `no` or `unknown` under it.
+- No accepted spreadsheet has a row that could mean two products, or a heading that could mean two
+  depots. That a sound one is accepted is only tested.
 - When a backup or the saved catalog is read, a product whose brand has the same name as a delisted one
   is delisted too. Respelling it changes no marks, stock, swaps or settings, and lists no product that was
   delisted. Deciding that two names are the same, and that a sound backup is accepted, are only tested.
@@ -151,7 +156,7 @@ compare brands and kinds by their exact spelling.
 
 A backup, or the catalog that the browser has saved, is refused if a size, price, count or setting is out
 of range, a swap or a stock count names a missing product, or its ids clash. One that was edited by hand
-isn't checked for twin products, depots that share a name, or an id counter with no room left. Every
+isn't checked for an id counter with no room left. Every
 change checks that its tab has shown the newest catalog, and saving a swap checks that its two products
 differ.
 

@@ -3,12 +3,12 @@ import csv
 import ./catalog { Catalog, DepotId }
 import ./columns { BadCell, Column, product_columns }
 import ./diet { Diet, Mark }
-import ./directory { Directory, identity }
+import ./directory { Directory, Identity, identity }
 import ./entry { Entry, key_of }
 import ./matching { Stock, max_stock, read_stock }
 import ./measure { PackSize }
 import ./product { Product, ProductId }
-import ./sheet { Refusal, Sheet, has_identity }
+import ./sheet { Refusal, Sheet, has_identity, means_one_at_most }
 
 pub data Tally { added: Int = 0, updated: Int = 0 }
 
@@ -38,11 +38,14 @@ spec fn cell_under(column: Column, columns: [Column], cells: [Text]) -> Str {
   cells.get(at) else ""
 }
 
+spec fn identity_in(columns: [Column], cells: [Text]) -> Identity? {
+  (brand, name) = (cell_under(:brand, columns, cells), cell_under(:title, columns, cells))
+  identity(brand, name, PackSize.read(cell_under(:size, columns, cells)))
+}
+
 // Whether a row has this product's name, brand and size.
 spec fn names(columns: [Column], cells: [Text], product: Product) -> Bool {
-  (brand, name) = (cell_under(:brand, columns, cells), cell_under(:title, columns, cells))
-  size = PackSize.read(cell_under(:size, columns, cells))
-  identity(brand, name, size) is some(named)
+  identity_in(columns, cells) is some(named)
     and identity(product.brand, product.name, product.size) == named
 }
 
@@ -101,12 +104,16 @@ spec fn keeps_required(before: Diet, after: Diet, columns: [Column], cells: [Tex
 // Adds the file's products to the catalog. A row with the brand, name and size of a product that's
 // already there updates it, in just the columns that the file has. One bad row refuses the file.
 pub fn read_into(edit catalog: Catalog, text: Str) -> Tally {
+  spec depots = (old catalog).depots
+
   claim if fails { identical(catalog, old catalog) }
   claim keeps_decisions(old catalog, catalog) and loses_nothing(old catalog, catalog)
-  claim if Sheet.read(text) returns sheet { keeps_marks(old catalog, catalog, sheet.columns) }
+  claim if Sheet.read(text, depots) returns sheet {
+    keeps_marks(old catalog, catalog, sheet.columns)
+  }
 
   // A product that no row names is left as it was, and so is its stock.
-  claim if Sheet.read(text) returns sheet {
+  claim if Sheet.read(text, depots) returns sheet {
     every id, product in (old catalog).products {
       keeps_product(old catalog, catalog, id)
         or any row in sheet.rows { names(sheet.columns, row.cells, product) }
@@ -114,20 +121,14 @@ pub fn read_into(edit catalog: Catalog, text: Str) -> Tally {
   }
 
   // It never guesses between twins: no row could mean two products, and no heading two depots.
-  claim if succeeds and Sheet.read(text) returns sheet {
-    every row in sheet.rows { names_one_at_most(sheet.columns, row.cells, old catalog) }
-  }
-
-  claim if succeeds and Sheet.read(text) returns sheet {
-    every column in sheet.columns {
-      if column is :stock(name) {
-        (old catalog).depots.count(it => key_of(it.name) == key_of(name)) <= 1
-      }
-    }
+  claim if succeeds {
+    Sheet.read(text, depots) returns sheet
+      and (every row in sheet.rows { names_one_at_most(sheet.columns, row.cells, old catalog) })
+      and every column in sheet.columns { means_one_at_most(column, depots) }
   }
 
   // A required mark stays required, unless the product's row withdraws it.
-  claim if Sheet.read(text) returns sheet {
+  claim if Sheet.read(text, depots) returns sheet {
     every id, product in (old catalog).products {
       every mark: Mark {
         if product.diet.requires(mark) and not catalog.products[id].diet.requires(mark) {
@@ -139,12 +140,18 @@ pub fn read_into(edit catalog: Catalog, text: Str) -> Tally {
     }
   }
 
-  sheet = Sheet.read(text)
+  sheet = Sheet.read(text, catalog.depots)
   prove has_identity(sheet.columns)
   prove every row in sheet.rows { row.cells.size == sheet.columns.size }
 
   var merge = Merge { catalog, directory: Directory(catalog) }
-  for row in sheet.rows {
+  spec twins = merge.directory.twins
+  for at, row in sheet.rows {
+    invariant every named in twins { merge.directory.twins.has(named) }
+    invariant every it in sheet.rows[..at] {
+      if identity_in(sheet.columns, it.cells) is some(named) { not twins.has(named) }
+    }
+
     invariant merge.directory.is_true_of(merge.catalog, merge.seen)
     invariant keeps_decisions(catalog, merge.catalog) and loses_nothing(catalog, merge.catalog)
     invariant keeps_marks(catalog, merge.catalog, sheet.columns)
@@ -190,6 +197,12 @@ fn Merge.add_row(edit self, columns: [Column], cells: [Text]) {
     keeps_decisions(old @catalog, @catalog) and loses_nothing(old @catalog, @catalog)
   }
 
+  claim if succeeds {
+    every named in (old @directory).twins {
+      @directory.twins.has(named) and identity_in(columns, cells) != named
+    }
+  }
+
   claim if succeeds { keeps_marks(old @catalog, @catalog, columns) }
   claim if succeeds {
     every id in old @seen { @seen.has(id) }
@@ -208,6 +221,12 @@ fn Merge.add_row(edit self, columns: [Column], cells: [Text]) {
 
   given = filled(Entry {}, columns, cells)
   id = if @directory.find(given) is some(known) {
+    if @directory.has_twins(given) {
+      fail BadCell {
+        advice: "More than one product is called “{@catalog.products[known].full_name_in(none)}”, so this row could mean either. Rename or delete one of them.",
+      }
+    }
+
     prove @seen.has(known) or names(columns, cells, @catalog.products[known])
     @update(known, filled(Entry.of(@catalog.products[known]), columns, cells))
   } else {

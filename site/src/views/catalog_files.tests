@@ -1,5 +1,7 @@
-import test_tabs { css, open_tab }
+import test_tabs { BrowserTab, css, open_tab }
 import ../rules/catalog { Swap }
+import ../rules/fixtures { flour, stocked }
+import ../rules/product { Product, ProductId }
 
 with test_tabs
 
@@ -157,4 +159,79 @@ test "every import is answered, and names just the depots that it added" {
   expect tab.count(css(".toast")) == 1
   expect tab.has_text(css(".toast"), depot) == (tab.count(css("[aria-label=Depot] option")) == 4)
   expect tab.has_text(css(".toast"), "nothing new") == tab.is_disabled("Undo the last change")
+}
+
+fn open_restored(backup: Str) -> BrowserTab {
+  tab = open_tab("/settings")
+  tab.add_file("older.json", "application/json", backup.bytes)
+  tab.type(css("input[accept*=json]"), "older.json")
+  tab.click("Replace catalog")
+  tab
+}
+
+fn import_rows(tab: BrowserTab, rows: Str) {
+  tab.click("Settings")
+  tab.add_file("rows.csv", "text/csv", rows.bytes)
+  tab.type(css("input[accept*=csv]"), "rows.csv")
+}
+
+test "once either twin product is renamed or deleted, a refused row updates the other" {
+  (changed, other) = each((2, 3), (3, 2))
+  rows = "Name,Brand,Size,Price\nFlour 2,Mill,1 kg,5\n"
+  tab = open_restored(json.encode(stocked([flour(2), Product { ..flour(3), name: "Flour 2" }])))
+  import_rows(tab, rows)
+  expect tab.has_text(css("[role=alert]"), "More than one product is called “Mill Flour 2, 1 kg”")
+
+  tab.visit("/products/{changed}/edit")
+  if each(true, false) {
+    tab.type("Name", "Fine flour")
+    tab.click("Save product")
+  } else {
+    tab.click("Delete")
+    tab.click("Delete product")
+  }
+
+  import_rows(tab, rows)
+  expect tab.is_visible("Added 0 products, and updated 1.")
+  tab.visit("/products/{other}")
+  expect tab.texts(css(".particulars")) == ["Mill · 1 kg · €5.00 · Flour"]
+}
+
+test "a twin's marks can be corrected without renaming it, but a respelling is no new name" {
+  tab = open_restored(json.encode(stocked([flour(2), Product { ..flour(3), name: "Flour 2" }])))
+  tab.visit("/products/2/edit")
+  tab.type("Name", "FLOUR 2")
+  tab.click("Save product")
+  expect tab.is_visible("Another product already has this brand, name and size.")
+  tab.type("Name", "Flour 2")
+  tab.click("Nut-free: No")
+  tab.click("Save product")
+  expect tab.texts(css(".marks [data-status=absent] dd")) == ["Nut-free"]
+  tab.visit("/products/3")
+  expect tab.count(css(".marks [data-status=absent]")) == 0
+}
+
+test "once either twin depot is renamed or removed, the page reads its own spreadsheet" {
+  var catalog = stocked([flour(2)])
+  catalog.set_stock(catalog.add_depot("North"), ProductId(2), 4)
+  tab = open_restored(json.encode(catalog))
+  tab.click("Download spreadsheet")
+  import_rows(tab, tab.downloads()[0].text())
+  expect tab.has_text(css("[role=alert]"), "More than one depot is called “North”")
+
+  tab.click("Depots")
+  card = ".depots li:nth-child({each(1, 2)})"
+  if each(true, false) {
+    tab.click(css("{card} [data-tip=Rename]"))
+    tab.type("Depot name", "South")
+    tab.click("Save depot")
+  } else {
+    tab.click(css("{card} [data-tip=Remove]"))
+    tab.click("Remove depot")
+  }
+
+  tab.click("Settings")
+  tab.click("Download spreadsheet")
+  import_rows(tab, tab.downloads()[1].text())
+  expect tab.is_visible("That file has nothing new.")
 }

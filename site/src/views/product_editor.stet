@@ -38,7 +38,11 @@ view ProductForm(product: Product?) {
   var has_tried = false
   live problems: List<Field> = if @has_tried { @entry.problems() } else { [] }
   live directory = Directory(store.catalog, except: product?.id)
-  live is_duplicate = @directory.find(@entry) is not none
+
+  // A product that already has a twin can still have its marks or its price corrected.
+  live is_renamed =
+    (@entry.brand, @entry.name, @entry.size) != (@saved.brand, @saved.name, @saved.size)
+  live is_duplicate = @is_renamed and @directory.find(@entry) is not none
   live leaving = router.hold_before_leaving(@entry != @start, "Leave without saving?")
 
   // Saving would silently put back an old dietary mark, so the person has to choose first.
