@@ -150,3 +150,20 @@ test "a loss for good is shown once, at every depot" {
   expect tab.texts(css(".popular .depots"))[0] == "Every depot"
   expect tab.texts(css(".popular .why"))[0] == "Loses its last stand-in for good"
 }
+
+test "a brand is one brand with either apostrophe, and delisting it withdraws both products" {
+  tab = open_with_rice("Rice,Alba,0,0\nLong rice,Jo's,0,5\nShort rice,Jo’s,0,5")
+  tab.click("Brands")
+  expect tab.texts(css(".list-row strong")) == ["Alba", "Jo's"]
+  expect tab.texts(css(".list-row small")) == ["1 product", "2 products"]
+  tab.click(css(".list-row:last-child a"))
+  tab.click("Delist Jo's")
+  tab.click("Today")
+  expect tab.texts(css(".answer p")) == ["Nothing can stand in"]
+}
+
+test "an accent still tells two brands apart" {
+  tab = open_with_rice("Rice,Pere,0,5\nRice,Père,0,5")
+  tab.click("Brands")
+  expect tab.texts(css(".list-row strong")) == ["Pere", "Père"]
+}

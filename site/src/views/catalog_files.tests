@@ -235,3 +235,39 @@ test "once either twin depot is renamed or removed, the page reads its own sprea
   import_rows(tab, tab.downloads()[1].text())
   expect tab.is_visible("That file has nothing new.")
 }
+
+test "an older catalog with both apostrophes opens with one delisted brand, and keeps its twins" {
+  var older = stocked(["Jo's", "Jo’s"].map(it => Product { ..flour(0, brand: it), name: "Rice" }))
+  older.set_stock(older.depots[0].id, ProductId(2), 3)
+  older.set_stock(older.depots[0].id, ProductId(3), 7)
+  older.delist("Jo’s")
+  tab = if each(true, false) {
+    open_restored(json.encode(older))
+  } else {
+    opened = open_tab("/settings")
+    opened.store(:local, "catalog", json.encode(older))
+    opened.reload()
+    opened
+  }
+
+  tab.click("Brands")
+  expect tab.texts(css(".list-row strong")) == ["Jo’s"]
+  expect tab.texts(css(".list-row small")) == ["2 products"]
+  expect tab.texts(css(".list-row .badge")) == ["Delisted"]
+
+  rows = "Name,Brand,Size,Price\nRice,Jo's,1 kg,5\n"
+  import_rows(tab, rows)
+  expect tab.is_visible(
+    "Nothing was imported. Line 2: More than one product is called “Jo’s Rice, 1 kg”, so this row could mean either. Rename or delete one of them."
+  )
+
+  tab.visit("/products/3/edit")
+  tab.type("Name", "Short rice")
+  tab.click("Save product")
+  import_rows(tab, rows)
+  for (id, price, stock) in [(2, "5.00", 3), (3, "2.00", 7)] {
+    tab.visit("/products/{id}")
+    expect tab.texts(css(".particulars")) == ["Jo’s · 1 kg · €{price} · Flour"]
+    expect tab.texts(css(".standing .badge"))[..2] == ["Delisted", "{stock} in stock at North"]
+  }
+}
