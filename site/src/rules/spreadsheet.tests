@@ -282,3 +282,38 @@ test "a heading that could mean either of two depots is refused, and any other h
   expect refusal_of("Name,Brand,Size,Stock at South\nFlour 2,Mill,1 kg,5\n", catalog: catalog)
     == "It was read."
 }
+
+// The characters in one group are the same in a name, and no others are.
+const glyph_groups: [[Str]] = [
+  ["'", "‘", "’"],
+  ["\"", "“", "”"],
+  ["-", "–", "—"],
+  ["`"],
+  ["„"],
+  ["_"],
+  ["."],
+  ["e"],
+  ["è"],
+]
+
+test "brands, kinds, products and depots are the same just when their punctuation is alike" {
+  (group, other_group) = (each(0..glyph_groups.size), each(0..glyph_groups.size))
+  for first in glyph_groups[group] {
+    for second in glyph_groups[other_group] {
+      (known, typed) = ("Jo{first}s{first}", "Jo{second}s{second}")
+      var catalog = stocked([Product { ..flour(2, brand: known), name: known, kind: known }])
+      catalog.rename_depot(catalog.depots[0].id, known)
+      var file = stocked([
+        Product { ..flour(2, brand: known), name: typed, kind: known },
+        Product { ..flour(3, brand: typed), kind: typed },
+      ])
+      file.rename_depot(file.depots[0].id, typed)
+      _ = read_into(edit catalog, write(file))
+
+      spellings = if group == other_group { 1 } else { 2 }
+      expect catalog.brands().size == spellings and catalog.depots.size == spellings
+      expect Set.of(catalog.products.values().map(it => it.kind)).size == spellings
+      expect catalog.products.size == spellings + 1
+    }
+  }
+}
