@@ -16,9 +16,6 @@ only been tried in Chromium. It needs Node 22.15 or later.
 
 The brief doesn't settle these, and each can do harm as it stands.
 
-3. **Are "Jo's" and "Jo’s" one brand?** Names that differ in punctuation or accents are told apart, so
-   delisting one leaves the other. Nor can a brand with several products have its capitals corrected,
-   short of renaming each product twice.
 4. **Should an import add depots?** It does, and says so, even for a misspelled heading. It could refuse.
 5. **Is the browser a safe enough home?** If it's full, the page shows a warning but doesn't stop a tab
    from closing. If two tabs save within a few milliseconds, one change can be lost. A saved catalog that
@@ -83,8 +80,12 @@ Where the brief is silent, these were decided, and the owner may want them other
   The preview counts its own products that nothing could replace, and every approved swap that sends
   one of them, even a swap that's blocked today for another reason.
 - **A product is known by its brand, name and size.** A spreadsheet's row with the same three updates
-  it, and any other row adds one. Case, extra spaces and characters that can't be seen don't tell two
-  names apart, and a brand or a kind takes the spelling that the catalog already has.
+  it, and any other row adds one.
+- **Two names are the same** if they differ only in case, extra spaces, characters that can't be seen, or
+  among ' ‘ ’, among " “ ” or among - – —. Accents and other punctuation tell them apart. That goes for
+  brands, kinds, products, depots and a spreadsheet's headings. A brand or a kind takes the spelling that
+  the catalog already has. A saved catalog or a backup with two spellings of a brand opens with one,
+  which is delisted if either was.
 - **Twins** are two products, or two depots, that are the same by name, as an older or hand-edited
   catalog can have. Both are kept, with their own marks, stock and swaps, and each can be edited, renamed
   or deleted. A spreadsheet whose row or heading could mean either is refused, naming the twin.
@@ -146,8 +147,9 @@ compare brands and kinds by their exact spelling.
 - No accepted spreadsheet has a row that could mean two products, or a heading that could mean two
   depots. That a sound one is accepted is only tested.
 - When a backup or the saved catalog is read, a product whose brand has the same name as a delisted one
-  is delisted too. Respelling it changes no marks, stock, swaps or settings, and lists no product that was
-  delisted. Deciding that two names are the same, and that a sound backup is accepted, are only tested.
+  is delisted too. Respelling it loses no product, changes no marks, stock, swaps or settings, and lists
+  no product that was delisted. Deciding that two names are the same, and that a sound backup is
+  accepted, are only tested.
 - No screen deletes a single product or depot until the person has said yes in a dialog. This one rests
   on Stet's experimental model of a page. That it's the one that was asked about, and that replacing the
   whole catalog asks too, are only tested. Undo doesn't ask.

@@ -87,5 +87,14 @@ fn Entry.orders(self) -> WeeklyOrders? {
 // Drops the spaces that can't be seen on the page, which would otherwise tell two names apart.
 pub fn tidy(text: Str) -> Text { unicode.words(text).join(" ") }
 
-// Two names are the same if they have the same key. It leaves out case, and whatever can't be seen.
-pub fn key_of(name: Str) -> Text { unicode.name_key(as_seen(name)) }
+// Two names are the same if they have the same key. It leaves out case, whatever can't be seen,
+// and the style of quotes and dashes, which a phone or a word processor changes as they're typed.
+pub fn key_of(name: Str) -> Text {
+  unicode.name_key(as_seen(name))
+    .replace("‘", "'")
+    .replace("’", "'")
+    .replace("“", "\"")
+    .replace("”", "\"")
+    .replace("–", "-")
+    .replace("—", "-")
+}

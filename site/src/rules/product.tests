@@ -21,3 +21,8 @@ test "a search needs every word, in any language, with or without accents" {
   expect cream().matches("creme POLDER 250")
   expect not cream().matches("creme 500")
 }
+
+test "a search finds a name whichever quotes and dashes either one has" {
+  styles = [`Jo's "a-b"`, "Jo’s “a–b”", "Jo‘s ”a—b“"]
+  expect Product { ..cream(), brand: styles[each(0..3)] }.matches(styles[each(0..3)])
+}

@@ -108,3 +108,11 @@ test "however a count's field is left, on either screen, the count is saved" {
   expect (tab.address() == address) == (exit == :tab_key)
   expect open_tab("/products/5").value(halves_at_ixelles) == "3"
 }
+
+test "a depot's name is taken whichever dash it's typed with" {
+  tab = open_tab("/depots")
+  tab.click("Add a depot")
+  tab.type("Depot name", "Saint–Gilles")
+  tab.click("Save depot")
+  expect tab.is_visible("Another depot has that name.")
+}
