@@ -301,3 +301,40 @@ test "no dialog saves over a change that was made behind it" {
   expect mine.stored(:local, "catalog") == newest
   expect mine.has_text(css(".toasts"), "The catalog was changed in another tab")
 }
+
+fn add_product(tab: BrowserTab, name: Str) {
+  click_each(tab, ["Products", "New product"])
+  for (field, text) in [
+    ("Name", name),
+    ("Brand", "Alba"),
+    ("Kind", "Rice"),
+    ("Pack size", "1 kg"),
+    ("Price in euros", "2"),
+  ] {
+    tab.type(field, text)
+  }
+
+  tab.click("Save product")
+}
+
+test "a reload asks first while a product couldn't be saved, and moving between screens doesn't" {
+  tab = open_tab("/")
+  tab.set_storage_full(true)
+  add_product(tab, "Long rice")
+  tab.click("Settings")
+  expect tab.address() == "/settings" and tab.browser_messages().is_empty()
+  tab.reload()
+  expect tab.browser_messages() == ["Leave site?"]
+}
+
+test "a reload asks nothing once a later change has saved the product too" {
+  tab = open_tab("/")
+  tab.set_storage_full(true)
+  add_product(tab, "Long rice")
+  tab.set_storage_full(false)
+  add_product(tab, "Short rice")
+  tab.reload()
+  expect tab.browser_messages().is_empty()
+  expect tab.texts(css(".list-row strong")).filter(it => it.ends_with(" rice"))
+    == ["Long rice", "Short rice"]
+}
