@@ -338,3 +338,21 @@ test "a reload asks nothing once a later change has saved the product too" {
   expect tab.texts(css(".list-row strong")).filter(it => it.ends_with(" rice"))
     == ["Long rice", "Short rice"]
 }
+
+test "whichever control was used, leaving asks first just if its change is unsaved" {
+  set_time_limit(120s)
+  (control, is_full) = (Control.all[each(0..Control.all.size)], each(false, true))
+  tab = open_tab("/products/2")
+  tab.click(approve_stoneground)
+  before = tab.stored(:local, "catalog")
+  tab.set_storage_full(is_full)
+  operate(tab, control)
+  click_each(tab, ["Gaps", "Settings", "Download backup"])
+  tab.back()
+  expect tab.address() == "/gaps" and tab.browser_messages().is_empty()
+
+  is_unsaved = tab.downloads()[0].text() != tab.stored(:local, "catalog")
+  expect is_unsaved == (tab.stored(:local, "catalog") == before)
+  tab.reload()
+  expect tab.browser_messages().size == if is_unsaved { 1 } else { 0 }
+}
