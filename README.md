@@ -42,6 +42,9 @@ the page is reloaded or another tab makes a change. A tab that has missed anothe
 one does, refuses its next change and shows the newer catalog. So does a dialog that was open while
 another tab saved.
 
+If the browser is full, the page warns, and keeps its changes until a later one can be saved. Meanwhile,
+closing or reloading asks first, and moving between screens doesn't.
+
 ## The rules
 
 From the brief, and nothing lifts these:

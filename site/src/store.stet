@@ -1,5 +1,6 @@
 // The catalog, which is saved in the browser. Every change goes through `change`, so that each one
 // can be undone.
+import browser
 import storage
 import extra/undo
 import widgets/toasts
@@ -24,6 +25,14 @@ pub live is_untouched = @saved.found is none
 pub live has_save_failed = @saved.has_failed
 pub live can_undo = @history.can_undo()
 pub live can_redo = @history.can_redo()
+
+// The router's own question would stop a move between screens too, and that loses nothing.
+task ask_before_closing {
+  run while @saved.has_failed
+
+  window.on_beforeunload(event => event.prevent_default())
+  await until false
+}
 
 // Makes one change to the catalog, and announces it with `message`. Returns false if it was
 // refused, which the person has then been told. A dialog hides the screen, so it passes the catalog
