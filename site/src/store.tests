@@ -356,3 +356,30 @@ test "whichever control was used, leaving asks first just if its change is unsav
   tab.reload()
   expect tab.browser_messages().size == if is_unsaved { 1 } else { 0 }
 }
+
+const download_unread = "Download unreadable catalog"
+
+test "Settings offers a saved catalog that can't be read, before a change and after one" {
+  tab = open_tab("/products/2")
+  tab.click(approve_stoneground)
+  whole = tab.stored(:local, "catalog") else panic("it was just saved")
+  cut = whole[..whole.size - 5]
+  tab.store(:local, "catalog", cut)
+  tab.reload()
+  tab.click(css(".storage a"))
+  tab.click(download_unread)
+
+  tab.visit("/products/2")
+  operate(tab, :count)
+  tab.reload()
+  tab.click(css(".storage a"))
+  tab.click(download_unread)
+  expect tab.downloads().map(it => it.text()) == [cut, cut]
+}
+
+test "a browser that never had an unreadable catalog has no such offer" {
+  tab = open_tab("/products/2")
+  operate(tab, :count)
+  tab.click("Settings")
+  expect not tab.is_visible(download_unread) and tab.count(css(".storage")) == 0
+}
