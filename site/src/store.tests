@@ -383,3 +383,38 @@ test "a browser that never had an unreadable catalog has no such offer" {
   tab.click("Settings")
   expect not tab.is_visible(download_unread) and tab.count(css(".storage")) == 0
 }
+
+type Mishap = damage | change | change_elsewhere | fill_up | make_room | reload
+
+test "whatever happens next, each catalog that couldn't be read is offered as it was saved" {
+  set_time_limit(120s)
+  (first, second) = (Mishap.all[each(0..Mishap.all.size)], Mishap.all[each(0..Mishap.all.size)])
+  tab = open_tab("/settings")
+  var damaged = List<Text>()
+  for at, mishap in [Mishap.damage, first, second, :change] {
+    match mishap {
+      :damage => {
+        // A damaged text that's still in the catalog's place is overwritten by this test itself.
+        damaged.retain(it => tab.stored(:local, "catalog") != it)
+        damaged.push("\u{feff} \{\"blé\":\r\n{at} ")
+        tab.store(:local, "catalog", damaged.last())
+        tab.reload()
+      }
+      :change | :change_elsewhere => {
+        changed = if mishap == :change { tab } else { open_tab("/settings") }
+        changed.type("Less", "{20 + at}")
+        changed.click("Save settings")
+      }
+      :fill_up | :make_room => tab.set_storage_full(mishap == :fill_up)
+      :reload => tab.reload()
+    }
+
+    earlier = tab.downloads().size
+    for n in 1..=tab.count(css(".unread button")) {
+      tab.click(css(".unread button:nth-child({n})"))
+    }
+
+    expect tab.downloads()[earlier..].map(it => it.body) == damaged.map(it => it.into_bytes())
+    expect tab.attribute(css(".storage a"), "href") == "/settings"
+  }
+}
