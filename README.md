@@ -45,6 +45,10 @@ another tab saved.
 If the browser is full, the page warns, and keeps its changes until a later one can be saved. Meanwhile,
 closing or reloading asks first, and moving between screens doesn't.
 
+If the saved catalog can't be read, the page shows the sample and keeps that text. Settings offers it as
+a download, exactly as it was saved, and a warning points there. Once a change has been saved, the
+warning can be hidden, and the offer stays.
+
 ## The rules
 
 From the brief, and nothing lifts these:
@@ -171,7 +175,7 @@ differ.
   with a slow model on generated catalogs, and with answers for the sample that were worked out
   separately.
 - **Saving, undo and two tabs at once,** including a tab that has missed another's save, and one whose
-  own save has failed.
+  own save has failed. So are asking before a reload, and offering a catalog that couldn't be read.
 - **The rest of an import:** splitting the file into cells, deciding that two names are the same, saving
   what each cell says, and keeping a named product's other fields. Generated catalogs test those, and
   that a downloaded spreadsheet or backup reads back the same.
@@ -180,7 +184,8 @@ differ.
 ## The code
 
 site/src/rules has the rules, with no vars or views: start with matching.stet and ranking.stet.
-store.stet has the saved catalog and undo, wording.stet the explanations, and views/ the screens.
+store.stet has the saved catalog and undo, unread.stet any that couldn't be read, wording.stet the
+explanations, and views/ the screens.
 
 It uses Stet's look, data_table, undo, dialog, toasts, combobox, menus, tooltips, shortcuts, uploads
 and icons. These parts were left:

@@ -8,8 +8,10 @@ import ./rules/backup
 import ./rules/catalog { Catalog, Gone }
 import ./sample { sample_catalog }
 
+pub const storage_key = "catalog"
+
 live saved = storage.slot(
-  "catalog",
+  storage_key,
   sample_catalog(),
   from_text: backup.read,
   shows_notice: false,

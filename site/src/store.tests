@@ -418,3 +418,23 @@ test "whatever happens next, each catalog that couldn't be read is offered as it
     expect tab.attribute(css(".storage a"), "href") == "/settings"
   }
 }
+
+test "the warning can be hidden until another catalog can't be read, and the offer stays" {
+  tab = open_tab("/products/2")
+  for damaged in ["damaged", "damaged again"] {
+    tab.store(:local, "catalog", damaged)
+    tab.visit("/products/2")
+    operate(tab, :count)
+    tab.click("Hide this warning")
+    tab.visit("/settings")
+    expect tab.count(css(".storage")) == 0 and tab.is_visible(download_unread)
+  }
+}
+
+test "a catalog that was damaged unheard is offered once this tab's save has moved it" {
+  tab = open_tab("/products/2")
+  tab.store(:local, "catalog", "damaged", is_heard: false)
+  operate(tab, :limits)
+  tab.click(download_unread)
+  expect tab.downloads()[0].text() == "damaged"
+}

@@ -9,6 +9,7 @@ import ../rules/catalog { Catalog, Depot }
 import ../rules/spreadsheet { Tally }
 import ../sample { sample_catalog }
 import ../store
+import ../unread
 import ./question { Question }
 
 // A browser has room for about this much. A backup has no limit, since it may be the only copy of a
@@ -91,6 +92,7 @@ pub view CatalogFiles() {
     }
   }
 
+  if not unread.texts.is_empty() { <UnreadCatalogs/> }
   <section class="card stack">
     <h2>"Spreadsheets and backups"</h2>
     <p>
@@ -138,4 +140,21 @@ pub view CatalogFiles() {
       "Undo can bring this one back, but not after a reload."
     </Question>
   }
+}
+
+view UnreadCatalogs() {
+  <section class="card stack unread">
+    <h2>"A catalog that couldn't be read"</h2>
+    <p>
+      "It has been kept exactly as it was saved. Once it's mended, it can be restored as a backup."
+    </p>
+    <div class="row">
+      for at, text in unread.texts key at {
+        number = if at == 0 { "" } else { " {at + 1}" }
+        <button on.click={Files.download(File([text], "unreadable catalog{number}.json"))}>
+          <Icon name={icons.download}/>"Download unreadable catalog{number}"
+        </button>
+      }
+    </div>
+  </section>
 }

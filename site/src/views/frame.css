@@ -9,7 +9,7 @@
 .picker > :global(svg) { position: absolute; inset-inline-start: 0.6rem; color: var(--primary-text); pointer-events: none; }
 .picker select { width: 100%; min-width: 0; max-width: 11rem; padding-inline-start: 2rem; text-overflow: ellipsis; }
 
-.storage { position: fixed; inset: auto 1rem 4.5rem; z-index: 5; width: fit-content; margin-inline: auto; border: 1px solid var(--destructive); }
+.storage { position: fixed; inset: auto 1rem 4.5rem; z-index: 5; align-items: center; width: fit-content; margin-inline: auto; border: 1px solid var(--destructive); }
 
 /* As the window narrows, the bar gives up its ornaments before any of its controls. */
 @media (max-width: 72rem) {

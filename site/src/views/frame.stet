@@ -7,6 +7,7 @@ import widgets/toasts
 import widgets/tooltips
 import ../rules/catalog { DepotId }
 import ../store
+import ../unread
 import ../viewing
 
 type Step = back | forward
@@ -127,9 +128,18 @@ view StorageWarning() {
     <p class="alert danger storage" role="alert">
       <span>
         "The saved catalog couldn't be read, so this is the sample. "
-        <a href="/settings">"Restore a backup"</a>
-        " if you have one."
+        <a href="/settings">"Download it in Settings"</a>
+        ", or restore a backup there."
       </span>
+    </p>
+  } else if not unread.is_dismissed {
+    <p class="alert danger storage" role="alert">
+      <span>
+        "An earlier saved catalog couldn't be read, and has been kept. "
+        <a href="/settings">"Download it in Settings"</a>
+        "."
+      </span>
+      <button class="small" on.click={unread.dismiss()}>"Hide this warning"</button>
     </p>
   }
 }
