@@ -271,3 +271,31 @@ test "an older catalog with both apostrophes opens with one delisted brand, and 
     expect tab.texts(css(".standing .badge"))[..2] == ["Delisted", "{stock} in stock at North"]
   }
 }
+
+type Addition = imported_product | imported_depot | typed_product | typed_depot
+
+test "after a backup with no ids left, an addition is refused with a reason" {
+  sound = json.encode(stocked([flour(2)]))
+  tab = open_restored(sound.replace(`"next_id":3`, `"next_id":9223372036854775807`))
+  before = tab.stored(:local, "catalog")
+  match Addition.all[each(0..Addition.all.size)] {
+    :imported_product => import_rows(tab, "Name,Brand,Kind,Size,Price\nRice,Aa,Rice,1 kg,2\n")
+    :imported_depot => import_rows(tab, "Name,Brand,Size,Stock at South\nFlour 2,Mill,1 kg,2\n")
+    :typed_product => {
+      tab.visit("/products/new")
+      for field in ["Name", "Brand", "Kind", "Price in euros"] { tab.type(field, "2") }
+      tab.type("Pack size", "1 kg")
+      tab.click("Save product")
+      expect tab.value("Name") == "2"
+    }
+    :typed_depot => {
+      tab.visit("/depots")
+      tab.click("Add a depot")
+      tab.type("Depot name", "South")
+      tab.click("Save depot")
+    }
+  }
+
+  expect tab.screen().contains("This catalog has run out of ids")
+  expect tab.stored(:local, "catalog") == before
+}
