@@ -109,6 +109,7 @@ pub fn Catalog.candidate(self, depot: Depot, original: ProductId, product: Produ
 
 // Adds a product under a new id, whatever id it came with.
 pub fn Catalog.add_product(edit self, product: Product) -> ProductId {
+  claim never panics
   claim not (old @products).has(result)
   claim Int(result) == old @next_id
   claim identical(@products.get(result), some(Product { ..product, id: result }))
@@ -184,6 +185,7 @@ pub fn Catalog.remove_swap(edit self, pair: Pair) {
 }
 
 pub fn Catalog.add_depot(edit self, name: Str) -> DepotId {
+  claim never panics
   claim Int(result) == old @next_id
   claim identical(@depots, old @depots + [Depot { id: result, name }])
   claim identical(self, Catalog { ..old self, depots: @depots, next_id: @next_id })

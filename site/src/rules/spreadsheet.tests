@@ -1,3 +1,4 @@
+import json
 import ./diet { Diet, Mark, Status }
 import ./entry { tidy }
 import ./fixtures { flour, marked, stocked }
@@ -316,4 +317,24 @@ test "brands, kinds, products and depots are the same just when their punctuatio
       expect catalog.products.size == spellings + 1
     }
   }
+}
+
+test "a file is read if there are ids enough for all that it adds, and else changes nothing" {
+  (ids_left, products, depots) = (each(0..=4), each(1..=2), each(0..=2))
+  backup =
+    json.encode(Catalog("North")).replace(`"next_id":2`, "\"next_id\":{Int.max_value() - ids_left}")
+  catalog = json.try_decode<Catalog>(backup) else panic("it keeps a catalog's rules")
+
+  var text = "Name,Brand,Kind,Size,Price{[",Stock at A", ",Stock at B"][..depots].join("")}"
+  for n in 0..products { text.add("\nRice {n},Aa,Rice,1 kg,2{",1".repeat(depots)}") }
+
+  var merged = copy catalog
+  _ = read_into(edit merged, text) catch refusal {
+    expect products + depots > ids_left and merged == catalog
+    expect refusal.message.contains("This catalog has run out of ids")
+    return
+  }
+
+  expect products + depots <= ids_left
+  expect merged.products.size == products and merged.depots.size == 1 + depots
 }
