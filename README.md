@@ -100,6 +100,8 @@ Where the brief is silent, these were decided, and the owner may want them other
   one is unknown too, but the file is refused if that would withdraw a required mark. A blank cell for
   stock, packaging, weekly orders or a local name changes nothing. Stock at a depot that isn't there adds
   that depot, and the page says so.
+- **A catalog with no ids left,** as a hand-edited backup can be, still opens and can be changed. Adding
+  a product or a depot to it is refused with that reason, and changes nothing.
 - Prices are in euros, and the main name is in English. The eight marks and the fourteen other
   languages are fixed lists.
 
@@ -144,9 +146,10 @@ compare brands and kinds by their exact spelling.
 
 - Each change to a product, a swap, a depot, its stock or a brand does what it says and touches nothing
   else. A deleted product takes only its own stock and swaps. A change is only refused if what it names
-  has gone, and the last depot stays. Undo, restoring a backup and starting over replace the whole
-  catalog, so they're outside this.
+  has gone, or if it adds something when the catalog has no ids left. The last depot stays. Undo,
+  restoring a backup and starting over replace the whole catalog, so they're outside this.
 - A saved swap always joins two different products that exist, and a catalog never gives an id out twice.
+  Giving one out never panics, whatever a backup has set the counter to.
 - A refused spreadsheet changes nothing. An accepted one keeps the swaps, the delisted brands and the
   settings, and removes no product or depot. A product that no row names is left as it was, with its
   stock. A mark that has no column stays as it was, and is unknown for a new product. A required mark
@@ -164,10 +167,8 @@ compare brands and kinds by their exact spelling.
 ## What's checked as it runs
 
 A backup, or the catalog that the browser has saved, is refused if a size, price, count or setting is out
-of range, a swap or a stock count names a missing product, or its ids clash. One that was edited by hand
-isn't checked for an id counter with no room left. Every
-change checks that its tab has shown the newest catalog, and saving a swap checks that its two products
-differ.
+of range, a swap or a stock count names a missing product, or its ids clash. Every change checks that its
+tab has shown the newest catalog, and saving a swap checks that its two products differ.
 
 ## What's only tested
 

@@ -23,6 +23,13 @@ pub data Settings { limits: Limits = Limits {}, popular_from: WeeklyOrders = 100
 // A change names something that has been removed, as it may have been in another tab.
 pub data Gone {}
 
+// The id counter is at its maximum, as a hand-edited backup's can be. Such a catalog still opens.
+pub data NoIdsLeft {}
+
+pub fn NoIdsLeft.advice(self) -> Text {
+  "This catalog has run out of ids, so no product or depot can be added to it."
+}
+
 pub type Catalog {
   pub readonly products: Map<ProductId, Product>,
   pub readonly depots: List<Depot>,
@@ -110,17 +117,26 @@ pub fn Catalog.candidate(self, depot: Depot, original: ProductId, product: Produ
 // Adds a product under a new id, whatever id it came with.
 pub fn Catalog.add_product(edit self, product: Product) -> ProductId {
   claim never panics
-  claim not (old @products).has(result)
-  claim Int(result) == old @next_id
-  claim identical(@products.get(result), some(Product { ..product, id: result }))
-  claim every other: ProductId {
-    other == result or identical(@products.get(other), (old @products).get(other))
+  claim succeeds == (old @next_id < Int.max_value())
+  claim if fails { identical(self, old self) }
+  claim if succeeds {
+    not (old @products).has(result) and Int(result) == old @next_id
+  }
+
+  claim if succeeds {
+    identical(@products.get(result), some(Product { ..product, id: result }))
+  }
+
+  claim if succeeds {
+    every other: ProductId {
+      other == result or identical(@products.get(other), (old @products).get(other))
+    }
   }
 
   claim identical(self, Catalog { ..old self, products: @products, next_id: @next_id })
 
   id = ProductId(@next_id)
-  @next_id += 1
+  @next_id = @next_id.checked_add(1) else fail NoIdsLeft {}
   @products[id] = Product { ..product, id }
   id
 }
@@ -186,12 +202,17 @@ pub fn Catalog.remove_swap(edit self, pair: Pair) {
 
 pub fn Catalog.add_depot(edit self, name: Str) -> DepotId {
   claim never panics
-  claim Int(result) == old @next_id
-  claim identical(@depots, old @depots + [Depot { id: result, name }])
+  claim succeeds == (old @next_id < Int.max_value())
+  claim if fails { identical(self, old self) }
+  claim if succeeds { Int(result) == old @next_id }
+  claim if succeeds {
+    identical(@depots, old @depots + [Depot { id: result, name }])
+  }
+
   claim identical(self, Catalog { ..old self, depots: @depots, next_id: @next_id })
 
   id = DepotId(@next_id)
-  @next_id += 1
+  @next_id = @next_id.checked_add(1) else fail NoIdsLeft {}
   @depots.push(Depot { id, name })
   id
 }

@@ -1,6 +1,6 @@
 // Products and their stock as a CSV file, with a row for each product.
 import csv
-import ./catalog { Catalog, DepotId }
+import ./catalog { Catalog, DepotId, NoIdsLeft }
 import ./columns { BadCell, Column, product_columns }
 import ./diet { Diet, Mark }
 import ./directory { Directory, Identity, identity }
@@ -173,8 +173,13 @@ pub fn read_into(edit catalog: Catalog, text: Str) -> Tally {
       }
     }
 
-    merge.add_row(sheet.columns, row.cells) catch BadCell(bad) {
-      fail Refusal { message: "Line {row.line}: {bad.advice}" }
+    merge.add_row(sheet.columns, row.cells) catch problem {
+      advice = match problem {
+        BadCell(bad) => bad.advice
+        NoIdsLeft(full) => full.advice()
+      }
+
+      fail Refusal { message: "Line {row.line}: {advice}" }
     }
   }
 
@@ -237,6 +242,7 @@ fn Merge.add_row(edit self, columns: [Column], cells: [Text]) {
     fail BadCell { advice: "This product is in the file twice." }
   }
 
+  prove @directory.is_true_of(@catalog, @seen)
   @take_stock(id, columns, cells)
 }
 
