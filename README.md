@@ -12,17 +12,6 @@ only been tried in Chromium. It needs Node 22.15 or later.
     stet prove          # proves the claims
     stet release        # writes site/dist, for a host that answers every path with index.html
 
-## Questions for the owner
-
-The brief doesn't settle these, and each can do harm as it stands.
-
-4. **Should an import add depots?** It does, and says so, even for a misspelled heading. It could refuse.
-5. **Is the browser a safe enough home?** If it's full, the page shows a warning but doesn't stop a tab
-   from closing. If two tabs save within a few milliseconds, one change can be lost. A saved catalog that
-   can't be read is kept under the key `catalog.unread`, but no screen offers it.
-6. **How large will the catalog get?** With three depots, the slowest screen takes about 1 s to open at
-   2,000 products and 8 s at 10,000, measured by hand. Finding gaps grows with the square of the catalog.
-
 ## Using it
 
 It opens on a made-up grocer's catalog. Choose a depot, and a language for the products' names, in the
@@ -58,7 +47,7 @@ From the brief, and nothing lifts these:
 3. A suggestion is a whole number of packs that the depot has in stock.
 4. Weight and volume are never converted, and neither is a count of pieces.
 
-Where the brief is silent, these were decided, and the owner may want them otherwise:
+Where the brief is silent, the owner has settled on these:
 
 - **Required marks.** Staff say which of a product's marks its stand-ins have to carry, and a shopper's
   needs add to those. No mark implies another, so vegan doesn't count as dairy-free.
@@ -99,11 +88,19 @@ Where the brief is silent, these were decided, and the owner may want them other
 - **In a spreadsheet,** a mark's cell is `required` (or `yes`), `optional`, `no` or `unknown`. A blank
   one is unknown too, but the file is refused if that would withdraw a required mark. A blank cell for
   stock, packaging, weekly orders or a local name changes nothing. Stock at a depot that isn't there adds
-  that depot, and the page says so.
+  that depot, even for a misspelled heading, and the page says so.
 - **A catalog with no ids left,** as a hand-edited backup can be, still opens and can be changed. Adding
   a product or a depot to it is refused with that reason, and changes nothing.
 - Prices are in euros, and the main name is in English. The eight marks and the fourteen other
   languages are fixed lists.
+
+## Limits
+
+- The catalog is meant for about 2,000 products. With three depots, the slowest screen then takes about
+  1 s to open, measured by hand. Finding gaps grows with the square of the catalog.
+- If two tabs save within a few milliseconds, one change can be lost.
+- A brand with several products can't have its capitals corrected, short of renaming each product twice.
+  The same goes for the style of its quotes and dashes.
 
 ## What's proved
 
