@@ -18,6 +18,8 @@ It opens on a made-up grocer's catalog. Choose a depot, and a language for the p
 top bar.
 
 - **Today** shows what the depot has run out of, and what to send instead.
+- **Orders** shares the depot's stock among a batch of real orders, gives a pick list, and takes that
+  off the stock once it's sent.
 - **Products** has each product's pane, with its stand-ins in order and the reasons for each rejection.
   Try a larger order or a shopper's own dietary needs, approve or forbid a swap, or edit the product.
 - **Gaps** lists the products with no stand-in, each with its nearest miss.
@@ -93,6 +95,43 @@ Where the brief is silent, the owner has settled on these:
   a product or a depot to it is refused with that reason, and changes nothing.
 - Prices are in euros, and the main name is in English. The eight marks and the fourteen other
   languages are fixed lists.
+
+### A batch of orders
+
+These always hold:
+
+1. A batch never sends more packs of a product than the depot has, and sending takes exactly those packs
+   off, once.
+2. No stand-in takes a pack from a shopper who ordered that very product.
+3. Every stand-in in a batch keeps all the rules above, with its order's needs.
+
+- **The file** is a CSV with the columns Order, Brand, Name, Size and Packs, and optionally Needs and
+  Substitutes. Needs lists marks, between commas or semicolons. Substitutes is yes, no or blank, which is
+  yes. A need or a "no" on any row holds for its whole order. Rows with the same order and product are one
+  line, at the first one's place, of 1 to 99 packs in all. A missing or unknown column, no rows, a twin or
+  any bad cell refuses the whole file.
+- **Filling** takes two rounds, each in the file's order. First every line takes what's left of its own
+  product, whatever its needs, unless the brand is delisted. Then every line with packs missing gets one
+  stand-in at most, unless its shopper said no. That's the first that the pane would give for the missing
+  packs, with the order's needs, from the stock now left. Failing that it's for one pack fewer, and so on.
+  The packs that it doesn't cover are short.
+- **Each depot has one batch,** which is saved with the catalog and goes if the depot does. Importing
+  replaces it, but asks first if it's unsent or shares an order with the new file.
+- **An unsent batch** changes no stock, and follows every change to the catalog. A line keeps its product
+  through a rename, and is short if that's deleted.
+- **Sending** asks first, and takes the pick list that was shown off the stock. From then on the batch
+  shows and downloads as it was sent, in any language, and can't be sent again. Importing, discarding
+  and sending are each one change, for undo and for two tabs.
+
+Where the ticket was silent, these were chosen:
+
+- Two orders are the same if their names are, so "a-17" joins "A-17" and takes its spelling.
+- A short line says that other lines took the stock if they took packs of its own product that it wanted,
+  or if a stand-in would have covered more of its missing packs from the untouched shelf.
+- A stand-in's difference in amount and price is from the packs that it covers.
+- A deleted product's line shows the name that it had last.
+- A download has its whole list, whatever the screen is filtered by.
+- Discarding asks first. Discarding a sent batch puts no stock back, and forgets its orders.
 
 ## Limits
 
