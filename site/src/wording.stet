@@ -148,7 +148,7 @@ pub proof fn the_pane_bears_out_the_outcome(
 }
 
 // The product that comes nearest to standing in, and what stops it.
-pub data Miss { name: Text, reasons: Text }
+pub data Miss { name: Text, reasons: List<Text> }
 
 pub fn nearest_miss(
   catalog: Catalog,
@@ -159,6 +159,6 @@ pub fn nearest_miss(
   order = Order { product }
   nearest = try rejections(catalog, depot, order).first()
   (other, stock) = (nearest.product, depot.stock_of(nearest.product.id))
-  reasons = explain_all(nearest.objections, order, other, stock, catalog.settings.limits)
+  reasons = nearest.objections.map(it => explain(it, order, other, stock, catalog.settings.limits))
   Miss { name: other.full_name_in(language), reasons }
 }

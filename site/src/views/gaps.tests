@@ -35,3 +35,17 @@ test "a gap's stock and its nearest miss are those of the chosen depot" {
   expect tab.texts(css(".stock")) == ["6"]
   expect tab.texts(css(".miss small")) == ["It takes 2 packs, and the depot has 1."]
 }
+
+test "each of a nearest miss's reasons has its own line" {
+  tab = open_tab("/gaps")
+  tab.type("Search", "free-range eggs")
+  expect tab.texts(css(".miss small")) == [
+    "It's sold out here.",
+    "1 pack would be 12 pcs, which is 100% more. The limit is 50%.",
+    "1 pack would cost €4.29, which is 88% more. The limit is 25%.",
+  ]
+
+  tab.resize(each(390, 1280), 800)
+  first = tab.bounding_box(css(".miss small:nth-of-type(1)"))
+  expect tab.bounding_box(css(".miss small:nth-of-type(2)")).y >= first.y + first.height
+}

@@ -64,7 +64,7 @@ pub view NearestMiss(product: Product) {
   <span class="caption miss">
     if @miss is some(nearest) {
       <span>{nearest.name}</span>
-      <small>{nearest.reasons}</small>
+      for reason in nearest.reasons { <small>{reason}</small> }
     } else {
       <small>"Nothing else is of its kind."</small>
     }
