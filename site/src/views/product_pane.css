@@ -36,6 +36,23 @@
 .needs button { border-radius: 1rem; }
 .needs button[aria-pressed="true"] { border-color: var(--primary); background: var(--primary); color: var(--primary-foreground); }
 
+/* On a phone, the first stand-in has to be on the first screen. So what's above it is kept short,
+   and the marks and the stock wait until after the stand-ins. */
 @media (max-width: 40rem) {
-  .portrait { --pack-height: 4rem; width: 5rem; height: 5.25rem; }
+  .pane { position: relative; gap: 0.75rem; }
+  .pane > :is(.marks, .stocks, .add-swap), .pane > :global(.turned-down) { order: 1; }
+  .back { align-self: start; }
+
+  .summary { flex-wrap: nowrap; gap: 0.75rem; }
+  .summary h1 { font-size: 1.4rem; }
+  .summary > .button { position: absolute; inset-block-start: 0.625rem; inset-inline-end: 1rem; }
+  .portrait { --pack-height: 3rem; flex: none; width: 3.75rem; height: 4rem; }
+  .facts { min-width: 0; gap: 0.2rem; }
+
+  .order { gap: 0.375rem; padding: 0.5rem 0.75rem; }
+  .other-names { max-height: 2.2lh; overflow-y: auto; }
+
+  /* The marks are in one row, which fades to show that it scrolls. */
+  .needs { flex-wrap: nowrap; padding: 2px 2rem 2px 0; overflow-x: auto; mask-image: linear-gradient(to left, transparent, black 2rem); }
+  .needs > * { flex: none; }
 }

@@ -108,7 +108,7 @@ view StandIns(product: Product) {
   </div>
   <Suggestions order={@order}/>
   <Rejections order={@order}/>
-  <div>
+  <div class="add-swap">
     <button on.click={@is_adding_swap = true}>
       <Icon name={icons.plus}/>"Save a swap with another product"
     </button>

@@ -1,4 +1,5 @@
 import test_tabs { css, open_tab }
+import ../sample { sample_catalog }
 
 with test_tabs
 
@@ -130,4 +131,20 @@ test "whichever button is pressed, a note is kept unless the page says that it h
   is_cleared = tab.count(css(".rulings [aria-pressed=true]")) == 0
   expect tab.texts(css("q")).has(note) != is_cleared
   expect tab.has_text(css(".toast"), "and its note") == is_cleared
+}
+
+test "on a phone, every pane's first stand-in is on the first screen" {
+  set_time_limit(120s)
+  tab = open_tab("/")
+  tab.resize(360, 640)
+  var panes_seen = 0
+  for id in sample_catalog().products.keys() {
+    tab.visit("/products/{Int(id)}")
+    if tab.count(css(".suggestions > li")) == 0 { continue }
+    answer = tab.bounding_box(css(".suggestions > li:first-child .figures strong"))
+    expect answer.y + answer.height <= tab.bounding_box(css("nav[aria-label=Main]")).y
+    panes_seen += 1
+  }
+
+  expect panes_seen == 25
 }

@@ -35,6 +35,11 @@
 .reasons :global(svg) { flex: none; margin-top: 0.2em; color: var(--destructive); }
 
 @media (max-width: 40rem) {
+  /* The note on the ranking goes below the list. */
+  .ranking { display: contents; }
+  .ranking h2 { margin: 0; }
+  .ranking p { order: 1; margin: 0; }
+
   .picture { --pack-height: 2.25rem; width: auto; min-width: 2.5rem; }
   .details { flex-basis: 55%; }
   .figures { flex-grow: 1; }

@@ -17,7 +17,7 @@ pub view Suggestions(order: Order) {
   live ranked = ranking.suggestions(store.catalog, viewing.depot, order)
 
   <section>
-    <hgroup>
+    <hgroup class="ranking">
       <h2>"Stand-ins at {viewing.depot.name}"</h2>
       <p>"Approved swaps come first, and then the closest in amount and price."</p>
     </hgroup>
@@ -73,7 +73,7 @@ view AmountBar(order: Order, sent: Suggestion) {
 pub view Rejections(order: Order) {
   live rejected = ranking.rejections(store.catalog, viewing.depot, order)
 
-  <section>
+  <section class="turned-down">
     <hgroup>
       <h2>"Turned down"</h2>
       <p>
