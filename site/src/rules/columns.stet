@@ -1,7 +1,7 @@
 // The columns of a product spreadsheet, and how each one's cells are read and written.
 import ./diet { Mark, Status }
 import ./entry { Entry, key_of, tidy }
-import ./product { Language, Packaging }
+import ./product { Language, Packaging, Product }
 import ./visible { looks_blank }
 
 pub type Column =
@@ -67,6 +67,12 @@ pub fn Column.cell(self, entry: Entry) -> Text {
 
 // Says what a cell should have held.
 pub data BadCell { advice: Text }
+
+pub fn twin_row(twin: Product) -> BadCell {
+  BadCell {
+    advice: "More than one product is called “{twin.full_name_in(none)}”, so this row could mean either. Rename or delete one of them.",
+  }
+}
 
 // A blank cell may only mean that whoever made the file didn't know, so it erases little.
 pub fn Column.fill(self, edit entry: Entry, cell: Str) {

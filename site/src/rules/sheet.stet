@@ -30,18 +30,26 @@ pub fn Sheet.read(text: Str, depots: [Depot]) -> Sheet {
     every column in result.columns { means_one_at_most(column, depots) }
   }
 
-  split(text, depots) catch csv.ParseError(error) {
-    fail Refusal { message: "That isn't a well-formed CSV file. Look at line {error.line}." }
-  }
+  split(text, depots) catch csv.ParseError(error) { fail malformed(error) }
+}
+
+pub fn malformed(error: csv.ParseError) -> Refusal {
+  Refusal { message: "That isn't a well-formed CSV file. Look at line {error.line}." }
 }
 
 // A reader with names would call the file malformed if twin depots had given it one heading twice.
 fn split(text: Str, depots: [Depot]) -> Sheet {
   var reader = csv.reader(text, separator_of(text))
   columns = read_headings(next_cells(edit reader), depots)
+  rows = remaining_rows(edit reader, columns.size)
+  Sheet { columns, rows }
+}
+
+// Each row has to have `width` cells.
+pub fn remaining_rows(edit reader: csv.Reader, width: Size) -> List<Row> {
   var rows = List<Row>()
   while reader.next() {
-    if reader.row.size != columns.size {
+    if reader.row.size != width {
       fail csv.ParseError { line: reader.line, kind: :wrong_cell_count }
     }
 
@@ -49,10 +57,10 @@ fn split(text: Str, depots: [Depot]) -> Sheet {
     rows.push(Row { line: reader.line, cells: reader.row.map(cell => csv.unescape_formula(cell)) })
   }
 
-  Sheet { columns, rows }
+  rows
 }
 
-fn next_cells(edit reader: csv.Reader) -> List<Text> {
+pub fn next_cells(edit reader: csv.Reader) -> List<Text> {
   if reader.next() { reader.row.map(cell => csv.unescape_formula(cell)) } else { [] }
 }
 
@@ -60,7 +68,7 @@ const separators: [csv.Separator] = [',', ';', '\t', '|']
 
 // Names can be full of punctuation, so it goes by the headings that every file has. The guess is
 // for a file that lacks them, so that its refusal makes sense.
-fn separator_of(text: Str) -> csv.Separator {
+pub fn separator_of(text: Str) -> csv.Separator {
   for separator in separators {
     var reader = csv.reader(text, separator)
     headings = next_cells(edit reader) catch _ { continue }

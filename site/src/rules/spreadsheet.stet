@@ -1,7 +1,7 @@
 // Products and their stock as a CSV file, with a row for each product.
 import csv
 import ./catalog { Catalog, DepotId, NoIdsLeft }
-import ./columns { BadCell, Column, product_columns }
+import ./columns { BadCell, Column, product_columns, twin_row }
 import ./diet { Diet, Mark }
 import ./directory { Directory, Identity, identity }
 import ./entry { Entry, key_of }
@@ -226,11 +226,7 @@ fn Merge.add_row(edit self, columns: [Column], cells: [Text]) {
 
   given = filled(Entry {}, columns, cells)
   id = if @directory.find(given) is some(known) {
-    if @directory.has_twins(given) {
-      fail BadCell {
-        advice: "More than one product is called “{@catalog.products[known].full_name_in(none)}”, so this row could mean either. Rename or delete one of them.",
-      }
-    }
+    if @directory.has_twins(given) { fail twin_row(@catalog.products[known]) }
 
     prove @seen.has(known) or names(columns, cells, @catalog.products[known])
     @update(known, filled(Entry.of(@catalog.products[known]), columns, cells))
