@@ -1,0 +1,74 @@
+// Sharing one depot's stock among a batch's lines.
+import ./batch { Fill, Line, StandIn }
+import ./catalog { Catalog, Depot }
+import ./matching { Order, OrderPacks, Stock }
+import ./product { ProductId }
+import ./ranking { suggestions }
+
+// Every line has had its own product before any gets a stand-in, so a stand-in only takes packs
+// that nobody ordered.
+pub fn fill(catalog: Catalog, depot: Depot, lines: [Line]) -> List<Fill> {
+  var shelf = depot
+  owns = with_own_packs(catalog, edit shelf, lines)
+  with_stand_ins(catalog, edit shelf, owns)
+}
+
+// The packs that could be sent of a product, which is none if it's delisted or deleted.
+pub fn sendable(catalog: Catalog, depot: Depot, id: ProductId) -> Stock {
+  product = catalog.products.get(id) else return 0
+  if catalog.is_listed(product) { depot.stock_of(id) } else { 0 }
+}
+
+fn with_own_packs(catalog: Catalog, edit shelf: Depot, lines: [Line]) -> List<Fill> {
+  var fills = List<Fill>()
+  for line in lines {
+    own = min(line.packs, sendable(catalog, shelf, line.product))
+    shelf.stock[line.product] = shelf.stock_of(line.product) - own
+    fills.push(Fill { line, own })
+  }
+
+  fills
+}
+
+fn with_stand_ins(catalog: Catalog, edit shelf: Depot, owns: [Fill]) -> List<Fill> {
+  var fills = List<Fill>()
+  for it in owns {
+    stand_in = if open_order(catalog, it) is some(order) {
+      stand_in_for(catalog, shelf, order)
+    } else {
+      none
+    }
+
+    if stand_in is some(sent) {
+      shelf.stock[sent.product] = shelf.stock_of(sent.product) - sent.packs
+    }
+
+    fills.push(Fill { ..it, stand_in })
+  }
+
+  fills
+}
+
+// The order for a line's missing packs, unless there's no stand-in to look for.
+pub fn open_order(catalog: Catalog, fill: Fill) -> Order? {
+  if not fill.line.takes_stand_ins { return none }
+  packs = try OrderPacks.of(fill.missing())
+  Order { product: try catalog.products.get(fill.line.product), packs, needs: fill.line.needs }
+}
+
+// The pane's first stand-in, for as many of the order's packs as it has any for.
+fn stand_in_for(catalog: Catalog, shelf: Depot, order: Order) -> StandIn? {
+  var part = order
+  for covers in reverse 1..=order.packs {
+    part.packs = covers
+    best = suggestions(catalog, shelf, part).first() else continue
+    return StandIn {
+      product: best.product.id,
+      packs: best.packs,
+      covers,
+      is_approved: best.is_approved,
+    }
+  }
+
+  none
+}
