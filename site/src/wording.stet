@@ -5,6 +5,7 @@ import ./rules/measure { amount_text }
 import ./rules/money { price_text }
 import ./rules/product { Language, Product, ProductId }
 import ./rules/ranking { Suggestion, can_stand_in, rejections, suggestions }
+import ./rules/shortage { Shortage }
 
 pub fn amount_difference(order: Order, sent: Suggestion) -> Text {
   gap = sent.amount() - order.amount()
@@ -162,3 +163,26 @@ pub fn nearest_miss(
   reasons = nearest.objections.map(it => explain(it, order, other, stock, catalog.settings.limits))
   Miss { name: other.full_name_in(language), reasons }
 }
+
+// Says why a line is short. If it `has_stand_in`, that covers only some of the missing packs.
+pub fn explain_shortage(shortage: Shortage, has_stand_in: Bool) -> Text {
+  match shortage {
+    :deleted => "It's no longer in the catalog."
+    :delisted(brand) => "{brand} is delisted."
+    :too_few(0) => "It's sold out here."
+    :too_few(stock) => "The depot has only {packs_text(stock)}."
+    :taken => "Other lines took the stock."
+    :declined => "The shopper said no to stand-ins."
+    :stand_ins_taken => "Other lines took the stock that could have stood in."
+    :unmet(needs, is_certain) => {
+      subject = if has_stand_in { "No stand-in that would cover more" } else { "No stand-in" }
+      marks = needs.map(mark => mark.label.lower_ascii()).join(" and ")
+      "{subject} {if is_certain { "is" } else { "is known to be" }} {marks}."
+    }
+    :no_stand_in if has_stand_in => "A line gets one stand-in at most, and none covers more."
+    :no_stand_in => "Nothing here can stand in."
+  }
+}
+
+expect explain_shortage(:unmet([:vegan, :nut_free], false), true)
+  == "No stand-in that would cover more is known to be vegan and nut-free."
