@@ -1,4 +1,5 @@
 // The sentences that explain what the rules have worked out.
+import ./rules/batch { NearMiss }
 import ./rules/catalog { Catalog, Depot, Pair }
 import ./rules/matching { Candidate, Limits, Objection, Order, ceiling, judge }
 import ./rules/measure { amount_text }
@@ -148,20 +149,11 @@ pub proof fn the_pane_bears_out_the_outcome(
   }
 }
 
-// The product that comes nearest to standing in, and what stops it.
-pub data Miss { name: Text, reasons: List<Text> }
-
-pub fn nearest_miss(
-  catalog: Catalog,
-  depot: Depot,
-  product: Product,
-  language: Language?,
-) -> Miss? {
-  order = Order { product }
+pub fn nearest_miss(catalog: Catalog, depot: Depot, order: Order) -> NearMiss? {
   nearest = try rejections(catalog, depot, order).first()
   (other, stock) = (nearest.product, depot.stock_of(nearest.product.id))
   reasons = nearest.objections.map(it => explain(it, order, other, stock, catalog.settings.limits))
-  Miss { name: other.full_name_in(language), reasons }
+  NearMiss { product: other.id, reasons }
 }
 
 // Says why a line is short. If it `has_stand_in`, that covers only some of the missing packs.

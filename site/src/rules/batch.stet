@@ -1,7 +1,7 @@
 // A batch of real orders, which share one depot's stock.
 import ./diet { Mark }
 import ./matching { OrderPacks, Stock }
-import ./product { ProductId }
+import ./product { Product, ProductId }
 
 // One product in one order. The needs, and whether the shopper takes stand-ins, are the order's.
 pub data Line {
@@ -17,6 +17,7 @@ pub data StandIn { product: ProductId, packs: Stock, covers: OrderPacks, is_appr
 
 // What a line is sent. `own` is how many packs of the product that it ordered.
 pub data Fill { line: Line, own: Stock, stand_in: StandIn? = none }
+  where own + (stand_in?.covers else 0) <= line.packs
 
 pub fn Fill.missing(self) -> Int { @line.packs - @own }
 pub fn Fill.short(self) -> Int { @missing() - (@stand_in?.covers else 0) }
@@ -29,4 +30,45 @@ pub table Standing | label: Str {
 
 pub fn Fill.standing(self) -> Standing {
   if @short() > 0 { :short } else if @missing() > 0 { :made_up } else { :as_ordered }
+}
+
+// The product that comes nearest to standing in, and what stops it.
+pub data NearMiss { product: ProductId, reasons: List<Text> }
+
+// A line as the screen shows it. A short one has its `reasons`.
+pub data Answer { fill: Fill, reasons: List<Text> = [], miss: NearMiss? = none }
+
+// The products that it names.
+pub fn Answer.products(self) -> List<ProductId> {
+  var ids: List<ProductId> = [@fill.line.product]
+  if @fill.stand_in is some(it) { ids.push(it.product) }
+  if @miss is some(it) { ids.push(it.product) }
+  ids
+}
+
+// How many packs of a product are sent in all, and how many that leaves.
+pub data Pick { packs: Stock, left: Stock }
+
+// All that's shown of a batch. It has its own record of each product, so that once it's sent, no
+// change to the catalog can alter it.
+pub data Plan {
+  answers: List<Answer>,
+  picks: Map<ProductId, Pick>,
+  products: Map<ProductId, Product>,
+} where answers.all(it => it.products().all(id => products.has(id))) and picks.all((id, _) => products.has(id))
+
+pub fn Plan.count(self, standing: Standing) -> Int {
+  @answers.count(it => it.fill.standing() == standing)
+}
+
+// `deleted` has the last record of each product that was ordered, and has since been deleted.
+pub data Unsent { lines: List<Line>, deleted: Map<ProductId, Product> = Map() }
+
+pub type Batch = unsent(Unsent) | sent(Plan)
+
+pub fn Batch.lines(self) -> List<Line> {
+  match self {
+    :unsent(it) => it.lines
+    :sent(plan) => plan.answers.map(it => it.fill.line)
+  }
 }

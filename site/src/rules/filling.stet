@@ -1,5 +1,5 @@
 // Sharing one depot's stock among a batch's lines.
-import ./batch { Fill, Line, StandIn }
+import ./batch { Fill, Line, Pick, StandIn }
 import ./catalog { Catalog, Depot }
 import ./matching { Order, OrderPacks, Stock }
 import ./product { ProductId }
@@ -71,4 +71,17 @@ fn stand_in_for(catalog: Catalog, shelf: Depot, order: Order) -> StandIn? {
   }
 
   none
+}
+
+// Each product that the lines are sent, as itself or as a stand-in.
+pub fn pick_list(depot: Depot, fills: [Fill]) -> Map<ProductId, Pick> {
+  var totals = Map<ProductId, Int>()
+  for it in fills {
+    if it.own > 0 { totals.get_or_insert(it.line.product, 0) += it.own }
+    if it.stand_in is some(sent) { totals.get_or_insert(sent.product, 0) += sent.packs }
+  }
+
+  var picks = Map<ProductId, Pick>()
+  for id, packs in totals { picks[id] = Pick { packs, left: depot.stock_of(id) - packs } }
+  picks
 }

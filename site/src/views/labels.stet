@@ -59,11 +59,11 @@ pub view WeeklyOrders(id: ProductId) {
 
 // For a product that has no stand-in at the chosen depot, this says what came closest.
 pub view NearestMiss(product: Product) {
-  live miss = wording.nearest_miss(store.catalog, viewing.depot, product, viewing.language)
+  live miss = wording.nearest_miss(store.catalog, viewing.depot, Order { product })
 
   <span class="caption miss">
     if @miss is some(nearest) {
-      <span>{nearest.name}</span>
+      <span>{viewing.full_name_of(store.catalog.products[nearest.product])}</span>
       for reason in nearest.reasons { <small>{reason}</small> }
     } else {
       <small>"Nothing else is of its kind."</small>

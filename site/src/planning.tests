@@ -1,0 +1,92 @@
+// The ticket's cases of filling a batch, each from the sample at Ixelles.
+import ./cases {
+  basko_milk, first_case, flour, half_flour, half_milk, milk, spaghetti, tomatoes, top,
+}
+import ./rules/batch { Standing }
+import ./rules/order_file
+import ./sample { sample_catalog }
+
+fn planned(rows: Str, change: fn(edit Catalog)) -> Plan {
+  var catalog = sample_catalog()
+  lines = order_file.read(catalog, rows)
+  change(edit catalog)
+  plan_for(catalog, catalog.depots[0], Unsent { lines })
+}
+
+fn plan_of(rows: Str) -> Plan {
+  planned(rows, _ => {})
+}
+
+fn Plan.name(self, id: ProductId) -> Text { @products[id].full_name_in(none) }
+
+// Each line's order, its own packs, its stand-in, and how short it is and why.
+fn told(plan: Plan) -> List<Text> {
+  plan.answers.map(answer => {
+    it = answer.fill
+    var text = "{it.line.order}: {it.own}"
+    if it.stand_in is some(sent) { text.add(" + {sent.packs} {plan.name(sent.product)}") }
+    if it.short() > 0 { text.add(", {it.short()} short. {answer.reasons.join(" ")}") }
+    text
+  })
+}
+
+fn counts(plan: Plan) -> List<Int> { Standing.all.map(it => plan.count(it)) }
+
+const small_oil = "Atlas Extra virgin olive oil, 250 ml"
+const no_oil = "1 short. It's sold out here. Other lines took the stock that could have stood in."
+
+test "case 1: twelve small bottles are shared, and seventeen are enough" {
+  plan = plan_of(first_case)
+  expect told(plan)
+    == ["A: 0 + 6 {small_oil}", "B: 0 + 3 {small_oil}, {no_oil}", "C: 0, {no_oil}", "D: 2"]
+  expect counts(plan) == [1, 1, 2]
+  expect plan.picks.map((id, it) => "{it.packs} {plan.name(id)}, {it.left}")
+    == ["11 {small_oil}, 1"]
+
+  restocked = planned(first_case, it => it.set_stock(it.depots[0].id, plan.picks.keys()[0], 17))
+  expect told(restocked)
+    == ["A: 0 + 6 {small_oil}", "B: 0 + 6 {small_oil}", "C: 0 + 3 {small_oil}", "D: 2"]
+}
+
+test "case 2: a later order keeps its own flour, and needs and a no are heeded" {
+  rows = "{top}A,{flour},1,,\nB,{flour},1,,\nC,{flour},1,Organic,\nD,{flour},1,Halal,\nE,{flour},1,,no\nF,{half_flour},16,,"
+  expect told(plan_of(rows)) == [
+    "A: 0 + 2 Moulin Clair Plain flour, 500 g",
+    "B: 0 + 1 Zonnehof Stoneground flour, 1 kg",
+    "C: 0 + 1 Zonnehof Stoneground flour, 1 kg",
+    "D: 0, 1 short. It's sold out here. No stand-in is known to be halal.",
+    "E: 0, 1 short. It's sold out here. The shopper said no to stand-ins.",
+    "F: 16",
+  ]
+}
+
+test "case 3: a need on the last row holds for the whole order" {
+  rows = "{top}A,{tomatoes},1,,\nA,{flour},1,,\nA,{tomatoes},1,,\nA,{spaghetti},1,"
+  expect told(plan_of("{rows}organic,")) == [
+    "A: 0, 2 short. It's sold out here. No stand-in is organic.",
+    "A: 0 + 1 Zonnehof Stoneground flour, 1 kg",
+    "A: 1",
+  ]
+  expect told(plan_of("{rows},"))
+    == ["A: 0 + 1 Atlas Peeled tomatoes, 800 g", "A: 0 + 2 Moulin Clair Plain flour, 500 g", "A: 1"]
+}
+
+test "case 4: a stand-in makes up just the missing packs" {
+  plan = plan_of("{top}A,{half_milk},23,,")
+  expect told(plan) == ["A: 20 + 2 Polder Whole milk, 1 L"] and counts(plan) == [0, 1, 0]
+}
+
+test "case 5: a delisted brand is never sent, and a short line has its nearest miss" {
+  rows = "{top}A,{milk},2,,\nB,{basko_milk},1,,"
+  expect told(plan_of(rows)) == ["A: 2", "B: 0 + 1 Polder Whole milk, 1 L"]
+
+  plan = planned(rows, it => it.delist("Polder"))
+  expect told(plan) == [
+    "A: 0 + 2 Zonnehof Meadow milk, 1 L",
+    "B: 0, 1 short. It's sold out here. Nothing here can stand in.",
+  ]
+
+  miss = plan.answers[1].miss else panic("other milk is of its kind")
+  expect plan.name(miss.product) == "Zonnehof Meadow milk, 1 L"
+  expect miss.reasons == ["1 pack would cost €1.59, which is 52% more. The limit is 25%."]
+}
