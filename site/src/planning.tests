@@ -1,16 +1,27 @@
-// The ticket's cases of filling a batch, each from the sample at Ixelles.
+// The ticket's cases each start from the sample at Ixelles.
+import json
 import ./cases {
   basko_milk, first_case, flour, half_flour, half_milk, milk, spaghetti, tomatoes, top,
 }
-import ./rules/batch { Standing }
+import ./rules/backup
+import ./rules/batch { Batch, Standing }
+import ./rules/catalog { DepotId, OutOfDate }
 import ./rules/order_file
+import ./rules/rounds { Wish, lines_of }
+import ./rules/shops { Position, Shop, id_at }
 import ./sample { sample_catalog }
 
 fn planned(rows: Str, change: fn(edit Catalog)) -> Plan {
   var catalog = sample_catalog()
-  lines = order_file.read(catalog, rows)
+  catalog.import_batch(catalog.depots[0].id, order_file.read(catalog, rows))
   change(edit catalog)
-  plan_for(catalog, catalog.depots[0], Unsent { lines })
+  first_plan(catalog)
+}
+
+fn first_plan(catalog: Catalog) -> Plan {
+  depot = catalog.depots[0]
+  some(:unsent(batch)) = catalog.batches.get(depot.id) else panic("it has an unsent batch")
+  plan_for(catalog, depot, batch)
 }
 
 fn plan_of(rows: Str) -> Plan {
@@ -89,4 +100,80 @@ test "case 5: a delisted brand is never sent, and a short line has its nearest m
   miss = plan.answers[1].miss else panic("other milk is of its kind")
   expect plan.name(miss.product) == "Zonnehof Meadow milk, 1 L"
   expect miss.reasons == ["1 pack would cost €1.59, which is 52% more. The limit is 25%."]
+}
+
+test "case 5: a line keeps its product through a rename, and is short once that's deleted" {
+  rows = "{top}A,{milk},2,,\nB,{basko_milk},1,,"
+  id = plan_of(rows).lines()[0].product
+  plan = planned(rows, it => {
+    it.replace_product(Product { ..it.products[id], name: "Full milk" })
+    it.remove_product(id)
+    _ = it.add_product(sample_catalog().products[id])
+  })
+
+  expect told(plan)[0] == "A: 0, 2 short. It's no longer in the catalog."
+  expect plan.name(id) == "Polder Full milk, 1 L"
+}
+
+test "sending takes off just what the lines are sent, once, and the plan then outlasts its products" (
+  shop: Shop,
+  wishes: List<Wish>,
+  deleted: Position,
+) {
+  var catalog = shop.catalog()
+  (before, north) = (copy catalog, DepotId(1))
+  catalog.import_batch(north, lines_of(shop, wishes))
+  expect catalog.depots == before.depots
+  plan = first_plan(catalog)
+  catalog.send_batch(north, plan)
+  expect catalog.send_batch(north, plan) fails OutOfDate {}
+
+  expect catalog.depots[1] == before.depots[1]
+  for id, _ in catalog.products {
+    fills = plan.answers.map(it => it.fill)
+    packs = fills.filter(it => it.line.product == id).sum(it => it.own)
+      + fills.filter_map(it => it.stand_in).filter(it => it.product == id).sum(it => it.packs)
+    expect catalog.depots[0].stock_of(id) == before.depots[0].stock_of(id) - packs
+    expect plan.picks.get(id)?.packs == if packs > 0 { some(packs) } else { none }
+  }
+
+  catalog.remove_product(id_at(deleted))
+  expect backup.read(json.encode(catalog))?.batches.get(north) == Batch.sent(plan)
+}
+
+test "a plan can't be sent once its stock or its batch has changed" {
+  var catalog = sample_catalog()
+  (ixelles, lines) = (catalog.depots[0].id, order_file.read(catalog, first_case))
+  catalog.import_batch(ixelles, lines)
+  plan = first_plan(catalog)
+  match each("less", "more", "replaced", "discarded") {
+    "less" => catalog.set_stock(ixelles, lines[3].product, 10)
+    "more" => catalog.set_stock(ixelles, lines[3].product, 13)
+    "replaced" => catalog.import_batch(ixelles, lines[1..])
+    else => catalog.discard_batch(ixelles)
+  }
+
+  before = copy catalog
+  expect catalog.send_batch(ixelles, plan) fails OutOfDate {}
+  expect catalog == before
+}
+
+test "a backup is refused if its batch names a missing depot or product, or sends too much" {
+  var catalog = sample_catalog()
+  for depot in copy catalog.depots {
+    catalog.import_batch(depot.id, order_file.read(catalog, first_case))
+  }
+
+  catalog.send_batch(catalog.depots[0].id, first_plan(catalog))
+  text = json.encode(catalog)
+  expect backup.read(text) == catalog
+  for (sound, damaged) in [
+    (`[1,{"sent"`, `[99,{"sent"`),
+    (`"lines":[{"order":"A","product":38`, `"lines":[{"order":"A","product":99`),
+    (`"stand_in":{"product":39`, `"stand_in":{"product":99`),
+    (`"picks":[[39`, `"picks":[[99`),
+    (`"own":2`, `"own":3`),
+  ] {
+    expect backup.read(text.replace(sound, damaged)) is none
+  }
 }

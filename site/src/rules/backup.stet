@@ -25,6 +25,7 @@ spec fn no_look_alike_is_listed(catalog: Catalog) -> Bool {
 spec fn is_only_respelled(saved: Catalog, catalog: Catalog) -> Bool {
   identical(catalog.depots, saved.depots)
     and identical(catalog.swaps, saved.swaps)
+    and identical(catalog.batches, saved.batches)
     and catalog.settings == saved.settings
     and (every id, _ in saved.products { catalog.products.has(id) })
     and every id, product in catalog.products {

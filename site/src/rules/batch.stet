@@ -23,9 +23,9 @@ pub fn Fill.missing(self) -> Int { @line.packs - @own }
 pub fn Fill.short(self) -> Int { @missing() - (@stand_in?.covers else 0) }
 
 pub table Standing | label: Str {
-  as_ordered | "As ordered"
-  made_up    | "Made up"
-  short      | "Short"
+  as_ordered       | "As ordered"
+  made_up          | "Made up"
+  short            | "Short"
 }
 
 pub fn Fill.standing(self) -> Standing {
@@ -55,7 +55,11 @@ pub data Plan {
   answers: List<Answer>,
   picks: Map<ProductId, Pick>,
   products: Map<ProductId, Product>,
-} where answers.all(it => it.products().all(id => products.has(id))) and picks.all((id, _) => products.has(id))
+}
+  where answers.all(it => it.products().all(id => products.has(id)))
+    and picks.all((id, _) => products.has(id))
+
+pub fn Plan.lines(self) -> List<Line> { @answers.map(it => it.fill.line) }
 
 pub fn Plan.count(self, standing: Standing) -> Int {
   @answers.count(it => it.fill.standing() == standing)
@@ -66,9 +70,9 @@ pub data Unsent { lines: List<Line>, deleted: Map<ProductId, Product> = Map() }
 
 pub type Batch = unsent(Unsent) | sent(Plan)
 
-pub fn Batch.lines(self) -> List<Line> {
-  match self {
-    :unsent(it) => it.lines
-    :sent(plan) => plan.answers.map(it => it.fill.line)
+// Call it as a product is deleted. A sent batch has its own records already.
+pub fn Batch.remember(edit self, product: Product) {
+  if edit self is :unsent(it) and it.lines.any(line => line.product == product.id) {
+    it.deleted[product.id] = product
   }
 }

@@ -1,5 +1,6 @@
-// Everything that the staff maintain: products, depots, saved swaps and delisted brands.
+// Everything that the staff maintain: products, depots, saved swaps, delisted brands and batches.
 import json { Json }
+import ./batch { Batch, Line, Plan, Unsent }
 import ./matching { Candidate, Limits, Ruling, Stock }
 import ./product { Product, ProductId, WeeklyOrders }
 
@@ -23,6 +24,9 @@ pub data Settings { limits: Limits = Limits {}, popular_from: WeeklyOrders = 100
 // A change names something that has been removed, as it may have been in another tab.
 pub data Gone {}
 
+// A plan isn't for the depot's unsent batch and its stock as they are now.
+pub data OutOfDate {}
+
 // The id counter is at its maximum, as a hand-edited backup's can be. Such a catalog still opens.
 pub data NoIdsLeft {}
 
@@ -35,6 +39,7 @@ pub type Catalog {
   pub readonly depots: List<Depot>,
   pub readonly swaps: Map<Pair, Swap>,
   pub readonly delisted_brands: Set<Text>,
+  pub readonly batches: Map<DepotId, Batch> = Map(),
   pub settings: Settings,
   next_id: Int,
 }
@@ -51,6 +56,17 @@ pub type Catalog {
   // A swap always joins two different products that are in the catalog.
   claim every pair, _ in @swaps {
     pair.original != pair.stand_in and @products.has(pair.original) and @products.has(pair.stand_in)
+  }
+  // A batch is a depot's, and an unsent line can't come to mean a product that's added later.
+  // allow(slow-guard): There are as few batches as depots.
+  claim every id, _ in @batches { @depots.any(depot => depot.id == id) }
+  claim every _, batch in @batches {
+    if batch is :unsent(it) {
+      every line in it.lines {
+        @products.has(line.product)
+          or (it.deleted.has(line.product) and Int(line.product) < @next_id)
+      }
+    }
   }
   // The rest hold for a method that's added later too. A forbidden swap, a required mark or a
   // delisting that one of them lost would let a bad stand-in through.
@@ -159,7 +175,7 @@ pub fn Catalog.replace_product(edit self, product: Product) {
   @products[product.id] = product
 }
 
-// The product's stock and its swaps go with it.
+// The product's stock and its swaps go with it. An unsent batch that ordered it keeps its record.
 pub fn Catalog.remove_product(edit self, id: ProductId) {
   claim not @products.has(id)
   claim every other: ProductId {
@@ -169,6 +185,8 @@ pub fn Catalog.remove_product(edit self, id: ProductId) {
   claim @settings == old @settings and @depots.size == old @depots.size
   claim every at, depot in @depots { differs_only_in_stock_of(id, (old @depots)[at], depot) }
 
+  product = @products.get(id) else return
+  for _, edit batch in @batches { batch.remember(product) }
   @swaps.retain((pair, _) => pair.original != id and pair.stand_in != id)
   for edit depot in @depots { depot.stock.retain((stocked, _) => stocked != id) }
   @products.retain((other, _) => other != id)
@@ -226,14 +244,19 @@ pub fn Catalog.rename_depot(edit self, id: DepotId, name: Str) {
   @depots[at].name = name
 }
 
-// The last depot stays, since every answer is for some depot.
+// Its batch goes with it. The last depot stays, since every answer is for some depot.
 pub fn Catalog.remove_depot(edit self, id: DepotId) {
   claim succeeds == (old self).has_depot(id)
   claim @depots == (old @depots).filter(it => it.id != id or old @depots.size == 1)
-  claim identical(self, Catalog { ..old self, depots: @depots })
+  claim identical(self, Catalog { ..old self, depots: @depots, batches: @batches })
+  claim every other: DepotId {
+    identical(@batches.get(other), if @has_depot(other) { (old @batches).get(other) } else { none })
+  }
 
   at = @position_of(id)
-  if @depots.size > 1 { _ = @depots.remove(at) }
+  if @depots.size == 1 { return }
+  _ = @depots.remove(at)
+  @batches.retain((other, _) => other != id)
 }
 
 pub fn Catalog.set_stock(edit self, depot: DepotId, product: ProductId, packs: Stock) {
@@ -288,4 +311,27 @@ pub fn Catalog.relist(edit self, brand: Str) {
   claim identical(self, Catalog { ..old self, delisted_brands: @delisted_brands })
 
   @delisted_brands.swap_remove(brand)
+}
+
+// Gives a depot an unsent batch, in place of any that it has.
+pub fn Catalog.import_batch(edit self, depot: DepotId, lines: List<Line>) {
+  _ = @position_of(depot)
+  if not lines.all(line => @products.has(line.product)) { fail Gone {} }
+  @batches[depot] = :unsent(Unsent { lines })
+}
+
+pub fn Catalog.discard_batch(edit self, depot: DepotId) {
+  @batches.retain((other, _) => other != depot)
+}
+
+// Takes the pick list off the depot's stock, and keeps the plan in place of the unsent batch.
+pub fn Catalog.send_batch(edit self, depot: DepotId, plan: Plan) {
+  at = @position_of(depot)
+  some(:unsent(batch)) = @batches.get(depot) else fail OutOfDate {}
+  is_current = plan.lines() == batch.lines
+    and plan.picks.all((id, pick) => @depots[at].stock.get(id) == pick.packs + pick.left)
+  if not is_current { fail OutOfDate {} }
+
+  for id, pick in plan.picks { @depots[at].stock[id] = pick.left }
+  @batches[depot] = :sent(plan)
 }

@@ -63,3 +63,20 @@ test "a backup has everything" (shop: Shop, settings: Settings, product: Product
   catalog.save_swap(pair, Swap { ruling: :forbidden, note })
   expect json.try_decode<Catalog>(json.encode(catalog)) == catalog
 }
+
+test "a removed depot takes its own batch, and the last one keeps it" {
+  (start, pair) = two_flours()
+  var catalog = start
+  (north, south) = (DepotId(1), catalog.add_depot("South"))
+  lines: List<Line> = [Line { order: "A", product: pair.original, packs: 1 }]
+  for depot in [north, south] { catalog.import_batch(depot, lines) }
+  catalog.remove_depot(north)
+  catalog.remove_depot(south)
+  expect catalog.batches.keys() == [south]
+  expect catalog.import_batch(north, lines) fails Gone {}
+}
+
+test "a catalog that was saved before there were batches still opens" {
+  older = `{"products":[],"depots":[{"id":1,"name":"North","stock":[]}],"swaps":[],"delisted_brands":[],"settings":{"limits":{"less":10,"more":50,"dearer":25},"popular_from":100},"next_id":2}`
+  expect json.try_decode<Catalog>(older) == Catalog("North")
+}

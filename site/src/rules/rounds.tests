@@ -38,7 +38,8 @@ pub fn fill_by_hand(catalog: Catalog, lines: [Line]) -> List<Fill> {
     product = catalog.products.get(it.line.product) else continue
     var packs = it.line.packs - it.own
     while it.line.takes_stand_ins and it.stand_in is none and packs > 0 {
-      if suggestions(catalog, shelf, Order { product, packs, needs: it.line.needs }) is [first, ..] {
+      if suggestions(catalog, shelf, Order { product, packs, needs: it.line.needs })
+          is [first, ..] {
         it.stand_in = StandIn {
           product: first.product.id,
           packs: first.packs,

@@ -57,10 +57,12 @@ spec fn names_one_at_most(columns: [Column], cells: [Text], catalog: Catalog) ->
   }
 }
 
-// The swaps, the delisted brands and the settings, which a spreadsheet has no way to say.
+// The swaps, the delisted brands, the batches and the settings, which a spreadsheet has no way to
+// say.
 spec fn keeps_decisions(before: Catalog, after: Catalog) -> Bool {
   identical(after.swaps, before.swaps)
     and identical(after.delisted_brands, before.delisted_brands)
+    and identical(after.batches, before.batches)
     and after.settings == before.settings
 }
 
