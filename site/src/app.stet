@@ -7,6 +7,7 @@ import ./views/brands
 import ./views/depots
 import ./views/frame { Frame }
 import ./views/gaps
+import ./views/orders
 import ./views/product_editor
 import ./views/product_pane
 import ./views/products

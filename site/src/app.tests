@@ -4,7 +4,7 @@ with test_tabs
 
 const screens = [
   "/", "/products", "/products/2", "/products/2/edit", "/gaps", "/swaps", "/brands",
-  "/brands?name=Atlas", "/depots", "/settings",
+  "/brands?name=Atlas", "/depots", "/settings", "/orders",
 ]
 
 test "every screen fits a phone and a tablet, with the whole bar in reach" {

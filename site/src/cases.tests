@@ -1,4 +1,5 @@
-// The sample's products as the ticket's files of orders name them.
+// The sample's products as the ticket's files of orders name them, and a way to import one.
+import test_tabs { BrowserTab, css }
 
 pub const top = "Order,Brand,Name,Size,Packs,Needs,Substitutes\n"
 
@@ -13,3 +14,8 @@ pub const half_milk = "Polder,Whole milk,500 ml"
 pub const basko_milk = "Basko,Whole milk,1 L"
 
 pub const first_case = "{top}A,{oil},2,,\nB,{oil},2,,\nC,{oil},1,,\nD,{small_oil},2,,\n"
+
+pub fn import_orders(tab: BrowserTab, rows: Str) {
+  tab.add_file("orders.csv", "text/csv", rows.bytes)
+  tab.type(css("input[type=file]"), "orders.csv")
+}

@@ -1,9 +1,11 @@
 // Puts together what's shown of an unsent batch, from the catalog as it is now.
-import ./rules/batch { Answer, Fill, Plan, Unsent }
+import ./rules/batch { Answer, Fill, Line, Plan, StandIn, Unsent }
 import ./rules/catalog { Catalog, Depot }
 import ./rules/diet { Diet }
 import ./rules/filling { fill, open_order, pick_list }
+import ./rules/matching { Order }
 import ./rules/product { Product, ProductId }
+import ./rules/ranking { Suggestion }
 import ./rules/shortage { shortages }
 import ./wording
 
@@ -36,4 +38,11 @@ fn answer_for(catalog: Catalog, depot: Depot, filled: Fill) -> Answer {
 // A plan doesn't show marks, and they'd take half of the room that a sent one has in the browser.
 fn record_of(catalog: Catalog, batch: Unsent, id: ProductId) -> Product {
   Product { ..(catalog.products.get(id) else batch.deleted[id]), diet: Diet {} }
+}
+
+// A line's stand-in as a pane has it, with the order for the packs that it covers.
+pub fn as_suggested(plan: Plan, line: Line, stand_in: StandIn) -> (Order, Suggestion) {
+  order = Order { product: plan.products[line.product], packs: stand_in.covers }
+  product = plan.products[stand_in.product]
+  (order, Suggestion { product, packs: stand_in.packs, is_approved: stand_in.is_approved })
 }

@@ -1,5 +1,5 @@
 // The sentences that explain what the rules have worked out.
-import ./rules/batch { NearMiss }
+import ./rules/batch { Answer, NearMiss, Plan }
 import ./rules/catalog { Catalog, Depot, Pair }
 import ./rules/matching { Candidate, Limits, Objection, Order, ceiling, judge }
 import ./rules/measure { amount_text }
@@ -178,3 +178,10 @@ pub fn explain_shortage(shortage: Shortage, has_stand_in: Bool) -> Text {
 
 expect explain_shortage(:unmet([:vegan, :nut_free], false), true)
   == "No stand-in that would cover more is known to be vegan and nut-free."
+
+// A short line's reasons, and then its nearest miss with what stopped that.
+pub fn why_short(plan: Plan, answer: Answer, language: Language?) -> List<Text> {
+  miss = answer.miss else return answer.reasons
+  name = plan.products[miss.product].full_name_in(language)
+  answer.reasons + ["The nearest miss is {name}."] + miss.reasons
+}

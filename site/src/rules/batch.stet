@@ -65,6 +65,13 @@ pub fn Plan.count(self, standing: Standing) -> Int {
   @answers.count(it => it.fill.standing() == standing)
 }
 
+// The answers' places, with each order's together, where its first line is.
+pub fn Plan.by_order(self) -> List<Int> {
+  var orders = Map<Text, List<Int>>()
+  for at, answer in @answers { orders.get_or_insert(answer.fill.line.order, []).push(at) }
+  orders.values().flat_map(places => places)
+}
+
 // `deleted` has the last record of each product that was ordered, and has since been deleted.
 pub data Unsent { lines: List<Line>, deleted: Map<ProductId, Product> = Map() }
 

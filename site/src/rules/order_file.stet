@@ -167,3 +167,9 @@ fn merged(requests: [Request]) -> List<Line> {
     takes_stand_ins: not declined.has(order),
   })
 }
+
+// The first order of `lines` that's also in `earlier`.
+pub fn first_shared_order(earlier: [Line], lines: [Line]) -> Text? {
+  orders = Set.of(earlier.map(line => key_of(line.order)))
+  lines.first_where(line => orders.has(key_of(line.order)))?.order
+}

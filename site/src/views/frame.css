@@ -12,13 +12,18 @@
 .storage { position: fixed; inset: auto 1rem 4.5rem; z-index: 5; align-items: center; width: fit-content; margin-inline: auto; border: 1px solid var(--destructive); }
 
 /* As the window narrows, the bar gives up its ornaments before any of its controls. */
-@media (max-width: 72rem) {
+@media (max-width: 78rem) {
   .brand span { display: none; }
 }
-@media (min-width: 48rem) and (max-width: 66rem) {
+@media (min-width: 48rem) and (max-width: 72rem) {
   nav :global(svg) { display: none; }
 }
-@media (max-width: 30rem), (min-width: 48rem) and (max-width: 56rem) {
+@media (min-width: 48rem) and (max-width: 56rem) {
+  .shell > header { gap: 0.5rem; padding-inline: 0.75rem; }
+  nav { gap: 0; }
+  nav a { padding-inline: 0.4rem; }
+}
+@media (max-width: 30rem), (min-width: 48rem) and (max-width: 62rem) {
   .picker > :global(svg) { display: none; }
   .picker select { padding-inline-start: 0.6rem; }
 }

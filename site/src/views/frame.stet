@@ -36,6 +36,7 @@ pub view Frame(children: view()) {
       </a>
       <nav aria-label="Main">
         <NavLink href="/" icon={icons.sun}>"Today"</NavLink>
+        <NavLink href="/orders" icon={icons.clipboard_list}>"Orders"</NavLink>
         <NavLink href="/products" icon={icons.shopping_basket}>"Products"</NavLink>
         <NavLink href="/gaps" icon={icons.circle_dashed}>"Gaps"</NavLink>
         <NavLink href="/swaps" icon={icons.arrow_left_right}>"Swaps"</NavLink>

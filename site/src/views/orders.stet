@@ -1,0 +1,162 @@
+// The chosen depot's batch of orders, and how its stock is shared among them.
+import browser
+import icons { Icon }
+import uploads
+import ../planning
+import ../rules/batch { Line, Plan, Standing }
+import ../rules/catalog { Catalog, DepotId }
+import ../rules/diet { Mark }
+import ../rules/matching { max_order_packs }
+import ../rules/order_file
+import ../store
+import ../viewing
+import ./batch_lists { OrderLines }
+import ./frame { Frame }
+import ./question { Question }
+
+const example_csv: Str = embed "../example_orders.csv"
+
+// A file that has been read for a depot, and the catalog that it was read against.
+data Import { depot: DepotId, depot_name: Text, lines: List<Line>, seen: Catalog }
+
+fn save(take file: Import) {
+  Import { depot, depot_name, lines, seen } = take file
+  store.change(
+    "Imported {lines.size.with_noun("line", "lines")} for {depot_name}.",
+    it => it.import_batch(depot, lines),
+    seen: seen,
+  )
+}
+
+// What has to be said before a file replaces its depot's batch, if anything.
+fn warning_for(file: Import) -> Text? {
+  match try file.seen.batches.get(file.depot) {
+    :unsent(_) => "The batch that's there hasn't been sent."
+    :sent(plan) => {
+      order = try order_file.first_shared_order(plan.lines(), file.lines)
+      "Order “{order}” is in the batch that has been sent, so it could be sent twice."
+    }
+  }
+}
+
+pub view Orders() at "/orders" in Frame {
+  var asking: (Import, Text)? = none
+  var problem: Text? = none
+  live batch = store.catalog.batches.get(viewing.depot.id)
+  live plan: Plan? = match @batch {
+    some(:unsent(it)) => planning.plan_for(store.catalog, viewing.depot, it)
+    some(:sent(it)) => it
+    none => none
+  }
+
+  action import_orders(files: List<File>) {
+    queue if running
+
+    @problem = none
+    (depot, depot_name) = (viewing.depot.id, copy viewing.depot.name)
+    text = await Files.read_text(files.first() else return) else {
+      @problem = "That couldn't be read. It has to be UTF-8 text."
+      return
+    }
+
+    lines = order_file.read(store.catalog, text) catch refusal {
+      @problem = "Nothing was imported. {refusal.message}"
+      return
+    }
+
+    file = Import { depot, depot_name, lines, seen: store.catalog }
+    if warning_for(file) is some(warning) { @asking = (file, warning) } else { save(file) }
+  }
+
+  fn answer(is_sure: Bool) {
+    (file, _) = @asking.take() else return
+    if is_sure { save(file) }
+  }
+
+  // A refusal is about the file that was chosen for one depot.
+  task forget_problem {
+    restart on viewing.depot.id
+
+    @problem = none
+  }
+
+  <title>"Orders · Next Best"</title>
+  <main class="flow">
+    <header>
+      <hgroup>
+        <h1>"Orders at {viewing.depot.name}"</h1>
+        <p class="state">
+          match @batch {
+            none => "Share this depot's stock among a batch of real orders."
+            some(:unsent(_)) => "Not sent yet. It follows the catalog, and has taken no stock."
+            some(:sent(_)) => "Sent, and taken off the stock. This is the batch as it was then."
+          }
+        </p>
+      </hgroup>
+      <div class="row">
+        <uploads.FileButton
+          class={if @batch is none { "primary" }}
+          accept=".csv,text/csv"
+          multiple={false}
+          on.files={import_orders(value)}
+        >
+          <Icon name={icons.upload}/>"Import orders"
+        </uploads.FileButton>
+      </div>
+    </header>
+    if @problem is some(message) { <p class="alert danger" role="alert">{message}</p> }
+    if @plan is some(shown) {
+      <PlanShown key={viewing.depot.id} plan={shown}/>
+    } else {
+      <FileGuide/>
+    }
+    if @asking is some((file, warning)) {
+      <Question
+        title="Replace the batch at {file.depot_name}?"
+        accept="Replace batch"
+        decline="Cancel"
+        on.answer={answer(value)}
+      >
+        {warning}
+      </Question>
+    }
+  </main>
+}
+
+view PlanShown(plan: Plan) {
+  <dl class="stats">
+    <div><dt>"Lines as ordered"</dt><dd>{plan.count(:as_ordered).with_commas()}</dd></div>
+    <div><dt>"Made up by a stand-in"</dt><dd>{plan.count(:made_up).with_commas()}</dd></div>
+    <div><dt>"Short"</dt><dd>{plan.count(:short).with_commas()}</dd></div>
+  </dl>
+  <OrderLines plan={plan}/>
+}
+
+view FileGuide() {
+  <section class="card stack guide">
+    <h2>"There's no batch here yet"</h2>
+    <p>"Import a CSV file with a row for each product in each order, and these columns."</p>
+    <dl>
+      <dt>"Order"</dt>
+      <dd>"The order's number or name. Earlier rows are served first."</dd>
+      <dt>"Brand, Name, Size"</dt>
+      <dd>"The product, as it's written in the catalog's spreadsheet."</dd>
+      <dt>"Packs"</dt>
+      <dd>"A whole number from 1 to {max_order_packs}."</dd>
+      <dt>"Needs " <small>"optional"</small></dt>
+      <dd>
+        "Marks that the order's stand-ins have to carry, between commas or semicolons: {Mark.all.map(it => it.label).join(", ")}."
+      </dd>
+      <dt>"Substitutes " <small>"optional"</small></dt>
+      <dd>
+        "Yes, no or blank, which is yes. A need or a no on any row holds for its whole order."
+      </dd>
+    </dl>
+    <div class="row">
+      <button on.click={Files.download(File([example_csv], "example orders.csv"))}>
+        <Icon name={icons.download}/>"Download an example"
+      </button>
+      <span class="muted">"It works with the sample catalog."</span>
+    </div>
+  </section>
+}
