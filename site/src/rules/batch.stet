@@ -72,6 +72,11 @@ pub fn Plan.by_order(self) -> List<Int> {
   orders.values().flat_map(places => places)
 }
 
+// The products to pick, with those of a kind together, as they're likely to be on the shelves.
+pub fn Plan.by_kind(self) -> List<ProductId> {
+  @picks.keys().sorted_by(id => (@products[id].kind, @products[id].brand))
+}
+
 // `deleted` has the last record of each product that was ordered, and has since been deleted.
 pub data Unsent { lines: List<Line>, deleted: Map<ProductId, Product> = Map() }
 

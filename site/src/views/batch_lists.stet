@@ -1,5 +1,6 @@
 // The lists of a batch. They draw from its plan alone, which a sent batch has kept as it was.
 import fields
+import icons { Icon }
 import extra/data_table
 import ../planning
 import ../rules/batch { Answer, Fill, Plan, Standing }
@@ -34,7 +35,7 @@ const line_columns = [
   data_table.column("standing", "Status", cell_class: "wrap", searchable: false),
 ]
 
-pub view OrderLines(plan: Plan) {
+pub view OrderLines(plan: Plan, on.download) {
   var hides_as_ordered = false
   live rows = plan.by_order().map(at => line_row(plan, at))
   live shown = @rows.filter(row => not @hides_as_ordered or row.standing != :as_ordered)
@@ -45,6 +46,9 @@ pub view OrderLines(plan: Plan) {
       <label>
         <input type="checkbox" checked={edit @hides_as_ordered}/>"Only lines not as ordered"
       </label>
+    }
+    view buttons() {
+      <button on.click={on.download()}><Icon name={icons.download}/>"Download order lines"</button>
     }
     view cell(row, field) {
       answer = plan.answers.get(row.at) else return
@@ -116,4 +120,36 @@ view StatusCell(plan: Plan, answer: Answer) {
       <small>{reason}</small>
     }
   </span>
+}
+
+data PickRow { id: ProductId, product: Text, packs: Int, left: Int }
+PickRow is fields.Fields
+
+pub view PickList(plan: Plan, is_sent: Bool, on.download) {
+  live rows = plan.by_kind().map(id => PickRow {
+    id,
+    product: viewing.full_name_of(plan.products[id]),
+    packs: plan.picks[id].packs,
+    left: plan.picks[id].left,
+  })
+
+  live columns = [
+    data_table.column("product", "Product", cell_class: "wrap"),
+    data_table.column("packs", "Packs", searchable: false),
+    data_table.column("left", if is_sent { "Left when sent" } else { "Will be left" }, searchable: false),
+  ]
+  live table = data_table.table(@rows, row => "{Int(row.id)}", @columns)
+
+  <data_table.DataTable table={@table} label="Pick list" empty="There's nothing to pick.">
+    view buttons() {
+      <button on.click={on.download()}><Icon name={icons.download}/>"Download pick list"</button>
+    }
+    view cell(row, field) {
+      match field {
+        "product" => if plan.products.get(row.id) is some(it) { <RecordCell product={it}/> }
+        "packs" => <strong class="picked">{row.packs.with_commas()}</strong>
+        else => <span class="left">{row.left.with_commas()}</span>
+      }
+    }
+  </data_table.DataTable>
 }

@@ -2,6 +2,8 @@
 import browser
 import icons { Icon }
 import uploads
+import widgets/tabs
+import ../plan_files
 import ../planning
 import ../rules/batch { Line, Plan, Standing }
 import ../rules/catalog { Catalog, DepotId }
@@ -10,11 +12,36 @@ import ../rules/matching { max_order_packs }
 import ../rules/order_file
 import ../store
 import ../viewing
-import ./batch_lists { OrderLines }
+import ./batch_lists { OrderLines, PickList }
 import ./frame { Frame }
 import ./question { Question }
 
 const example_csv: Str = embed "../example_orders.csv"
+
+live batch = store.catalog.batches.get(viewing.depot.id)
+live is_sent = @batch is some(:sent(_))
+
+live plan: Plan? = match @batch {
+  some(:unsent(it)) => planning.plan_for(store.catalog, viewing.depot, it)
+  some(:sent(it)) => it
+  none => none
+}
+
+table Listing | label: Str {
+  lines       | "Order lines"
+  picks       | "Pick list"
+}
+
+fn download(listing: Listing) {
+  store.catch_up()
+  newest = @plan else return
+  text = match listing {
+    :lines => plan_files.order_lines(newest, viewing.language)
+    :picks => plan_files.pick_list(newest, viewing.language)
+  }
+
+  Files.download(File([text], "{listing.label.lower_ascii()}.csv"))
+}
 
 // A file that has been read for a depot, and the catalog that it was read against.
 data Import { depot: DepotId, depot_name: Text, lines: List<Line>, seen: Catalog }
@@ -32,8 +59,8 @@ fn save(take file: Import) {
 fn warning_for(file: Import) -> Text? {
   match try file.seen.batches.get(file.depot) {
     :unsent(_) => "The batch that's there hasn't been sent."
-    :sent(plan) => {
-      order = try order_file.first_shared_order(plan.lines(), file.lines)
+    :sent(earlier) => {
+      order = try order_file.first_shared_order(earlier.lines(), file.lines)
       "Order “{order}” is in the batch that has been sent, so it could be sent twice."
     }
   }
@@ -42,12 +69,6 @@ fn warning_for(file: Import) -> Text? {
 pub view Orders() at "/orders" in Frame {
   var asking: (Import, Text)? = none
   var problem: Text? = none
-  live batch = store.catalog.batches.get(viewing.depot.id)
-  live plan: Plan? = match @batch {
-    some(:unsent(it)) => planning.plan_for(store.catalog, viewing.depot, it)
-    some(:sent(it)) => it
-    none => none
-  }
 
   action import_orders(files: List<File>) {
     queue if running
@@ -106,7 +127,7 @@ pub view Orders() at "/orders" in Frame {
     </header>
     if @problem is some(message) { <p class="alert danger" role="alert">{message}</p> }
     if @plan is some(shown) {
-      <PlanShown key={viewing.depot.id} plan={shown}/>
+      <PlanShown key={viewing.depot.id} shown={shown}/>
     } else {
       <FileGuide/>
     }
@@ -123,13 +144,29 @@ pub view Orders() at "/orders" in Frame {
   </main>
 }
 
-view PlanShown(plan: Plan) {
+view PlanShown(shown: Plan) {
+  var listing = Listing.lines
+
   <dl class="stats">
-    <div><dt>"Lines as ordered"</dt><dd>{plan.count(:as_ordered).with_commas()}</dd></div>
-    <div><dt>"Made up by a stand-in"</dt><dd>{plan.count(:made_up).with_commas()}</dd></div>
-    <div><dt>"Short"</dt><dd>{plan.count(:short).with_commas()}</dd></div>
+    <div><dt>"Lines as ordered"</dt><dd>{shown.count(:as_ordered).with_commas()}</dd></div>
+    <div><dt>"Made up by a stand-in"</dt><dd>{shown.count(:made_up).with_commas()}</dd></div>
+    <div><dt>"Short"</dt><dd>{shown.count(:short).with_commas()}</dd></div>
   </dl>
-  <OrderLines plan={plan}/>
+  <tabs.Tabs
+    id="lists"
+    aria-label="Lists"
+    items={Listing.all}
+    selected={@listing}
+    on.select={@listing = value}
+  >
+    view label(it) { {it.label} }
+  </tabs.Tabs>
+  <tabs.Panel id="lists">
+    match @listing {
+      :lines => <OrderLines plan={shown} on.download={download(:lines)}/>
+      :picks => <PickList plan={shown} is_sent={@is_sent} on.download={download(:picks)}/>
+    }
+  </tabs.Panel>
 }
 
 view FileGuide() {

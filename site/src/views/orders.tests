@@ -147,3 +147,53 @@ test "each depot has its own batch, which changes no other screen" {
     expect tab.texts(css("main > :not(p.muted)")) == plain.texts(css("main > :not(p.muted)"))
   }
 }
+
+fn picks(tab: BrowserTab) -> List<Text> {
+  tab.click("Pick list")
+  tab.texts(css("tbody :is(.caption > *, .picked, .left)"))
+}
+
+// The order lines and the pick list, as they download.
+fn files(tab: BrowserTab) -> List<Text> {
+  earlier = tab.downloads().size
+  for target in ["Order lines", "Download order lines", "Pick list", "Download pick list"] {
+    tab.click(target)
+  }
+
+  tab.downloads()[earlier..].map(file => file.text().trim_prefix("\u{feff}").lines().join("\n"))
+}
+
+test "case 1: the pick list is 11 small oil, leaving 1" {
+  expect picks(open_with(first_case))
+    == ["Extra virgin olive oil", "Atlas · 250 ml · €3.19", "11", "1"]
+}
+
+test "both lists download whole, in the chosen language" {
+  tab = open_with("{top}=1+1,{half_milk},23,,\n007,{flour},1,halal,\n007,{spaghetti},1,,")
+  tab.type("Language of product names", "French")
+  tab.click("Only lines not as ordered")
+  expect files(tab).map(text => text.replace("\"", "")) == [
+    """
+      Order,Brand,Name,Size,Packs,Status,Packs as ordered,Stand-in brand,Stand-in name,Stand-in size,Stand-in packs,In place of packs,Amount,Price,Packs short,Why
+      '=1+1,Polder,Lait entier,500 ml,23,Made up,20,Polder,Lait entier,1 L,2,3,500 ml more,€0.21 dearer,0,
+      '007,Moulin Clair,Farine de blé,1 kg,1,Short,0,,,,,,,,1,It's sold out here. No stand-in is known to be halal.
+      '007,Basko,Spaghetti,500 g,1,As ordered,1,,,,,,,,0,
+      """,
+    """
+      Brand,Name,Size,Packs,Left
+      Basko,Spaghetti,500 g,1,28
+      Polder,Lait entier,500 ml,20,0
+      Polder,Lait entier,1 L,2,62
+      """,
+  ]
+  expect tab.texts(css(".caption strong")) == ["Spaghetti", "Lait entier", "Lait entier"]
+}
+
+test "each list has something to say when it's empty" {
+  tab = open_with("{top}A,{flour},1,,no")
+  expect picks(tab).is_empty() and tab.is_visible("There's nothing to pick.")
+  tab.type("Depot", "Schaerbeek")
+  import_orders(tab, "{top}A,{flour},1,,no")
+  tab.click("Only lines not as ordered")
+  expect tab.is_visible("Every line is as ordered.")
+}
