@@ -19,6 +19,10 @@ import ./views/today
 claim before Catalog.remove_product(_, _) { dialog.confirm returned true }
 claim before Catalog.remove_depot(_, _) { dialog.confirm returned true }
 
+// Nor does one send or discard a batch.
+claim before Catalog.send_batch(_, _, _) { dialog.confirm returned true }
+claim before Catalog.discard_batch(_, _) { dialog.confirm returned true }
+
 view NotFound(error: CallError) at else in Frame {
   <title>"Not found · Next Best"</title>
   <main class="flow narrow">

@@ -1,4 +1,5 @@
 import test_tabs { css, open_tab }
+import ./cases { first_case, import_orders, oil }
 
 with test_tabs
 
@@ -29,6 +30,18 @@ test "on a phone, a list shows until one of its rows is opened" {
   expect tab.is_visible("Moulin Clair")
 }
 
+test "a batch fits a phone, and can be sent there" {
+  tab = open_tab("/orders")
+  tab.resize(360, 640)
+  import_orders(tab, "{first_case}{"W".repeat(60)},{oil},99,vegan; gluten-free; halal,")
+  for target in ["Only lines not as ordered", "Pick list", "Mark as sent", "Send batch"] {
+    expect not tab.overflows_horizontally(css("html"))
+    tab.click(target)
+  }
+
+  expect tab.texts(css(".left")) == ["1"] and not tab.is_visible("Mark as sent")
+}
+
 test "an address that doesn't exist leads back to Today" {
   tab = open_tab("/nowhere")
   tab.click("Go to Today")
@@ -38,4 +51,11 @@ test "an address that doesn't exist leads back to Today" {
 test "no run of clicks and typing makes the page panic" {
   set_time_limit(6m)
   for address in screens { open_tab(address, browser: address).run_random_steps(25) }
+}
+
+test "no run of clicks and typing makes it panic with a batch in place" {
+  set_time_limit(120s)
+  tab = open_tab("/orders")
+  import_orders(tab, first_case)
+  tab.run_random_steps(40)
 }

@@ -5,7 +5,7 @@ import storage
 import extra/undo
 import widgets/toasts
 import ./rules/backup
-import ./rules/catalog { Catalog, Gone, NoIdsLeft }
+import ./rules/catalog { Catalog, Gone, NoIdsLeft, OutOfDate }
 import ./sample { sample_catalog }
 
 pub const storage_key = "catalog"
@@ -41,7 +41,7 @@ task ask_before_closing {
 // that was `seen` when it opened.
 pub fn change(
   message: Str,
-  make_change: pure fn(edit Catalog) fails Gone | NoIdsLeft,
+  make_change: pure fn(edit Catalog) fails Gone | NoIdsLeft | OutOfDate,
   seen: Catalog? = none,
 ) -> ignorable Bool {
   before = copy (seen else @catalog)
@@ -58,7 +58,7 @@ data Unseen {}
 
 // A change was chosen by looking at `seen`. If anything else has been saved since, it might undo a
 // decision that the person knows nothing of, so it's refused.
-fn save(seen: Catalog, make_change: pure fn(edit Catalog) fails Gone | NoIdsLeft) -> Bool {
+fn save(seen: Catalog, make_change: pure fn(edit Catalog) fails Gone | NoIdsLeft | OutOfDate) -> Bool {
   @saved.change(catalog => {
     is_seen = catalog == seen
     make_change(edit catalog)
@@ -67,7 +67,7 @@ fn save(seen: Catalog, make_change: pure fn(edit Catalog) fails Gone | NoIdsLeft
     reason = match refusal {
       Gone(_) => "That's no longer in the catalog, so nothing was changed."
       NoIdsLeft(full) => full.advice()
-      Unseen(_) => "The catalog was changed in another tab, so this wasn't saved. Look again, and repeat it if it's still right."
+      Unseen(_) | OutOfDate(_) => "The catalog was changed in another tab, so this wasn't saved. Look again, and repeat it if it's still right."
     }
 
     toasts.show(reason, kind: :error)

@@ -46,7 +46,7 @@ view DepotCard(depot: Depot) {
     (id, name, seen) = (depot.id, depot.name, store.catalog)
     is_sure = await dialog.confirm(
       "Remove {name}?",
-      detail: "Its stock counts go with it.",
+      detail: "Its stock counts{if seen.batches.has(id) { " and its batch of orders" } else { "" }} go with it.",
       accept: "Remove depot",
       is_destructive: true,
     )

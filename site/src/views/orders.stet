@@ -2,6 +2,7 @@
 import browser
 import icons { Icon }
 import uploads
+import widgets/dialog
 import widgets/tabs
 import ../plan_files
 import ../planning
@@ -12,6 +13,7 @@ import ../rules/matching { max_order_packs }
 import ../rules/order_file
 import ../store
 import ../viewing
+import ../wording
 import ./batch_lists { OrderLines, PickList }
 import ./frame { Frame }
 import ./question { Question }
@@ -41,6 +43,47 @@ fn download(listing: Listing) {
   }
 
   Files.download(File([text], "{listing.label.lower_ascii()}.csv"))
+}
+
+// Another tab can choose another depot, or send this batch, while the question is open. So what's
+// sent is the plan that was shown as it opened.
+action mark_as_sent() {
+  skip if running
+
+  (depot, name, seen) = (viewing.depot.id, copy viewing.depot.name, store.catalog)
+  shown = copy (@plan else return)
+  packs = wording.packs_text(shown.picks.values().sum(it => it.packs))
+  is_sure = await dialog.confirm(
+    "Mark this batch as sent?",
+    detail: "That takes the pick list's {packs} off the stock at {name}.",
+    accept: "Send batch",
+  )
+  if is_sure {
+    store.change(
+      "Took {packs} off the stock at {name}.",
+      it => it.send_batch(depot, shown),
+      seen: seen,
+    )
+  }
+}
+
+action discard() {
+  skip if running
+
+  (depot, name, seen) = (viewing.depot.id, copy viewing.depot.name, store.catalog)
+  is_sure = await dialog.confirm(
+    "Discard the batch at {name}?",
+    detail: if @is_sent {
+      "It has been sent, and its packs stay off the stock."
+    } else {
+      "It hasn't been sent."
+    },
+    accept: "Discard batch",
+    is_destructive: true,
+  )
+  if is_sure {
+    store.change("Discarded the batch at {name}.", it => it.discard_batch(depot), seen: seen)
+  }
 }
 
 // A file that has been read for a depot, and the catalog that it was read against.
@@ -123,6 +166,14 @@ pub view Orders() at "/orders" in Frame {
         >
           <Icon name={icons.upload}/>"Import orders"
         </uploads.FileButton>
+        if @batch is not none {
+          <button on.click={discard()}><Icon name={icons.trash_2}/>"Discard"</button>
+        }
+        if @batch is some(:unsent(_)) {
+          <button class="primary" on.click={mark_as_sent()}>
+            <Icon name={icons.truck}/>"Mark as sent"
+          </button>
+        }
       </div>
     </header>
     if @problem is some(message) { <p class="alert danger" role="alert">{message}</p> }

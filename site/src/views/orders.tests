@@ -197,3 +197,161 @@ test "each list has something to say when it's empty" {
   tab.click("Only lines not as ordered")
   expect tab.is_visible("Every line is as ordered.")
 }
+
+fn send(tab: BrowserTab) {
+  tab.click("Mark as sent")
+  tab.click("Send batch")
+}
+
+// Small oil's stock at Ixelles and at Saint-Gilles.
+fn small_oil_stock() -> List<Text> {
+  pane = open_tab(small_oil_pane)
+  stock = [
+    pane.value(small_oil_at_ixelles),
+    pane.value(small_oil_at_ixelles.replace("Ixelles", "Saint-Gilles")),
+  ]
+  pane.close()
+  stock
+}
+
+test "case 6: sending asks first, takes the pick list off one depot's stock, and can be undone" {
+  tab = open_with(first_case)
+  tab.click("Mark as sent")
+  expect tab.is_visible("That takes the pick list's 11 packs off the stock at Ixelles.")
+  tab.click("Cancel")
+  expect small_oil_stock() == ["12", "10"]
+
+  send(tab)
+  expect small_oil_stock() == ["1", "10"] and not tab.is_visible("Mark as sent")
+  expect open_tab("/").texts(css(".answer p"))[6] == "Nothing can stand in"
+  tab.type("Depot", "Saint-Gilles")
+  expect tab.is_visible("There's no batch here yet")
+  tab.type("Depot", "Ixelles")
+
+  sent = tab.stored(:local, "catalog")
+  import_orders(tab, first_case)
+  expect tab.is_visible("Order “A” is in the batch that has been sent, so it could be sent twice.")
+  tab.click("Cancel")
+  expect tab.stored(:local, "catalog") == sent
+
+  tab.click("Undo the last change")
+  expect small_oil_stock() == ["12", "10"] and tab.is_visible("Mark as sent")
+}
+
+test "case 6: a sent batch shows and downloads as it was, whatever is edited or deleted" {
+  tab = open_with(first_case)
+  (shown, downloaded) = (tab.texts(css("tbody tr")), files(tab))
+  send(tab)
+  tab.visit("{small_oil_pane}/edit")
+  tab.click("Delete")
+  tab.click("Delete product")
+  tab.visit("/products/38/edit")
+  for (field, text) in [("Name", "Sunflower oil"), ("Pack size", "2 kg"), ("Price in euros", "1")] {
+    tab.type(field, text)
+  }
+
+  tab.click("Save product")
+  tab.click("Settings")
+  tab.click("Download backup")
+  other = open_tab("/settings", browser: "laptop")
+  other.add_file("catalog.json", "application/json", tab.downloads()[2].body)
+  other.type(css("input[accept*=json]"), "catalog.json")
+  other.click("Replace catalog")
+
+  for it in [tab, other] {
+    it.visit("/orders")
+    expect sends(it) == [six_small, three_small, "Nothing", "2 as ordered"]
+    expect it.texts(css("tbody tr")) == shown and files(it) == downloaded
+    expect picks(it) == ["Extra virgin olive oil", "Atlas · 250 ml · €3.19", "11", "1"]
+    expect not it.is_visible("Mark as sent")
+    it.type("Language of product names", "Dutch")
+    expect picks(it)[0] == "Extra vierge olijfolie"
+  }
+}
+
+test "a sent batch is replaced without a question, unless the file has one of its orders" {
+  (order, asks) = each(("E", false), (" d", true))
+  tab = open_with(first_case)
+  send(tab)
+  import_orders(tab, "{top}Z,{milk},1,,\n{order},{milk},1,,")
+  expect tab.is_visible("Replace batch") == asks
+  if asks { tab.click("Replace batch") }
+  expect counts(tab) == ["2", "0", "0"] and small_oil_stock() == ["1", "10"]
+}
+
+test "discarding asks first, changes no stock, and can be undone" {
+  was_sent = each(false, true)
+  tab = open_with(first_case)
+  if was_sent { send(tab) }
+  before = tab.stored(:local, "catalog")
+  for answer in ["Cancel", "Discard batch"] {
+    expect counts(tab) == ["1", "1", "2"]
+    tab.click("Discard")
+    tab.click(answer)
+  }
+
+  expect tab.is_visible("There's no batch here yet")
+  expect small_oil_stock()[0] == if was_sent { "1" } else { "12" }
+  tab.click("Undo the last change")
+  expect tab.stored(:local, "catalog") == before
+}
+
+test "removing a depot says that its batch goes too" {
+  tab = open_with(first_case)
+  tab.click("Depots")
+  tab.click("Remove Ixelles")
+  expect tab.is_visible("Its stock counts and its batch of orders go with it.")
+  tab.click("Remove depot")
+  expect (tab.stored(:local, "catalog") else "").contains(`"batches":[]`)
+}
+
+test "case 8: of two tabs that say yes to sending, the second is refused" {
+  first = open_with(first_case)
+  second = open_tab("/orders")
+  for tab in [first, second] { tab.click("Mark as sent") }
+  for tab in [first, second] { tab.click("Send batch") }
+  expect second.has_text(css(".toasts"), "The catalog was changed in another tab")
+  expect small_oil_stock() == ["1", "10"]
+}
+
+test "no question about a batch saves over another tab's change, heard or not" {
+  (confirm, is_heard) = (each("Send batch", "Discard batch", "Replace batch"), each(true, false))
+  (tab, other) = (open_with(first_case), open_tab("/", browser: "elsewhere"))
+  match confirm {
+    "Send batch" => tab.click("Mark as sent")
+    "Discard batch" => tab.click("Discard")
+    else => import_orders(tab, "{top}Z,{milk},1,,")
+  }
+
+  // This leaves the stock as it was, so only the check for two tabs can stop the sending.
+  other.store(:local, "catalog", tab.stored(:local, "catalog"))
+  other.visit("/products/38")
+  other.click("Forbid Atlas Extra virgin olive oil, 250 ml")
+  theirs = other.stored(:local, "catalog")
+  tab.store(:local, "catalog", theirs, is_heard: is_heard)
+  tab.click(confirm)
+  expect tab.stored(:local, "catalog") == theirs
+  expect tab.has_text(css(".toasts"), "The catalog was changed in another tab")
+  expect counts(tab) == ["1", "0", "3"]
+}
+
+test "an import doesn't replace a batch that this tab hadn't heard of" {
+  (tab, other) = (open_tab("/orders"), open_tab("/orders", browser: "elsewhere"))
+  import_orders(other, first_case)
+  tab.store(:local, "catalog", other.stored(:local, "catalog"), is_heard: false)
+  import_orders(tab, "{top}Z,{milk},1,,")
+  expect tab.has_text(css(".toasts"), "The catalog was changed in another tab")
+  expect counts(tab) == ["1", "1", "2"]
+}
+
+test "the batch that was asked about is sent, even if another tab chooses another depot" {
+  tab = open_with(first_case)
+  other = open_tab("/orders")
+  other.type("Depot", "Saint-Gilles")
+  import_orders(other, first_case)
+  other.type("Depot", "Ixelles")
+  tab.click("Mark as sent")
+  other.type("Depot", "Saint-Gilles")
+  tab.click("Send batch")
+  expect small_oil_stock() == ["1", "10"]
+}
