@@ -5,7 +5,7 @@ import ./rules/matching { Candidate, Limits, Objection, Order, ceiling, judge }
 import ./rules/measure { amount_text }
 import ./rules/money { price_text }
 import ./rules/product { Language, Product, ProductId }
-import ./rules/ranking { Suggestion, can_stand_in, rejections, suggestions }
+import ./rules/ranking { Suggestion, can_stand_in, nearest_rejection, rejections, suggestions }
 import ./rules/shortage { Shortage }
 
 pub fn amount_difference(order: Order, sent: Suggestion) -> Text {
@@ -150,7 +150,7 @@ pub proof fn the_pane_bears_out_the_outcome(
 }
 
 pub fn nearest_miss(catalog: Catalog, depot: Depot, order: Order) -> NearMiss? {
-  nearest = try rejections(catalog, depot, order).first()
+  nearest = try nearest_rejection(catalog, depot, order)
   (other, stock) = (nearest.product, depot.stock_of(nearest.product.id))
   reasons = nearest.objections.map(it => explain(it, order, other, stock, catalog.settings.limits))
   NearMiss { product: other.id, reasons }

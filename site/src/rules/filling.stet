@@ -3,7 +3,7 @@ import ./batch { Fill, Line, Pick, StandIn }
 import ./catalog { Catalog, Depot }
 import ./matching { Order, OrderPacks, Stock }
 import ./product { ProductId }
-import ./ranking { suggestions }
+import ./ranking { most_suggested_for, suggestions }
 
 // Every line has had its own product before any gets a stand-in, so a stand-in only takes packs
 // that nobody ordered.
@@ -58,19 +58,15 @@ pub fn open_order(catalog: Catalog, fill: Fill) -> Order? {
 
 // The pane's first stand-in, for as many of the order's packs as it has any for.
 fn stand_in_for(catalog: Catalog, shelf: Depot, order: Order) -> StandIn? {
-  var part = order
-  for covers in reverse 1..=order.packs {
-    part.packs = covers
-    best = suggestions(catalog, shelf, part).first() else continue
-    return StandIn {
-      product: best.product.id,
-      packs: best.packs,
-      covers,
-      is_approved: best.is_approved,
-    }
+  var most = 0
+  for _, product in catalog.products {
+    if most_suggested_for(catalog, shelf, order, product, most + 1) is some(more) { most = more }
+    if most == order.packs { break }
   }
 
-  none
+  covers = try OrderPacks.of(most)
+  best = suggestions(catalog, shelf, Order { ..order, packs: covers })[0]
+  StandIn { product: best.product.id, packs: best.packs, covers, is_approved: best.is_approved }
 }
 
 // Each product that the lines are sent, as itself or as a stand-in.

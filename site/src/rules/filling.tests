@@ -1,3 +1,4 @@
+import ../sample { sample_catalog }
 import ./fixtures { flour, marked, stocked }
 import ./matching { Limits }
 import ./rounds { Wish, fill_by_hand, lines_of }
@@ -45,5 +46,16 @@ test "a batch is filled as it would be by hand" (shop: Shop, wishes: List<Wish>,
   var catalog = shop.catalog()
   catalog.settings.limits = limits else Limits {}
   lines = lines_of(shop, wishes)
+  expect fill(catalog, catalog.depots[0], lines) == fill_by_hand(catalog, lines)
+}
+
+test "large orders from the sample are filled as they would be by hand" (
+  wishes: List<(u8, OrderPacks)>,
+  limits: Limits?,
+) {
+  var catalog = sample_catalog()
+  catalog.settings.limits = limits else Limits {}
+  ids = catalog.products.keys()
+  lines = wishes.map(((at, packs)) => line(Int(ids[Int(at) % ids.size]), packs))
   expect fill(catalog, catalog.depots[0], lines) == fill_by_hand(catalog, lines)
 }

@@ -215,6 +215,28 @@ pub fn would_do_if_stocked(order: Order, candidate: Candidate, limits: Limits) -
   room.fewest <= min(room.most_by_size, room.most_by_price)
 }
 
+// The most of an order's packs that a candidate may be sent for, if that's `least` or more. A batch
+// asks this of every line, so it skips the counts that the stock or the price rules out.
+pub fn most_covered(order: Order, candidate: Candidate, limits: Limits, least: Int) -> OrderPacks? {
+  require least >= 1
+
+  (wanted, offered) = (order.product, candidate.product)
+  least_amount = wanted.size.amount * (100 - limits.less)
+  most_cost = wanted.price * if candidate.is_approved() { ceiling * 100 } else { 100 + limits.dearer }
+  most = min(order.packs, most_within(candidate.stock * offered.size.amount * 100, least_amount))
+  if most < least or offered.price * least_amount > most_cost * offered.size.amount { return none }
+  if not product_objections(order, candidate).is_empty() { return none }
+
+  var part = order
+  for covers in reverse least..=most {
+    part.packs = covers
+    room = room_for(part, candidate, limits)
+    if room.fewest <= min(room.most_by_size, room.most_by_price) { return covers }
+  }
+
+  none
+}
+
 fn product_objections(order: Order, candidate: Candidate) -> List<Objection> {
   claim result.is_empty() == is_suitable(order, candidate)
   claim every objection in result { is_true_of_product(objection, order, candidate) }

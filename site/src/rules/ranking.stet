@@ -2,8 +2,8 @@
 import ./catalog { Catalog, Depot, Pair, Swap }
 import ./diet { Mark }
 import ./matching {
-  Limits, Objection, Order, Ruling, Stock, judge, may_send, may_send_if_stocked,
-  would_do_if_stocked,
+  Limits, Objection, Order, OrderPacks, Ruling, Stock, judge, may_send, may_send_if_stocked,
+  most_covered, would_do_if_stocked,
 }
 import ./product { Product, ProductId }
 
@@ -138,6 +138,21 @@ pub fn is_suggested_if_stocked(catalog: Catalog, order: Order, product: Product)
   would_do_if_stocked(order, candidate, catalog.settings.limits)
 }
 
+// The most of an order's packs that `product` is suggested for, if that's `least` or more.
+pub fn most_suggested_for(
+  catalog: Catalog,
+  depot: Depot,
+  order: Order,
+  product: Product,
+  least: Int,
+) -> OrderPacks? {
+  require least >= 1
+
+  if not is_considered(catalog, order.product, product) { return none }
+  candidate = catalog.candidate(depot, order.product.id, product)
+  most_covered(order, candidate, catalog.settings.limits, least)
+}
+
 fn is_considered(catalog: Catalog, original: Product, product: Product) -> Bool {
   product.id != original.id
     and (product.kind == original.kind or catalog.ruling(original.id, product.id) is not none)
@@ -270,8 +285,30 @@ pub fn rejections(catalog: Catalog, depot: Depot, order: Order) -> List<Rejectio
     }
   }
 
-  found.sort_by(it => (it.objections.any(objection => objection.is_lasting()), it.objections.size))
+  found.sort_by(it => remoteness(it.objections))
   found
+}
+
+// The first of `rejections`. A batch wants one for each short line, so this stops at a miss that
+// none could be nearer than.
+pub fn nearest_rejection(catalog: Catalog, depot: Depot, order: Order) -> Rejection? {
+  chains = two_approvals_away(catalog, order.product.id)
+  var nearest: Rejection? = none
+  for id, product in catalog.products {
+    if not is_considered(catalog, order.product, product) and not chains.has(id) { continue }
+    candidate = catalog.candidate(depot, order.product.id, product)
+    :rejected(objections) = judge(order, candidate, catalog.settings.limits) else continue
+    far = remoteness(objections)
+    if nearest is some(it) and remoteness(it.objections) <= far { continue }
+    nearest = Rejection { product, objections, via: chains.get(id) }
+    if far == (false, 1) { break }
+  }
+
+  nearest
+}
+
+fn remoteness(objections: [Objection]) -> (Bool, Int) {
+  (objections.any(objection => objection.is_lasting()), objections.size)
 }
 
 // A product of the same kind never just goes missing from a pane, and never shows in both lists.

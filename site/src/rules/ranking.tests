@@ -1,4 +1,6 @@
 import ./fixtures { flour, rule, stocked }
+import ./rounds { Few }
+import ./shops { Shop }
 
 fn order_of(catalog: Catalog, id: Int) -> Order {
   Order { product: catalog.products[ProductId(id)] }
@@ -85,4 +87,12 @@ test "the ceiling grows with the order" {
   expect suggestions(catalog, depot, Order { ..one, packs: 2 })
       .map(it => (Int(it.product.id), it.packs))
     == [(4, 1), (3, 1)]
+}
+
+test "the nearest miss is the first that the pane turns down" (shop: Shop, packs: Few) {
+  catalog = shop.catalog()
+  for _, product in catalog.products {
+    (depot, order) = (catalog.depots[0], Order { product, packs })
+    expect nearest_rejection(catalog, depot, order) == rejections(catalog, depot, order).first()
+  }
 }

@@ -4,8 +4,7 @@ import ./catalog { Catalog, Depot }
 import ./diet { Mark }
 import ./filling { open_order }
 import ./matching { Order, Stock }
-import ./product { Product }
-import ./ranking { suggest }
+import ./ranking { most_suggested_for }
 
 // `unmet` has the order's needs that stop a stand-in. If it isn't `certain`, a look at a label
 // could mend that.
@@ -36,29 +35,19 @@ pub fn shortages(catalog: Catalog, depot: Depot, fill: Fill) -> List<Shortage> {
   [of_product, of_stand_ins(catalog, depot, order, fill.stand_in?.covers else 0)]
 }
 
-fn of_stand_ins(catalog: Catalog, depot: Depot, order: Order, covered: Int) -> Shortage {
+fn of_stand_ins(catalog: Catalog, depot: Depot, order: Order, covered: Size) -> Shortage {
+  if catalog.products.any(
+    (_, it) => most_suggested_for(catalog, depot, order, it, covered + 1) is not none
+  ) {
+    return :stand_ins_taken
+  }
+
+  if order.needs.is_empty() { return :no_stand_in }
   without_needs = Order { ..order, needs: [] }
-  better =
-    catalog.products.values().filter(it => covers_more(catalog, depot, without_needs, it, covered))
+  better = catalog.products.values()
+    .filter(it => most_suggested_for(catalog, depot, without_needs, it, covered + 1) is not none)
   if better.is_empty() { return :no_stand_in }
-  if better.any(it => order.needs.all(mark => it.diet.carries(mark))) { return :stand_ins_taken }
 
   needs = order.needs.filter(mark => better.any(it => not it.diet.carries(mark)))
   :unmet(needs, better.all(it => needs.any(mark => it.diet.status(mark) == :absent)))
-}
-
-fn covers_more(
-  catalog: Catalog,
-  depot: Depot,
-  order: Order,
-  product: Product,
-  covered: Int,
-) -> Bool {
-  var part = order
-  for covers in (covered + 1)..=order.packs {
-    part.packs = covers
-    if suggest(catalog, depot, part, product) is not none { return true }
-  }
-
-  false
 }

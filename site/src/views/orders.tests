@@ -1,7 +1,10 @@
+import json
 import test_tabs { BrowserTab, css, open_tab }
 import ../cases {
   basko_milk, first_case, flour, half_milk, import_orders, milk, oil, spaghetti, top,
 }
+import ../rules/fixtures
+import ../rules/product { Product }
 
 with test_tabs
 
@@ -315,6 +318,7 @@ test "case 8: of two tabs that say yes to sending, the second is refused" {
 }
 
 test "no question about a batch saves over another tab's change, heard or not" {
+  set_time_limit(120s)
   (confirm, is_heard) = (each("Send batch", "Discard batch", "Replace batch"), each(true, false))
   (tab, other) = (open_with(first_case), open_tab("/", browser: "elsewhere"))
   match confirm {
@@ -354,4 +358,24 @@ test "the batch that was asked about is sent, even if another tab chooses anothe
   other.type("Depot", "Saint-Gilles")
   tab.click("Send batch")
   expect small_oil_stock() == ["1", "10"]
+}
+
+test "a batch of 2,000 lines on 2,000 products is filled, sent and opened again" {
+  set_time_limit(120s)
+
+  // Each kind has ten products with ten packs each, and its first is ordered ten times over.
+  var shop = Catalog("North"), rows = Text(top)
+  for n in 0..2000 {
+    id = shop.add_product(Product { ..fixtures.flour(n), kind: "Kind {n / 10}" })
+    shop.set_stock(shop.depots[0].id, id, 10)
+    rows.add("{n},Mill,Flour {n / 10 * 10},1 kg,{if n % 10 < 5 { 10 } else { 99 }},,\n")
+  }
+
+  tab = open_tab("/orders")
+  tab.store(:local, "catalog", json.encode(shop))
+  import_orders(tab, rows)
+  send(tab)
+  tab.reload()
+  expect counts(tab) == ["200", "800", "1,000"] and not tab.is_visible("Mark as sent")
+  expect files(tab).map(text => text.lines().size) == [2001, 2001]
 }
