@@ -10,6 +10,9 @@ import ./rules/shortage { shortages }
 import ./wording
 
 pub fn plan_for(catalog: Catalog, depot: Depot, batch: Unsent) -> Plan {
+  claim result.answers.map(it => it.fill) == fill(catalog, depot, batch.lines)
+  claim identical(result.picks, pick_list(depot, fill(catalog, depot, batch.lines)))
+
   fills = fill(catalog, depot, batch.lines)
   answers = fills.map(it => answer_for(catalog, depot, it))
 

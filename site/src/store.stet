@@ -58,7 +58,10 @@ data Unseen {}
 
 // A change was chosen by looking at `seen`. If anything else has been saved since, it might undo a
 // decision that the person knows nothing of, so it's refused.
-fn save(seen: Catalog, make_change: pure fn(edit Catalog) fails Gone | NoIdsLeft | OutOfDate) -> Bool {
+fn save(
+  seen: Catalog,
+  make_change: pure fn(edit Catalog) fails Gone | NoIdsLeft | OutOfDate,
+) -> Bool {
   @saved.change(catalog => {
     is_seen = catalog == seen
     make_change(edit catalog)

@@ -14,6 +14,7 @@ pub data Line {
 
 // `packs` of another product, which are sent in place of `covers` of a line's own.
 pub data StandIn { product: ProductId, packs: Stock, covers: OrderPacks, is_approved: Bool }
+  where packs >= 1
 
 // What a line is sent. `own` is how many packs of the product that it ordered.
 pub data Fill { line: Line, own: Stock, stand_in: StandIn? = none }
@@ -21,6 +22,19 @@ pub data Fill { line: Line, own: Stock, stand_in: StandIn? = none }
 
 pub fn Fill.missing(self) -> Int { @line.packs - @own }
 pub fn Fill.short(self) -> Int { @missing() - (@stand_in?.covers else 0) }
+
+// How many packs of a product these lines are sent, as itself and as a stand-in.
+pub spec fn total_sent(fills: [Fill], id: ProductId) -> Int {
+  fills.sum(it => it.own_packs_of(id) + it.stand_in_packs_of(id))
+}
+
+pub spec fn Fill.own_packs_of(self, id: ProductId) -> Int {
+  if @line.product == id { @own } else { 0 }
+}
+
+pub spec fn Fill.stand_in_packs_of(self, id: ProductId) -> Int {
+  if @stand_in is some(it) and it.product == id { it.packs } else { 0 }
+}
 
 pub table Standing | label: Str {
   as_ordered       | "As ordered"
@@ -86,5 +100,13 @@ pub type Batch = unsent(Unsent) | sent(Plan)
 pub fn Batch.remember(edit self, product: Product) {
   if edit self is :unsent(it) and it.lines.any(line => line.product == product.id) {
     it.deleted[product.id] = product
+  }
+}
+
+// The lines are the same, no record is lost, and any line for this product has one.
+pub spec fn Batch.has_remembered(self, before: Batch, product: Product) -> Bool {
+  :unsent(was) = before else return identical(self, before)
+  self is :unsent(it) and it.lines == was.lines and every line in it.lines {
+    if line.product == product.id or was.deleted.has(line.product) { it.deleted.has(line.product) }
   }
 }

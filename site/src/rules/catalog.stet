@@ -81,6 +81,13 @@ pub type Catalog {
     every id, product in old @products { @products.get(id) == product }
   }
   claim every method except [delist, relist] { @delisted_brands == old @delisted_brands }
+  claim every method except [
+    import_batch,
+    discard_batch,
+    send_batch,
+    remove_product,
+    remove_depot,
+  ] { identical(@batches, old @batches) }
   claim every method { @next_id >= old @next_id }
 
 pub Catalog is Json
@@ -184,12 +191,28 @@ pub fn Catalog.remove_product(edit self, id: ProductId) {
 
   claim @settings == old @settings and @depots.size == old @depots.size
   claim every at, depot in @depots { differs_only_in_stock_of(id, (old @depots)[at], depot) }
+  claim every depot: DepotId {
+    match ((old @batches).get(depot), @batches.get(depot)) {
+      (some(:unsent(before)), some(:unsent(after))) => after.lines == before.lines
+      (before, after) => identical(after, before)
+    }
+  }
 
-  product = @products.get(id) else return
-  for _, edit batch in @batches { batch.remember(product) }
   @swaps.retain((pair, _) => pair.original != id and pair.stand_in != id)
   for edit depot in @depots { depot.stock.retain((stocked, _) => stocked != id) }
+  prove every depot in @depots {
+    every stocked, _ in depot.stock { stocked != id and @products.has(stocked) }
+  }
+
+  if @products.get(id) is some(product) { remember(edit @batches, product) }
   @products.retain((other, _) => other != id)
+}
+
+fn remember(edit batches: Map<DepotId, Batch>, product: Product) {
+  claim batches.keys() == (old batches).keys()
+  claim every id, batch in batches { batch.has_remembered((old batches)[id], product) }
+
+  for _, edit batch in batches { batch.remember(product) }
 }
 
 // Saves a ruling in place of any earlier one for the pair.
@@ -315,23 +338,86 @@ pub fn Catalog.relist(edit self, brand: Str) {
 
 // Gives a depot an unsent batch, in place of any that it has.
 pub fn Catalog.import_batch(edit self, depot: DepotId, lines: List<Line>) {
+  claim succeeds == (@has_depot(depot) and every line in lines { @products.has(line.product) })
+  claim if fails {
+    identical(self, old self)
+  } else {
+    @batches.get(depot) == Batch.unsent(Unsent { lines })
+  }
+
+  claim identical(self, Catalog { ..old self, batches: @batches })
+    and keeps_other_batches(old self, self, depot)
+
   _ = @position_of(depot)
   if not lines.all(line => @products.has(line.product)) { fail Gone {} }
   @batches[depot] = :unsent(Unsent { lines })
 }
 
 pub fn Catalog.discard_batch(edit self, depot: DepotId) {
+  claim not @batches.has(depot)
+  claim identical(self, Catalog { ..old self, batches: @batches })
+    and keeps_other_batches(old self, self, depot)
+
   @batches.retain((other, _) => other != depot)
 }
 
 // Takes the pick list off the depot's stock, and keeps the plan in place of the unsent batch.
 pub fn Catalog.send_batch(edit self, depot: DepotId, plan: Plan) {
+  claim if fails { identical(self, old self) }
+  claim identical(self, Catalog { ..old self, depots: @depots, batches: @batches })
+    and keeps_other_batches(old self, self, depot)
+
+  // Only an unsent batch can be sent, and it's then unsent no more.
+  claim succeeds == (old self).is_ready_for(depot, plan)
+  claim if succeeds { identical(@batches.get(depot), some(Batch.sent(plan))) }
+
+  claim @depots.size == old @depots.size
+  claim every at, after in @depots {
+    before = (old @depots)[at]
+    if succeeds and before.id == depot {
+      after.id == before.id and after.name == before.name and every id: ProductId {
+        after.stock_of(id) == before.stock_of(id) - (plan.picks.get(id)?.packs else 0)
+      }
+    } else {
+      identical(after, before)
+    }
+  }
+
   at = @position_of(depot)
   some(:unsent(batch)) = @batches.get(depot) else fail OutOfDate {}
   is_current = plan.lines() == batch.lines
     and plan.picks.all((id, pick) => @depots[at].stock.get(id) == pick.packs + pick.left)
   if not is_current { fail OutOfDate {} }
 
-  for id, pick in plan.picks { @depots[at].stock[id] = pick.left }
+  var stock = copy @depots[at].stock
+  for id, pick in plan.picks {
+    invariant every other: ProductId {
+      stock.get(other)
+        == if plan.picks.has(other) and not _rest.has(other) {
+          some(plan.picks[other].left)
+        } else {
+          @depots[at].stock.get(other)
+        }
+    }
+
+    stock[id] = pick.left
+  }
+
+  @depots[at].stock = stock
   @batches[depot] = :sent(plan)
+}
+
+// The plan is for the depot's unsent lines, and for the stock that it has now.
+spec fn Catalog.is_ready_for(self, depot: DepotId, plan: Plan) -> Bool {
+  @batches.get(depot) is some(:unsent(batch))
+    and plan.lines() == batch.lines
+    and any it in @depots {
+      it.id == depot and every id, pick in plan.picks { it.stock.get(id) == pick.packs + pick.left }
+    }
+}
+
+spec fn keeps_other_batches(before: Catalog, after: Catalog, depot: DepotId) -> Bool {
+  every other: DepotId {
+    other == depot or identical(after.batches.get(other), before.batches.get(other))
+  }
 }

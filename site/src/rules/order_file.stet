@@ -146,9 +146,25 @@ fn read_substitutes(cell: Str) -> Bool {
 // Rows with the same order and product become one line, at the first one's place. A need or a "no"
 // on any row holds for its whole order.
 fn merged(requests: [Request]) -> List<Line> {
+  claim if succeeds {
+    every request in requests {
+      every line in result {
+        if line.order == request.line.order {
+          (every mark in request.line.needs { line.needs.has(mark) })
+            and (request.line.takes_stand_ins or not line.takes_stand_ins)
+        }
+      }
+    }
+  }
+
   var needs = Set<(Text, Mark)>(), declined = Set<Text>()
   var totals = Map<(Text, ProductId), OrderPacks>()
-  for request in requests {
+  for at, request in requests {
+    invariant every it in requests[..at] {
+      (every mark in it.line.needs { needs.has((it.line.order, mark)) })
+        and (it.line.takes_stand_ins or declined.has(it.line.order))
+    }
+
     row = request.line
     for mark in row.needs { needs.add((row.order, mark)) }
     if not row.takes_stand_ins { declined.add(row.order) }

@@ -49,7 +49,7 @@ spec fn has_every_mark(order: Order, offered: Product) -> Bool {
 }
 
 // What must never reach a shopper, said of the catalog's own records and not of the rules' helpers.
-spec fn is_harmless(catalog: Catalog, depot: Depot, order: Order, sent: Suggestion) -> Bool {
+pub spec fn is_harmless(catalog: Catalog, depot: Depot, order: Order, sent: Suggestion) -> Bool {
   (wanted, offered) = (order.product, sent.product)
   ruling = catalog.swaps.get(Pair { original: wanted.id, stand_in: offered.id })?.ruling
 
@@ -68,7 +68,7 @@ spec fn is_harmless(catalog: Catalog, depot: Depot, order: Order, sent: Suggesti
 }
 
 // The limits on amount and price, also said of the records alone.
-spec fn is_within_limits(limits: Limits, order: Order, sent: Suggestion) -> Bool {
+pub spec fn is_within_limits(limits: Limits, order: Order, sent: Suggestion) -> Bool {
   amount_wanted = order.packs * order.product.size.amount
   amount_sent = sent.packs * sent.product.size.amount
   (cost_wanted, cost_sent) = (order.packs * order.product.price, sent.packs * sent.product.price)
@@ -147,6 +147,16 @@ pub fn most_suggested_for(
   least: Int,
 ) -> OrderPacks? {
   require least >= 1
+  claim if result is some(covers) {
+    least <= covers <= order.packs
+      and can_stand_in(catalog, depot, Order { ..order, packs: covers }, product)
+  }
+
+  claim every more: OrderPacks {
+    if least <= more <= order.packs and more > (result else 0) {
+      not can_stand_in(catalog, depot, Order { ..order, packs: more }, product)
+    }
+  }
 
   if not is_considered(catalog, order.product, product) { return none }
   candidate = catalog.candidate(depot, order.product.id, product)
@@ -292,6 +302,12 @@ pub fn rejections(catalog: Catalog, depot: Depot, order: Order) -> List<Rejectio
 // The first of `rejections`. A batch wants one for each short line, so this stops at a miss that
 // none could be nearer than.
 pub fn nearest_rejection(catalog: Catalog, depot: Depot, order: Order) -> Rejection? {
+  claim if result is some(it) {
+    candidate = catalog.candidate(depot, order.product.id, it.product)
+    identical(catalog.products.get(it.product.id), some(it.product))
+      and judge(order, candidate, catalog.settings.limits) == :rejected(it.objections)
+  }
+
   chains = two_approvals_away(catalog, order.product.id)
   var nearest: Rejection? = none
   for id, product in catalog.products {

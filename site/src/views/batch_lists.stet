@@ -136,7 +136,11 @@ pub view PickList(plan: Plan, is_sent: Bool, on.download) {
   live columns = [
     data_table.column("product", "Product", cell_class: "wrap"),
     data_table.column("packs", "Packs", searchable: false),
-    data_table.column("left", if is_sent { "Left when sent" } else { "Will be left" }, searchable: false),
+    data_table.column(
+      "left",
+      if is_sent { "Left when sent" } else { "Will be left" },
+      searchable: false,
+    ),
   ]
   live table = data_table.table(@rows, row => "{Int(row.id)}", @columns)
 

@@ -106,7 +106,9 @@ pub view CatalogFiles() {
         <Icon name={icons.upload}/>"Import spreadsheet"
       </uploads.FileButton>
     </div>
-    <p>"A backup has everything, with the swaps, the delisted brands, the batches of orders and the settings."</p>
+    <p>
+      "A backup has everything, with the swaps, the delisted brands, the batches of orders and the settings."
+    </p>
     <div class="row">
       <button on.click={download_backup()}>
         <Icon name={icons.download}/>"Download backup"
