@@ -114,7 +114,16 @@ pub fn Catalog.brands(self) -> List<Text> {
   }
 
   var brands = copy @delisted_brands
-  for _, product in @products { brands.add(product.brand) }
+  for _, product in @products {
+    invariant every brand in @delisted_brands { brands.has(brand) }
+    invariant every id, it in @products { _rest.has(id) or brands.has(it.brand) }
+    invariant every brand in brands {
+      @delisted_brands.has(brand) or any _, it in @products { it.brand == brand }
+    }
+
+    brands.add(product.brand)
+  }
+
   brands.keys()
 }
 

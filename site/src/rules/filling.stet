@@ -84,7 +84,7 @@ pub fn fill(catalog: Catalog, depot: Depot, lines: [Line]) -> List<Fill> {
 }
 
 // The packs that could be sent of a product, which is none if it's delisted or deleted.
-pub fn sendable(catalog: Catalog, depot: Depot, id: ProductId) -> Stock {
+fn sendable(catalog: Catalog, depot: Depot, id: ProductId) -> Stock {
   product = catalog.products.get(id) else return 0
   if catalog.is_listed(product) { depot.stock_of(id) } else { 0 }
 }
