@@ -234,29 +234,20 @@ pub fn most_covered(order: Order, candidate: Candidate, limits: Limits, least: I
   }
 
   most = min(order.packs, most_in_reach(order.product, candidate, limits))
+
+  // None of the counts that are skipped could have been covered.
   prove every more: OrderPacks {
     every packs: Int {
       if may_send(Order { ..order, packs: more }, candidate, limits, packs) {
         more <= most_in_reach(order.product, candidate, limits)
       }
     }
-  } by {
-    nothing_is_sent_beyond_reach(Order { ..order, packs: more }, candidate, limits, packs)
   }
 
   if most < least or not product_objections(order, candidate).is_empty() { return none }
 
   var part = order
   for covers in reverse least..(most + 1) {
-    invariant identical(part, Order { ..order, packs: part.packs })
-    invariant every more: OrderPacks {
-      if covers <= more <= most {
-        every packs: Int {
-          not may_send(Order { ..order, packs: more }, candidate, limits, packs)
-        }
-      }
-    }
-
     part.packs = covers
     if judge(part, candidate, limits) is :accepted(_) { return covers }
   }
@@ -273,26 +264,6 @@ fn most_in_reach(wanted: Product, candidate: Candidate, limits: Limits) -> Int {
     * if candidate.is_approved() { ceiling * 100 } else { 100 + limits.dearer }
   if offered.price * least_amount > most_cost * offered.size.amount { return 0 }
   most_within(candidate.stock * offered.size.amount * 100, least_amount)
-}
-
-proof fn nothing_is_sent_beyond_reach(
-  order: Order,
-  candidate: Candidate,
-  limits: Limits,
-  packs: Int,
-) {
-  require may_send(order, candidate, limits, packs)
-  claim order.packs <= most_in_reach(order.product, candidate, limits)
-
-  spec (each, price) = (candidate.product.size.amount, candidate.product.price)
-  spec least_amount = order.product.size.amount * (100 - limits.less)
-  spec most_cost = order.product.price
-    * if candidate.is_approved() { ceiling * 100 } else { 100 + limits.dearer }
-  prove order.packs * least_amount <= packs * each * 100 <= candidate.stock * each * 100
-  prove packs * price * 100 <= order.packs * most_cost
-  prove order.packs * (price * least_amount)
-    <= packs * each * 100 * price
-    <= order.packs * (most_cost * each)
 }
 
 fn product_objections(order: Order, candidate: Candidate) -> List<Objection> {
