@@ -123,20 +123,30 @@ These always hold:
   shows and downloads as it was sent, in any language, and can't be sent again. Importing, discarding
   and sending are each one change, for undo and for two tabs.
 
-Where the ticket was silent, these were chosen:
+These are choices that the owner hasn't confirmed:
 
 - Two orders are the same if their names are, so "a-17" joins "A-17" and takes its spelling.
 - A short line says that other lines took the stock if they took packs of its own product that it wanted,
   or if a stand-in would have covered more of its missing packs from the untouched shelf.
+- If no stand-in could have covered more, the line names the order's needs that are to blame. If none
+  are, it gives the pane's nearest miss for the missing packs.
 - A stand-in's difference in amount and price is from the packs that it covers.
 - A deleted product's line shows the name that it had last.
-- A download has its whole list, whatever the screen is filtered by.
+- An order's lines are shown together, where its first is. The pick list goes by kind, and then by brand.
+- A download has its whole list, whatever the screen is filtered by. An order such as 007 gets a ' before
+  it there, so that a spreadsheet keeps it as it is.
 - Discarding asks first. Discarding a sent batch puts no stock back, and forgets its orders.
 
 ## Limits
 
 - The catalog is meant for about 2,000 products. With three depots, the slowest screen then takes about
   1 s to open, measured by hand. Finding gaps grows with the square of the catalog.
+- A batch of 2,000 lines on 2,000 products opens in under 1 s with ten products to a kind, and in 2 to
+  3 s at worst when all are of one kind, measured by hand.
+- A sent batch of that size takes about a fifth of the browser's room, since it keeps its own record of
+  each product. Discarding it frees that.
+- Only a depot's latest batch is kept, so an order from an earlier one is imported without a question.
+- Today's note to a first visitor goes once anything has been saved, and that includes a batch.
 - If two tabs save within a few milliseconds, one change can be lost.
 - A brand with several products can't have its capitals corrected, short of renaming each product twice.
   The same goes for the style of its quotes and dashes.
@@ -144,7 +154,7 @@ Where the ticket was silent, these were chosen:
 ## What's proved
 
 These hold for every catalog, depot and order, in any call that returns. The claims are in
-site/src/rules, wording.stet and app.stet. They stop at the lists that the screens are given, and they
+site/src/rules, planning.stet, wording.stet and app.stet. They stop at the lists that the screens are given, and they
 compare brands and kinds by their exact spelling.
 
 **Stand-ins**
@@ -178,11 +188,34 @@ compare brands and kinds by their exact spelling.
   there once. No listed product loses its last stand-in for one pack unannounced, whether that's in
   stock or sold out, and delisting changes no other suggestion.
 
+**A batch of orders**
+
+- A batch never sends more packs of a product than the depot has, counting its stand-ins. The pick list
+  has exactly the products that are sent, with their totals and what that leaves.
+- Each line gets as many of its own packs as it wants and the earlier lines have left, and none of a
+  delisted or deleted product. If a product is anyone's stand-in, every line that ordered it is full.
+- Every stand-in keeps rules 1, 3 and 4 with its line's needs, is neither forbidden nor delisted, is of
+  the same kind unless that very swap is approved, and is within the limits and the ceiling for the packs
+  that it covers. A line whose shopper said no gets none.
+- No other line is short while one product's leftover packs could have covered more of it.
+- Given a shelf, the stand-in that's chosen is the pane's first, for the most packs that the pane has any
+  for. That the lines take their turns at that shelf in the file's order is only tested.
+- A need or a "no" on any row reaches every line of its order. Reading the cells, deciding which rows are
+  of one order, and adding up their packs are only tested.
+- Sending takes exactly its plan's pick list off that depot's stock, and changes no other stock or batch.
+  It's refused, changing nothing, just if the depot has no unsent batch with those lines, or the stock of
+  a picked product isn't what the plan says. So a batch is sent once, unless that's undone. That the
+  screen passes the plan that it showed is only tested.
+- Importing or discarding changes only that depot's batch. Removing a depot takes its own, and no other
+  change or spreadsheet alters a sent batch or an unsent one's lines.
+- No screen sends or discards a batch until the person has said yes in a dialog, which rests on Stet's
+  experimental model of a page. Asking before an import is only tested.
+
 **Changes**
 
 - Each change to a product, a swap, a depot, its stock or a brand does what it says and touches nothing
-  else. A deleted product takes only its own stock and swaps. A change is only refused if what it names
-  has gone, or if it adds something when the catalog has no ids left. The last depot stays. Undo,
+  else. A deleted product takes only its own stock and swaps. Such a change is only refused if what it
+  names has gone, or if it adds something when the catalog has no ids left. The last depot stays. Undo,
   restoring a backup and starting over replace the whole catalog, so they're outside this.
 - A saved swap always joins two different products that exist, and a catalog never gives an id out twice.
   Giving one out never panics, whatever a backup has set the counter to.
@@ -203,14 +236,18 @@ compare brands and kinds by their exact spelling.
 ## What's checked as it runs
 
 A backup, or the catalog that the browser has saved, is refused if a size, price, count or setting is out
-of range, a swap or a stock count names a missing product, or its ids clash. Every change checks that its
-tab has shown the newest catalog, and saving a swap checks that its two products differ.
+of range, a swap or a stock count names a missing product, a batch names a missing depot or a product that
+it has no record of, or its ids clash. Every change checks that its tab has shown the newest catalog, and
+saving a swap checks that its two products differ.
 
 ## What's only tested
 
 - **All that the screens draw and do.** Page tests compare Today, Gaps, Swaps, the panes and the preview
   with a slow model on generated catalogs, and with answers for the sample that were worked out
   separately.
+- **Why a line is short, the three counts and the two downloads.** Generated batches are compared with a
+  slow model that asks the pane for each count, and the ticket's cases are read back from the page. That
+  a nearest miss is the pane's first rejection is tested too.
 - **Saving, undo and two tabs at once,** including a tab that has missed another's save, and one whose
   own save has failed. So are asking before a reload, and offering a catalog that couldn't be read.
 - **The rest of an import:** splitting the file into cells, deciding that two names are the same, saving
@@ -220,18 +257,20 @@ tab has shown the newest catalog, and saving a swap checks that its two products
 
 ## The code
 
-site/src/rules has the rules, with no vars or views: start with matching.stet and ranking.stet.
-store.stet has the saved catalog and undo, unread.stet any that couldn't be read, wording.stet the
-explanations, and views/ the screens.
+site/src/rules has the rules, with no vars or views: start with matching.stet and ranking.stet, and then
+filling.stet for a batch. store.stet has the saved catalog and undo, unread.stet any that couldn't be
+read, wording.stet the explanations, planning.stet what's shown of a batch, and views/ the screens.
 
-It uses Stet's look, data_table, undo, dialog, toasts, combobox, menus, tooltips, shortcuts, uploads
-and icons. These parts were left:
+It uses Stet's look, data_table, undo, dialog, toasts, tabs, combobox, menus, tooltips, shortcuts,
+uploads and icons. These parts were left:
 
 - **panes:** the look's `split` already puts a list beside an item, and becomes one column on a phone.
 - **data_table for a pane's stand-ins:** their order is the answer, so they're a list that can't be
   sorted.
+- **data_table's groups for orders:** they need one list that scrolls inside the page, which is awkward on
+  a phone. So the lines are in pages, with each order's together.
 - **data_table's grid for stock:** it edits a row's own fields, and the depots' columns are made as the
   page runs.
 - **MultiSelect for a shopper's needs:** there are eight marks at most, so toggles show them all.
-- **`dialog.confirm` for restoring a backup:** it withdrew its question when that came from a file
-  button, so that one is an `AlertDialog`.
+- **`dialog.confirm` for restoring a backup or replacing a batch:** it withdrew its question when that
+  came from a file button, so those are an `AlertDialog`.
