@@ -19,7 +19,7 @@ top bar.
 
 - **Today** shows what the depot has run out of, and what to send instead.
 - **Orders** shares the depot's stock among a batch of real orders, gives a pick list, and takes that
-  off the stock once it's sent.
+  off the stock once it's sent. Until then, late orders can be added to it.
 - **Products** has each product's pane, with its stand-ins in order and the reasons for each rejection.
   Try a larger order or a shopper's own dietary needs, approve or forbid a swap, or edit the product.
 - **Gaps** lists the products with no stand-in, each with its nearest miss.
@@ -104,6 +104,8 @@ These always hold:
    off, once.
 2. No stand-in takes a pack from a shopper who ordered that very product.
 3. Every stand-in in a batch keeps all the rules above, with its order's needs.
+4. Adding orders never loses a line or a pack that was ordered, and counts each row of the file once.
+5. A refused or cancelled file changes nothing, and nothing is ever added to a sent batch.
 
 - **The file** is a CSV with the columns Order, Brand, Name, Size and Packs, and optionally Needs and
   Substitutes. Needs lists marks, between commas or semicolons. Substitutes is yes, no or blank, which is
@@ -119,11 +121,19 @@ These always hold:
   replaces it, but asks first if it's unsent or shares an order with the new file.
 - **An unsent batch** changes no stock, and follows every change to the catalog. A line keeps its product
   through a rename, and is short if that's deleted.
+- **Add orders** joins a file of the same kind to an unsent batch. Its new lines go at the end of the
+  queue, in the file's order. A row may name an order that's there, and takes the batch's spelling. If
+  that order has the product, the packs are added to its line, which keeps its place, and more than 99 in
+  all refuses the file. A need or a "no" still holds for its whole order, whichever file it came in, so a
+  late row can change an earlier line's stand-in, and can't lift a need or a "no".
+- **Adding asks first** just if the file names an order that's in the batch, and names the first of those
+  in the file. Afterwards the page says how many lines are new, and how many of those that were there got
+  more packs.
 - **Sending** asks first, and takes the pick list that was shown off the stock. From then on the batch
-  shows and downloads as it was sent, in any language, and can't be sent again. Importing, discarding
-  and sending are each one change, for undo and for two tabs.
+  shows and downloads as it was sent, in any language, and can't be sent again. Importing, adding,
+  discarding and sending are each one change, for undo and for two tabs.
 
-These are choices that the owner hasn't confirmed:
+The owner has confirmed these too:
 
 - Two orders are the same if their names are, so "a-17" joins "A-17" and takes its spelling.
 - A short line says that other lines took the stock if they took packs of its own product that it wanted,
