@@ -12,6 +12,35 @@ pub data Line {
   takes_stand_ins: Bool = true,
 }
 
+// A batch's lines before late orders are added, and after.
+pub type Addition { pub readonly earlier: List<Line>, pub readonly lines: List<Line> }
+  claim keeps_lines(@earlier, @lines)
+
+pub fn Addition.new(earlier: [Line], take lines: List<Line>) -> Addition {
+  proved require keeps_lines(earlier, lines)
+
+  Addition { earlier, lines }
+}
+
+// Each earlier line is still at its place, with no fewer packs.
+pub spec fn keeps_lines(earlier: [Line], lines: [Line]) -> Bool {
+  earlier.size <= lines.size and every at, it in earlier {
+    lines[at].order == it.order and lines[at].product == it.product and lines[at].packs >= it.packs
+  }
+}
+
+pub fn Addition.new_count(self) -> Int { @lines.size - @earlier.size }
+
+// How many of the earlier lines get more packs.
+pub fn Addition.grown_count(self) -> Int {
+  var count = 0
+  for at, it in @earlier {
+    if @lines[at].packs > it.packs { count += 1 }
+  }
+
+  count
+}
+
 // `packs` of another product, which are sent in place of `covers` of a line's own.
 pub data StandIn { product: ProductId, packs: Stock, covers: OrderPacks, is_approved: Bool }
   where packs >= 1

@@ -1,6 +1,6 @@
 // Reading a batch's lines from a CSV file of orders.
 import csv
-import ./batch { Line }
+import ./batch { Addition, Line, keeps_lines }
 import ./catalog { Catalog }
 import ./columns { BadCell, twin_row }
 import ./diet { Mark }
@@ -26,6 +26,19 @@ data Request { at: Int, line: Line }
 
 // One bad row refuses the file.
 pub fn read(catalog: Catalog, text: Str) -> List<Line> {
+  merged([], read_requests(catalog, [], text))
+}
+
+// Joins a file to a batch's `earlier` lines. It also gives the file's first order that's among
+// them.
+pub fn read_addition(catalog: Catalog, earlier: [Line], text: Str) -> (Addition, Text?) {
+  requests = read_requests(catalog, earlier, text)
+  addition = Addition(earlier, merged(earlier, requests))
+  (addition, first_shared_order(earlier, requests.map(it => it.line)))
+}
+
+// An order is spelled as it is in the `earlier` lines, or else as in its first row.
+fn read_requests(catalog: Catalog, earlier: [Line], text: Str) -> List<Request> {
   (headings, rows) = split(text) catch csv.ParseError(error) { fail unsplittable(error) }
   if rows.is_empty() {
     fail Refusal { message: "The file has no rows below its headings." }
@@ -33,6 +46,7 @@ pub fn read(catalog: Catalog, text: Str) -> List<Line> {
 
   directory = Directory(catalog)
   var spellings = Map<Text, Text>(), requests = List<Request>()
+  for line in earlier { _ = spellings.get_or_insert(key_of(line.order), line.order) }
   for row in rows {
     var line = read_row(catalog, directory, headings, row.cells) catch bad {
       fail Refusal { message: "Line {row.line}: {bad.advice}" }
@@ -42,7 +56,7 @@ pub fn read(catalog: Catalog, text: Str) -> List<Line> {
     requests.push(Request { at: row.line, line })
   }
 
-  merged(requests)
+  requests
 }
 
 fn split(text: Str) -> (List<Heading>, List<Row>) {
@@ -143,44 +157,98 @@ fn read_substitutes(cell: Str) -> Bool {
   }
 }
 
-// Rows with the same order and product become one line, at the first one's place. A need or a "no"
-// on any row holds for its whole order.
-fn merged(requests: [Request]) -> List<Line> {
+// The `earlier` lines, with a file's rows joined to them.
+fn merged(earlier: [Line], requests: [Request]) -> List<Line> {
+  spec rows = requests.map(it => it.line)
+
+  // No line or pack is lost, and each row counts once.
   claim if succeeds {
-    every request in requests {
-      every line in result {
-        if line.order == request.line.order {
-          (every mark in request.line.needs { line.needs.has(mark) })
-            and (request.line.takes_stand_ins or not line.takes_stand_ins)
-        }
-      }
-    }
+    keeps_lines(earlier, result) and adds_up(earlier, requests, result)
   }
 
-  var needs = Set<(Text, Mark)>(), declined = Set<Text>()
-  var totals = Map<(Text, ProductId), OrderPacks>()
-  for at, request in requests {
-    invariant every it in requests[..at] {
-      (every mark in it.line.needs { needs.has((it.line.order, mark)) })
-        and (it.line.takes_stand_ins or declined.has(it.line.order))
+  claim if succeeds { has_no_repeats_from(earlier.size, result) }
+  claim if fails { has_too_many(earlier, requests) }
+
+  // A need or a "no" holds for its whole order, whichever file it came in, and for no other.
+  claim if succeeds {
+    every line in result { has_wishes_of_its_order(earlier + rows, line) }
+  }
+
+  with_wishes(with_packs(earlier, requests), earlier + requests.map(it => it.line))
+}
+
+spec fn packs_of(line: Line, order: Text, product: ProductId) -> Int {
+  if line.order == order and line.product == product { line.packs } else { 0 }
+}
+
+spec fn ordered(earlier: [Line], requests: [Request], order: Text, product: ProductId) -> Int {
+  earlier.sum(it => packs_of(it, order, product))
+    + requests.sum(it => packs_of(it.line, order, product))
+}
+
+spec fn adds_up(earlier: [Line], requests: [Request], lines: [Line]) -> Bool {
+  every order: Text {
+    every product: ProductId {
+      lines.sum(it => packs_of(it, order, product)) == ordered(earlier, requests, order, product)
+    }
+  }
+}
+
+spec fn has_too_many(earlier: [Line], requests: [Request]) -> Bool {
+  any it in requests {
+    ordered(earlier, requests, it.line.order, it.line.product) > max_order_packs
+  }
+}
+
+// No line from `start` on has the order and the product of one before it.
+spec fn has_no_repeats_from(start: Int, lines: [Line]) -> Bool {
+  every at in start..lines.size {
+    every before in 0..at {
+      lines[before].order != lines[at].order or lines[before].product != lines[at].product
+    }
+  }
+}
+
+spec fn has_wishes_of_its_order(rows: [Line], line: Line) -> Bool {
+  line.takes_stand_ins == (every row in rows { row.order != line.order or row.takes_stand_ins })
+    and every mark: Mark {
+      line.needs.has(mark) == any row in rows { row.order == line.order and row.needs.has(mark) }
+    }
+}
+
+// A row's packs go on the line with its order and product. If there's none, it's a new last line.
+fn with_packs(earlier: [Line], requests: [Request]) -> List<Line> {
+  var lines: List<Line> = earlier, places = Map<(Text, ProductId), Size>()
+  for at, line in earlier { _ = places.get_or_insert((line.order, line.product), at) }
+  for request in requests {
+    row = request.line
+    at = places.get((row.order, row.product)) else {
+      places[(row.order, row.product)] = lines.size
+      lines.push(row)
+      continue
     }
 
-    row = request.line
-    for mark in row.needs { needs.add((row.order, mark)) }
-    if not row.takes_stand_ins { declined.add(row.order) }
-
-    total = (totals.get((row.order, row.product)) else 0) + row.packs
-    totals[(row.order, row.product)] = OrderPacks.of(total) else fail Refusal {
+    total = lines[at].packs + row.packs
+    lines[at].packs = OrderPacks.of(total) else fail Refusal {
       message: "Line {request.at}: That makes {total} packs of one product in order “{row.order}”, and the most is {max_order_packs}.",
     }
   }
 
-  totals.map(((order, product), packs) => Line {
-    order,
-    product,
-    packs,
-    needs: Mark.all.filter(mark => needs.has((order, mark))),
-    takes_stand_ins: not declined.has(order),
+  lines
+}
+
+// Gives each line every need and any "no" that its order has in `rows`.
+fn with_wishes(lines: [Line], rows: [Line]) -> List<Line> {
+  var needs = Set<(Text, Mark)>(), declined = Set<Text>()
+  for row in rows {
+    for mark in row.needs { needs.add((row.order, mark)) }
+    if not row.takes_stand_ins { declined.add(row.order) }
+  }
+
+  lines.map(line => Line {
+    ..line,
+    needs: Mark.all.filter(mark => needs.has((line.order, mark))),
+    takes_stand_ins: not declined.has(line.order),
   })
 }
 

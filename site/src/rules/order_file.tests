@@ -81,40 +81,90 @@ test "a row that could mean either of two twins is refused, and the others' rows
   expect refusal_of("{top}A,Mill,Flour 4,1 kg,1,,", catalog: catalog) == "accepted"
 }
 
-type Shopper = ann | bob
+type Shopper = ann | bob | cat
 type Few = Int where 1 <= it <= 40
 
 data Typed { shopper: Shopper, is_other: Bool, packs: Few, need: Mark?, says_no: Bool }
 
-test "rows are joined as the ticket says" (rows: List<Typed>) {
-  var text = Text(top), expected = List<Line>(), is_sound = not rows.is_empty()
-  for at, row in rows {
-    (id, need) = (if row.is_other { 4 } else { 2 }, row.need?.label else "")
+fn Typed.product(self) -> ProductId {
+  ProductId(if @is_other { 4 } else { 2 })
+}
+
+fn file_of(rows: [Typed]) -> Text {
+  var text = Text(top)
+  for row in rows {
     text.add(
-      "{row.shopper.name},Mill,Flour {id},1 kg,{row.packs},{need},{if row.says_no { "no" } else { "" }}\n"
+      "{row.shopper.name},Mill,Flour {Int(row.product())},1 kg,{row.packs},{row.need?.label else ""},{if row.says_no { "no" } else { "" }}\n"
     )
+  }
+
+  text
+}
+
+// The slow model. It gives none for rows that have to be refused.
+fn lines_of(rows: [Typed]) -> List<Line>? {
+  if rows.is_empty() { return none }
+  var lines = List<Line>()
+  for at, row in rows {
     if rows[..at].any(it => it.shopper == row.shopper and it.is_other == row.is_other) { continue }
 
     order = rows.filter(it => it.shopper == row.shopper)
-    packs = OrderPacks.of(
-      order.filter(it => it.is_other == row.is_other).sum(it => it.packs)
-    ) else {
-      is_sound = false
-      continue
-    }
-
-    expected.push(Line {
+    packs = order.filter(it => it.is_other == row.is_other).sum(it => it.packs)
+    lines.push(Line {
       order: row.shopper.name,
-      product: ProductId(id),
-      packs,
+      product: row.product(),
+      packs: try OrderPacks.of(packs),
       needs: Mark.all.filter(mark => order.any(it => it.need == mark)),
       takes_stand_ins: not order.any(it => it.says_no),
     })
   }
 
-  if is_sound {
-    expect read(flours(), text) == expected
+  lines
+}
+
+test "rows are joined as the ticket says" (rows: List<Typed>) {
+  if lines_of(rows) is some(expected) {
+    expect read(flours(), file_of(rows)) == expected
   } else {
-    expect read(flours(), text) fails Refusal { .. }
+    expect read(flours(), file_of(rows)) fails Refusal { .. }
   }
+}
+
+type Morning = List<Typed> where 1 <= it.size <= 4
+
+test "adding a file is like pasting its rows below the first's" (
+  first: Morning,
+  late: List<Typed>,
+) {
+  earlier = lines_of(first) else return
+  text = file_of(late)
+  expected = if late.is_empty() { none } else { lines_of(first + late) }
+  lines = expected else {
+    expect read_addition(flours(), earlier, text) fails Refusal { .. }
+    return
+  }
+
+  (addition, shared) = read_addition(flours(), earlier, text)
+  expect addition.lines == lines
+  expect shared == late.first_where(row => first.any(it => it.shopper == row.shopper))?.shopper.name
+  expect addition.new_count() == lines.size - earlier.size
+  expect addition.grown_count() == earlier.count(
+    it => late.any(row => row.shopper.name == it.order and row.product() == it.product)
+  )
+}
+
+test "late rows take the batch's spelling, and the one that passes 99 packs is refused" {
+  earlier = read(flours(), "{top}A-1,Mill,Flour 2,1 kg,60,,")
+  rows = "{top}a–1,Mill,Flour 2,1 kg,30,,\nB,Mill,Flour 2,1 kg,99,,\n"
+  (addition, shared) = read_addition(flours(), earlier, "{rows}a-1,Mill,Flour 2,1 kg,9,,")
+  expect addition.lines.map(it => "{it.order} {it.packs}") == ["A-1 99", "B 99"] and shared == "A-1"
+  expect read_addition(flours(), earlier, "{rows}a-1,Mill,Flour 2,1 kg,10,,") fails Refusal {
+    message: "Line 4: That makes 100 packs of one product in order “A-1”, and the most is 99.",
+  }
+}
+
+test "two lines for one order and product, as in a hand-edited backup, are both kept" {
+  twice = List.filled(2, Line { order: "A", product: ProductId(2), packs: 60 })
+  (addition, _) = read_addition(flours(), twice, "{top}A,Mill,Flour 2,1 kg,1,,")
+  expect addition.lines.map(it => it.packs) == [61, 60]
 }
