@@ -1,11 +1,11 @@
 // The ticket's cases each start from the sample at Ixelles.
 import json
 import ./cases {
-  basko_milk, first_case, flour, half_flour, half_milk, milk, spaghetti, tomatoes, top,
+  basko_milk, first_case, flour, half_flour, half_milk, milk, oil, spaghetti, tomatoes, top,
 }
 import ./rules/backup
-import ./rules/batch { Batch, Standing }
-import ./rules/catalog { DepotId, OutOfDate }
+import ./rules/batch { Addition, Batch, Standing }
+import ./rules/catalog { DepotId, Gone, OutOfDate }
 import ./rules/order_file
 import ./rules/rounds { Wish, lines_of }
 import ./rules/shops { Position, Shop, id_at }
@@ -176,4 +176,69 @@ test "a backup is refused if its batch names a missing depot or product, or send
   ] {
     expect backup.read(text.replace(sound, damaged)) is none
   }
+}
+
+const morning = "{top}A,{oil},2,,\nB,{flour},1,,"
+
+fn addition_for(catalog: Catalog, rows: Str) -> Addition {
+  order_file.read_addition(catalog, first_plan(catalog).lines(), "{top}{rows}").0
+}
+
+fn add(edit catalog: Catalog, rows: Str) {
+  catalog.add_to_batch(catalog.depots[0].id, addition_for(catalog, rows))
+}
+
+test "a late order for a product comes before an earlier line's stand-in" {
+  plan = planned(morning, catalog => add(edit catalog, "C,Atlas,Extra virgin olive oil,250 ml,9,,"))
+  expect plan.answers.map(it => (it.fill.own, it.fill.stand_in?.packs else 0, it.fill.short()))
+    == [(0, 3, 1), (0, 2, 0), (9, 0, 0)]
+}
+
+test "a need or a no holds for its whole order, whether it came first or late" {
+  for (wish, expected) in [
+    ("organic,", "B: 0 + 1 Zonnehof Stoneground flour, 1 kg"),
+    (",no", "B: 0, 1 short. It's sold out here. The shopper said no to stand-ins."),
+  ] {
+    late = planned(morning, catalog => add(edit catalog, "b,{spaghetti},1,{wish}"))
+    early = planned("{top}B,{spaghetti},1,{wish}", catalog => add(edit catalog, "b,{flour},1,,yes"))
+    expect told(late)[1] == expected and told(early)[1] == expected
+    expect told(late)[0] == told(plan_of(morning))[0]
+  }
+}
+
+test "a deleted product's line outlasts an addition, and a backup" {
+  var catalog = sample_catalog()
+  catalog.import_batch(catalog.depots[0].id, order_file.read(catalog, morning))
+  id = first_plan(catalog).lines()[0].product
+  catalog.remove_product(id)
+  add(edit catalog, "A,{spaghetti},1,,")
+  plan = first_plan(catalog)
+  expect told(plan)[0] == "A: 0, 2 short. It's no longer in the catalog." and plan.answers.size == 3
+  expect plan.name(id) == "Casa Lina Extra virgin olive oil, 750 ml"
+  expect backup.read(json.encode(catalog)) == catalog
+}
+
+test "an addition is refused once its batch is sent, gone or changed, so it's never made twice" {
+  var catalog = sample_catalog()
+  ixelles = catalog.depots[0].id
+  catalog.import_batch(ixelles, order_file.read(catalog, morning))
+  addition = addition_for(catalog, "A,{oil},1,,")
+  match each("sent", "discarded", "replaced", "added") {
+    "sent" => catalog.send_batch(ixelles, first_plan(catalog))
+    "discarded" => catalog.discard_batch(ixelles)
+    "replaced" => catalog.import_batch(ixelles, order_file.read(catalog, first_case))
+    else => catalog.add_to_batch(ixelles, addition)
+  }
+
+  before = copy catalog
+  expect catalog.add_to_batch(ixelles, addition) fails OutOfDate {}
+  expect catalog == before
+}
+
+test "so is one whose new line's product has been deleted" {
+  var catalog = sample_catalog()
+  catalog.import_batch(catalog.depots[0].id, order_file.read(catalog, morning))
+  addition = addition_for(catalog, "C,{milk},1,,")
+  catalog.remove_product(addition.new_lines()[0].product)
+  expect catalog.add_to_batch(catalog.depots[0].id, addition) fails Gone {}
 }

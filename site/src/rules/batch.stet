@@ -29,7 +29,7 @@ pub spec fn keeps_lines(earlier: [Line], lines: [Line]) -> Bool {
   }
 }
 
-pub fn Addition.new_count(self) -> Int { @lines.size - @earlier.size }
+pub fn Addition.new_lines(self) -> [Line] { @lines[@earlier.size..] }
 
 // How many of the earlier lines get more packs.
 pub fn Addition.grown_count(self) -> Int {

@@ -1,6 +1,6 @@
 // Everything that the staff maintain: products, depots, saved swaps, delisted brands and batches.
 import json { Json }
-import ./batch { Batch, Line, Plan, Unsent }
+import ./batch { Addition, Batch, Line, Plan, Unsent, keeps_lines }
 import ./matching { Candidate, Limits, Ruling, Stock }
 import ./product { Product, ProductId, WeeklyOrders }
 
@@ -24,7 +24,7 @@ pub data Settings { limits: Limits = Limits {}, popular_from: WeeklyOrders = 100
 // A change names something that has been removed, as it may have been in another tab.
 pub data Gone {}
 
-// A plan isn't for the depot's unsent batch and its stock as they are now.
+// A plan or an addition isn't for the depot's unsent batch, or its stock, as they are now.
 pub data OutOfDate {}
 
 // The id counter is at its maximum, as a hand-edited backup's can be. Such a catalog still opens.
@@ -83,6 +83,7 @@ pub type Catalog {
   claim every method except [delist, relist] { @delisted_brands == old @delisted_brands }
   claim every method except [
     import_batch,
+    add_to_batch,
     discard_batch,
     send_batch,
     remove_product,
@@ -360,6 +361,34 @@ pub fn Catalog.import_batch(edit self, depot: DepotId, lines: List<Line>) {
   _ = @position_of(depot)
   if not lines.all(line => @products.has(line.product)) { fail Gone {} }
   @batches[depot] = :unsent(Unsent { lines })
+}
+
+// Adds late orders to a depot's unsent batch, which keeps its records of deleted products.
+pub fn Catalog.add_to_batch(edit self, depot: DepotId, addition: Addition) {
+  claim if fails { identical(self, old self) }
+  claim identical(self, Catalog { ..old self, batches: @batches })
+    and keeps_other_batches(old self, self, depot)
+
+  // Nothing is added to a sent batch, or to one that has changed since the file was read.
+  claim succeeds == (old self).can_take(depot, addition)
+  claim if succeeds {
+    (old @batches).get(depot) is some(:unsent(before))
+      and @batches.get(depot) is some(:unsent(after))
+      and after == Unsent { ..before, lines: addition.lines }
+      and keeps_lines(before.lines, after.lines)
+  }
+
+  some(:unsent(batch)) = edit @batches.get(depot) else fail OutOfDate {}
+  if batch.lines != addition.earlier { fail OutOfDate {} }
+  if not addition.new_lines().all(line => @products.has(line.product)) { fail Gone {} }
+  batch.lines = addition.lines
+}
+
+// The addition is for the depot's unsent lines, and its new ones are for products that exist.
+spec fn Catalog.can_take(self, depot: DepotId, addition: Addition) -> Bool {
+  @batches.get(depot) is some(:unsent(batch))
+    and batch.lines == addition.earlier
+    and every line in addition.lines[batch.lines.size..] { @products.has(line.product) }
 }
 
 pub fn Catalog.discard_batch(edit self, depot: DepotId) {

@@ -147,7 +147,7 @@ test "adding a file is like pasting its rows below the first's" (
   (addition, shared) = read_addition(flours(), earlier, text)
   expect addition.lines == lines
   expect shared == late.first_where(row => first.any(it => it.shopper == row.shopper))?.shopper.name
-  expect addition.new_count() == lines.size - earlier.size
+  expect addition.new_lines() == lines[earlier.size..]
   expect addition.grown_count() == earlier.count(
     it => late.any(row => row.shopper.name == it.order and row.product() == it.product)
   )
