@@ -1,5 +1,5 @@
-// The sample's products as the ticket's files of orders name them, and a way to import one.
-import test_tabs { BrowserTab, css }
+// The sample's products as the ticket's files of orders name them, and ways to choose one.
+import test_tabs { BrowserTab }
 
 pub const top = "Order,Brand,Name,Size,Packs,Needs,Substitutes\n"
 
@@ -15,7 +15,15 @@ pub const basko_milk = "Basko,Whole milk,1 L"
 
 pub const first_case = "{top}A,{oil},2,,\nB,{oil},2,,\nC,{oil},1,,\nD,{small_oil},2,,\n"
 
+// The batch that late orders are added to.
+pub const morning = "{top}A,{oil},2,,\nB,{flour},1,,"
+
 pub fn import_orders(tab: BrowserTab, rows: Str) {
   tab.add_file("orders.csv", "text/csv", rows.bytes)
-  tab.type(css("input[type=file]"), "orders.csv")
+  tab.type("Import orders", "orders.csv")
+}
+
+pub fn add_orders(tab: BrowserTab, rows: Str) {
+  tab.add_file("late.csv", "text/csv", rows.bytes)
+  tab.type("Add orders", "late.csv")
 }

@@ -1,7 +1,8 @@
 // The ticket's cases each start from the sample at Ixelles.
 import json
 import ./cases {
-  basko_milk, first_case, flour, half_flour, half_milk, milk, oil, spaghetti, tomatoes, top,
+  basko_milk, first_case, flour, half_flour, half_milk, milk, morning, oil, spaghetti, tomatoes,
+  top,
 }
 import ./rules/backup
 import ./rules/batch { Addition, Batch, Standing }
@@ -177,8 +178,6 @@ test "a backup is refused if its batch names a missing depot or product, or send
     expect backup.read(text.replace(sound, damaged)) is none
   }
 }
-
-const morning = "{top}A,{oil},2,,\nB,{flour},1,,"
 
 fn addition_for(catalog: Catalog, rows: Str) -> Addition {
   order_file.read_addition(catalog, first_plan(catalog).lines(), "{top}{rows}").0

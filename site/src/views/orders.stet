@@ -6,7 +6,7 @@ import widgets/dialog
 import widgets/tabs
 import ../plan_files
 import ../planning
-import ../rules/batch { Line, Plan, Standing }
+import ../rules/batch { Addition, Line, Plan, Standing }
 import ../rules/catalog { Catalog, DepotId }
 import ../rules/diet { Mark }
 import ../rules/matching { max_order_packs }
@@ -109,20 +109,36 @@ fn warning_for(file: Import) -> Text? {
   }
 }
 
+// A file of late orders that has been read for a depot's batch, as that is in `seen`.
+data LateFile { depot: DepotId, depot_name: Text, addition: Addition, seen: Catalog }
+
+fn add(take file: LateFile) {
+  LateFile { depot, depot_name, addition, seen } = take file
+  new = addition.new_lines().size.with_noun("line is", "lines are")
+  store.change(
+    "At {depot_name}, {new} new and {addition.grown_count().with_commas()} got more packs.",
+    it => it.add_to_batch(depot, addition),
+    seen: seen,
+  )
+}
+
 pub view Orders() at "/orders" in Frame {
   var asking: (Import, Text)? = none
+  var asking_to_add: (LateFile, Text)? = none
   var problem: Text? = none
+
+  fn text_of(files: List<File>) -> Text? {
+    @problem = none
+    text = await Files.read_text(try files.first())
+    if text is none { @problem = "That couldn't be read. It has to be UTF-8 text." }
+    text
+  }
 
   action import_orders(files: List<File>) {
     queue if running
 
-    @problem = none
     (depot, depot_name) = (viewing.depot.id, copy viewing.depot.name)
-    text = await Files.read_text(files.first() else return) else {
-      @problem = "That couldn't be read. It has to be UTF-8 text."
-      return
-    }
-
+    text = await text_of(files) else return
     lines = order_file.read(store.catalog, text) catch refusal {
       @problem = "Nothing was imported. {refusal.message}"
       return
@@ -135,6 +151,32 @@ pub view Orders() at "/orders" in Frame {
   fn answer(is_sure: Bool) {
     (file, _) = @asking.take() else return
     if is_sure { save(file) }
+  }
+
+  action add_orders(files: List<File>) {
+    queue if running
+
+    (depot, depot_name) = (viewing.depot.id, copy viewing.depot.name)
+    text = await text_of(files) else return
+
+    // The batch may have been sent or discarded while the file was being read.
+    some(:unsent(unsent)) = store.catalog.batches.get(depot) else {
+      @problem = "Nothing was added. There's no unsent batch at {depot_name}."
+      return
+    }
+
+    (addition, shared) = order_file.read_addition(store.catalog, unsent.lines, text) catch refusal {
+      @problem = "Nothing was added. {refusal.message}"
+      return
+    }
+
+    file = LateFile { depot, depot_name, addition, seen: store.catalog }
+    if shared is some(order) { @asking_to_add = (file, order) } else { add(file) }
+  }
+
+  fn answer_to_adding(is_sure: Bool) {
+    (file, _) = @asking_to_add.take() else return
+    if is_sure { add(file) }
   }
 
   // A refusal is about the file that was chosen for one depot.
@@ -166,6 +208,11 @@ pub view Orders() at "/orders" in Frame {
         >
           <Icon name={icons.upload}/>"Import orders"
         </uploads.FileButton>
+        if @batch is some(:unsent(_)) {
+          <uploads.FileButton accept=".csv,text/csv" multiple={false} on.files={add_orders(value)}>
+            <Icon name={icons.plus}/>"Add orders"
+          </uploads.FileButton>
+        }
         if @batch is not none {
           <button on.click={discard()}><Icon name={icons.trash_2}/>"Discard"</button>
         }
@@ -190,6 +237,16 @@ pub view Orders() at "/orders" in Frame {
         on.answer={answer(value)}
       >
         {warning}
+      </Question>
+    }
+    if @asking_to_add is some((file, order)) {
+      <Question
+        title="Add this file to the batch at {file.depot_name}?"
+        accept="Add to batch"
+        decline="Cancel"
+        on.answer={answer_to_adding(value)}
+      >
+        "Order “{order}” is already in the batch, so this file may have been added before."
       </Question>
     }
   </main>

@@ -1,7 +1,8 @@
 import json
 import test_tabs { BrowserTab, css, open_tab }
 import ../cases {
-  basko_milk, first_case, flour, half_milk, import_orders, milk, oil, spaghetti, top,
+  add_orders, basko_milk, first_case, flour, half_milk, import_orders, milk, morning, oil,
+  spaghetti, top,
 }
 import ../rules/fixtures
 import ../rules/product { Product }
@@ -378,4 +379,122 @@ test "a batch of 2,000 lines on 2,000 products is filled, sent and opened again"
   tab.reload()
   expect counts(tab) == ["200", "800", "1,000"] and not tab.is_visible("Mark as sent")
   expect files(tab).map(text => text.lines().size) == [2001, 2001]
+}
+
+const two_half_flours = "2 × 500 g Moulin Clair Plain flour"
+const more_for_a = "{top}a,{spaghetti},3,,"
+
+fn orders(tab: BrowserTab) -> List<Text> { tab.texts(css(".order strong")) }
+
+test "adding, case 1: new orders join the end of the queue unasked, as one change that's saved" {
+  tab = open_with(morning)
+  expect sends(tab) == [six_small, two_half_flours]
+  add_orders(tab, "{top}C,{oil},2,,\nD,{oil},1,,")
+  expect tab.count(css("dialog[open]")) == 0
+  expect tab.is_visible("At Ixelles, 2 lines are new and 0 got more packs.")
+  expect sends(tab) == [six_small, two_half_flours, six_small, "Nothing"]
+  expect tab.texts(css("tr:nth-child(4) .why > *"))
+    == ["1 short", "It's sold out here.", "Other lines took the stock that could have stood in."]
+  expect counts(tab) == ["0", "3", "1"] and small_oil_stock() == ["12", "10"]
+  expect picks(tab)[..4] == ["Extra virgin olive oil", "Atlas · 250 ml · €3.19", "12", "0"]
+  expect files(tab)[1].replace("\"", "").lines()[1] == "Atlas,Extra virgin olive oil,250 ml,12,0"
+
+  tab.click("Order lines")
+  tab.click("Undo the last change")
+  expect orders(tab) == ["A", "B"]
+  tab.click("Redo")
+  expect orders(tab) == ["A", "B", "C", "D"]
+  tab.reload()
+  expect orders(tab) == ["A", "B", "C", "D"]
+  send(tab)
+  expect small_oil_stock() == ["0", "10"]
+}
+
+test "adding, case 2: a row for an order that's there asks first, and is shown with that order" {
+  tab = open_with(morning)
+  before = tab.stored(:local, "catalog")
+  for answer in ["Cancel", "escape", "Add to batch"] {
+    expect tab.stored(:local, "catalog") == before and tab.count(css("dialog[open]")) == 0
+    add_orders(tab, more_for_a)
+    expect tab.texts(css("dialog[open] p"))
+      == ["Order “A” is already in the batch, so this file may have been added before."]
+    if answer == "escape" { tab.press(answer) } else { tab.click(answer) }
+  }
+
+  expect orders(tab) == ["A", "A", "B"]
+  expect sends(tab) == [six_small, "3 as ordered", two_half_flours]
+  expect files(tab)[0]
+      .replace("\"", "")
+      .lines()[1..]
+      .map(row => row.split(',').list()[..7].join(","))
+    == ["A,{oil},2,Made up,0", "A,{spaghetti},3,As ordered,3", "B,{flour},1,Made up,0"]
+}
+
+test "adding, case 3: more packs for a line keep its place in the queue" {
+  tab = open_with(morning)
+  add_orders(tab, "{top}C,{oil},2,,\nA,{oil},1,,")
+  tab.click("Add to batch")
+  expect tab.is_visible("At Ixelles, 1 line is new and 1 got more packs.")
+  expect tab.texts(css(".wanted")) == ["3", "1", "2"]
+  expect sends(tab) == ["9 × 250 ml Atlas Extra virgin olive oil", two_half_flours, three_small]
+  expect tab.texts(css(".why .badge")) == ["Made up", "Made up", "1 short"]
+}
+
+test "adding, case 4: a bad file is refused whole, and a line can reach 99 packs" {
+  tab = open_with(morning)
+  before = tab.stored(:local, "catalog")
+  for (rows, words) in [
+    (
+      "{top}A,{oil},98,,",
+      "Line 2: That makes 100 packs of one product in order “A”, and the most is 99.",
+    ),
+    (
+      "{top}C,{oil},1,,\nC,Basko,Caviar,50 g,1,,",
+      "Line 3: The catalog has no “Basko Caviar, 50 g”.",
+    ),
+    (top, "The file has no rows below its headings."),
+  ] {
+    add_orders(tab, rows)
+    expect tab.texts(css("main [role=alert]")) == ["Nothing was added. {words}"]
+    expect tab.stored(:local, "catalog") == before and orders(tab) == ["A", "B"]
+    expect tab.count(css("dialog[open]")) == 0
+  }
+
+  tab.add_file("late.csv", "text/csv", concat([more_for_a, [0xe9]]))
+  tab.type("Add orders", "late.csv")
+  expect tab.is_visible("That couldn't be read. It has to be UTF-8 text.")
+
+  add_orders(tab, "{top}A,{oil},97,,")
+  tab.click("Add to batch")
+  expect tab.texts(css("tr:first-child :is(.wanted, .what, .send small, .why .badge)"))
+    == ["99", "12 × 250 ml Atlas Extra virgin olive oil", "In place of 4 packs", "95 short"]
+  expect tab.count(css("main [role=alert]")) == 0
+}
+
+test "adding, case 5: a late order's needs and its no are its own" {
+  tab = open_with(morning)
+  add_orders(tab, "{top}E,{flour},1,Organic,\nF,{flour},1,,no")
+  expect sends(tab)
+    == [six_small, two_half_flours, "1 × 1 kg Zonnehof Stoneground flour", "Nothing"]
+  expect tab.texts(css(".why small"))
+    == ["It's sold out here.", "The shopper said no to stand-ins."]
+}
+
+test "adding, case 6: only an unsent batch takes late orders, even if the question was open" {
+  first = open_with(morning)
+  first.type("Depot", "Saint-Gilles")
+  expect not first.is_visible("Add orders")
+  first.type("Depot", "Ixelles")
+  expect first.is_visible("Add orders")
+
+  add_orders(first, more_for_a)
+  second = open_tab("/orders")
+  send(second)
+  sent = second.stored(:local, "catalog")
+  first.click("Add to batch")
+  expect first.has_text(css(".toasts"), "The catalog was changed in another tab")
+  for tab in [first, second] {
+    expect tab.stored(:local, "catalog") == sent
+    expect orders(tab) == ["A", "B"] and not tab.is_visible("Add orders")
+  }
 }
