@@ -1,5 +1,5 @@
 import test_tabs { css, open_tab }
-import ./cases { first_case, import_orders, oil }
+import ./cases { add_orders, first_case, import_orders, oil, top }
 
 with test_tabs
 
@@ -40,6 +40,20 @@ test "a batch fits a phone, and can be sent there" {
   }
 
   expect tab.texts(css(".left")) == ["1"] and not tab.is_visible("Mark as sent")
+}
+
+test "late orders can be added on a phone, however long an order's name is" {
+  tab = open_tab("/orders")
+  tab.resize(360, 640)
+  rows = "{top}{"W".repeat(60)},{oil},1,,"
+  import_orders(tab, rows)
+  (importing, adding) = (tab.bounding_box("Import orders"), tab.bounding_box("Add orders"))
+  expect adding.y == importing.y and adding.x + adding.width <= 360.0
+
+  add_orders(tab, rows)
+  expect not tab.overflows_horizontally(css("dialog[open]"))
+  tab.click("Add to batch")
+  expect tab.texts(css(".wanted")) == ["2"] and not tab.overflows_horizontally(css("html"))
 }
 
 test "an address that doesn't exist leads back to Today" {

@@ -6,8 +6,8 @@
 .guide dd { margin: 0; }
 
 @media (max-width: 40rem) {
-  /* Without their icons, the three buttons fit in one row. */
-  header :global(svg) { display: none; }
+  /* An unsent batch's four buttons don't fit in one row, so they go in pairs. */
+  header .row { display: grid; grid-template-columns: 1fr 1fr; width: 100%; }
   .stats { grid-template-columns: repeat(3, 1fr); }
   .stats dt { min-height: 2lh; }
   .guide dl { grid-template-columns: 1fr; gap: 0; }
