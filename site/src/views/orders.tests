@@ -320,11 +320,13 @@ test "case 8: of two tabs that say yes to sending, the second is refused" {
 
 test "no question about a batch saves over another tab's change, heard or not" {
   set_time_limit(120s)
-  (confirm, is_heard) = (each("Send batch", "Discard batch", "Replace batch"), each(true, false))
+  (confirm, is_heard) =
+    (each("Send batch", "Discard batch", "Replace batch", "Add to batch"), each(true, false))
   (tab, other) = (open_with(first_case), open_tab("/", browser: "elsewhere"))
   match confirm {
     "Send batch" => tab.click("Mark as sent")
     "Discard batch" => tab.click("Discard")
+    "Add to batch" => add_orders(tab, more_for_a)
     else => import_orders(tab, "{top}Z,{milk},1,,")
   }
 
@@ -361,10 +363,9 @@ test "the batch that was asked about is sent, even if another tab chooses anothe
   expect small_oil_stock() == ["1", "10"]
 }
 
-test "a batch of 2,000 lines on 2,000 products is filled, sent and opened again" {
-  set_time_limit(120s)
-
-  // Each kind has ten products with ten packs each, and its first is ordered ten times over.
+// Opens 2,000 products, and gives a file of 2,000 lines for them. Each kind has ten products with
+// ten packs each, and its first is ordered ten times over.
+fn open_large() -> (BrowserTab, Text) {
   var shop = Catalog("North"), rows = Text(top)
   for n in 0..2000 {
     id = shop.add_product(Product { ..fixtures.flour(n), kind: "Kind {n / 10}" })
@@ -374,6 +375,12 @@ test "a batch of 2,000 lines on 2,000 products is filled, sent and opened again"
 
   tab = open_tab("/orders")
   tab.store(:local, "catalog", json.encode(shop))
+  (tab, rows)
+}
+
+test "a batch of 2,000 lines on 2,000 products is filled, sent and opened again" {
+  set_time_limit(120s)
+  (tab, rows) = open_large()
   import_orders(tab, rows)
   send(tab)
   tab.reload()
@@ -497,4 +504,48 @@ test "adding, case 6: only an unsent batch takes late orders, even if the questi
     expect tab.stored(:local, "catalog") == sent
     expect orders(tab) == ["A", "B"] and not tab.is_visible("Add orders")
   }
+}
+
+test "of two tabs that say yes to the same late file, the second is refused" {
+  first = open_with(morning)
+  second = open_tab("/orders")
+  for tab in [first, second] { add_orders(tab, "{top}A,{oil},1,,") }
+  for tab in [first, second] { tab.click("Add to batch") }
+  expect second.has_text(css(".toasts"), "The catalog was changed in another tab")
+  expect second.texts(css(".wanted")) == ["3", "1"]
+}
+
+test "a tab that hadn't heard of a sending or an addition adds nothing" {
+  (tab, other) = (open_with(morning), open_tab("/orders", browser: "elsewhere"))
+  import_orders(other, morning)
+  if each(true, false) { send(other) } else { add_orders(other, "{top}Y,{milk},1,,") }
+  theirs = other.stored(:local, "catalog")
+  tab.store(:local, "catalog", theirs, is_heard: false)
+  add_orders(tab, "{top}Z,{milk},1,,")
+  expect tab.has_text(css(".toasts"), "The catalog was changed in another tab")
+  expect tab.stored(:local, "catalog") == theirs and orders(tab) == orders(other)
+}
+
+test "late orders go to the batch that was asked about, even if another tab chooses another depot" {
+  tab = open_with(morning)
+  other = open_tab("/orders")
+  other.type("Depot", "Saint-Gilles")
+  import_orders(other, morning)
+  other.type("Depot", "Ixelles")
+  add_orders(tab, more_for_a)
+  other.type("Depot", "Saint-Gilles")
+  tab.click("Add to batch")
+  expect orders(tab) == ["A", "B"]
+  tab.type("Depot", "Ixelles")
+  expect orders(tab) == ["A", "A", "B"]
+}
+
+test "a file of 2,000 rows is added to a batch of 1,000 lines" {
+  set_time_limit(120s)
+  (tab, rows) = open_large()
+  import_orders(tab, rows.lines()[..1001].join("\n").replace(",99,", ",1,"))
+  add_orders(tab, rows.replace(",99,", ",98,"))
+  tab.click("Add to batch")
+  expect tab.is_visible("At North, 1,000 lines are new and 1,000 got more packs.")
+  expect tab.texts(css(".wanted"))[4..6] == ["20", "99"] and tab.is_visible("1–25 of 2,000")
 }
