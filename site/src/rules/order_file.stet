@@ -32,6 +32,11 @@ pub fn read(catalog: Catalog, text: Str) -> List<Line> {
 // Joins a file to a batch's `earlier` lines. It also gives the file's first order that's among
 // them.
 pub fn read_addition(catalog: Catalog, earlier: [Line], text: Str) -> (Addition, Text?) {
+  claim if succeeds {
+    result.0.earlier == earlier
+      and result.0.lines == merged(earlier, read_requests(catalog, earlier, text))
+  }
+
   requests = read_requests(catalog, earlier, text)
   addition = Addition(earlier, merged(earlier, requests))
   (addition, first_shared_order(earlier, requests.map(it => it.line)))
@@ -218,9 +223,24 @@ spec fn has_wishes_of_its_order(rows: [Line], line: Line) -> Bool {
 
 // A row's packs go on the line with its order and product. If there's none, it's a new last line.
 fn with_packs(earlier: [Line], requests: [Request]) -> List<Line> {
+  claim if succeeds {
+    keeps_lines(earlier, result) and adds_up(earlier, requests, result)
+  }
+
+  claim if succeeds { has_no_repeats_from(earlier.size, result) }
+  claim if fails { has_too_many(earlier, requests) }
+
   var lines: List<Line> = earlier, places = Map<(Text, ProductId), Size>()
-  for at, line in earlier { _ = places.get_or_insert((line.order, line.product), at) }
-  for request in requests {
+  for at, line in earlier {
+    invariant are_places_of(earlier[..at], places)
+
+    _ = places.get_or_insert((line.order, line.product), at)
+  }
+
+  for done, request in requests {
+    invariant are_places_of(lines, places) and has_no_repeats_from(earlier.size, lines)
+    invariant keeps_lines(earlier, lines) and adds_up(earlier, requests[..done], lines)
+
     row = request.line
     at = places.get((row.order, row.product)) else {
       places[(row.order, row.product)] = lines.size
@@ -237,11 +257,42 @@ fn with_packs(earlier: [Line], requests: [Request]) -> List<Line> {
   lines
 }
 
+spec fn are_places_of(lines: [Line], places: Map<(Text, ProductId), Size>) -> Bool {
+  (every line in lines { places.has((line.order, line.product)) }) and every named, at in places {
+    at < lines.size and named == (lines[at].order, lines[at].product)
+  }
+}
+
 // Gives each line every need and any "no" that its order has in `rows`.
 fn with_wishes(lines: [Line], rows: [Line]) -> List<Line> {
+  claim result.size == lines.size and every at, it in result {
+    it.order == lines[at].order and it.product == lines[at].product and it.packs == lines[at].packs
+  }
+
+  claim every line in result { has_wishes_of_its_order(rows, line) }
+
   var needs = Set<(Text, Mark)>(), declined = Set<Text>()
-  for row in rows {
-    for mark in row.needs { needs.add((row.order, mark)) }
+  for at, row in rows {
+    invariant every order: Text {
+      declined.has(order) == (any it in rows[..at] { it.order == order and not it.takes_stand_ins })
+        and every mark: Mark {
+          needs.has((order, mark))
+            == any it in rows[..at] { it.order == order and it.needs.has(mark) }
+        }
+    }
+
+    spec before = needs
+    for done, mark in row.needs {
+      invariant every order: Text {
+        every it: Mark {
+          needs.has((order, it))
+            == (before.has((order, it)) or (order == row.order and row.needs[..done].has(it)))
+        }
+      }
+
+      needs.add((row.order, mark))
+    }
+
     if not row.takes_stand_ins { declined.add(row.order) }
   }
 
