@@ -210,16 +210,24 @@ compare brands and kinds by their exact spelling.
 - No other line is short while one product's leftover packs could have covered more of it.
 - Given a shelf, the stand-in that's chosen is the pane's first, for the most packs that the pane has any
   for. That the lines take their turns at that shelf in the file's order is only tested.
-- A need or a "no" on any row reaches every line of its order. Reading the cells, deciding which rows are
-  of one order, and adding up their packs are only tested.
+- Once a file's rows have been read, each counts once: an order has just the packs of a product that it
+  had and that its rows ask for. Every earlier line keeps its place, and no new one repeats another's
+  order and product. Joining the rows is only refused if that would pass 99 packs.
+- A need or a "no" on any row or earlier line reaches every line of its order, and no other. Reading the
+  rows and their cells, deciding which are of one order, and that new lines are in the file's order are
+  only tested.
+- Adding is refused, changing nothing, just if the depot has no unsent batch with the lines that the file
+  was joined to, or a new line's product has gone. So nothing is added to a sent batch. It changes no
+  stock, and keeps the records of deleted products. That the screen saves nothing for a bad or cancelled
+  file is only tested, and so are the two figures that it gives afterwards.
 - Sending takes exactly its plan's pick list off that depot's stock, and changes no other stock or batch.
   It's refused, changing nothing, just if the depot has no unsent batch with those lines, or the stock of
   a picked product isn't what the plan says. So a batch is sent once, unless that's undone. That the
   screen passes the plan that it showed is only tested.
-- Importing or discarding changes only that depot's batch. Removing a depot takes its own, and no other
-  change or spreadsheet alters a sent batch or an unsent one's lines.
+- Importing, adding or discarding changes only that depot's batch. Removing a depot takes its own, and no
+  other change or spreadsheet alters a sent batch or an unsent one's lines.
 - No screen sends or discards a batch until the person has said yes in a dialog, which rests on Stet's
-  experimental model of a page. Asking before an import is only tested.
+  experimental model of a page. Asking before an import or an addition is only tested.
 
 **Changes**
 
@@ -258,6 +266,8 @@ saving a swap checks that its two products differ.
 - **Why a line is short, the three counts and the two downloads.** Generated batches are compared with a
   slow model that asks the pane for each count, and the ticket's cases are read back from the page. That
   a nearest miss is the pane's first rejection is tested too.
+- **Adding a file gives the lines that pasting it below the first would,** on generated files, against a
+  slow model.
 - **Saving, undo and two tabs at once,** including a tab that has missed another's save, and one whose
   own save has failed. So are asking before a reload, and offering a catalog that couldn't be read.
 - **The rest of an import:** splitting the file into cells, deciding that two names are the same, saving
@@ -282,5 +292,5 @@ uploads and icons. These parts were left:
 - **data_table's grid for stock:** it edits a row's own fields, and the depots' columns are made as the
   page runs.
 - **MultiSelect for a shopper's needs:** there are eight marks at most, so toggles show them all.
-- **`dialog.confirm` for restoring a backup or replacing a batch:** it withdrew its question when that
-  came from a file button, so those are an `AlertDialog`.
+- **`dialog.confirm` for restoring a backup, or for replacing or adding to a batch:** it withdrew its
+  question when that came from a file button, so those are an `AlertDialog`.
