@@ -163,14 +163,24 @@ The owner has confirmed these too:
 
 ## What's proved
 
-These hold for every catalog, depot and order, in any call that returns. The claims are in
-site/src/rules, planning.stet, wording.stet and app.stet. They stop at the lists that the screens are given, and they
-compare brands and kinds by their exact spelling.
+These hold for every catalog, depot and order, unless the page crashes or hangs. The claims are in
+site/src/rules, planning.stet, wording.stet and app.stet. They share these gaps:
+
+- **Showing and saving are only tested.** The proofs are about the answers that are worked out from one
+  tab's catalog. They don't say that the screens draw those answers, or that a change is saved. The page
+  may also refuse a change that's allowed below, as it does after another tab has saved.
+- **Matching names is only tested.** The proofs take two spellings of a brand, a kind or an order as two
+  different ones. So a delisting, a need or a "no" only reaches the names that the page has matched.
+- **Undo, redo, restoring a backup and starting over are outside the proofs.** They replace the whole
+  catalog, so they can remove a product, or send, unsend or remove a batch. Undo and redo don't ask first.
+
+REVIEWS.md has bugs that were found in saving and in matching names.
 
 **Stand-ins**
 
-- Every suggestion keeps rules 1, 3 and 4, is neither forbidden nor delisted, and is within the limits
-  that apply to it. Of the numbers of packs allowed, it has the closest, and the larger in a tie.
+- Every suggestion has the required marks, is whole packs in stock, and is in the order's own measure
+  (rules 1, 3 and 4). It's neither forbidden nor delisted, and is within the limits that apply to it. Of
+  the numbers of packs allowed, it has the closest to the order, and the larger in a tie.
 - No suggestion, approved or not, is more than three times the order in amount or in price.
 - A ruling on any other pair of products has no effect on a suggestion, which is rule 2.
 - No product that the rules allow is left out. In particular, one of the same kind with the right
@@ -178,12 +188,12 @@ compare brands and kinds by their exact spelling.
   no more money.
 - Each stand-in is listed once, in the order that's given under Ranking.
 - Every other product of the same kind is either suggested or turned down, and never both. A pane turns
-  down just the products given above, once each and in that order. Which reasons count as ones that
-  could be mended is only tested.
+  down just the products given under The rules, once each and in that order. Which reasons count as ones
+  that could be mended is only tested.
 - A rejected product couldn't be sent in any number of packs. It has at least one reason, each reason
   is true, and none is left out, except that nothing is said of the packs of a product in another
-  measure, or of a limit where the ceiling is passed too. A link between two approvals is only named if
-  it's real. The sentences for the reasons are only tested.
+  measure, or of a limit where the ceiling is passed too. If a pane says that a product is two approvals
+  away, it is. The sentences for the reasons are only tested.
 - What the swap dialog and Swaps say of an approval, such as "Sends 2 packs.", is what the product's
   pane has for an order of one pack once that approval is saved. Putting the count into words is only
   tested.
@@ -201,42 +211,45 @@ compare brands and kinds by their exact spelling.
 **A batch of orders**
 
 - A batch never sends more packs of a product than the depot has, counting its stand-ins. The pick list
-  has exactly the products that are sent, with their totals and what that leaves.
+  has exactly the products that are sent, with their totals and what that leaves. Grouping and sorting
+  the two lists is only tested.
 - Each line gets as many of its own packs as it wants and the earlier lines have left, and none of a
-  delisted or deleted product. If a product is anyone's stand-in, every line that ordered it is full.
+  delisted or deleted product. If a product is anyone's stand-in, every line that ordered it is full. One
+  that's deleted and made again counts as another product, which the earlier lines didn't order.
 - Every stand-in keeps rules 1, 3 and 4 with its line's needs, is neither forbidden nor delisted, is of
   the same kind unless that very swap is approved, and is within the limits and the ceiling for the packs
-  that it covers. A line whose shopper said no gets none.
-- No other line is short while one product's leftover packs could have covered more of it.
-- Given a shelf, the stand-in that's chosen is the pane's first, for the most packs that the pane has any
-  for. That the lines take their turns at that shelf in the file's order is only tested.
-- Once a file's rows have been read, each counts once: an order has just the packs of a product that it
-  had and that its rows ask for. Every earlier line keeps its place, and no new one repeats another's
-  order and product. Joining the rows is only refused if that would pass 99 packs.
-- A need or a "no" on any row or earlier line reaches every line of its order, and no other. Reading the
-  rows and their cells, deciding which are of one order, and that new lines are in the file's order are
-  only tested.
-- Adding is refused, changing nothing, just if the depot has no unsent batch with the lines that the file
-  was joined to, or a new line's product has gone. So nothing is added to a sent batch. It changes no
-  stock, and keeps the records of deleted products. That the screen saves nothing for a bad or cancelled
-  file is only tested, and so are the two figures that it gives afterwards.
-- Sending takes exactly its plan's pick list off that depot's stock, and changes no other stock or batch.
-  It's refused, changing nothing, just if the depot has no unsent batch with those lines, or the stock of
-  a picked product isn't what the plan says. So a batch is sent once, unless that's undone. That the
-  screen passes the plan that it showed is only tested.
+  that it covers. A line whose shopper said no gets none. The product that was ordered isn't checked
+  against the needs.
+- No line is short while one product's leftover packs could have covered more of it than it got, unless
+  its shopper said no or its product was deleted.
+- The search for a stand-in finds the pane's first, for as many of the missing packs as any could cover.
+  That each line is given that one, in the file's order and from the stock that's left, is only tested.
+- Each row of a file counts once: an order ends up with the packs that it had, plus those that its rows
+  ask for. Every earlier line keeps its place, and no new one repeats another's order and product. Rows
+  that were read are only refused if a line would pass 99 packs. Reading the rows, and putting new lines
+  in the file's order, are only tested.
+- A need or a "no" on any row or earlier line reaches every line of its order, and no other.
+- Nothing is added to a sent batch. Adding is refused, changing nothing, just if the batch has been sent
+  or discarded or its lines have changed since the file was read, or a new line's product has gone. It
+  changes no stock, and keeps the names of deleted products. That a bad or cancelled file changes nothing
+  is only tested, and so are the counts of lines that are new or got more packs.
+- Sending takes exactly a pick list's packs off that depot's stock, and changes no other stock or batch.
+  A sent batch can't be sent again. Sending is refused, changing nothing, just if the batch has been sent
+  or discarded, or its lines or a picked product's stock have changed since the list was made. That it's
+  the list that was shown, and still fits the catalog's marks, swaps and delistings, is only tested.
 - Importing, adding or discarding changes only that depot's batch. Removing a depot takes its own, and no
   other change or spreadsheet alters a sent batch or an unsent one's lines.
-- No screen sends or discards a batch until the person has said yes in a dialog, which rests on Stet's
-  experimental model of a page. Asking before an import or an addition is only tested.
+- Mark as sent and Discard do nothing until the person has said yes in a dialog, which rests on Stet's
+  experimental model of a page. Importing also removes a batch, and when that or adding asks first is only
+  tested.
 
 **Changes**
 
 - Each change to a product, a swap, a depot, its stock or a brand does what it says and touches nothing
   else. A deleted product takes only its own stock and swaps. Such a change is only refused if what it
-  names has gone, or if it adds something when the catalog has no ids left. The last depot stays. Undo,
-  restoring a backup and starting over replace the whole catalog, so they're outside this.
-- A saved swap always joins two different products that exist, and a catalog never gives an id out twice.
-  Giving one out never panics, whatever a backup has set the counter to.
+  names has gone, or if it adds something when the catalog has no ids left. The last depot stays.
+- A saved swap always joins two different products that exist, and a new product never inherits an old
+  one's swaps or stock. Adding a product or a depot can't crash on a backup that has no ids left.
 - A refused spreadsheet changes nothing. An accepted one keeps the swaps, the delisted brands and the
   settings, and removes no product or depot. A product that no row names is left as it was, with its
   stock. A mark that has no column stays as it was, and is unknown for a new product. A required mark
@@ -244,19 +257,20 @@ compare brands and kinds by their exact spelling.
 - No accepted spreadsheet has a row that could mean two products, or a heading that could mean two
   depots. That a sound one is accepted is only tested.
 - When a backup or the saved catalog is read, a product whose brand has the same name as a delisted one
-  is delisted too. Respelling it loses no product, changes no marks, stock, swaps or settings, and lists
-  no product that was delisted. Deciding that two names are the same, and that a sound backup is
-  accepted, are only tested.
+  is delisted too. Giving each brand and kind one spelling then loses no product, changes no marks, stock,
+  swaps or settings, and lists no product that was delisted. That a sound backup is accepted is only
+  tested.
 - No screen deletes a single product or depot until the person has said yes in a dialog. This one rests
   on Stet's experimental model of a page. That it's the one that was asked about, and that replacing the
-  whole catalog asks too, are only tested. Undo doesn't ask.
+  whole catalog asks too, are only tested.
 
 ## What's checked as it runs
 
 A backup, or the catalog that the browser has saved, is refused if a size, price, count or setting is out
 of range, a swap or a stock count names a missing product, a batch names a missing depot or a product that
-it has no record of, or its ids clash. Every change checks that its tab has shown the newest catalog, and
-saving a swap checks that its two products differ.
+it has no record of, or its ids clash. Every change checks that its tab has shown the newest catalog, but
+that check misses other tabs' saves while this tab's own has failed (REVIEWS.md). Saving a swap checks that
+its two products differ.
 
 ## What's only tested
 
