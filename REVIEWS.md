@@ -91,3 +91,86 @@ Each of these was seen, and could hurt someone, but may be deliberate.
   A's file again. A can now be sent twice. README.md gives this limit, but only for importing.
 - **Two ditto marks swallow a row.** If two rows in a hand-typed file have a bare `"` for their order, they
   are read as one row, whose order's name holds the first. The file is accepted, without that product.
+
+## 2027-01-09, a second review, of ae7d825
+
+### What was tried
+
+The code is the same as above, so this looked elsewhere, and didn't check the matching or filling again. All
+of it was done on the built page in Chromium, starting from the sample unless it says otherwise.
+
+- **Keeping the catalog:** killing and restarting the browser, large unreadable catalogs, blocked storage,
+  a frozen tab, coming Back from another page, and an out-of-date spreadsheet.
+- **The catalog's screens:** double clicks and taps on rulings and swaps, Back with a dialog open, the
+  product form, stock fields, Settings, searching and sorting, Arabic names, and the warnings on a phone.
+- **Text and size:** brands with `%`, `#`, `+` or `=` in addresses and downloads, control characters, and
+  2,000 products with 6,000 swaps, 800 brands or 12 depots. None of those went wrong.
+
+### Bugs, worst first
+
+**6. A browser crash loses minutes of saved work, and can unsend a batch.**
+
+- Input: in a newly started browser, import 2,000 products with marks, two local names and stock (0.9 MB
+  once saved). Import a batch in which A orders 2 oil, and 20 s later mark it as sent. Reload, which shows
+  it as sent. Wait 8 minutes, kill the browser's processes, and start it again.
+- Right: the batch is sent, and there are 6 small oil. README.md says that the catalog is saved, and that a
+  sent batch "can't be sent again". Its only limit on losing a save is for two tabs.
+- Seen: the batch is "Not sent yet", and small oil is back at 12. Nothing says that anything was lost.
+- The sending was lost after 4 and 8 minutes, and kept after 13. With the sample alone, it was lost after
+  15 s and kept after 90 s. Quitting the browser properly kept it.
+
+**7. Once a large catalog can't be read, the page can never save again, even from a good backup.**
+
+- Input: with those 2,000 products, send a batch of 2,000 lines at each of the three depots (3.2 MB in all),
+  and download a backup. Damage the saved catalog, here by cutting off its last character, and reload. Do
+  as the warning says: download the unreadable text in Settings, and restore the backup.
+- Right: the backup is saved, since it fitted before. README.md says that a full browser keeps changes
+  "until a later one can be saved", so there has to be some way to get there.
+- Seen: "Replaced the catalog with the backup", but it isn't saved. Nor is an empty catalog, or one ruling
+  on the sample. Each reload is back at the sample, and the page has no way to remove the unreadable text.
+  It happened at 2.8 MB too. At 2.5 MB the backup was saved.
+
+**8. With Arabic names, a product's size is split in two, and can read as another size.**
+
+- Input: give Basko Oat drink, 1 L, the Arabic name `مشروب الشوفان`. Choose Arabic, and open Gaps.
+- Right: the nearest miss for Barista oat drink reads as the brand, the name, and then "1 L".
+- Seen, from left to right: "Basko 1 ,", the name, and then "L". The same goes for a short line's nearest
+  miss, and for the question before deleting. Casa Lina's Tipo 00 flour, as `طحين 00`, is "Casa Lina 1 ,00",
+  the word, and then "kg". Product lists and tables' own product cells are right.
+
+**9. On a phone, the warning that a save failed covers controls, and can't be moved or hidden.**
+
+- Input: at 390 px wide, fill the browser's storage and make a change. Open Products, and then Brands.
+- Right: the page can still be used, since it "keeps its changes until a later one can be saved".
+- Seen: the search box, New and the first brand are under the warning, however the page is scrolled.
+
+**10. A stock heading with an invisible character in or before "Stock at" is refused.**
+
+- Input: a spreadsheet with the heading `Stock at Ixelles`, after a left-to-right mark (U+200E).
+- Right: it's accepted, as `Price` is after that mark. Headings ignore "characters that can't be seen".
+- Seen: "“Stock at Ixelles” isn't a column that the catalog knows", which gives nothing to correct.
+
+### For the owner to decide
+
+Each of these was seen, and could hurt someone, but may be deliberate.
+
+- **An older spreadsheet puts back a withdrawn mark, and stock that was sent.** Download it. Send a batch
+  that takes all 12 small oil, and mark Moulin Clair Plain flour, 500 g, as not nut-free. Correct one other
+  price in the file, and import it. The page asks nothing, and says only "updated 42". Today then sends that
+  flour for a nut-free one, and the oil that has gone. Should an import say which marks and counts it changes?
+- **Correcting a name in the spreadsheet gets round a forbidden swap.** Change Basko's "Olive oil" to "Olive
+  oil blend". That adds a product, with a second count of the same bottles, and Today sends it for oil.
+- **Adding orders doesn't say that it took an earlier line's stand-in.** A orders 4 oil, and the downloaded
+  lines give A 12 small oil. Add B, who orders those 12. The page says that 1 line is new, and A now gets
+  nothing. That's the batch's rule 2, but whoever is packing from the download isn't told.
+- **On a phone, Undo can't be taken back.** There's no Redo there. One tap on Undo, which is beside
+  Settings, removed a late order while Today was showing, and said nothing.
+- **A delisting's preview leaves out unsent batches.** With an order for 4 small oil waiting, Atlas's
+  preview doesn't mention it. After delisting, that line no longer gets what it ordered.
+- **The downloaded lines don't have an order's needs,** though the screen does. Neither download names its
+  depot, inside or in the file's name.
+- **A non-breaking hyphen makes another brand.** Delist Coca-Cola, and import it again with U+2011, which
+  looks the same. It's a new, listed brand, and is suggested. README.md makes only three dashes alike.
+- **"The slowest screen takes about 1 s" needs small kinds, and stock.** For 2,000 products of one kind with
+  no stock, Today and Gaps take about 4 s, and a preview 5 to 7 s. With ten to a kind, Today takes 2 s at a
+  depot with no stock.
