@@ -1,4 +1,5 @@
 import test_tabs { BrowserTab, css, open_tab }
+import ../cases { import_rows }
 import ../rules/catalog { Swap }
 import ../rules/fixtures { flour, stocked }
 import ../rules/product { Product, ProductId }
@@ -167,12 +168,6 @@ fn open_restored(backup: Str) -> BrowserTab {
   tab.type(css("input[accept*=json]"), "older.json")
   tab.click("Replace catalog")
   tab
-}
-
-fn import_rows(tab: BrowserTab, rows: Str) {
-  tab.click("Settings")
-  tab.add_file("rows.csv", "text/csv", rows.bytes)
-  tab.type(css("input[accept*=csv]"), "rows.csv")
 }
 
 test "once either twin product is renamed or deleted, a refused row updates the other" {

@@ -2,7 +2,7 @@ import json
 import test_tabs { BrowserTab, css, open_tab }
 import ../cases {
   add_orders, basko_milk, first_case, flour, half_milk, import_orders, milk, morning, oil,
-  spaghetti, top,
+  send, spaghetti, top,
 }
 import ../rules/fixtures
 import ../rules/product { Product }
@@ -200,11 +200,6 @@ test "each list has something to say when it's empty" {
   import_orders(tab, "{top}A,{flour},1,,no")
   tab.click("Only lines not as ordered")
   expect tab.is_visible("Every line is as ordered.")
-}
-
-fn send(tab: BrowserTab) {
-  tab.click("Mark as sent")
-  tab.click("Send batch")
 }
 
 // Small oil's stock at Ixelles and at Saint-Gilles.

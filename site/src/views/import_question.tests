@@ -1,0 +1,91 @@
+import test_tabs { BrowserTab, css, open_tab }
+import ../cases {
+  flour_stand_ins, import_orders, import_rows, saved_texts, send, small_oil, small_oil_left, top,
+}
+
+with test_tabs
+
+const question = "dialog[open]"
+
+fn download_with_new_price(tab: BrowserTab) -> Text {
+  tab.click("Download spreadsheet")
+  tab.downloads()[0].text().replace("\"", "").replace("500 g,bag,1.39", "500 g,bag,1.49")
+}
+
+// The spaghetti's price, the small oil's stock and the flour's stand-ins.
+fn all_three() -> List<Text> {
+  saved_texts("/products/31", ".particulars") + [small_oil_left()] + flour_stand_ins()
+}
+
+test "an older spreadsheet asks before it puts back a withdrawn mark, or stock that has gone" {
+  tab = open_tab("/settings")
+  older = download_with_new_price(tab)
+  tab.click("Orders")
+  import_orders(tab, "{top}A,{small_oil},12,,")
+  send(tab)
+  tab.visit("/products/5/edit")
+  tab.click("Nut-free: No")
+  tab.click("Save product")
+  decided: List<Text> = ["Basko · 500 g · €1.39 · Spaghetti", "0", "Stoneground flour"]
+
+  import_rows(tab, older)
+  expect all_three() == decided
+  expect tab.has_text(css(question), "This file changes 1 mark and 1 stock count")
+  expect tab.texts(css("{question} .value")) == [
+    "Moulin Clair Plain flour, 500 g", "Nut-free", "no", "required",
+    "Atlas Extra virgin olive oil, 250 ml", "Ixelles", "0", "12",
+  ]
+  tab.click("Cancel")
+  expect all_three() == decided
+
+  import_rows(tab, older)
+  tab.click("Import file")
+  expect all_three()
+    == ["Basko · 500 g · €1.49 · Spaghetti", "12", "Plain flour", "Stoneground flour"]
+  tab.click("Undo")
+  expect all_three() == decided
+}
+
+test "a new price, and a new product with marks and stock, are imported unasked" {
+  tab = open_tab("/settings")
+  rice = "Rice,Aa,Rice,1 kg,bag,2,5,required,,no,,,,,optional,Rijst,Riz,4,0,9"
+  import_rows(tab, "{download_with_new_price(tab)}{rice}")
+  expect tab.count(css(question)) == 0 and tab.is_visible("Added 1 product, and updated 42.")
+  expect all_three()[0] == "Basko · 500 g · €1.49 · Spaghetti"
+}
+
+test "a yes is refused if another tab has saved while the question was open" {
+  (tab, other) = (open_tab("/settings"), open_tab("/products/2"))
+  import_rows(tab, "Brand,Name,Size,Stock at Ixelles\n{small_oil},3")
+  other.click("Forbid Moulin Clair Plain flour, 500 g")
+  newest = other.stored(:local, "catalog")
+  tab.click("Import file")
+  expect tab.stored(:local, "catalog") == newest and small_oil_left() == "12"
+  expect tab.has_text(css(".toasts"), "The catalog was changed in another tab")
+}
+
+fn two_thousand(packs: Int) -> Text {
+  rows = List.filled_by(2000, n => "Item {n},Aa,Kind {n / 10},1 kg,2,{packs}")
+  "Name,Brand,Kind,Size,Price,Stock at Ixelles\n{rows.join("\n")}"
+}
+
+test "a file that changes 2,000 products' stock asks, with both answers on a phone's screen" {
+  set_time_limit(4m)
+  tab = open_tab("/settings")
+  tab.resize(390, 700)
+  import_rows(tab, two_thousand(5))
+  import_rows(tab, two_thousand(6))
+  expect tab.has_text(css(question), "This file changes 0 marks and 2,000 stock counts")
+  expect not tab.overflows_horizontally(css(question))
+  for answer in ["Cancel", "Import file"] {
+    box = tab.bounding_box(answer)
+    expect box.x >= 0.0 and box.x + box.width <= 390.0
+    expect box.y >= 0.0 and box.y + box.height <= 700.0
+  }
+
+  tab.click("Last page")
+  expect tab.texts(css("{question} tr:last-child .value"))
+    == ["Aa Item 1999, 1 kg", "Ixelles", "5", "6"]
+  tab.click("Import file")
+  expect tab.has_text(css(".toasts"), "Added 0 products, and updated 2000.")
+}
