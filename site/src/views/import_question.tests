@@ -1,7 +1,10 @@
-import test_tabs { BrowserTab, css, open_tab }
+import json
+import test_tabs { BrowserTab, css, open_blank_tab, open_tab }
 import ../cases {
   flour_stand_ins, import_orders, import_rows, saved_texts, send, small_oil, small_oil_left, top,
 }
+import ../rules/diet { Status }
+import ../rules/shops { Item, Position, Price, Shelf, Shop }
 
 with test_tabs
 
@@ -88,4 +91,80 @@ test "a file that changes 2,000 products' stock asks, with both answers on a pho
     == ["Aa Item 1999, 1 kg", "Ixelles", "5", "6"]
   tab.click("Import file")
   expect tab.has_text(css(".toasts"), "Added 0 products, and updated 2000.")
+}
+
+table word_for(status: Status) -> Str {
+  :required => "required"
+  :optional => "optional"
+  :absent   => "no"
+  :unknown  => "unknown"
+}
+
+// East isn't in a shop, so nothing has been counted there.
+type Edit = vegan(Status) | north(Shelf) | south(Shelf) | east(Shelf) | price(Price)
+type Edits = List<(Position, Edit)> where it.size <= 3
+
+data Typed { item: Item, east: Shelf? = none }
+
+fn Typed.row(self, at: Int) -> Text {
+  it = @item
+  east = @east.map(packs => "{packs}") else ""
+  "Item {at},{it.brand.name},{it.kind.name},{it.format.label},{it.price.label},{word_for(it.vegan)},{it.north},{it.south},{east}"
+}
+
+fn edited(items: [Item], edits: Edits) -> List<Typed> {
+  var rows = items.map(item => Typed { item })
+  for (at, change) in edits {
+    edit row = rows[at % items.size]
+    match change {
+      :vegan(status) => row.item.vegan = status
+      :north(packs) => row.item.north = packs
+      :south(packs) => row.item.south = packs
+      :east(packs) => row.east = packs
+      :price(price) => row.item.price = price
+    }
+  }
+
+  rows
+}
+
+test "whatever a file says, each mark and count that it would change is shown first, and no other" (
+  shop: Shop,
+  edits: Edits,
+  added: Item?,
+) {
+  var rows = edited(shop.items, edits), marks = List<Text>(), counts = List<Text>()
+  for at, was in shop.items {
+    (now, name) = (rows[at].item, "{was.brand.name} Item {at}, {was.format.label}")
+    if now.vegan != was.vegan {
+      marks.extend([name, "Vegan", word_for(was.vegan), word_for(now.vegan)])
+    }
+
+    for (depot, from, to) in [
+      ("North", was.north, now.north),
+      ("South", was.south, now.south),
+      ("East", 0, rows[at].east else 0),
+    ] {
+      if from != to { counts.extend([name, depot, "{from}", "{to}"]) }
+    }
+  }
+
+  if added is some(item) { rows.push(Typed { item, east: 1 }) }
+  headings = "Name,Brand,Kind,Size,Price,Vegan,Stock at North,Stock at South,Stock at East"
+  file = "{headings}\n{List.filled_by(rows.size, at => rows[at].row(at)).join("\n")}"
+
+  (tab, before) = (open_blank_tab(), json.encode(shop.catalog()))
+  tab.store(:local, "catalog", before)
+  tab.visit("/settings")
+  import_rows(tab, file)
+  if marks.is_empty() and counts.is_empty() {
+    expect tab.count(css(question)) == 0
+  } else {
+    expect tab.stored(:local, "catalog") == before
+    expect tab.texts(css("{question} .value")) == marks + counts
+    tab.click("Import file")
+  }
+
+  import_rows(tab, file)
+  expect tab.has_text(css(".toasts"), "That file has nothing new.")
 }
