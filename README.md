@@ -91,6 +91,11 @@ Where the brief is silent, the owner has settled on these:
   one is unknown too, but the file is refused if that would withdraw a required mark. A blank cell for
   stock, packaging, weekly orders or a local name changes nothing. Stock at a depot that isn't there adds
   that depot, even for a misspelled heading, and the page says so.
+- **An import asks first** just if it would change a mark or a stock count of a product that's already
+  there. A product that was never counted at a depot has 0 there, even if the file adds that depot. The
+  question counts the changes and lists them all, marks first, and a yes imports the whole file as one
+  change. Nobody can tell that a file is old, so **a yes still applies an old file,** with any mark that
+  has been withdrawn and any stock that has been sent since.
 - **A catalog with no ids left,** as a hand-edited backup can be, still opens and can be changed. Adding
   a product or a depot to it is refused with that reason, and changes nothing.
 - Prices are in euros, and the main name is in English. The eight marks and the fourteen other

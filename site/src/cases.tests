@@ -48,7 +48,9 @@ pub fn saved_texts(address: Str, selector: Str) -> List<Text> {
   texts
 }
 
-pub fn flour_stand_ins() -> List<Text> { saved_texts("/products/2", ".suggestions .caption strong") }
+pub fn flour_stand_ins() -> List<Text> {
+  saved_texts("/products/2", ".suggestions .caption strong")
+}
 
 pub fn small_oil_left() -> Text {
   tab = open_tab("/products/39")

@@ -95,6 +95,8 @@ action offer_undo(message: Text) {
   if await toasts.show_with_button(message, "Undo", duration: 6s) { step_back() }
 }
 
+pub fn withdraw_offer() { offer_undo.stop() }
+
 pub fn undo_change() {
   offer_undo.stop()
   step_back()

@@ -6,10 +6,12 @@ import uploads
 import widgets/toasts
 import ../rules/backup
 import ../rules/catalog { Catalog, Depot }
+import ../rules/overwrites { Overwrites }
 import ../rules/spreadsheet { Tally }
 import ../sample { sample_catalog }
 import ../store
 import ../unread
+import ./import_question { ImportQuestion }
 import ./question { Question }
 
 // A browser has room for about this much. A backup has no limit, since it may be the only copy of a
@@ -18,6 +20,14 @@ const max_spreadsheet_bytes = 5_000_000
 
 // A catalog that will take the place of this one, if the person agrees.
 data Proposal { catalog: Catalog, name: Text, seen: Catalog }
+
+// The catalog that a spreadsheet would make of the one that was `seen`.
+data Import { merged: Catalog, summary: Text, changes: Overwrites, seen: Catalog }
+
+fn save(take file: Import) {
+  Import { merged, summary: message, seen, .. } = take file
+  store.replace(message, merged, seen: seen)
+}
 
 fn download_spreadsheet() {
   store.catch_up()
@@ -39,6 +49,7 @@ fn summary(tally: Tally, new_depots: [Depot]) -> Text {
 
 pub view CatalogFiles() {
   var proposal: Proposal? = none
+  var asking: Import? = none
   var problem: Text? = none
 
   action import_products(files: List<File>) {
@@ -60,7 +71,23 @@ pub view CatalogFiles() {
     }
 
     if merged == store.catalog { return toasts.show("That file has nothing new.") }
-    store.replace(summary(tally, merged.depots[store.catalog.depots.size..]), merged)
+    pending = Import {
+      merged,
+      summary: summary(tally, merged.depots[store.catalog.depots.size..]),
+      changes: overwrites.between(store.catalog, merged),
+      seen: store.catalog,
+    }
+
+    if pending.changes.is_empty() { return save(pending) }
+
+    // A long question reaches the corner where the last change's toast would cover its answers.
+    store.withdraw_offer()
+    @asking = pending
+  }
+
+  fn answer_to_import(is_sure: Bool) {
+    file = @asking.take() else return
+    if is_sure { save(file) }
   }
 
   action restore(files: List<File>) {
@@ -132,6 +159,9 @@ pub view CatalogFiles() {
       <button on.click={propose(sample_catalog(), "the sample")}>"Load the sample"</button>
     </div>
   </section>
+  if @asking is some(file) {
+    <ImportQuestion catalog={file.seen} changes={file.changes} on.answer={answer_to_import(value)}/>
+  }
   if @proposal is some(proposed) {
     <Question
       title="Replace the whole catalog with {proposed.name}?"

@@ -8,7 +8,7 @@ import ../rules/shops { Item, Position, Price, Shelf, Shop }
 
 with test_tabs
 
-const question = "dialog[open]"
+const dialog = "dialog[open]"
 
 fn download_with_new_price(tab: BrowserTab) -> Text {
   tab.click("Download spreadsheet")
@@ -33,8 +33,8 @@ test "an older spreadsheet asks before it puts back a withdrawn mark, or stock t
 
   import_rows(tab, older)
   expect all_three() == decided
-  expect tab.has_text(css(question), "This file changes 1 mark and 1 stock count")
-  expect tab.texts(css("{question} .value")) == [
+  expect tab.has_text(css(dialog), "This file changes 1 mark and 1 stock count")
+  expect tab.texts(css("{dialog} .value")) == [
     "Moulin Clair Plain flour, 500 g", "Nut-free", "no", "required",
     "Atlas Extra virgin olive oil, 250 ml", "Ixelles", "0", "12",
   ]
@@ -53,7 +53,7 @@ test "a new price, and a new product with marks and stock, are imported unasked"
   tab = open_tab("/settings")
   rice = "Rice,Aa,Rice,1 kg,bag,2,5,required,,no,,,,,optional,Rijst,Riz,4,0,9"
   import_rows(tab, "{download_with_new_price(tab)}{rice}")
-  expect tab.count(css(question)) == 0 and tab.is_visible("Added 1 product, and updated 42.")
+  expect tab.count(css(dialog)) == 0 and tab.is_visible("Added 1 product, and updated 42.")
   expect all_three()[0] == "Basko · 500 g · €1.49 · Spaghetti"
 }
 
@@ -78,16 +78,17 @@ test "a file that changes 2,000 products' stock asks, with both answers on a pho
   tab.resize(390, 700)
   import_rows(tab, two_thousand(5))
   import_rows(tab, two_thousand(6))
-  expect tab.has_text(css(question), "This file changes 0 marks and 2,000 stock counts")
-  expect not tab.overflows_horizontally(css(question))
+  expect tab.has_text(css(dialog), "This file changes 0 marks and 2,000 stock counts")
+  expect not tab.overflows_horizontally(css(dialog))
+  expect tab.count(css(".toast")) == 0
   for answer in ["Cancel", "Import file"] {
     box = tab.bounding_box(answer)
     expect box.x >= 0.0 and box.x + box.width <= 390.0
     expect box.y >= 0.0 and box.y + box.height <= 700.0
   }
 
-  tab.click("Last page")
-  expect tab.texts(css("{question} tr:last-child .value"))
+  tab.click("Page 80")
+  expect tab.texts(css("{dialog} tr:last-child .value"))
     == ["Aa Item 1999, 1 kg", "Ixelles", "5", "6"]
   tab.click("Import file")
   expect tab.has_text(css(".toasts"), "Added 0 products, and updated 2000.")
@@ -158,10 +159,10 @@ test "whatever a file says, each mark and count that it would change is shown fi
   tab.visit("/settings")
   import_rows(tab, file)
   if marks.is_empty() and counts.is_empty() {
-    expect tab.count(css(question)) == 0
+    expect tab.count(css(dialog)) == 0
   } else {
     expect tab.stored(:local, "catalog") == before
-    expect tab.texts(css("{question} .value")) == marks + counts
+    expect tab.texts(css("{dialog} .value")) == marks + counts
     tab.click("Import file")
   }
 

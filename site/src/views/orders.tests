@@ -1,8 +1,8 @@
 import json
 import test_tabs { BrowserTab, css, open_tab }
 import ../cases {
-  add_orders, basko_milk, first_case, flour, half_milk, import_orders, milk, morning, oil,
-  send, spaghetti, top,
+  add_orders, basko_milk, first_case, flour, half_milk, import_orders, milk, morning, oil, send,
+  spaghetti, top,
 }
 import ../rules/fixtures
 import ../rules/product { Product }

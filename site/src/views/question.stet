@@ -1,10 +1,18 @@
 // Asks before something is lost, for as long as it's drawn. The safe answer has the focus.
 import widgets/dialog
 
-pub view Question(title: Str, accept: Str, decline: Str, on.answer: Bool, children: view()) {
+pub view Question(
+  title: Str,
+  accept: Str,
+  decline: Str,
+  on.answer: Bool,
+  children: view(),
+  details: view() = view() {},
+) {
   <dialog.AlertDialog class="confirm" aria-label={title} on.close={on.answer(false)}>
     <h2>{title}</h2>
     <p>children()</p>
+    details()
     <div class="confirm-buttons">
       <button autofocus on.click={on.answer(false)}>{decline}</button>
       <button class="danger" on.click={on.answer(true)}>{accept}</button>
