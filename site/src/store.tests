@@ -1,4 +1,4 @@
-import test_tabs { BrowserTab, css, open_tab }
+import test_tabs { BrowserTab, css, open_tab, wait }
 
 with test_tabs
 
@@ -437,4 +437,39 @@ test "a catalog that was damaged unheard is offered once this tab's save has mov
   operate(tab, :limits)
   tab.click(download_unread)
   expect tab.downloads()[0].text() == "damaged"
+}
+
+fn stored_texts(tab: BrowserTab) -> Map<Text, Text?> {
+  Map.of(tab.stored_keys(:local), key => (key, tab.stored(:local, key)))
+}
+
+// A killed browser starts again with the texts that it last wrote to disk, and with all its files.
+// test/crash.py kills a real one.
+fn crash(tab: BrowserTab, on_disk: Map<Text, Text?>) {
+  wait(5s)
+  for key in tab.stored_keys(:local) { tab.store(:local, key, none, is_heard: false) }
+  for key, text in on_disk { tab.store(:local, key, text, is_heard: false) }
+  tab.reload()
+}
+
+fn backup_from(tab: BrowserTab) -> Text {
+  click_each(tab, ["Settings", "Download backup"])
+  tab.downloads().last()?.text() else panic("one was just downloaded")
+}
+
+test "whichever control was used, and whatever a crash takes, the catalog opens as it was left" {
+  set_time_limit(4m)
+  (control, kept_saves) = (Control.all[each(0..Control.all.size)], each(0, 1))
+  tab = open_tab("/products/2")
+  var on_disk = stored_texts(tab)
+  tab.click(approve_stoneground)
+  if kept_saves == 1 { on_disk = stored_texts(tab) }
+  operate(tab, control)
+  left = backup_from(tab)
+
+  // What's put back may be lost again, before the browser has written it.
+  for _ in 0..2 {
+    crash(tab, on_disk)
+    expect backup_from(tab) == left and tab.stored(:local, "catalog") == left
+  }
 }
