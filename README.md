@@ -33,6 +33,10 @@ the page is reloaded or another tab makes a change. A tab that has missed anothe
 one does, refuses its next change and shows the newer catalog. So does a dialog that was open while
 another tab saved.
 
+A change survives a crash of the browser from a moment after it's saved, since each save is also copied
+to a file in the browser's database. Closing the page in that moment asks first. The page puts the copy
+back before it draws a screen, and warns if it couldn't make or read one.
+
 If the browser is full, the page warns, and keeps its changes until a later one can be saved. Meanwhile,
 closing or reloading asks first, and moving between screens doesn't.
 
@@ -310,6 +314,9 @@ uploads and icons. These parts were left:
   a phone. So the lines are in pages, with each order's together.
 - **data_table's grid for stock:** it edits a row's own fields, and the depots' columns are made as the
   page runs.
+- **`storage.slot`'s area `:unsent`, for outlasting a crash:** a saved catalog would have to move there. If
+  a crash undoes the move of a 3 MB one, the two don't fit together, and the newer is dropped unannounced.
+- **`storage.records` for the catalog:** the later of two tabs' saves wins there, unchecked.
 - **MultiSelect for a shopper's needs:** there are eight marks at most, so toggles show them all.
 - **`dialog.confirm` for restoring a backup, or for replacing or adding to a batch:** it withdrew its
   question when that came from a file button, so those are an `AlertDialog`.

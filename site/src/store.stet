@@ -4,6 +4,7 @@ import browser
 import storage
 import extra/undo
 import widgets/toasts
+import ./crash_copy
 import ./rules/backup
 import ./rules/catalog { Catalog, Gone, NoIdsLeft, OutOfDate }
 import ./sample { sample_catalog }
@@ -28,9 +29,25 @@ pub live has_save_failed = @saved.has_failed
 pub live can_undo = @history.can_undo()
 pub live can_redo = @history.can_redo()
 
+// Until this is true, `catalog` may lack what a crash took, so no screen is drawn.
+pub var is_open = false
+
+task open {
+  if await crash_copy.recover() is some(recovered) {
+    @saved.set(recovered)
+    after_saving()
+  }
+
+  @is_open = true
+}
+
+fn after_saving() {
+  if not @saved.has_failed { crash_copy.keep() }
+}
+
 // The router's own question would stop a move between screens too, and that loses nothing.
 task ask_before_closing {
-  run while @saved.has_failed
+  run while @saved.has_failed or crash_copy.is_copying
 
   window.on_beforeunload(event => event.prevent_default())
   await until false
@@ -77,6 +94,7 @@ fn save(
     return false
   }
 
+  after_saving()
   true
 }
 

@@ -1,4 +1,4 @@
-import test_tabs { BrowserTab, css, open_tab, wait }
+import test_tabs { BrowserTab, css, open_blank_tab, open_tab, wait }
 
 with test_tabs
 
@@ -471,5 +471,93 @@ test "whichever control was used, and whatever a crash takes, the catalog opens 
   for _ in 0..2 {
     crash(tab, on_disk)
     expect backup_from(tab) == left and tab.stored(:local, "catalog") == left
+  }
+}
+
+// The page saved this before it kept a copy against crashes.
+const older_catalog: Str = embed "older_catalog.json"
+
+test "an older page's catalog opens whole, with its unreadable text, and then outlasts a crash" {
+  tab = open_blank_tab()
+  tab.store(:local, "catalog", older_catalog)
+  tab.store(:local, "catalog.unread", "damaged")
+  on_disk = stored_texts(tab)
+  tab.visit("/orders")
+  expect tab.has_text(css(".state"), "Sent, and taken off the stock.")
+  expect backup_from(tab) == older_catalog.trim()
+
+  tab.type("Less", "20")
+  tab.click("Save settings")
+  crash(tab, on_disk)
+  expect backup_from(tab) == older_catalog.trim().replace(`"less":10`, `"less":20`)
+  tab.click(download_unread)
+  expect tab.downloads().last()?.text() == "damaged"
+}
+
+test "a crash that puts an unreadable catalog back in place loses neither it nor the later save" {
+  tab = open_blank_tab()
+  tab.store(:local, "catalog", "damaged")
+  on_disk = stored_texts(tab)
+  tab.visit("/products/2")
+  tab.click(forbid_halves)
+  crash(tab, on_disk)
+  expect tab.texts(css(ranked)) == ["Stoneground flour"]
+  click_each(tab, [css(".storage a"), download_unread])
+  expect tab.downloads()[0].text() == "damaged"
+}
+
+test "what a crash took is shown even if there's no room for it, and is saved once there is" {
+  tab = open_tab("/products/2")
+  on_disk = stored_texts(tab)
+  tab.click(forbid_halves)
+  tab.set_storage_full(true)
+  crash(tab, on_disk)
+  expect tab.texts(css(ranked)) == ["Stoneground flour"]
+  expect tab.has_text(css(".storage"), "This browser couldn't save your changes.")
+  tab.set_storage_full(false)
+  tab.reload()
+  expect tab.texts(css(ranked)) == ["Stoneground flour"] and tab.count(css(".storage")) == 0
+}
+
+// Leaves the browser as a tab would that was closed between its save and its copy.
+fn save_uncopied(tab: BrowserTab, text: Str) {
+  tab.store(:local, "catalog", text)
+  tab.store(:local, "saved-at", "{(tab.stored(:local, "saved-at")?.to_int() else 0) + 1}")
+}
+
+test "a copy never replaces a later save, which is copied as the page opens" {
+  tab = open_tab("/products/2")
+  tab.click(approve_stoneground)
+  on_disk = stored_texts(tab)
+  save_uncopied(tab, older_catalog)
+  tab.reload()
+  expect backup_from(tab) == older_catalog.trim()
+  crash(tab, on_disk)
+  expect backup_from(tab) == older_catalog.trim()
+}
+
+test "a copy that can't be read is offered, and the page says that changes weren't kept" {
+  tab = open_tab("/products/2")
+  tab.click(forbid_halves)
+  on_disk = stored_texts(tab)
+  save_uncopied(tab, "damaged")
+  tab.reload()
+  crash(tab, on_disk)
+  expect tab.texts(css(ranked)) == ["Stoneground flour"]
+  expect tab.has_text(css(".storage"), "couldn't keep your latest changes safe from a crash")
+  click_each(tab, [css(".storage a"), download_unread])
+  expect tab.downloads()[0].text() == "damaged"
+}
+
+test "two tabs that take turns both have every change after a crash" {
+  (first, second) = (open_tab("/products/2"), open_tab("/products/2"))
+  on_disk = stored_texts(first)
+  first.click(approve_stoneground)
+  second.click(forbid_halves)
+  first.click("Approve Casa Lina Tipo 00 flour, 1 kg")
+  crash(second, on_disk)
+  first.reload()
+  for tab in [first, second] {
+    expect tab.texts(css(ranked)) == ["Stoneground flour", "Tipo 00 flour"]
   }
 }

@@ -15,7 +15,7 @@ pub live is_dismissed = @texts.size <= @dismissed_count.value
 pub fn dismiss() { @dismissed_count.set(@texts.size) }
 
 task follow_saves {
-  restart on store.is_unreadable, store.catalog
+  restart on store.is_open, store.is_unreadable, store.catalog
 
   look()
 }

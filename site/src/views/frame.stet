@@ -5,6 +5,7 @@ import widgets/dialog
 import widgets/shortcuts
 import widgets/toasts
 import widgets/tooltips
+import ../crash_copy
 import ../rules/catalog { DepotId }
 import ../store
 import ../unread
@@ -52,7 +53,7 @@ pub view Frame(children: view()) {
         </a>
       </div>
     </header>
-    children()
+    if store.is_open { children() }
     <StorageWarning/>
     <toasts.ToastList/>
     <tooltips.Tooltips/>
@@ -131,6 +132,14 @@ view StorageWarning() {
         "The saved catalog couldn't be read, so this is the sample. "
         <a href="/settings">"Download it in Settings"</a>
         ", or restore a backup there."
+      </span>
+    </p>
+  } else if crash_copy.has_failed {
+    <p class="alert danger storage" role="alert">
+      <span>
+        "This browser couldn't keep your latest changes safe from a crash. "
+        <a href="/settings">"Download a backup"</a>
+        "."
       </span>
     </p>
   } else if not unread.is_dismissed {
