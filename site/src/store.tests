@@ -282,6 +282,41 @@ test "no control saves over a catalog that its tab hasn't shown" {
   }
 }
 
+table name_of_change(control: Control) -> Str {
+  :approve      => "the ruling on Moulin Clair Plain flour, 500 g"
+  :count        => "the count of Moulin Clair Plain flour, 1 kg at Ixelles"
+  :remove_swap  => "the removal of a swap"
+  :delist       => "the delisting of Atlas"
+  :add_depot    => "the new depot Forest"
+  :remove_depot => "the removal of Schaerbeek"
+  :limits       => "the change of settings"
+  :start_over   => "the replacing of the catalog with an empty one"
+  :delete       => "the deletion of Plain flour"
+  :undo         => ""
+}
+
+test "whichever control was used, each undo and redo says which change it was" {
+  set_time_limit(120s)
+  controls = Control.all.filter(it => it != :undo)
+  control = controls[each(0..controls.size)]
+  tab = open_tab("/products/2")
+  tab.click(approve_stoneground)
+  operate(tab, control)
+  changed = tab.stored(:local, "catalog")
+  (first, second) = ("the ruling on Zonnehof Stoneground flour, 1 kg", name_of_change(control))
+  for (button, message) in [
+    (Text("Undo"), "Took back {second}."),
+    ("Undo the last change", "Took back {first}."),
+    (css(".toast button", text: "Redo"), "Repeated {first}."),
+    (css("[data-tip=Redo]"), "Repeated {second}."),
+  ] {
+    tab.click(button)
+    expect tab.is_visible(message) and tab.count(css(".toast")) == 1
+  }
+
+  expect tab.stored(:local, "catalog") == changed
+}
+
 // Each is a screen, the button that opens a dialog there, and the button that confirms it.
 const dialogs: [(Str, Str, Str)] = [
   ("/swaps", "Edit Basko Olive oil, 750 ml to Atlas Extra virgin olive oil, 250 ml", "Save swap"),

@@ -54,3 +54,77 @@ test "on a phone, undoing late orders asks nothing, says so, and offers Redo" {
   expect tab.is_visible("Repeated the added orders at Ixelles.")
   expect saved_texts("/orders", ".order strong") == ["A", "B"]
 }
+
+type Start = key | top_bar | toast
+
+// How the batch came to be sent.
+type Sending = sent | sent_again | restored
+
+test "however an undo is started, and wherever, no batch is unsent before a yes" {
+  set_time_limit(4m)
+  (start, sending) = (Start.all[each(0..Start.all.size)], Sending.all[each(0..Sending.all.size)])
+  tab = open_with_batch()
+  unsent = tab.stored(:local, "catalog")
+  match sending {
+    :sent => send(tab)
+    :sent_again => {
+      send(tab)
+      for target in [top_bar_undo, "Unsend batch", css(".toast button", text: "Redo")] {
+        tab.click(target)
+      }
+    }
+    :restored => {
+      other = open_tab("/orders", browser: "elsewhere")
+      import_orders(other, "{top}A,{oil},2,,")
+      send(other)
+      tab.click("Settings")
+      tab.add_file("sent.json", "application/json", (other.stored(:local, "catalog") else "").bytes)
+      tab.type("Restore backup", "sent.json")
+      tab.click("Replace catalog")
+    }
+  }
+
+  sent = tab.stored(:local, "catalog")
+  if each(false, true) {
+    tab.type("Depot", "Schaerbeek")
+    for target in ["Products", css("#product-2 a")] { tab.click(target) }
+  }
+
+  match start {
+    :key => tab.press("ctrl+z")
+    :top_bar => tab.click(top_bar_undo)
+    :toast => tab.click("Undo")
+  }
+
+  expect tab.stored(:local, "catalog") == sent and sent != unsent
+  expect tab.is_visible("Unsend the batch at Ixelles?")
+  tab.click("Unsend batch")
+  expect tab.stored(:local, "catalog") == unsent
+}
+
+// The presses that open each form and dialog, from a product's pane.
+const forms_and_dialogs: List<List<Text>> = [
+  ["Edit", "Vegan: Unknown"],
+  ["New product", "Vegan: Unknown"],
+  ["Edit", "Delete"],
+  ["Swaps", "Edit Basko Olive oil, 750 ml to Atlas Extra virgin olive oil, 250 ml"],
+  ["Depots", "Add a depot"],
+  ["Depots", "Remove Schaerbeek"],
+  ["Settings", "Start an empty catalog"],
+]
+
+test "the undo and redo keys leave the catalog alone in every form and dialog" {
+  set_time_limit(4m)
+  tab = open_tab("/products/2")
+  tab.click("Approve Zonnehof Stoneground flour, 1 kg")
+  tab.click("Forbid Moulin Clair Plain flour, 500 g")
+  tab.click(top_bar_undo)
+  before = tab.stored(:local, "catalog")
+  for target in forms_and_dialogs[each(0..forms_and_dialogs.size)] { tab.click(target) }
+
+  // F8 takes the focus out to the toast.
+  for key in ["ctrl+z", "ctrl+shift+z", "f8", "ctrl+shift+z", "ctrl+z"] {
+    tab.press(key)
+    expect tab.stored(:local, "catalog") == before
+  }
+}
