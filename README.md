@@ -33,6 +33,10 @@ the page is reloaded or another tab makes a change. A tab that has missed anothe
 one does, refuses its next change and shows the newer catalog. So does a dialog that was open while
 another tab saved.
 
+Each undo and redo says which change it took back or repeated, and an undo's message offers Redo. An undo
+that would unsend a batch asks first, and names the depot. That includes undoing the restoring of a backup
+that had a sent one. The undo and redo keys do nothing while a product's form or a dialog is open.
+
 A change survives a crash of the browser from a moment after it's saved, since each save is also copied
 to a file in the browser's database. Closing the page in that moment asks first. The page puts the copy
 back before it draws a screen, and warns if it couldn't make or read one.

@@ -2,7 +2,8 @@
 // are in rules/, the state is in store.stet and viewing.stet, and each screen has a file in views/.
 import calls { CallError }
 import widgets/dialog
-import ./rules/catalog { Catalog }
+import ./rules/catalog { Catalog, keeps_sent_batches }
+import ./store
 import ./views/brands
 import ./views/depots
 import ./views/frame { Frame }
@@ -22,6 +23,11 @@ claim before Catalog.remove_depot(_, _) { dialog.confirm returned true }
 // Nor does one send or discard a batch.
 claim before Catalog.send_batch(_, _, _) { dialog.confirm returned true }
 claim before Catalog.discard_batch(_, _) { dialog.confirm returned true }
+
+// Nor does an undo unsend one.
+claim before store.take_back(seen, previous) {
+  keeps_sent_batches(seen, previous) or dialog.confirm returned true
+}
 
 view NotFound(error: CallError) at else in Frame {
   <title>"Not found · Next Best"</title>

@@ -3,6 +3,7 @@
 import browser
 import storage
 import extra/undo
+import widgets/dialog
 import widgets/toasts
 import ./crash_copy
 import ./rules/backup
@@ -19,8 +20,12 @@ live saved = storage.slot(
   on.outside_change: forget_history(),
 )
 
+// A catalog, and the name of the change that made it.
+data Version { catalog: Catalog, made_by: Text }
+
 // Each step is a whole copy of the catalog, so not many are kept.
-var history = undo.History<Catalog>.new(max_steps: 50)
+var history = undo.History<Version>.new(max_steps: 50)
+var last_change = ""
 
 pub live catalog = @saved.value
 pub live is_unreadable = @saved.is_unreadable
@@ -53,19 +58,22 @@ task ask_before_closing {
   await until false
 }
 
-// Makes one change to the catalog, and announces it with `message`. Returns false if it was
-// refused, which the person has then been told. A dialog hides the screen, so it passes the catalog
-// that was `seen` when it opened.
+// Makes one change to the catalog, and announces it with `message`. Undo and redo call it by its
+// `name`, such as "the delisting of Atlas". Returns false if it was refused, which the person has
+// then been told. A dialog hides the screen, so it passes the catalog that was `seen` when it
+// opened.
 pub fn change(
   message: Str,
+  name: Str,
   make_change: pure fn(edit Catalog) fails Gone | NoIdsLeft | OutOfDate,
   seen: Catalog? = none,
 ) -> ignorable Bool {
   before = copy (seen else @catalog)
   if not save(before, make_change) { return false }
   if before != @catalog {
-    @history.record(before)
-    offer_undo(message)
+    @history.record(Version { catalog: before, made_by: @last_change })
+    @last_change = name
+    offer(:undo, message)
   }
 
   true
@@ -102,41 +110,93 @@ fn save(
 // `catalog`, or working out a change that doesn't depend on what the screen has shown.
 pub fn catch_up() { @saved.read_again() }
 
-pub fn replace(message: Str, next: Catalog, seen: Catalog? = none) {
-  change(message, catalog => catalog = next, seen: seen)
+pub fn replace(message: Str, name: Str, next: Catalog, take seen: Catalog) {
+  change(message, name, catalog => catalog = next, seen: seen)
 }
 
-// Only the latest change has a toast, so its button can't undo a different one.
-action offer_undo(message: Text) {
+// A phone has no other Redo, so that one stays longer.
+table Offer | label: Str | duration: Duration {
+  undo      | "Undo"     | 6s
+  redo      | "Redo"     | 15s
+}
+
+// Only the latest change has a toast, so its button can't undo or redo a different one.
+action offer(step: Offer, message: Text) {
   restart if running
 
-  if await toasts.show_with_button(message, "Undo", duration: 6s) { step_back() }
+  if await toasts.show_with_button(message, step.label, duration: step.duration) {
+    if step == :undo { @is_undo_pressed = true } else { redo_change() }
+  }
 }
 
-pub fn withdraw_offer() { offer_undo.stop() }
+// A toast outlasts its screen, and `dialog.confirm` withdraws a question that began on a screen
+// that has been left. A task belongs to no screen.
+var is_undo_pressed = false
 
-pub fn undo_change() {
-  offer_undo.stop()
-  step_back()
+task undo_for_toast {
+  run while @is_undo_pressed
+
+  @is_undo_pressed = false
+  undo_change()
+}
+
+pub fn withdraw_offer() { offer.stop() }
+
+fn current() -> Version { Version { catalog: @catalog, made_by: @last_change } }
+
+pub action undo_change() {
+  skip if running
+
+  withdraw_offer()
+  seen = current()
+
+  // The history only moves once the answer is known.
+  var version = copy seen
+  if not @history.undo(edit version) { return }
+  previous = copy version
+  @history.redo(edit version)
+
+  depots = seen.catalog.depots_unsent_in(previous.catalog)
+  if depots.is_empty() or await may_unsend(depots, seen.made_by) {
+    take_back(seen.catalog, previous.catalog)
+  }
+}
+
+fn may_unsend(depots: [Text], name: Str) -> Bool {
+  await dialog.confirm(
+    "Unsend the batch at {depots.join(" and ")}?",
+    detail: "That takes back {name}, and puts the stock back as it was. If the batch has left, it could be packed twice.",
+    accept: "Unsend batch",
+    decline: "Keep it sent",
+    is_destructive: true,
+  )
+}
+
+fn take_back(seen: Catalog, previous: Catalog) {
+  var version = current()
+  if not put_back(seen, previous) { return }
+  offer(:redo, "Took back {@last_change}.")
+  @history.undo(edit version)
+  @last_change = version.made_by
 }
 
 pub fn redo_change() {
-  offer_undo.stop()
-  var next = copy @catalog
-  if @history.redo(edit next) { put_back(next) }
+  withdraw_offer()
+  var next = current()
+  if @history.redo(edit next) and put_back(copy @catalog, next.catalog) {
+    @last_change = next.made_by
+    offer(:undo, "Repeated {@last_change}.")
+  }
 }
 
-fn step_back() {
-  var previous = copy @catalog
-  if @history.undo(edit previous) { put_back(previous) }
-}
-
-fn put_back(version: Catalog) {
-  if not save(copy @catalog, catalog => catalog = version) { forget_history() }
+fn put_back(seen: Catalog, version: Catalog) -> Bool {
+  is_saved = save(seen, catalog => catalog = version)
+  if not is_saved { forget_history() }
+  is_saved
 }
 
 // An undo would otherwise erase what another tab has just saved.
 fn forget_history() {
-  offer_undo.stop()
+  withdraw_offer()
   @history.clear()
 }

@@ -36,7 +36,7 @@ test "changes are undone one at a time, by the toast, the button or the keys" {
   tab.click("Undo the last change")
   expect tab.texts(css(ranked)) == ["Plain flour", "Stoneground flour"]
   expect tab.is_disabled("Undo the last change")
-  tab.click("Redo")
+  tab.click(css("[data-tip=Redo]"))
   tab.press("ctrl+shift+z")
   expect tab.texts(css(ranked)) == ["Stoneground flour"]
   tab.press("ctrl+z")
@@ -120,7 +120,7 @@ test "a redo keeps a forbidden swap that this tab hadn't heard of" {
   tab.click(approve_stoneground)
   tab.click("Undo the last change")
   save_unheard(tab, "/products/2", other => other.click(forbid_halves))
-  tab.click("Redo")
+  tab.click(css("[data-tip=Redo]"))
   tab.reload()
   expect tab.texts(css(ranked)) == ["Stoneground flour"]
 }
@@ -172,7 +172,7 @@ test "the last 50 changes can be undone, and a reload ends that" {
 
   for _ in 0..50 { tab.click("Undo the last change") }
   expect tab.value(field) == "2" and tab.is_disabled("Undo the last change")
-  tab.click("Redo")
+  tab.click(css("[data-tip=Redo]"))
   tab.reload()
   expect tab.value(field) == "3" and tab.is_disabled("Undo the last change")
 }
@@ -285,7 +285,7 @@ test "no control saves over a catalog that its tab hasn't shown" {
 table name_of_change(control: Control) -> Str {
   :approve      => "the ruling on Moulin Clair Plain flour, 500 g"
   :count        => "the count of Moulin Clair Plain flour, 1 kg at Ixelles"
-  :remove_swap  => "the removal of a swap"
+  :remove_swap  => "the removal of the swap from Atlas Halal chicken stock, 8 pcs to Zonnehof Vegetable stock, 8 pcs"
   :delist       => "the delisting of Atlas"
   :add_depot    => "the new depot Forest"
   :remove_depot => "the removal of Schaerbeek"

@@ -39,6 +39,17 @@ test "Ctrl+Z in a product's form leaves a batch sent, and elsewhere it asks firs
   expect tab.is_visible("Took back the sending of the batch at Ixelles.")
 }
 
+test "a yes to unsending is refused if another tab has saved while the question was open" {
+  (tab, other) = (open_with_batch(), open_tab("/products/2"))
+  send(tab)
+  tab.click(top_bar_undo)
+  other.click("Forbid Moulin Clair Plain flour, 500 g")
+  newest = other.stored(:local, "catalog")
+  tab.click("Unsend batch")
+  expect tab.stored(:local, "catalog") == newest
+  expect tab.has_text(css(".toasts"), "The catalog was changed in another tab")
+}
+
 test "on a phone, undoing late orders asks nothing, says so, and offers Redo" {
   set_time_limit(120s)
   tab = open_with_batch()

@@ -445,6 +445,22 @@ pub fn Catalog.send_batch(edit self, depot: DepotId, plan: Plan) {
   @batches[depot] = :sent(plan)
 }
 
+// The names of the depots whose sent batches `other` doesn't have as sent.
+pub fn Catalog.depots_unsent_in(self, other: Catalog) -> List<Text> {
+  claim result.is_empty() == keeps_sent_batches(self, other)
+
+  @depots
+    .filter(
+      it => @batches.get(it.id) is some(:sent(_))
+        and other.batches.get(it.id) != @batches.get(it.id)
+    )
+    .map(it => it.name)
+}
+
+pub spec fn keeps_sent_batches(before: Catalog, after: Catalog) -> Bool {
+  every depot, batch in before.batches { batch is :unsent(_) or after.batches.get(depot) == batch }
+}
+
 // The plan is for the depot's unsent lines, and for the stock that it has now.
 spec fn Catalog.is_ready_for(self, depot: DepotId, plan: Plan) -> Bool {
   @batches.get(depot) is some(:unsent(batch))

@@ -77,14 +77,27 @@ view Brand(brand: Text) {
         "None of its products is suggested as a stand-in. They keep their stock and their saved swaps, and their own panes still find stand-ins for old orders."
       </p>
       <div>
-        <button on.click={store.change("Relisted {brand}.", it => it.relist(brand))}>
+        <button
+          on.click={store.change(
+            "Relisted {brand}.",
+            "the relisting of {brand}",
+            it => it.relist(brand),
+          )}
+        >
           "Relist {brand}"
         </button>
       </div>
     } else {
       <DelistingPreview brand={brand} product_count={@products.size}/>
       <div class="row">
-        <button class="danger" on.click={store.change("Delisted {brand}.", it => it.delist(brand))}>
+        <button
+          class="danger"
+          on.click={store.change(
+            "Delisted {brand}.",
+            "the delisting of {brand}",
+            it => it.delist(brand),
+          )}
+        >
           "Delist {brand}"
         </button>
         <span class="muted">"You can relist it at any time."</span>

@@ -26,7 +26,7 @@ data Import { merged: Catalog, summary: Text, changes: Overwrites, seen: Catalog
 
 fn save(take file: Import) {
   Import { merged, summary: message, seen, .. } = take file
-  store.replace(message, merged, seen: seen)
+  store.replace(message, "the import of a spreadsheet", merged, seen)
 }
 
 fn download_spreadsheet() {
@@ -113,8 +113,9 @@ pub view CatalogFiles() {
     if is_sure {
       store.replace(
         "Replaced the catalog with {proposed.name}.",
+        "the replacing of the catalog with {proposed.name}",
         proposed.catalog,
-        seen: proposed.seen,
+        proposed.seen,
       )
     }
   }

@@ -51,7 +51,12 @@ view DepotCard(depot: Depot) {
       is_destructive: true,
     )
     if is_sure {
-      store.change("Removed {name}.", it => it.remove_depot(id), seen: seen)
+      store.change(
+        "Removed {name}.",
+        "the removal of {name}",
+        it => it.remove_depot(id),
+        seen: seen,
+      )
     }
   }
 
@@ -95,9 +100,17 @@ view NameDialog(depot: read Depot?, on.close) {
       @problem = "Another depot has that name."
     } else {
       is_saved = match id {
-        some(known) =>
-          store.change("Renamed it to {name}.", it => it.rename_depot(known, name), seen: @seen)
-        none => store.change("Added {name}, with no stock yet.", it => _ = it.add_depot(name))
+        some(known) => store.change(
+          "Renamed it to {name}.",
+          "the renaming of a depot to {name}",
+          it => it.rename_depot(known, name),
+          seen: @seen,
+        )
+        none => store.change(
+          "Added {name}, with no stock yet.",
+          "the new depot {name}",
+          it => _ = it.add_depot(name),
+        )
       }
 
       if is_saved { on.close() } else { @seen = store.catalog }

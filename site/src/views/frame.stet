@@ -1,4 +1,5 @@
 // The bar that's above every screen.
+import browser
 import icons { Icon }
 import router
 import widgets/dialog
@@ -18,6 +19,11 @@ const commands = [
   shortcuts.Command { id: Step.forward, label: "Redo", keys: "mod+shift+z" },
 ]
 
+// In a product's form or a dialog, the keys are meant for what's being done there.
+fn is_busy() -> Bool {
+  document.query_selector(".product-form, dialog[open]") is not none
+}
+
 pub view Frame(children: view()) {
   var listener = shortcuts.Listener()
 
@@ -25,6 +31,7 @@ pub view Frame(children: view()) {
     class="shell"
     on.keydown={
       step = @listener.press(event, commands) else return
+      if is_busy() { return }
       match step {
         :back => store.undo_change()
         :forward => store.redo_change()

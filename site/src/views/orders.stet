@@ -61,6 +61,7 @@ action mark_as_sent() {
   if is_sure {
     store.change(
       "Took {packs} off the stock at {name}.",
+      "the sending of the batch at {name}",
       it => it.send_batch(depot, shown),
       seen: seen,
     )
@@ -82,7 +83,12 @@ action discard() {
     is_destructive: true,
   )
   if is_sure {
-    store.change("Discarded the batch at {name}.", it => it.discard_batch(depot), seen: seen)
+    store.change(
+      "Discarded the batch at {name}.",
+      "the discarding of the batch at {name}",
+      it => it.discard_batch(depot),
+      seen: seen,
+    )
   }
 }
 
@@ -93,6 +99,7 @@ fn save(take file: Import) {
   Import { depot, depot_name, lines, seen } = take file
   store.change(
     "Imported {lines.size.with_noun("line", "lines")} for {depot_name}.",
+    "the imported orders at {depot_name}",
     it => it.import_batch(depot, lines),
     seen: seen,
   )
@@ -117,6 +124,7 @@ fn add(take file: LateFile) {
   new = addition.new_lines().size.with_noun("line is", "lines are")
   store.change(
     "At {depot_name}, {new} new and {addition.grown_count().with_commas()} got more packs.",
+    "the added orders at {depot_name}",
     it => it.add_to_batch(depot, addition),
     seen: seen,
   )

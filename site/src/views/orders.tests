@@ -234,6 +234,7 @@ test "case 6: sending asks first, takes the pick list off one depot's stock, and
   expect tab.stored(:local, "catalog") == sent
 
   tab.click("Undo the last change")
+  tab.click("Unsend batch")
   expect small_oil_stock() == ["12", "10"] and tab.is_visible("Mark as sent")
 }
 
@@ -404,7 +405,7 @@ test "adding, case 1: new orders join the end of the queue unasked, as one chang
   tab.click("Order lines")
   tab.click("Undo the last change")
   expect orders(tab) == ["A", "B"]
-  tab.click("Redo")
+  tab.click(css("[data-tip=Redo]"))
   expect orders(tab) == ["A", "B", "C", "D"]
   tab.reload()
   expect orders(tab) == ["A", "B", "C", "D"]

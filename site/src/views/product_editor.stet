@@ -112,14 +112,19 @@ fn entry_of(id: ProductId?) -> Entry? { Entry.of(try store.catalog.products.get(
 fn save_product(typed: Product, id: ProductId?) -> ProductId? {
   if id is some(known) {
     product = Product { ..typed, id: known }
-    return if store.change("Saved {typed.name}.", it => it.replace_product(product)) {
-      known
-    } else {
-      none
-    }
+    is_saved = store.change(
+      "Saved {typed.name}.",
+      "the edit of {typed.name}",
+      it => it.replace_product(product),
+    )
+    return if is_saved { known } else { none }
   }
 
-  store.change("Added {typed.name}.", it => _ = it.add_product(typed))
+  store.change(
+    "Added {typed.name}.",
+    "the new product {typed.name}",
+    it => _ = it.add_product(typed),
+  )
   Directory(store.catalog).find(Entry.of(typed))
 }
 
@@ -134,5 +139,10 @@ fn delete_product(product: Product) {
   )
   if not is_sure { return }
   router.replace("/products")
-  store.change("Deleted {product.name}.", it => it.remove_product(id), seen: seen)
+  store.change(
+    "Deleted {product.name}.",
+    "the deletion of {product.name}",
+    it => it.remove_product(id),
+    seen: seen,
+  )
 }

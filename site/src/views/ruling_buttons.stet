@@ -20,9 +20,17 @@ pub view RulingButtons(original: Product, stand_in: Product) {
     swap = Swap { ruling, note: store.catalog.swaps.get(pair)?.note else "" }
     if @current == ruling {
       with_note = if swap.note.is_empty() { "" } else { ", and its note" }
-      store.change("Cleared the ruling on {name}{with_note}.", it => it.remove_swap(pair))
+      store.change(
+        "Cleared the ruling on {name}{with_note}.",
+        "the clearing of the ruling on {name}",
+        it => it.remove_swap(pair),
+      )
     } else {
-      store.change("The swap to {name} is {ruling.name}.", it => it.save_swap(pair, swap))
+      store.change(
+        "The swap to {name} is {ruling.name}.",
+        "the ruling on {name}",
+        it => it.save_swap(pair, swap),
+      )
     }
   }
 

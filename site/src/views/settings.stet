@@ -28,7 +28,7 @@ view LimitsForm(saved: Settings) {
 
   fn save() {
     settings = Settings { limits: @limits, popular_from: @popular_from else return }
-    store.change("Saved the settings.", it => it.settings = settings)
+    store.change("Saved the settings.", "the change of settings", it => it.settings = settings)
   }
 
   <form on.submit={save()}>

@@ -37,7 +37,8 @@ view CountField(depot: Depot, product: Product) {
 
     (depot_id, product_id) = (depot.id, product.id)
     message = "{depot.name} has {wording.packs_text(packs)} of {viewing.name_of(product)}."
-    store.change(message, it => it.set_stock(depot_id, product_id, packs))
+    name = "the count of {viewing.full_name_of(product)} at {depot.name}"
+    store.change(message, name, it => it.set_stock(depot_id, product_id, packs))
   }
 
   <input

@@ -37,7 +37,8 @@ pub view SwapDialog(
 
     pair = Pair { original: ordered.id, stand_in: sent.id }
     saved = Swap { ruling: @swap.ruling, note: tidy(@swap.note) }
-    is_saved = store.change("Saved the swap.", it => it.save_swap(pair, saved), seen: @seen)
+    name = "the swap from {viewing.full_name_of(ordered)} to {viewing.full_name_of(sent)}"
+    is_saved = store.change("Saved the swap.", name, it => it.save_swap(pair, saved), seen: @seen)
     if is_saved { on.close() } else { @seen = store.catalog }
   }
 

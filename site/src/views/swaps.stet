@@ -96,7 +96,11 @@ view Actions(line: Line, on.edit) {
 
   fn remove() {
     pair = line.pair
-    store.change("Removed the swap.", it => it.remove_swap(pair))
+    store.change(
+      "Removed the swap.",
+      "the removal of the swap from {@name}",
+      it => it.remove_swap(pair),
+    )
   }
 
   <span class="actions">
