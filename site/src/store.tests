@@ -262,8 +262,9 @@ fn operate(tab: BrowserTab, control: Control) {
 }
 
 test "no control saves over a catalog that its tab hasn't shown" {
-  set_time_limit(120s)
-  (control, has_failed_to_save) = (Control.all[each(0..Control.all.size)], each(false, true))
+  set_time_limit(4m)
+  control = Control.all[each(0..Control.all.size)]
+  (has_failed_to_save, is_heard) = each((false, false), (true, false), (true, true))
   other = open_tab("/products/2", browser: "elsewhere")
   other.click(forbid_halves)
   theirs = other.stored(:local, "catalog")
@@ -272,11 +273,12 @@ test "no control saves over a catalog that its tab hasn't shown" {
   tab.set_storage_full(has_failed_to_save)
   tab.click(approve_stoneground)
   tab.set_storage_full(false)
-  tab.store(:local, "catalog", theirs, is_heard: has_failed_to_save)
+  tab.store(:local, "catalog", theirs, is_heard: is_heard)
   operate(tab, control)
   expect tab.stored(:local, "catalog") == theirs
   if has_failed_to_save {
-    expect tab.has_text(css(".storage"), "This browser couldn't save your changes.")
+    expect tab.has_text(css(".storage"), "Another tab has saved")
+    expect tab.has_text(css(".toasts"), "Another tab has saved, so nothing was changed.")
   } else {
     expect tab.has_text(css(".toasts"), "The catalog was changed in another tab")
   }

@@ -1,5 +1,7 @@
-import test_tabs { BrowserTab, css, open_tab }
+import json
+import test_tabs { BrowserTab, css, open_blank_tab, open_tab }
 import ./cases { flour_stand_ins, import_orders, oil, send, small_oil_left, top }
+import ./rules/fixtures { flour, stocked }
 
 with test_tabs
 
@@ -42,4 +44,56 @@ test "a tab whose save failed says that another has saved since, and can start a
   count_small_oil(tab, "9")
   tab.reload()
   expect tab.value(small_oil_count) == "9" and flour_stand_ins() == ["Stoneground flour"]
+}
+
+type Side = left | right
+type Step = count(Side) | count_with_no_room(Side) | start_again(Side)
+type Steps = List<Step> where it.size <= 6
+
+// What a tab shows. It's `unsaved` after a failed save, and `overtaken` if the other then saves.
+type Standing = saved | unsaved(packs: Int) | overtaken(packs: Int)
+
+const flour_count = "Mill Flour 2, 1 kg at North"
+
+test "whatever two tabs do, each shows the saved count, or says why it doesn't" (steps: Steps) {
+  tabs = [open_blank_tab(), open_blank_tab()]
+  tabs[0].store(:local, "catalog", json.encode(stocked([flour(2)])))
+  for tab in tabs { tab.visit("/products/2") }
+
+  var saved = 10, standings = [Standing.saved, :saved]
+  for at, step in steps {
+    match step {
+      :count(side) | :count_with_no_room(side) => {
+        (me, other, packs) = (Int(side), 1 - Int(side), 20 + at)
+        tabs[me].set_storage_full(step is :count_with_no_room(_))
+        tabs[me].type(flour_count, "{packs}")
+        tabs[me].press("enter")
+        tabs[me].set_storage_full(false)
+        if standings[me] is :overtaken(_) {
+          expect not tabs[me].has_text(css(".toasts"), "North has {packs} packs")
+        } else if step is :count_with_no_room(_) {
+          standings[me] = :unsaved(packs)
+        } else {
+          (saved, standings[me]) = (packs, :saved)
+          if standings[other] is :unsaved(kept) { standings[other] = :overtaken(kept) }
+        }
+      }
+      :start_again(side) => if standings[Int(side)] is :overtaken(_) {
+        for target in ["Drop unsaved changes", "Drop changes"] { tabs[Int(side)].click(target) }
+        standings[Int(side)] = :saved
+      }
+    }
+
+    expect (tabs[0].stored(:local, "catalog") else "").contains(`"stock":[[2,` + "{saved}]]")
+    for side, tab in tabs {
+      (packs, warning) = match standings[side] {
+        :saved => (saved, "")
+        :unsaved(kept) => (kept, "This browser couldn't save your changes")
+        :overtaken(kept) => (kept, "Another tab has saved")
+      }
+
+      expect tab.value(flour_count) == "{packs}"
+      expect tab.texts(css(".storage")).join("").cut('.').0 == warning
+    }
+  }
 }
