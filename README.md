@@ -42,7 +42,10 @@ to a file in the browser's database. Closing the page in that moment asks first.
 back before it draws a screen, and warns if it couldn't make or read one.
 
 If the browser is full, the page warns, and keeps its changes until a later one can be saved. Meanwhile,
-closing or reloading asks first, and moving between screens doesn't.
+closing or reloading asks first, and moving between screens doesn't. If another tab saves in that time,
+the first says so on every screen, and refuses further changes. It offers a backup of what it has, which
+would erase the other's work if it were restored. It also offers to drop its unsaved changes, which asks
+first and then reloads the page.
 
 If the saved catalog can't be read, the page shows the sample and keeps that text. Settings offers it as
 a download, exactly as it was saved, and a warning points there. Once a change has been saved, the

@@ -46,15 +46,41 @@ task open {
   @is_open = true
 }
 
+// Whether another tab has saved since this one failed to. Only a reload ends that, since the slot
+// won't take the other's catalog or save over it.
+pub var is_overtaken = false
+
+// What the browser held when this tab last failed to save.
+var text_at_failure: Text? = none
+var is_dropping = false
+
+live other_tabs = storage.watch(storage_key, on.outside_change: look_for_other_saves())
+
 fn after_saving() {
-  if not @saved.has_failed { crash_copy.keep() }
+  if @saved.has_failed {
+    @text_at_failure = Storage.get(:local, storage_key)
+  } else {
+    crash_copy.keep()
+  }
+}
+
+fn look_for_other_saves() {
+  if @saved.has_failed and Storage.get(:local, storage_key) != @text_at_failure {
+    @is_overtaken = true
+    withdraw_offer()
+  }
+}
+
+pub fn drop_unsaved_changes() {
+  @is_dropping = true
+  Nav.reload()
 }
 
 // The router's own question would stop a move between screens too, and that loses nothing.
 task ask_before_closing {
   run while @saved.has_failed or crash_copy.is_copying
 
-  window.on_beforeunload(event => event.prevent_default())
+  window.on_beforeunload(event => if not @is_dropping { event.prevent_default() })
   await until false
 }
 
@@ -87,6 +113,15 @@ fn save(
   seen: Catalog,
   make_change: pure fn(edit Catalog) fails Gone | NoIdsLeft | OutOfDate,
 ) -> Bool {
+  look_for_other_saves()
+  if @is_overtaken {
+    toasts.show(
+      "Another tab has saved, so nothing was changed. This tab can't save until its unsaved changes are dropped.",
+      kind: :error,
+    )
+    return false
+  }
+
   @saved.change(catalog => {
     is_seen = catalog == seen
     make_change(edit catalog)
@@ -108,7 +143,10 @@ fn save(
 
 // A tab that was frozen misses what the others saved. So call this before making a file from
 // `catalog`, or working out a change that doesn't depend on what the screen has shown.
-pub fn catch_up() { @saved.read_again() }
+pub fn catch_up() {
+  @saved.read_again()
+  look_for_other_saves()
+}
 
 pub fn replace(message: Str, name: Str, next: Catalog, take seen: Catalog) {
   change(message, name, catalog => catalog = next, seen: seen)

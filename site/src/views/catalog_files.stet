@@ -34,7 +34,7 @@ fn download_spreadsheet() {
   Files.download(File([spreadsheet.write(store.catalog)], "products.csv"))
 }
 
-fn download_backup() {
+pub fn download_backup() {
   store.catch_up()
   Files.download(File([json.encode(store.catalog)], "catalog.json"))
 }

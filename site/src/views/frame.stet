@@ -11,6 +11,7 @@ import ../rules/catalog { DepotId }
 import ../store
 import ../unread
 import ../viewing
+import ./catalog_files { download_backup }
 
 type Step = back | forward
 
@@ -60,8 +61,9 @@ pub view Frame(children: view()) {
         </a>
       </div>
     </header>
+    if store.is_overtaken { <OvertakenWarning/> }
     if store.is_open { children() }
-    <StorageWarning/>
+    if not store.is_overtaken { <StorageWarning/> }
     <toasts.ToastList/>
     <tooltips.Tooltips/>
     <dialog.ConfirmDialog/>
@@ -159,4 +161,26 @@ view StorageWarning() {
       <button class="small" on.click={unread.dismiss()}>"Hide this warning"</button>
     </p>
   }
+}
+
+view OvertakenWarning() {
+  fn drop_changes() {
+    is_sure = await dialog.confirm(
+      "Drop this tab's unsaved changes?",
+      detail: "They'll be lost, and the page will show the saved catalog.",
+      accept: "Drop changes",
+      is_destructive: true,
+    )
+    if is_sure { store.drop_unsaved_changes() }
+  }
+
+  <div class="alert danger storage overtaken" role="alert">
+    <span>
+      "Another tab has saved. What this tab shows is out of date, and can't be saved. You can keep it as a backup, but restoring it would erase the other tab's work."
+    </span>
+    <span class="row">
+      <button class="small" on.click={download_backup()}>"Download this tab's backup"</button>
+      <button class="small" on.click={await drop_changes()}>"Drop unsaved changes"</button>
+    </span>
+  </div>
 }
