@@ -295,3 +295,23 @@ test "after a backup with no ids left, an addition is refused with a reason" {
   expect tab.screen().contains("This catalog has run out of ids")
   expect tab.stored(:local, "catalog") == before
 }
+
+test "a Turkish brand in capitals is the same brand, and stays delisted" {
+  headings = "Name,Brand,Kind,Size,Price,Stock at Ixelles\n"
+  tab = open_tab("/settings")
+  import_rows(tab, "{headings}Ayran,Pınar,Ayran,1 L,1.50,10\nAyran,Polder,Ayran,1 L,1.50,0")
+  tab.visit("/brands?name=Pınar")
+  tab.click("Delist Pınar")
+  import_rows(tab, "{headings}AYRAN,PINAR,AYRAN,1 L,1.50,10\nAYRAN,POLDER,AYRAN,1 L,1.50,0")
+  expect tab.is_visible("Added 0 products, and updated 2.")
+
+  tab.click("Brands")
+  expect tab.texts(css(".list-row:has(.badge) strong")) == ["Pınar"]
+  expect tab.count(css(".list-row"), showing: "PINAR") == 0
+  tab.visit("/products/47")
+  expect tab.texts(css(".particulars")) == ["Polder · 1 L · €1.50 · Ayran"]
+  expect tab.is_visible("Nothing here can stand in for this order.")
+
+  import_rows(tab, "{headings}Ayran,Pinár,Ayran,1 L,1.50,10")
+  expect tab.is_visible("Added 1 product, and updated 0.")
+}

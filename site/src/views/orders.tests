@@ -545,3 +545,13 @@ test "a file of 2,000 rows is added to a batch of 1,000 lines" {
   expect tab.is_visible("At North, 1,000 lines are new and 1,000 got more packs.")
   expect tab.texts(css(".wanted"))[4..6] == ["20", "99"] and tab.is_visible("1–25 of 2,000")
 }
+
+test "a late row in Turkish capitals joins its order, and keeps its no and its needs" {
+  tab = open_with("{top}Aydın,{oil},1,,no\nipek,{oil},1,Organic,")
+  add_orders(tab, "{top}AYDIN,{flour},1,,\nİPEK,{flour},1,,")
+  tab.click("Add to batch")
+  expect orders(tab) == ["Aydın", "Aydın", "ipek", "ipek"]
+  expect sends(tab) == ["Nothing", "Nothing", "Nothing", "1 × 1 kg Zonnehof Stoneground flour"]
+  expect tab.texts(css("tr:nth-child(2) .why > *"))
+    == ["1 short", "It's sold out here.", "The shopper said no to stand-ins."]
+}
