@@ -1,3 +1,8 @@
+import ./batch { Line }
+import ./catalog { DepotId }
+import ./diet { Mark }
+import ./fixtures { flour, stocked }
+import ./product { ProductId }
 import ./shops { Shop }
 
 table Spelling | before: Str | after: Str {
@@ -59,5 +64,57 @@ test "however it's punctuated, an older catalog loses nothing and relists nothin
   for id, product in older.products {
     expect Product { ..catalog.products[id], brand: product.brand } == product
     expect catalog.is_listed(catalog.products[id]) == sound.is_listed(sound.products[id])
+  }
+}
+
+test "two saved spellings of a Turkish brand open as one delisted brand, with twins" {
+  var older =
+    stocked(["Pınar", "PINAR"].map(it => Product { ..flour(0, brand: it), name: "Ayran" }))
+  older.delist(each("Pınar", "PINAR"))
+  catalog = read(json.encode(older)) else panic("it keeps a catalog's rules")
+  expect catalog.brands().size == 1 and catalog.depots == older.depots
+  expect catalog.products.count((_, it) => not catalog.is_listed(it)) == 2
+  expect Directory(catalog).twins.size == 1
+}
+
+table Shopper | spelling: Str | person: Int {
+  dotless     | "Aydın"       | 1
+  capitals    | "AYDIN"       | 1
+  dotted      | "İPEK"        | 2
+  small       | "ipek"        | 2
+  accented    | "Aydín"       | 3
+}
+
+// A line that an older page saved, when each spelling was another order.
+data Saved { shopper: Shopper, is_second_flour: Bool, need: Mark?, says_no: Bool }
+
+test "orders that were saved under two spellings open as one, with every line, need and no" (
+  saved: List<Saved>,
+) {
+  var older = stocked([flour(2), flour(3)])
+  lines = saved.map(it => {
+    own = saved.filter(other => other.shopper == it.shopper)
+    Line {
+      order: it.shopper.spelling,
+      product: ProductId(if it.is_second_flour { 3 } else { 2 }),
+      packs: 60,
+      needs: Mark.all.filter(mark => own.any(other => other.need == mark)),
+      takes_stand_ins: not own.any(other => other.says_no),
+    }
+  })
+
+  older.import_batch(DepotId(1), lines)
+  older.remove_product(ProductId(3))
+  catalog = read(json.encode(older)) else panic("it keeps a catalog's rules")
+  some(:unsent(batch)) = catalog.batches.get(DepotId(1)) else panic("it's still unsent")
+  expect batch.lines.size == lines.size and read(json.encode(catalog)) == catalog
+  for at, it in saved {
+    same = saved.filter(other => other.shopper.person == it.shopper.person)
+    expect batch.lines[at] == Line {
+      ..lines[at],
+      order: same[0].shopper.spelling,
+      needs: Mark.all.filter(mark => same.any(other => other.need == mark)),
+      takes_stand_ins: not same.any(other => other.says_no),
+    }
   }
 }

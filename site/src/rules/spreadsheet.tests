@@ -295,9 +295,12 @@ const glyph_groups: [[Str]] = [
   ["."],
   ["e"],
   ["è"],
+  ["i", "I", "ı", "İ", "i\u{307}", "I\u{307}"],
+  ["í", "Í", "ı\u{301}"],
+  ["î", "Î"],
 ]
 
-test "brands, kinds, products and depots are the same just when their punctuation is alike" {
+test "brands, kinds, products and depots are the same just when their characters are alike" {
   (group, other_group) = (each(0..glyph_groups.size), each(0..glyph_groups.size))
   for first in glyph_groups[group] {
     for second in glyph_groups[other_group] {
