@@ -91,10 +91,12 @@ Where the brief is silent, the owner has settled on these:
 - **A product is known by its brand, name and size.** A spreadsheet's row with the same three updates
   it, and any other row adds one.
 - **Two names are the same** if they differ only in case, extra spaces, characters that can't be seen, or
-  among ' ‘ ’, among " “ ” or among - – —. Accents and other punctuation tell them apart. That goes for
-  brands, kinds, products, depots and a spreadsheet's headings. A brand or a kind takes the spelling that
-  the catalog already has. A saved catalog or a backup with two spellings of a brand opens with one,
-  which is delisted if either was.
+  among ' ‘ ’, among " “ ” or among - – —. The letters i, I, ı and İ are one, so PINAR is Pınar. Other
+  accents and punctuation tell names apart. That goes for brands, kinds, products, depots, orders and a
+  spreadsheet's headings. A brand or a kind takes the spelling that the catalog already has. A saved
+  catalog or a backup with two spellings of a brand opens with one, which is delisted if either was.
+  Two spellings of an order in an unsent batch open as the first, with every line, and with the needs and
+  any "no" of both. A sent batch stays as it was.
 - **Twins** are two products, or two depots, that are the same by name, as an older or hand-edited
   catalog can have. Both are kept, with their own marks, stock and swaps, and each can be edited, renamed
   or deleted. A spreadsheet whose row or heading could mean either is refused, naming the twin.

@@ -1,15 +1,16 @@
 // Reading a whole catalog, from a backup or from what the browser has saved.
 import json
-import ./catalog { Catalog }
+import ./catalog { Catalog, keeps_sent_batches }
 import ./directory { Directory }
 import ./entry { key_of }
+import ./order_file
 import ./product { Product }
 
 // Returns none if the text isn't a catalog, or breaks one of a catalog's rules.
 pub fn read(text: Str) -> Catalog? {
   claim if result is some(catalog) { no_look_alike_is_listed(catalog) }
 
-  respelled(try json.try_decode<Catalog>(text))
+  with_orders_joined(respelled(try json.try_decode<Catalog>(text)))
 }
 
 // A product is delisted if its brand reads the same as one that is.
@@ -79,4 +80,28 @@ fn respelled(saved: Catalog) -> Catalog {
   }
 
   catalog
+}
+
+// Otherwise a late row would join one spelling of its order, and escape the other's "no". A sent
+// batch stays as it was sent.
+fn with_orders_joined(take catalog: Catalog) -> Catalog {
+  claim is_same_but_for_unsent_batches(old catalog, result)
+
+  for depot in catalog.batches.keys() {
+    invariant is_same_but_for_unsent_batches(old catalog, catalog)
+
+    some(:unsent(batch)) = catalog.batches.get(depot) else continue
+    catalog.respell_orders(depot, order_file.with_one_spelling(batch.lines))
+  }
+
+  catalog
+}
+
+spec fn is_same_but_for_unsent_batches(saved: Catalog, catalog: Catalog) -> Bool {
+  identical(catalog.products, saved.products)
+    and identical(catalog.depots, saved.depots)
+    and identical(catalog.swaps, saved.swaps)
+    and identical(catalog.delisted_brands, saved.delisted_brands)
+    and catalog.settings == saved.settings
+    and keeps_sent_batches(saved, catalog)
 }

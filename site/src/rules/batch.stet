@@ -29,6 +29,16 @@ pub spec fn keeps_lines(earlier: [Line], lines: [Line]) -> Bool {
   }
 }
 
+// Each line is for the same packs, and keeps its needs and any "no".
+pub spec fn asks_no_less(earlier: [Line], lines: [Line]) -> Bool {
+  earlier.size == lines.size and every at, it in earlier {
+    lines[at].product == it.product
+      and lines[at].packs == it.packs
+      and (it.takes_stand_ins or not lines[at].takes_stand_ins)
+      and every mark in it.needs { lines[at].needs.has(mark) }
+  }
+}
+
 pub fn Addition.new_lines(self) -> [Line] { @lines[@earlier.size..] }
 
 // How many of the earlier lines get more packs.

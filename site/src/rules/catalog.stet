@@ -1,6 +1,6 @@
 // Everything that the staff maintain: products, depots, saved swaps, delisted brands and batches.
 import json { Json }
-import ./batch { Addition, Batch, Line, Plan, Unsent, keeps_lines }
+import ./batch { Addition, Batch, Line, Plan, Unsent, asks_no_less, keeps_lines }
 import ./matching { Candidate, Limits, Ruling, Stock }
 import ./product { Product, ProductId, WeeklyOrders }
 
@@ -84,6 +84,7 @@ pub type Catalog {
   claim every method except [
     import_batch,
     add_to_batch,
+    respell_orders,
     discard_batch,
     send_batch,
     remove_product,
@@ -389,6 +390,17 @@ spec fn Catalog.can_take(self, depot: DepotId, addition: Addition) -> Bool {
   @batches.get(depot) is some(:unsent(batch))
     and batch.lines == addition.earlier
     and every line in addition.lines[batch.lines.size..] { @products.has(line.product) }
+}
+
+// Gives an unsent batch the same lines, with orders that have the same name made into one.
+pub fn Catalog.respell_orders(edit self, depot: DepotId, lines: List<Line>) {
+  proved require @batches.get(depot) is some(:unsent(it)) and asks_no_less(it.lines, lines)
+  claim identical(self, Catalog { ..old self, batches: @batches })
+    and keeps_other_batches(old self, self, depot)
+  claim (old @batches).get(depot) is some(:unsent(before))
+    and @batches.get(depot) == Batch.unsent(Unsent { ..before, lines })
+
+  if edit @batches.get(depot) is some(:unsent(batch)) { batch.lines = lines }
 }
 
 pub fn Catalog.discard_batch(edit self, depot: DepotId) {

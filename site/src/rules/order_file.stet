@@ -1,6 +1,6 @@
 // Reading a batch's lines from a CSV file of orders.
 import csv
-import ./batch { Addition, Line, keeps_lines }
+import ./batch { Addition, Line, asks_no_less, keeps_lines }
 import ./catalog { Catalog }
 import ./columns { BadCell, twin_row }
 import ./diet { Mark }
@@ -301,6 +301,17 @@ fn with_wishes(lines: [Line], rows: [Line]) -> List<Line> {
     needs: Mark.all.filter(mark => needs.has((line.order, mark))),
     takes_stand_ins: not declined.has(line.order),
   })
+}
+
+// An earlier version may have saved one order under two spellings. Its lines all take the first,
+// with the needs and any "no" of both.
+pub fn with_one_spelling(saved: [Line]) -> List<Line> {
+  claim asks_no_less(saved, result)
+
+  var spellings = Map<Text, Text>()
+  for line in saved { _ = spellings.get_or_insert(key_of(line.order), line.order) }
+  lines = saved.map(line => Line { ..line, order: spellings[key_of(line.order)] })
+  if lines == saved { lines } else { with_wishes(lines, lines) }
 }
 
 // The first order of `lines` that's also in `earlier`.
