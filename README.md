@@ -9,6 +9,7 @@ only been tried in Chromium. It needs Node 22.15 or later.
 
     stet run --watch    # serves it at http://127.0.0.1:8080
     stet test           # runs the tests, some of them in Chromium
+    stet test --scripts # also kills a real Chromium, which needs Python 3
     stet prove          # proves the claims
     stet release        # writes site/dist, for a host that answers every path with index.html
 
@@ -35,9 +36,10 @@ another tab saved.
 
 Each undo and redo says which change it took back or repeated, and an undo's message offers Redo. An undo
 that would unsend a batch asks first, and names the depot. That includes undoing the restoring of a backup
-that had a sent one. The undo and redo keys do nothing while a product's form or a dialog is open.
+that had a sent one. A redo doesn't ask again. The undo and redo keys do nothing while a product's form or
+a dialog is open.
 
-A change survives a crash of the browser from a moment after it's saved, since each save is also copied
+A change survives a crash of the browser from a moment after it's shown, since each save is also copied
 to a file in the browser's database. Closing the page in that moment asks first. The page puts the copy
 back before it draws a screen, and warns if it couldn't make or read one.
 
@@ -59,6 +61,13 @@ From the brief, and nothing lifts these:
 2. Two approved swaps never imply a third.
 3. A suggestion is a whole number of packs that the depot has in stock.
 4. Weight and volume are never converted, and neither is a count of pieces.
+
+These always hold too:
+
+- No import changes an existing product's mark or stock, and no undo unsends a batch, until someone has
+  said yes.
+- A change that's shown as made is saved, or the page says that it isn't. No tab silently overwrites
+  another's, short of the few milliseconds under Limits.
 
 Where the brief is silent, the owner has settled on these:
 
@@ -148,8 +157,8 @@ These always hold:
   in the file. Afterwards the page says how many lines are new, and how many of those that were there got
   more packs.
 - **Sending** asks first, and takes the pick list that was shown off the stock. From then on the batch
-  shows and downloads as it was sent, in any language, and can't be sent again. Importing, adding,
-  discarding and sending are each one change, for undo and for two tabs.
+  shows and downloads as it was sent, in any language that the catalog still has, and can't be sent again.
+  Importing, adding, discarding and sending are each one change, for undo and for two tabs.
 
 The owner has confirmed these too:
 
@@ -167,17 +176,54 @@ The owner has confirmed these too:
 
 ## Limits
 
-- The catalog is meant for about 2,000 products. With three depots, the slowest screen then takes about
-  1 s to open, measured by hand. Finding gaps grows with the square of the catalog.
-- A batch of 2,000 lines on 2,000 products opens in under 1 s with ten products to a kind, and in 2 to
-  3 s at worst when all are of one kind, measured by hand.
+REVIEWS.md has the inputs for most of these.
+
+**Speed and room,** measured by hand
+
+- The catalog is meant for about 2,000 products. With three depots, ten products to a kind and most in
+  stock, the slowest screen takes about 1 s to open. At a depot with no stock, Today takes 2 s.
+- Finding gaps grows with the square of the catalog. With all 2,000 of one kind and no stock, Today and
+  Gaps take about 4 s, and a preview 5 to 7 s.
+- A batch of 2,000 lines on 2,000 products usually opens in about 1 s. With all of one kind, and lines
+  of 30 packs that nothing can cover, it has frozen the page for 25 s. A change isn't safe from a crash
+  until such a wait is over.
 - A sent batch of that size takes about a fifth of the browser's room, since it keeps its own record of
   each product. Discarding it frees that.
-- Only a depot's latest batch is kept, so an order from an earlier one is imported without a question.
-- Today's note to a first visitor goes once anything has been saved, and that includes a batch.
+
+**Saving**
+
 - If two tabs save within a few milliseconds, one change can be lost.
+- An unreadable catalog of about 2.8 MB or more leaves no room to save anything again, even a good backup,
+  and the page has no way to remove it.
+- On a phone, the warning that a save failed covers the product search, New and the first brand.
+- Today's note to a first visitor goes once anything has been saved, and that includes a batch.
+
+**Names and files**
+
+- Correcting a name in a spreadsheet adds a product, unasked. It has a second count of the same packs, and
+  none of the first one's forbidden swaps.
+- A non-breaking hyphen isn't one of the dashes that are alike, so it makes another brand, which escapes
+  a delisting.
+- A stock heading is refused if there's a character that can't be seen in or before "Stock at".
+- Two rows with a bare `"` for their order are read as one, and the first row's product is left out.
 - A brand with several products can't have its capitals corrected, short of renaming each product twice.
   The same goes for the style of its quotes and dashes.
+- An Arabic name splits a size from its unit, in a nearest miss and in a question or a message that gives
+  a product's whole name.
+
+**Batches**
+
+- Only a depot's latest batch is kept, so an order from an earlier one is imported or added without a
+  question, and can be sent twice.
+- If another window chooses a depot while a file of orders is being picked, the file goes to that depot.
+- A product that's deleted and made again is another product. Its earlier lines are short, and its packs
+  can go to others as stand-ins.
+- Changing a product's size changes what an unsent line ordered.
+- A need isn't checked against the product that was ordered, and the line doesn't warn.
+- Adding orders doesn't say when it has taken an earlier line's stand-in.
+- A delisting's preview leaves out unsent batches.
+- A sent batch can't be shown in a language once no product in the catalog has a name in it.
+- The downloaded lines don't have an order's needs, and neither download names its depot.
 
 ## What's proved
 
@@ -189,10 +235,8 @@ site/src/rules, planning.stet, wording.stet and app.stet. They share these gaps:
   may also refuse a change that's allowed below, as it does after another tab has saved.
 - **Matching names is only tested.** The proofs take two spellings of a brand, a kind or an order as two
   different ones. So a delisting, a need or a "no" only reaches the names that the page has matched.
-- **Undo, redo, restoring a backup and starting over are outside the proofs.** They replace the whole
-  catalog, so they can remove a product, or send, unsend or remove a batch. Undo and redo don't ask first.
-
-REVIEWS.md has bugs that were found in saving and in matching names.
+- **Undo, redo, restoring a backup and starting over are outside the proofs,** but for undo's question
+  below. They replace the whole catalog, so they can remove a product, or send, unsend or remove a batch.
 
 **Stand-ins**
 
@@ -260,6 +304,9 @@ REVIEWS.md has bugs that were found in saving and in matching names.
 - Mark as sent and Discard do nothing until the person has said yes in a dialog, which rests on Stet's
   experimental model of a page. Importing also removes a batch, and when that or adding asks first is only
   tested.
+- An undo only goes back to a catalog that lacks a sent batch once the person has said yes in a dialog,
+  which rests on that model too. That every way of undoing takes this path, and that the question names
+  the right depot, are only tested.
 
 **Changes**
 
@@ -272,12 +319,16 @@ REVIEWS.md has bugs that were found in saving and in matching names.
   settings, and removes no product or depot. A product that no row names is left as it was, with its
   stock. A mark that has no column stays as it was, and is unknown for a new product. A required mark
   stays required unless the product's row says `optional`, `no` or `unknown` under it.
+- The list of what an import would change is empty just if every product that's already there keeps all
+  its marks, and its count at every depot. What the list holds, and that the page waits for a yes unless
+  it's empty, are only tested.
 - No accepted spreadsheet has a row that could mean two products, or a heading that could mean two
   depots. That a sound one is accepted is only tested.
 - When a backup or the saved catalog is read, a product whose brand has the same name as a delisted one
   is delisted too. Giving each brand and kind one spelling then loses no product, changes no marks, stock,
-  swaps or settings, and lists no product that was delisted. That a sound backup is accepted is only
-  tested.
+  swaps or settings, and lists no product that was delisted. Giving each unsent order one spelling loses
+  no line, pack, need or "no", and changes no sent batch. That the right orders are joined, and that a
+  sound backup is accepted, are only tested.
 - No screen deletes a single product or depot until the person has said yes in a dialog. This one rests
   on Stet's experimental model of a page. That it's the one that was asked about, and that replacing the
   whole catalog asks too, are only tested.
@@ -286,9 +337,8 @@ REVIEWS.md has bugs that were found in saving and in matching names.
 
 A backup, or the catalog that the browser has saved, is refused if a size, price, count or setting is out
 of range, a swap or a stock count names a missing product, a batch names a missing depot or a product that
-it has no record of, or its ids clash. Every change checks that its tab has shown the newest catalog, but
-that check misses other tabs' saves while this tab's own has failed (REVIEWS.md). Saving a swap checks that
-its two products differ.
+it has no record of, or its ids clash. Every change checks that its tab has shown the newest catalog, or,
+after a failed save, that no other tab has saved since. Saving a swap checks that its two products differ.
 
 ## What's only tested
 
@@ -301,7 +351,11 @@ its two products differ.
 - **Adding a file gives the lines that pasting it below the first would,** on generated files, against a
   slow model.
 - **Saving, undo and two tabs at once,** including a tab that has missed another's save, and one whose
-  own save has failed. So are asking before a reload, and offering a catalog that couldn't be read.
+  own save has failed. Generated runs of two tabs are compared with a model. Tests also cover asking before
+  a reload, offering a catalog that couldn't be read, undo's messages, and its keys in forms and dialogs.
+- **Outlasting a crash.** Page tests take the browser's texts back after each kind of change, and
+  test/crash.py kills a real Chromium 5 s after a sending, with the sample and with 2,000 more products.
+  A power cut hasn't been tried.
 - **The rest of an import:** splitting the file into cells, deciding that two names are the same, saving
   what each cell says, and keeping a named product's other fields. Generated catalogs test those, and
   that a downloaded spreadsheet or backup reads back the same.
@@ -310,8 +364,9 @@ its two products differ.
 ## The code
 
 site/src/rules has the rules, with no vars or views: start with matching.stet and ranking.stet, and then
-filling.stet for a batch. store.stet has the saved catalog and undo, unread.stet any that couldn't be
-read, wording.stet the explanations, planning.stet what's shown of a batch, and views/ the screens.
+filling.stet for a batch. store.stet has the saved catalog and undo, crash_copy.stet the copy that
+outlasts a crash, unread.stet any catalog that couldn't be read, wording.stet the explanations,
+planning.stet what's shown of a batch, and views/ the screens.
 
 It uses Stet's look, data_table, undo, dialog, toasts, tabs, combobox, menus, tooltips, shortcuts,
 uploads and icons. These parts were left:
@@ -327,5 +382,5 @@ uploads and icons. These parts were left:
   a crash undoes the move of a 3 MB one, the two don't fit together, and the newer is dropped unannounced.
 - **`storage.records` for the catalog:** the later of two tabs' saves wins there, unchecked.
 - **MultiSelect for a shopper's needs:** there are eight marks at most, so toggles show them all.
-- **`dialog.confirm` for restoring a backup, or for replacing or adding to a batch:** it withdrew its
-  question when that came from a file button, so those are an `AlertDialog`.
+- **`dialog.confirm` for importing, restoring a backup, or replacing or adding to a batch:** it withdrew
+  its question when that came from a file button, so those are an `AlertDialog`.

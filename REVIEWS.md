@@ -1,5 +1,8 @@
 # Reviews
 
+Bugs 1, 2 and 6 have since been fixed. So have three of the cases for the owner: an older spreadsheet,
+Ctrl+Z unsending a batch, and Undo on a phone. The rest stand, and README.md gives each under Limits.
+
 ## 2027-01-09, of 0613b53
 
 ### What was tried
