@@ -9,7 +9,6 @@ only been tried in Chromium. It needs Node 22.15 or later.
 
     stet run --watch    # serves it at http://127.0.0.1:8080
     stet test           # runs the tests, some of them in Chromium
-    stet test --scripts # also kills a real Chromium, which needs Python 3
     stet prove          # proves the claims
     stet release        # writes site/dist, for a host that answers every path with index.html
 
@@ -103,9 +102,9 @@ Where the brief is silent, the owner has settled on these:
   among ' ‘ ’, among " “ ” or among - – —. The letters i, I, ı and İ are one, so PINAR is Pınar. Other
   accents and punctuation tell names apart. That goes for brands, kinds, products, depots, orders and a
   spreadsheet's headings. A brand or a kind takes the spelling that the catalog already has. A saved
-  catalog or a backup with two spellings of a brand opens with one, which is delisted if either was.
-  Two spellings of an order in an unsent batch open as the first, with every line, and with the needs and
-  any "no" of both. A sent batch stays as it was.
+  catalog or a backup with two spellings of a brand opens with one, which is delisted if either was. Two
+  spellings of an order in an unsent batch open as the first, with every line, and with the needs and any
+  "no" of both. A sent batch stays as it was.
 - **Twins** are two products, or two depots, that are the same by name, as an older or hand-edited
   catalog can have. Both are kept, with their own marks, stock and swaps, and each can be edited, renamed
   or deleted. A spreadsheet whose row or heading could mean either is refused, naming the twin.
@@ -355,7 +354,7 @@ after a failed save, that no other tab has saved since. Saving a swap checks tha
   a reload, offering a catalog that couldn't be read, undo's messages, and its keys in forms and dialogs.
 - **Outlasting a crash.** Page tests take the browser's texts back after each kind of change, and
   test/crash.py kills a real Chromium 5 s after a sending, with the sample and with 2,000 more products.
-  A power cut hasn't been tried.
+  That runs with `stet test --scripts`, and needs Python 3. A power cut hasn't been tried.
 - **The rest of an import:** splitting the file into cells, deciding that two names are the same, saving
   what each cell says, and keeping a named product's other fields. Generated catalogs test those, and
   that a downloaded spreadsheet or backup reads back the same.
