@@ -28,47 +28,28 @@ top bar.
 - **Depots** keeps the depots and their stock.
 - **Settings** has the limits on size and price, CSV import and download, and backups.
 
-The catalog is saved in the browser and shared by its tabs. The last 50 changes can be undone, until
-the page is reloaded or another tab makes a change. A tab that has missed another's save, as a frozen
-one does, refuses its next change and shows the newer catalog. So does a dialog that was open while
-another tab saved.
-
-Each undo and redo says which change it took back or repeated, and an undo's message offers Redo. An undo
-that would unsend a batch asks first, and names the depot. That includes undoing the restoring of a backup
-that had a sent one. A redo doesn't ask again. The undo and redo keys do nothing while a product's form or
-a dialog is open.
-
-A change survives a crash of the browser from a moment after it's shown, since each save is also copied
-to a file in the browser's database. Closing the page in that moment asks first. The page puts the copy
-back before it draws a screen, and warns if it couldn't make or read one.
-
-If the browser is full, the page warns, and keeps its changes until a later one can be saved. Meanwhile,
-closing or reloading asks first, and moving between screens doesn't. If another tab saves in that time,
-the first says so on every screen, and refuses further changes. It offers a backup of what it has, which
-would erase the other's work if it were restored. It also offers to drop its unsaved changes, which asks
-first and then reloads the page.
-
-If the saved catalog can't be read, the page shows the sample and keeps that text. Settings offers it as
-a download, exactly as it was saved, and a warning points there. Once a change has been saved, the
-warning can be hidden, and the offer stays.
-
 ## The rules
 
-From the brief, and nothing lifts these:
+### What must always hold
+
+Nothing lifts these, not even an approved swap.
 
 1. A stand-in carries every required dietary mark, and an unknown mark never qualifies.
 2. Two approved swaps never imply a third.
-3. A suggestion is a whole number of packs that the depot has in stock.
+3. A suggestion is a whole number of packs that the depot has in stock, and a batch never sends more packs
+   of a product than the depot has.
 4. Weight and volume are never converted, and neither is a count of pieces.
+5. Every stand-in in a batch keeps all the rules for stand-ins, with its order's needs. None takes a pack
+   from a shopper who ordered that very product.
+6. Sending takes exactly a batch's packs off the stock, once, and nothing is ever added to a sent batch.
+7. Adding orders never loses a line or a pack that was ordered, and counts each row of the file once.
+8. A refused or cancelled file changes nothing.
+9. No import changes an existing product's mark or stock, and no undo unsends a batch, until someone has
+   said yes.
+10. A change that's shown as made is saved, or the page says that it isn't. No tab silently overwrites
+    another's, short of the few milliseconds under [Limits](#limits).
 
-These always hold too:
-
-- No import changes an existing product's mark or stock, and no undo unsends a batch, until someone has
-  said yes.
-- A change that's shown as made is saved, or the page says that it isn't. No tab silently overwrites
-  another's, short of the few milliseconds under Limits.
-
-Where the brief is silent, the owner has settled on these:
+### Stand-ins
 
 - **Required marks.** Staff say which of a product's marks its stand-ins have to carry, and a shopper's
   needs add to those. No mark implies another, so vegan doesn't count as dairy-free.
@@ -88,6 +69,9 @@ Where the brief is silent, the owner has settled on these:
 - **A pane turns down** the rest of the products that are of the same kind, have a saved swap, or are two
   approvals away. Misses that a delivery, an approval or a look at the label could mend come first, and
   then those with the fewest reasons.
+
+### Gaps and delisting
+
 - **Today, Gaps and previews** are for an order of one pack, at today's stock. Every depot is taken to
   sell every product, and a product is popular from 100 orders a week by default.
 - **A preview also looks past today's stock.** If a listed product of another brand would have a
@@ -96,86 +80,102 @@ Where the brief is silent, the owner has settled on these:
 - **A delisted brand** is never suggested, but keeps its records, and its products still get stand-ins.
   The preview counts its own products that nothing could replace, and every approved swap that sends
   one of them, even a swap that's blocked today for another reason.
-- **A product is known by its brand, name and size.** A spreadsheet's row with the same three updates
-  it, and any other row adds one.
+
+### Products and names
+
+- **A product is known by its brand, name and size.** Its price is in euros, and its main name is in
+  English. The eight marks and the fourteen other languages are fixed lists.
 - **Two names are the same** if they differ only in case, extra spaces, characters that can't be seen, or
   among ' ‘ ’, among " “ ” or among - – —. The letters i, I, ı and İ are one, so PINAR is Pınar. Other
   accents and punctuation tell names apart. That goes for brands, kinds, products, depots, orders and a
-  spreadsheet's headings. A brand or a kind takes the spelling that the catalog already has. A saved
-  catalog or a backup with two spellings of a brand opens with one, which is delisted if either was. Two
-  spellings of an order in an unsent batch open as the first, with every line, and with the needs and any
-  "no" of both. A sent batch stays as it was.
+  spreadsheet's headings.
+- **A brand, a kind or an order takes the spelling that's already there,** so order "a-17" joins "A-17".
+  A saved catalog or a backup with two spellings of a brand opens with one, which is delisted if either
+  was. Two spellings of an order in an unsent batch open as the first, with every line, and with the needs
+  and any "no" of both. A sent batch stays as it was.
 - **Twins** are two products, or two depots, that are the same by name, as an older or hand-edited
   catalog can have. Both are kept, with their own marks, stock and swaps, and each can be edited, renamed
-  or deleted. A spreadsheet whose row or heading could mean either is refused, naming the twin.
-- **In a spreadsheet,** a mark's cell is `required` (or `yes`), `optional`, `no` or `unknown`. A blank
-  one is unknown too, but the file is refused if that would withdraw a required mark. A blank cell for
-  stock, packaging, weekly orders or a local name changes nothing. Stock at a depot that isn't there adds
-  that depot, even for a misspelled heading, and the page says so.
-- **An import asks first** just if it would change a mark or a stock count of a product that's already
-  there. A product that was never counted at a depot has 0 there, even if the file adds that depot. The
-  question counts the changes and lists them all, marks first, and a yes imports the whole file as one
-  change. Nobody can tell that a file is old, so **a yes still applies an old file,** with any mark that
-  has been withdrawn and any stock that has been sent since.
+  or deleted. A file whose row or heading could mean either is refused, naming the twin.
 - **A catalog with no ids left,** as a hand-edited backup can be, still opens and can be changed. Adding
   a product or a depot to it is refused with that reason, and changes nothing.
-- Prices are in euros, and the main name is in English. The eight marks and the fourteen other
-  languages are fixed lists.
 
-### A batch of orders
+### A spreadsheet of products
 
-These always hold:
+- **A row** updates the product with its brand, name and size, or else adds one.
+- **A mark's cell** is `required` (or `yes`), `optional`, `no` or `unknown`. A blank one is unknown too,
+  but the file is refused if that would withdraw a required mark. A blank cell for stock, packaging,
+  weekly orders or a local name changes nothing.
+- **Stock at a depot that isn't there** adds that depot, even for a misspelled heading, and the page says
+  so. A product that was never counted at a depot has 0 there, even if the file adds that depot.
+- **An import asks first** just if it would change a mark or a stock count of a product that's already
+  there. The question counts the changes and lists them all, marks first, and a yes imports the whole
+  file as one change. Nobody can tell that a file is old, so **a yes still applies an old file,** with any
+  mark that has been withdrawn and any stock that has been sent since.
 
-1. A batch never sends more packs of a product than the depot has, and sending takes exactly those packs
-   off, once.
-2. No stand-in takes a pack from a shopper who ordered that very product.
-3. Every stand-in in a batch keeps all the rules above, with its order's needs.
-4. Adding orders never loses a line or a pack that was ordered, and counts each row of the file once.
-5. A refused or cancelled file changes nothing, and nothing is ever added to a sent batch.
+### A file of orders
 
 - **The file** is a CSV with the columns Order, Brand, Name, Size and Packs, and optionally Needs and
   Substitutes. Needs lists marks, between commas or semicolons. Substitutes is yes, no or blank, which is
-  yes. A need or a "no" on any row holds for its whole order. Rows with the same order and product are one
-  line, at the first one's place, of 1 to 99 packs in all. A missing or unknown column, no rows, a twin or
-  any bad cell refuses the whole file.
+  yes. A missing or unknown column, no rows or any bad cell refuses the whole file.
+- **Rows with the same order and product are one line,** at the first one's place, whichever files they
+  came in. A line has 1 to 99 packs in all, and a file that would make it more is refused.
+- **A need or a "no" on any row holds for its whole order,** whichever file it came in. So a late row can
+  change an earlier line's stand-in, and can't lift a need or a "no".
+- **Import orders** replaces the depot's batch, but asks first if that's unsent or shares an order with
+  the new file.
+- **Add orders** joins a file to an unsent batch, with its new lines at the end of the queue, in the file's
+  order. It asks first just if the file names an order that's in the batch, and names the first of those
+  in the file. Afterwards the page says how many lines are new, and how many of those that were there got
+  more packs.
+
+### A batch
+
+- **Each depot has one batch,** which is saved with the catalog and goes if the depot does.
 - **Filling** takes two rounds, each in the file's order. First every line takes what's left of its own
   product, whatever its needs, unless the brand is delisted. Then every line with packs missing gets one
   stand-in at most, unless its shopper said no. That's the first that the pane would give for the missing
   packs, with the order's needs, from the stock now left. Failing that it's for one pack fewer, and so on.
-  The packs that it doesn't cover are short.
-- **Each depot has one batch,** which is saved with the catalog and goes if the depot does. Importing
-  replaces it, but asks first if it's unsent or shares an order with the new file.
+  Its difference in amount and price is from the packs that it covers, and the other packs are short.
+- **A short line says why.** It says that other lines took the stock if they took packs of its own product
+  that it wanted, or if a stand-in would have covered more of its missing packs from the untouched shelf.
+  If no stand-in could have covered more, it names the order's needs that are to blame. If none are, it
+  gives the pane's nearest miss for the missing packs.
 - **An unsent batch** changes no stock, and follows every change to the catalog. A line keeps its product
-  through a rename, and is short if that's deleted.
-- **Add orders** joins a file of the same kind to an unsent batch. Its new lines go at the end of the
-  queue, in the file's order. A row may name an order that's there, and takes the batch's spelling. If
-  that order has the product, the packs are added to its line, which keeps its place, and more than 99 in
-  all refuses the file. A need or a "no" still holds for its whole order, whichever file it came in, so a
-  late row can change an earlier line's stand-in, and can't lift a need or a "no".
-- **Adding asks first** just if the file names an order that's in the batch, and names the first of those
-  in the file. Afterwards the page says how many lines are new, and how many of those that were there got
-  more packs.
+  through a rename. If that's deleted, the line is short, and shows the name that it had last.
+- **The lists** show an order's lines together, where its first is, and the picks by kind and then by
+  brand. A download has its whole list, whatever the screen is filtered by. An order such as 007 gets a '
+  before it there, so that a spreadsheet keeps it as it is.
 - **Sending** asks first, and takes the pick list that was shown off the stock. From then on the batch
-  shows and downloads as it was sent, in any language that the catalog still has, and can't be sent again.
-  Importing, adding, discarding and sending are each one change, for undo and for two tabs.
+  shows and downloads as it was sent, in any language that the catalog still has.
+- **Discarding** asks first. Discarding a sent batch puts no stock back, and forgets its orders.
 
-The owner has confirmed these too:
+### Undo
 
-- Two orders are the same if their names are, so "a-17" joins "A-17" and takes its spelling.
-- A short line says that other lines took the stock if they took packs of its own product that it wanted,
-  or if a stand-in would have covered more of its missing packs from the untouched shelf.
-- If no stand-in could have covered more, the line names the order's needs that are to blame. If none
-  are, it gives the pane's nearest miss for the missing packs.
-- A stand-in's difference in amount and price is from the packs that it covers.
-- A deleted product's line shows the name that it had last.
-- An order's lines are shown together, where its first is. The pick list goes by kind, and then by brand.
-- A download has its whole list, whatever the screen is filtered by. An order such as 007 gets a ' before
-  it there, so that a spreadsheet keeps it as it is.
-- Discarding asks first. Discarding a sent batch puts no stock back, and forgets its orders.
+- **The last 50 changes can be undone,** until the page is reloaded or another tab makes a change.
+  Importing, adding to, discarding and sending a batch are each one change, for undo and for two tabs.
+- **Each undo and redo says which change** it took back or repeated, and an undo's message offers Redo.
+- **The question before an undo unsends a batch** names the depot. It's asked too before undoing the
+  restoring of a backup, if that would unsend one. A redo never asks.
+- **The undo and redo keys** do nothing while a product's form or a dialog is open.
+
+### Saving
+
+- **The catalog is saved in the browser, and shared by its tabs.** A tab that has missed another's save,
+  as a frozen one does, refuses its next change and shows the newer catalog. So does a dialog that was
+  open while another tab saved.
+- **A change survives a crash** of the browser from a moment after it's shown, since each save is also
+  copied to a file in the browser's database. Closing the page in that moment asks first. The page puts
+  the copy back before it draws a screen, and warns if it couldn't make or read one.
+- **If the browser is full,** the page warns, and keeps its changes until a later one can be saved.
+  Meanwhile, closing or reloading asks first, and moving between screens doesn't.
+- **If another tab saves in that time,** the first says so on every screen, and refuses further changes.
+  It offers a backup of what it has, which would erase the other's work if it were restored. It also
+  offers to drop its unsaved changes, which asks first and then reloads the page.
+- **If the saved catalog can't be read,** the page shows the sample and keeps that text. Settings offers it
+  as a download, exactly as it was saved, and a warning points there. Once a change has been saved, the
+  warning can be hidden, and the offer stays.
 
 ## Limits
-
-REVIEWS.md has the inputs for most of these.
 
 **Speed and room,** measured by hand
 
@@ -192,6 +192,8 @@ REVIEWS.md has the inputs for most of these.
 **Saving**
 
 - If two tabs save within a few milliseconds, one change can be lost.
+- Screens wait for the browser's database, with no time limit. If it never answered, only the top bar would
+  show.
 - An unreadable catalog of about 2.8 MB or more leaves no room to save anything again, even a good backup,
   and the page has no way to remove it.
 - On a phone, the warning that a save failed covers the product search, New and the first brand.
