@@ -1,5 +1,6 @@
 import test_tabs { css, open_tab }
-import ./cases { add_orders, first_case, import_orders, oil, top }
+import ./helpers { add_orders, import_orders, open_with_batch }
+import ./sample_rows { four_oil_orders, oil, top }
 
 with test_tabs
 
@@ -33,7 +34,7 @@ test "on a phone, a list shows until one of its rows is opened" {
 test "a batch fits a phone, and can be sent there" {
   tab = open_tab("/orders")
   tab.resize(360, 640)
-  import_orders(tab, "{first_case}{"W".repeat(60)},{oil},99,vegan; gluten-free; halal,")
+  import_orders(tab, "{four_oil_orders}{"W".repeat(60)},{oil},99,vegan; gluten-free; halal,")
   for target in ["Only lines not as ordered", "Pick list", "Mark as sent", "Send batch"] {
     expect not tab.overflows_horizontally(css("html"))
     tab.click(target)
@@ -69,7 +70,6 @@ test "no run of clicks and typing makes the page panic" {
 
 test "no run of clicks and typing makes it panic with a batch in place" {
   set_time_limit(120s)
-  tab = open_tab("/orders")
-  import_orders(tab, first_case)
+  tab = open_with_batch(four_oil_orders)
   tab.run_random_steps(40)
 }

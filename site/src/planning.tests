@@ -1,9 +1,5 @@
 // The ticket's cases each start from the sample at Ixelles.
 import json
-import ./cases {
-  basko_milk, first_case, flour, half_flour, half_milk, milk, morning, oil, spaghetti, tomatoes,
-  top,
-}
 import ./rules/backup
 import ./rules/batch { Addition, Batch, Standing }
 import ./rules/catalog { DepotId, Gone, OutOfDate }
@@ -11,6 +7,10 @@ import ./rules/order_file
 import ./rules/rounds { Wish, lines_of }
 import ./rules/shops { Position, Shop, id_at }
 import ./sample { sample_catalog }
+import ./sample_rows {
+  basko_milk, flour, four_oil_orders, half_flour, half_milk, milk, morning, oil, spaghetti,
+  tomatoes, top,
+}
 
 fn planned(rows: Str, change: fn(edit Catalog)) -> Plan {
   var catalog = sample_catalog()
@@ -48,14 +48,15 @@ const small_oil = "Atlas Extra virgin olive oil, 250 ml"
 const no_oil = "1 short. It's sold out here. Other lines took the stock that could have stood in."
 
 test "case 1: twelve small bottles are shared, and seventeen are enough" {
-  plan = plan_of(first_case)
+  plan = plan_of(four_oil_orders)
   expect told(plan)
     == ["A: 0 + 6 {small_oil}", "B: 0 + 3 {small_oil}, {no_oil}", "C: 0, {no_oil}", "D: 2"]
   expect counts(plan) == [1, 1, 2]
   expect plan.picks.map((id, it) => "{it.packs} {plan.name(id)}, {it.left}")
     == ["11 {small_oil}, 1"]
 
-  restocked = planned(first_case, it => it.set_stock(it.depots[0].id, plan.picks.keys()[0], 17))
+  restocked =
+    planned(four_oil_orders, it => it.set_stock(it.depots[0].id, plan.picks.keys()[0], 17))
   expect told(restocked)
     == ["A: 0 + 6 {small_oil}", "B: 0 + 6 {small_oil}", "C: 0 + 3 {small_oil}", "D: 2"]
 }
@@ -144,7 +145,7 @@ test "sending takes off just what the lines are sent, once, and the plan then ou
 
 test "a plan can't be sent once its stock or its batch has changed" {
   var catalog = sample_catalog()
-  (ixelles, lines) = (catalog.depots[0].id, order_file.read(catalog, first_case))
+  (ixelles, lines) = (catalog.depots[0].id, order_file.read(catalog, four_oil_orders))
   catalog.import_batch(ixelles, lines)
   plan = first_plan(catalog)
   match each("less", "more", "replaced", "discarded") {
@@ -162,7 +163,7 @@ test "a plan can't be sent once its stock or its batch has changed" {
 test "a backup is refused if its batch names a missing depot or product, or sends too much" {
   var catalog = sample_catalog()
   for depot in copy catalog.depots {
-    catalog.import_batch(depot.id, order_file.read(catalog, first_case))
+    catalog.import_batch(depot.id, order_file.read(catalog, four_oil_orders))
   }
 
   catalog.send_batch(catalog.depots[0].id, first_plan(catalog))
@@ -225,7 +226,7 @@ test "an addition is refused once its batch is sent, gone or changed, so it's ne
   match each("sent", "discarded", "replaced", "added") {
     "sent" => catalog.send_batch(ixelles, first_plan(catalog))
     "discarded" => catalog.discard_batch(ixelles)
-    "replaced" => catalog.import_batch(ixelles, order_file.read(catalog, first_case))
+    "replaced" => catalog.import_batch(ixelles, order_file.read(catalog, four_oil_orders))
     else => catalog.add_to_batch(ixelles, addition)
   }
 

@@ -3,6 +3,7 @@
 import json
 import test_tabs { BrowserTab, css, open_blank_tab }
 import ./rules/shops { Brand, Item, Shop, id_at }
+import ./helpers { stand_ins }
 
 with test_tabs
 
@@ -93,7 +94,7 @@ test "each pane agrees with the model" (shop: Shop, site: Site, is_double: Bool)
     tab.click(css("#product-{Int(id_at(from))} a"))
     if is_double { tab.click("One pack more") }
     sent = offers(shop, site, from, count: if is_double { 2 } else { 1 })
-    expect tab.texts(css(".suggestions .caption strong")) == names(sent.map(it => it.position))
+    expect stand_ins(tab) == names(sent.map(it => it.position))
     expect tab.texts(css(".figures strong"))
       == sent.map(it => "Send {it.packs.with_noun("pack", "packs")}")
 

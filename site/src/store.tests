@@ -1,29 +1,28 @@
 import test_tabs { BrowserTab, css, open_blank_tab, open_tab, wait }
+import ./helpers {
+  approve_halves, approve_stoneground, approve_tipo, backup_from, click_each, downloaded,
+  forbid_halves, import_spreadsheet, stand_ins, start_empty, toast_redo, top_bar_redo, top_bar_undo,
+}
 
 with test_tabs
-
-const ranked = ".suggestions .caption strong"
-const approve_stoneground = "Approve Zonnehof Stoneground flour, 1 kg"
-const approve_halves = "Approve Moulin Clair Plain flour, 500 g"
-const forbid_halves = "Forbid Moulin Clair Plain flour, 500 g"
 
 test "a ruling reorders the stand-ins, outlasts a reload, and is cleared by a second press" {
   tab = open_tab("/products/2")
   tab.click(approve_stoneground)
   tab.reload()
-  expect tab.texts(css(ranked)) == ["Stoneground flour", "Plain flour"]
+  expect stand_ins(tab) == ["Stoneground flour", "Plain flour"]
   tab.click(forbid_halves)
-  expect tab.texts(css(ranked)) == ["Stoneground flour"]
+  expect stand_ins(tab) == ["Stoneground flour"]
   tab.click(forbid_halves)
   tab.click(approve_stoneground)
-  expect tab.texts(css(ranked)) == ["Plain flour", "Stoneground flour"]
+  expect stand_ins(tab) == ["Plain flour", "Stoneground flour"]
 }
 
 test "approving a product doesn't get it past a mark that isn't known" {
   tab = open_tab("/products/2")
   tab.click("Approve Basko Everyday flour, 1 kg")
   expect tab.attribute("Approve Basko Everyday flour, 1 kg", "aria-pressed") == "true"
-  expect tab.texts(css(ranked)) == ["Plain flour", "Stoneground flour"]
+  expect stand_ins(tab) == ["Plain flour", "Stoneground flour"]
 }
 
 test "changes are undone one at a time, by the toast, the button or the keys" {
@@ -32,15 +31,15 @@ test "changes are undone one at a time, by the toast, the button or the keys" {
   tab.click(forbid_halves)
   expect tab.count(css(".toast")) == 1
   tab.click("Undo")
-  expect tab.texts(css(ranked)) == ["Stoneground flour", "Plain flour"]
-  tab.click("Undo the last change")
-  expect tab.texts(css(ranked)) == ["Plain flour", "Stoneground flour"]
-  expect tab.is_disabled("Undo the last change")
-  tab.click(css("[data-tip=Redo]"))
+  expect stand_ins(tab) == ["Stoneground flour", "Plain flour"]
+  tab.click(top_bar_undo)
+  expect stand_ins(tab) == ["Plain flour", "Stoneground flour"]
+  expect tab.is_disabled(top_bar_undo)
+  tab.click(top_bar_redo)
   tab.press("ctrl+shift+z")
-  expect tab.texts(css(ranked)) == ["Stoneground flour"]
+  expect stand_ins(tab) == ["Stoneground flour"]
   tab.press("ctrl+z")
-  expect tab.texts(css(ranked)) == ["Stoneground flour", "Plain flour"]
+  expect stand_ins(tab) == ["Stoneground flour", "Plain flour"]
 }
 
 test "two tabs keep each other's changes, and neither can undo the other's" {
@@ -48,10 +47,10 @@ test "two tabs keep each other's changes, and neither can undo the other's" {
   first.click(approve_stoneground)
   expect first.is_visible("Undo")
   second.click(forbid_halves)
-  expect first.texts(css(ranked)) == ["Stoneground flour"]
-  expect first.is_disabled("Undo the last change") and not first.is_visible("Undo")
+  expect stand_ins(first) == ["Stoneground flour"]
+  expect first.is_disabled(top_bar_undo) and not first.is_visible("Undo")
   second.click("Undo")
-  expect first.texts(css(ranked)) == ["Stoneground flour", "Plain flour"]
+  expect stand_ins(first) == ["Stoneground flour", "Plain flour"]
 }
 
 test "the page says when it can't save, and keeps the change until it can" {
@@ -60,10 +59,10 @@ test "the page says when it can't save, and keeps the change until it can" {
   tab.click(approve_stoneground)
   expect tab.has_text(css(".storage"), "This browser couldn't save your changes.")
   tab.set_storage_full(false)
-  tab.click("Approve Casa Lina Tipo 00 flour, 1 kg")
+  tab.click(approve_tipo)
   expect tab.count(css(".storage")) == 0
   tab.reload()
-  expect tab.texts(css(ranked)) == ["Stoneground flour", "Tipo 00 flour", "Plain flour"]
+  expect stand_ins(tab) == ["Stoneground flour", "Tipo 00 flour", "Plain flour"]
 }
 
 test "undo still works while the page can't save" {
@@ -72,7 +71,7 @@ test "undo still works while the page can't save" {
   tab.click(approve_stoneground)
   tab.click(forbid_halves)
   tab.click("Undo")
-  expect tab.texts(css(ranked)) == ["Stoneground flour", "Plain flour"]
+  expect stand_ins(tab) == ["Stoneground flour", "Plain flour"]
 }
 
 test "a saved catalog that can't be read is reported, and isn't lost at the next save" {
@@ -95,44 +94,43 @@ fn save_unheard(tab: BrowserTab, address: Str, steps: fn(BrowserTab)) {
 
 test "a ruling, and then undoing it, keep a forbidden swap that this tab hadn't heard of" {
   tab = open_tab("/products/2")
-  tab.click("Approve Casa Lina Tipo 00 flour, 1 kg")
+  tab.click(approve_tipo)
   save_unheard(tab, "/products/2", other => other.click(forbid_halves))
   tab.click(approve_stoneground)
-  expect tab.texts(css(ranked)) == ["Tipo 00 flour", "Stoneground flour"]
+  expect stand_ins(tab) == ["Tipo 00 flour", "Stoneground flour"]
   tab.click(approve_stoneground)
-  expect tab.texts(css(ranked)) == ["Stoneground flour", "Tipo 00 flour"]
-  tab.click("Undo the last change")
-  expect tab.texts(css(ranked)) == ["Tipo 00 flour", "Stoneground flour"]
-  expect tab.is_disabled("Undo the last change")
+  expect stand_ins(tab) == ["Stoneground flour", "Tipo 00 flour"]
+  tab.click(top_bar_undo)
+  expect stand_ins(tab) == ["Tipo 00 flour", "Stoneground flour"]
+  expect tab.is_disabled(top_bar_undo)
 }
 
 test "an undo keeps a forbidden swap that this tab hadn't heard of" {
   tab = open_tab("/products/2")
   tab.click(approve_stoneground)
   save_unheard(tab, "/products/2", other => other.click(forbid_halves))
-  tab.click("Undo the last change")
+  tab.click(top_bar_undo)
   tab.reload()
-  expect tab.texts(css(ranked)) == ["Stoneground flour"]
+  expect stand_ins(tab) == ["Stoneground flour"]
 }
 
 test "a redo keeps a forbidden swap that this tab hadn't heard of" {
   tab = open_tab("/products/2")
   tab.click(approve_stoneground)
-  tab.click("Undo the last change")
+  tab.click(top_bar_undo)
   save_unheard(tab, "/products/2", other => other.click(forbid_halves))
-  tab.click(css("[data-tip=Redo]"))
+  tab.click(top_bar_redo)
   tab.reload()
-  expect tab.texts(css(ranked)) == ["Stoneground flour"]
+  expect stand_ins(tab) == ["Stoneground flour"]
 }
 
 test "an import keeps a forbidden swap that this tab hadn't heard of" {
   tab = open_tab("/settings")
   save_unheard(tab, "/products/2", other => other.click(forbid_halves))
-  tab.add_file("rice.csv", "text/csv", "Name,Brand,Kind,Size,Price\nRice,Aa,Rice,1 kg,2\n".bytes)
-  tab.type(css("input[accept*=csv]"), "rice.csv")
+  import_spreadsheet(tab, "Name,Brand,Kind,Size,Price\nRice,Aa,Rice,1 kg,2\n")
   expect tab.is_visible("Added 1 product, and updated 0.")
   tab.visit("/products/2")
-  expect tab.texts(css(ranked)) == ["Stoneground flour"]
+  expect stand_ins(tab) == ["Stoneground flour"]
 }
 
 test "a form doesn't put back a withdrawn mark that this tab hadn't heard of" {
@@ -145,7 +143,7 @@ test "a form doesn't put back a withdrawn mark that this tab hadn't heard of" {
 
   tab.click("Save product")
   expect tab.is_visible("This product has changed since you began to edit it.")
-  expect open_tab("/products/2").texts(css(ranked)) == ["Stoneground flour"]
+  expect stand_ins(open_tab("/products/2")) == ["Stoneground flour"]
 }
 
 test "a ruling on a product that has just been deleted is refused" {
@@ -157,9 +155,9 @@ test "a ruling on a product that has just been deleted is refused" {
 
   tab.click(forbid_halves)
   expect tab.is_visible("That's no longer in the catalog, so nothing was changed.")
-  expect tab.is_disabled("Undo the last change")
+  expect tab.is_disabled(top_bar_undo)
   tab.reload()
-  expect tab.texts(css(ranked)) == ["Stoneground flour"]
+  expect stand_ins(tab) == ["Stoneground flour"]
 }
 
 test "the last 50 changes can be undone, and a reload ends that" {
@@ -170,11 +168,11 @@ test "the last 50 changes can be undone, and a reload ends that" {
     tab.press("enter")
   }
 
-  for _ in 0..50 { tab.click("Undo the last change") }
-  expect tab.value(field) == "2" and tab.is_disabled("Undo the last change")
-  tab.click(css("[data-tip=Redo]"))
+  for _ in 0..50 { tab.click(top_bar_undo) }
+  expect tab.value(field) == "2" and tab.is_disabled(top_bar_undo)
+  tab.click(top_bar_redo)
   tab.reload()
-  expect tab.value(field) == "3" and tab.is_disabled("Undo the last change")
+  expect tab.value(field) == "3" and tab.is_disabled(top_bar_undo)
 }
 
 test "a form doesn't bring back a deleted product that this tab hadn't heard of" {
@@ -193,7 +191,7 @@ test "clearing an approval doesn't clear a forbidden swap that this tab hadn't h
   tab.click(approve_halves)
   save_unheard(tab, "/products/2", other => other.click(forbid_halves))
   tab.click(approve_halves)
-  expect tab.texts(css(ranked)) == ["Stoneground flour"]
+  expect stand_ins(tab) == ["Stoneground flour"]
   expect tab.has_text(css(".toasts"), "The catalog was changed in another tab")
 }
 
@@ -205,16 +203,15 @@ test "undoing a change that couldn't be saved keeps a swap that another tab has 
   other = open_tab("/products/2", browser: "elsewhere")
   other.click(forbid_halves)
   tab.store(:local, "catalog", other.stored(:local, "catalog"))
-  tab.click("Undo the last change")
+  tab.click(top_bar_undo)
   tab.reload()
-  expect tab.texts(css(ranked)) == ["Stoneground flour"]
+  expect stand_ins(tab) == ["Stoneground flour"]
 }
 
 test "a backup has a forbidden swap that this tab hadn't heard of" {
   tab = open_tab("/settings")
   save_unheard(tab, "/products/2", other => other.click(forbid_halves))
-  tab.click("Download backup")
-  expect tab.downloads()[0].text() == tab.stored(:local, "catalog")
+  expect backup_from(tab) == tab.stored(:local, "catalog")
 }
 
 // The controls that change the catalog on the strength of what their screen shows.
@@ -230,11 +227,7 @@ type Control =
   | delete
   | undo
 
-fn click_each(tab: BrowserTab, targets: [Text]) {
-  for target in targets { tab.click(target) }
-}
-
-// It starts at a product's pane, and goes by links, since a visit would read the catalog again.
+// It starts at the flour's pane.
 fn operate(tab: BrowserTab, control: Control) {
   match control {
     :approve => tab.click(approve_halves)
@@ -255,9 +248,9 @@ fn operate(tab: BrowserTab, control: Control) {
       tab.type("Dearer", "60")
       tab.click("Save settings")
     }
-    :start_over => click_each(tab, ["Settings", "Start an empty catalog", "Replace catalog"])
+    :start_over => start_empty(tab)
     :delete => click_each(tab, ["Edit", "Delete", "Delete product"])
-    :undo => tab.click("Undo the last change")
+    :undo => tab.click(top_bar_undo)
   }
 }
 
@@ -308,9 +301,9 @@ test "whichever control was used, each undo and redo says which change it was" {
   (first, second) = ("the ruling on Zonnehof Stoneground flour, 1 kg", name_of_change(control))
   for (button, message) in [
     (Text("Undo"), "Took back {second}."),
-    ("Undo the last change", "Took back {first}."),
-    (css(".toast button", text: "Redo"), "Repeated {first}."),
-    (css("[data-tip=Redo]"), "Repeated {second}."),
+    (top_bar_undo, "Took back {first}."),
+    (toast_redo, "Repeated {first}."),
+    (top_bar_redo, "Repeated {second}."),
   ] {
     tab.click(button)
     expect tab.is_visible(message) and tab.count(css(".toast")) == 1
@@ -472,8 +465,7 @@ test "a catalog that was damaged unheard is offered once this tab's save has mov
   tab = open_tab("/products/2")
   tab.store(:local, "catalog", "damaged", is_heard: false)
   operate(tab, :limits)
-  tab.click(download_unread)
-  expect tab.downloads()[0].text() == "damaged"
+  expect downloaded(tab, download_unread) == "damaged"
 }
 
 fn stored_texts(tab: BrowserTab) -> Map<Text, Text?> {
@@ -487,11 +479,6 @@ fn crash(tab: BrowserTab, on_disk: Map<Text, Text?>) {
   for key in tab.stored_keys(:local) { tab.store(:local, key, none, is_heard: false) }
   for key, text in on_disk { tab.store(:local, key, text, is_heard: false) }
   tab.reload()
-}
-
-fn backup_from(tab: BrowserTab) -> Text {
-  click_each(tab, ["Settings", "Download backup"])
-  tab.downloads().last()?.text() else panic("one was just downloaded")
 }
 
 test "whichever control was used, and whatever a crash takes, the catalog opens as it was left" {
@@ -527,8 +514,7 @@ test "an older page's catalog opens whole, with its unreadable text, and then ou
   tab.click("Save settings")
   crash(tab, on_disk)
   expect backup_from(tab) == older_catalog.trim().replace(`"less":10`, `"less":20`)
-  tab.click(download_unread)
-  expect tab.downloads().last()?.text() == "damaged"
+  expect downloaded(tab, download_unread) == "damaged"
 }
 
 test "a crash that puts an unreadable catalog back in place loses neither it nor the later save" {
@@ -538,9 +524,9 @@ test "a crash that puts an unreadable catalog back in place loses neither it nor
   tab.visit("/products/2")
   tab.click(forbid_halves)
   crash(tab, on_disk)
-  expect tab.texts(css(ranked)) == ["Stoneground flour"]
-  click_each(tab, [css(".storage a"), download_unread])
-  expect tab.downloads()[0].text() == "damaged"
+  expect stand_ins(tab) == ["Stoneground flour"]
+  tab.click(css(".storage a"))
+  expect downloaded(tab, download_unread) == "damaged"
 }
 
 test "what a crash took is shown even if there's no room for it, and is saved once there is" {
@@ -549,11 +535,11 @@ test "what a crash took is shown even if there's no room for it, and is saved on
   tab.click(forbid_halves)
   tab.set_storage_full(true)
   crash(tab, on_disk)
-  expect tab.texts(css(ranked)) == ["Stoneground flour"]
+  expect stand_ins(tab) == ["Stoneground flour"]
   expect tab.has_text(css(".storage"), "This browser couldn't save your changes.")
   tab.set_storage_full(false)
   tab.reload()
-  expect tab.texts(css(ranked)) == ["Stoneground flour"] and tab.count(css(".storage")) == 0
+  expect stand_ins(tab) == ["Stoneground flour"] and tab.count(css(".storage")) == 0
 }
 
 // Leaves the browser as a tab would that was closed between its save and its copy.
@@ -580,10 +566,10 @@ test "a copy that can't be read is offered, and the page says that changes weren
   save_uncopied(tab, "damaged")
   tab.reload()
   crash(tab, on_disk)
-  expect tab.texts(css(ranked)) == ["Stoneground flour"]
+  expect stand_ins(tab) == ["Stoneground flour"]
   expect tab.has_text(css(".storage"), "couldn't keep your latest changes safe from a crash")
-  click_each(tab, [css(".storage a"), download_unread])
-  expect tab.downloads()[0].text() == "damaged"
+  tab.click(css(".storage a"))
+  expect downloaded(tab, download_unread) == "damaged"
 }
 
 test "two tabs that take turns both have every change after a crash" {
@@ -591,10 +577,10 @@ test "two tabs that take turns both have every change after a crash" {
   on_disk = stored_texts(first)
   first.click(approve_stoneground)
   second.click(forbid_halves)
-  first.click("Approve Casa Lina Tipo 00 flour, 1 kg")
+  first.click(approve_tipo)
   crash(second, on_disk)
   first.reload()
   for tab in [first, second] {
-    expect tab.texts(css(ranked)) == ["Stoneground flour", "Tipo 00 flour"]
+    expect stand_ins(tab) == ["Stoneground flour", "Tipo 00 flour"]
   }
 }

@@ -1,41 +1,41 @@
 import json
 import test_tabs { BrowserTab, css, open_blank_tab, open_tab }
-import ./cases { flour_stand_ins, import_orders, oil, send, small_oil_left, top }
 import ./rules/fixtures { flour, stocked }
+import ./helpers {
+  click_each, downloaded, flour_stand_ins, forbid_halves, open_with_batch, restore_backup, send,
+  small_oil_field, small_oil_stock,
+}
+import ./sample_rows { one_oil_order }
 
 with test_tabs
 
-const small_oil_count = "Atlas Extra virgin olive oil, 250 ml at Ixelles"
-
 fn count_small_oil(tab: BrowserTab, packs: Str) {
-  for target in ["Products", css("#product-39 a")] { tab.click(target) }
-  tab.type(small_oil_count, packs)
+  click_each(tab, ["Products", css("#product-39 a")])
+  tab.type(small_oil_field(), packs)
   tab.press("enter")
 }
 
 test "a tab whose save failed says that another has saved since, and can start again from that" {
-  tab = open_tab("/orders")
-  import_orders(tab, "{top}A,{oil},2,,")
+  set_time_limit(120s)
+  tab = open_with_batch(one_oil_order)
   tab.set_storage_full(true)
   send(tab)
   tab.set_storage_full(false)
-  open_tab("/products/2").click("Forbid Moulin Clair Plain flour, 500 g")
+  open_tab("/products/2").click(forbid_halves)
   expect tab.has_text(css(".storage"), "Another tab has saved")
 
   count_small_oil(tab, "9")
-  expect tab.value(small_oil_count) == "6" and small_oil_left() == "12"
+  expect tab.value(small_oil_field()) == "6" and small_oil_stock()[0] == "12"
 
   expect tab.has_text(css(".storage"), "restoring it would erase the other tab's work")
-  tab.click("Download this tab's backup")
   other = open_tab("/settings", browser: "laptop")
-  other.add_file("catalog.json", "application/json", tab.downloads()[0].body)
-  other.type("Restore backup", "catalog.json")
-  for target in ["Replace catalog", "Orders"] { other.click(target) }
+  restore_backup(other, downloaded(tab, "Download this tab's backup"))
+  other.click("Orders")
   expect other.has_text(css(".state"), "Sent, and taken off the stock.")
 
-  for target in ["Orders", "Drop unsaved changes", "Cancel"] { tab.click(target) }
+  click_each(tab, ["Orders", "Drop unsaved changes", "Cancel"])
   expect tab.has_text(css(".state"), "Sent, and taken off the stock.")
-  for target in ["Drop unsaved changes", "Drop changes"] { tab.click(target) }
+  click_each(tab, ["Drop unsaved changes", "Drop changes"])
   expect tab.has_text(css(".state"), "Not sent yet.")
   expect tab.count(css(".storage")) == 0 and tab.browser_messages().is_empty()
   tab.click("Today")
@@ -43,7 +43,7 @@ test "a tab whose save failed says that another has saved since, and can start a
 
   count_small_oil(tab, "9")
   tab.reload()
-  expect tab.value(small_oil_count) == "9" and flour_stand_ins() == ["Stoneground flour"]
+  expect tab.value(small_oil_field()) == "9" and flour_stand_ins() == ["Stoneground flour"]
 }
 
 type Side = left | right
@@ -79,7 +79,7 @@ test "whatever two tabs do, each shows the saved count, or says why it doesn't" 
         }
       }
       :start_again(side) => if standings[Int(side)] is :overtaken(_) {
-        for target in ["Drop unsaved changes", "Drop changes"] { tabs[Int(side)].click(target) }
+        click_each(tabs[Int(side)], ["Drop unsaved changes", "Drop changes"])
         standings[Int(side)] = :saved
       }
     }

@@ -1,4 +1,7 @@
 import test_tabs { BrowserTab, css, open_tab }
+import ../helpers {
+  backup_from, import_spreadsheet, restore_backup, stand_ins, start_empty, top_bar_undo,
+}
 
 with test_tabs
 
@@ -27,7 +30,7 @@ test "a preview lists the popular products that lose their fallback, and the swa
   expect tab.texts(css(".others .depots")) == ["Every depot", "Every depot", "Every depot"]
   expect tab.texts(css(".others .why"))[..2]
     == ["Loses its last stand-in for good", "Withdrawn, with nothing in its place"]
-  expect tab.is_disabled("Undo the last change")
+  expect tab.is_disabled(top_bar_undo)
 }
 
 test "delisting does what the preview said, and relisting takes it back" {
@@ -39,7 +42,7 @@ test "delisting does what the preview said, and relisting takes it back" {
   expect gaps.texts(css(".meter small"))[0] == "18 of 38 products have a stand-in"
   expect open_tab("/products/35").is_visible("Atlas is delisted.")
   stock = open_tab("/products/41")
-  expect stock.texts(css(".suggestions .caption strong")) == ["Vegetable stock"]
+  expect stand_ins(stock) == ["Vegetable stock"]
   expect stock.texts(css(".standing .badge"))[0] == "Delisted"
 
   brands.click("Relist Atlas")
@@ -59,8 +62,7 @@ test "a preview that's longer than a page leads on to the rest" {
   for n in 1..=26 { rows.add("\nTea {n},Acme,Tea,1 kg,1,{200 - n}") }
 
   tab = open_tab("/settings")
-  tab.add_file("tea.csv", "text/csv", rows.bytes)
-  tab.type(css("input[accept*=csv]"), "tea.csv")
+  import_spreadsheet(tab, rows)
   tab.visit("/brands?name=Acme")
   expect tab.texts(css(".stats dd")) == ["26", "26", "0"]
   tab.click("Next page")
@@ -69,21 +71,18 @@ test "a preview that's longer than a page leads on to the rest" {
 
 test "a product that was saved under a look-alike brand is delisted with the real one" {
   settings = open_tab("/settings")
-  settings.click("Download backup")
   halves = `"brand":"Moulin Clair","kind":"Plain flour","size":{"amount":500`
-  backup = settings.downloads()[0].text()
+  backup = backup_from(settings)
   expect backup.contains(halves)
   older = backup.replace(halves, halves.replace("Moulin Clair", "Moulin\u{a0}Clair"))
   if each(true, false) {
     settings.store(:local, "catalog", older)
   } else {
-    settings.add_file("older.json", "application/json", older.bytes)
-    settings.type(css("input[accept*=json]"), "older.json")
-    settings.click("Replace catalog")
+    restore_backup(settings, older)
   }
 
   open_tab("/brands?name=Moulin%20Clair").click("Delist Moulin Clair")
-  expect open_tab("/products/2").texts(css(".suggestions .caption strong")) == ["Stoneground flour"]
+  expect stand_ins(open_tab("/products/2")) == ["Stoneground flour"]
 }
 
 // Opens the preview of Acme, in a catalog where it and Abc each have `count` popular products.
@@ -94,8 +93,7 @@ fn open_long_preview(count: Int) -> BrowserTab {
   }
 
   tab = open_tab("/settings")
-  tab.add_file("long.csv", "text/csv", rows.bytes)
-  tab.type(css("input[accept*=csv]"), "long.csv")
+  import_spreadsheet(tab, rows)
   tab.visit("/brands?name=Acme")
   tab
 }
@@ -119,12 +117,10 @@ test "a preview is the same whatever was done in the one before" {
 // Imports the rows into an empty catalog, which has one depot.
 fn open_with_rice(rows: Str) -> BrowserTab {
   tab = open_tab("/settings")
-  tab.click("Start an empty catalog")
-  tab.click("Replace catalog")
+  start_empty(tab)
   headings = "Name,Brand,Weekly orders,Stock at Main depot,Kind,Size,Price"
   text = "{headings}\n{rows.lines().map(row => "{row},Rice,1 kg,2.00").join("\n")}"
-  tab.add_file("rice.csv", "text/csv", text.bytes)
-  tab.type(css("input[accept*=csv]"), "rice.csv")
+  import_spreadsheet(tab, text)
   tab
 }
 

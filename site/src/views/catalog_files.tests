@@ -1,18 +1,24 @@
 import test_tabs { BrowserTab, css, open_tab }
-import ../cases { import_rows }
 import ../rules/catalog { Swap }
 import ../rules/fixtures { flour, stocked }
 import ../rules/product { Product, ProductId }
+import ../helpers {
+  backup_from, choose_backup, downloaded, import_spreadsheet, restore_backup, start_empty,
+  top_bar_undo,
+}
 
 with test_tabs
 
+test "one file button asks for CSV, and one for JSON" {
+  tab = open_tab("/settings")
+  expect tab.count(css("input[accept*=csv]")) == 1 and tab.count(css("input[accept*=json]")) == 1
+}
+
 test "a spreadsheet fills an empty catalog, and two half bags stand in at once" {
   tab = open_tab("/settings")
-  tab.click("Start an empty catalog")
-  tab.click("Replace catalog")
+  start_empty(tab)
   rows = "Name,Brand,Kind,Size,Price,Stock at Main depot\nRice,Aa,Rice,1 kg,2,0\nRice,Aa,Rice,500 g,1,2\n"
-  tab.add_file("rice.csv", "text/csv", rows.bytes)
-  tab.type(css("input[accept*=csv]"), "rice.csv")
+  import_spreadsheet(tab, rows)
   expect tab.is_visible("Added 2 products, and updated 0.")
   tab.click("Today")
   expect tab.texts(css(".answer p")) == ["Send 2 × 500 g Aa Rice"]
@@ -20,40 +26,29 @@ test "a spreadsheet fills an empty catalog, and two half bags stand in at once" 
 
 test "a spreadsheet with one bad row changes nothing" {
   tab = open_tab("/settings")
-  tab.add_file(
-    "bad.csv",
-    "text/csv",
-    "Name,Brand,Kind,Size,Price\nA,B,C,1 kg,1\nD,B,C,1 kg,free\n".bytes,
-  )
-  tab.type(css("input[accept*=csv]"), "bad.csv")
+  import_spreadsheet(tab, "Name,Brand,Kind,Size,Price\nA,B,C,1 kg,1\nD,B,C,1 kg,free\n")
   expect tab.is_visible(
     "Nothing was imported. Line 3: Give a price from 0.01 to 10000, such as 1.99."
   )
-  expect tab.is_disabled("Undo the last change")
+  expect tab.is_disabled(top_bar_undo)
 }
 
 test "a backup carries the catalog to another browser, and a damaged one is refused" {
   tab = open_tab("/brands?name=Atlas")
   tab.click("Delist Atlas")
-  tab.click("Settings")
-  tab.click("Download backup")
-  backup = tab.downloads()[0].body
+  backup = backup_from(tab).into_bytes()
 
   other = open_tab("/settings", browser: "laptop")
-  other.add_file("cut.json", "application/json", backup[..backup.size / 2])
-  other.type(css("input[accept*=json]"), "cut.json")
+  choose_backup(other, backup[..backup.size / 2])
   expect other.is_visible("That isn't a backup of a catalog, or it has been damaged.")
-  other.add_file("whole.json", "application/json", backup)
-  other.type(css("input[accept*=json]"), "whole.json")
-  other.click("Replace catalog")
+  restore_backup(other, backup)
   other.visit("/brands?name=Atlas")
   expect other.texts(css("h1")) == ["Atlas is delisted"]
 }
 
 test "every screen has something to say about an empty catalog" {
   tab = open_tab("/settings")
-  tab.click("Start an empty catalog")
-  tab.click("Replace catalog")
+  start_empty(tab)
   for (screen, sentence) in [
     ("Today", "This catalog has no products yet."),
     ("Products", "There are no products yet."),
@@ -71,8 +66,7 @@ test "the downloaded spreadsheet has the latest stock" {
   tab = open_tab("/products/2")
   tab.type("Moulin Clair Plain flour, 1 kg at Ixelles", "5")
   tab.click("Settings")
-  tab.click("Download spreadsheet")
-  rows = tab.downloads()[0].text()
+  rows = downloaded(tab, "Download spreadsheet")
   expect rows.lines().size == 43
   expect rows.lines()[1].ends_with("Tarwebloem,Farine de blé,5,36,22")
 }
@@ -82,8 +76,7 @@ test "starting over can be declined, and can be undone" {
   tab.click("Start an empty catalog")
   tab.click("Cancel")
   expect list.count(css(".list-row")) == 42
-  tab.click("Start an empty catalog")
-  tab.click("Replace catalog")
+  start_empty(tab)
   expect list.count(css(".list-row")) == 0
   tab.click("Undo")
   expect list.count(css(".list-row")) == 42
@@ -93,17 +86,15 @@ test "a file that's too large, or isn't UTF-8, changes nothing" {
   top = "Name,Brand,Kind,Size,Price\nRice,Aa,Rice,1 kg,2\n"
   rest = if each(true, false) { List.filled(5_000_000, u8('\n')) } else { List.filled(1, u8(0xe9)) }
   tab = open_tab("/settings")
-  tab.add_file("rice.csv", "text/csv", concat([top, rest]))
-  tab.type(css("input[accept*=csv]"), "rice.csv")
+  import_spreadsheet(tab, concat([top, rest]))
   expect tab.is_visible("That couldn't be read. It has to be UTF-8 text, of up to 5 MB.")
-  expect tab.is_disabled("Undo the last change")
+  expect tab.is_disabled(top_bar_undo)
 }
 
 test "a blank cell doesn't get hazelnut spread sent for a nut-free one" {
   tab = open_tab("/settings")
   rows = "Name,Brand,Size,Price,Nut-free\nNut-free cocoa spread,Freewell,400 g,3.09,\n"
-  tab.add_file("prices.csv", "text/csv", rows.bytes)
-  tab.type(css("input[accept*=csv]"), "prices.csv")
+  import_spreadsheet(tab, rows)
   expect open_tab("/products/45").texts(css(".reasons li")) == ["It isn't nut-free."]
   expect tab.is_visible(
     "Nothing was imported. Line 2: Nut-free is required for this product, so its cell can't be blank. To withdraw the mark, write unknown or no."
@@ -117,9 +108,7 @@ test "a backup of more than 5 MB can be restored" {
   catalog.save_swap(pair, Swap { ruling: :forbidden, note: "面粉".repeat(850_000) })
 
   tab = open_tab("/settings")
-  tab.add_file("catalog.json", "application/json", json.encode(catalog).bytes)
-  tab.type(css("input[accept*=json]"), "catalog.json")
-  tab.click("Replace catalog")
+  restore_backup(tab, json.encode(catalog))
   expect tab.stored(:local, "catalog") == json.encode(catalog)
 }
 
@@ -130,24 +119,19 @@ test "however far imports have outgrown the browser, the backup brings them all 
   for n in 1..=2 {
     rows =
       "Name,Brand,Kind,Size,Price,Chinese name\nRice {n},Aa,Rice,1 kg,2,{"米".repeat(1_000_000)}"
-    tab.add_file("rice{n}.csv", "text/csv", rows.bytes)
-    tab.type(css("input[accept*=csv]"), "rice{n}.csv")
+    import_spreadsheet(tab, rows)
   }
 
-  tab.click("Download backup")
+  backup = backup_from(tab)
   other = open_tab("/settings", browser: "laptop")
-  other.add_file("catalog.json", "application/json", tab.downloads()[0].body)
-  other.type(css("input[accept*=json]"), "catalog.json")
-  other.click("Replace catalog")
-  other.click("Download backup")
-  expect other.downloads()[0].body == tab.downloads()[0].body
+  restore_backup(other, backup)
+  expect backup_from(other) == backup
 }
 
 test "an import says when a misspelled heading has added a depot" {
   tab = open_tab("/settings")
   rows = "Name,Brand,Size,Stock at Ixeles\nPlain flour,Moulin Clair,500 g,0\n"
-  tab.add_file("stock.csv", "text/csv", rows.bytes)
-  tab.type(css("input[accept*=csv]"), "stock.csv")
+  import_spreadsheet(tab, rows)
   expect tab.is_visible("Added 0 products, and updated 1. Also added 1 depot: Ixeles.")
 }
 
@@ -155,19 +139,16 @@ test "every import is answered, and names just the depots that it added" {
   (depot, packs) = (each("ixelles", "Forest"), each("", "18", "0"))
   tab = open_tab("/settings")
   rows = "Name,Brand,Size,Stock at {depot}\nPlain flour,Moulin Clair,500 g,{packs}\n"
-  tab.add_file("stock.csv", "text/csv", rows.bytes)
-  tab.type(css("input[accept*=csv]"), "stock.csv")
+  import_spreadsheet(tab, rows)
   if (depot, packs) is ("ixelles", "0") | ("Forest", "18") { tab.click("Import file") }
   expect tab.count(css(".toast")) == 1
   expect tab.has_text(css(".toast"), depot) == (tab.count(css("[aria-label=Depot] option")) == 4)
-  expect tab.has_text(css(".toast"), "nothing new") == tab.is_disabled("Undo the last change")
+  expect tab.has_text(css(".toast"), "nothing new") == tab.is_disabled(top_bar_undo)
 }
 
 fn open_restored(backup: Str) -> BrowserTab {
   tab = open_tab("/settings")
-  tab.add_file("older.json", "application/json", backup.bytes)
-  tab.type(css("input[accept*=json]"), "older.json")
-  tab.click("Replace catalog")
+  restore_backup(tab, backup)
   tab
 }
 
@@ -175,7 +156,7 @@ test "once either twin product is renamed or deleted, a refused row updates the 
   (changed, other) = each((2, 3), (3, 2))
   rows = "Name,Brand,Size,Price\nFlour 2,Mill,1 kg,5\n"
   tab = open_restored(json.encode(stocked([flour(2), Product { ..flour(3), name: "Flour 2" }])))
-  import_rows(tab, rows)
+  import_spreadsheet(tab, rows)
   expect tab.has_text(css("[role=alert]"), "More than one product is called “Mill Flour 2, 1 kg”")
 
   tab.visit("/products/{changed}/edit")
@@ -187,7 +168,7 @@ test "once either twin product is renamed or deleted, a refused row updates the 
     tab.click("Delete product")
   }
 
-  import_rows(tab, rows)
+  import_spreadsheet(tab, rows)
   expect tab.is_visible("Added 0 products, and updated 1.")
   tab.visit("/products/{other}")
   expect tab.texts(css(".particulars")) == ["Mill · 1 kg · €5.00 · Flour"]
@@ -211,8 +192,7 @@ test "once either twin depot is renamed or removed, the page reads its own sprea
   var catalog = stocked([flour(2)])
   catalog.set_stock(catalog.add_depot("North"), ProductId(2), 4)
   tab = open_restored(json.encode(catalog))
-  tab.click("Download spreadsheet")
-  import_rows(tab, tab.downloads()[0].text())
+  import_spreadsheet(tab, downloaded(tab, "Download spreadsheet"))
   expect tab.has_text(css("[role=alert]"), "More than one depot is called “North”")
 
   tab.click("Depots")
@@ -227,8 +207,7 @@ test "once either twin depot is renamed or removed, the page reads its own sprea
   }
 
   tab.click("Settings")
-  tab.click("Download spreadsheet")
-  import_rows(tab, tab.downloads()[1].text())
+  import_spreadsheet(tab, downloaded(tab, "Download spreadsheet"))
   expect tab.is_visible("That file has nothing new.")
 }
 
@@ -252,7 +231,7 @@ test "an older catalog with both apostrophes opens with one delisted brand, and 
   expect tab.texts(css(".list-row .badge")) == ["Delisted"]
 
   rows = "Name,Brand,Size,Price\nRice,Jo's,1 kg,5\n"
-  import_rows(tab, rows)
+  import_spreadsheet(tab, rows)
   expect tab.is_visible(
     "Nothing was imported. Line 2: More than one product is called “Jo’s Rice, 1 kg”, so this row could mean either. Rename or delete one of them."
   )
@@ -260,7 +239,7 @@ test "an older catalog with both apostrophes opens with one delisted brand, and 
   tab.visit("/products/3/edit")
   tab.type("Name", "Short rice")
   tab.click("Save product")
-  import_rows(tab, rows)
+  import_spreadsheet(tab, rows)
   for (id, price, stock) in [(2, "5.00", 3), (3, "2.00", 7)] {
     tab.visit("/products/{id}")
     expect tab.texts(css(".particulars")) == ["Jo’s · 1 kg · €{price} · Flour"]
@@ -275,8 +254,10 @@ test "after a backup with no ids left, an addition is refused with a reason" {
   tab = open_restored(sound.replace(`"next_id":3`, `"next_id":9223372036854775807`))
   before = tab.stored(:local, "catalog")
   match Addition.all[each(0..Addition.all.size)] {
-    :imported_product => import_rows(tab, "Name,Brand,Kind,Size,Price\nRice,Aa,Rice,1 kg,2\n")
-    :imported_depot => import_rows(tab, "Name,Brand,Size,Stock at South\nFlour 2,Mill,1 kg,2\n")
+    :imported_product =>
+      import_spreadsheet(tab, "Name,Brand,Kind,Size,Price\nRice,Aa,Rice,1 kg,2\n")
+    :imported_depot =>
+      import_spreadsheet(tab, "Name,Brand,Size,Stock at South\nFlour 2,Mill,1 kg,2\n")
     :typed_product => {
       tab.visit("/products/new")
       for field in ["Name", "Brand", "Kind", "Price in euros"] { tab.type(field, "2") }
@@ -299,10 +280,10 @@ test "after a backup with no ids left, an addition is refused with a reason" {
 test "a Turkish brand in capitals is the same brand, and stays delisted" {
   headings = "Name,Brand,Kind,Size,Price,Stock at Ixelles\n"
   tab = open_tab("/settings")
-  import_rows(tab, "{headings}Ayran,Pınar,Ayran,1 L,1.50,10\nAyran,Polder,Ayran,1 L,1.50,0")
+  import_spreadsheet(tab, "{headings}Ayran,Pınar,Ayran,1 L,1.50,10\nAyran,Polder,Ayran,1 L,1.50,0")
   tab.visit("/brands?name=Pınar")
   tab.click("Delist Pınar")
-  import_rows(tab, "{headings}AYRAN,PINAR,AYRAN,1 L,1.50,10\nAYRAN,POLDER,AYRAN,1 L,1.50,0")
+  import_spreadsheet(tab, "{headings}AYRAN,PINAR,AYRAN,1 L,1.50,10\nAYRAN,POLDER,AYRAN,1 L,1.50,0")
   expect tab.is_visible("Added 0 products, and updated 2.")
 
   tab.click("Brands")
@@ -312,6 +293,6 @@ test "a Turkish brand in capitals is the same brand, and stays delisted" {
   expect tab.texts(css(".particulars")) == ["Polder · 1 L · €1.50 · Ayran"]
   expect tab.is_visible("Nothing here can stand in for this order.")
 
-  import_rows(tab, "{headings}Ayran,Pinár,Ayran,1 L,1.50,10")
+  import_spreadsheet(tab, "{headings}Ayran,Pinár,Ayran,1 L,1.50,10")
   expect tab.is_visible("Added 1 product, and updated 0.")
 }

@@ -1,4 +1,5 @@
 import test_tabs { css, open_tab }
+import ../helpers { top_bar_undo }
 
 with test_tabs
 
@@ -22,7 +23,7 @@ test "a count that isn't a whole number of packs is refused, and the field goes 
   }
 
   expect tab.has_text(css(".toasts"), "Stock has to be a whole number of packs")
-  expect tab.is_disabled("Undo the last change")
+  expect tab.is_disabled(top_bar_undo)
 }
 
 test "a count that's typed just before leaving goes to the product it was typed for" {
@@ -72,7 +73,7 @@ test "a count goes to its own depot and not the chosen one, and an equal count i
   (tab, at_schaerbeek) = (open_tab("/products/5"), "Moulin Clair Plain flour, 500 g at Schaerbeek")
   tab.type(halves_at_ixelles, "018")
   tab.press("enter")
-  expect tab.is_disabled("Undo the last change")
+  expect tab.is_disabled(top_bar_undo)
   tab.type(at_schaerbeek, "7")
   tab.press("enter")
   tab.reload()

@@ -1,26 +1,32 @@
 import json
 import test_tabs { BrowserTab, css, open_blank_tab, open_tab }
-import ../cases {
-  flour_stand_ins, import_orders, import_rows, saved_texts, send, small_oil, small_oil_left, top,
-}
 import ../rules/diet { Status }
 import ../rules/shops { Item, Position, Price, Shelf, Shop }
+import ../helpers {
+  downloaded, flour_stand_ins, forbid_halves, import_orders, import_spreadsheet, in_new_tab, send,
+  small_oil_stock,
+}
+import ../sample_rows { small_oil, top }
 
 with test_tabs
 
 const dialog = "dialog[open]"
 
 fn download_with_new_price(tab: BrowserTab) -> Text {
-  tab.click("Download spreadsheet")
-  tab.downloads()[0].text().replace("\"", "").replace("500 g,bag,1.39", "500 g,bag,1.49")
+  downloaded(tab, "Download spreadsheet")
+    .replace("\"", "")
+    .replace("500 g,bag,1.39", "500 g,bag,1.49")
 }
 
 // The spaghetti's price, the small oil's stock and the flour's stand-ins.
 fn all_three() -> List<Text> {
-  saved_texts("/products/31", ".particulars") + [small_oil_left()] + flour_stand_ins()
+  in_new_tab("/products/31", it => it.texts(css(".particulars")))
+    + [small_oil_stock()[0]]
+    + flour_stand_ins()
 }
 
 test "an older spreadsheet asks before it puts back a withdrawn mark, or stock that has gone" {
+  set_time_limit(120s)
   tab = open_tab("/settings")
   older = download_with_new_price(tab)
   tab.click("Orders")
@@ -31,7 +37,7 @@ test "an older spreadsheet asks before it puts back a withdrawn mark, or stock t
   tab.click("Save product")
   decided: List<Text> = ["Basko · 500 g · €1.39 · Spaghetti", "0", "Stoneground flour"]
 
-  import_rows(tab, older)
+  import_spreadsheet(tab, older)
   expect all_three() == decided
   expect tab.has_text(css(dialog), "This file changes 1 mark and 1 stock count")
   expect tab.texts(css("{dialog} .value")) == [
@@ -41,7 +47,7 @@ test "an older spreadsheet asks before it puts back a withdrawn mark, or stock t
   tab.click("Cancel")
   expect all_three() == decided
 
-  import_rows(tab, older)
+  import_spreadsheet(tab, older)
   tab.click("Import file")
   expect all_three()
     == ["Basko · 500 g · €1.49 · Spaghetti", "12", "Plain flour", "Stoneground flour"]
@@ -52,18 +58,18 @@ test "an older spreadsheet asks before it puts back a withdrawn mark, or stock t
 test "a new price, and a new product with marks and stock, are imported unasked" {
   tab = open_tab("/settings")
   rice = "Rice,Aa,Rice,1 kg,bag,2,5,required,,no,,,,,optional,Rijst,Riz,4,0,9"
-  import_rows(tab, "{download_with_new_price(tab)}{rice}")
+  import_spreadsheet(tab, "{download_with_new_price(tab)}{rice}")
   expect tab.count(css(dialog)) == 0 and tab.is_visible("Added 1 product, and updated 42.")
   expect all_three()[0] == "Basko · 500 g · €1.49 · Spaghetti"
 }
 
 test "a yes is refused if another tab has saved while the question was open" {
   (tab, other) = (open_tab("/settings"), open_tab("/products/2"))
-  import_rows(tab, "Brand,Name,Size,Stock at Ixelles\n{small_oil},3")
-  other.click("Forbid Moulin Clair Plain flour, 500 g")
+  import_spreadsheet(tab, "Brand,Name,Size,Stock at Ixelles\n{small_oil},3")
+  other.click(forbid_halves)
   newest = other.stored(:local, "catalog")
   tab.click("Import file")
-  expect tab.stored(:local, "catalog") == newest and small_oil_left() == "12"
+  expect tab.stored(:local, "catalog") == newest and small_oil_stock()[0] == "12"
   expect tab.has_text(css(".toasts"), "The catalog was changed in another tab")
 }
 
@@ -76,8 +82,8 @@ test "a file that changes 2,000 products' stock asks, with both answers on a pho
   set_time_limit(4m)
   tab = open_tab("/settings")
   tab.resize(390, 700)
-  import_rows(tab, two_thousand(5))
-  import_rows(tab, two_thousand(6))
+  import_spreadsheet(tab, two_thousand(5))
+  import_spreadsheet(tab, two_thousand(6))
   expect tab.has_text(css(dialog), "This file changes 0 marks and 2,000 stock counts")
   expect not tab.overflows_horizontally(css(dialog))
   expect tab.count(css(".toast")) == 0
@@ -157,7 +163,7 @@ test "whatever a file says, each mark and count that it would change is shown fi
   (tab, before) = (open_blank_tab(), json.encode(shop.catalog()))
   tab.store(:local, "catalog", before)
   tab.visit("/settings")
-  import_rows(tab, file)
+  import_spreadsheet(tab, file)
   if marks.is_empty() and counts.is_empty() {
     expect tab.count(css(dialog)) == 0
   } else {
@@ -166,6 +172,6 @@ test "whatever a file says, each mark and count that it would change is shown fi
     tab.click("Import file")
   }
 
-  import_rows(tab, file)
+  import_spreadsheet(tab, file)
   expect tab.has_text(css(".toasts"), "That file has nothing new.")
 }

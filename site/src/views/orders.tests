@@ -1,24 +1,20 @@
 import json
 import test_tabs { BrowserTab, css, open_tab }
-import ../cases {
-  add_orders, basko_milk, first_case, flour, half_milk, import_orders, milk, morning, oil, send,
-  spaghetti, top,
-}
 import ../rules/fixtures
 import ../rules/product { Product }
+import ../helpers {
+  add_orders, backup_from, click_each, downloaded, import_orders, open_with_batch, orders,
+  restore_backup, send, small_oil_field, small_oil_pane, small_oil_stock, top_bar_redo,
+  top_bar_undo,
+}
+import ../sample_rows {
+  basko_milk, flour, four_oil_orders, half_milk, milk, morning, oil, spaghetti, top,
+}
 
 with test_tabs
 
 const three_small = "3 × 250 ml Atlas Extra virgin olive oil"
 const six_small = "6 × 250 ml Atlas Extra virgin olive oil"
-const small_oil_at_ixelles = "Atlas Extra virgin olive oil, 250 ml at Ixelles"
-const small_oil_pane = "/products/39"
-
-fn open_with(rows: Str) -> BrowserTab {
-  tab = open_tab("/orders")
-  import_orders(tab, rows)
-  tab
-}
 
 fn counts(tab: BrowserTab) -> List<Text> { tab.texts(css(".stats dd")) }
 fn sends(tab: BrowserTab) -> List<Text> { tab.texts(css(".send .what")) }
@@ -28,16 +24,15 @@ test "with no batch, the columns are explained, and the example works with the s
   tab.click("Orders")
   expect tab.texts(css(".guide dt"))
     == ["Order", "Brand, Name, Size", "Packs", "Needs optional", "Substitutes optional"]
-  tab.click("Download an example")
-  import_orders(tab, tab.downloads()[0].text())
+  import_orders(tab, downloaded(tab, "Download an example"))
   expect tab.is_visible("Imported 9 lines for Ixelles.") and tab.count(css(".guide")) == 0
   expect counts(tab) == ["3", "3", "3"]
 }
 
 test "case 1: each line shows what to send, and follows the stock without taking any" {
-  tab = open_with(first_case)
+  tab = open_with_batch(four_oil_orders)
   expect counts(tab) == ["1", "1", "2"]
-  expect tab.texts(css(".order strong")) == ["A", "B", "C", "D"]
+  expect orders(tab) == ["A", "B", "C", "D"]
   expect tab.texts(css(".wanted")) == ["2", "2", "1", "2"]
   expect sends(tab) == [six_small, three_small, "Nothing", "2 as ordered"]
   expect tab.texts(css(".send small")) == ["In place of 2 packs", "In place of 1 pack"]
@@ -49,16 +44,16 @@ test "case 1: each line shows what to send, and follows the stock without taking
 
   depots = open_tab("/depots")
   depots.type("Search", "olive")
-  expect depots.value(small_oil_at_ixelles) == "12"
-  depots.type(small_oil_at_ixelles, "17")
+  expect depots.value(small_oil_field()) == "12"
+  depots.type(small_oil_field(), "17")
   depots.press("enter")
   expect sends(tab) == [six_small, six_small, three_small, "2 as ordered"]
   expect counts(tab) == ["1", "3", "0"]
 }
 
 test "an order's lines are shown together, and those as ordered can be hidden" {
-  tab = open_with("{top}Z,{half_milk},23,,\nA,{flour},1,vegan,no\nZ,{spaghetti},1,,")
-  expect tab.texts(css(".order strong")) == ["Z", "Z", "A"]
+  tab = open_with_batch("{top}Z,{half_milk},23,,\nA,{flour},1,vegan,no\nZ,{spaghetti},1,,")
+  expect orders(tab) == ["Z", "Z", "A"]
   expect tab.texts(css(".order small")) == ["Needs vegan", "No stand-ins"]
   expect tab.texts(css(".send .badge")) == ["500 ml more", "€0.21 dearer"]
   tab.click("Only lines not as ordered")
@@ -67,7 +62,7 @@ test "an order's lines are shown together, and those as ordered can be hidden" {
 }
 
 test "case 5: the lines follow a delisting and a deletion, in the chosen language" {
-  tab = open_with("{top}A,{milk},2,,\nB,{basko_milk},1,,")
+  tab = open_with_batch("{top}A,{milk},2,,\nB,{basko_milk},1,,")
   tab.type("Language of product names", "French")
   other = open_tab("/brands?name=Polder")
   other.click("Delist Polder")
@@ -90,7 +85,7 @@ test "case 5: the lines follow a delisting and a deletion, in the chosen languag
 }
 
 test "case 7: a bad file is refused, saying where and why, and the batch stays" {
-  tab = open_with(first_case)
+  tab = open_with_batch(four_oil_orders)
   before = tab.stored(:local, "catalog")
   for (rows, words) in [
     ("{top}A,{oil},1,sesame-free,", "Line 2: The need “sesame-free” isn't one of"),
@@ -117,15 +112,14 @@ test "case 7: a bad file is refused, saying where and why, and the batch stays" 
 
 test "a file that isn't UTF-8 is refused, and the refusal stays with its depot" {
   tab = open_tab("/orders")
-  tab.add_file("orders.csv", "text/csv", concat([first_case, [0xe9]]))
-  tab.type(css("input[type=file]"), "orders.csv")
+  import_orders(tab, concat([four_oil_orders, [0xe9]]))
   expect tab.is_visible("That couldn't be read. It has to be UTF-8 text.")
   tab.type("Depot", "Schaerbeek")
   expect tab.count(css("main [role=alert]")) == 0
 }
 
 test "replacing an unsent batch asks first, and is one change" {
-  tab = open_with(first_case)
+  tab = open_with_batch(four_oil_orders)
   for (answer, expected) in [("Cancel", "1 1 2"), ("Replace batch", "1 0 0")] {
     import_orders(tab, "{top}Z,{milk},1,,")
     expect tab.is_visible("The batch that's there hasn't been sent.")
@@ -133,14 +127,15 @@ test "replacing an unsent batch asks first, and is one change" {
     expect counts(tab).join(" ") == expected
   }
 
-  tab.click("Undo the last change")
+  tab.click(top_bar_undo)
   expect counts(tab) == ["1", "1", "2"]
 }
 
 test "each depot has its own batch, which changes no other screen" {
-  (tab, plain) = (open_with(first_case), open_tab("/", browser: "elsewhere"))
+  set_time_limit(120s)
+  (tab, plain) = (open_with_batch(four_oil_orders), open_tab("/", browser: "elsewhere"))
   tab.type("Depot", "Schaerbeek")
-  import_orders(tab, first_case)
+  import_orders(tab, four_oil_orders)
   expect counts(tab) == ["4", "0", "0"]
   tab.type("Depot", "Ixelles")
   expect counts(tab) == ["1", "1", "2"]
@@ -160,20 +155,17 @@ fn picks(tab: BrowserTab) -> List<Text> {
 // The order lines and the pick list, as they download.
 fn files(tab: BrowserTab) -> List<Text> {
   earlier = tab.downloads().size
-  for target in ["Order lines", "Download order lines", "Pick list", "Download pick list"] {
-    tab.click(target)
-  }
-
+  click_each(tab, ["Order lines", "Download order lines", "Pick list", "Download pick list"])
   tab.downloads()[earlier..].map(file => file.text().trim_prefix("\u{feff}").lines().join("\n"))
 }
 
 test "case 1: the pick list is 11 small oil, leaving 1" {
-  expect picks(open_with(first_case))
+  expect picks(open_with_batch(four_oil_orders))
     == ["Extra virgin olive oil", "Atlas · 250 ml · €3.19", "11", "1"]
 }
 
 test "both lists download whole, in the chosen language" {
-  tab = open_with("{top}=1+1,{half_milk},23,,\n007,{flour},1,halal,\n007,{spaghetti},1,,")
+  tab = open_with_batch("{top}=1+1,{half_milk},23,,\n007,{flour},1,halal,\n007,{spaghetti},1,,")
   tab.type("Language of product names", "French")
   tab.click("Only lines not as ordered")
   expect files(tab).map(text => text.replace("\"", "")) == [
@@ -194,7 +186,7 @@ test "both lists download whole, in the chosen language" {
 }
 
 test "each list has something to say when it's empty" {
-  tab = open_with("{top}A,{flour},1,,no")
+  tab = open_with_batch("{top}A,{flour},1,,no")
   expect picks(tab).is_empty() and tab.is_visible("There's nothing to pick.")
   tab.type("Depot", "Schaerbeek")
   import_orders(tab, "{top}A,{flour},1,,no")
@@ -202,19 +194,8 @@ test "each list has something to say when it's empty" {
   expect tab.is_visible("Every line is as ordered.")
 }
 
-// Small oil's stock at Ixelles and at Saint-Gilles.
-fn small_oil_stock() -> List<Text> {
-  pane = open_tab(small_oil_pane)
-  stock = [
-    pane.value(small_oil_at_ixelles),
-    pane.value(small_oil_at_ixelles.replace("Ixelles", "Saint-Gilles")),
-  ]
-  pane.close()
-  stock
-}
-
 test "case 6: sending asks first, takes the pick list off one depot's stock, and can be undone" {
-  tab = open_with(first_case)
+  tab = open_with_batch(four_oil_orders)
   tab.click("Mark as sent")
   expect tab.is_visible("That takes the pick list's 11 packs off the stock at Ixelles.")
   tab.click("Cancel")
@@ -228,19 +209,19 @@ test "case 6: sending asks first, takes the pick list off one depot's stock, and
   tab.type("Depot", "Ixelles")
 
   sent = tab.stored(:local, "catalog")
-  import_orders(tab, first_case)
+  import_orders(tab, four_oil_orders)
   expect tab.is_visible("Order “A” is in the batch that has been sent, so it could be sent twice.")
   tab.click("Cancel")
   expect tab.stored(:local, "catalog") == sent
 
-  tab.click("Undo the last change")
+  tab.click(top_bar_undo)
   tab.click("Unsend batch")
   expect small_oil_stock() == ["12", "10"] and tab.is_visible("Mark as sent")
 }
 
 test "case 6: a sent batch shows and downloads as it was, whatever is edited or deleted" {
-  tab = open_with(first_case)
-  (shown, downloaded) = (tab.texts(css("tbody tr")), files(tab))
+  tab = open_with_batch(four_oil_orders)
+  (shown, shown_files) = (tab.texts(css("tbody tr")), files(tab))
   send(tab)
   tab.visit("{small_oil_pane}/edit")
   tab.click("Delete")
@@ -251,17 +232,13 @@ test "case 6: a sent batch shows and downloads as it was, whatever is edited or 
   }
 
   tab.click("Save product")
-  tab.click("Settings")
-  tab.click("Download backup")
   other = open_tab("/settings", browser: "laptop")
-  other.add_file("catalog.json", "application/json", tab.downloads()[2].body)
-  other.type(css("input[accept*=json]"), "catalog.json")
-  other.click("Replace catalog")
+  restore_backup(other, backup_from(tab))
 
   for it in [tab, other] {
     it.visit("/orders")
     expect sends(it) == [six_small, three_small, "Nothing", "2 as ordered"]
-    expect it.texts(css("tbody tr")) == shown and files(it) == downloaded
+    expect it.texts(css("tbody tr")) == shown and files(it) == shown_files
     expect picks(it) == ["Extra virgin olive oil", "Atlas · 250 ml · €3.19", "11", "1"]
     expect not it.is_visible("Mark as sent")
     it.type("Language of product names", "Dutch")
@@ -271,7 +248,7 @@ test "case 6: a sent batch shows and downloads as it was, whatever is edited or 
 
 test "a sent batch is replaced without a question, unless the file has one of its orders" {
   (order, asks) = each(("E", false), (" d", true))
-  tab = open_with(first_case)
+  tab = open_with_batch(four_oil_orders)
   send(tab)
   import_orders(tab, "{top}Z,{milk},1,,\n{order},{milk},1,,")
   expect tab.is_visible("Replace batch") == asks
@@ -281,7 +258,7 @@ test "a sent batch is replaced without a question, unless the file has one of it
 
 test "discarding asks first, changes no stock, and can be undone" {
   was_sent = each(false, true)
-  tab = open_with(first_case)
+  tab = open_with_batch(four_oil_orders)
   if was_sent { send(tab) }
   before = tab.stored(:local, "catalog")
   for answer in ["Cancel", "Discard batch"] {
@@ -292,12 +269,12 @@ test "discarding asks first, changes no stock, and can be undone" {
 
   expect tab.is_visible("There's no batch here yet")
   expect small_oil_stock()[0] == if was_sent { "1" } else { "12" }
-  tab.click("Undo the last change")
+  tab.click(top_bar_undo)
   expect tab.stored(:local, "catalog") == before
 }
 
 test "removing a depot says that its batch goes too" {
-  tab = open_with(first_case)
+  tab = open_with_batch(four_oil_orders)
   tab.click("Depots")
   tab.click("Remove Ixelles")
   expect tab.is_visible("Its stock counts and its batch of orders go with it.")
@@ -306,7 +283,7 @@ test "removing a depot says that its batch goes too" {
 }
 
 test "case 8: of two tabs that say yes to sending, the second is refused" {
-  first = open_with(first_case)
+  first = open_with_batch(four_oil_orders)
   second = open_tab("/orders")
   for tab in [first, second] { tab.click("Mark as sent") }
   for tab in [first, second] { tab.click("Send batch") }
@@ -318,7 +295,7 @@ test "no question about a batch saves over another tab's change, heard or not" {
   set_time_limit(120s)
   (confirm, is_heard) =
     (each("Send batch", "Discard batch", "Replace batch", "Add to batch"), each(true, false))
-  (tab, other) = (open_with(first_case), open_tab("/", browser: "elsewhere"))
+  (tab, other) = (open_with_batch(four_oil_orders), open_tab("/", browser: "elsewhere"))
   match confirm {
     "Send batch" => tab.click("Mark as sent")
     "Discard batch" => tab.click("Discard")
@@ -340,7 +317,7 @@ test "no question about a batch saves over another tab's change, heard or not" {
 
 test "an import doesn't replace a batch that this tab hadn't heard of" {
   (tab, other) = (open_tab("/orders"), open_tab("/orders", browser: "elsewhere"))
-  import_orders(other, first_case)
+  import_orders(other, four_oil_orders)
   tab.store(:local, "catalog", other.stored(:local, "catalog"), is_heard: false)
   import_orders(tab, "{top}Z,{milk},1,,")
   expect tab.has_text(css(".toasts"), "The catalog was changed in another tab")
@@ -348,10 +325,10 @@ test "an import doesn't replace a batch that this tab hadn't heard of" {
 }
 
 test "the batch that was asked about is sent, even if another tab chooses another depot" {
-  tab = open_with(first_case)
+  tab = open_with_batch(four_oil_orders)
   other = open_tab("/orders")
   other.type("Depot", "Saint-Gilles")
-  import_orders(other, first_case)
+  import_orders(other, four_oil_orders)
   other.type("Depot", "Ixelles")
   tab.click("Mark as sent")
   other.type("Depot", "Saint-Gilles")
@@ -387,10 +364,8 @@ test "a batch of 2,000 lines on 2,000 products is filled, sent and opened again"
 const two_half_flours = "2 × 500 g Moulin Clair Plain flour"
 const more_for_a = "{top}a,{spaghetti},3,,"
 
-fn orders(tab: BrowserTab) -> List<Text> { tab.texts(css(".order strong")) }
-
 test "adding, case 1: new orders join the end of the queue unasked, as one change that's saved" {
-  tab = open_with(morning)
+  tab = open_with_batch(morning)
   expect sends(tab) == [six_small, two_half_flours]
   add_orders(tab, "{top}C,{oil},2,,\nD,{oil},1,,")
   expect tab.count(css("dialog[open]")) == 0
@@ -403,9 +378,9 @@ test "adding, case 1: new orders join the end of the queue unasked, as one chang
   expect files(tab)[1].replace("\"", "").lines()[1] == "Atlas,Extra virgin olive oil,250 ml,12,0"
 
   tab.click("Order lines")
-  tab.click("Undo the last change")
+  tab.click(top_bar_undo)
   expect orders(tab) == ["A", "B"]
-  tab.click(css("[data-tip=Redo]"))
+  tab.click(top_bar_redo)
   expect orders(tab) == ["A", "B", "C", "D"]
   tab.reload()
   expect orders(tab) == ["A", "B", "C", "D"]
@@ -414,7 +389,7 @@ test "adding, case 1: new orders join the end of the queue unasked, as one chang
 }
 
 test "adding, case 2: a row for an order that's there asks first, and is shown with that order" {
-  tab = open_with(morning)
+  tab = open_with_batch(morning)
   before = tab.stored(:local, "catalog")
   for answer in ["Cancel", "escape", "Add to batch"] {
     expect tab.stored(:local, "catalog") == before and tab.count(css("dialog[open]")) == 0
@@ -434,7 +409,7 @@ test "adding, case 2: a row for an order that's there asks first, and is shown w
 }
 
 test "adding, case 3: more packs for a line keep its place in the queue" {
-  tab = open_with(morning)
+  tab = open_with_batch(morning)
   add_orders(tab, "{top}C,{oil},2,,\nA,{oil},1,,")
   tab.click("Add to batch")
   expect tab.is_visible("At Ixelles, 1 line is new and 1 got more packs.")
@@ -444,7 +419,7 @@ test "adding, case 3: more packs for a line keep its place in the queue" {
 }
 
 test "adding, case 4: a bad file is refused whole, and a line can reach 99 packs" {
-  tab = open_with(morning)
+  tab = open_with_batch(morning)
   before = tab.stored(:local, "catalog")
   for (rows, words) in [
     (
@@ -463,8 +438,7 @@ test "adding, case 4: a bad file is refused whole, and a line can reach 99 packs
     expect tab.count(css("dialog[open]")) == 0
   }
 
-  tab.add_file("late.csv", "text/csv", concat([more_for_a, [0xe9]]))
-  tab.type("Add orders", "late.csv")
+  add_orders(tab, concat([more_for_a, [0xe9]]))
   expect tab.is_visible("That couldn't be read. It has to be UTF-8 text.")
 
   add_orders(tab, "{top}A,{oil},97,,")
@@ -475,7 +449,7 @@ test "adding, case 4: a bad file is refused whole, and a line can reach 99 packs
 }
 
 test "adding, case 5: a late order's needs and its no are its own" {
-  tab = open_with(morning)
+  tab = open_with_batch(morning)
   add_orders(tab, "{top}E,{flour},1,Organic,\nF,{flour},1,,no")
   expect sends(tab)
     == [six_small, two_half_flours, "1 × 1 kg Zonnehof Stoneground flour", "Nothing"]
@@ -484,7 +458,7 @@ test "adding, case 5: a late order's needs and its no are its own" {
 }
 
 test "adding, case 6: only an unsent batch takes late orders, even if the question was open" {
-  first = open_with(morning)
+  first = open_with_batch(morning)
   first.type("Depot", "Saint-Gilles")
   expect not first.is_visible("Add orders")
   first.type("Depot", "Ixelles")
@@ -503,7 +477,7 @@ test "adding, case 6: only an unsent batch takes late orders, even if the questi
 }
 
 test "of two tabs that say yes to the same late file, the second is refused" {
-  first = open_with(morning)
+  first = open_with_batch(morning)
   second = open_tab("/orders")
   for tab in [first, second] { add_orders(tab, "{top}A,{oil},1,,") }
   for tab in [first, second] { tab.click("Add to batch") }
@@ -512,7 +486,7 @@ test "of two tabs that say yes to the same late file, the second is refused" {
 }
 
 test "a tab that hadn't heard of a sending or an addition adds nothing" {
-  (tab, other) = (open_with(morning), open_tab("/orders", browser: "elsewhere"))
+  (tab, other) = (open_with_batch(morning), open_tab("/orders", browser: "elsewhere"))
   import_orders(other, morning)
   if each(true, false) { send(other) } else { add_orders(other, "{top}Y,{milk},1,,") }
   theirs = other.stored(:local, "catalog")
@@ -523,7 +497,7 @@ test "a tab that hadn't heard of a sending or an addition adds nothing" {
 }
 
 test "late orders go to the batch that was asked about, even if another tab chooses another depot" {
-  tab = open_with(morning)
+  tab = open_with_batch(morning)
   other = open_tab("/orders")
   other.type("Depot", "Saint-Gilles")
   import_orders(other, morning)
@@ -547,7 +521,7 @@ test "a file of 2,000 rows is added to a batch of 1,000 lines" {
 }
 
 test "a late row in Turkish capitals joins its order, and keeps its no and its needs" {
-  tab = open_with("{top}Aydın,{oil},1,,no\nipek,{oil},1,Organic,")
+  tab = open_with_batch("{top}Aydın,{oil},1,,no\nipek,{oil},1,Organic,")
   add_orders(tab, "{top}AYDIN,{flour},1,,\nİPEK,{flour},1,,")
   tab.click("Add to batch")
   expect orders(tab) == ["Aydın", "Aydın", "ipek", "ipek"]

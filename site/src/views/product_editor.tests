@@ -1,8 +1,7 @@
 import test_tabs { css, open_tab }
+import ../helpers { backup_from, restore_backup, stand_ins, top_bar_undo }
 
 with test_tabs
-
-const ranked = ".suggestions .caption strong"
 
 test "a new product takes the catalog's spellings, and starts with no stock and unknown marks" {
   tab = open_tab("/products")
@@ -67,7 +66,7 @@ test "confirming an unknown mark lets a product stand in" {
   tab.click("Nut-free: Yes, optional")
   tab.click("Save product")
   tab.visit("/products/2")
-  expect tab.texts(css(ranked)) == ["Everyday flour", "Plain flour", "Stoneground flour"]
+  expect stand_ins(tab) == ["Everyday flour", "Plain flour", "Stoneground flour"]
 }
 
 test "leaving asks first, but only if something has been changed" {
@@ -124,7 +123,7 @@ test "a deletion that's declined changes nothing" {
   tab = open_tab("/products/10/edit")
   tab.click("Delete")
   tab.press("escape")
-  expect tab.count(css(".list-row")) == 42 and tab.is_disabled("Undo the last change")
+  expect tab.count(css(".list-row")) == 42 and tab.is_disabled(top_bar_undo)
 }
 
 test "each button for a mark saves what it says, and the rest of the product is kept" {
@@ -149,11 +148,8 @@ test "each button for a mark saves what it says, and the rest of the product is 
 test "a yes to deleting one product doesn't delete another that has since taken its id" {
   (mine, theirs) = (open_tab("/products/2/edit"), open_tab("/settings"))
   mine.click("Delete")
-  theirs.click("Download backup")
-  backup = theirs.downloads()[0].text().replace("Moulin Clair", "Old Mill")
-  theirs.add_file("other.json", "application/json", backup.bytes)
-  theirs.type(css("input[accept*=json]"), "other.json")
-  theirs.click("Replace catalog")
+  backup = backup_from(theirs).replace("Moulin Clair", "Old Mill")
+  restore_backup(theirs, backup)
   expect mine.is_visible("Delete Moulin Clair Plain flour, 1 kg?")
   mine.click("Delete product")
   expect mine.count(css(".list-row")) == 42

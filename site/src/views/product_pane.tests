@@ -1,5 +1,6 @@
 import test_tabs { css, open_tab }
 import ../sample { sample_catalog }
+import ../helpers { import_spreadsheet, stand_ins }
 
 with test_tabs
 
@@ -9,7 +10,7 @@ test "a card leads to a pane that ranks the stand-ins and explains the rest" {
   expect tab.texts(css(".particulars")) == ["Moulin Clair · 1 kg · €1.89 · Plain flour"]
   expect tab.texts(css(".marks dd"))
     == ["Vegan, Nut-free", "Vegetarian, Dairy-free, Kosher", "Gluten-free, Organic", "Halal"]
-  expect tab.texts(css(".suggestions .caption strong")) == ["Plain flour", "Stoneground flour"]
+  expect stand_ins(tab) == ["Plain flour", "Stoneground flour"]
   expect tab.texts(css(".figures strong")) == ["Send 2 packs", "Send 1 pack"]
   expect tab.texts(css(".figures small"))
     == ["1 kg for €2.10 · 18 in stock", "1 kg for €2.29 · 7 in stock"]
@@ -47,11 +48,11 @@ test "the bar shows the packs that are sent against the amount that was ordered"
 test "a shopper's own needs narrow the list, and don't follow to the next product" {
   tab = open_tab("/products/2")
   tab.click("Organic")
-  expect tab.texts(css(".suggestions .caption strong")) == ["Stoneground flour"]
+  expect stand_ins(tab) == ["Stoneground flour"]
   tab.click("Kosher")
   expect tab.is_visible("Nothing here can stand in for this order.")
   tab.click("Organic")
-  expect tab.texts(css(".suggestions .caption strong")) == ["Plain flour"]
+  expect stand_ins(tab) == ["Plain flour"]
   tab.click("One pack more")
   tab.click(css(".suggestions li:first-child a"))
   expect tab.texts(css(".order-total")) == ["500 g for €1.05"]
@@ -69,7 +70,7 @@ test "the pane explains weight against volume, a forbidden swap and a chain of a
   expect tab.is_visible(
     "It's approved for Zonnehof White spelt flour, 1 kg, but approvals don't carry over."
   )
-  expect tab.texts(css(".suggestions .caption strong")) == ["White spelt flour"]
+  expect stand_ins(tab) == ["White spelt flour"]
 }
 
 test "an approved swap is still turned down for a required mark, or for stock" {
@@ -91,8 +92,7 @@ test "the browser counts the largest order of the smallest packs exactly" {
   set_time_limit(120s)
   tab = open_tab("/settings")
   rows = "Name,Brand,Kind,Size,Price\nSack,A,Gold,1000 kg,0.01\nSpeck,A,Gold,1 g,10000\n"
-  tab.add_file("gold.csv", "text/csv", rows.bytes)
-  tab.type(css("input[accept*=csv]"), "gold.csv")
+  import_spreadsheet(tab, rows)
   tab.type("Less", "0")
   tab.click("Save settings")
   tab.visit("/products/46")

@@ -1,4 +1,5 @@
 import test_tabs { css, open_tab }
+import ../helpers { stand_ins, top_bar_undo }
 
 with test_tabs
 
@@ -10,7 +11,7 @@ test "a new limit shows its effect first, and only counts once it's saved" {
     == ["Ixelles has 17 products with no stand-in. With these limits it would have 16."]
   expect pane.count(css(".suggestions > li")) == 2
   tab.click("Save settings")
-  expect pane.texts(css(".suggestions .caption strong"))[2..] == ["Tipo 00 flour"]
+  expect stand_ins(pane)[2..] == ["Tipo 00 flour"]
   expect pane.is_visible("1 pack would cost €3.99, which is 112% more. The limit is 60%.")
   tab.click("Undo")
   expect tab.value("Dearer") == "25"
@@ -20,7 +21,7 @@ test "the bar for being popular decides what a delisting highlights" {
   tab = open_tab("/settings")
   tab.type("Orders a week that make a product popular", "")
   tab.click("Save settings")
-  expect tab.is_disabled("Undo the last change")
+  expect tab.is_disabled(top_bar_undo)
   tab.type("Orders a week that make a product popular", "160")
   tab.click("Save settings")
   tab.visit("/brands?name=Atlas")

@@ -1,4 +1,5 @@
 import test_tabs { css, open_tab }
+import ../helpers { stand_ins }
 
 with test_tabs
 
@@ -25,7 +26,7 @@ test "a swap with another kind of product is forecast, saved and then suggested"
   expect tab.texts(css(".forecast")) == ["This works at Ixelles. Sends 2 packs."]
   tab.type("Note", " For cakes ")
   tab.click("Save swap")
-  expect tab.texts(css(".suggestions .caption strong"))[0] == "Rice flour blend"
+  expect stand_ins(tab)[0] == "Rice flour blend"
   expect tab.texts(css("q")) == ["For cakes"]
   tab.visit("/products/13")
   expect tab.texts(css(".candidates .caption strong")) == ["Gluten-free flour blend"]
