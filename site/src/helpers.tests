@@ -5,6 +5,7 @@ import test_tabs { BrowserTab, css, open_tab }
 pub const top_bar_undo = "Undo the last change"
 pub const top_bar_redo = css("[data-tip=Redo]")
 pub const toast_redo = css(".toast button", text: "Redo")
+pub const download_unread = "Download unreadable catalog"
 
 // These are in the pane of the sample's 1 kg plain flour, which is at /products/2.
 pub const approve_stoneground = "Approve Zonnehof Stoneground flour, 1 kg"

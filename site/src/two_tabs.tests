@@ -1,13 +1,185 @@
 import json
 import test_tabs { BrowserTab, css, open_blank_tab, open_tab }
 import ./rules/fixtures { flour, stocked }
+import ./controls { Control, operate }
 import ./helpers {
-  click_each, downloaded, flour_stand_ins, forbid_halves, open_with_batch, restore_backup, send,
-  small_oil_field, small_oil_stock,
+  approve_halves, approve_stoneground, approve_tipo, backup_from, click_each, downloaded,
+  flour_stand_ins, forbid_halves, import_spreadsheet, open_with_batch, restore_backup, send,
+  small_oil_field, small_oil_stock, stand_ins, top_bar_redo, top_bar_undo,
 }
 import ./sample_rows { one_oil_order }
 
 with test_tabs
+
+test "two tabs keep each other's changes, and neither can undo the other's" {
+  (first, second) = (open_tab("/products/2"), open_tab("/products/2"))
+  first.click(approve_stoneground)
+  expect first.is_visible("Undo")
+  second.click(forbid_halves)
+  expect stand_ins(first) == ["Stoneground flour"]
+  expect first.is_disabled(top_bar_undo) and not first.is_visible("Undo")
+  second.click("Undo")
+  expect stand_ins(first) == ["Stoneground flour", "Plain flour"]
+}
+
+// Makes a change elsewhere, and saves it to this tab's storage before the tab has been told.
+fn save_unheard(tab: BrowserTab, address: Str, steps: fn(BrowserTab)) {
+  other = open_tab("/", browser: "elsewhere")
+  other.store(:local, "catalog", tab.stored(:local, "catalog"))
+  other.visit(address)
+  steps(other)
+  tab.store(:local, "catalog", other.stored(:local, "catalog"), is_heard: false)
+}
+
+test "a ruling, and then undoing it, keep a forbidden swap that this tab hadn't heard of" {
+  tab = open_tab("/products/2")
+  tab.click(approve_tipo)
+  save_unheard(tab, "/products/2", other => other.click(forbid_halves))
+  tab.click(approve_stoneground)
+  expect stand_ins(tab) == ["Tipo 00 flour", "Stoneground flour"]
+  tab.click(approve_stoneground)
+  expect stand_ins(tab) == ["Stoneground flour", "Tipo 00 flour"]
+  tab.click(top_bar_undo)
+  expect stand_ins(tab) == ["Tipo 00 flour", "Stoneground flour"]
+  expect tab.is_disabled(top_bar_undo)
+}
+
+test "an undo keeps a forbidden swap that this tab hadn't heard of" {
+  tab = open_tab("/products/2")
+  tab.click(approve_stoneground)
+  save_unheard(tab, "/products/2", other => other.click(forbid_halves))
+  tab.click(top_bar_undo)
+  tab.reload()
+  expect stand_ins(tab) == ["Stoneground flour"]
+}
+
+test "a redo keeps a forbidden swap that this tab hadn't heard of" {
+  tab = open_tab("/products/2")
+  tab.click(approve_stoneground)
+  tab.click(top_bar_undo)
+  save_unheard(tab, "/products/2", other => other.click(forbid_halves))
+  tab.click(top_bar_redo)
+  tab.reload()
+  expect stand_ins(tab) == ["Stoneground flour"]
+}
+
+test "an import keeps a forbidden swap that this tab hadn't heard of" {
+  tab = open_tab("/settings")
+  save_unheard(tab, "/products/2", other => other.click(forbid_halves))
+  import_spreadsheet(tab, "Name,Brand,Kind,Size,Price\nRice,Aa,Rice,1 kg,2\n")
+  expect tab.is_visible("Added 1 product, and updated 0.")
+  tab.visit("/products/2")
+  expect stand_ins(tab) == ["Stoneground flour"]
+}
+
+test "a backup has a forbidden swap that this tab hadn't heard of" {
+  tab = open_tab("/settings")
+  save_unheard(tab, "/products/2", other => other.click(forbid_halves))
+  expect backup_from(tab) == tab.stored(:local, "catalog")
+}
+
+test "a form doesn't put back a withdrawn mark that this tab hadn't heard of" {
+  tab = open_tab("/products/5/edit")
+  tab.type("Price in euros", "1.10")
+  save_unheard(tab, "/products/5/edit", other => {
+    other.click("Nut-free: No")
+    other.click("Save product")
+  })
+
+  tab.click("Save product")
+  expect tab.is_visible("This product has changed since you began to edit it.")
+  expect stand_ins(open_tab("/products/2")) == ["Stoneground flour"]
+}
+
+test "a form doesn't bring back a deleted product that this tab hadn't heard of" {
+  tab = open_tab("/products/5/edit")
+  save_unheard(tab, "/products/5/edit", other => {
+    other.click("Delete")
+    other.click("Delete product")
+  })
+
+  tab.click("Save product")
+  expect tab.is_visible("This product isn't in the catalog.") and tab.count(css(".list-row")) == 41
+}
+
+test "a ruling on a product that has just been deleted is refused" {
+  tab = open_tab("/products/2")
+  save_unheard(tab, "/products/5/edit", other => {
+    other.click("Delete")
+    other.click("Delete product")
+  })
+
+  tab.click(forbid_halves)
+  expect tab.is_visible("That's no longer in the catalog, so nothing was changed.")
+  expect tab.is_disabled(top_bar_undo)
+  tab.reload()
+  expect stand_ins(tab) == ["Stoneground flour"]
+}
+
+test "clearing an approval doesn't clear a forbidden swap that this tab hadn't heard of" {
+  tab = open_tab("/products/2")
+  tab.click(approve_halves)
+  save_unheard(tab, "/products/2", other => other.click(forbid_halves))
+  tab.click(approve_halves)
+  expect stand_ins(tab) == ["Stoneground flour"]
+  expect tab.has_text(css(".toasts"), "The catalog was changed in another tab")
+}
+
+test "no control saves over a catalog that its tab hasn't shown" {
+  set_time_limit(4m)
+  control = Control.all[each(0..Control.all.size)]
+  (has_failed_to_save, is_heard) = each((false, false), (true, false), (true, true))
+  other = open_tab("/products/2", browser: "elsewhere")
+  other.click(forbid_halves)
+  theirs = other.stored(:local, "catalog")
+
+  tab = open_tab("/products/2")
+  tab.set_storage_full(has_failed_to_save)
+  tab.click(approve_stoneground)
+  tab.set_storage_full(false)
+  tab.store(:local, "catalog", theirs, is_heard: is_heard)
+  operate(tab, control)
+  expect tab.stored(:local, "catalog") == theirs
+  if has_failed_to_save {
+    expect tab.has_text(css(".storage"), "Another tab has saved")
+    expect tab.has_text(css(".toasts"), "Another tab has saved, so nothing was changed.")
+  } else {
+    expect tab.has_text(css(".toasts"), "The catalog was changed in another tab")
+  }
+}
+
+// Each is a screen, the button that opens a dialog there, and the button that confirms it.
+const dialogs: [(Str, Str, Str)] = [
+  ("/swaps", "Edit Basko Olive oil, 750 ml to Atlas Extra virgin olive oil, 250 ml", "Save swap"),
+  ("/depots", "Rename Schaerbeek", "Save depot"),
+  ("/depots", "Remove Schaerbeek", "Remove depot"),
+  ("/products/6/edit", "Delete", "Delete product"),
+  ("/settings", "Start an empty catalog", "Replace catalog"),
+]
+
+test "no dialog saves over a change that was made behind it" {
+  (address, open, confirm) = dialogs[each(0..dialogs.size)]
+  (mine, theirs) = (open_tab(address), open_tab("/products/2"))
+  mine.click(open)
+  theirs.click(forbid_halves)
+  newest = theirs.stored(:local, "catalog")
+  mine.click(confirm)
+  expect mine.stored(:local, "catalog") == newest
+  expect mine.has_text(css(".toasts"), "The catalog was changed in another tab")
+}
+
+test "undoing a change that couldn't be saved keeps a swap that another tab has forbidden" {
+  tab = open_tab("/products/2")
+  tab.set_storage_full(true)
+  tab.click(approve_stoneground)
+  tab.set_storage_full(false)
+  other = open_tab("/products/2", browser: "elsewhere")
+  other.click(forbid_halves)
+  tab.store(:local, "catalog", other.stored(:local, "catalog"))
+  tab.click(top_bar_undo)
+  tab.reload()
+  expect stand_ins(tab) == ["Stoneground flour"]
+}
 
 fn count_small_oil(tab: BrowserTab, packs: Str) {
   click_each(tab, ["Products", css("#product-39 a")])

@@ -1,11 +1,105 @@
 import test_tabs { BrowserTab, css, open_tab }
+import ./controls { Control, operate }
 import ./helpers {
   add_orders, approve_stoneground, click_each, forbid_halves, import_orders, in_new_tab,
-  open_with_batch, orders, restore_backup, send, small_oil_stock, toast_redo, top_bar_undo,
+  open_with_batch, orders, restore_backup, send, small_oil_stock, stand_ins, toast_redo,
+  top_bar_redo, top_bar_undo,
 }
 import ./sample_rows { flour, one_oil_order, top }
 
 with test_tabs
+
+test "changes are undone one at a time, by the toast, the button or the keys" {
+  tab = open_tab("/products/2")
+  tab.click(approve_stoneground)
+  tab.click(forbid_halves)
+  expect tab.count(css(".toast")) == 1
+  tab.click("Undo")
+  expect stand_ins(tab) == ["Stoneground flour", "Plain flour"]
+  tab.click(top_bar_undo)
+  expect stand_ins(tab) == ["Plain flour", "Stoneground flour"]
+  expect tab.is_disabled(top_bar_undo)
+  tab.click(top_bar_redo)
+  tab.press("ctrl+shift+z")
+  expect stand_ins(tab) == ["Stoneground flour"]
+  tab.press("ctrl+z")
+  expect stand_ins(tab) == ["Stoneground flour", "Plain flour"]
+}
+
+test "the last 50 changes can be undone, and a reload ends that" {
+  set_time_limit(120s)
+  (tab, field) = (open_tab("/products/5"), "Moulin Clair Plain flour, 500 g at Ixelles")
+  for packs in 1..=52 {
+    tab.type(field, "{packs}")
+    tab.press("enter")
+  }
+
+  for _ in 0..50 { tab.click(top_bar_undo) }
+  expect tab.value(field) == "2" and tab.is_disabled(top_bar_undo)
+  tab.click(top_bar_redo)
+  tab.reload()
+  expect tab.value(field) == "3" and tab.is_disabled(top_bar_undo)
+}
+
+test "undo still works while the page can't save" {
+  tab = open_tab("/products/2")
+  tab.set_storage_full(true)
+  tab.click(approve_stoneground)
+  tab.click(forbid_halves)
+  tab.click("Undo")
+  expect stand_ins(tab) == ["Stoneground flour", "Plain flour"]
+}
+
+table name_of_change(control: Control) -> Str {
+  :approve      => "the ruling on Moulin Clair Plain flour, 500 g"
+  :count        => "the count of Moulin Clair Plain flour, 1 kg at Ixelles"
+  :remove_swap  => "the removal of the swap from Atlas Halal chicken stock, 8 pcs to Zonnehof Vegetable stock, 8 pcs"
+  :delist       => "the delisting of Atlas"
+  :add_depot    => "the new depot Forest"
+  :remove_depot => "the removal of Schaerbeek"
+  :limits       => "the change of settings"
+  :start_over   => "the replacing of the catalog with an empty one"
+  :delete       => "the deletion of Plain flour"
+  :undo         => ""
+}
+
+test "whichever control was used, each undo and redo says which change it was" {
+  set_time_limit(120s)
+  controls = Control.all.filter(it => it != :undo)
+  control = controls[each(0..controls.size)]
+  tab = open_tab("/products/2")
+  tab.click(approve_stoneground)
+  operate(tab, control)
+  changed = tab.stored(:local, "catalog")
+  (first, second) = ("the ruling on Zonnehof Stoneground flour, 1 kg", name_of_change(control))
+  for (button, message) in [
+    (Text("Undo"), "Took back {second}."),
+    (top_bar_undo, "Took back {first}."),
+    (toast_redo, "Repeated {first}."),
+    (top_bar_redo, "Repeated {second}."),
+  ] {
+    tab.click(button)
+    expect tab.is_visible(message) and tab.count(css(".toast")) == 1
+  }
+
+  expect tab.stored(:local, "catalog") == changed
+}
+
+test "on a phone, undoing late orders asks nothing, says so, and offers Redo" {
+  set_time_limit(120s)
+  tab = open_with_batch(one_oil_order)
+  tab.resize(390, 800)
+  add_orders(tab, "{top}B,{flour},1,,")
+  tab.click("Today")
+  tab.click(top_bar_undo)
+  expect tab.count(css("dialog[open]")) == 0
+  expect tab.is_visible("Took back the added orders at Ixelles.")
+  expect in_new_tab("/orders", orders) == ["A"]
+
+  tab.click("Redo")
+  expect tab.is_visible("Repeated the added orders at Ixelles.")
+  expect in_new_tab("/orders", orders) == ["A", "B"]
+}
 
 fn is_sent() -> Bool {
   in_new_tab("/orders", it => it.texts(css(".state"))[0].starts_with("Sent"))
@@ -33,33 +127,6 @@ test "Ctrl+Z in a product's form leaves a batch sent, and elsewhere it asks firs
   tab.click("Unsend batch")
   expect not is_sent() and small_oil_stock()[0] == "12"
   expect tab.is_visible("Took back the sending of the batch at Ixelles.")
-}
-
-test "a yes to unsending is refused if another tab has saved while the question was open" {
-  (tab, other) = (open_with_batch(one_oil_order), open_tab("/products/2"))
-  send(tab)
-  tab.click(top_bar_undo)
-  other.click(forbid_halves)
-  newest = other.stored(:local, "catalog")
-  tab.click("Unsend batch")
-  expect tab.stored(:local, "catalog") == newest
-  expect tab.has_text(css(".toasts"), "The catalog was changed in another tab")
-}
-
-test "on a phone, undoing late orders asks nothing, says so, and offers Redo" {
-  set_time_limit(120s)
-  tab = open_with_batch(one_oil_order)
-  tab.resize(390, 800)
-  add_orders(tab, "{top}B,{flour},1,,")
-  tab.click("Today")
-  tab.click(top_bar_undo)
-  expect tab.count(css("dialog[open]")) == 0
-  expect tab.is_visible("Took back the added orders at Ixelles.")
-  expect in_new_tab("/orders", orders) == ["A"]
-
-  tab.click("Redo")
-  expect tab.is_visible("Repeated the added orders at Ixelles.")
-  expect in_new_tab("/orders", orders) == ["A", "B"]
 }
 
 type Start = key | top_bar | toast
@@ -102,6 +169,17 @@ test "however an undo is started, and wherever, no batch is unsent before a yes"
   expect tab.is_visible("Unsend the batch at Ixelles?")
   tab.click("Unsend batch")
   expect tab.stored(:local, "catalog") == unsent
+}
+
+test "a yes to unsending is refused if another tab has saved while the question was open" {
+  (tab, other) = (open_with_batch(one_oil_order), open_tab("/products/2"))
+  send(tab)
+  tab.click(top_bar_undo)
+  other.click(forbid_halves)
+  newest = other.stored(:local, "catalog")
+  tab.click("Unsend batch")
+  expect tab.stored(:local, "catalog") == newest
+  expect tab.has_text(css(".toasts"), "The catalog was changed in another tab")
 }
 
 // The presses that open each form and dialog, from a product's pane.
