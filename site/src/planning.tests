@@ -1,4 +1,4 @@
-// The ticket's cases each start from the sample at Ixelles.
+// The batches here are for the sample at Ixelles, unless they're generated.
 import json
 import ./rules/backup
 import ./rules/batch { Addition, Batch, Standing }
@@ -47,7 +47,7 @@ fn counts(plan: Plan) -> List<Int> { Standing.all.map(it => plan.count(it)) }
 const small_oil = "Atlas Extra virgin olive oil, 250 ml"
 const no_oil = "1 short. It's sold out here. Other lines took the stock that could have stood in."
 
-test "case 1: twelve small bottles are shared, and seventeen are enough" {
+test "twelve small bottles are shared, and seventeen are enough" {
   plan = plan_of(four_oil_orders)
   expect told(plan)
     == ["A: 0 + 6 {small_oil}", "B: 0 + 3 {small_oil}, {no_oil}", "C: 0, {no_oil}", "D: 2"]
@@ -61,7 +61,7 @@ test "case 1: twelve small bottles are shared, and seventeen are enough" {
     == ["A: 0 + 6 {small_oil}", "B: 0 + 6 {small_oil}", "C: 0 + 3 {small_oil}", "D: 2"]
 }
 
-test "case 2: a later order keeps its own flour, and needs and a no are heeded" {
+test "a later order keeps its own flour, and needs and a no are heeded" {
   rows = "{top}A,{flour},1,,\nB,{flour},1,,\nC,{flour},1,Organic,\nD,{flour},1,Halal,\nE,{flour},1,,no\nF,{half_flour},16,,"
   expect told(plan_of(rows)) == [
     "A: 0 + 2 Moulin Clair Plain flour, 500 g",
@@ -73,7 +73,7 @@ test "case 2: a later order keeps its own flour, and needs and a no are heeded" 
   ]
 }
 
-test "case 3: a need on the last row holds for the whole order" {
+test "a need on the last row holds for the whole order" {
   rows = "{top}A,{tomatoes},1,,\nA,{flour},1,,\nA,{tomatoes},1,,\nA,{spaghetti},1,"
   expect told(plan_of("{rows}organic,")) == [
     "A: 0, 2 short. It's sold out here. No stand-in is organic.",
@@ -84,12 +84,12 @@ test "case 3: a need on the last row holds for the whole order" {
     == ["A: 0 + 1 Atlas Peeled tomatoes, 800 g", "A: 0 + 2 Moulin Clair Plain flour, 500 g", "A: 1"]
 }
 
-test "case 4: a stand-in makes up just the missing packs" {
+test "a stand-in makes up just the missing packs" {
   plan = plan_of("{top}A,{half_milk},23,,")
   expect told(plan) == ["A: 20 + 2 Polder Whole milk, 1 L"] and counts(plan) == [0, 1, 0]
 }
 
-test "case 5: a delisted brand is never sent, and a short line has its nearest miss" {
+test "a delisted brand is never sent, and a short line has its nearest miss" {
   rows = "{top}A,{milk},2,,\nB,{basko_milk},1,,"
   expect told(plan_of(rows)) == ["A: 2", "B: 0 + 1 Polder Whole milk, 1 L"]
 
@@ -104,7 +104,7 @@ test "case 5: a delisted brand is never sent, and a short line has its nearest m
   expect miss.reasons == ["1 pack would cost €1.59, which is 52% more. The limit is 25%."]
 }
 
-test "case 5: a line keeps its product through a rename, and is short once that's deleted" {
+test "a line keeps its product through a rename, and is short once that's deleted" {
   rows = "{top}A,{milk},2,,\nB,{basko_milk},1,,"
   id = plan_of(rows).lines()[0].product
   plan = planned(rows, it => {

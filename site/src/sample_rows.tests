@@ -20,3 +20,4 @@ pub const four_oil_orders = "{top}A,{oil},2,,\nB,{oil},2,,\nC,{oil},1,,\nD,{smal
 
 // The batch that late orders are added to.
 pub const morning = "{top}A,{oil},2,,\nB,{flour},1,,"
+pub const more_for_a = "{top}a,{spaghetti},3,,"

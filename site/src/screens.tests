@@ -2,8 +2,8 @@
 // screens with a slow model. It's written from README.md, and calls none of the rules.
 import json
 import test_tabs { BrowserTab, css, open_blank_tab }
-import ./rules/shops { Brand, Item, Shop, id_at }
 import ./helpers { stand_ins }
+import ./rules/shops { Brand, Item, Shop, id_at }
 
 with test_tabs
 

@@ -1,12 +1,12 @@
 import json
 import test_tabs { BrowserTab, css, open_blank_tab, open_tab }
-import ./rules/fixtures { flour, stocked }
 import ./controls { Control, operate }
 import ./helpers {
   approve_halves, approve_stoneground, approve_tipo, backup_from, click_each, downloaded,
   flour_stand_ins, forbid_halves, import_spreadsheet, open_with_batch, restore_backup, send,
   small_oil_field, small_oil_stock, stand_ins, top_bar_redo, top_bar_undo,
 }
+import ./rules/fixtures { flour, stocked }
 import ./sample_rows { one_oil_order }
 
 with test_tabs

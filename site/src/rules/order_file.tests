@@ -122,7 +122,7 @@ fn lines_of(rows: [Typed]) -> List<Line>? {
   lines
 }
 
-test "rows are joined as the ticket says" (rows: List<Typed>) {
+test "rows are joined as the slow model joins them" (rows: List<Typed>) {
   if lines_of(rows) is some(expected) {
     expect read(flours(), file_of(rows)) == expected
   } else {

@@ -1,5 +1,5 @@
-// Batches for tests to generate, and a slow model of filling one. It's written from the ticket's
-// words, and asks the pane for each stand-in as the staff would.
+// Batches for tests to generate, and a slow model of filling one. It's written from README.md,
+// and asks the pane for each stand-in as the staff would.
 import ./batch { Fill, Line, StandIn }
 import ./catalog { Catalog }
 import ./matching { Order }

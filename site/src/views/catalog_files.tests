@@ -1,11 +1,11 @@
 import test_tabs { BrowserTab, css, open_tab }
-import ../rules/catalog { Swap }
-import ../rules/fixtures { flour, stocked }
-import ../rules/product { Product, ProductId }
 import ../helpers {
   backup_from, choose_backup, downloaded, import_spreadsheet, restore_backup, start_empty,
   top_bar_undo,
 }
+import ../rules/catalog { Swap }
+import ../rules/fixtures { flour, stocked }
+import ../rules/product { Product, ProductId }
 
 with test_tabs
 

@@ -1,11 +1,11 @@
 import json
 import test_tabs { BrowserTab, css, open_blank_tab, open_tab }
-import ../rules/diet { Status }
-import ../rules/shops { Item, Position, Price, Shelf, Shop }
 import ../helpers {
   downloaded, flour_stand_ins, forbid_halves, import_orders, import_spreadsheet, in_new_tab, send,
   small_oil_stock,
 }
+import ../rules/diet { Status }
+import ../rules/shops { Item, Position, Price, Shelf, Shop }
 import ../sample_rows { small_oil, top }
 
 with test_tabs

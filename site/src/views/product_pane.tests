@@ -1,6 +1,6 @@
 import test_tabs { css, open_tab }
-import ../sample { sample_catalog }
 import ../helpers { import_spreadsheet, stand_ins }
+import ../sample { sample_catalog }
 
 with test_tabs
 
