@@ -74,6 +74,10 @@ pub fn backup_from(tab: BrowserTab) -> Text {
 
 pub fn stand_ins(tab: BrowserTab) -> List<Text> { tab.texts(css(".suggestions .caption strong")) }
 
+pub fn is_asking(tab: BrowserTab) -> Bool { tab.count(css("dialog[open]")) > 0 }
+
+pub fn is_sent(tab: BrowserTab) -> Bool { tab.texts(css(".state"))[0].starts_with("Sent") }
+
 // The order of each of a batch's lines.
 pub fn orders(tab: BrowserTab) -> List<Text> { tab.texts(css(".order strong")) }
 

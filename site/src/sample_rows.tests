@@ -21,3 +21,6 @@ pub const four_oil_orders = "{top}A,{oil},2,,\nB,{oil},2,,\nC,{oil},1,,\nD,{smal
 // The batch that late orders are added to.
 pub const morning = "{top}A,{oil},2,,\nB,{flour},1,,"
 pub const more_for_a = "{top}a,{spaghetti},3,,"
+
+// A spreadsheet of products that changes one price, and so is imported unasked.
+pub const dearer_spaghetti = "Brand,Name,Size,Price\n{spaghetti},1.49"

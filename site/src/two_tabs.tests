@@ -1,13 +1,13 @@
 import json
-import test_tabs { BrowserTab, css, open_blank_tab, open_tab }
+import test_tabs { BrowserTab, css, open_blank_tab, open_tab, wait }
 import ./controls { Control, operate }
 import ./helpers {
-  approve_halves, approve_stoneground, approve_tipo, backup_from, click_each, downloaded,
-  flour_stand_ins, forbid_halves, import_spreadsheet, open_with_batch, restore_backup, send,
-  small_oil_field, small_oil_stock, stand_ins, top_bar_redo, top_bar_undo,
+  add_orders, approve_halves, approve_stoneground, approve_tipo, backup_from, click_each,
+  downloaded, flour_stand_ins, forbid_halves, import_spreadsheet, is_sent, open_with_batch, orders,
+  restore_backup, send, small_oil_field, small_oil_stock, stand_ins, top_bar_redo, top_bar_undo,
 }
-import ./rules/fixtures { flour, stocked }
-import ./sample_rows { one_oil_order }
+import ./rules/fixtures
+import ./sample_rows { flour, one_oil_order, top }
 
 with test_tabs
 
@@ -218,6 +218,26 @@ test "a tab whose save failed says that another has saved since, and can start a
   expect tab.value(small_oil_field()) == "9" and flour_stand_ins() == ["Stoneground flour"]
 }
 
+test "a tab that has been overtaken neither adds orders nor sends its batch" {
+  refusal = "Another tab has saved, so nothing was changed."
+  tab = open_with_batch(one_oil_order)
+  tab.set_storage_full(true)
+  add_orders(tab, "{top}B,{flour},1,,")
+  tab.set_storage_full(false)
+  other = open_tab("/products/2")
+  other.click(forbid_halves)
+  theirs = backup_from(other)
+
+  add_orders(tab, "{top}C,{flour},1,,")
+  expect tab.count(css(".toast"), showing: refusal) == 1
+  wait(1m)
+  expect tab.count(css(".toast")) == 0
+  send(tab)
+  expect tab.count(css(".toast"), showing: refusal) == 1
+  expect orders(tab) == ["A", "B"] and not is_sent(tab)
+  expect tab.stored(:local, "catalog") == theirs
+}
+
 type Side = left | right
 type Step = count(Side) | count_with_no_room(Side) | start_again(Side)
 type Steps = List<Step> where it.size <= 6
@@ -229,7 +249,7 @@ const flour_count = "Mill Flour 2, 1 kg at North"
 
 test "whatever two tabs do, each shows the saved count, or says why it doesn't" (steps: Steps) {
   tabs = [open_blank_tab(), open_blank_tab()]
-  tabs[0].store(:local, "catalog", json.encode(stocked([flour(2)])))
+  tabs[0].store(:local, "catalog", json.encode(fixtures.stocked([fixtures.flour(2)])))
   for tab in tabs { tab.visit("/products/2") }
 
   var saved = 10, standings = [Standing.saved, :saved]

@@ -1,11 +1,11 @@
 import test_tabs { BrowserTab, css, open_tab }
 import ./controls { Control, operate }
 import ./helpers {
-  add_orders, approve_stoneground, click_each, forbid_halves, import_orders, in_new_tab,
-  open_with_batch, orders, restore_backup, send, small_oil_stock, stand_ins, toast_redo,
-  top_bar_redo, top_bar_undo,
+  add_orders, approve_stoneground, backup_from, click_each, forbid_halves, import_orders,
+  import_spreadsheet, in_new_tab, is_asking, is_sent, open_with_batch, orders, restore_backup, send,
+  small_oil_stock, stand_ins, toast_redo, top_bar_redo, top_bar_undo,
 }
-import ./sample_rows { flour, one_oil_order, top }
+import ./sample_rows { dearer_spaghetti, flour, one_oil_order, top }
 
 with test_tabs
 
@@ -85,6 +85,46 @@ test "whichever control was used, each undo and redo says which change it was" {
   expect tab.stored(:local, "catalog") == changed
 }
 
+fn open_flour_form(tab: BrowserTab) { click_each(tab, ["Products", css("#product-2 a"), "Edit"]) }
+
+test "undo names an import, a discarding, a renaming, an edit and a spreadsheet, and asks nothing" {
+  tab = open_with_batch(one_oil_order)
+  click_each(tab, ["Discard", "Discard batch", "Depots", "Rename Schaerbeek"])
+  tab.type("Depot name", "Evere")
+  tab.click("Save depot")
+  open_flour_form(tab)
+  tab.type("Price in euros", "1.99")
+  tab.click("Save product")
+  import_spreadsheet(tab, dearer_spaghetti)
+  for message in [
+    "Took back the import of a spreadsheet.",
+    "Took back the edit of Plain flour.",
+    "Took back the renaming of a depot to Evere.",
+    "Took back the discarding of the batch at Ixelles.",
+    "Took back the imported orders at Ixelles.",
+  ] {
+    tab.click(top_bar_undo)
+    expect tab.is_visible(message) and not is_asking(tab)
+  }
+}
+
+test "a change after an undo leaves nothing to redo, and the earlier ones keep their names" {
+  tab = open_tab("/brands")
+  click_each(tab, [css(".list-row a", showing: "Atlas"), "Delist Atlas", "Relist Atlas"])
+  tab.click(top_bar_undo)
+  expect tab.is_visible("Took back the relisting of Atlas.") and tab.is_enabled(top_bar_redo)
+
+  click_each(tab, [css(".list-row a", showing: "Polder"), "Delist Polder"])
+  expect tab.is_disabled(top_bar_redo)
+  expect tab.texts(css(".list-row:has(.badge) strong")) == ["Atlas", "Polder"]
+  for brand in ["Polder", "Atlas"] {
+    tab.click(top_bar_undo)
+    expect tab.is_visible("Took back the delisting of {brand}.")
+  }
+
+  expect tab.count(css(".list-row .badge")) == 0
+}
+
 test "on a phone, undoing late orders asks nothing, says so, and offers Redo" {
   set_time_limit(120s)
   tab = open_with_batch(one_oil_order)
@@ -92,7 +132,7 @@ test "on a phone, undoing late orders asks nothing, says so, and offers Redo" {
   add_orders(tab, "{top}B,{flour},1,,")
   tab.click("Today")
   tab.click(top_bar_undo)
-  expect tab.count(css("dialog[open]")) == 0
+  expect not is_asking(tab)
   expect tab.is_visible("Took back the added orders at Ixelles.")
   expect in_new_tab("/orders", orders) == ["A"]
 
@@ -101,12 +141,6 @@ test "on a phone, undoing late orders asks nothing, says so, and offers Redo" {
   expect in_new_tab("/orders", orders) == ["A", "B"]
 }
 
-fn is_sent() -> Bool {
-  in_new_tab("/orders", it => it.texts(css(".state"))[0].starts_with("Sent"))
-}
-
-fn open_flour_form(tab: BrowserTab) { click_each(tab, ["Products", css("#product-2 a"), "Edit"]) }
-
 test "Ctrl+Z in a product's form leaves a batch sent, and elsewhere it asks first" {
   set_time_limit(120s)
   tab = open_with_batch(one_oil_order)
@@ -114,18 +148,18 @@ test "Ctrl+Z in a product's form leaves a batch sent, and elsewhere it asks firs
   open_flour_form(tab)
   tab.click("Vegan: Unknown")
   tab.press("ctrl+z")
-  expect is_sent() and small_oil_stock()[0] == "6" and tab.count(css("dialog[open]")) == 0
+  expect in_new_tab("/orders", is_sent) and small_oil_stock()[0] == "6" and not is_asking(tab)
 
   tab.click("Today")
   tab.click("Discard changes")
   tab.press("ctrl+z")
   expect tab.is_visible("Unsend the batch at Ixelles?")
   tab.click("Keep it sent")
-  expect is_sent() and small_oil_stock()[0] == "6"
+  expect in_new_tab("/orders", is_sent) and small_oil_stock()[0] == "6"
 
   tab.click(top_bar_undo)
   tab.click("Unsend batch")
-  expect not is_sent() and small_oil_stock()[0] == "12"
+  expect not in_new_tab("/orders", is_sent) and small_oil_stock()[0] == "12"
   expect tab.is_visible("Took back the sending of the batch at Ixelles.")
 }
 
@@ -169,6 +203,48 @@ test "however an undo is started, and wherever, no batch is unsent before a yes"
   expect tab.is_visible("Unsend the batch at Ixelles?")
   tab.click("Unsend batch")
   expect tab.stored(:local, "catalog") == unsent
+}
+
+test "declining to unsend a batch leaves undo and redo where they were" {
+  set_time_limit(120s)
+  tab = open_with_batch(one_oil_order)
+  send(tab)
+  click_each(tab, ["Discard", "Discard batch"])
+  expect small_oil_stock()[0] == "6"
+  tab.click(top_bar_undo)
+  expect not is_asking(tab) and is_sent(tab) and small_oil_stock()[0] == "6"
+
+  tab.click(top_bar_undo)
+  expect tab.is_visible("Unsend the batch at Ixelles?")
+  tab.press("escape")
+  expect is_sent(tab) and small_oil_stock()[0] == "6"
+  tab.click(top_bar_redo)
+  expect tab.is_visible("Repeated the discarding of the batch at Ixelles.")
+  expect tab.is_visible("There's no batch here yet") and small_oil_stock()[0] == "6"
+}
+
+test "a redo never asks, and undoing a restore names each depot that it would unsend" {
+  set_time_limit(120s)
+  tab = open_tab("/orders")
+  for depot in ["Saint-Gilles", "Ixelles"] {
+    tab.type("Depot", depot)
+    import_orders(tab, one_oil_order)
+    send(tab)
+  }
+
+  expect small_oil_stock() == ["6", "4"]
+  backup = backup_from(tab)
+  click_each(tab, ["Load the sample", "Replace catalog", top_bar_undo])
+  expect not is_asking(tab) and small_oil_stock() == ["6", "4"]
+  tab.click(top_bar_redo)
+  expect not is_asking(tab) and small_oil_stock() == ["12", "10"]
+
+  restore_backup(tab, backup)
+  tab.click(top_bar_undo)
+  expect tab.is_visible("Unsend the batch at Ixelles and Saint-Gilles?")
+  tab.click("Unsend batch")
+  expect tab.is_visible("Took back the replacing of the catalog with the backup.")
+  expect small_oil_stock() == ["12", "10"]
 }
 
 test "a yes to unsending is refused if another tab has saved while the question was open" {

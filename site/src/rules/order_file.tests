@@ -74,6 +74,11 @@ test "so does a missing, unknown or repeated column, or having no rows" {
   }
 }
 
+test "the headings decide the separator, even if a column is missing and a cell is full of commas" {
+  text = "Order|Brand|Name|Size|a,b;c,d;e,f;g,h;i,j;k\nA|Mill|Flour 2|1 kg|a,b;c,d;e,f;g,h;i,j;k"
+  expect refusal_of(text).starts_with("The heading “a,b;c,d;e,f;g,h;i,j;k” isn't one of")
+}
+
 test "a row that could mean either of two twins is refused, and the others' rows aren't" {
   catalog = stocked([flour(2), Product { ..flour(3), name: "Flour 2" }, flour(4)])
   expect refusal_of("{top}A,Mill,Flour 2,1 kg,1,,", catalog: catalog)

@@ -6,6 +6,7 @@ import ../helpers {
 import ../rules/catalog { Swap }
 import ../rules/fixtures { flour, stocked }
 import ../rules/product { Product, ProductId }
+import ../sample_rows { dearer_spaghetti }
 
 with test_tabs
 
@@ -69,6 +70,18 @@ test "the downloaded spreadsheet has the latest stock" {
   rows = downloaded(tab, "Download spreadsheet")
   expect rows.lines().size == 43
   expect rows.lines()[1].ends_with("Tarwebloem,Farine de blé,5,36,22")
+}
+
+test "the spreadsheet begins with one mark for Excel" {
+  expect downloaded(open_tab("/settings"), "Download spreadsheet").starts_with("\u{feff}Name,")
+}
+
+test "a spreadsheet may have only its headings, or | between its cells" {
+  tab = open_tab("/settings")
+  import_spreadsheet(tab, "Name,Brand,Size\n")
+  expect tab.is_visible("That file has nothing new.")
+  import_spreadsheet(tab, dearer_spaghetti.replace(",", "|"))
+  expect tab.is_visible("Added 0 products, and updated 1.")
 }
 
 test "starting over can be declined, and can be undone" {

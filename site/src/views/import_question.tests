@@ -1,8 +1,8 @@
 import json
 import test_tabs { BrowserTab, css, open_blank_tab, open_tab }
 import ../helpers {
-  downloaded, flour_stand_ins, forbid_halves, import_orders, import_spreadsheet, in_new_tab, send,
-  small_oil_stock,
+  downloaded, flour_stand_ins, forbid_halves, import_orders, import_spreadsheet, in_new_tab,
+  is_asking, send, small_oil_stock,
 }
 import ../rules/diet { Status }
 import ../rules/shops { Item, Position, Price, Shelf, Shop }
@@ -55,11 +55,26 @@ test "an older spreadsheet asks before it puts back a withdrawn mark, or stock t
   expect all_three() == decided
 }
 
+test "a mark that's blank in the spreadsheet is unknown in the question, which Escape declines" {
+  tab = open_tab("/settings")
+  tab.type("Language of product names", "French")
+  before = downloaded(tab, "Download spreadsheet")
+  rows = before.lines().map(row => row.split(',').list().map(it => Text(it)))
+  expect rows[1][..4] == ["Plain flour", "Moulin Clair", "Plain flour", "1 kg"]
+  expect rows[0][12] == "Halal" and rows[1][12] == ""
+
+  import_spreadsheet(tab, "Name,Brand,Size,Halal\nPlain flour,Moulin Clair,1 kg,yes")
+  expect tab.texts(css("{dialog} .value"))
+    == ["Moulin Clair Farine de blé, 1 kg", "Halal", "unknown", "required"]
+  tab.press("escape")
+  expect downloaded(tab, "Download spreadsheet") == before
+}
+
 test "a new price, and a new product with marks and stock, are imported unasked" {
   tab = open_tab("/settings")
   rice = "Rice,Aa,Rice,1 kg,bag,2,5,required,,no,,,,,optional,Rijst,Riz,4,0,9"
   import_spreadsheet(tab, "{download_with_new_price(tab)}{rice}")
-  expect tab.count(css(dialog)) == 0 and tab.is_visible("Added 1 product, and updated 42.")
+  expect not is_asking(tab) and tab.is_visible("Added 1 product, and updated 42.")
   expect all_three()[0] == "Basko · 500 g · €1.49 · Spaghetti"
 }
 
@@ -165,7 +180,7 @@ test "whatever a file says, each mark and count that it would change is shown fi
   tab.visit("/settings")
   import_spreadsheet(tab, file)
   if marks.is_empty() and counts.is_empty() {
-    expect tab.count(css(dialog)) == 0
+    expect not is_asking(tab)
   } else {
     expect tab.stored(:local, "catalog") == before
     expect tab.texts(css("{dialog} .value")) == marks + counts

@@ -1,10 +1,12 @@
 // Importing a file of orders, and then adding late ones.
 import test_tabs { css, open_tab }
 import ../helpers {
-  add_orders, downloaded, import_orders, open_with_batch, orders, send, small_oil_stock,
+  add_orders, downloaded, import_orders, is_asking, open_with_batch, orders, send, small_oil_stock,
   top_bar_redo, top_bar_undo,
 }
-import ../sample_rows { flour, four_oil_orders, milk, more_for_a, morning, oil, spaghetti, top }
+import ../sample_rows {
+  flour, four_oil_orders, milk, more_for_a, morning, oil, one_oil_order, spaghetti, top,
+}
 import ./batch_helpers { counts, files, open_large, picks, sends, six_small, three_small }
 
 with test_tabs
@@ -45,6 +47,13 @@ test "a bad file is refused, saying where and why, and the batch stays" {
   tab.click("Replace batch")
   expect sends(tab) == [three_small] and tab.count(css("main [role=alert]")) == 0
   expect tab.texts(css(".order small")) == ["Needs vegan, nut-free"]
+}
+
+test "a file of orders needs more than its headings, and may have | between its cells" {
+  tab = open_with_batch(top)
+  expect tab.is_visible("Nothing was imported. The file has no rows below its headings.")
+  import_orders(tab, one_oil_order.replace(",", "|"))
+  expect sends(tab) == [six_small]
 }
 
 test "a file that isn't UTF-8 is refused, and the refusal stays with its depot" {
@@ -91,7 +100,7 @@ test "new orders join the end of the queue unasked, as one change that's saved" 
   tab = open_with_batch(morning)
   expect sends(tab) == [six_small, two_half_flours]
   add_orders(tab, "{top}C,{oil},2,,\nD,{oil},1,,")
-  expect tab.count(css("dialog[open]")) == 0
+  expect not is_asking(tab)
   expect tab.is_visible("At Ixelles, 2 lines are new and 0 got more packs.")
   expect sends(tab) == [six_small, two_half_flours, six_small, "Nothing"]
   expect tab.texts(css("tr:nth-child(4) .why > *"))
@@ -115,7 +124,7 @@ test "a row for an order that's there asks first, and is shown with that order" 
   tab = open_with_batch(morning)
   before = tab.stored(:local, "catalog")
   for answer in ["Cancel", "escape", "Add to batch"] {
-    expect tab.stored(:local, "catalog") == before and tab.count(css("dialog[open]")) == 0
+    expect tab.stored(:local, "catalog") == before and not is_asking(tab)
     add_orders(tab, more_for_a)
     expect tab.texts(css("dialog[open] p"))
       == ["Order “A” is already in the batch, so this file may have been added before."]
@@ -158,7 +167,7 @@ test "a bad late file is refused whole, and a line can reach 99 packs" {
     add_orders(tab, rows)
     expect tab.texts(css("main [role=alert]")) == ["Nothing was added. {words}"]
     expect tab.stored(:local, "catalog") == before and orders(tab) == ["A", "B"]
-    expect tab.count(css("dialog[open]")) == 0
+    expect not is_asking(tab)
   }
 
   add_orders(tab, concat([more_for_a, [0xe9]]))
@@ -241,6 +250,13 @@ test "late orders go to the batch that was asked about, even if another tab choo
   expect orders(tab) == ["A", "B"]
   tab.type("Depot", "Ixelles")
   expect orders(tab) == ["A", "A", "B"]
+}
+
+test "a late file isn't held to a spreadsheet's 5 MB" {
+  set_time_limit(120s)
+  tab = open_with_batch(one_oil_order)
+  add_orders(tab, "{top}B,{flour},1,,{"\n".repeat(5_000_000)}")
+  expect orders(tab) == ["A", "B"]
 }
 
 test "a file of 2,000 rows is added to a batch of 1,000 lines" {

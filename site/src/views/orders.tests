@@ -1,11 +1,11 @@
 // Showing, downloading, sending and discarding a batch. order_uploads.tests brings the files in.
 import test_tabs { css, open_tab }
 import ../helpers {
-  add_orders, backup_from, import_orders, open_with_batch, orders, restore_backup, send,
+  add_orders, backup_from, downloaded, import_orders, open_with_batch, orders, restore_backup, send,
   small_oil_field, small_oil_pane, small_oil_stock, top_bar_undo,
 }
 import ../sample_rows {
-  basko_milk, flour, four_oil_orders, half_milk, milk, more_for_a, spaghetti, top,
+  basko_milk, flour, four_oil_orders, half_milk, milk, more_for_a, one_oil_order, spaghetti, top,
 }
 import ./batch_helpers { counts, files, open_large, picks, sends, six_small, three_small }
 
@@ -106,6 +106,13 @@ test "both lists download whole, in the chosen language" {
       """,
   ]
   expect tab.texts(css(".caption strong")) == ["Spaghetti", "Lait entier", "Lait entier"]
+}
+
+test "both lists begin with one mark for Excel" {
+  tab = open_with_batch(one_oil_order)
+  expect downloaded(tab, "Download order lines").starts_with("\u{feff}Order,")
+  tab.click("Pick list")
+  expect downloaded(tab, "Download pick list").starts_with("\u{feff}Brand,")
 }
 
 test "each list has something to say when it's empty" {
