@@ -4,7 +4,7 @@
 import browser
 import ./rules/backup
 import ./rules/catalog { Catalog }
-import ./store
+import ./storage_keys
 
 const stamp_key = "saved-at"
 const file_key = "last-save"
@@ -28,7 +28,7 @@ action write(first_stamp: Int) {
   restart if running
 
   var stamp = first_stamp
-  while Storage.get(:local, store.storage_key) is some(text) {
+  while Storage.get(:local, storage_keys.catalog) is some(text) {
     @has_failed = not await Storage.set_file(file_key, File([text], "{stamp}"))
 
     // This may have landed on top of another tab's later copy.
@@ -56,7 +56,8 @@ pub fn recover() -> Catalog? {
   if stamp <= last_stamp() { return none }
   if text is some(it) and backup.read(it) is some(catalog) { return catalog }
 
+  // unread.stet offers it from there.
   @has_failed = true
-  _ = Storage.set(:local, "{store.storage_key}.unread.{stamp}", try text)
+  _ = Storage.set(:local, "{storage_keys.unread}.{stamp}", try text)
   none
 }

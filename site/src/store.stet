@@ -9,11 +9,10 @@ import ./crash_copy
 import ./rules/backup
 import ./rules/catalog { Catalog, Gone, NoIdsLeft, OutOfDate }
 import ./sample { sample_catalog }
-
-pub const storage_key = "catalog"
+import ./storage_keys
 
 live saved = storage.slot(
-  storage_key,
+  storage_keys.catalog,
   sample_catalog(),
   from_text: backup.read,
   shows_notice: false,
@@ -54,18 +53,18 @@ pub var is_overtaken = false
 var text_at_failure: Text? = none
 var is_dropping = false
 
-live other_tabs = storage.watch(storage_key, on.outside_change: look_for_other_saves())
+live other_tabs = storage.watch(storage_keys.catalog, on.outside_change: look_for_other_saves())
 
 fn after_saving() {
   if @saved.has_failed {
-    @text_at_failure = Storage.get(:local, storage_key)
+    @text_at_failure = Storage.get(:local, storage_keys.catalog)
   } else {
     crash_copy.keep()
   }
 }
 
 fn look_for_other_saves() {
-  if @saved.has_failed and Storage.get(:local, storage_key) != @text_at_failure {
+  if @saved.has_failed and Storage.get(:local, storage_keys.catalog) != @text_at_failure {
     @is_overtaken = true
     withdraw_offer()
   }

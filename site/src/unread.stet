@@ -1,12 +1,14 @@
 // The saved catalogs that couldn't be read. Such a text stays in the catalog's place until the next
 // save, which moves it to "catalog.unread", or to "catalog.unread.2" and so on if that's taken.
+// crash_copy.stet puts a copy that it couldn't read beside those, under "catalog.unread.STAMP".
 import storage
+import ./storage_keys
 import ./store
 
 // Each is exactly as it was saved.
 pub var texts: List<Text> = []
 
-live other_tabs = storage.watch(store.storage_key, on.outside_change: look())
+live other_tabs = storage.watch(storage_keys.catalog, on.outside_change: look())
 live dismissed_count = storage.slot("dismissed-unread", 0)
 
 pub live is_dismissed = @texts.size <= @dismissed_count.value
@@ -21,7 +23,7 @@ task follow_saves {
 }
 
 fn look() {
-  var keys = Storage.keys(:local).filter(key => key.starts_with("{store.storage_key}.unread"))
-  if store.is_unreadable { keys.push(store.storage_key) }
+  var keys = Storage.keys(:local).filter(key => key.starts_with(storage_keys.unread))
+  if store.is_unreadable { keys.push(storage_keys.catalog) }
   @texts = keys.filter_map(key => Storage.get(:local, key))
 }
