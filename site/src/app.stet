@@ -3,7 +3,7 @@
 import calls { CallError }
 import widgets/dialog
 import ./rules/catalog { Catalog, keeps_sent_batches }
-import ./store
+import ./undoing
 import ./views/brands
 import ./views/depots
 import ./views/frame { Frame }
@@ -25,7 +25,7 @@ claim before Catalog.send_batch(_, _, _) { dialog.confirm returned true }
 claim before Catalog.discard_batch(_, _) { dialog.confirm returned true }
 
 // Nor does an undo unsend one.
-claim before store.take_back(seen, previous) {
+claim before undoing.take_back(_, seen, previous) {
   keeps_sent_batches(seen, previous) or dialog.confirm returned true
 }
 

@@ -1,15 +1,16 @@
-// The catalog, which is saved in the browser. Every change goes through `change`, so that each one
-// can be undone.
+// The catalog, which is saved in the browser. A screen edits it by `change` or `replace`, which
+// remember the step for undo. Two other things write it, and add no step: `put_back`, for undo and
+// redo, and `open`, for what a crash took.
 import browser
 import storage
-import extra/undo
-import widgets/dialog
 import widgets/toasts
 import ./crash_copy
+import ./history
 import ./rules/backup
 import ./rules/catalog { Catalog, Gone, NoIdsLeft, OutOfDate }
 import ./sample { sample_catalog }
 import ./storage_keys
+import ./undo_offer
 
 live saved = storage.slot(
   storage_keys.catalog,
@@ -19,19 +20,10 @@ live saved = storage.slot(
   on.outside_change: forget_history(),
 )
 
-// A catalog, and the name of the change that made it.
-data Version { catalog: Catalog, made_by: Text }
-
-// Each step is a whole copy of the catalog, so not many are kept.
-var history = undo.History<Version>.new(max_steps: 50)
-var last_change = ""
-
 pub live catalog = @saved.value
 pub live is_unreadable = @saved.is_unreadable
 pub live is_untouched = @saved.found is none
 pub live has_save_failed = @saved.has_failed
-pub live can_undo = @history.can_undo()
-pub live can_redo = @history.can_redo()
 
 // Until this is true, `catalog` may lack what a crash took, so no screen is drawn.
 pub var is_open = false
@@ -66,7 +58,7 @@ fn after_saving() {
 fn look_for_other_saves() {
   if @saved.has_failed and Storage.get(:local, storage_keys.catalog) != @text_at_failure {
     @is_overtaken = true
-    withdraw_offer()
+    undo_offer.withdraw()
   }
 }
 
@@ -96,9 +88,8 @@ pub fn change(
   before = copy (seen else @catalog)
   if not save(before, make_change) { return false }
   if before != @catalog {
-    @history.record(Version { catalog: before, made_by: @last_change })
-    @last_change = name
-    offer(:undo, message)
+    history.record(name, before)
+    undo_offer.show(:undo, message)
   }
 
   true
@@ -151,82 +142,8 @@ pub fn replace(message: Str, name: Str, next: Catalog, take seen: Catalog) {
   change(message, name, catalog => catalog = next, seen: seen)
 }
 
-// A phone has no other Redo, so that one stays longer.
-table Offer | label: Str | duration: Duration {
-  undo      | "Undo"     | 6s
-  redo      | "Redo"     | 15s
-}
-
-// Only the latest change has a toast, so its button can't undo or redo a different one.
-action offer(step: Offer, message: Text) {
-  restart if running
-
-  if await toasts.show_with_button(message, step.label, duration: step.duration) {
-    if step == :undo { @is_undo_pressed = true } else { redo_change() }
-  }
-}
-
-// A toast outlasts its screen, and `dialog.confirm` withdraws a question that began on a screen
-// that has been left. A task belongs to no screen.
-var is_undo_pressed = false
-
-task undo_for_toast {
-  run while @is_undo_pressed
-
-  @is_undo_pressed = false
-  undo_change()
-}
-
-pub fn withdraw_offer() { offer.stop() }
-
-fn current() -> Version { Version { catalog: @catalog, made_by: @last_change } }
-
-pub action undo_change() {
-  skip if running
-
-  withdraw_offer()
-  seen = current()
-
-  // The history only moves once the answer is known.
-  var version = copy seen
-  if not @history.undo(edit version) { return }
-  previous = copy version
-  @history.redo(edit version)
-
-  depots = seen.catalog.depots_unsent_in(previous.catalog)
-  if depots.is_empty() or await may_unsend(depots, seen.made_by) {
-    take_back(seen.catalog, previous.catalog)
-  }
-}
-
-fn may_unsend(depots: [Text], name: Str) -> Bool {
-  await dialog.confirm(
-    "Unsend the batch at {depots.join(" and ")}?",
-    detail: "That takes back {name}, and puts the stock back as it was. If the batch has left, it could be packed twice.",
-    accept: "Unsend batch",
-    decline: "Keep it sent",
-    is_destructive: true,
-  )
-}
-
-fn take_back(seen: Catalog, previous: Catalog) {
-  var version = current()
-  if not put_back(seen, previous) { return }
-  offer(:redo, "Took back {@last_change}.")
-  @history.undo(edit version)
-  @last_change = version.made_by
-}
-
-pub fn redo_change() {
-  withdraw_offer()
-  var next = current()
-  if @history.redo(edit next) and put_back(copy @catalog, next.catalog) {
-    @last_change = next.made_by
-    offer(:undo, "Repeated {@last_change}.")
-  }
-}
-
-fn put_back(seen: Catalog, version: Catalog) -> Bool {
+// For undo and redo, which keep the history themselves. Returns false if it was refused.
+pub fn put_back(seen: Catalog, version: Catalog) -> Bool {
   is_saved = save(seen, catalog => catalog = version)
   if not is_saved { forget_history() }
   is_saved
@@ -234,6 +151,6 @@ fn put_back(seen: Catalog, version: Catalog) -> Bool {
 
 // An undo would otherwise erase what another tab has just saved.
 fn forget_history() {
-  withdraw_offer()
-  @history.clear()
+  undo_offer.withdraw()
+  history.clear()
 }

@@ -10,6 +10,7 @@ import ../rules/overwrites { Overwrites }
 import ../rules/spreadsheet { Tally }
 import ../sample { sample_catalog }
 import ../store
+import ../undo_offer
 import ../unread
 import ./import_question { ImportQuestion }
 import ./question { Question }
@@ -81,7 +82,7 @@ pub view CatalogFiles() {
     if pending.changes.is_empty() { return save(pending) }
 
     // A long question reaches the corner where the last change's toast would cover its answers.
-    store.withdraw_offer()
+    undo_offer.withdraw()
     @asking = pending
   }
 

@@ -7,8 +7,10 @@ import widgets/shortcuts
 import widgets/toasts
 import widgets/tooltips
 import ../crash_copy
+import ../history
 import ../rules/catalog { DepotId }
 import ../store
+import ../undoing
 import ../unread
 import ../viewing
 import ./catalog_files { download_backup }
@@ -34,8 +36,8 @@ pub view Frame(children: view()) {
       step = @listener.press(event, commands) else return
       if is_busy() { return }
       match step {
-        :back => store.undo_change()
-        :forward => store.redo_change()
+        :back => undoing.undo()
+        :forward => undoing.redo()
       }
     }
   >
@@ -110,8 +112,8 @@ view HistoryButtons() {
     class="icon ghost"
     aria-label="Undo the last change"
     data-tip="Undo"
-    disabled={not store.can_undo}
-    on.click={store.undo_change()}
+    disabled={not history.can_undo}
+    on.click={undoing.undo()}
   >
     <Icon name={icons.undo_2}/>
   </button>
@@ -119,8 +121,8 @@ view HistoryButtons() {
     class="icon ghost wide-only"
     aria-label="Redo"
     data-tip="Redo"
-    disabled={not store.can_redo}
-    on.click={store.redo_change()}
+    disabled={not history.can_redo}
+    on.click={undoing.redo()}
   >
     <Icon name={icons.redo_2}/>
   </button>
