@@ -1,11 +1,11 @@
 // The catalog, which is saved in the browser. A screen edits it by `change` or `replace`, which
 // remember the step for undo. Two other things write it, and add no step: `put_back`, for undo and
 // redo, and `open`, for what a crash took.
-import browser
 import storage
 import widgets/toasts
 import ./crash_copy
 import ./history
+import ./overtaken
 import ./rules/backup
 import ./rules/catalog { Catalog, Gone, NoIdsLeft, OutOfDate }
 import ./sample { sample_catalog }
@@ -19,6 +19,8 @@ live saved = storage.slot(
   shows_notice: false,
   on.outside_change: forget_history(),
 )
+
+live other_tabs = storage.watch(storage_keys.catalog, on.outside_change: look_for_other_saves())
 
 pub live catalog = @saved.value
 pub live is_unreadable = @saved.is_unreadable
@@ -35,44 +37,6 @@ task open {
   }
 
   @is_open = true
-}
-
-// Whether another tab has saved since this one failed to. Only a reload ends that, since the slot
-// won't take the other's catalog or save over it.
-pub var is_overtaken = false
-
-// What the browser held when this tab last failed to save.
-var text_at_failure: Text? = none
-var is_dropping = false
-
-live other_tabs = storage.watch(storage_keys.catalog, on.outside_change: look_for_other_saves())
-
-fn after_saving() {
-  if @saved.has_failed {
-    @text_at_failure = Storage.get(:local, storage_keys.catalog)
-  } else {
-    crash_copy.keep()
-  }
-}
-
-fn look_for_other_saves() {
-  if @saved.has_failed and Storage.get(:local, storage_keys.catalog) != @text_at_failure {
-    @is_overtaken = true
-    undo_offer.withdraw()
-  }
-}
-
-pub fn drop_unsaved_changes() {
-  @is_dropping = true
-  Nav.reload()
-}
-
-// The router's own question would stop a move between screens too, and that loses nothing.
-task ask_before_closing {
-  run while @saved.has_failed or crash_copy.is_copying
-
-  window.on_beforeunload(event => if not @is_dropping { event.prevent_default() })
-  await until false
 }
 
 // Makes one change to the catalog, and announces it with `message`. Undo and redo call it by its
@@ -95,6 +59,24 @@ pub fn change(
   true
 }
 
+pub fn replace(message: Str, name: Str, next: Catalog, take seen: Catalog) {
+  change(message, name, catalog => catalog = next, seen: seen)
+}
+
+// For undo and redo, which keep the history themselves. Returns false if it was refused.
+pub fn put_back(seen: Catalog, version: Catalog) -> Bool {
+  is_saved = save(seen, catalog => catalog = version)
+  if not is_saved { forget_history() }
+  is_saved
+}
+
+// A tab that was frozen misses what the others saved. So call this before making a file from
+// `catalog`, or working out a change that doesn't depend on what the screen has shown.
+pub fn catch_up() {
+  @saved.read_again()
+  look_for_other_saves()
+}
+
 data Unseen {}
 
 // A change was chosen by looking at `seen`. If anything else has been saved since, it might undo a
@@ -104,7 +86,7 @@ fn save(
   make_change: pure fn(edit Catalog) fails Gone | NoIdsLeft | OutOfDate,
 ) -> Bool {
   look_for_other_saves()
-  if @is_overtaken {
+  if overtaken.is_overtaken {
     toasts.show(
       "Another tab has saved, so nothing was changed. This tab can't save until its unsaved changes are dropped.",
       kind: :error,
@@ -131,22 +113,12 @@ fn save(
   true
 }
 
-// A tab that was frozen misses what the others saved. So call this before making a file from
-// `catalog`, or working out a change that doesn't depend on what the screen has shown.
-pub fn catch_up() {
-  @saved.read_again()
-  look_for_other_saves()
+fn after_saving() {
+  if @saved.has_failed { overtaken.note_failed_save() } else { crash_copy.keep() }
 }
 
-pub fn replace(message: Str, name: Str, next: Catalog, take seen: Catalog) {
-  change(message, name, catalog => catalog = next, seen: seen)
-}
-
-// For undo and redo, which keep the history themselves. Returns false if it was refused.
-pub fn put_back(seen: Catalog, version: Catalog) -> Bool {
-  is_saved = save(seen, catalog => catalog = version)
-  if not is_saved { forget_history() }
-  is_saved
+fn look_for_other_saves() {
+  if @saved.has_failed { overtaken.check() }
 }
 
 // An undo would otherwise erase what another tab has just saved.

@@ -6,8 +6,10 @@ import widgets/dialog
 import widgets/shortcuts
 import widgets/toasts
 import widgets/tooltips
+import ../closing
 import ../crash_copy
 import ../history
+import ../overtaken
 import ../rules/catalog { DepotId }
 import ../store
 import ../undoing
@@ -63,9 +65,9 @@ pub view Frame(children: view()) {
         </a>
       </div>
     </header>
-    if store.is_overtaken { <OvertakenWarning/> }
+    if overtaken.is_overtaken { <OvertakenWarning/> }
     if store.is_open { children() }
-    if not store.is_overtaken { <StorageWarning/> }
+    if not overtaken.is_overtaken { <StorageWarning/> }
     <toasts.ToastList/>
     <tooltips.Tooltips/>
     <dialog.ConfirmDialog/>
@@ -173,7 +175,7 @@ view OvertakenWarning() {
       accept: "Drop changes",
       is_destructive: true,
     )
-    if is_sure { store.drop_unsaved_changes() }
+    if is_sure { closing.drop_unsaved_changes() }
   }
 
   <div class="alert danger storage overtaken" role="alert">
