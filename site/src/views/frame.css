@@ -9,11 +9,6 @@
 .picker > :global(svg) { position: absolute; inset-inline-start: 0.6rem; color: var(--primary-text); pointer-events: none; }
 .picker select { width: 100%; min-width: 0; max-width: 11rem; padding-inline-start: 2rem; text-overflow: ellipsis; }
 
-.storage { position: fixed; inset: auto 1rem 4.5rem; z-index: 5; align-items: center; width: fit-content; margin-inline: auto; border: 1px solid var(--destructive); }
-
-/* This one is too large to lie over a screen, so it has room of its own. */
-.storage.overtaken { position: sticky; inset: 3.25rem auto auto; flex-wrap: wrap; width: auto; max-width: none; margin: 0; border-width: 0 0 1px; border-radius: 0; }
-
 /* As the window narrows, the bar gives up its ornaments before any of its controls. */
 @media (max-width: 78rem) {
   .brand span { display: none; }
@@ -29,7 +24,4 @@
 @media (max-width: 30rem), (min-width: 48rem) and (max-width: 62rem) {
   .picker > :global(svg) { display: none; }
   .picker select { padding-inline-start: 0.6rem; }
-}
-@media (max-width: 48rem) {
-  .storage { inset: 3.75rem 1rem auto; }
 }

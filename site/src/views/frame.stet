@@ -1,48 +1,20 @@
-// The bar that's above every screen.
-import browser
+// What's around every screen: the top bar, and the places for warnings, toasts and questions.
 import icons { Icon }
 import router
 import widgets/dialog
-import widgets/shortcuts
 import widgets/toasts
 import widgets/tooltips
-import ../closing
-import ../crash_copy
 import ../history
 import ../overtaken
 import ../rules/catalog { DepotId }
 import ../store
 import ../undoing
-import ../unread
 import ../viewing
-import ./catalog_files { download_backup }
-
-type Step = back | forward
-
-const commands = [
-  shortcuts.Command { id: Step.back, label: "Undo", keys: "mod+z" },
-  shortcuts.Command { id: Step.forward, label: "Redo", keys: "mod+shift+z" },
-]
-
-// In a product's form or a dialog, the keys are meant for what's being done there.
-fn is_busy() -> Bool {
-  document.query_selector(".product-form, dialog[open]") is not none
-}
+import ./saving_warnings { OvertakenWarning, StorageWarning }
+import ./undo_keys
 
 pub view Frame(children: view()) {
-  var listener = shortcuts.Listener()
-
-  <div
-    class="shell"
-    on.keydown={
-      step = @listener.press(event, commands) else return
-      if is_busy() { return }
-      match step {
-        :back => undoing.undo()
-        :forward => undoing.redo()
-      }
-    }
-  >
+  <div class="shell" on.keydown={undo_keys.press(event)}>
     <header>
       <a class="brand" href="/" aria-label="Next Best">
         <img src="/icon.svg" alt=""/><span>"Next Best"</span>
@@ -128,63 +100,4 @@ view HistoryButtons() {
   >
     <Icon name={icons.redo_2}/>
   </button>
-}
-
-view StorageWarning() {
-  if store.has_save_failed {
-    <p class="alert danger storage" role="alert">
-      <span>
-        "This browser couldn't save your changes. "
-        <a href="/settings">"Download a backup"</a>
-        " before you close the page."
-      </span>
-    </p>
-  } else if store.is_unreadable {
-    <p class="alert danger storage" role="alert">
-      <span>
-        "The saved catalog couldn't be read, so this is the sample. "
-        <a href="/settings">"Download it in Settings"</a>
-        ", or restore a backup there."
-      </span>
-    </p>
-  } else if crash_copy.has_failed {
-    <p class="alert danger storage" role="alert">
-      <span>
-        "This browser couldn't keep your latest changes safe from a crash. "
-        <a href="/settings">"Download a backup"</a>
-        "."
-      </span>
-    </p>
-  } else if not unread.is_dismissed {
-    <p class="alert danger storage" role="alert">
-      <span>
-        "An earlier saved catalog couldn't be read, and has been kept. "
-        <a href="/settings">"Download it in Settings"</a>
-        "."
-      </span>
-      <button class="small" on.click={unread.dismiss()}>"Hide this warning"</button>
-    </p>
-  }
-}
-
-view OvertakenWarning() {
-  fn drop_changes() {
-    is_sure = await dialog.confirm(
-      "Drop this tab's unsaved changes?",
-      detail: "They'll be lost, and the page will show the saved catalog.",
-      accept: "Drop changes",
-      is_destructive: true,
-    )
-    if is_sure { closing.drop_unsaved_changes() }
-  }
-
-  <div class="alert danger storage overtaken" role="alert">
-    <span>
-      "Another tab has saved. What this tab shows is out of date, and can't be saved. You can keep it as a backup, but restoring it would erase the other tab's work."
-    </span>
-    <span class="row">
-      <button class="small" on.click={download_backup()}>"Download this tab's backup"</button>
-      <button class="small" on.click={await drop_changes()}>"Drop unsaved changes"</button>
-    </span>
-  </div>
 }

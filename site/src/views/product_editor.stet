@@ -60,7 +60,8 @@ view ProductForm(product: Product?) {
     router.replace("/products/{Int(id)}")
   }
 
-  <form class="product-form" on.submit={save()}>
+  // undo_keys.stet looks for this attribute, and leaves the catalog alone while it's on the page.
+  <form class="product-form" data-blocks-undo-keys on.submit={save()}>
     if @is_stale {
       <div class="alert warning" id="stale" role="alert">
         <p>"This product has changed since you began to edit it."</p>
