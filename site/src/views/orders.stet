@@ -6,17 +6,15 @@ import widgets/dialog
 import widgets/tabs
 import ../plan_files
 import ../planning
-import ../rules/batch { Addition, Line, Plan, Standing }
-import ../rules/catalog { Catalog, DepotId }
+import ../rules/batch { Plan, Standing }
 import ../rules/diet { Mark }
 import ../rules/matching { max_order_packs }
-import ../rules/order_file
 import ../store
 import ../viewing
 import ../wording
 import ./batch_lists { OrderLines, PickList }
 import ./frame { Frame }
-import ./question { Question }
+import ./order_uploads { UploadQuestion, order_uploads }
 
 const example_csv: Str = embed "../example_orders.csv"
 
@@ -92,107 +90,8 @@ action discard() {
   }
 }
 
-// A file that has been read for a depot, and the catalog that it was read against.
-data Import { depot: DepotId, depot_name: Text, lines: List<Line>, seen: Catalog }
-
-fn save(take file: Import) {
-  Import { depot, depot_name, lines, seen } = take file
-  store.change(
-    "Imported {lines.size.with_noun("line", "lines")} for {depot_name}.",
-    "the imported orders at {depot_name}",
-    it => it.import_batch(depot, lines),
-    seen: seen,
-  )
-}
-
-// What has to be said before a file replaces its depot's batch, if anything.
-fn warning_for(file: Import) -> Text? {
-  match try file.seen.batches.get(file.depot) {
-    :unsent(_) => "The batch that's there hasn't been sent."
-    :sent(earlier) => {
-      order = try order_file.first_shared_order(earlier.lines(), file.lines)
-      "Order “{order}” is in the batch that has been sent, so it could be sent twice."
-    }
-  }
-}
-
-// A file of late orders that has been read for a depot's batch, as that is in `seen`.
-data LateFile { depot: DepotId, depot_name: Text, addition: Addition, seen: Catalog }
-
-fn add(take file: LateFile) {
-  LateFile { depot, depot_name, addition, seen } = take file
-  new = addition.new_lines().size.with_noun("line is", "lines are")
-  store.change(
-    "At {depot_name}, {new} new and {addition.grown_count().with_commas()} got more packs.",
-    "the added orders at {depot_name}",
-    it => it.add_to_batch(depot, addition),
-    seen: seen,
-  )
-}
-
 pub view Orders() at "/orders" in Frame {
-  var asking: (Import, Text)? = none
-  var asking_to_add: (LateFile, Text)? = none
-  var problem: Text? = none
-
-  fn text_of(files: List<File>) -> Text? {
-    @problem = none
-    text = await Files.read_text(try files.first())
-    if text is none { @problem = "That couldn't be read. It has to be UTF-8 text." }
-    text
-  }
-
-  action import_orders(files: List<File>) {
-    queue if running
-
-    (depot, depot_name) = (viewing.depot.id, copy viewing.depot.name)
-    text = await text_of(files) else return
-    lines = order_file.read(store.catalog, text) catch refusal {
-      @problem = "Nothing was imported. {refusal.message}"
-      return
-    }
-
-    file = Import { depot, depot_name, lines, seen: store.catalog }
-    if warning_for(file) is some(warning) { @asking = (file, warning) } else { save(file) }
-  }
-
-  fn answer(is_sure: Bool) {
-    (file, _) = @asking.take() else return
-    if is_sure { save(file) }
-  }
-
-  action add_orders(files: List<File>) {
-    queue if running
-
-    (depot, depot_name) = (viewing.depot.id, copy viewing.depot.name)
-    text = await text_of(files) else return
-
-    // The batch may have been sent or discarded while the file was being read.
-    some(:unsent(unsent)) = store.catalog.batches.get(depot) else {
-      @problem = "Nothing was added. There's no unsent batch at {depot_name}."
-      return
-    }
-
-    (addition, shared) = order_file.read_addition(store.catalog, unsent.lines, text) catch refusal {
-      @problem = "Nothing was added. {refusal.message}"
-      return
-    }
-
-    file = LateFile { depot, depot_name, addition, seen: store.catalog }
-    if shared is some(order) { @asking_to_add = (file, order) } else { add(file) }
-  }
-
-  fn answer_to_adding(is_sure: Bool) {
-    (file, _) = @asking_to_add.take() else return
-    if is_sure { add(file) }
-  }
-
-  // A refusal is about the file that was chosen for one depot.
-  task forget_problem {
-    restart on viewing.depot.id
-
-    @problem = none
-  }
+  live incoming = order_uploads()
 
   <title>"Orders · Next Best"</title>
   <main class="flow">
@@ -212,12 +111,16 @@ pub view Orders() at "/orders" in Frame {
           class={if @batch is none { "primary" }}
           accept=".csv,text/csv"
           multiple={false}
-          on.files={import_orders(value)}
+          on.files={@incoming.take_in(value, :new_batch)}
         >
           <Icon name={icons.upload}/>"Import orders"
         </uploads.FileButton>
         if @batch is some(:unsent(_)) {
-          <uploads.FileButton accept=".csv,text/csv" multiple={false} on.files={add_orders(value)}>
+          <uploads.FileButton
+            accept=".csv,text/csv"
+            multiple={false}
+            on.files={@incoming.take_in(value, :late_orders)}
+          >
             <Icon name={icons.plus}/>"Add orders"
           </uploads.FileButton>
         }
@@ -231,31 +134,14 @@ pub view Orders() at "/orders" in Frame {
         }
       </div>
     </header>
-    if @problem is some(message) { <p class="alert danger" role="alert">{message}</p> }
+    if @incoming.problem is some(message) { <p class="alert danger" role="alert">{message}</p> }
     if @plan is some(shown) {
       <PlanShown key={viewing.depot.id} shown={shown}/>
     } else {
       <FileGuide/>
     }
-    if @asking is some((file, warning)) {
-      <Question
-        title="Replace the batch at {file.depot_name}?"
-        accept="Replace batch"
-        decline="Cancel"
-        on.answer={answer(value)}
-      >
-        {warning}
-      </Question>
-    }
-    if @asking_to_add is some((file, order)) {
-      <Question
-        title="Add this file to the batch at {file.depot_name}?"
-        accept="Add to batch"
-        decline="Cancel"
-        on.answer={answer_to_adding(value)}
-      >
-        "Order “{order}” is already in the batch, so this file may have been added before."
-      </Question>
+    if @incoming.question.held is some(upload) {
+      <UploadQuestion upload={upload} on.answer={@incoming.question.answer(value)}/>
     }
   </main>
 }

@@ -19,3 +19,16 @@ pub view Question(
     </div>
   </dialog.AlertDialog>
 }
+
+// Holds something, such as a file that has been read, while its Question is drawn. `dialog.confirm`
+// can't do this job, since it withdraws a question that came from a file button.
+pub helper hold_until_yes<T: Copy + Owned>(on.yes: T) {
+  pub var held: T? = none
+
+  pub fn ask(take subject: T) { @held = subject }
+
+  pub fn answer(is_sure: Bool) {
+    subject = @held.take() else return
+    if is_sure { on.yes(subject) }
+  }
+}
