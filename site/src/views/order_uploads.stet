@@ -99,13 +99,19 @@ fn save(take upload: Upload) {
   }
 }
 
-pub view UploadQuestion(upload: Upload, on.answer: Bool) {
+pub view UploadQuestion(incoming: order_uploads) {
+  upload = incoming.question.held else return
   (title, accept) = match upload.orders {
     :new_batch(_) => ("Replace the batch at {upload.depot_name}?", "Replace batch")
     :late_orders(_) => ("Add this file to the batch at {upload.depot_name}?", "Add to batch")
   }
 
-  <Question title={title} accept={accept} decline="Cancel" on.answer={on.answer(value)}>
+  <Question
+    title={title}
+    accept={accept}
+    decline="Cancel"
+    on.answer={incoming.question.answer(value)}
+  >
     if upload.warning is some(warning) { {warning} }
   </Question>
 }

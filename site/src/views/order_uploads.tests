@@ -68,6 +68,7 @@ test "replacing an unsent batch asks first, and is one change" {
   tab = open_with_batch(four_oil_orders)
   for (answer, expected) in [("Cancel", "1 1 2"), ("Replace batch", "1 0 0")] {
     import_orders(tab, "{top}Z,{milk},1,,")
+    expect tab.is_visible("Replace the batch at Ixelles?")
     expect tab.is_visible("The batch that's there hasn't been sent.")
     tab.click(answer)
     expect counts(tab).join(" ") == expected
@@ -126,6 +127,7 @@ test "a row for an order that's there asks first, and is shown with that order" 
   for answer in ["Cancel", "escape", "Add to batch"] {
     expect tab.stored(:local, "catalog") == before and not is_asking(tab)
     add_orders(tab, more_for_a)
+    expect tab.is_visible("Add this file to the batch at Ixelles?")
     expect tab.texts(css("dialog[open] p"))
       == ["Order “A” is already in the batch, so this file may have been added before."]
     if answer == "escape" { tab.press(answer) } else { tab.click(answer) }

@@ -140,9 +140,7 @@ pub view Orders() at "/orders" in Frame {
     } else {
       <FileGuide/>
     }
-    if @incoming.question.held is some(upload) {
-      <UploadQuestion upload={upload} on.answer={@incoming.question.answer(value)}/>
-    }
+    <UploadQuestion incoming={@incoming}/>
   </main>
 }
 
