@@ -2,6 +2,7 @@
 import csv
 import ./planning
 import ./rules/batch { Answer, Plan }
+import ./rules/csv_file { for_excel }
 import ./rules/product { Language, Product }
 import ./wording
 
@@ -48,6 +49,3 @@ pub fn pick_list(plan: Plan, language: Language?) -> Text {
 fn product_cells(product: Product, language: Language?) -> List<Text> {
   [product.brand, product.name_in(language), product.size.text()]
 }
-
-// Without this mark, Excel gets the accents wrong.
-fn for_excel(text: Str) -> Text { "\u{feff}{text}" }

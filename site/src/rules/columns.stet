@@ -1,7 +1,8 @@
 // The columns of a product spreadsheet, and how each one's cells are read and written.
+import ./csv_file { BadCell }
 import ./diet { Mark, Status }
 import ./entry { Entry, key_of, tidy }
-import ./product { Language, Packaging, Product }
+import ./product { Language, Packaging }
 import ./visible { looks_blank }
 
 pub type Column =
@@ -62,15 +63,6 @@ pub fn Column.cell(self, entry: Entry) -> Text {
     :mark(mark) => status_word(entry.diet.status(mark))
     :local_name(language) => entry.local_names.get(language) else ""
     :stock(_) => ""
-  }
-}
-
-// Says what a cell should have held.
-pub data BadCell { advice: Text }
-
-pub fn twin_row(twin: Product) -> BadCell {
-  BadCell {
-    advice: "More than one product is called “{twin.full_name_in(none)}”, so this row could mean either. Rename or delete one of them.",
   }
 }
 

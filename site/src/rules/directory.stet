@@ -98,6 +98,11 @@ pub fn Directory.has_twins(self, entry: Entry) -> Bool {
   identity(entry.brand, entry.name, PackSize.read(entry.size)) is some(named) and @twins.has(named)
 }
 
+// What a file is told if its row names a product that has twins.
+pub fn twin_advice(twin: Product) -> Text {
+  "More than one product is called “{twin.full_name_in(none)}”, so this row could mean either. Rename or delete one of them."
+}
+
 // Returns none if there's no size, as when the one that was typed couldn't be read.
 pub fn identity(brand: Str, name: Str, size: PackSize?) -> Identity? {
   Identity { brand: key_of(brand), name: key_of(name), size: try size }

@@ -2,13 +2,12 @@
 import csv
 import ./batch { Addition, Line, asks_no_less, keeps_lines }
 import ./catalog { Catalog }
-import ./columns { BadCell, twin_row }
+import ./csv_file { BadCell, Refusal, Row, malformed, next_cells, remaining_rows, separator_of }
 import ./diet { Mark }
-import ./directory { Directory }
+import ./directory { Directory, twin_advice }
 import ./entry { Entry, Field, key_of, tidy }
 import ./matching { OrderPacks, max_order_packs }
 import ./product { ProductId }
-import ./sheet { Refusal, Row, malformed, next_cells, remaining_rows, separator_of }
 import ./visible { as_seen, looks_blank }
 
 table Heading | label: Str    | is_required: Bool {
@@ -65,7 +64,9 @@ fn read_requests(catalog: Catalog, earlier: [Line], text: Str) -> List<Request> 
 }
 
 fn split(text: Str) -> (List<Heading>, List<Row>) {
-  var reader = csv.reader(text, separator_of(text))
+  // It goes by just these, so that a file without Order or Packs is still split, and told so.
+  naming: List<Heading> = [:brand, :title, :size]
+  var reader = csv.reader(text, separator_of(text, naming.map(it => Text(it.label))))
   headings = read_headings(next_cells(edit reader))
   rows = remaining_rows(edit reader, headings.size)
   (headings, rows)
@@ -134,7 +135,7 @@ fn find_product(catalog: Catalog, directory: Directory, named: Entry) -> Product
     advice: "The catalog has no “{tidy(named.brand)} {tidy(named.name)}, {tidy(named.size)}”.",
   }
 
-  if directory.has_twins(named) { fail twin_row(catalog.products[id]) }
+  if directory.has_twins(named) { fail BadCell { advice: twin_advice(catalog.products[id]) } }
   id
 }
 

@@ -1,13 +1,9 @@
-// A spreadsheet's text, split into its columns and its rows.
+// A product spreadsheet's text, split into its columns and its rows.
 import csv
 import ./catalog { Depot }
 import ./columns { Column }
+import ./csv_file { Refusal, Row, malformed, next_cells, remaining_rows, separator_of }
 import ./entry { key_of }
-
-// Why a file was refused, in words for whoever chose it.
-pub data Refusal { message: Text }
-
-pub data Row { line: Int, cells: List<Text> }
 
 // Blank rows are left out.
 pub type Sheet { pub readonly columns: List<Column>, pub readonly rows: List<Row> }
@@ -33,49 +29,13 @@ pub fn Sheet.read(text: Str, depots: [Depot]) -> Sheet {
   split(text, depots) catch csv.ParseError(error) { fail malformed(error) }
 }
 
-pub fn malformed(error: csv.ParseError) -> Refusal {
-  Refusal { message: "That isn't a well-formed CSV file. Look at line {error.line}." }
-}
-
 // A reader with names would call the file malformed if twin depots had given it one heading twice.
 fn split(text: Str, depots: [Depot]) -> Sheet {
-  var reader = csv.reader(text, separator_of(text))
+  identity: List<Column> = [:title, :brand, :size]
+  var reader = csv.reader(text, separator_of(text, identity.map(it => it.heading())))
   columns = read_headings(next_cells(edit reader), depots)
   rows = remaining_rows(edit reader, columns.size)
   Sheet { columns, rows }
-}
-
-// Each row has to have `width` cells.
-pub fn remaining_rows(edit reader: csv.Reader, width: Size) -> List<Row> {
-  var rows = List<Row>()
-  while reader.next() {
-    if reader.row.size != width {
-      fail csv.ParseError { line: reader.line, kind: :wrong_cell_count }
-    }
-
-    if reader.row.all(cell => cell.is_blank()) { continue }
-    rows.push(Row { line: reader.line, cells: reader.row.map(cell => csv.unescape_formula(cell)) })
-  }
-
-  rows
-}
-
-pub fn next_cells(edit reader: csv.Reader) -> List<Text> {
-  if reader.next() { reader.row.map(cell => csv.unescape_formula(cell)) } else { [] }
-}
-
-const separators: [csv.Separator] = [',', ';', '\t', '|']
-
-// Names can be full of punctuation, so it goes by the headings that every file has. The guess is
-// for a file that lacks them, so that its refusal makes sense.
-pub fn separator_of(text: Str) -> csv.Separator {
-  for separator in separators {
-    var reader = csv.reader(text, separator)
-    headings = next_cells(edit reader) catch _ { continue }
-    if has_identity(headings.filter_map(name => Column.with_heading(name))) { return separator }
-  }
-
-  csv.guess_separator(text)
 }
 
 // A heading that isn't known is refused, since it may be a misspelled dietary mark.

@@ -1,14 +1,15 @@
 // Products and their stock as a CSV file, with a row for each product.
 import csv
 import ./catalog { Catalog, DepotId, NoIdsLeft }
-import ./columns { BadCell, Column, product_columns, twin_row }
+import ./columns { Column, product_columns }
+import ./csv_file { BadCell, Refusal, for_excel }
 import ./diet { Diet, Mark }
-import ./directory { Directory, Identity, identity }
+import ./directory { Directory, Identity, identity, twin_advice }
 import ./entry { Entry, key_of }
 import ./matching { Stock, max_stock, read_stock }
 import ./measure { PackSize }
 import ./product { Product, ProductId }
-import ./sheet { Refusal, Sheet, has_identity, means_one_at_most }
+import ./sheet { Sheet, has_identity, means_one_at_most }
 
 pub data Tally { added: Int = 0, updated: Int = 0 }
 
@@ -24,8 +25,7 @@ pub fn write(catalog: Catalog) -> Text {
     out.write_row(columns.map(column => column.cell(entry)) + stock)
   }
 
-  // Without this mark, Excel gets the accents wrong.
-  "\u{feff}{out.take_text()}"
+  for_excel(out.take_text())
 }
 
 fn is_used(catalog: Catalog, column: Column) -> Bool {
@@ -228,7 +228,9 @@ fn Merge.add_row(edit self, columns: [Column], cells: [Text]) {
 
   given = filled(Entry {}, columns, cells)
   id = if @directory.find(given) is some(known) {
-    if @directory.has_twins(given) { fail twin_row(@catalog.products[known]) }
+    if @directory.has_twins(given) {
+      fail BadCell { advice: twin_advice(@catalog.products[known]) }
+    }
 
     prove @seen.has(known) or names(columns, cells, @catalog.products[known])
     @update(known, filled(Entry.of(@catalog.products[known]), columns, cells))

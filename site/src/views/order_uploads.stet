@@ -2,8 +2,8 @@
 import browser
 import ../rules/batch { Addition, Line }
 import ../rules/catalog { Catalog, DepotId }
+import ../rules/csv_file { Refusal }
 import ../rules/order_file
-import ../rules/sheet { Refusal }
 import ../store
 import ../viewing
 import ./question { Question, hold_until_yes }
