@@ -3,7 +3,7 @@ import json
 import ./catalog { Catalog, keeps_sent_batches }
 import ./directory { Directory }
 import ./entry { key_of }
-import ./order_file
+import ./joining
 import ./product { Product }
 
 // Returns none if the text isn't a catalog, or breaks one of a catalog's rules.
@@ -91,7 +91,7 @@ fn with_orders_joined(take catalog: Catalog) -> Catalog {
     invariant is_same_but_for_unsent_batches(old catalog, catalog)
 
     some(:unsent(batch)) = catalog.batches.get(depot) else continue
-    catalog.respell_orders(depot, order_file.with_one_spelling(batch.lines))
+    catalog.respell_orders(depot, joining.repaired(batch.lines))
   }
 
   catalog

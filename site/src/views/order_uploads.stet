@@ -3,6 +3,7 @@ import browser
 import ../rules/batch { Addition, Line }
 import ../rules/catalog { Catalog, DepotId }
 import ../rules/csv_file { Refusal }
+import ../rules/joining
 import ../rules/order_file
 import ../store
 import ../viewing
@@ -58,7 +59,7 @@ fn read_new_batch(depot: DepotId, text: Str) -> (Orders, Text?) {
   warning: Text? = match store.catalog.batches.get(depot) {
     none => none
     some(:unsent(_)) => "The batch that's there hasn't been sent."
-    some(:sent(earlier)) => order_file.first_shared_order(earlier.lines(), lines).map(
+    some(:sent(earlier)) => joining.first_shared_order(earlier.lines(), lines).map(
       order => "Order “{order}” is in the batch that has been sent, so it could be sent twice."
     )
   }
