@@ -2,8 +2,8 @@
 import json
 import ./catalog { Catalog, keeps_sent_batches }
 import ./directory { Directory }
-import ./entry { key_of }
 import ./joining
+import ./naming { key_of }
 import ./product { Product }
 
 // Returns none if the text isn't a catalog, or breaks one of a catalog's rules.

@@ -1,7 +1,8 @@
 // The columns of a product spreadsheet, and how each one's cells are read and written.
 import ./csv_file { BadCell }
 import ./diet { Mark, Status }
-import ./entry { Entry, key_of, tidy }
+import ./entry { Entry }
+import ./naming { key_of, tidy }
 import ./product { Language, Packaging }
 import ./visible { looks_blank }
 

@@ -1,6 +1,6 @@
 // What any of the page's CSV files needs, whatever its columns are.
 import csv
-import ./entry { key_of, tidy }
+import ./naming { key_of, tidy }
 
 // Why a file was refused, in words for whoever chose it.
 pub data Refusal { message: Text }

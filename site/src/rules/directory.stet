@@ -1,8 +1,9 @@
 // The names that a catalog already uses. The rules compare brands and kinds by their spelling, so a
 // product is respelled on its way in. Otherwise "polder" would escape the delisting of "Polder".
 import ./catalog { Catalog }
-import ./entry { Entry, key_of }
+import ./entry { Entry }
 import ./measure { PackSize }
+import ./naming { key_of }
 import ./product { Product, ProductId }
 
 pub data Identity { brand: Text, name: Text, size: PackSize }

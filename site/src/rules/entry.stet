@@ -1,8 +1,8 @@
 // A product as it's typed, in a form or a spreadsheet, and the checks that turn it into a real one.
-import unicode
 import ./diet { Diet }
 import ./measure { PackSize }
 import ./money { plain_price, read_price }
+import ./naming { tidy }
 import ./product { Cents, Language, Packaging, Product, ProductId, WeeklyOrders }
 import ./visible { as_seen, looks_blank }
 
@@ -82,21 +82,4 @@ fn Entry.cents(self) -> Cents? { Cents.of(try read_price(@price)) }
 
 fn Entry.orders(self) -> WeeklyOrders? {
   if @weekly_orders.is_blank() { 0 } else { WeeklyOrders.of(try as_seen(@weekly_orders).to_int()) }
-}
-
-// Drops the spaces that can't be seen on the page, which would otherwise tell two names apart.
-pub fn tidy(text: Str) -> Text { unicode.words(text).join(" ") }
-
-// Two names are the same if they have the same key. It leaves out case, whatever can't be seen,
-// and the style of quotes and dashes, which a phone or a word processor changes as they're typed.
-pub fn key_of(name: Str) -> Text {
-  // Turkish pairs ı with I and i with İ, and other languages i with I, so all four are one letter.
-  // `name_key` gives İ as an i with a second dot.
-  unicode.nfc(unicode.name_key(as_seen(name)).replace("ı", "i").replace("i\u{307}", "i"))
-    .replace("‘", "'")
-    .replace("’", "'")
-    .replace("“", "\"")
-    .replace("”", "\"")
-    .replace("–", "-")
-    .replace("—", "-")
 }

@@ -4,8 +4,8 @@
 import ./batch { Line, asks_no_less, keeps_lines }
 import ./csv_file { Refusal }
 import ./diet { Mark }
-import ./entry { key_of }
 import ./matching { OrderPacks, max_order_packs }
+import ./naming { key_of }
 import ./product { ProductId }
 
 // What a single row asks for, and the line of the file that it's on.

@@ -5,9 +5,10 @@ import ./catalog { Catalog }
 import ./csv_file { BadCell, Refusal, Row, malformed, next_cells, remaining_rows, separator_of }
 import ./diet { Mark }
 import ./directory { Directory, twin_advice }
-import ./entry { Entry, Field, key_of, tidy }
+import ./entry { Entry, Field }
 import ./joining { Request, first_shared_order, merged, with_first_spellings }
 import ./matching { OrderPacks, max_order_packs }
+import ./naming { key_of, tidy }
 import ./product { ProductId }
 import ./visible { as_seen, looks_blank }
 

@@ -3,7 +3,7 @@ import csv
 import ./catalog { Depot }
 import ./columns { Column }
 import ./csv_file { Refusal, Row, malformed, next_cells, remaining_rows, separator_of }
-import ./entry { key_of }
+import ./naming { key_of }
 
 // Blank rows are left out.
 pub type Sheet { pub readonly columns: List<Column>, pub readonly rows: List<Row> }

@@ -5,9 +5,10 @@ import ./columns { Column, product_columns }
 import ./csv_file { BadCell, Refusal, for_excel }
 import ./diet { Diet, Mark }
 import ./directory { Directory, Identity, identity, twin_advice }
-import ./entry { Entry, key_of }
+import ./entry { Entry }
 import ./matching { Stock, max_stock, read_stock }
 import ./measure { PackSize }
+import ./naming { key_of }
 import ./product { Product, ProductId }
 import ./sheet { Sheet, has_identity, means_one_at_most }
 

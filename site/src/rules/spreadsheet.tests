@@ -1,7 +1,7 @@
 import json
 import ./diet { Diet, Mark, Status }
-import ./entry { tidy }
 import ./fixtures { flour, marked, stocked }
+import ./naming { tidy }
 import ./product { Language, Packaging, WeeklyOrders }
 import ./shops { Item, Shop, id_at }
 

@@ -5,7 +5,7 @@ import extra/data_table
 import widgets/dialog
 import ../rules/catalog { Depot }
 import ../rules/coverage
-import ../rules/entry { key_of, tidy }
+import ../rules/naming { key_of, tidy }
 import ../rules/product { ProductId }
 import ../rules/visible { looks_blank }
 import ../store

@@ -1,8 +1,8 @@
 // The dialog that saves a swap between any two products, with a note that says why.
 import widgets/dialog
 import ../rules/catalog { Pair, Swap }
-import ../rules/entry { tidy }
 import ../rules/matching { Ruling }
+import ../rules/naming { tidy }
 import ../rules/product { Product, ProductId }
 import ../store
 import ../viewing
