@@ -4,7 +4,7 @@ import ./rules/backup
 import ./rules/batch { Addition, Batch, Standing }
 import ./rules/catalog { DepotId, Gone, OutOfDate }
 import ./rules/order_file
-import ./rules/rounds { Wish, lines_of }
+import ./rules/rounds { DrawnLine, lines_of }
 import ./rules/shops { Position, Shop, id_at }
 import ./sample { sample_catalog }
 import ./sample_rows {
@@ -119,12 +119,12 @@ test "a line keeps its product through a rename, and is short once that's delete
 
 test "sending takes off just what the lines are sent, once, and the plan then outlasts its products" (
   shop: Shop,
-  wishes: List<Wish>,
+  drawn: List<DrawnLine>,
   deleted: Position,
 ) {
   var catalog = shop.catalog()
   (before, north) = (copy catalog, DepotId(1))
-  catalog.import_batch(north, lines_of(shop, wishes))
+  catalog.import_batch(north, lines_of(shop, drawn))
   expect catalog.depots == before.depots
   plan = first_plan(catalog)
   catalog.send_batch(north, plan)

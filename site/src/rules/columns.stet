@@ -61,7 +61,7 @@ pub fn Column.cell(self, entry: Entry) -> Text {
     :packaging => entry.packaging.name
     :price => entry.price
     :weekly_orders => entry.weekly_orders
-    :mark(mark) => status_word(entry.diet.status(mark))
+    :mark(mark) => status_cell(entry.diet.status(mark))
     :local_name(language) => entry.local_names.get(language) else ""
     :stock(_) => ""
   }
@@ -83,7 +83,8 @@ pub fn Column.fill(self, edit entry: Entry, cell: Str) {
   }
 }
 
-table status_word(status: Status) -> Str {
+// An unknown mark is left blank, as a spreadsheet leaves whatever nobody has filled in.
+table status_cell(status: Status) -> Str {
   :required => "required"
   :optional => "optional"
   :absent   => "no"

@@ -1,7 +1,7 @@
 import ../sample { sample_catalog }
 import ./fixtures { flour, marked, stocked }
 import ./matching { Limits }
-import ./rounds { Wish, fill_by_hand, lines_of }
+import ./rounds { DrawnLine, fill_by_hand, lines_of }
 import ./shops { Shop }
 
 fn line(id: Int, packs: OrderPacks) -> Line { Line { order: "A", product: ProductId(id), packs } }
@@ -42,20 +42,24 @@ test "a delisted product gets a stand-in, and a deleted one gets nothing" {
   expect sent(catalog, [line(2, 1)]) == [(0, none, 1)]
 }
 
-test "a batch is filled as it would be by hand" (shop: Shop, wishes: List<Wish>, limits: Limits?) {
+test "a batch is filled as it would be by hand" (
+  shop: Shop,
+  drawn: List<DrawnLine>,
+  limits: Limits?,
+) {
   var catalog = shop.catalog()
   catalog.settings.limits = limits else Limits {}
-  lines = lines_of(shop, wishes)
+  lines = lines_of(shop, drawn)
   expect fill(catalog, catalog.depots[0], lines) == fill_by_hand(catalog, lines)
 }
 
 test "large orders from the sample are filled as they would be by hand" (
-  wishes: List<(u8, OrderPacks)>,
+  drawn: List<(u8, OrderPacks)>,
   limits: Limits?,
 ) {
   var catalog = sample_catalog()
   catalog.settings.limits = limits else Limits {}
   ids = catalog.products.keys()
-  lines = wishes.map(((at, packs)) => line(Int(ids[Int(at) % ids.size]), packs))
+  lines = drawn.map(((at, packs)) => line(Int(ids[Int(at) % ids.size]), packs))
   expect fill(catalog, catalog.depots[0], lines) == fill_by_hand(catalog, lines)
 }

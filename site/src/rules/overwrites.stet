@@ -16,7 +16,7 @@ pub fn Overwrites.is_empty(self) -> Bool { @marks.is_empty() and @counts.is_empt
 pub fn between(before: Catalog, after: Catalog) -> Overwrites {
   claim result.is_empty() == every id, was in before.products {
     if after.products.get(id) is some(now) {
-      keeps_marks(was, now) and keeps_counts(before, after, id)
+      has_same_marks(was, now) and has_same_counts(before, after, id)
     }
   }
 
@@ -24,7 +24,7 @@ pub fn between(before: Catalog, after: Catalog) -> Overwrites {
   for id, was in before.products {
     invariant (marks.is_empty() and counts.is_empty()) == every done, it in before.products {
       if not _rest.has(done) and after.products.get(done) is some(now) {
-        keeps_marks(it, now) and keeps_counts(before, after, done)
+        has_same_marks(it, now) and has_same_counts(before, after, done)
       }
     }
 
@@ -36,7 +36,7 @@ pub fn between(before: Catalog, after: Catalog) -> Overwrites {
 }
 
 fn mark_changes(was: Product, now: Product) -> List<MarkChange> {
-  claim result.is_empty() == keeps_marks(was, now)
+  claim result.is_empty() == has_same_marks(was, now)
 
   Mark.all
     .map(mark => MarkChange {
@@ -49,7 +49,7 @@ fn mark_changes(was: Product, now: Product) -> List<MarkChange> {
 }
 
 fn count_changes(before: Catalog, after: Catalog, product: ProductId) -> List<CountChange> {
-  claim result.is_empty() == keeps_counts(before, after, product)
+  claim result.is_empty() == has_same_counts(before, after, product)
 
   after.depots
     .map(depot => CountChange {
@@ -61,12 +61,12 @@ fn count_changes(before: Catalog, after: Catalog, product: ProductId) -> List<Co
     .filter(it => it.from != it.to)
 }
 
-spec fn keeps_marks(was: Product, now: Product) -> Bool {
+spec fn has_same_marks(was: Product, now: Product) -> Bool {
   every mark: Mark { now.diet.status(mark) == was.diet.status(mark) }
 }
 
 // Each depot has the packs that it had, and one that's new has none.
-spec fn keeps_counts(before: Catalog, after: Catalog, id: ProductId) -> Bool {
+spec fn has_same_counts(before: Catalog, after: Catalog, id: ProductId) -> Bool {
   every depot in after.depots {
     (every it in before.depots { it.id != depot.id or it.stock_of(id) == depot.stock_of(id) })
       and (depot.stock_of(id) == 0 or any it in before.depots { it.id == depot.id })

@@ -8,16 +8,16 @@ import ./shops { Position, Shop, id_at }
 
 pub type Few = Int where 1 <= it <= 7
 
-pub data Wish { position: Position, packs: Few, is_vegan: Bool, says_no: Bool }
+pub data DrawnLine { position: Position, packs: Few, is_vegan: Bool, says_no: Bool }
 
-// Each wish is an order of its own, and its position wraps around the shop's items.
-pub fn lines_of(shop: Shop, wishes: [Wish]) -> List<Line> {
-  List.filled_by(wishes.size, at => Line {
+// Each line is an order of its own, and its position wraps around the shop's items.
+pub fn lines_of(shop: Shop, drawn: [DrawnLine]) -> List<Line> {
+  List.filled_by(drawn.size, at => Line {
     order: "Order {at}",
-    product: id_at(wishes[at].position % shop.items.size),
-    packs: wishes[at].packs,
-    needs: if wishes[at].is_vegan { [:vegan] } else { [] },
-    takes_stand_ins: not wishes[at].says_no,
+    product: id_at(drawn[at].position % shop.items.size),
+    packs: drawn[at].packs,
+    needs: if drawn[at].is_vegan { [:vegan] } else { [] },
+    takes_stand_ins: not drawn[at].says_no,
   })
 }
 

@@ -4,7 +4,7 @@ import ./filling { fill }
 import ./fixtures { flour, marked, stocked }
 import ./matching { OrderPacks }
 import ./product { ProductId }
-import ./rounds { Wish, fill_by_hand, lines_of }
+import ./rounds { DrawnLine, fill_by_hand, lines_of }
 import ./shops { Shop }
 
 fn line(id: Int, packs: OrderPacks, needs: List<Mark> = []) -> Line {
@@ -42,9 +42,12 @@ test "a no, a delisting and a deletion are each given as the reason" {
   expect why(catalog, [line(2, 1)]) == [[:deleted]]
 }
 
-test "a short line is told when it would have done better alone" (shop: Shop, wishes: List<Wish>) {
+test "a short line is told when it would have done better alone" (
+  shop: Shop,
+  drawn: List<DrawnLine>,
+) {
   catalog = shop.catalog()
-  for it in fill_by_hand(catalog, lines_of(shop, wishes)) {
+  for it in fill_by_hand(catalog, lines_of(shop, drawn)) {
     reasons = shortages(catalog, catalog.depots[0], it)
     expect reasons.is_empty() == (it.short() == 0)
     if it.short() == 0 { continue }

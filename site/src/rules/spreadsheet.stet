@@ -82,7 +82,7 @@ spec fn keeps_product(before: Catalog, after: Catalog, id: ProductId) -> Bool {
 }
 
 // A mark that has no column stays as it was, and is unknown for a product that's new.
-spec fn keeps_marks(before: Catalog, after: Catalog, columns: [Column]) -> Bool {
+spec fn keeps_marks_with_no_column(before: Catalog, after: Catalog, columns: [Column]) -> Bool {
   every id, product in after.products {
     every mark: Mark {
       columns.has(:mark(mark))
@@ -112,7 +112,7 @@ pub fn read_into(edit catalog: Catalog, text: Str) -> Tally {
   claim if fails { identical(catalog, old catalog) }
   claim keeps_decisions(old catalog, catalog) and loses_nothing(old catalog, catalog)
   claim if Sheet.read(text, depots) returns sheet {
-    keeps_marks(old catalog, catalog, sheet.columns)
+    keeps_marks_with_no_column(old catalog, catalog, sheet.columns)
   }
 
   // A product that no row names is left as it was, and so is its stock.
@@ -157,7 +157,7 @@ pub fn read_into(edit catalog: Catalog, text: Str) -> Tally {
 
     invariant merge.directory.is_true_of(merge.catalog, merge.seen)
     invariant keeps_decisions(catalog, merge.catalog) and loses_nothing(catalog, merge.catalog)
-    invariant keeps_marks(catalog, merge.catalog, sheet.columns)
+    invariant keeps_marks_with_no_column(catalog, merge.catalog, sheet.columns)
     invariant every id, product in catalog.products {
       if merge.seen.has(id) {
         any it in sheet.rows { names(sheet.columns, it.cells, product) }
@@ -211,7 +211,7 @@ fn Merge.add_row(edit self, columns: [Column], cells: [Text]) {
     }
   }
 
-  claim if succeeds { keeps_marks(old @catalog, @catalog, columns) }
+  claim if succeeds { keeps_marks_with_no_column(old @catalog, @catalog, columns) }
   claim if succeeds {
     every id in old @seen { @seen.has(id) }
   }

@@ -130,14 +130,14 @@ view NameDialog(depot: read Depot?, on.close) {
   </dialog.Dialog>
 }
 
-data Line { id: ProductId, name: Text, kind: Text }
-Line is fields.Fields
+data StockRow { id: ProductId, name: Text, kind: Text }
+StockRow is fields.Fields
 
 fn field_of(depot: Depot) -> Text { "depot-{Int(depot.id)}" }
 
 // The stock columns can't be sorted, or a row would jump away as its number was changed.
 view StockTable() {
-  live lines = store.catalog.products.map((id, it) => Line {
+  live rows = store.catalog.products.map((id, it) => StockRow {
     id,
     name: viewing.full_name_of(it),
     kind: it.kind,
@@ -150,17 +150,17 @@ view StockTable() {
     + store.catalog.depots.map(
       it => data_table.column(field_of(it), it.name, numeric: true, has_data: false)
     )
-  live table = data_table.table(@lines, line => "{Int(line.id)}", @columns, default_sort: "kind")
+  live table = data_table.table(@rows, row => "{Int(row.id)}", @columns, default_sort: "kind")
 
   <data_table.DataTable table={@table} label="Stock" empty="There are no products yet.">
-    view cell(line, field) {
-      product = store.catalog.products.get(line.id) else return
+    view cell(row, field) {
+      product = store.catalog.products.get(row.id) else return
       if store.catalog.depots.first_where(it => field_of(it) == field) is some(depot) {
         <StockField depot={depot} product={product}/>
       } else if field == "name" {
-        <ProductCell id={line.id}/>
+        <ProductCell id={row.id}/>
       } else {
-        {line.kind}
+        {row.kind}
       }
     }
   </data_table.DataTable>

@@ -9,11 +9,11 @@ import ../viewing
 import ./frame { Frame }
 import ./labels { NearestMiss, ProductCell, WeeklyOrders }
 
-data Line { id: ProductId, name: Text, weekly_orders: Int, stock: Int }
-Line is fields.Fields
+data GapRow { id: ProductId, name: Text, weekly_orders: Int, stock: Int }
+GapRow is fields.Fields
 
-fn line_of(product: Product) -> Line {
-  Line {
+fn row_of(product: Product) -> GapRow {
+  GapRow {
     id: product.id,
     name: viewing.full_name_of(product),
     weekly_orders: product.weekly_orders,
@@ -29,9 +29,9 @@ const columns = [
 ]
 
 pub view Gaps() at "/gaps" in Frame {
-  live lines = viewing.gaps.map(product => line_of(product))
+  live rows = viewing.gaps.map(product => row_of(product))
   live table =
-    data_table.table(@lines, line => "{Int(line.id)}", columns, default_sort: "-weekly_orders")
+    data_table.table(@rows, row => "{Int(row.id)}", columns, default_sort: "-weekly_orders")
 
   <title>"Gaps · Next Best"</title>
   <main class="flow">
@@ -49,13 +49,13 @@ pub view Gaps() at "/gaps" in Frame {
       label="Products with no stand-in"
       empty="There are no gaps at this depot."
     >
-      view cell(line, field) {
+      view cell(row, field) {
         match field {
-          "name" => <ProductCell id={line.id}/>
-          "weekly_orders" => <WeeklyOrders id={line.id}/>
-          "stock" if line.stock == 0 => <span class="badge danger stock">"Sold out"</span>
-          "stock" => <span class="stock">{line.stock.with_commas()}</span>
-          else => if store.catalog.products.get(line.id) is some(it) { <NearestMiss product={it}/> }
+          "name" => <ProductCell id={row.id}/>
+          "weekly_orders" => <WeeklyOrders id={row.id}/>
+          "stock" if row.stock == 0 => <span class="badge danger stock">"Sold out"</span>
+          "stock" => <span class="stock">{row.stock.with_commas()}</span>
+          else => if store.catalog.products.get(row.id) is some(it) { <NearestMiss product={it}/> }
         }
       }
     </data_table.DataTable>

@@ -8,7 +8,9 @@ import ../rules/product { ProductId }
 import ./labels { Name }
 import ./question { Question }
 
-table status_word(status: Status) -> Text {
+// A spreadsheet leaves an unknown mark blank. Here it's spelled out, since a blank beside From or
+// To wouldn't say what's changing.
+table status_label(status: Status) -> Text {
   :required => "required"
   :optional => "optional"
   :absent   => "no"
@@ -22,7 +24,7 @@ Row is fields.Fields
 fn rows_of(changes: Overwrites) -> List<Row> {
   var rows = List<Row>()
   for it in changes.marks {
-    (from, to) = (status_word(it.from), status_word(it.to))
+    (from, to) = (status_label(it.from), status_label(it.to))
     rows.push(Row { at: rows.size, id: it.product, what: it.mark.label, from, to })
   }
 

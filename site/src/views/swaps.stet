@@ -10,7 +10,7 @@ import ./frame { Frame }
 import ./labels { ProductCell }
 import ./swap_dialog { SwapDialog }
 
-data Line {
+data SwapRow {
   pair: Pair,
   original: Text,
   stand_in: Text,
@@ -19,14 +19,14 @@ data Line {
   is_blocked: Bool,
 }
 
-Line is fields.Fields
+SwapRow is fields.Fields
 
-fn line_of(pair: Pair, swap: Swap) -> Line {
+fn row_of(pair: Pair, swap: Swap) -> SwapRow {
   original = store.catalog.products[pair.original]
   stand_in = store.catalog.products[pair.stand_in]
   outcome = wording.outcome_of_approving(store.catalog, viewing.depot, original, stand_in)
   is_approved = swap.ruling == :approved
-  Line {
+  SwapRow {
     pair,
     original: viewing.full_name_of(original),
     stand_in: viewing.full_name_of(stand_in),
@@ -38,8 +38,8 @@ fn line_of(pair: Pair, swap: Swap) -> Line {
 
 pub view Swaps() at "/swaps" in Frame {
   var is_adding = false
-  var editing: Line? = none
-  live lines = store.catalog.swaps.map((pair, swap) => line_of(pair, swap))
+  var editing: SwapRow? = none
+  live rows = store.catalog.swaps.map((pair, swap) => row_of(pair, swap))
   live columns = [
     data_table.column("original", "Ordered"),
     data_table.column("stand_in", "Stand-in"),
@@ -48,8 +48,7 @@ pub view Swaps() at "/swaps" in Frame {
     data_table.column("swap.note", "Note", cell_class: "wrap"),
     data_table.actions_column("Actions", width: 96),
   ]
-  live table =
-    data_table.table(@lines, line => line.pair.text(), @columns, default_sort: "original")
+  live table = data_table.table(@rows, row => row.pair.text(), @columns, default_sort: "original")
 
   <title>"Swaps · Next Best"</title>
   <main class="flow">
@@ -65,37 +64,37 @@ pub view Swaps() at "/swaps" in Frame {
       </button>
     </header>
     <data_table.DataTable table={@table} label="Saved swaps" empty="No swaps have been saved yet.">
-      view cell(line, field) {
+      view cell(row, field) {
         match field {
-          "original" => <ProductCell id={line.pair.original}/>
-          "stand_in" => <ProductCell id={line.pair.stand_in}/>
-          "swap.ruling" if line.swap.ruling == :approved => <span class="badge primary">
+          "original" => <ProductCell id={row.pair.original}/>
+          "stand_in" => <ProductCell id={row.pair.stand_in}/>
+          "swap.ruling" if row.swap.ruling == :approved => <span class="badge primary">
             "Approved"
           </span>
           "swap.ruling" => <span class="badge danger">"Forbidden"</span>
-          "outcome" => <span class="outcome" class.danger={line.is_blocked}>{line.outcome}</span>
-          "swap.note" => <span class="muted">{line.swap.note}</span>
-          else => <Actions line={line} on.edit={@editing = line}/>
+          "outcome" => <span class="outcome" class.danger={row.is_blocked}>{row.outcome}</span>
+          "swap.note" => <span class="muted">{row.swap.note}</span>
+          else => <Actions row={row} on.edit={@editing = row}/>
         }
       }
     </data_table.DataTable>
     if @is_adding { <SwapDialog on.close={@is_adding = false}/> }
-    if @editing is some(line) {
+    if @editing is some(row) {
       <SwapDialog
-        original={line.pair.original}
-        stand_in={line.pair.stand_in}
-        initial={line.swap}
+        original={row.pair.original}
+        stand_in={row.pair.stand_in}
+        initial={row.swap}
         on.close={@editing = none}
       />
     }
   </main>
 }
 
-view Actions(line: Line, on.edit) {
-  live name = "{line.original} to {line.stand_in}"
+view Actions(row: SwapRow, on.edit) {
+  live name = "{row.original} to {row.stand_in}"
 
   fn remove() {
-    pair = line.pair
+    pair = row.pair
     store.change(
       "Removed the swap.",
       "the removal of the swap from {@name}",
