@@ -1,32 +1,76 @@
 # Next Best
 
-A grocery catalog that works out acceptable stand-ins for each product by size, price and dietary
-marks, and finds the products that have none. When a depot runs out of one-kilo flour, it says to send
-two half-kilo bags, and why the cheaper bag beside them won't do.
+Next Best is a web page for the staff who keep a grocer's catalog. When a depot runs out of a product, it
+says what to send instead, going by size, price and dietary marks, and why the other products won't do. It
+also shares a depot's stock among a batch of orders, and finds the products that have no stand-in.
 
-It's a web page with no server, written in Stet. **Stet's pages are experimental**, and this one has
-only been tried in Chromium. It needs Node 22.15 or later.
+It has no server, so the catalog is kept in your browser. It's written in Stet, whose pages are
+experimental, and it has only been tried in Chromium.
 
-    stet run --watch    # serves it at http://127.0.0.1:8080
-    stet test           # runs the tests, some of them in Chromium
-    stet prove          # proves the claims
-    stet release        # writes site/dist, for a host that answers every path with index.html
+## Start it
 
-## Using it
+You need Stet, and Node 22.15 or later. Run this in the project's folder, and open http://127.0.0.1:8080.
 
-It opens on a made-up grocer's catalog. Choose a depot, and a language for the products' names, in the
-top bar.
+    stet run --watch
 
-- **Today** shows what the depot has run out of, and what to send instead.
-- **Orders** shares the depot's stock among a batch of real orders, gives a pick list, and takes that
-  off the stock once it's sent. Until then, late orders can be added to it.
-- **Products** has each product's pane, with its stand-ins in order and the reasons for each rejection.
-  Try a larger order or a shopper's own dietary needs, approve or forbid a swap, or edit the product.
-- **Gaps** lists the products with no stand-in, each with its nearest miss.
-- **Swaps** lists the saved swaps, and whether each works at this depot.
-- **Brands** previews a delisting: which products lose their fallback, where, and which swaps break.
+The page opens on a sample catalog, at the Ixelles depot. The top bar has the screens, and lets you choose
+another depot, or another language for the products' names.
+
+## Try it
+
+First, find a stand-in for a product that has sold out.
+
+1. Look at the first card on **Today**. Moulin Clair's 1 kg Plain flour is sold out, and the card says
+   "Send 2 × 500 g Moulin Clair Plain flour".
+2. Click the card to open that product's pane. It ranks the two half-kilo bags first, and Stoneground flour
+   second. It turns down the cheaper Everyday flour, and says why: "It isn't known to be nut-free."
+
+Then fill and send a small batch of orders.
+
+3. Save this as `orders.csv`.
+
+   ```csv
+   Order,Brand,Name,Size,Packs
+   A,Moulin Clair,Plain flour,1 kg,1
+   B,Casa Lina,Extra virgin olive oil,750 ml,2
+   B,Basko,Spaghetti,500 g,3
+   ```
+
+4. Go to **Orders**, press **Import orders**, and choose that file. The flour and the oil are sold out, so
+   the page fills the three lines like this.
+
+   | Order | Send | Status |
+   |-|-|-|
+   | A | 2 × 500 g Moulin Clair Plain flour | Made up |
+   | B | 6 × 250 ml Atlas Extra virgin olive oil | Made up |
+   | B | 3 as ordered | As ordered |
+
+5. Open **Pick list** to see what to take from the shelves. That's 6 bottles of oil, 2 bags of flour and
+   3 of spaghetti, which will leave 6, 16 and 26.
+6. Press **Mark as sent**, and then **Send batch**. The page says "Took 11 packs off the stock at Ixelles."
+
+The other screens look after the catalog.
+
+- **Products** has each product's pane. There you can try a larger order or a shopper's dietary needs,
+  approve or forbid a swap, and edit the product.
+- **Gaps** lists the products that have no stand-in, each with its nearest miss.
+- **Swaps** lists the approved and forbidden swaps, and whether each works at this depot.
+- **Brands** previews a delisting: which products would lose their fallback, and which swaps would break.
 - **Depots** keeps the depots and their stock.
-- **Settings** has the limits on size and price, CSV import and download, and backups.
+- **Settings** has the limits on size and price, and your backups. To use your own catalog, start an empty
+  one there and import a spreadsheet. **Load the sample** lets you try the example again.
+
+## What you can rely on
+
+**The answers are proved,** for every catalog, depot and order. A stand-in has the required dietary marks,
+is whole packs in stock, and is in the order's own measure, and two approved swaps never imply a third. No
+product that could stand in is left out, and the gaps and a delisting's preview are exact. A batch never
+sends more than the depot has, and sending takes just its pick list off the stock, once.
+
+**The page around them is only tested.** That covers what the screens draw, splitting a file into cells,
+deciding that two names are the same, saving, undo, two tabs at once and outlasting a crash.
+
+[Proofs and tests](#proofs-and-tests) has the detail, after the rules and the limits.
 
 ## The rules
 
@@ -101,7 +145,8 @@ Nothing lifts these, not even an approved swap.
 
 ### A spreadsheet of products
 
-- **A row** updates the product with its brand, name and size, or else adds one.
+- **The file** is a CSV of up to 5 MB. A row updates the product with its brand, name and size, or else
+  adds one.
 - **A mark's cell** is `required` (or `yes`), `optional`, `no` or `unknown`. A blank one is unknown too,
   but the file is refused if that would withdraw a required mark. A blank cell for stock, packaging,
   weekly orders or a local name changes nothing.
@@ -226,148 +271,126 @@ Nothing lifts these, not even an approved swap.
 - A sent batch can't be shown in a language once no product in the catalog has a name in it.
 - The downloaded lines don't have an order's needs, and neither download names its depot.
 
-## What's proved
+## Proofs and tests
 
-These hold for every catalog, depot and order, unless the page crashes or hangs. The claims are in
-site/src/rules, planning.stet, wording.stet and app.stet. They share these gaps:
+The proofs hold unless the page crashes or hangs. Their claims are in site/src/rules, planning.stet,
+wording.stet and app.stet, and they all share three gaps.
 
-- **Showing and saving are only tested.** The proofs are about the answers that are worked out from one
-  tab's catalog. They don't say that the screens draw those answers, or that a change is saved. The page
-  may also refuse a change that's allowed below, as it does after another tab has saved.
-- **Matching names is only tested.** The proofs take two spellings of a brand, a kind or an order as two
-  different ones. So a delisting, a need or a "no" only reaches the names that the page has matched.
-- **Undo, redo, restoring a backup and starting over are outside the proofs,** but for undo's question
-  below. They replace the whole catalog, so they can remove a product, or send, unsend or remove a batch.
+- They're about the answers that are worked out from one tab's catalog. They don't say that a screen draws
+  an answer, or that a change is saved. The page may refuse a change that they allow, as it does after
+  another tab has saved.
+- They take two spellings of a brand, a kind or an order as two different ones. So a delisting, a need or
+  a "no" only reaches the names that the page has matched.
+- Undo, redo, restoring a backup and starting over are outside them, but for undo's question. Those replace
+  the whole catalog, so they can remove a product, or send, unsend or remove a batch.
 
-**Stand-ins**
+### Stand-ins
 
-- Every suggestion has the required marks, is whole packs in stock, and is in the order's own measure
-  (rules 1, 3 and 4). It's neither forbidden nor delisted, and is within the limits that apply to it. Of
-  the numbers of packs allowed, it has the closest to the order, and the larger in a tie.
-- No suggestion, approved or not, is more than three times the order in amount or in price.
-- A ruling on any other pair of products has no effect on a suggestion, which is rule 2.
-- No product that the rules allow is left out. In particular, one of the same kind with the right
-  marks and no ruling is suggested if it's listed, and its packs in stock make up the exact amount for
-  no more money.
-- Each stand-in is listed once, in the order that's given under Ranking.
-- Every other product of the same kind is either suggested or turned down, and never both. A pane turns
-  down just the products given under The rules, once each and in that order. Which reasons count as ones
-  that could be mended is only tested.
-- A rejected product couldn't be sent in any number of packs. It has at least one reason, each reason
-  is true, and none is left out, except that nothing is said of the packs of a product in another
-  measure, or of a limit where the ceiling is passed too. If a pane says that a product is two approvals
-  away, it is. The sentences for the reasons are only tested.
-- What the swap dialog and Swaps say of an approval, such as "Sends 2 packs.", is what the product's
-  pane has for an order of one pack once that approval is saved. Putting the count into words is only
-  tested.
-
-**Today, Gaps and Brands**
-
-- The sold-out products are exactly the listed ones with no stock, and the gaps are exactly the listed
-  ones whose panes have no stand-in for one pack. Each is there once, with the most ordered first.
-  Adding up Today's figures is only tested.
+- Every suggestion keeps rules 1, 3 and 4, is neither forbidden nor delisted, and is within its limits and
+  the ceiling. Its number of packs is the one that the rules give. A ruling on any other pair of products
+  has no effect on it, which is rule 2.
+- No product that the rules allow is left out. A pane ranks its stand-ins and turns down the rest as the
+  rules say, with each product there once.
+- A rejected product couldn't be sent in any number of packs. It has at least one reason, each reason is
+  true, and none is left out, except that nothing is said of the packs of a product in another measure, or
+  of a limit where the ceiling is passed too. If a pane says that a product is two approvals away, it is.
+- What Swaps and the swap dialog say of an approval is what the pane has for one pack once that's saved.
+- The sold-out products are exactly the listed ones with no stock, and the gaps exactly the listed ones
+  with no stand-in for one pack. Each is there once, with the most ordered first.
 - A delisting's preview has exactly the products and depots that depend on the brand, today or for good,
-  divided into popular and less popular, and exactly the approved swaps that send its products. Each is
-  there once. No listed product loses its last stand-in for one pack unannounced, whether that's in
-  stock or sold out, and delisting changes no other suggestion.
+  divided by popularity, and exactly the approved swaps that send its products. No listed product loses its
+  last stand-in for one pack unannounced, and delisting changes no other suggestion.
 
-**A batch of orders**
+**Only tested:** which reasons count as ones that could be mended, the sentences themselves, and adding up
+Today's figures.
 
-- A batch never sends more packs of a product than the depot has, counting its stand-ins. The pick list
-  has exactly the products that are sent, with their totals and what that leaves. Grouping and sorting
-  the two lists is only tested.
+### Batches
+
+- A batch never sends more of a product than the depot has, and its pick list has exactly what's sent, with
+  what that leaves.
 - Each line gets as many of its own packs as it wants and the earlier lines have left, and none of a
   delisted or deleted product. If a product is anyone's stand-in, every line that ordered it is full. One
-  that's deleted and made again counts as another product, which the earlier lines didn't order.
-- Every stand-in keeps rules 1, 3 and 4 with its line's needs, is neither forbidden nor delisted, is of
-  the same kind unless that very swap is approved, and is within the limits and the ceiling for the packs
-  that it covers. A line whose shopper said no gets none. The product that was ordered isn't checked
-  against the needs.
-- No line is short while one product's leftover packs could have covered more of it than it got, unless
-  its shopper said no or its product was deleted.
-- The search for a stand-in finds the pane's first, for as many of the missing packs as any could cover.
-  That each line is given that one, in the file's order and from the stock that's left, is only tested.
-- Each row of a file counts once: an order ends up with the packs that it had, plus those that its rows
-  ask for. Every earlier line keeps its place, and no new one repeats another's order and product. Rows
-  that were read are only refused if a line would pass 99 packs. Reading the rows, and putting new lines
-  in the file's order, are only tested.
-- A need or a "no" on any row or earlier line reaches every line of its order, and no other.
-- Nothing is added to a sent batch. Adding is refused, changing nothing, just if the batch has been sent
-  or discarded or its lines have changed since the file was read, or a new line's product has gone. It
-  changes no stock, and keeps the names of deleted products. That a bad or cancelled file changes nothing
-  is only tested, and so are the counts of lines that are new or got more packs.
-- Sending takes exactly a pick list's packs off that depot's stock, and changes no other stock or batch.
-  A sent batch can't be sent again. Sending is refused, changing nothing, just if the batch has been sent
-  or discarded, or its lines or a picked product's stock have changed since the list was made. That it's
-  the list that was shown, and still fits the catalog's marks, swaps and delistings, is only tested.
-- Importing, adding or discarding changes only that depot's batch. Removing a depot takes its own, and no
-  other change or spreadsheet alters a sent batch or an unsent one's lines.
-- Mark as sent and Discard do nothing until the person has said yes in a dialog, which rests on Stet's
-  experimental model of a page. Importing also removes a batch, and when that or adding asks first is only
-  tested.
-- An undo only goes back to a catalog that lacks a sent batch once the person has said yes in a dialog,
-  which rests on that model too. That every way of undoing takes this path, and that the question names
-  the right depot, are only tested.
+  that's deleted and made again counts as another product.
+- Every stand-in keeps rules 1, 3 and 4 with its line's needs, is neither forbidden nor delisted, is of the
+  same kind unless that very swap is approved, and is within the limits and the ceiling for the packs that
+  it covers. A line whose shopper said no gets none.
+- No line is short while one product's leftover packs could have covered more of it, unless its shopper
+  said no or its product was deleted. The search for a stand-in finds the pane's first, for as many of the
+  missing packs as any could cover.
+- Once rows have been read, joining them keeps rule 7 and every earlier line's place, and no new line
+  repeats another's order and product. It only refuses a line of over 99 packs. A need or a "no" reaches
+  every line of its order, and no other.
+- Sending takes exactly a pick list's packs off that depot's stock, and adding changes no stock. Both are
+  refused if the batch has been sent or discarded, or its lines have changed meanwhile. Otherwise sending
+  is refused just if a picked product's stock has changed, and adding just if a new line's product has
+  gone. A refusal changes nothing.
+- Importing, adding, sending and discarding touch no other depot's batch. Removing a depot takes its own,
+  and no other change or spreadsheet alters a sent batch or an unsent one's lines.
 
-**Changes**
+**Only tested:** reading the rows, that a bad or cancelled file changes nothing, that new lines are in the
+file's order, and that each line gets that first stand-in in turn, from the stock that's left. So are why a
+line is short, the counts, the order of the two lists and their downloads, and that the list that's sent is
+the one that was shown, and still fits the catalog's marks, swaps and delistings.
+
+### Changes and files
 
 - Each change to a product, a swap, a depot, its stock or a brand does what it says and touches nothing
-  else. A deleted product takes only its own stock and swaps. Such a change is only refused if what it
-  names has gone, or if it adds something when the catalog has no ids left. The last depot stays.
-- A saved swap always joins two different products that exist, and a new product never inherits an old
-  one's swaps or stock. Adding a product or a depot can't crash on a backup that has no ids left.
-- A refused spreadsheet changes nothing. An accepted one keeps the swaps, the delisted brands and the
-  settings, and removes no product or depot. A product that no row names is left as it was, with its
-  stock. A mark that has no column stays as it was, and is unknown for a new product. A required mark
-  stays required unless the product's row says `optional`, `no` or `unknown` under it.
-- The list of what an import would change is empty just if every product that's already there keeps all
-  its marks, and its count at every depot. What the list holds, and that the page waits for a yes unless
-  it's empty, are only tested.
-- No accepted spreadsheet has a row that could mean two products, or a heading that could mean two
-  depots. That a sound one is accepted is only tested.
-- When a backup or the saved catalog is read, a product whose brand has the same name as a delisted one
-  is delisted too. Giving each brand and kind one spelling then loses no product, changes no marks, stock,
-  swaps or settings, and lists no product that was delisted. Giving each unsent order one spelling loses
-  no line, pack, need or "no", and changes no sent batch. That the right orders are joined, and that a
-  sound backup is accepted, are only tested.
-- No screen deletes a single product or depot until the person has said yes in a dialog. This one rests
-  on Stet's experimental model of a page. That it's the one that was asked about, and that replacing the
-  whole catalog asks too, are only tested.
+  else. It's only refused if what it names has gone, or if it adds something when there are no ids left,
+  which can't crash. The last depot stays.
+- A saved swap always joins two different products that exist. A deleted product takes only its own stock
+  and swaps, and a new one never inherits them.
+- A refused spreadsheet changes nothing. An accepted one has no row or heading that could mean either of
+  two twins. It removes no product or depot, and keeps the swaps, the delisted brands, the settings, any
+  product that no row names and any mark that has no column, which is unknown for a new product. A required
+  mark stays required unless its cell says `optional`, `no` or `unknown`.
+- The list of what an import would change is empty just if every product that's already there keeps all its
+  marks and counts.
+- When a backup or the saved catalog is read, a brand with the same name as a delisted one is delisted too.
+  Giving each brand and kind one spelling loses no product, changes no marks, stock, swaps or settings, and
+  relists nothing. Giving each unsent order one spelling loses no line, pack, need or "no", and changes no
+  sent batch.
+- Deleting a single product or depot, Mark as sent, Discard and an undo that would unsend a batch do
+  nothing until the person has said yes in a dialog. This rests on Stet's experimental model of a page.
 
-## What's checked as it runs
+**Only tested:** that a sound spreadsheet or backup is accepted, saving what each cell says and keeping the
+product's other fields, what an import's list holds, that the right orders are joined, and reading typed
+sizes and prices. So are the questions before importing, adding or replacing the whole catalog, that a
+question is about the right product or depot, and that every way of undoing takes the path that asks.
+
+### Checked as it runs
 
 A backup, or the catalog that the browser has saved, is refused if a size, price, count or setting is out
 of range, a swap or a stock count names a missing product, a batch names a missing depot or a product that
 it has no record of, or its ids clash. Every change checks that its tab has shown the newest catalog, or,
 after a failed save, that no other tab has saved since. Saving a swap checks that its two products differ.
 
-## What's only tested
+### How it's tested
 
-- **All that the screens draw and do.** Page tests compare Today, Gaps, Swaps, the panes and the preview
-  with a slow model on generated catalogs, and with answers for the sample that were worked out
-  separately.
-- **Why a line is short, the three counts and the two downloads.** Generated batches are compared with a
-  slow model that asks the pane for each count, and the ticket's cases are read back from the page. That
-  a nearest miss is the pane's first rejection is tested too.
-- **Adding a file gives the lines that pasting it below the first would,** on generated files, against a
-  slow model.
-- **Saving, undo and two tabs at once,** including a tab that has missed another's save, and one whose
-  own save has failed. Generated runs of two tabs are compared with a model. Tests also cover asking before
-  a reload, offering a catalog that couldn't be read, undo's messages, and its keys in forms and dialogs.
-- **Outlasting a crash.** Page tests take the browser's texts back after each kind of change, and
-  test/crash.py kills a real Chromium 5 s after a sending, with the sample and with 2,000 more products.
-  That runs with `stet test --scripts`, and needs Python 3. A power cut hasn't been tried.
-- **The rest of an import:** splitting the file into cells, deciding that two names are the same, saving
-  what each cell says, and keeping a named product's other fields. Generated catalogs test those, and
-  that a downloaded spreadsheet or backup reads back the same.
-- **Reading typed sizes and prices,** and keeping one spelling of each brand and kind.
+Generated catalogs, batches, late files and runs of two tabs are compared with slow models, and the
+sample's screens with answers that were worked out separately. A downloaded spreadsheet or backup has to
+read back the same. Page tests fill the browser's storage, damage it, and take its texts back after each
+kind of change, as a crash does. test/crash.py kills a real Chromium 5 s after a sending, with the sample
+and with 2,000 more products. A power cut hasn't been tried.
 
 ## The code
 
-site/src/rules has the rules, with no vars or views: start with matching.stet and ranking.stet, and then
-filling.stet for a batch. store.stet has the saved catalog and undo, crash_copy.stet the copy that
-outlasts a crash, unread.stet any catalog that couldn't be read, wording.stet the explanations,
-planning.stet what's shown of a batch, and views/ the screens.
+    stet test --scripts   # runs the tests, which need Chromium and Python 3
+    stet prove            # proves the claims
+    stet release          # writes site/dist, for a host that answers every path with index.html
+
+The code is in site/src, and each file's first lines say what it's for.
+
+| For | Read |
+|-|-|
+| Stand-ins and batches | rules/matching.stet, ranking.stet and filling.stet. Nothing in rules/ has a var or a view. |
+| When two names are the same | rules/naming.stet |
+| CSV files | rules/csv_file.stet, and then spreadsheet.stet for products, or order_file.stet and joining.stet for orders |
+| Explanations, and what's shown of a batch | wording.stet and planning.stet |
+| Saving | store.stet, and then overtaken.stet, closing.stet, crash_copy.stet and unread.stet |
+| Undo | undoing.stet, history.stet and undo_offer.stet |
+| The screens | views/, where order_uploads.stet and catalog_uploads.stet take in the files |
+
+A test is in the .tests file that's named for its subject, and the page tests share helpers.tests.
 
 It uses Stet's look, data_table, undo, dialog, toasts, tabs, combobox, menus, tooltips, shortcuts,
 uploads and icons. These parts were left:

@@ -1,5 +1,6 @@
 // Next Best is a grocery catalog that works out acceptable stand-ins for each product. The rules
-// are in rules/, the state is in store.stet and viewing.stet, and each screen has a file in views/.
+// are in rules/, the catalog is in store.stet, and each screen has a file in views/. README.md has
+// a map of the rest.
 import calls { CallError }
 import widgets/dialog
 import ./rules/catalog { Catalog, keeps_sent_batches }

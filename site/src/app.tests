@@ -1,6 +1,7 @@
 import test_tabs { css, open_tab }
-import ./helpers { add_orders, import_orders, open_with_batch }
+import ./helpers { add_orders, import_orders, open_with_batch, send, small_oil_stock, stand_ins }
 import ./sample_rows { four_oil_orders, oil, top }
+import ./views/batch_helpers { sends }
 
 with test_tabs
 
@@ -8,6 +9,34 @@ const screens = [
   "/", "/products", "/products/2", "/products/2/edit", "/gaps", "/swaps", "/brands",
   "/brands?name=Atlas", "/depots", "/settings", "/orders",
 ]
+
+test "the example in README.md runs as it's shown" {
+  tab = open_tab("/")
+  expect tab.texts(css(".answer p"))[0] == "Send 2 × 500 g Moulin Clair Plain flour"
+  tab.click(css(".swap-card:first-child a"))
+  expect stand_ins(tab) == ["Plain flour", "Stoneground flour"]
+  expect tab.texts(css(".rejections .caption strong"))[0] == "Everyday flour"
+  expect tab.texts(css(".reasons li"))[0] == "It isn't known to be nut-free."
+
+  tab.click("Orders")
+  import_orders(tab, """
+    Order,Brand,Name,Size,Packs
+    A,Moulin Clair,Plain flour,1 kg,1
+    B,Casa Lina,Extra virgin olive oil,750 ml,2
+    B,Basko,Spaghetti,500 g,3
+    """)
+  expect sends(tab) == [
+    "2 × 500 g Moulin Clair Plain flour",
+    "6 × 250 ml Atlas Extra virgin olive oil",
+    "3 as ordered",
+  ]
+  expect tab.texts(css(".why .badge")) == ["Made up", "Made up", "As ordered"]
+  tab.click("Pick list")
+  expect tab.texts(css(".picked")) == ["6", "2", "3"]
+    and tab.texts(css(".left")) == ["6", "16", "26"]
+  send(tab)
+  expect tab.is_visible("Took 11 packs off the stock at Ixelles.") and small_oil_stock()[0] == "6"
+}
 
 test "every screen fits a phone and a tablet, with the whole bar in reach" {
   set_time_limit(120s)
