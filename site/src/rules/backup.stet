@@ -91,7 +91,7 @@ fn with_orders_joined(take catalog: Catalog) -> Catalog {
     invariant is_same_but_for_unsent_batches(old catalog, catalog)
 
     some(:unsent(batch)) = catalog.batches.get(depot) else continue
-    catalog.respell_orders(depot, joining.repaired(batch.lines))
+    catalog.respell_orders(depot, joining.with_one_spelling(batch.lines))
   }
 
   catalog

@@ -168,7 +168,7 @@ fn with_wishes(lines: [Line], rows: [Line]) -> List<Line> {
 
 // An earlier version may have saved one order under two spellings. Its lines all take the first,
 // with the needs and any "no" of both.
-pub fn repaired(saved: [Line]) -> List<Line> {
+pub fn with_one_spelling(saved: [Line]) -> List<Line> {
   claim asks_no_less(saved, result)
 
   lines = with_first_spellings([], saved)
